@@ -1,0 +1,3 @@
+# deduce
+
+A full-screen editor for natural deduction proofs in first-order logic.

@@ -1,0 +1,68 @@
+// The terms and formulas of first-order logic.
+//
+// A bound variable has no name, only a level: 0 belongs to the outermost quantifier of the whole
+// formula, 1 to the next one in, and so on. So a quantifier has no way to capture a name.
+
+pub type Term =
+  | bound(level: Size)
+  // A constant, or a name that a rule introduced as arbitrary.
+  | name(Text)
+  | apply(function: Text, List<Term>)
+  // A term that's left for a later step to settle.
+  | unknown(number: Size)
+
+pub table Connective | symbol: Str {
+  conjunction        | "∧"
+  disjunction        | "∨"
+  implication        | "→"
+  equivalence        | "↔"
+}
+
+pub table Quantifier | symbol: Str {
+  universal          | "∀"
+  existential        | "∃"
+}
+
+pub type Formula =
+  | truth(Bool)
+  | atom(letter: Text, List<Term>)
+  | negation(Formula)
+  | binary(Connective, Formula, Formula)
+  // The variable's name is only for showing the formula.
+  | quantified(Quantifier, variable: Text, Formula)
+
+// Says that the conclusion follows from the assumptions.
+pub data Sequent { assumptions: List<Formula>, conclusion: Formula }
+
+pub fn Sequent.formulas(self) -> List<Formula> { @assumptions + [@conclusion] }
+
+// Returns the variables, names and unknowns in the term, from left to right.
+pub fn Term.leaves(self) -> List<Term> {
+  if self is :apply(_, arguments) { arguments.flat_map(term => term.leaves()) } else { [self] }
+}
+
+pub fn Formula.leaves(self) -> List<Term> {
+  match self {
+    :truth(_) => []
+    :atom(_, arguments) => arguments.flat_map(term => term.leaves())
+    :negation(body) | :quantified(_, _, body) => body.leaves()
+    :binary(_, left, right) => left.leaves() + right.leaves()
+  }
+}
+
+pub fn Term.mentions(self, name: Str) -> Bool {
+  match self {
+    :name(own) => own == name
+    :apply(_, arguments) => arguments.any(term => term.mentions(name))
+    :bound(_) | :unknown(_) => false
+  }
+}
+
+pub fn Formula.mentions(self, name: Str) -> Bool {
+  match self {
+    :truth(_) => false
+    :atom(_, arguments) => arguments.any(term => term.mentions(name))
+    :negation(body) | :quantified(_, _, body) => body.mentions(name)
+    :binary(_, left, right) => left.mentions(name) or right.mentions(name)
+  }
+}
