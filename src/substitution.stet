@@ -1,0 +1,170 @@
+// Putting terms into formulas, and comparing the results.
+//
+// Capturing a variable would change what a formula says. So the claims here are about meaning: the
+// result says of its terms just what the original said of its variables.
+import ./formula { Formula, Term }
+import ./meaning { Place, World, holds, is_within, population, value, values }
+
+// Returns what the body of an outermost quantifier says about this term.
+pub fn instantiate(body: Formula, term: Term) -> Formula {
+  claim every world: World {
+    holds(result, world, []) == holds(body, world, [value(term, world, [])])
+  }
+
+  terms: List<Term> = [term]
+  instance = substitute(body, terms, 0)
+  prove every world: World {
+    holds(instance, world, []) == holds(body, world, [value(term, world, [])])
+  } by {
+    prove says_the_same(instance, body, terms, Place { world, picked: [] }, [])
+    prove values(terms, world, []) == [value(term, world, [])]
+  }
+
+  instance
+}
+
+// The body's first variables are its parameters. This puts the terms in their place, and returns a
+// formula that belongs under `depth` quantifiers, whose variables the terms may use.
+pub fn substitute(body: Formula, terms: [Term], depth: Size) -> Formula {
+  claim every place: Place {
+    if place.picked.size == depth { says_the_same(result, body, terms, place, []) }
+  }
+
+  if not terms.all(term => uses_only_outer(term, depth)) {
+    panic("a term has a variable that nothing binds")
+  }
+
+  substituted = substitute_in_formula(body, terms, depth)
+  prove every place: Place {
+    if place.picked.size == depth { says_the_same(substituted, body, terms, place, []) }
+  } by {
+    if place.picked.size == depth {
+      prove says_the_same_inside(substituted, body, terms, Inside { place, inner: [] })
+    }
+  }
+
+  substituted
+}
+
+// Returns whether the formulas differ only in what their variables are called.
+pub fn is_same(first: Formula, second: Formula) -> Bool {
+  claim if result {
+    every place: Place { agree(first, second, place) }
+  }
+
+  match (first, second) {
+    (:negation(a), :negation(b)) => is_same(a, b)
+    (:binary(c, a_left, a_right), :binary(d, b_left, b_right)) =>
+      c == d and is_same(a_left, b_left) and is_same(a_right, b_right)
+    (:quantified(q, _, a), :quantified(r, _, b)) => {
+      if q != r or not is_same(a, b) { return false }
+      prove every place: Place {
+        every one in 0..population(place.world) {
+          holds(a, place.world, place.picked + [one]) == holds(b, place.world, place.picked + [one])
+        }
+      } by {
+        prove agree(a, b, Place { ..place, picked: place.picked + [one] })
+      }
+
+      true
+    }
+    else => first == second
+  }
+}
+
+// Returns whether all of the term's variables belong to the first `depth` quantifiers.
+pub fn uses_only_outer(term: Term, depth: Size) -> Bool {
+  claim result == is_within(term, depth)
+
+  match term {
+    :bound(level) => level < depth
+    :apply(_, arguments) => arguments.all(argument => uses_only_outer(argument, depth))
+    :name(_) | :unknown(_) => true
+  }
+}
+
+fn substitute_in_formula(body: Formula, terms: [Term], depth: Size) -> Formula {
+  proved require every term in terms { is_within(term, depth) }
+  claim every at: Inside {
+    if at.place.picked.size == depth { says_the_same_inside(result, body, terms, at) }
+  }
+
+  match body {
+    :truth(_) => body
+    :atom(letter, arguments) =>
+      :atom(letter, arguments.map(argument => substitute_in_term(argument, terms, depth)))
+    :negation(inner) => :negation(substitute_in_formula(inner, terms, depth))
+    :binary(connective, left, right) => :binary(
+      connective,
+      substitute_in_formula(left, terms, depth),
+      substitute_in_formula(right, terms, depth),
+    )
+    :quantified(quantifier, variable, inner) => {
+      substituted = substitute_in_formula(inner, terms, depth)
+      prove every at: Inside {
+        every one in 0..population(at.place.world) {
+          if at.place.picked.size == depth {
+            says_the_same(substituted, inner, terms, at.place, at.inner + [one])
+          }
+        }
+      } by {
+        if at.place.picked.size == depth {
+          prove says_the_same_inside(substituted, inner, terms, Inside {
+            ..at,
+            inner: at.inner + [one],
+          })
+        }
+      }
+
+      :quantified(quantifier, variable, substituted)
+    }
+  }
+}
+
+fn substitute_in_term(body: Term, terms: [Term], depth: Size) -> Term {
+  proved require every term in terms { is_within(term, depth) }
+  claim every at: Inside {
+    if at.place.picked.size == depth {
+      value(result, at.place.world, at.place.picked + at.inner)
+        == value(body, at.place.world, values(terms, at.place.world, at.place.picked) + at.inner)
+    }
+  }
+
+  match body {
+    :bound(level) => if level < terms.size {
+      terms[level]
+    } else {
+      :bound(level - terms.size + depth)
+    }
+    :apply(function, arguments) =>
+      :apply(function, arguments.map(argument => substitute_in_term(argument, terms, depth)))
+    :name(_) | :unknown(_) => body
+  }
+}
+
+pub spec fn agree(first: Formula, second: Formula, place: Place) -> Bool {
+  holds(first, place.world, place.picked) == holds(second, place.world, place.picked)
+}
+
+// `inner` has what the body's own quantifiers have picked so far.
+pub spec fn says_the_same(
+  substituted: Formula,
+  body: Formula,
+  terms: [Term],
+  place: Place,
+  inner: [Int],
+) -> Bool {
+  holds(substituted, place.world, place.picked + inner)
+    == holds(body, place.world, values(terms, place.world, place.picked) + inner)
+}
+
+spec data Inside { place: Place, inner: List<Int> }
+
+spec fn says_the_same_inside(
+  substituted: Formula,
+  body: Formula,
+  terms: [Term],
+  at: Inside,
+) -> Bool {
+  says_the_same(substituted, body, terms, at.place, at.inner)
+}
