@@ -2,6 +2,7 @@
 //
 // A bound variable has no name, only a level: 0 belongs to the outermost quantifier of the whole
 // formula, 1 to the next one in, and so on. So a quantifier has no way to capture a name.
+import ./meaning
 
 pub type Term =
   | bound(level: Size)
@@ -51,6 +52,8 @@ pub fn Formula.leaves(self) -> List<Term> {
 }
 
 pub fn Term.mentions(self, name: Str) -> Bool {
+  claim result == meaning.occurs_in_term(name, self)
+
   match self {
     :name(own) => own == name
     :apply(_, arguments) => arguments.any(term => term.mentions(name))
@@ -59,6 +62,8 @@ pub fn Term.mentions(self, name: Str) -> Bool {
 }
 
 pub fn Formula.mentions(self, name: Str) -> Bool {
+  claim result == meaning.occurs(name, self)
+
   match self {
     :truth(_) => false
     :atom(_, arguments) => arguments.any(term => term.mentions(name))

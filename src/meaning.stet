@@ -24,6 +24,8 @@ pub spec fn population(world: World) -> Int { max(world.tables.last_thing, 0) + 
 
 // The thing that a term stands for.
 pub spec fn value(term: Term, world: World, picked: [Int]) -> Int {
+  claim if picked.is_empty() { 0 <= result < population(world) }
+
   match term {
     :bound(level) => if level < picked.size { picked[level] } else { 0 }
     :name(name) => thing(world, named(world.names, name))
@@ -63,6 +65,17 @@ pub spec fn holds(formula: Formula, world: World, picked: [Int]) -> Bool {
     :quantified(:existential, _, body) => any one in 0..population(world) {
       holds(body, world, picked + [one])
     }
+  }
+}
+
+pub spec fn holds_all(formulas: [Formula], world: World) -> Bool {
+  every formula in formulas { holds(formula, world, []) }
+}
+
+// No world makes the assumptions true and the conclusion false.
+pub spec fn follows(assumptions: [Formula], conclusion: Formula) -> Bool {
+  every world: World {
+    if holds_all(assumptions, world) { holds(conclusion, world, []) }
   }
 }
 
@@ -110,6 +123,75 @@ pub proof fn ignores_inner_variables(term: Term, world: World, outer: [Int], inn
       value(argument, world, outer + inner) == value(argument, world, outer)
     } by {
       ignores_inner_variables(argument, world, outer, inner)
+    }
+  }
+}
+
+pub spec fn occurs_in_term(name: Str, term: Term) -> Bool {
+  match term {
+    :name(own) => own == name
+    :apply(_, arguments) => any argument in arguments { occurs_in_term(name, argument) }
+    :bound(_) | :unknown(_) => false
+  }
+}
+
+pub spec fn occurs(name: Str, formula: Formula) -> Bool {
+  match formula {
+    :truth(_) => false
+    :atom(_, arguments) => any argument in arguments { occurs_in_term(name, argument) }
+    :negation(body) | :quantified(_, _, body) => occurs(name, body)
+    :binary(_, left, right) => occurs(name, left) or occurs(name, right)
+  }
+}
+
+proof fn term_ignores_other_names(term: Term, name: Text, world: World, one: Int, picked: [Int]) {
+  require not occurs_in_term(name, term)
+
+  about value(term, renamed(world, name, one), picked)
+  claim value(term, renamed(world, name, one), picked) == value(term, world, picked)
+
+  if term is :apply(_, arguments) {
+    prove every argument in arguments {
+      value(argument, renamed(world, name, one), picked) == value(argument, world, picked)
+    } by {
+      term_ignores_other_names(argument, name, world, one, picked)
+    }
+  }
+}
+
+pub proof fn ignores_other_names(
+  formula: Formula,
+  name: Text,
+  world: World,
+  one: Int,
+  picked: [Int],
+) {
+  require not occurs(name, formula)
+
+  about holds(formula, renamed(world, name, one), picked)
+  claim holds(formula, renamed(world, name, one), picked) == holds(formula, world, picked)
+
+  match formula {
+    :truth(_) => {}
+    :atom(_, arguments) => {
+      prove every argument in arguments {
+        value(argument, renamed(world, name, one), picked) == value(argument, world, picked)
+      } by {
+        term_ignores_other_names(argument, name, world, one, picked)
+      }
+    }
+    :negation(body) => ignores_other_names(body, name, world, one, picked)
+    :binary(_, left, right) => {
+      ignores_other_names(left, name, world, one, picked)
+      ignores_other_names(right, name, world, one, picked)
+    }
+    :quantified(_, _, body) => {
+      prove every next in 0..population(world) {
+        holds(body, renamed(world, name, one), picked + [next])
+          == holds(body, world, picked + [next])
+      } by {
+        ignores_other_names(body, name, world, one, picked + [next])
+      }
     }
   }
 }
