@@ -113,7 +113,9 @@ fn introduce(rule: Rule, goal: Formula) -> List<Subgoal>? {
     (:not_intro, :negation(body)) => [assume(body, :truth(false))]
     (:exists_intro(witness), :quantified(:existential, _, body)) => {
       instance = instantiate(body, witness)
-      prove every world: World { if holds(instance, world, []) { holds(goal, world, []) } } by {
+      prove every world: World {
+        if holds(instance, world, []) { holds(goal, world, []) }
+      } by {
         one_case(goal, world, value(witness, world, []))
       }
 
@@ -149,7 +151,9 @@ fn eliminate(rule: Rule, used: Formula, goal: Formula) -> List<Subgoal>? {
     (:not_elim(_), :negation(body)) => [show(body)]
     (:forall_elim(_, term), :quantified(:universal, _, body)) => {
       instance = instantiate(body, term)
-      prove every world: World { if holds(used, world, []) { holds(instance, world, []) } } by {
+      prove every world: World {
+        if holds(used, world, []) { holds(instance, world, []) }
+      } by {
         one_case(used, world, value(term, world, []))
       }
 
@@ -258,6 +262,11 @@ spec fn all_met(left: [Subgoal], world: World) -> Bool {
 
 proof fn one_case(formula: Formula, world: World, one: Int) {
   require 0 <= one < population(world)
-  claim if formula is :quantified(:universal, _, body) and holds(formula, world, []) { holds(body, world, [] + [one]) }
-  claim if formula is :quantified(:existential, _, body) and holds(body, world, [] + [one]) { holds(formula, world, []) }
+  claim if formula is :quantified(:universal, _, body) and holds(formula, world, []) {
+    holds(body, world, [] + [one])
+  }
+
+  claim if formula is :quantified(:existential, _, body) and holds(body, world, [] + [one]) {
+    holds(formula, world, [])
+  }
 }

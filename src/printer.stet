@@ -40,6 +40,19 @@ pub fn show_sequent(sequent: Sequent) -> Text {
 
 pub fn show_all(formulas: [Formula]) -> Text { formulas.map(formula => show(formula)).join(", ") }
 
+pub table describe(formula: Formula) -> Str {
+  :truth(true)                    => "the constant ⊤"
+  :truth(false)                   => "a contradiction"
+  :atom(_, _)                     => "atomic"
+  :negation(_)                    => "a negation"
+  :binary(:conjunction, _, _)     => "a conjunction"
+  :binary(:disjunction, _, _)     => "a disjunction"
+  :binary(:implication, _, _)     => "an implication"
+  :binary(:equivalence, _, _)     => "a biconditional"
+  :quantified(:universal, _, _)   => "a ∀ formula"
+  :quantified(:existential, _, _) => "an ∃ formula"
+}
+
 // Adds primes until the variable can't be mistaken for an outer one, or for a name in its scope.
 pub fn unused_variable(wanted: Str, body: Formula, variables: [Text]) -> Text {
   var variable: Text = wanted

@@ -1,0 +1,169 @@
+// The unknowns and names that a proof has in play, and unification.
+//
+// No two arbitrary names in a proof are alike. Each unknown remembers which of them were in scope
+// when it was made, and can only be settled by a term that keeps to those.
+import ./formula { Formula, Sequent, Term }
+import ./printer { describe, show, show_term, unused_variable }
+import ./refusal { refuse }
+
+type Unknown { may_use: List<Text>, solution: Term? = none }
+
+// Unknown n is at position n - 1.
+pub type Symbols {
+  unknowns: List<Unknown> = [],
+  arbitrary: Set<Text> = Set(),
+  constants: Set<Text> = Set(),
+}
+
+pub fn Symbols.new(statement: Sequent) -> Symbols {
+  var symbols = Symbols {}
+  for formula in statement.formulas() { symbols.reserve(formula.leaves()) }
+  symbols
+}
+
+pub fn Symbols.unknown_count(self) -> Size { @unknowns.size }
+
+// `scope` has the arbitrary names that it may use.
+pub fn Symbols.new_unknown(edit self, scope: [Text]) -> Term {
+  @unknowns.push(Unknown { may_use: copy scope })
+  :unknown(@unknowns.size)
+}
+
+// Returns the first of a to e, a1 to e1 and so on that the proof hasn't used.
+pub fn Symbols.new_name(edit self) -> Text {
+  var round = 0
+  loop {
+    for letter in "abcde".chars {
+      name = if round == 0 { "{letter}" } else { "{letter}{round}" }
+      if @constants.has(name) or @arbitrary.has(name) { continue }
+      @arbitrary.add(name)
+      return name
+    }
+
+    round += 1
+  }
+}
+
+// Replaces each unknown that has been settled.
+pub fn Symbols.fill_term(self, term: Term) -> Term {
+  match term {
+    :unknown(number) => if @unknowns[number - 1].solution is some(solution) {
+      @fill_term(solution)
+    } else {
+      term
+    }
+    :apply(function, arguments) => :apply(function, arguments.map(argument => @fill_term(argument)))
+    :bound(_) | :name(_) => term
+  }
+}
+
+pub fn Symbols.fill(self, formula: Formula) -> Formula {
+  match formula {
+    :truth(_) => formula
+    :atom(letter, arguments) => :atom(letter, arguments.map(argument => @fill_term(argument)))
+    :negation(body) => :negation(@fill(body))
+    :binary(connective, left, right) => :binary(connective, @fill(left), @fill(right))
+    :quantified(quantifier, variable, body) => :quantified(quantifier, variable, @fill(body))
+  }
+}
+
+// Accepts the leaves of something that the student typed at a goal with these names in scope.
+pub fn Symbols.admit(edit self, typed: [Term], scope: [Text]) {
+  for term in typed {
+    if term is :unknown(number) and not 1 <= number <= @unknowns.size {
+      refuse("There's no unknown ?{number}.")
+    }
+
+    for leaf in @fill_term(term).leaves() {
+      if leaf is :name(name) and @arbitrary.has(name) and not scope.has(name) {
+        refuse("{name} is arbitrary in another part of the proof, and can't be used here.")
+      }
+
+      if leaf is :unknown(number)
+          and @unknowns[number - 1].may_use.first_where(name => not scope.has(name)) is some(name) {
+        refuse(
+          "?{number} can't be used here, since it may yet stand for {name}, which is out of scope."
+        )
+      }
+    }
+  }
+
+  @reserve(typed)
+}
+
+// Keeps the constants among these leaves from being chosen as arbitrary names.
+fn Symbols.reserve(edit self, leaves: [Term]) {
+  for leaf in leaves {
+    if leaf is :name(name) and not @arbitrary.has(name) { @constants.add(name) }
+  }
+}
+
+// Settles unknowns so that the formulas become the same, or says where they can't. Some may have
+// been settled before a failure, so call this on a copy.
+pub fn Symbols.unify(edit self, first: Formula, second: Formula, variables: [Text] = []) {
+  match (first, second) {
+    (:truth(a), :truth(b)) if a == b => {}
+    (:atom(p, these), :atom(q, those))
+      if p == q and these.size == those.size => for position, term in these {
+        @unify_terms(term, those[position], variables)
+      }
+    (:negation(a), :negation(b)) => @unify(a, b, variables)
+    (:binary(c, a_left, a_right), :binary(d, b_left, b_right)) if c == d => {
+      @unify(a_left, b_left, variables)
+      @unify(a_right, b_right, variables)
+    }
+    (:quantified(q, _, a), :quantified(r, wanted, b)) if q == r => {
+      @unify(a, b, variables + [unused_variable(wanted, :binary(:conjunction, a, b), variables)])
+    }
+    (:atom(_, _) | :truth(_), :atom(_, _) | :truth(_)) =>
+      refuse("{show(first, variables)} isn't {show(second, variables)}.")
+    else => refuse(
+      "{show(first, variables)} is {describe(first)}, but {show(second, variables)} is {describe(second)}."
+    )
+  }
+}
+
+pub fn Symbols.unify_terms(edit self, first: Term, second: Term, variables: [Text] = []) {
+  (one, other) = (@fill_term(first), @fill_term(second))
+  if one == other { return }
+
+  match (one, other) {
+    // Of two unknowns, the older one stays on the screen.
+    (:unknown(a), :unknown(b)) => @settle(max(a, b), :unknown(min(a, b)), variables)
+    (:unknown(number), _) => @settle(number, other, variables)
+    (_, :unknown(number)) => @settle(number, one, variables)
+    (:apply(f, these), :apply(g, those))
+      if f == g and these.size == those.size => for position, term in these {
+        @unify_terms(term, those[position], variables)
+      }
+    else => refuse("{show_term(one, variables)} isn't {show_term(other, variables)}.")
+  }
+}
+
+fn Symbols.settle(edit self, number: Size, term: Term, variables: [Text]) {
+  may_use = @unknowns[number - 1].may_use
+  for leaf in term.leaves() {
+    if @objection(number, leaf, variables) is some(reason) {
+      refuse("?{number} can't be {show_term(term, variables)}, because {reason}.")
+    }
+
+    // Otherwise a name could get out later, through this inner unknown.
+    if leaf is :unknown(inner) {
+      @unknowns[inner - 1].may_use.retain(name => may_use.has(name))
+    }
+  }
+
+  @unknowns[number - 1].solution = term
+}
+
+// Returns why this leaf can't be part of what the unknown stands for.
+fn Symbols.objection(self, number: Size, leaf: Term, variables: [Text]) -> Text? {
+  match leaf {
+    :bound(level) => "the quantifier would capture {variables[level]}"
+    :unknown(inner) if inner == number => "it would contain itself"
+    :name(name) if @arbitrary.has(name) and not @unknowns[number - 1].may_use.has(name) => {
+      "the arbitrary name {name} would escape: ?{number} is also used where {name} isn't in scope"
+    }
+    else => none
+  }
+}
