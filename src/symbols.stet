@@ -113,7 +113,7 @@ pub fn Symbols.unify(edit self, first: Formula, second: Formula, variables: [Tex
       @unify(a_right, b_right, variables)
     }
     (:quantified(q, _, a), :quantified(r, wanted, b)) if q == r => {
-      @unify(a, b, variables + [unused_variable(wanted, :binary(:conjunction, a, b), variables)])
+      @unify(a, b, variables + [unused_variable(wanted, b, variables)])
     }
     (:atom(_, _) | :truth(_), :atom(_, _) | :truth(_)) =>
       refuse("{show(first, variables)} isn't {show(second, variables)}.")

@@ -1,0 +1,159 @@
+// What a student can do to one goal. A move becomes a rule of the kernel, once this module has
+// chosen its names and unknowns and done its unification.
+import ./formula { Formula, Term }
+import ./kernel { Rule, Subgoal }
+import ./parser
+import ./printer { describe, show }
+import ./refusal { refuse }
+import ./substitution { is_same }
+import ./symbols { Symbols }
+
+pub table GoalRule | label: Str | needs: Str {
+  true_intro       | "⊤I"       | "⊤"
+  and_intro        | "∧I"       | "A ∧ B"
+  or_intro_left    | "∨I left"  | "A ∨ B"
+  or_intro_right   | "∨I right" | "A ∨ B"
+  implies_intro    | "→I"       | "A → B"
+  iff_intro        | "↔I"       | "A ↔ B"
+  not_intro        | "¬I"       | "¬A"
+  forall_intro     | "∀I"       | "∀x A"
+  exists_intro     | "∃I"       | "∃x A"
+  contradiction    | "RAA"      | "A"
+}
+
+pub table AssumptionRule | label: Str   | needs: Str {
+  assumption             | "assumption" | "A"
+  false_elim             | "⊥E"         | "⊥"
+  and_elim               | "∧E"         | "A ∧ B"
+  or_elim                | "∨E"         | "A ∨ B"
+  implies_elim           | "→E"         | "A → B"
+  iff_elim               | "↔E"         | "A ↔ B"
+  not_elim               | "¬E"         | "¬A"
+  forall_elim            | "∀E"         | "∀x A"
+  exists_elim            | "∃E"         | "∃x A"
+}
+
+// A Text is what the student typed.
+pub type Move =
+  | on_goal(GoalRule)
+  | on_assumption(AssumptionRule, position: Size)
+  // Proves this formula first, and then assumes it.
+  | have(Text)
+  // Settles an unknown by hand, as in "?1 = f(a)".
+  | settle(Text)
+
+// `names` has the arbitrary names that are in scope. No settled unknown is left in the formulas.
+pub data Goal { assumptions: List<Formula>, conclusion: Formula, names: List<Text> = [] }
+
+// What a move comes to. Settling an unknown has no rule, and leaves the goal open.
+pub data Step { rule: Rule?, subgoals: List<Subgoal>, symbols: Symbols }
+
+// Returns what the move would do, or refuses it.
+pub fn attempt(move: Move, goal: Goal, before: Symbols) -> Step {
+  var symbols = copy before
+  rule = match move {
+    :on_goal(chosen) => goal_rule(chosen, goal, edit symbols)
+    :on_assumption(chosen, position) => assumption_rule(chosen, position, goal, edit symbols)
+    :have(typed) => {
+      formula = parser.parse_formula(typed)
+      symbols.admit(formula.leaves(), goal.names)
+      Rule.cut(symbols.fill(formula))
+    }
+    :settle(typed) => {
+      settle(typed, goal, edit symbols)
+      return Step { rule: none, subgoals: [], symbols }
+    }
+  }
+
+  // Unification has just made the goal the same as this assumption.
+  if rule is :assumption(_) { return Step { rule, subgoals: [], symbols } }
+
+  subgoals =
+    kernel.subgoals(rule, goal.assumptions, goal.conclusion) else refuse(misfit(move, goal))
+  Step { rule, subgoals, symbols }
+}
+
+pub fn fits(move: Move, goal: Goal, symbols: Symbols) -> Bool {
+  _ = attempt(move, goal, symbols) catch _ { return false }
+  true
+}
+
+// Returns the moves that need no typing and fit the goal.
+pub fn offers(goal: Goal, symbols: Symbols) -> List<Move> {
+  claim every move in result { attempt(move, goal, symbols) succeeds }
+
+  var moves: List<Move> = GoalRule.all.map(rule => Move.on_goal(rule))
+  for rule in AssumptionRule.all {
+    for position in 0..goal.assumptions.size { moves.push(:on_assumption(rule, position)) }
+  }
+
+  moves.filter(move => fits(move, goal, symbols))
+}
+
+// Returns the arbitrary name that the rule brings into scope.
+pub fn introduced_name(rule: Rule) -> Text? {
+  if rule is :forall_intro(name) | :exists_elim(_, name) { name } else { none }
+}
+
+fn goal_rule(chosen: GoalRule, goal: Goal, edit symbols: Symbols) -> Rule {
+  match chosen {
+    :true_intro => :true_intro
+    :and_intro => :and_intro
+    :or_intro_left => :or_intro_left
+    :or_intro_right => :or_intro_right
+    :implies_intro => :implies_intro
+    :iff_intro => :iff_intro
+    :not_intro => :not_intro
+    :forall_intro => :forall_intro(symbols.new_name())
+    :exists_intro => :exists_intro(symbols.new_unknown(goal.names))
+    :contradiction => :contradiction
+  }
+}
+
+fn assumption_rule(chosen: AssumptionRule, from: Size, goal: Goal, edit symbols: Symbols) -> Rule {
+  if from >= goal.assumptions.size { refuse("That assumption isn't in scope at this goal.") }
+
+  used = goal.assumptions[from]
+  match chosen {
+    :assumption => {
+      symbols.unify(used, goal.conclusion) catch problem {
+        refuse("Assumption {from + 1} doesn't match the goal: {problem.reason}")
+      }
+
+      :assumption(from)
+    }
+    :false_elim => :false_elim(from)
+    :and_elim => :and_elim(from)
+    :or_elim => :or_elim(from)
+    :implies_elim => {
+      ends_in_goal = used is :binary(:implication, _, right) and is_same(right, goal.conclusion)
+      if ends_in_goal { :modus_ponens(from) } else { :implies_elim(from) }
+    }
+    :iff_elim => :iff_elim(from)
+    :not_elim => :not_elim(from)
+    :forall_elim => :forall_elim(from, symbols.new_unknown(goal.names))
+    :exists_elim => :exists_elim(from, symbols.new_name())
+  }
+}
+
+fn settle(typed: Str, goal: Goal, edit symbols: Symbols) {
+  (left, some(right)) =
+    typed.cut('=') else refuse("Write an unknown, = and a term, as in ?1 = f(a).")
+  (unknown, term) = (parser.parse_term(left), parser.parse_term(right))
+  :unknown(number) = unknown else refuse("Write an unknown before the =, as in ?1 = f(a).")
+  symbols.admit([unknown] + term.leaves(), goal.names)
+  if symbols.fill_term(unknown) != unknown { refuse("?{number} is settled already.") }
+  symbols.unify_terms(unknown, term)
+}
+
+// The names that this module chooses are new, so the kernel can only object to a formula's form.
+fn misfit(move: Move, goal: Goal) -> Text {
+  match move {
+    :on_goal(rule) => "{rule.label} needs a goal of the form {rule.needs}, but {show(goal.conclusion)} is {describe(goal.conclusion)}."
+    :on_assumption(rule, position) => {
+      used = goal.assumptions[position]
+      "{rule.label} needs an assumption of the form {rule.needs}, but {show(used)} is {describe(used)}."
+    }
+    :have(_) | :settle(_) => panic("the kernel refused a move that fits any goal")
+  }
+}
