@@ -1,5 +1,7 @@
-// Formulas for generated tests. They have few letters and names, so that they often match or clash.
+// Helpers for tests. Generated formulas have few letters and names, so they often match or clash.
 import ./formula { Connective, Formula, Quantifier, Term }
+import ./moves { Move }
+import ./proof { Action, Proof }
 
 pub type Name = a | x | y
 pub type TermSketch = name(Name) | f(Name)
@@ -37,4 +39,23 @@ fn TermSketch.term(self, variables: [Name]) -> Term {
     }
     :f(name) => :apply("f", [TermSketch.name(name).term(variables)])
   }
+}
+
+// Returns the proof after these moves, each made at the first open goal.
+pub fn proof_after(claimed: Str, steps: [Move]) -> Proof {
+  var work = Proof.new(claimed)
+  for move in steps { work.apply(Action { goal: work.open_goals()[0], move }) }
+  work
+}
+
+// Returns an action that's on offer, chosen by the two numbers. It closes a goal if it can.
+pub fn some_action(work: Proof, goal_choice: u8, move_choice: u8) -> Action? {
+  open = work.open_goals()
+  if open.is_empty() { return none }
+
+  goal = open[goal_choice % open.size]
+  offered = moves.offers(work.goal(goal), work.symbols)
+  closing = offered.filter(move => move is :on_assumption(:assumption, _))
+  choices = if closing.is_empty() { offered } else { closing }
+  Action { goal, move: choices[move_choice % choices.size] }
 }

@@ -1,5 +1,4 @@
 import ./parser { parse_claim, parse_formula, parse_term }
-import ./refusal { Refusal }
 
 // The claim has the constant a. ?1 was made before the arbitrary name b, and ?2 and ?3 after it.
 fn sample() -> Symbols {

@@ -1,0 +1,128 @@
+import random
+import ./printer { show }
+import ./refusal { Refusal }
+import ./samples { proof_after, some_action }
+
+fn open_conclusions(work: Proof) -> List<Text> {
+  work.open_goals().map(id => show(work.goal(id).conclusion))
+}
+
+test "a proof is finished when its last goal closes, and not before" {
+  var work = proof_after("P & Q -> Q & P", [
+    :on_goal(:implies_intro),
+    :on_assumption(:and_elim, 0),
+    :on_goal(:and_intro),
+    :on_assumption(:assumption, 2),
+  ])
+  expect not work.is_finished() and open_conclusions(work) == ["P"]
+  work.apply(Action { goal: 4, move: :on_assumption(:assumption, 1) })
+  expect work.is_finished()
+  expect work.apply(Action { goal: 4, move: :on_goal(:contradiction) }) fails Refusal {
+    reason: "That isn't an open goal.",
+  }
+}
+
+test "an assumption stays in its branch" {
+  steps: List<Move> = [
+    :on_goal(:and_intro),
+    :on_goal(:implies_intro),
+    :on_assumption(:assumption, 0),
+  ]
+  expect proof_after("(P -> P) & P", steps).goal(2).assumptions.is_empty()
+  expect proof_after("(P -> P) & P", steps + [:on_assumption(:assumption, 0)]) fails Refusal { .. }
+}
+
+test "an unknown that one branch settles fills in the others" {
+  start: List<Move> = [:on_goal(:exists_intro), :on_goal(:and_intro)]
+  claimed = "P(f(a)) |- exists x. P(x) & Q(x)"
+  expect open_conclusions(proof_after(claimed, start)) == ["P(?1)", "Q(?1)"]
+  expect open_conclusions(proof_after(claimed, start + [:on_assumption(:assumption, 0)]))
+    == ["Q(f(a))"]
+  expect open_conclusions(proof_after(claimed, start + [:settle("?1 = c")])) == ["P(c)", "Q(c)"]
+  expect proof_after(claimed, start + [:settle("?1 = c"), :settle("?1 = d")]) fails Refusal {
+    reason: "?1 is settled already.",
+  }
+}
+
+test "an unknown may be left unsettled" {
+  expect proof_after("forall x P(x) |- exists x P(x)", [
+    :on_goal(:exists_intro),
+    :on_assumption(:forall_elim, 0),
+    :on_assumption(:assumption, 1),
+  ]).is_finished()
+}
+
+test "the quantifiers can't be swapped, in whatever order the rules are used" {
+  claimed = "forall x exists y R(x, y) |- exists y forall x R(x, y)"
+  (exists_intro, forall_intro) = (Move.on_goal(:exists_intro), Move.on_goal(:forall_intro))
+  (forall_elim, exists_elim) =
+    (Move.on_assumption(:forall_elim, 0), Move.on_assumption(:exists_elim, 1))
+  orders = [
+    [exists_intro, forall_intro, forall_elim, exists_elim],
+    [exists_intro, forall_elim, forall_intro, exists_elim],
+    [exists_intro, forall_elim, exists_elim, forall_intro],
+    [forall_elim, exists_intro, forall_intro, exists_elim],
+    [forall_elim, exists_intro, exists_elim, forall_intro],
+    [forall_elim, exists_elim, exists_intro, forall_intro],
+  ]
+  for order in orders {
+    var work = proof_after(claimed, order), reason = ""
+    work.apply(Action { goal: 4, move: :on_assumption(:assumption, 2) }) catch refusal {
+      reason = refusal.reason
+    }
+
+    expect reason.contains("would escape") and not work.is_finished()
+  }
+}
+
+fn keeps_names_in_scope(work: Proof) -> Bool {
+  arbitrary = work.nodes.filter_map(node => node.name)
+  every id in 0..work.nodes.size {
+    goal = work.goal(id)
+    outside = arbitrary.filter(name => not goal.names.has(name))
+    (goal.assumptions + [goal.conclusion]).all(
+      formula => not outside.any(name => formula.mentions(name))
+    )
+  }
+}
+
+const true_claims = [
+  "exists x forall y R(x, y) |- forall y exists x R(x, y)",
+  "forall x. P(x) & Q(f(x)) |- forall x exists y. Q(y) & P(x)",
+  "~exists x P(x) |- forall x ~P(x)",
+]
+
+const false_claims = [
+  "forall x exists y R(x, y) |- exists y forall x R(x, y)",
+  "exists x P(x), exists x Q(x) |- exists x. P(x) & Q(x)",
+  "forall x R(x, f(x)) |- exists y forall x R(x, y)",
+  "forall x. P(x) | Q(x) |- forall x P(x) | forall x Q(x)",
+  "exists x forall y. P(x) <-> P(y)",
+]
+
+// Makes moves at random, and returns whether they finished the proof.
+fn wander(claimed: Str, edit rng: random.Rng) -> Bool {
+  var work = Proof.new(claimed)
+  for _ in 0..16 {
+    work.apply(some_action(work, u8(rng.below(256)), u8(rng.below(256))) else break)
+  }
+
+  expect keeps_names_in_scope(work)
+  work.is_finished()
+}
+
+test "random moves keep names in scope, and finish true claims but never false ones" {
+  var rng = random.new(1)
+  for claimed in true_claims {
+    var finished = 0
+    for _ in 0..150 {
+      if wander(claimed, edit rng) { finished += 1 }
+    }
+
+    expect finished > 0
+  }
+
+  for claimed in false_claims {
+    for _ in 0..150 { expect not wander(claimed, edit rng) }
+  }
+}
