@@ -1,0 +1,61 @@
+import ./printer { show }
+import ./refusal { Refusal }
+import ./samples { Sketch, some_action }
+
+// Everything that a student can see of the proof.
+fn visible(editor: Editor) -> Text {
+  work = editor.now.proof.value
+  goals = work.reading_order().map(id => "{work.goal(id)} {work.is_open(id)}")
+  "{goals} {editor.now.selected} {work.symbols.unknown_count()} {work.is_finished()}"
+}
+
+fn selected_goal(editor: Editor) -> Text {
+  show(editor.now.proof.goal(editor.now.selected).conclusion)
+}
+
+test "undo takes a settled unknown back out of the other branches" {
+  var editor = Editor.new(Proof.new("P(a) |- exists x. P(x) & Q(x)"))
+  editor.apply(:on_goal(:exists_intro))
+  editor.apply(:on_goal(:and_intro))
+  editor.apply(:on_assumption(:assumption, 0))
+  expect selected_goal(editor) == "Q(a)"
+
+  expect editor.undo() and selected_goal(editor) == "P(?1)"
+  editor.select_open_goal(true)
+  expect selected_goal(editor) == "Q(?1)"
+  expect editor.redo() and selected_goal(editor) == "Q(a)" and not editor.redo()
+}
+
+test "a move that fails halfway through unifying settles nothing" {
+  var editor = Editor.new(Proof.new("R(a, b) |- exists x R(x, x)"))
+  editor.apply(:on_goal(:exists_intro))
+  expect editor.apply(:on_assumption(:assumption, 0)) fails Refusal { .. }
+  expect selected_goal(editor) == "R(?1, ?1)"
+}
+
+test "the selection goes round the open goals in both directions" {
+  var editor = Editor.new(Proof.new("(P & Q) & R")), seen = List<Text>()
+  editor.apply(:on_goal(:and_intro))
+  editor.apply(:on_goal(:and_intro))
+  for is_forward in [true, true, true, false, false] {
+    editor.select_open_goal(is_forward)
+    seen.push(selected_goal(editor))
+  }
+
+  expect seen == ["Q", "R", "P", "R", "Q"]
+}
+
+type Choices = List<(u8, u8)> where it.size <= 12
+
+test "undo retraces any moves exactly" (claimed: Sketch, choices: Choices) {
+  var editor = Editor.new(Proof.new(show(claimed.formula()))), seen = List<Text>()
+  for (goal_choice, move_choice) in choices {
+    action = some_action(editor.now.proof.value, goal_choice, move_choice) else break
+    editor.select(action.goal)
+    seen.push(visible(editor))
+    editor.apply(action.move)
+  }
+
+  for before in reverse seen { expect editor.undo() and visible(editor) == before }
+  expect not editor.undo()
+}
