@@ -45,6 +45,18 @@ pub type Move =
 // `names` has the arbitrary names that are in scope. No settled unknown is left in the formulas.
 pub data Goal { assumptions: List<Formula>, conclusion: Formula, names: List<Text> = [] }
 
+// Returns the numbers of the goal's unknowns: the conclusion's, and then the newest assumptions'.
+pub fn Goal.unknowns(self) -> List<Size> {
+  var numbers = List<Size>()
+  for formula in reverse @assumptions + [@conclusion] {
+    for leaf in formula.leaves() {
+      if leaf is :unknown(number) { numbers.push_unique(number) }
+    }
+  }
+
+  numbers
+}
+
 // What a move comes to. Settling an unknown has no rule, and leaves the goal open.
 pub data Step { rule: Rule?, subgoals: List<Subgoal>, symbols: Symbols }
 
@@ -88,6 +100,39 @@ pub fn offers(goal: Goal, symbols: Symbols) -> List<Move> {
   }
 
   moves.filter(move => fits(move, goal, symbols))
+}
+
+// Explains the near misses, for a rule that fits none of the assumptions.
+pub fn why_no_assumption_fits(rule: AssumptionRule, goal: Goal, symbols: Symbols) -> Text {
+  if goal.assumptions.is_empty() { return "There are no assumptions in scope at this goal." }
+  if rule != :assumption {
+    return "{rule.label} needs an assumption of the form {rule.needs}, and none in scope has that form."
+  }
+
+  var reasons = List<Text>()
+  for position, formula in reverse goal.assumptions {
+    if not has_same_head(formula, goal.conclusion) { continue }
+    _ = attempt(:on_assumption(rule, position), goal, symbols) catch refusal {
+      reasons.push(refusal.reason)
+    }
+  }
+
+  if not reasons.is_empty() { return reasons.first_items(3).join("\n") }
+  wanted = if goal.conclusion is :atom(letter, _) {
+    "atomic with the letter {letter}"
+  } else {
+    "{describe(goal.conclusion)}"
+  }
+
+  "The goal {show(goal.conclusion)} is {wanted}, and no assumption in scope is."
+}
+
+fn has_same_head(first: Formula, second: Formula) -> Bool {
+  if (first, second) is (:atom(p, _), :atom(q, _)) {
+    p == q
+  } else {
+    describe(first) == describe(second)
+  }
 }
 
 // Returns the arbitrary name that the rule brings into scope.

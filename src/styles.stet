@@ -1,5 +1,7 @@
-// The colors that the screens share.
+// The colors and small widgets that the screens share.
+import extra/term_ui as ui
 import extra/tui { Run, Style }
+import ./workspace { Notice }
 
 pub const plain = Style {}
 pub const muted = Style { dim: true }
@@ -25,3 +27,32 @@ pub fn formula_runs(text: Str, style: Style = plain) -> List<Run> {
 }
 
 const digits = ascii_set("0123456789")
+
+// Text that wraps beside its mark.
+pub fn marked(mark: Str, take text: List<Run>) {
+  ui.row(gap: 1, () => {
+    ui.label(mark, style: key, width: :fit)
+    ui.styled_text(text, width: :fill)
+  })
+}
+
+// The spaces don't break, so a key stays on the same row as its words.
+pub fn key_runs(name: Str, words: Str) -> List<Run> {
+  [run(name, key), run(" {words}".replace(" ", "\u{a0}") + "   ")]
+}
+
+pub fn key_line(keys: [(Str, Str)]) {
+  ui.styled_text(keys.flat_map(((name, words)) => key_runs(name, words)))
+}
+
+pub fn show_notice(notice: Notice) {
+  style = match notice.tone {
+    :plain => plain
+    :good => good
+    :bad => bad
+  }
+
+  if not notice.text.is_empty() {
+    ui.column(height: :at_most(6), () => ui.text(notice.text, style: style))
+  }
+}

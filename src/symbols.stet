@@ -23,6 +23,23 @@ pub fn Symbols.new(statement: Sequent) -> Symbols {
 
 pub fn Symbols.unknown_count(self) -> Size { @unknowns.size }
 
+pub fn Symbols.unsettled(self) -> List<Size> {
+  var numbers = List<Size>()
+  for position, unknown in @unknowns {
+    if unknown.solution is none { numbers.push(position + 1) }
+  }
+
+  numbers
+}
+
+pub fn Symbols.may_use(self, number: Size, name: Str) -> Bool {
+  @unknowns[number - 1].may_use.has(name)
+}
+
+pub fn Symbols.describe_solution(self, number: Size) -> Text? {
+  "?{number} is now {show_term(@fill_term(try @unknowns[number - 1].solution))}."
+}
+
 // `scope` has the arbitrary names that it may use.
 pub fn Symbols.new_unknown(edit self, scope: [Text]) -> Term {
   @unknowns.push(Unknown { may_use: copy scope })
@@ -161,7 +178,7 @@ fn Symbols.objection(self, number: Size, leaf: Term, variables: [Text]) -> Text?
   match leaf {
     :bound(level) => "the quantifier would capture {variables[level]}"
     :unknown(inner) if inner == number => "it would contain itself"
-    :name(name) if @arbitrary.has(name) and not @unknowns[number - 1].may_use.has(name) => {
+    :name(name) if @arbitrary.has(name) and not @may_use(number, name) => {
       "the arbitrary name {name} would escape: ?{number} is also used where {name} isn't in scope"
     }
     else => none

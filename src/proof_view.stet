@@ -1,0 +1,176 @@
+// The screen where a proof is edited, and its keys.
+import extra/term_ui as ui
+import extra/tui { Run }
+import ./keymap
+import ./moves { AssumptionRule, Goal, GoalRule, Move }
+import ./outline
+import ./printer
+import ./styles { formula_runs, run }
+import ./workspace { Menu, Question, Workspace }
+
+pub fn show(edit space: Workspace) {
+  if space.mode is :reading_help { return help_page(edit space) }
+
+  goal = space.proof().goal(space.editor.now.selected)
+  ui.row(height: :fill, () => {
+    ui.panel(
+      title(space),
+      width: :fill,
+      height: :fill,
+      () => ui.canvas((edit frame) => outline.draw(edit frame, space.editor.now)),
+    )
+    ui.panel("In scope", width: :percent(36), height: :fill, () => scope(space, goal))
+  })
+
+  match space.mode {
+    :choosing(menu) => menu_panel(edit space, menu)
+    :asking(question) => question_panel(edit space, question)
+    :editing | :reading_help => {
+      if space.is_at_open_goal() {
+        ui.panel("Rules that fit", () => ui.styled_text(offer_runs(space, goal)))
+      }
+
+      editing_keys(edit space)
+    }
+  }
+
+  styles.show_notice(space.notice)
+  styles.key_line(if space.mode is :editing { editing_help } else { question_help })
+}
+
+const editing_help = [
+  ("Tab", "next goal"),
+  ("u", "undo"),
+  ("U", "redo"),
+  ("k", "keys"),
+  ("q", "back"),
+]
+
+const question_help = [("Enter", "accept"), ("Esc", "cancel")]
+
+fn title(space: Workspace) -> Text {
+  if space.proof().is_finished() {
+    "Proof: finished"
+  } else {
+    "Proof: {space.proof().open_goals().size.with_noun("open goal", "open goals")}"
+  }
+}
+
+fn scope(space: Workspace, goal: Goal) {
+  var lines = List<(Text, Text)>()
+  for position, formula in goal.assumptions {
+    lines.push(("{position + 1}.", printer.show(formula)))
+  }
+
+  if lines.is_empty() { lines.push(("", "No assumptions")) }
+  if not goal.names.is_empty() { lines.push(("", "Arbitrary: {goal.names.join(", ")}")) }
+  if not goal.names.is_empty() {
+    for number in goal.unknowns() {
+      barred = goal.names.filter(name => not space.proof().symbols.may_use(number, name))
+      if not barred.is_empty() { lines.push(("", "?{number} can't use {barred.join(", ")}")) }
+    }
+  }
+
+  // The list is named after the goal, so that each goal's starts at its newest assumptions.
+  ui.scroll_list(
+    "scope {space.editor.now.selected}",
+    lines.size,
+    follows_end: true,
+    takes_focus: false,
+    at => {
+      (mark, text) = lines[at]
+      if mark.is_empty() {
+        ui.styled_text(formula_runs(text, styles.muted))
+      } else {
+        styles.marked(mark, formula_runs(text))
+      }
+    },
+  )
+}
+
+fn offer_runs(space: Workspace, goal: Goal) -> List<Run> {
+  offered = moves.offers(goal, space.proof().symbols)
+  var entries = List<(Text, Text)>()
+  for rule in AssumptionRule.all {
+    numbers = offered.filter_map(move => if move is :on_assumption(own, position) and own == rule {
+      some("{position + 1}")
+    } else {
+      none
+    })
+
+    listed = numbers.first_items(4).join(",") + if numbers.size > 4 { ",…" } else { "" }
+    if not numbers.is_empty() {
+      entries.push((keymap.assumption_key_name(rule), "{rule.label} {listed}"))
+    }
+  }
+
+  for move in offered {
+    if move is :on_goal(rule) { entries.push(("{keymap.goal_key(rule)}", rule.label)) }
+  }
+
+  entries.push(("h", "have"))
+  if not goal.unknowns().is_empty() { entries.push(("=", "settle")) }
+  entries.flat_map(((key, text)) => styles.key_runs(key, text))
+}
+
+fn editing_keys(edit space: Workspace) {
+  for rule in GoalRule.all {
+    if ui.is_pressed(:char(keymap.goal_key(rule))) { space.run(:move(:on_goal(rule))) }
+  }
+
+  for rule in AssumptionRule.all {
+    key: tui.Key = if keymap.assumption_key(rule) is some(letter) { :char(letter) } else { :enter }
+    if ui.is_pressed(key) { space.run(:use_assumption(rule)) }
+  }
+
+  if ui.is_pressed(:char('h')) { space.run(:ask(:formula_to_have)) }
+  if ui.is_pressed(:char('=')) { space.run(:ask(:unknown_to_settle)) }
+  if ui.is_pressed(:char('u')) { space.run(:undo) }
+  if ui.is_pressed(:char('U')) { space.run(:redo) }
+  if ui.is_pressed(:char('k')) { space.run(:help) }
+  if ui.is_pressed(:up) { space.run(:move_by(-1)) }
+  if ui.is_pressed(:down) { space.run(:move_by(1)) }
+  if ui.is_pressed(:tab) { space.run(:next_goal) }
+  if ui.is_pressed(:right) { space.run(:next_goal) }
+  if ui.is_pressed(:tab, mods: :shift) { space.run(:previous_goal) }
+  if ui.is_pressed(:left) { space.run(:previous_goal) }
+}
+
+fn menu_panel(edit space: Workspace, menu: Menu) {
+  ui.panel(menu.title, () => {
+    selected = ui.list("menu", menu.choices.size, menu.selected, height: :at_most(8), at => {
+      styles.marked("{menu.choices[at].number}.", formula_runs(menu.choices[at].text))
+    })
+
+    if edit space.mode is :choosing(current) { current.selected = selected }
+  })
+
+  for choice in menu.choices {
+    if choice.number <= 9 and ui.is_pressed(:char(Char(u8('0' + choice.number)))) {
+      space.run(:move(choice.move))
+    }
+  }
+
+  if ui.is_pressed(:enter) { space.run(:answer) }
+  if ui.is_pressed(:escape) { space.run(:cancel) }
+}
+
+fn question_panel(edit space: Workspace, question: Question) {
+  prompt = match question {
+    :formula_to_have => "Have: a formula to prove first, and then assume"
+    :unknown_to_settle => "Settle an unknown"
+  }
+
+  ui.panel(prompt, () => if ui.text_input("answer", edit space.typed) { space.run(:answer) })
+  if ui.is_pressed(:escape) { space.run(:cancel) }
+}
+
+const help_text: Str = embed "help.txt"
+
+fn help_page(edit space: Workspace) {
+  ui.panel("Keys", height: :fill, () => ui.scroll("help", () => ui.text(help_text.trim_end())))
+  styles.key_line([("↑↓", "scroll"), ("Esc", "back")])
+  if ui.is_pressed(:escape) or ui.is_pressed(:char('k')) or ui.is_pressed(:char('q')) {
+    space.run(:cancel)
+  }
+}
