@@ -3,6 +3,7 @@
 // The rest of the editor only proposes derivations. Whatever mistake it makes, it can't have a
 // false claim accepted here.
 import ./formula { Formula, Sequent, Term }
+import ./instances { Instance, is_instance, reinterpreted }
 import ./meaning { Place, World, follows, holds, holds_all, population, renamed, value }
 import ./substitution { agree, instantiate, is_same }
 
@@ -35,6 +36,7 @@ pub type Rule =
   | exists_elim(from: Size, name: Text)
   | contradiction
   | cut(Formula)
+  | lemma(Frozen<Theorem>, Instance)
 
 // What's left to prove after a rule. It may use the goal's assumptions as well as its own.
 pub data Subgoal { assumes: List<Formula> = [], conclusion: Formula }
@@ -73,6 +75,7 @@ pub fn subgoals(rule: Rule, assumptions: [Formula], goal: Formula) -> List<Subgo
   match rule {
     :forall_intro(name) => forall_intro(name, assumptions, goal)
     :exists_elim(from, name) => exists_elim(from, name, assumptions, goal)
+    :lemma(theorem, instance) => use_lemma(theorem.value, instance, assumptions, goal)
     else => {
       left = try if rule.assumption_used() is some(from) {
         eliminate(rule, try assumptions.get(from), goal)
@@ -207,6 +210,50 @@ fn exists_elim(from: Size, name: Text, assumptions: [Formula], goal: Formula) ->
   }
 
   [assume(instance, goal)]
+}
+
+// An instance of a theorem proves its conclusion, and leaves its assumptions to prove.
+// Only the claim reads `_assumptions`.
+fn use_lemma(
+  theorem: Theorem,
+  instance: Instance,
+  _assumptions: [Formula],
+  goal: Formula,
+) -> List<Subgoal>? {
+  claim if result is some(left) and all_follow(_assumptions, left) { follows(_assumptions, goal) }
+
+  statement = theorem.statement
+  if not is_goal(instance_of(statement.conclusion, instance), goal) { return none }
+
+  left = statement.assumptions.map(formula => show(instance_of(formula, instance)))
+  prove every world: World {
+    if all_follow(_assumptions, left) and holds_all(_assumptions, world) {
+      holds_all(statement.assumptions, reinterpreted(world, instance))
+    }
+  } by {
+    prove every at in 0..left.size {
+      if all_follow(_assumptions, left) and holds_all(_assumptions, world) {
+        holds(left[at].conclusion, world, [])
+      }
+    }
+  }
+
+  left
+}
+
+fn instance_of(formula: Formula, instance: Instance) -> Formula {
+  claim every world: World {
+    holds(result, world, []) == holds(formula, reinterpreted(world, instance), [])
+  }
+
+  applied = instance.apply(formula)
+  prove every world: World {
+    holds(applied, world, []) == holds(formula, reinterpreted(world, instance), [])
+  } by {
+    prove is_instance(applied, formula, instance, Place { world, picked: [] })
+  }
+
+  applied
 }
 
 fn is_goal(formula: Formula, goal: Formula) -> Bool {

@@ -50,3 +50,27 @@ test "an arbitrary name can't be one that's already in use" {
     :assumption(1),
   ])
 }
+
+test "a lemma proves just its instances" {
+  derivation = Derivation {
+    rule: :forall_elim(0, :name("a")),
+    branches: [Derivation { rule: :assumption(1) }],
+  }
+
+  theorem = certify(parse_claim("forall x P(x) |- P(a)"), derivation) else panic("it's true")
+  instance = Instance {
+    definitions: [
+      instances.Definition {
+        letter: "P",
+        arity: 1,
+        body: parser.parse_formula("exists y R(z, y, a)", ["z"]),
+      },
+    ],
+    constants: [instances.Constant { name: "a", term: :name("y") }],
+  }
+
+  rules: List<Rule> = [:lemma(Frozen.of(theorem), instance), :assumption(0)]
+  expect accepts("forall x exists z R(x, z, a) |- exists z R(y, z, a)", rules)
+  expect not accepts("forall x exists z R(x, z, a) |- exists y R(y, y, a)", rules)
+  expect not accepts("exists z R(b, z, a) |- exists z R(y, z, a)", rules)
+}

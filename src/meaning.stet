@@ -1,9 +1,15 @@
 // What it means for a formula to be true. The claims about substitution and about finished proofs
 // are stated in these terms, which call none of the program's code. None of this runs.
 import ./formula { Formula, Term }
+import ./instances { Definition }
 
 // A world has any finite number of things in it, and at least one. They're numbered from 0.
-pub spec data World { tables: Tables, names: List<Naming> }
+// With no layers, its tables say which facts are true.
+pub spec data World { tables: Tables, names: List<Naming>, layers: List<Layer> }
+
+// A layer defines some predicates by formulas about the layers after it. A lemma holds in these
+// worlds too, which is why its instances hold.
+pub spec data Layer { definitions: List<Definition>, names: List<Naming> }
 
 pub spec data Tables {
   last_thing: Int,
@@ -49,10 +55,12 @@ pub spec fn values(terms: [Term], world: World, picked: [Int]) -> [Int] {
 }
 
 pub spec fn holds(formula: Formula, world: World, picked: [Int]) -> Bool {
+  decreases (world.layers.size, size(formula))
+
   match formula {
     :truth(is_true) => is_true
     :atom(letter, arguments) =>
-      look_up(world.tables.facts, letter, values(arguments, world, picked)) != 0
+      is_fact(letter, values(arguments, world, picked), world.tables, world.layers)
     :negation(body) => not holds(body, world, picked)
     :binary(:conjunction, left, right) => holds(left, world, picked) and holds(right, world, picked)
     :binary(:disjunction, left, right) => holds(left, world, picked) or holds(right, world, picked)
@@ -65,6 +73,28 @@ pub spec fn holds(formula: Formula, world: World, picked: [Int]) -> Bool {
     :quantified(:existential, _, body) => any one in 0..population(world) {
       holds(body, world, picked + [one])
     }
+  }
+}
+
+spec fn is_fact(letter: Text, things: [Int], tables: Tables, layers: [Layer]) -> Bool {
+  decreases (layers.size, 0)
+
+  if layers.size == 0 { return look_up(tables.facts, letter, things) != 0 }
+  if layers[0].definitions.first_where(own => own.letter == letter and own.arity == things.size)
+      is some(definition) {
+    holds(definition.body, World { tables, names: layers[0].names, layers: layers[1..] }, things)
+  } else {
+    is_fact(letter, things, tables, layers[1..])
+  }
+}
+
+spec fn size(formula: Formula) -> Int {
+  claim result >= 1
+
+  match formula {
+    :truth(_) | :atom(_, _) => 1
+    :negation(body) | :quantified(_, _, body) => 1 + size(body)
+    :binary(_, left, right) => 1 + size(left) + size(right)
   }
 }
 

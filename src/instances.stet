@@ -1,0 +1,132 @@
+// Instances of a lemma, in which formulas stand for its predicate letters and terms for its
+// constants.
+import ./formula { Formula, Term }
+import ./meaning { Layer, Naming, Place, World, holds, named, population, value, values }
+import ./substitution { says_the_same, substitute, uses_only_outer }
+
+// The body's first `arity` variables are the letter's arguments.
+pub data Definition { letter: Text, arity: Size, body: Formula }
+pub data Constant { name: Text, term: Term }
+
+// A letter or a constant that isn't listed stands for itself.
+pub data Instance { definitions: List<Definition> = [], constants: List<Constant> = [] }
+
+// The formula lies under `depth` quantifiers.
+pub fn Instance.apply(self, formula: Formula, depth: Size = 0) -> Formula {
+  // Nothing is captured: the result says what the formula does once its letters are reinterpreted.
+  claim every place: Place {
+    if place.picked.size == depth { is_instance(result, formula, self, place) }
+  }
+
+  match formula {
+    :truth(_) => formula
+    :atom(letter, arguments) => {
+      terms = arguments.map(argument => @apply_to_term(argument))
+      prove every place: Place {
+        values(terms, place.world, place.picked)
+          == values(arguments, reinterpreted(place.world, self), place.picked)
+      }
+
+      definition = @definitions.first_where(own => own.letter == letter and own.arity == terms.size)
+        else return :atom(letter, terms)
+      defined = substitute(definition.body, terms, depth)
+      prove every place: Place {
+        if place.picked.size == depth { is_instance(defined, formula, self, place) }
+      } by {
+        if place.picked.size == depth {
+          prove says_the_same(defined, definition.body, terms, place, [])
+        }
+      }
+
+      defined
+    }
+    :negation(body) => :negation(@apply(body, depth))
+    :binary(connective, left, right) =>
+      :binary(connective, @apply(left, depth), @apply(right, depth))
+    :quantified(quantifier, variable, body) => {
+      applied = @apply(body, depth + 1)
+      prove every place: Place {
+        every one in 0..population(place.world) {
+          if place.picked.size == depth {
+            holds(applied, place.world, place.picked + [one])
+              == holds(body, reinterpreted(place.world, self), place.picked + [one])
+          }
+        }
+      } by {
+        if place.picked.size == depth {
+          prove is_instance(applied, body, self, Place { ..place, picked: place.picked + [one] })
+        }
+      }
+
+      :quantified(quantifier, variable, applied)
+    }
+  }
+}
+
+fn Instance.apply_to_term(self, term: Term) -> Term {
+  claim every place: Place {
+    value(result, place.world, place.picked)
+      == value(term, reinterpreted(place.world, self), place.picked)
+  }
+
+  match term {
+    :name(name) => {
+      prove every place: Place {
+        named(reinterpreted(place.world, self).names, name)
+          == thing_for(name, @constants, place.world)
+      } by {
+        first_naming_wins(name, @constants, place.world)
+      }
+
+      constant = @constants.first_where(own => own.name == name) else return term
+      if not uses_only_outer(constant.term, 0) { panic("a term has a variable that nothing binds") }
+      prove every place: Place {
+        value(constant.term, place.world, place.picked) == value(constant.term, place.world, [])
+      } by {
+        meaning.ignores_inner_variables(constant.term, place.world, [], place.picked)
+      }
+
+      constant.term
+    }
+    :apply(function, arguments) =>
+      :apply(function, arguments.map(argument => @apply_to_term(argument)))
+    :bound(_) | :unknown(_) => term
+  }
+}
+
+// The world in which each letter and constant means what the instance puts in its place.
+pub spec fn reinterpreted(world: World, instance: Instance) -> World {
+  World {
+    tables: world.tables,
+    names: namings(instance.constants, world) + world.names,
+    layers: [Layer { definitions: instance.definitions, names: world.names }] + world.layers,
+  }
+}
+
+pub spec fn is_instance(
+  applied: Formula,
+  formula: Formula,
+  instance: Instance,
+  place: Place,
+) -> Bool {
+  holds(applied, place.world, place.picked)
+    == holds(formula, reinterpreted(place.world, instance), place.picked)
+}
+
+spec fn namings(constants: [Constant], world: World) -> [Naming] {
+  constants.map(constant => Naming { name: constant.name, thing: value(constant.term, world, []) })
+}
+
+spec fn thing_for(name: Text, constants: [Constant], world: World) -> Int {
+  if constants.first_where(own => own.name == name) is some(constant) {
+    value(constant.term, world, [])
+  } else {
+    named(world.names, name)
+  }
+}
+
+proof fn first_naming_wins(name: Text, constants: [Constant], world: World) {
+  claim named(namings(constants, world) + world.names, name) == thing_for(name, constants, world)
+
+  if constants.size > 0 { first_naming_wins(name, constants[1..], world) }
+}
