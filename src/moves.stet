@@ -2,6 +2,7 @@
 // chosen its names and unknowns and done its unification.
 import ./formula { Formula, Term }
 import ./kernel { Rule, Subgoal }
+import ./lemmas { Citation }
 import ./parser
 import ./printer { describe, show }
 import ./refusal { refuse }
@@ -41,6 +42,7 @@ pub type Move =
   | have(Text)
   // Settles an unknown by hand, as in "?1 = f(a)".
   | settle(Text)
+  | lemma(Citation)
 
 // `names` has the arbitrary names that are in scope. No settled unknown is left in the formulas.
 pub data Goal { assumptions: List<Formula>, conclusion: Formula, names: List<Text> = [] }
@@ -71,6 +73,13 @@ pub fn attempt(move: Move, goal: Goal, before: Symbols) -> Step {
       symbols.admit(formula.leaves(), goal.names)
       Rule.cut(symbols.fill(formula))
     }
+    :lemma(citation) => {
+      if citation.answers.size != citation.open_letters().size {
+        refuse("{citation.name} needs a formula for each letter that the goal doesn't decide.")
+      }
+
+      Rule.lemma(citation.theorem, citation.instance_for(goal.conclusion, goal.names, edit symbols))
+    }
     :settle(typed) => {
       settle(typed, goal, edit symbols)
       return Step { rule: none, subgoals: [], symbols }
@@ -80,8 +89,8 @@ pub fn attempt(move: Move, goal: Goal, before: Symbols) -> Step {
   // Unification has just made the goal the same as this assumption.
   if rule is :assumption(_) { return Step { rule, subgoals: [], symbols } }
 
-  subgoals =
-    kernel.subgoals(rule, goal.assumptions, goal.conclusion) else refuse(misfit(move, goal))
+  subgoals = kernel.subgoals(rule, goal.assumptions, symbols.fill(goal.conclusion))
+    else refuse(misfit(move, goal))
   Step { rule, subgoals, symbols }
 }
 
@@ -199,6 +208,6 @@ fn misfit(move: Move, goal: Goal) -> Text {
       used = goal.assumptions[position]
       "{rule.label} needs an assumption of the form {rule.needs}, but {show(used)} is {describe(used)}."
     }
-    :have(_) | :settle(_) => panic("the kernel refused a move that fits any goal")
+    :have(_) | :settle(_) | :lemma(_) => panic("the kernel refused a move that was made to fit")
   }
 }

@@ -122,6 +122,7 @@ fn citation(work: Proof, reason: Reason) -> Text {
     :on_assumption(:assumption, position) => "{position + 1}"
     :on_assumption(rule, position) => "{rule.label} {position + 1}"
     :have(_) => "have"
+    :lemma(cited) => "lemma {cited.name}"
     :settle(_) => panic("settling an unknown closes no goal")
   }
 

@@ -115,6 +115,7 @@ fn Proof.derivation(self, id: Size) -> Derivation {
     :exists_intro(witness) => :exists_intro(@symbols.fill_term(witness))
     :forall_elim(from, term) => :forall_elim(from, @symbols.fill_term(term))
     :cut(formula) => :cut(@symbols.fill(formula))
+    :lemma(theorem, instance) => :lemma(theorem, @symbols.fill_instance(instance))
     else => reason.rule
   }
 

@@ -1,5 +1,6 @@
 // Helpers for tests. Generated formulas have few letters and names, so they often match or clash.
 import ./formula { Connective, Formula, Quantifier, Term }
+import ./lemmas { Lemma }
 import ./moves { Move }
 import ./proof { Action, Proof }
 
@@ -58,4 +59,48 @@ pub fn some_action(work: Proof, goal_choice: u8, move_choice: u8) -> Action? {
   closing = offered.filter(move => move is :on_assumption(:assumption, _))
   choices = if closing.is_empty() { offered } else { closing }
   Action { goal, move: choices[move_choice % choices.size] }
+}
+
+fn lemma(name: Str, claimed: Str, steps: [Move]) -> Lemma {
+  Lemma.new(name, proof_after(claimed, steps).theorem else panic("{name} isn't finished"))
+}
+
+fn by(position: Size) -> Move { :on_assumption(:assumption, position) }
+
+pub fn sample_lemmas() -> List<Lemma> {
+  [
+    lemma("swap", "P & Q -> Q & P", [
+      :on_goal(:implies_intro),
+      :on_assumption(:and_elim, 0),
+      :on_goal(:and_intro),
+      by(2),
+      by(1),
+    ]),
+    lemma("tollens", "P -> Q, ~Q |- ~P", [
+      :on_goal(:not_intro),
+      :on_assumption(:not_elim, 1),
+      :on_assumption(:implies_elim, 0),
+      by(2),
+    ]),
+    lemma("vacuous", "P <-> forall x P", [
+      :on_goal(:iff_intro),
+      :on_goal(:forall_intro),
+      by(0),
+      :on_assumption(:forall_elim, 0),
+      by(1),
+    ]),
+    lemma("diagonal", "forall x y R(x, y) |- forall x R(x, x)", [
+      :on_goal(:forall_intro),
+      :on_assumption(:forall_elim, 0),
+      :on_assumption(:forall_elim, 1),
+      by(2),
+    ]),
+    lemma("witness", "P(a) |- exists x P(x)", [:on_goal(:exists_intro), by(0)]),
+    lemma("both", "forall x. P(x) & Q(x) |- forall x P(x)", [
+      :on_goal(:forall_intro),
+      :on_assumption(:forall_elim, 0),
+      :on_assumption(:and_elim, 1),
+      by(2),
+    ]),
+  ]
 }

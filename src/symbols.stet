@@ -3,6 +3,7 @@
 // No two arbitrary names in a proof are alike. Each unknown remembers which of them were in scope
 // when it was made, and can only be settled by a term that keeps to those.
 import ./formula { Formula, Sequent, Term }
+import ./instances { Instance }
 import ./printer { describe, show, show_term, unused_variable }
 import ./refusal { refuse }
 
@@ -82,6 +83,12 @@ pub fn Symbols.fill(self, formula: Formula) -> Formula {
     :binary(connective, left, right) => :binary(connective, @fill(left), @fill(right))
     :quantified(quantifier, variable, body) => :quantified(quantifier, variable, @fill(body))
   }
+}
+
+pub fn Symbols.fill_instance(self, take instance: Instance) -> Instance {
+  for edit definition in instance.definitions { definition.body = @fill(definition.body) }
+  for edit constant in instance.constants { constant.term = @fill_term(constant.term) }
+  instance
 }
 
 // Accepts the leaves of something that the student typed at a goal with these names in scope.

@@ -1,0 +1,208 @@
+// Matching a lemma to a goal. This only proposes an instance, which the kernel then checks.
+import ./formula { Formula, Sequent, Term }
+import ./instances { Constant, Definition, Instance }
+import ./kernel { Derivation, Rule, Theorem }
+import ./parser
+import ./printer { show, unused_variable }
+import ./refusal { refuse }
+import ./substitution { instantiate }
+import ./symbols { Symbols }
+
+// The first reading is the theorem as it was proved. The others take its conclusion apart, so that
+// a lemma A → B also proves B from A. Saved proofs cite a reading by its position.
+pub data Lemma { name: Text, readings: List<Frozen<Theorem>> }
+
+// One use of a lemma. `answers` has a typed formula for each letter that the goal doesn't decide.
+pub data Citation { name: Text, reading: Size, theorem: Frozen<Theorem>, answers: List<Text> = [] }
+
+pub data Letter { name: Text, arity: Size }
+
+pub fn Lemma.new(name: Str, theorem: Theorem) -> Lemma {
+  Lemma { name, readings: readings(theorem) }
+}
+
+pub fn Lemma.cite(self, reading: Size) -> Citation {
+  Citation { name: @name, reading, theorem: @readings[reading] }
+}
+
+pub fn Letter.parameters(self) -> List<Text> {
+  List.filled_by(@arity, at => if @arity <= 3 { "{Char("xyz"[at])}" } else { "x{at + 1}" })
+}
+
+// Shows the letter with its parameters, as in "R(x, y)".
+pub fn Letter.heading(self) -> Text { show(:atom(@name, variables_up_to(@arity)), @parameters()) }
+
+// Returns the letters that only the lemma's assumptions have. The student says what they stand for.
+pub fn Citation.open_letters(self) -> List<Letter> {
+  decided = letters(@theorem.statement.conclusion)
+  var open = List<Letter>()
+  for letter in @theorem.statement.assumptions.flat_map(formula => letters(formula)) {
+    if not decided.has(letter) { open.push_unique(letter) }
+  }
+
+  open
+}
+
+// Returns the instance whose conclusion is the goal. `scope` has the goal's arbitrary names. Open
+// letters that have no answer yet are left as they are.
+pub fn Citation.instance_for(
+  self,
+  goal: Formula,
+  scope: [Text],
+  edit symbols: Symbols,
+) -> Instance {
+  var instance = match_conclusion(@theorem.statement, goal, scope, edit symbols) catch problem {
+    refuse(
+      "{@name} concludes {show(@theorem.statement.conclusion)}, which doesn't match the goal: {problem.reason}"
+    )
+  }
+
+  for position, letter in @open_letters() {
+    body = parser.parse_formula(@answers.get(position) else break, letter.parameters())
+    symbols.admit(body.leaves(), scope)
+    instance.definitions.push(Definition { letter: letter.name, arity: letter.arity, body })
+  }
+
+  symbols.fill_instance(instance)
+}
+
+fn match_conclusion(
+  statement: Sequent,
+  goal: Formula,
+  scope: [Text],
+  edit symbols: Symbols,
+) -> Instance {
+  var instance = Instance {}
+  for leaf in statement.formulas().flat_map(formula => formula.leaves()) {
+    if leaf is :name(name) and not instance.constants.any(constant => constant.name == name) {
+      instance.constants.push(Constant { name, term: symbols.new_unknown(scope) })
+    }
+  }
+
+  // A letter whose arguments are different variables has one possible meaning, so it goes first.
+  found = overlay(statement.conclusion, goal, [])
+  for place in found.filter(place => place.is_pattern())
+      + found.filter(place => not place.is_pattern()) {
+    (letter, arity) = (place.letter, place.arguments.size)
+    if instance.definitions.any(own => own.letter == letter and own.arity == arity) { continue }
+    if place.meaning() is some(body) {
+      instance.definitions.push(Definition { letter, arity, body })
+    }
+  }
+
+  symbols.unify(instance.apply(statement.conclusion), goal)
+  instance
+}
+
+// An atom of the lemma, the part of the goal that's in its place, and the variables around that.
+data Occurrence { letter: Text, arguments: List<Term>, target: Formula, variables: List<Text> }
+
+// Where the two differ in form this finds nothing, and unification says why.
+fn overlay(pattern: Formula, target: Formula, variables: [Text]) -> List<Occurrence> {
+  match (pattern, target) {
+    (:atom(letter, arguments), _) => [
+      Occurrence { letter, arguments, target, variables: copy variables },
+    ]
+    (:negation(a), :negation(b)) => overlay(a, b, variables)
+    (:binary(c, a_left, a_right), :binary(d, b_left, b_right)) if c == d =>
+      overlay(a_left, b_left, variables) + overlay(a_right, b_right, variables)
+    (:quantified(q, _, a), :quantified(r, wanted, b)) if q == r =>
+      overlay(a, b, variables + [unused_variable(wanted, b, variables)])
+    else => []
+  }
+}
+
+fn Occurrence.is_pattern(self) -> Bool {
+  @arguments.all(term => term is :bound(_) and @arguments.count(other => other == term) == 1)
+}
+
+// Returns what the letter has to stand for. One that's applied to other terms, as in P(a), could
+// mean many things, so it's only matched with another letter.
+fn Occurrence.meaning(self) -> Formula? {
+  if not @is_pattern() {
+    :atom(other, terms) = @target else return none
+    return if terms.size == @arguments.size {
+      :atom(other, variables_up_to(terms.size))
+    } else {
+      none
+    }
+  }
+
+  var parameters = List<Term>()
+  for level, variable in @variables {
+    position = @arguments.find(:bound(level))
+    if position is none and @target.leaves().has(:bound(level)) {
+      refuse(
+        "{@letter} would have to be {show(@target, @variables)}, but it can't depend on {variable}."
+      )
+    }
+
+    // A variable that isn't an argument doesn't occur, so any term can fill its place.
+    parameters.push(if position is some(at) { :bound(at) } else { :name(variable) })
+  }
+
+  substitution.substitute(@target, parameters, @arguments.size)
+}
+
+fn variables_up_to(count: Size) -> List<Term> { List.filled_by(count, level => Term.bound(level)) }
+
+fn letters(formula: Formula) -> List<Letter> {
+  match formula {
+    :truth(_) => []
+    :atom(name, arguments) => [Letter { name, arity: arguments.size }]
+    :negation(body) | :quantified(_, _, body) => letters(body)
+    :binary(_, left, right) => letters(left) + letters(right)
+  }
+}
+
+fn readings(theorem: Theorem) -> List<Frozen<Theorem>> {
+  (assumptions, next) = (theorem.statement.assumptions, theorem.statement.assumptions.size)
+  derived: List<Theorem> = match theorem.statement.conclusion {
+    :binary(:implication, left, right) => [
+      derive(theorem, assumptions + [left], right, :modus_ponens(next + 1), next),
+    ]
+    :binary(:equivalence, left, right) => [
+      derive(theorem, assumptions, :binary(:implication, left, right), :iff_elim(next), next + 1),
+      derive(theorem, assumptions, :binary(:implication, right, left), :iff_elim(next), next + 2),
+    ]
+    :quantified(:universal, _, body) => {
+      var symbols = Symbols.new(theorem.statement)
+      constant = Term.name(symbols.new_name())
+      [
+        derive(
+          theorem,
+          assumptions,
+          instantiate(body, constant),
+          :forall_elim(next, constant),
+          next + 1,
+        ),
+      ]
+    }
+    else => []
+  }
+
+  own: List<Frozen<Theorem>> = [Frozen.of(theorem)]
+  own + derived.flat_map(reading => readings(reading))
+}
+
+// Proves the conclusion by having the theorem's, using the rule on that, and closing the goal
+// that's left with the assumption at position `last`.
+fn derive(
+  theorem: Theorem,
+  assumptions: [Formula],
+  conclusion: Formula,
+  rule: Rule,
+  last: Size,
+) -> Theorem {
+  by_theorem = Derivation {
+    rule: :lemma(Frozen.of(theorem), Instance {}),
+    branches: List.filled_by(theorem.statement.assumptions.size, at => Derivation {
+      rule: :assumption(at),
+    }),
+  }
+
+  by_rule = Derivation { rule, branches: [Derivation { rule: :assumption(last) }] }
+  whole = Derivation { rule: :cut(theorem.statement.conclusion), branches: [by_theorem, by_rule] }
+  kernel.certify(Sequent { assumptions: copy assumptions, conclusion }, whole)
+    else panic("a reading follows from its theorem")
+}

@@ -1,0 +1,62 @@
+import ./moves { Move }
+import ./printer { show_sequent }
+import ./samples { proof_after, sample_lemmas }
+
+fn named(name: Str) -> Lemma {
+  sample_lemmas().first_where(lemma => lemma.name == name) else panic("there's no {name}")
+}
+
+fn using(name: Str, reading: Size = 0, answers: [Text] = []) -> Move {
+  :lemma(Citation { ..named(name).cite(reading), answers: copy answers })
+}
+
+// Returns the goals that are left, or else the refusal.
+fn left_by(claimed: Str, steps: [Move]) -> Text {
+  work = proof_after(claimed, steps) catch refusal { return refusal.reason }
+  work.open_goals().map(id => show(work.goal(id).conclusion)).join("; ")
+}
+
+test "a lemma can be read with its conclusion taken apart" {
+  expect named("vacuous").readings.map(theorem => show_sequent(theorem.statement))
+    == ["P ↔ ∀x P", "P → ∀x P", "P ⊢ ∀x P", "P ⊢ P", "∀x P → P", "∀x P ⊢ P"]
+}
+
+test "letters stand for formulas" {
+  expect proof_after("~A & (B | C) -> (B | C) & ~A", [using("swap")]).is_finished()
+  expect left_by("A & ~B", [using("swap", 1)]) == "¬B ∧ A"
+  expect left_by("exists y forall z. R(y, z) & Q(b)", [using("witness")]) == "∀z (R(?1, z) ∧ Q(b))"
+  expect left_by("S(b, b)", [using("diagonal", 1)]) == "∀x ∀y S(x, y)"
+}
+
+test "the student says what the goal doesn't decide" {
+  expect named("both").cite(0).open_letters().map(letter => letter.heading()) == ["Q(x)"]
+  expect left_by("~A", [using("tollens", 0, ["B & C"])]) == "A → B ∧ C; ¬(B ∧ C)"
+  expect left_by("forall y A(y)", [using("both", 0, ["exists y R(x, y)"])])
+    == "∀x (A(x) ∧ ∃y R(x, y))"
+  expect left_by("~A", [using("tollens")]).contains("needs a formula for each letter")
+}
+
+test "a lemma settles unknowns, and its own are settled later" {
+  expect proof_after("exists x. P(x) & Q -> Q & P(c)", [:on_goal(:exists_intro), using("swap")])
+    .is_finished()
+  expect proof_after("Q(f(c)) |- exists x Q(x)", [using("witness"), :on_assumption(:assumption, 0)])
+    .is_finished()
+}
+
+test "a refusal says what didn't match" {
+  expect left_by("A & B -> A & B", [using("swap")])
+    == "swap concludes P ∧ Q → Q ∧ P, which doesn't match the goal: B isn't A."
+  expect left_by("A | B", [using("swap", 1)])
+    .ends_with("Q ∧ P is a conjunction, but A ∨ B is a disjunction.")
+}
+
+test "a lemma can't capture a variable, or let a name escape" {
+  expect left_by("Q(x) |- forall x Q(x)", [using("vacuous", 2)])
+    .ends_with("P would have to be Q(x), but it can't depend on x.")
+  expect left_by("forall y Q(x)", [using("vacuous", 2)]) == "Q(x)"
+  expect left_by("exists x forall y. P(x) & Q -> Q & P(y)", [
+    :on_goal(:exists_intro),
+    :on_goal(:forall_intro),
+    using("swap"),
+  ]).contains("would escape")
+}
