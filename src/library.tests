@@ -1,0 +1,78 @@
+import ./printer { show }
+import ./refusal { Refusal }
+import ./samples { Sketch, proof_after, some_action }
+
+fn identity(name: Str, steps: Size = 2) -> Record {
+  moves: List<Move> = [:on_goal(:implies_intro), :on_assumption(:assumption, 0)]
+  Record.of(name, proof_after("P -> P", moves[..steps]))
+}
+
+fn with_lemma_and_user() -> Library {
+  var library = Library.new()
+  library.put(identity("same"), none)
+  lemma = library.entries[0].lemma else panic("it's finished")
+  library.put(Record.of("user", proof_after("A & B -> A & B", [:lemma(lemma.cite(0))])), none)
+  library
+}
+
+fn loaded(text: Str) -> Text {
+  library = Library.from_json(text) catch refusal { return refusal.reason }
+  "{library.entries.count(entry => entry.lemma is not none)} lemmas"
+}
+
+test "an edited file can't forge a lemma" {
+  saved = json.encode(Records { proofs: with_lemma_and_user().entries.map(entry => entry.record) })
+  expect loaded(saved) == "2 lemmas"
+  expect loaded(saved.replace("P -> P", "P -> Q"))
+    == `Step 2 of "same" is wrong: Assumption 1 doesn't match the goal: P isn't Q.`
+  expect loaded(saved.replace(`["same",0`, `["user",0`))
+    .ends_with(`There's no lemma called "user".`)
+  expect loaded(saved.replace(`["same",0`, `["same",9`)).ends_with("can't be read in that way.")
+  expect loaded(saved.replace(`"goal":1`, `"goal":7`)).ends_with("That isn't an open goal.")
+  expect loaded(saved.replace(`,{"goal":1,"move":{"on_assumption":["assumption",0]}}`, ""))
+    .ends_with("isn't finished.")
+  expect loaded(saved.replace("P -> P", "P ->")).starts_with(`The claim of "same" can't be read`)
+  expect loaded("shopping list").starts_with("It isn't a library of proofs")
+}
+
+test "only the draft that was continued is replaced" {
+  var library = Library.new()
+  library.put(identity("mine", 0), none)
+  library.put(identity("mine", 1), identity("mine", 0))
+  expect library.put(identity("mine"), identity("mine", 0)) fails Refusal {
+    reason: `Other work is saved as "mine".`,
+  }
+
+  library.put(identity("mine"), identity("mine", 1))
+  expect library.put(identity("mine", 1), identity("mine")) fails Refusal {
+    reason: `There's already a lemma called "mine".`,
+  }
+
+  expect library.put(identity(" "), none) fails Refusal { .. }
+  expect library.entries.size == 1 and library.free_name("mine") == "mine 2"
+}
+
+test "a lemma can't be deleted while another proof uses it" {
+  var library = with_lemma_and_user()
+  expect library.remove(identity("same")) fails Refusal {
+    reason: `"same" can't be deleted, because "user" uses it.`,
+  }
+
+  library.remove(library.entries[1].record)
+  library.remove(identity("same"))
+  expect library.entries.is_empty()
+}
+
+type Choices = List<(u8, u8)> where it.size <= 12
+
+test "any proof comes back as it was saved" (claimed: Sketch, choices: Choices) {
+  var work = Proof.new(show(claimed.formula())), library = Library.new()
+  for (goal, move) in choices { work.apply(some_action(work, goal, move) else break) }
+  library.put(Record.of("work", work), none)
+
+  again = Library.from_json(library.to_json())
+  editor = again.open(again.entries[0].record)
+  expect editor.now.proof.nodes == work.nodes
+    and editor.now.proof.is_finished() == work.is_finished()
+  expect editor.past.size == work.actions.size
+}

@@ -1,0 +1,43 @@
+// How a proof is saved: as its claim and the moves that were made. A record never says that a proof
+// is finished. That's found out by making its moves again, so an edited file can't forge a lemma.
+import json { Json }
+import ./moves { AssumptionRule, GoalRule, Move }
+import ./proof { Proof }
+
+pub type SavedMove =
+  | on_goal(GoalRule)
+  | on_assumption(AssumptionRule, position: Size)
+  | have(Text)
+  | settle(Text)
+  | lemma(name: Text, reading: Size, answers: List<Text>)
+
+// Goals are numbered in the order that they were made, from 0.
+pub data SavedStep { goal: Size, move: SavedMove }
+
+pub data Record { name: Text, source: Text, steps: List<SavedStep> }
+
+// Each proof comes after the lemmas that it uses.
+pub data Records { proofs: List<Record> = [] }
+pub Records is Json { is_saved = true }
+
+pub fn Record.of(name: Str, work: Proof) -> Record {
+  Record { name, source: work.source, steps: saved_steps(work) }
+}
+
+pub fn Record.cites(self, lemma: Str) -> Bool {
+  @steps.any(step => step.move is :lemma(name, _, _) and name == lemma)
+}
+
+pub fn saved_steps(work: Proof) -> List<SavedStep> {
+  work.actions.map(action => SavedStep { goal: action.goal, move: saved_move(action.move) })
+}
+
+fn saved_move(move: Move) -> SavedMove {
+  match move {
+    :on_goal(rule) => :on_goal(rule)
+    :on_assumption(rule, position) => :on_assumption(rule, position)
+    :have(typed) => :have(typed)
+    :settle(typed) => :settle(typed)
+    :lemma(citation) => :lemma(citation.name, citation.reading, citation.answers)
+  }
+}
