@@ -1,35 +1,55 @@
 // These tests run the real main on a fake terminal. Time is simulated, so waiting takes no time.
 import sockets { FakeSignals }
-import system { FakeEnv, FakeLog, FakeStdin, FakeStdout }
+import system { FakeDisk, FakeEnv, FakeLog, FakeStdin, FakeStdout }
 import unix { FakeTerminal }
 
-with Env = FakeEnv.new(),
+with Env = FakeEnv { vars: Map(), arguments: ["library.json"] },
+  Fs, Disk, FileInfo, FileControl = FakeDisk.new(),
   Log = FakeLog.new(),
   Signals = FakeSignals.new(),
   Stdin = FakeStdin { input: [], stays_open: true },
   Stdout, Console = FakeStdout.new(),
   Terminal = FakeTerminal.new()
 
-test "Esc quits, and the terminal is put back" {
-  // If the key were lost, the program would rightly keep running.
+fn saved_names() -> List<Text> {
+  Shelf.load("library.json").library.entries.map(entry => entry.record.name)
+}
+
+test "q quits, and the terminal is put back" {
+  // If the q were lost, the program would rightly keep running.
   run_as_written()
-  Stdin.after(1s, "P")
-  Stdin.after(2s, "\x1b")
+  Stdin.after(1s, "nP -> P\ri\rsame\r")
+  Stdin.after(2s, "qq")
   expect main() == 0 and Terminal.mode is :normal
-  expect Stdout.out.contains("Claim")
+  expect saved_names() == ["same"]
 }
 
-test "Ctrl-C isn't a success" {
+test "Ctrl-C isn't a success, and keeps unsaved work" {
   run_as_written()
-  Stdin.after(1s, "\x03")
-  expect main() == 130
+  Stdin.after(1s, "nP -> P\ri\x03")
+  expect main() == 130 and saved_names() == ["proof (recovered)"]
 }
 
-test "the terminal is put back after SIGTERM" {
+test "after SIGTERM the terminal is put back, and unsaved work is kept" {
   run_as_written()  // If the signal were lost, the program would rightly keep running.
-  Signals.after(1s, :term)
+  Stdin.after(1s, "nP -> P\rsmine\ri")
+  Signals.after(2s, :term)
   _ = main()
   expect Terminal.mode is :normal and Signals.exit_signal == :term
+  expect saved_names() == ["mine", "mine (recovered)"]
+}
+
+test "work that can't be saved at the end is printed" {
+  run_as_written()
+  Fs.free_bytes = 0
+  Stdin.after(1s, "nP -> P\ri\x03")
+  expect main() == 130 and Stdout.out.contains(`"source":"P -> P"`)
+}
+
+test "a file that isn't a library is left alone" {
+  run_as_written()
+  Fs.files["library.json"] = copy "shopping list".bytes
+  expect main() == 1 and Fs.files["library.json"] == "shopping list"
 }
 
 test "it says so if there's no terminal" {

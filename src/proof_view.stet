@@ -5,11 +5,12 @@ import ./keymap
 import ./moves { AssumptionRule, Goal, GoalRule, Move }
 import ./outline
 import ./printer
+import ./shelf { Shelf }
 import ./styles { formula_runs, run }
 import ./workspace { Menu, Question, Workspace }
 
-pub fn show(edit space: Workspace) {
-  if space.mode is :reading_help { return help_page(edit space) }
+pub fn show(edit space: Workspace, edit shelf: Shelf) {
+  if space.mode is :reading_help { return help_page(edit space, edit shelf) }
 
   goal = space.proof().goal(space.editor.now.selected)
   ui.row(height: :fill, () => {
@@ -23,30 +24,35 @@ pub fn show(edit space: Workspace) {
   })
 
   match space.mode {
-    :choosing(menu) => menu_panel(edit space, menu)
-    :asking(question) => question_panel(edit space, question)
-    :editing | :reading_help => {
+    :choosing(menu) => menu_panel(edit space, edit shelf, menu)
+    :asking(question) => question_panel(edit space, edit shelf, question)
+    :leaving => leaving_panel(edit space, edit shelf)
+    :reading_help | :closed => {}
+    :editing => {
       if space.is_at_open_goal() {
         ui.panel("Rules that fit", () => ui.styled_text(offer_runs(space, goal)))
       }
 
-      editing_keys(edit space)
+      editing_keys(edit space, edit shelf)
     }
   }
 
   styles.show_notice(space.notice)
-  styles.key_line(if space.mode is :editing { editing_help } else { question_help })
+  match space.mode {
+    :editing => styles.key_line(editing_help)
+    :leaving => styles.key_line([("y", "save"), ("n", "discard"), ("Esc", "stay")])
+    else => styles.key_line([("Enter", "accept"), ("Esc", "cancel")])
+  }
 }
 
 const editing_help = [
   ("Tab", "next goal"),
   ("u", "undo"),
   ("U", "redo"),
+  ("s", "save"),
   ("k", "keys"),
   ("q", "back"),
 ]
-
-const question_help = [("Enter", "accept"), ("Esc", "cancel")]
 
 fn title(space: Workspace) -> Text {
   if space.proof().is_finished() {
@@ -113,30 +119,32 @@ fn offer_runs(space: Workspace, goal: Goal) -> List<Run> {
   entries.flat_map(((key, text)) => styles.key_runs(key, text))
 }
 
-fn editing_keys(edit space: Workspace) {
+fn editing_keys(edit space: Workspace, edit shelf: Shelf) {
   for rule in GoalRule.all {
-    if ui.is_pressed(:char(keymap.goal_key(rule))) { space.run(:move(:on_goal(rule))) }
+    if ui.is_pressed(:char(keymap.goal_key(rule))) { space.run(:move(:on_goal(rule)), edit shelf) }
   }
 
   for rule in AssumptionRule.all {
     key: tui.Key = if keymap.assumption_key(rule) is some(letter) { :char(letter) } else { :enter }
-    if ui.is_pressed(key) { space.run(:use_assumption(rule)) }
+    if ui.is_pressed(key) { space.run(:use_assumption(rule), edit shelf) }
   }
 
-  if ui.is_pressed(:char('h')) { space.run(:ask(:formula_to_have)) }
-  if ui.is_pressed(:char('=')) { space.run(:ask(:unknown_to_settle)) }
-  if ui.is_pressed(:char('u')) { space.run(:undo) }
-  if ui.is_pressed(:char('U')) { space.run(:redo) }
-  if ui.is_pressed(:char('k')) { space.run(:help) }
-  if ui.is_pressed(:up) { space.run(:move_by(-1)) }
-  if ui.is_pressed(:down) { space.run(:move_by(1)) }
-  if ui.is_pressed(:tab) { space.run(:next_goal) }
-  if ui.is_pressed(:right) { space.run(:next_goal) }
-  if ui.is_pressed(:tab, mods: :shift) { space.run(:previous_goal) }
-  if ui.is_pressed(:left) { space.run(:previous_goal) }
+  if ui.is_pressed(:char('h')) { space.run(:ask(:formula_to_have), edit shelf) }
+  if ui.is_pressed(:char('=')) { space.run(:ask(:unknown_to_settle), edit shelf) }
+  if ui.is_pressed(:char('u')) { space.run(:undo, edit shelf) }
+  if ui.is_pressed(:char('U')) { space.run(:redo, edit shelf) }
+  if ui.is_pressed(:char('k')) { space.run(:help, edit shelf) }
+  if ui.is_pressed(:char('s')) { space.run(:save(false), edit shelf) }
+  if ui.is_pressed(:char('q')) { space.run(:leave, edit shelf) }
+  if ui.is_pressed(:up) { space.run(:move_by(-1), edit shelf) }
+  if ui.is_pressed(:down) { space.run(:move_by(1), edit shelf) }
+  if ui.is_pressed(:tab) { space.run(:next_goal, edit shelf) }
+  if ui.is_pressed(:right) { space.run(:next_goal, edit shelf) }
+  if ui.is_pressed(:tab, mods: :shift) { space.run(:previous_goal, edit shelf) }
+  if ui.is_pressed(:left) { space.run(:previous_goal, edit shelf) }
 }
 
-fn menu_panel(edit space: Workspace, menu: Menu) {
+fn menu_panel(edit space: Workspace, edit shelf: Shelf, menu: Menu) {
   ui.panel(menu.title, () => {
     selected = ui.list("menu", menu.choices.size, menu.selected, height: :at_most(8), at => {
       styles.marked("{menu.choices[at].number}.", formula_runs(menu.choices[at].text))
@@ -147,30 +155,46 @@ fn menu_panel(edit space: Workspace, menu: Menu) {
 
   for choice in menu.choices {
     if choice.number <= 9 and ui.is_pressed(:char(Char(u8('0' + choice.number)))) {
-      space.run(:move(choice.move))
+      space.run(:move(choice.move), edit shelf)
     }
   }
 
-  if ui.is_pressed(:enter) { space.run(:answer) }
-  if ui.is_pressed(:escape) { space.run(:cancel) }
+  if ui.is_pressed(:enter) { space.run(:answer, edit shelf) }
+  if ui.is_pressed(:escape) { space.run(:cancel, edit shelf) }
 }
 
-fn question_panel(edit space: Workspace, question: Question) {
-  prompt = match question {
+fn question_panel(edit space: Workspace, edit shelf: Shelf, question: Question) {
+  prompt: Text = match question {
     :formula_to_have => "Have: a formula to prove first, and then assume"
     :unknown_to_settle => "Settle an unknown"
+    :name_to_save(_) => if space.proof().is_finished() {
+      "Name your new lemma"
+    } else {
+      "Name this unfinished proof"
+    }
   }
 
-  ui.panel(prompt, () => if ui.text_input("answer", edit space.typed) { space.run(:answer) })
-  if ui.is_pressed(:escape) { space.run(:cancel) }
+  placeholder = if question is :name_to_save(_) { shelf.library.free_name(space.title) } else { "" }
+  ui.panel(prompt, () => if ui.text_input("answer", edit space.typed, placeholder: placeholder) {
+    space.run(:answer, edit shelf)
+  })
+
+  if ui.is_pressed(:escape) { space.run(:cancel, edit shelf) }
+}
+
+fn leaving_panel(edit space: Workspace, edit shelf: Shelf) {
+  ui.panel("Leaving", () => ui.text("Save this proof first?", style: styles.open))
+  if ui.is_pressed(:char('y')) { space.run(:save(true), edit shelf) }
+  if ui.is_pressed(:char('n')) { space.run(:discard, edit shelf) }
+  if ui.is_pressed(:escape) { space.run(:cancel, edit shelf) }
 }
 
 const help_text: Str = embed "help.txt"
 
-fn help_page(edit space: Workspace) {
+fn help_page(edit space: Workspace, edit shelf: Shelf) {
   ui.panel("Keys", height: :fill, () => ui.scroll("help", () => ui.text(help_text.trim_end())))
   styles.key_line([("↑↓", "scroll"), ("Esc", "back")])
   if ui.is_pressed(:escape) or ui.is_pressed(:char('k')) or ui.is_pressed(:char('q')) {
-    space.run(:cancel)
+    space.run(:cancel, edit shelf)
   }
 }

@@ -6,6 +6,7 @@ import ./workspace { Notice }
 pub const plain = Style {}
 pub const muted = Style { dim: true }
 pub const key = Style { color: :cyan, bold: true }
+pub const current = Style { color: :cyan, bold: true, underline: true }
 pub const open = Style { color: :yellow, bold: true }
 pub const good = Style { color: :green }
 pub const bad = Style { color: :red, bold: true }

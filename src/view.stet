@@ -1,26 +1,90 @@
-// The first screen, where a claim is typed.
+// The first screen, which lists the saved proofs, and its keys.
 import extra/term_ui as ui
-import ./app { App }
+import ./app { App, Tab }
 import ./parser
-import ./printer
+import ./printer { show_sequent }
 import ./proof_view
-import ./styles
+import ./records { Record }
+import ./styles { run }
 
 // This runs again after every key, so it changes the state only inside a handler.
 pub fn show(edit app: App) {
   if edit app.workspace is some(space) {
-    is_editing = space.mode is :editing
-    proof_view.show(edit space)
-    if is_editing and ui.is_pressed(:char('q')) { app.workspace = none }
+    proof_view.show(edit space, edit app.shelf)
+    if space.mode is :closed { app.workspace = none }
     return
   }
 
-  ui.panel("Claim", height: :fill, () => {
-    if ui.text_input("claim", edit app.typed) { app.start_typed_claim() }
-    ui.text(printer.show_sequent(parser.parse_claim(app.typed)) catch refusal { refusal.reason })
+  ui.panel("Natural deduction", height: :fill, () => {
+    ui.row(
+      gap: 1,
+      () => for tab in Tab.all {
+        ui.label(" {tab.title} ", style: if tab == app.tab { styles.current } else { styles.muted })
+      },
+    )
+    ui.separator()
+    if app.mode is :browsing { proof_list(edit app) }
+    if app.mode is :typing_claim { claim_form(edit app) }
+    if app.mode is :confirming_removal(record) { removal_question(edit app, record) }
   })
 
-  if ui.is_pressed(:escape) { ui.quit() }
   styles.show_notice(app.notice)
-  styles.key_line([("Enter", "prove it"), ("Esc", "quit")])
+  match app.mode {
+    :browsing => browsing_keys(edit app)
+    :typing_claim => styles.key_line([("Enter", "prove it"), ("Esc", "cancel")])
+    :confirming_removal(_) => styles.key_line([("y", "delete"), ("n", "keep")])
+  }
+
+  if ui.is_pressed(:escape) { app.run(:cancel) }
+}
+
+fn proof_list(edit app: App) {
+  entries = app.entries()
+  if entries.is_empty() { return ui.text(app.tab.when_empty, style: styles.muted) }
+
+  app.selected = ui.list(app.tab.name, entries.size, app.selected, at => {
+    entry = entries[at]
+    ui.row(gap: 1, () => {
+      ui.label(if entry.lemma is none { "…" } else { "✓" }, style: styles.good, width: :fixed(1))
+      ui.label(entry.record.name, width: :fixed(22))
+      ui.label(show_sequent(entry.statement), width: :fill)
+    })
+  })
+}
+
+fn browsing_keys(edit app: App) {
+  styles.key_line([
+    ("Enter", "open"),
+    ("←→", "lists"),
+    ("n", "new claim"),
+    ("d", "delete"),
+    ("q", "quit"),
+  ])
+  (at, count) = (Int(app.tab), Tab.all.size)
+  if ui.is_pressed(:right) { app.run(:show(Tab.all[(at + 1) % count])) }
+  if ui.is_pressed(:left) { app.run(:show(Tab.all[(at + count - 1) % count])) }
+  if ui.is_pressed(:enter) { app.run(:open) }
+  if ui.is_pressed(:char('n')) { app.run(:new_claim) }
+  if ui.is_pressed(:char('d')) { app.run(:ask_to_remove) }
+  if ui.is_pressed(:char('q')) { ui.quit() }
+}
+
+const notation: Str = embed "notation.txt"
+
+fn claim_form(edit app: App) {
+  ui.label("What do you want to prove?")
+  if ui.text_input("claim", edit app.typed, placeholder: "P & Q -> Q & P") { app.run(:start_claim) }
+
+  preview = run(show_sequent(parser.parse_claim(app.typed)), styles.good) catch refusal {
+    run(refusal.reason, styles.muted)
+  }
+
+  ui.column(height: :fixed(3), () => if not app.typed.is_blank() { ui.styled_text([preview]) })
+  ui.text(notation.trim_end())
+}
+
+fn removal_question(edit app: App, record: Record) {
+  ui.text("Delete \"{record.name}\"? This can't be undone.", style: styles.open)
+  if ui.is_pressed(:char('y')) { app.run(:remove) }
+  if ui.is_pressed(:char('n')) { app.run(:cancel) }
 }

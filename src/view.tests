@@ -1,13 +1,21 @@
 // A Session runs the view with no terminal.
+import system { FakeDisk, FakeLog }
+import ./shelf { Shelf }
+
+with Fs, Disk, FileInfo, FileControl = FakeDisk.new(), Log = FakeLog.new()
 
 const up = "\x1b[A"
 const down = "\x1b[B"
+const left = "\x1b[D"
 const shift_tab = "\x1b[Z"
 const escape = "\x1b"
 
-// Returns the text on the screen after these keys are typed.
-fn screen_after(keys: Str) -> Text {
-  var app = App.new(), session = ui.Session.new((80, 24))
+// Starts a new claim, which the keys begin with.
+fn screen_after(keys: Str) -> Text { run_with("n{keys}") }
+
+// Starts the program on the library so far, and returns the screen after these keys are typed.
+fn run_with(keys: Str) -> Text {
+  var app = App { shelf: Shelf.load("library.json") }, session = ui.Session.new((80, 24))
   session.send_keys(keys, uses_alt: false)
   frame = session.render((edit provider) => with ui.View = edit provider { show(edit app) })
   frame.text().replace("\u{a0}", " ")
@@ -65,3 +73,47 @@ test "an unknown is settled by hand, and undo unsettles it" {
 }
 
 test "k lists the keys" { expect screen_after("P\rk").contains("argue by cases") }
+
+fn saved_proofs() -> List<Text> {
+  Shelf.load("library.json").library.entries
+    .map(entry => "{entry.record.name}: {entry.open_goals} open")
+}
+
+test "a finished proof is named, and listed among the lemmas" {
+  expect screen_after("P -> P\ri\r").contains("Name your new lemma")
+  expect screen_after("P -> P\ri\rsame\r").contains(`saved as the lemma "same"`)
+  expect screen_after("Q -> Q\ri\rsame\r").contains(`There's already a lemma called "same".`)
+  expect run_with(left).contains("✓ same") and saved_proofs() == ["same: 0 open"]
+}
+
+test "a draft is resumed with its undo, and becomes a lemma when it's finished" {
+  _ = screen_after("P -> P & P\riasmine\r")
+  expect saved_proofs() == ["mine: 2 open"]
+  expect run_with("\ru").contains("▸ P ∧ P  open")
+  _ = run_with("\r\rs")
+  expect saved_proofs() == ["mine: 1 open"]
+  expect run_with("\r\r").contains("saved as the lemma") and saved_proofs() == ["mine: 0 open"]
+}
+
+test "leaving asks about unsaved work" {
+  expect screen_after("P -> Q\rq").contains("new claim")
+  expect screen_after("P -> Q\riq").contains("Save this proof first?")
+  expect screen_after("P -> Q\riqn").contains("new claim") and saved_proofs().is_empty()
+  expect screen_after("P -> Q\riqy\r").contains("… proof") and saved_proofs() == ["proof: 1 open"]
+}
+
+test "changing a lemma saves a copy, and deleting one asks first" {
+  _ = screen_after("P -> P\ri\rsame\r")
+  expect run_with(left + "\ruuq").contains("new claim")
+  _ = run_with(left + "\rucs\r")
+  _ = run_with(left + "dn")
+  expect saved_proofs() == ["same: 0 open", "same 2: 1 open"]
+  _ = run_with(left + "dy")
+  expect saved_proofs() == ["same 2: 1 open"]
+}
+
+test "a save that fails says so, and the work stays on the screen" {
+  Fs.free_bytes = 0
+  screen = screen_after("P -> P\ri\r\r")
+  expect screen.contains("The library can't be changed") and screen.contains("by →I")
+}

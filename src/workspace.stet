@@ -1,9 +1,12 @@
 // The state of the screen where a proof is edited, and what the student can do there.
 import ./editor { Editor }
+import ./library { Entry, Library }
 import ./moves { AssumptionRule, Goal, Move }
 import ./printer { show }
 import ./proof { Proof }
+import ./records { Record, saved_steps }
 import ./refusal { Refusal, refuse }
+import ./shelf { Shelf }
 import ./substitution { is_same }
 
 pub type Tone = plain | good | bad
@@ -13,12 +16,18 @@ pub data Notice { text: Text = "", tone: Tone = :plain }
 pub data Choice { number: Size, text: Text, move: Move }
 pub data Menu { title: Text, choices: List<Choice>, selected: Size = 0 }
 
-pub type Question = formula_to_have | unknown_to_settle
+pub type Question = formula_to_have | unknown_to_settle | name_to_save(then_leave: Bool)
 
-pub type Mode = editing | choosing(Menu) | asking(Question) | reading_help
+pub type Mode = editing | choosing(Menu) | asking(Question) | reading_help | leaving | closed
 
+// What this proof was when it was last opened or saved.
+pub data Saved { record: Record, is_lemma: Bool }
+
+// `title` is the name that it has, or the one to suggest.
 pub data Workspace {
   editor: Editor,
+  title: Text,
+  saved: Saved? = none,
   mode: Mode = :editing,
   typed: Text = "",
   notice: Notice = Notice {},
@@ -37,24 +46,52 @@ pub type Command =
   | previous_goal
   | move_by(lines: Int)
   | help
+  | save(then_leave: Bool)
+  | leave
+  | discard
+
+pub fn Workspace.resume(entry: Entry, library: Library) -> Workspace {
+  Workspace {
+    editor: library.open(entry.record),
+    title: entry.record.name,
+    saved: Saved { record: entry.record, is_lemma: entry.lemma is not none },
+  }
+}
+
+// Undoing part of a lemma, to look through it, makes nothing new to save.
+pub fn Workspace.has_unsaved_work(self) -> Bool {
+  steps = saved_steps(@proof())
+  saved = @saved else return not steps.is_empty()
+  if saved.is_lemma {
+    steps != saved.record.steps.first_items(steps.size)
+  } else {
+    steps != saved.record.steps
+  }
+}
 
 pub fn Workspace.proof(self) -> read Proof { @editor.now.proof.value }
 
 pub fn Workspace.is_at_open_goal(self) -> Bool { @proof().is_open(@editor.now.selected) }
 
-pub fn Workspace.run(edit self, command: Command) {
+pub fn Workspace.run(edit self, command: Command, edit shelf: Shelf) {
   @notice = Notice {}
-  @try_to_run(command) catch Refusal(refusal) {
+  was_finished = @proof().is_finished()
+  {
+    @try_to_run(command, edit shelf)
+    if @proof().is_finished() and not was_finished and @has_unsaved_work() {
+      @save(false, edit shelf)
+    }
+  } catch Refusal(refusal) {
     @notice = Notice { text: refusal.reason, tone: :bad }
   }
 }
 
-fn Workspace.try_to_run(edit self, command: Command) {
+fn Workspace.try_to_run(edit self, command: Command, edit shelf: Shelf) {
   match command {
     :move(move) => @make(move)
     :use_assumption(rule) => @use_assumption(rule)
     :ask(question) => @ask(question)
-    :answer => @answer()
+    :answer => @answer(edit shelf)
     :cancel => @mode = :editing
     :undo => if not @editor.undo() { refuse("There's nothing to undo.") }
     :redo => if not @editor.redo() { refuse("There's nothing to redo.") }
@@ -66,6 +103,9 @@ fn Workspace.try_to_run(edit self, command: Command) {
       if order.get(at + lines) is some(id) { @editor.select(id) }
     }
     :help => @mode = :reading_help
+    :save(then_leave) => @save(then_leave, edit shelf)
+    :leave => @mode = if @has_unsaved_work() { :leaving } else { :closed }
+    :discard => @mode = :closed
   }
 }
 
@@ -125,22 +165,63 @@ fn Workspace.use_assumption(edit self, rule: AssumptionRule) {
 }
 
 fn Workspace.ask(edit self, question: Question) {
-  goal = @open_goal()
   @typed = match question {
-    :formula_to_have => ""
+    :formula_to_have => {
+      _ = @open_goal()
+      ""
+    }
     :unknown_to_settle =>
-      "?{goal.unknowns().first() else refuse("There's no unknown at this goal.")} = "
+      "?{@open_goal().unknowns().first() else refuse("There's no unknown at this goal.")} = "
+    :name_to_save(_) => ""
   }
 
   @mode = :asking(question)
 }
 
 // A refused answer stays on the screen, to be corrected.
-fn Workspace.answer(edit self) {
+fn Workspace.answer(edit self, edit shelf: Shelf) {
   match @mode {
     :choosing(menu) => @make(menu.choices[menu.selected].move)
     :asking(:formula_to_have) => @make(:have(@typed))
     :asking(:unknown_to_settle) => @make(:settle(@typed))
-    :editing | :reading_help => @mode = :editing
+    :asking(:name_to_save(then_leave)) => {
+      name: Text = if @typed.is_blank() {
+        shelf.library.free_name(@title)
+      } else {
+        "{@typed.trim()}"
+      }
+
+      @save_as(name, then_leave, edit shelf)
+    }
+    :editing | :reading_help | :leaving | :closed => {}
+  }
+}
+
+// A draft is saved in place. Anything else needs a name, since a lemma is never replaced.
+fn Workspace.save(edit self, then_leave: Bool, edit shelf: Shelf) {
+  if @saved is some(saved) and saved.is_lemma and saved.record.steps == saved_steps(@proof()) {
+    @notice = Notice { text: "This is saved already." }
+    return
+  }
+
+  // If saving in place is refused, the question stays up, so that another name can be tried.
+  @ask(:name_to_save(then_leave))
+  if @saved is some(saved) and not saved.is_lemma {
+    @save_as(saved.record.name, then_leave, edit shelf)
+  }
+}
+
+fn Workspace.save_as(edit self, name: Str, then_leave: Bool, edit shelf: Shelf) {
+  (record, is_lemma) = (Record.of(name, @proof()), @proof().is_finished())
+  shelf.change(:put(record, @saved?.record))
+  (@title, @saved) = (record.name, Saved { record, is_lemma })
+  @mode = if then_leave { :closed } else { :editing }
+  @notice = Notice {
+    text: if is_lemma {
+      "Proved, and saved as the lemma \"{@title}\"."
+    } else {
+      "Saved as \"{@title}\"."
+    },
+    tone: :good,
   }
 }

@@ -1,0 +1,5 @@
+~P   P & Q   P | Q   P -> Q   P <-> Q   true   false      tightest first
+P, P -> Q |- Q                    premises come before |-
+R(a, f(x))                        predicates are capitals, terms are not
+forall x. P(x) -> Q(x)            after a dot, the scope runs to the end
+exists x P(x) -> Q                with no dot, it covers just P(x)
