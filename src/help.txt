@@ -9,6 +9,7 @@ e ∃I  ∃x A   prove A for an unknown    E ∃E  ∃x A   assume A for a new n
 t ⊤I  ⊤      nothing is left           X ⊥E  ⊥      closes any goal
 c RAA A      assume ¬A, prove ⊥        Enter        closes a goal it matches
 
+L  use a lemma, with any formulas in place of its letters
 h  have: prove a formula of your choice, and then assume it
 =  settle an unknown yourself, as in ?1 = f(a)
 

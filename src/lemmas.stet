@@ -144,7 +144,9 @@ fn Occurrence.meaning(self) -> Formula? {
   substitution.substitute(@target, parameters, @arguments.size)
 }
 
-fn variables_up_to(count: Size) -> List<Term> { List.filled_by(count, level => Term.bound(level)) }
+pub fn variables_up_to(count: Size) -> List<Term> {
+  List.filled_by(count, level => Term.bound(level))
+}
 
 fn letters(formula: Formula) -> List<Letter> {
   match formula {

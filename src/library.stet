@@ -29,6 +29,8 @@ pub fn Library.to_json(self) -> Text {
   json.pretty(json.encode(Records { proofs: @entries.map(entry => entry.record) })) + "\n"
 }
 
+pub fn Library.lemmas(self) -> List<Lemma> { @entries.filter_map(entry => entry.lemma) }
+
 pub fn Library.find(self, name: Str) -> Frozen<Entry>? {
   @entries.first_where(entry => entry.record.name == name)
 }

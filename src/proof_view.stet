@@ -2,6 +2,8 @@
 import extra/term_ui as ui
 import extra/tui { Run }
 import ./keymap
+import ./lemma_menu
+import ./library { Library }
 import ./moves { AssumptionRule, Goal, GoalRule, Move }
 import ./outline
 import ./printer
@@ -30,7 +32,10 @@ pub fn show(edit space: Workspace, edit shelf: Shelf) {
     :reading_help | :closed => {}
     :editing => {
       if space.is_at_open_goal() {
-        ui.panel("Rules that fit", () => ui.styled_text(offer_runs(space, goal)))
+        ui.panel(
+          "Rules that fit",
+          () => ui.styled_text(offer_runs(space, goal, shelf.library.value)),
+        )
       }
 
       editing_keys(edit space, edit shelf)
@@ -94,7 +99,7 @@ fn scope(space: Workspace, goal: Goal) {
   )
 }
 
-fn offer_runs(space: Workspace, goal: Goal) -> List<Run> {
+fn offer_runs(space: Workspace, goal: Goal, library: Library) -> List<Run> {
   offered = moves.offers(goal, space.proof().symbols)
   var entries = List<(Text, Text)>()
   for rule in AssumptionRule.all {
@@ -114,6 +119,10 @@ fn offer_runs(space: Workspace, goal: Goal) -> List<Run> {
     if move is :on_goal(rule) { entries.push(("{keymap.goal_key(rule)}", rule.label)) }
   }
 
+  if lemma_menu.has_one_that_fits(library.lemmas(), goal, space.proof().symbols) {
+    entries.push(("L", "lemma"))
+  }
+
   entries.push(("h", "have"))
   if not goal.unknowns().is_empty() { entries.push(("=", "settle")) }
   entries.flat_map(((key, text)) => styles.key_runs(key, text))
@@ -129,6 +138,7 @@ fn editing_keys(edit space: Workspace, edit shelf: Shelf) {
     if ui.is_pressed(key) { space.run(:use_assumption(rule), edit shelf) }
   }
 
+  if ui.is_pressed(:char('L')) { space.run(:choose_lemma, edit shelf) }
   if ui.is_pressed(:char('h')) { space.run(:ask(:formula_to_have), edit shelf) }
   if ui.is_pressed(:char('=')) { space.run(:ask(:unknown_to_settle), edit shelf) }
   if ui.is_pressed(:char('u')) { space.run(:undo, edit shelf) }
@@ -147,7 +157,16 @@ fn editing_keys(edit space: Workspace, edit shelf: Shelf) {
 fn menu_panel(edit space: Workspace, edit shelf: Shelf, menu: Menu) {
   ui.panel(menu.title, () => {
     selected = ui.list("menu", menu.choices.size, menu.selected, height: :at_most(8), at => {
-      styles.marked("{menu.choices[at].number}.", formula_runs(menu.choices[at].text))
+      choice = menu.choices[at]
+      text = formula_runs(choice.text, if choice.fits { styles.plain } else { styles.muted })
+      styles.marked(
+        "{choice.number}.",
+        if choice.detail.is_empty() {
+          text
+        } else {
+          text + formula_runs("\n{choice.detail}", styles.muted)
+        },
+      )
     })
 
     if edit space.mode is :choosing(current) { current.selected = selected }
@@ -167,6 +186,7 @@ fn question_panel(edit space: Workspace, edit shelf: Shelf, question: Question) 
   prompt: Text = match question {
     :formula_to_have => "Have: a formula to prove first, and then assume"
     :unknown_to_settle => "Settle an unknown"
+    :next_letter(citation) => "What does {citation.open_letters()[citation.answers.size].heading()} stand for in {printer.show_sequent(citation.theorem.statement)}?"
     :name_to_save(_) => if space.proof().is_finished() {
       "Name your new lemma"
     } else {

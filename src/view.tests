@@ -117,3 +117,18 @@ test "a save that fails says so, and the work stays on the screen" {
   screen = screen_after("P -> P\ri\r\r")
   expect screen.contains("The library can't be changed") and screen.contains("by →I")
 }
+
+test "a lemma is offered, asks for its open letters, and explains a refusal" {
+  expect screen_after("P\rL").contains("There are no lemmas yet.")
+  _ = screen_after("P -> Q, ~Q |- ~P\rnNI\rtollens\r")
+
+  start = "A -> B & C, ~(B & C) |- ~A\r"
+  expect screen_after(start).contains("L lemma")
+  expect screen_after(start + "L1").contains("What does Q stand for in P → Q, ¬Q ⊢ ¬P?")
+  expect screen_after(start + "L\rB &\r").contains("Expected a formula")
+  expect screen_after(start + "L\rB & C\r\r\r\r").contains("saved as the lemma")
+  expect run_with(left + "dy").contains(`"tollens" can't be deleted, because "proof" uses it.`)
+
+  expect not screen_after("A & B\r").contains("L lemma")
+  expect screen_after("A & B\rL1").contains("tollens concludes ¬P, which doesn't match the goal")
+}

@@ -1,5 +1,7 @@
 // The state of the screen where a proof is edited, and what the student can do there.
 import ./editor { Editor }
+import ./lemma_menu
+import ./lemmas { Citation }
 import ./library { Entry, Library }
 import ./moves { AssumptionRule, Goal, Move }
 import ./printer { show }
@@ -13,10 +15,14 @@ pub type Tone = plain | good | bad
 pub data Notice { text: Text = "", tone: Tone = :plain }
 
 // Pressing its number chooses it.
-pub data Choice { number: Size, text: Text, move: Move }
+pub data Choice { number: Size, text: Text, detail: Text = "", fits: Bool = true, move: Move }
 pub data Menu { title: Text, choices: List<Choice>, selected: Size = 0 }
 
-pub type Question = formula_to_have | unknown_to_settle | name_to_save(then_leave: Bool)
+pub type Question =
+  | formula_to_have
+  | unknown_to_settle
+  | next_letter(Citation)
+  | name_to_save(then_leave: Bool)
 
 pub type Mode = editing | choosing(Menu) | asking(Question) | reading_help | leaving | closed
 
@@ -37,6 +43,7 @@ pub type Command =
   | move(Move)
   // Finds the assumptions that the rule fits, and asks which to use if there are several.
   | use_assumption(AssumptionRule)
+  | choose_lemma
   | ask(Question)
   | answer
   | cancel
@@ -88,7 +95,8 @@ pub fn Workspace.run(edit self, command: Command, edit shelf: Shelf) {
 
 fn Workspace.try_to_run(edit self, command: Command, edit shelf: Shelf) {
   match command {
-    :move(move) => @make(move)
+    :move(move) => @choose(move)
+    :choose_lemma => @list_lemmas(shelf.library.value)
     :use_assumption(rule) => @use_assumption(rule)
     :ask(question) => @ask(question)
     :answer => @answer(edit shelf)
@@ -116,6 +124,27 @@ fn Workspace.open_goal(self) -> Goal {
   }
 
   @proof().goal(@editor.now.selected)
+}
+
+// A lemma may need answers first. Those so far are checked before the next is asked for.
+fn Workspace.choose(edit self, move: Move) {
+  if move is :lemma(citation) and citation.answers.size < citation.open_letters().size {
+    goal = @open_goal()
+    var trial = copy @proof().symbols
+    _ = citation.instance_for(goal.conclusion, goal.names, edit trial)
+    return @ask(:next_letter(citation))
+  }
+
+  @make(move)
+}
+
+fn Workspace.list_lemmas(edit self, library: Library) {
+  choices = lemma_menu.choices(library.lemmas(), @open_goal(), @proof().symbols)
+  if choices.is_empty() {
+    refuse("There are no lemmas yet. Each proof that you finish becomes one.")
+  }
+
+  @mode = :choosing(Menu { title: "Use which lemma?", choices })
 }
 
 fn Workspace.make(edit self, move: Move) {
@@ -172,7 +201,7 @@ fn Workspace.ask(edit self, question: Question) {
     }
     :unknown_to_settle =>
       "?{@open_goal().unknowns().first() else refuse("There's no unknown at this goal.")} = "
-    :name_to_save(_) => ""
+    :next_letter(_) | :name_to_save(_) => ""
   }
 
   @mode = :asking(question)
@@ -181,9 +210,11 @@ fn Workspace.ask(edit self, question: Question) {
 // A refused answer stays on the screen, to be corrected.
 fn Workspace.answer(edit self, edit shelf: Shelf) {
   match @mode {
-    :choosing(menu) => @make(menu.choices[menu.selected].move)
+    :choosing(menu) => @choose(menu.choices[menu.selected].move)
     :asking(:formula_to_have) => @make(:have(@typed))
     :asking(:unknown_to_settle) => @make(:settle(@typed))
+    :asking(:next_letter(citation)) =>
+      @choose(:lemma(Citation { ..citation, answers: citation.answers + [@typed] }))
     :asking(:name_to_save(then_leave)) => {
       name: Text = if @typed.is_blank() {
         shelf.library.free_name(@title)

@@ -1,0 +1,36 @@
+import ./proof { Action, Proof }
+import ./printer { show }
+import ./samples { Sketch, sample_lemmas, some_action }
+
+fn choices_at(work: Proof, goal: Size) -> List<Choice> {
+  choices(sample_lemmas(), work.goal(goal), work.symbols)
+}
+
+test "the lemmas that say the most come first, and those that don't fit last" {
+  listed = choices_at(Proof.new("~A(c)"), 0)
+  expect listed[0].text == "tollens: P → Q, ¬Q ⊢ ¬P"
+  expect listed[0].detail == "leaves A(c) → [Q], ¬[Q], once you've chosen Q"
+  expect listed.map(choice => choice.fits) == [true, true, true, false, false, false, false]
+}
+
+type Choices = List<(u8, u8)> where it.size <= 4
+
+test "a lemma can be used just when the menu says that it fits" (claimed: Sketch, steps: Choices) {
+  var work = Proof.new(show(claimed.formula()))
+  for (goal, move) in steps { work.apply(some_action(work, goal, move) else break) }
+  for goal in work.open_goals() {
+    for choice in choices_at(work, goal) {
+      :lemma(citation) = choice.move else panic("it lists lemmas")
+      answers = citation.open_letters().map(letter => "~{letter.heading()}")
+      var trial = copy work
+      is_used = {
+        trial.apply(Action { goal, move: :lemma(Citation { ..citation, answers }) })
+        true
+      } catch _ {
+        false
+      }
+
+      expect is_used == choice.fits
+    }
+  }
+}
