@@ -1,6 +1,6 @@
-// The first screen, which lists the saved proofs, and its keys.
+// The first screen, which lists the exercises and the saved proofs, and its keys.
 import extra/term_ui as ui
-import ./app { App, Tab }
+import ./app { App, Item, Tab }
 import ./parser
 import ./printer { show_sequent }
 import ./proof_view
@@ -39,17 +39,22 @@ pub fn show(edit app: App) {
 }
 
 fn proof_list(edit app: App) {
-  entries = app.entries()
-  if entries.is_empty() { return ui.text(app.tab.when_empty, style: styles.muted) }
+  items = app.items()
+  if items.is_empty() { return ui.text(app.tab.when_empty, style: styles.muted) }
 
-  app.selected = ui.list(app.tab.name, entries.size, app.selected, at => {
-    entry = entries[at]
+  app.selected = ui.list(app.tab.name, items.size, app.selected, at => {
+    item = items[at]
     ui.row(gap: 1, () => {
-      ui.label(if entry.lemma is none { "…" } else { "✓" }, style: styles.good, width: :fixed(1))
-      ui.label(entry.record.name, width: :fixed(22))
-      ui.label(show_sequent(entry.statement), width: :fill)
+      ui.label(progress_mark(item), style: styles.good, width: :fixed(1))
+      ui.label(item.name, width: :fixed(20))
+      ui.label(show_sequent(item.statement), width: :fill)
     })
   })
+}
+
+fn progress_mark(item: Item) -> Str {
+  entry = item.entry else return " "
+  if entry.lemma is none { "…" } else { "✓" }
 }
 
 fn browsing_keys(edit app: App) {

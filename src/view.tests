@@ -6,6 +6,7 @@ with Fs, Disk, FileInfo, FileControl = FakeDisk.new(), Log = FakeLog.new()
 
 const up = "\x1b[A"
 const down = "\x1b[B"
+const right = "\x1b[C"
 const left = "\x1b[D"
 const shift_tab = "\x1b[Z"
 const escape = "\x1b"
@@ -89,17 +90,19 @@ test "a finished proof is named, and listed among the lemmas" {
 test "a draft is resumed with its undo, and becomes a lemma when it's finished" {
   _ = screen_after("P -> P & P\riasmine\r")
   expect saved_proofs() == ["mine: 2 open"]
-  expect run_with("\ru").contains("▸ P ∧ P  open")
-  _ = run_with("\r\rs")
+  expect run_with(right + "\ru").contains("▸ P ∧ P  open")
+  _ = run_with(right + "\r\rs")
   expect saved_proofs() == ["mine: 1 open"]
-  expect run_with("\r\r").contains("saved as the lemma") and saved_proofs() == ["mine: 0 open"]
+  expect run_with(right + "\r\r").contains("saved as the lemma")
+    and saved_proofs() == ["mine: 0 open"]
 }
 
 test "leaving asks about unsaved work" {
   expect screen_after("P -> Q\rq").contains("new claim")
   expect screen_after("P -> Q\riq").contains("Save this proof first?")
   expect screen_after("P -> Q\riqn").contains("new claim") and saved_proofs().is_empty()
-  expect screen_after("P -> Q\riqy\r").contains("… proof") and saved_proofs() == ["proof: 1 open"]
+  expect screen_after("P -> Q\riqy\r" + right).contains("… proof")
+    and saved_proofs() == ["proof: 1 open"]
 }
 
 test "changing a lemma saves a copy, and deleting one asks first" {
@@ -131,4 +134,10 @@ test "a lemma is offered, asks for its open letters, and explains a refusal" {
 
   expect not screen_after("A & B\r").contains("L lemma")
   expect screen_after("A & B\rL1").contains("tollens concludes ¬P, which doesn't match the goal")
+}
+
+test "an exercise is resumed where it was left, and ticked when it's proved" {
+  expect run_with("d").contains("You've saved no work on this exercise.")
+  expect run_with("\riqy\r").contains("… identity")
+  expect run_with("\r\rq").contains("✓ identity") and saved_proofs() == ["identity: 0 open"]
 }
