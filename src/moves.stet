@@ -136,7 +136,7 @@ pub fn why_no_assumption_fits(rule: AssumptionRule, goal: Goal, symbols: Symbols
   "The goal {show(goal.conclusion)} is {wanted}, and no assumption in scope is."
 }
 
-fn has_same_head(first: Formula, second: Formula) -> Bool {
+pub fn has_same_head(first: Formula, second: Formula) -> Bool {
   if (first, second) is (:atom(p, _), :atom(q, _)) {
     p == q
   } else {

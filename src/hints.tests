@@ -1,0 +1,48 @@
+import ./editor { Editor }
+import ./exercises
+import ./printer { show }
+import ./samples { Sketch, proof_after }
+
+// Returns the last hint, or none if following them finished the proof.
+fn follow_hints(claimed: Str) -> Hint? {
+  var editor = Editor.new(Proof.new(claimed))
+  while not editor.now.proof.is_finished() {
+    expect editor.past.size < 200
+    next = hint(editor.now.proof.value, editor.now.selected)
+    :try_move(move) = next else return next
+    editor.apply(move)
+  }
+
+  none
+}
+
+test "following the hints finishes every exercise" {
+  set_time_limit(120s)
+  for exercise in exercises.all {
+    expect (exercise.name, follow_hints(exercise.source)) == (exercise.name, none)
+  }
+}
+
+test "a hint tells a false claim from a wrong turn" {
+  expect hint(Proof.new("P | Q -> P"), 0) == :false_claim("when P is false, Q is true")
+  expect hint(proof_after("P | ~P", [:on_goal(:or_intro_left)]), 1) == :dead_end("when P is false")
+}
+
+test "a hint doesn't settle an unknown in a way that spoils another goal" {
+  work = proof_after("P(a), P(b), P(c), Q(b) |- exists x. P(x) & Q(x)", [
+    :on_goal(:exists_intro),
+    :on_goal(:and_intro),
+  ])
+  expect hint(work, 2) == :try_move(:on_assumption(:assumption, 1))
+}
+
+test "there's no hint after an unknown was made too early" {
+  expect hint(proof_after("exists x P(x) |- exists x P(x)", [:on_goal(:exists_intro)]), 1)
+    == :nothing_found
+}
+
+test "hints that start a proof never lead it into a dead end" (sketch: Sketch) {
+  formula = show(sketch.formula())
+  expect follow_hints("{formula} |- ~~({formula}) & true") is none
+  expect follow_hints(formula) is not some(:dead_end(_))
+}

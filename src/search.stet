@@ -1,0 +1,193 @@
+// Searches for a proof by making the student's own moves, in order to suggest the first of them.
+//
+// A move that can't spoil a proof is made at once. Any other is a guess, and the search allows more
+// and more guesses in each branch, so that it finds a simple proof before a roundabout one.
+import ./formula { Formula }
+import ./kernel { Rule, Subgoal }
+import ./moves { AssumptionRule, Goal, Move }
+import ./substitution { instantiate, is_same }
+import ./symbols { Symbols }
+
+const most_guesses = 9
+
+// These keep a search to about a second, and within the stack. Work is counted in symbols handled.
+const most_work = 4_000_000
+const most_moves = 1000
+
+// A focused goal has just been given a formula by ∀E or →E, and has to use that next. Those rules
+// can always wait until their result is needed, so this loses no proofs.
+data Task { goal: Goal, guesses: Int, is_focused: Bool = false }
+
+type Search { work: Int = 0 }
+data OutOfTime {}
+
+// Returns a move that begins a proof of the goal, and leaves the others provable too. Those are the
+// goals that it shares unknowns with.
+pub fn first_move(goal: Goal, others: [Goal], symbols: Symbols) -> Move? {
+  var search = Search {}
+  for limit in 0..=most_guesses {
+    rest = others.map(other => Task { goal: other, guesses: limit })
+
+    // Guesses that only the others need would let this goal wander.
+    fewest = if others.is_empty() { limit } else { 0 }
+    for guesses in fewest..=limit {
+      found = search.solve(Task { goal, guesses }, rest, symbols) catch _ { return none }
+      if found is not none { return found }
+    }
+  }
+
+  none
+}
+
+fn Search.solve(edit self, task: Task, rest: [Task], symbols: Symbols) -> Move? {
+  max_depth most_moves
+
+  goal = Goal {
+    assumptions: task.goal.assumptions.map(formula => symbols.fill(formula)),
+    conclusion: symbols.fill(task.goal.conclusion),
+    names: task.goal.names,
+  }
+
+  @work += weight(goal.conclusion) + goal.assumptions.sum(formula => weight(formula)) + rest.size
+  if @work > most_work { fail OutOfTime {} }
+
+  // How a goal without unknowns is proved can't matter to the rest, so one proof of it is enough.
+  if not rest.is_empty() and goal.unknowns().is_empty() {
+    move = try @solve(task, [], symbols)
+    return if @solve_all(rest, symbols) { move } else { none }
+  }
+
+  for (move, cost) in candidates(goal, task.is_focused) {
+    if cost > task.guesses { continue }
+    step = moves.attempt(move, goal, symbols) catch _ { continue }
+    rule = step.rule else panic("the search settles nothing by hand")
+    var tasks = step.subgoals.map(subgoal => subtask(goal, rule, subgoal, task.guesses - cost))
+
+    // The focused branch settles unknowns, which narrows the search in the other.
+    if rule is :implies_elim(_) { tasks.reverse() }
+    if @solve_all(tasks + rest, step.symbols) { return move }
+  }
+
+  none
+}
+
+fn Search.solve_all(edit self, tasks: [Task], symbols: Symbols) -> Bool {
+  tasks.is_empty() or @solve(tasks[0], tasks[1..], symbols) is not none
+}
+
+fn subtask(parent: Goal, rule: Rule, subgoal: Subgoal, guesses: Int) -> Task {
+  var goal = Goal {
+    assumptions: parent.assumptions + subgoal.assumes,
+    conclusion: subgoal.conclusion,
+    names: parent.names,
+  }
+
+  if moves.introduced_name(rule) is some(name) { goal.names.push(name) }
+  Task {
+    goal,
+    guesses,
+    is_focused: rule is :forall_elim(_, _) | :implies_elim(_) and not subgoal.assumes.is_empty(),
+  }
+}
+
+// Returns the moves to try, each with the number of guesses that it counts as.
+fn candidates(goal: Goal, is_focused: Bool) -> List<(Move, Int)> {
+  if safe_move(goal) is some(move) { return [(move, 0)] }
+
+  (first, cost) = if is_focused { (goal.assumptions.size - 1, 0) } else { (0, 1) }
+  var matches = List<(Move, Int)>(), guesses = List<(Move, Int)>()
+  for position in reverse first..goal.assumptions.size {
+    formula = goal.assumptions[position]
+    if moves.has_same_head(formula, goal.conclusion) {
+      matches.push((:on_assumption(:assumption, position), 0))
+    }
+
+    if guess_on(formula, goal) is some(rule) {
+      guesses.push((:on_assumption(rule, position), cost))
+    }
+  }
+
+  if is_focused { return matches + guesses }
+
+  if goal.conclusion is :binary(:disjunction, _, _) {
+    matches.append([(:on_goal(:or_intro_left), 1), (:on_goal(:or_intro_right), 1)])
+  }
+
+  if goal.conclusion is :quantified(:existential, _, _) {
+    matches.push((:on_goal(:exists_intro), 1))
+  }
+
+  if goal.conclusion != :truth(false) and not assumes(goal, :negation(goal.conclusion)) {
+    guesses.push((:on_goal(:contradiction), 1))
+  }
+
+  matches + guesses
+}
+
+fn guess_on(assumption: Formula, goal: Goal) -> AssumptionRule? {
+  match assumption {
+    :binary(:implication, left, right)
+      if not assumes(goal, right) and not is_same(left, goal.conclusion) => :implies_elim
+    :negation(body) if not is_same(body, goal.conclusion) => :not_elim
+    :quantified(:universal, _, _) => :forall_elim
+    else => none
+  }
+}
+
+// Returns a move that keeps a provable goal provable, and hasn't been made already.
+fn safe_move(goal: Goal) -> Move? {
+  if goal.assumptions.find_where(formula => is_same(formula, goal.conclusion)) is some(position) {
+    return :on_assumption(:assumption, position)
+  }
+
+  match goal.conclusion {
+    :truth(true) => return :on_goal(:true_intro)
+    :binary(:implication, _, _) => return :on_goal(:implies_intro)
+    :negation(_) => return :on_goal(:not_intro)
+    :quantified(:universal, _, _) => return :on_goal(:forall_intro)
+    else => {}
+  }
+
+  for position, formula in goal.assumptions {
+    if safe_use(formula, goal) is some(rule) { return :on_assumption(rule, position) }
+  }
+
+  // The rules that branch come last, so that the work above is only done once.
+  if goal.conclusion is :binary(:conjunction, _, _) { return :on_goal(:and_intro) }
+  if goal.conclusion is :binary(:equivalence, _, _) { return :on_goal(:iff_intro) }
+  :on_assumption(:or_elim, try goal.assumptions.find_where(formula => {
+    formula is :binary(:disjunction, left, right)
+      and not assumes(goal, left)
+      and not assumes(goal, right)
+  }))
+}
+
+fn safe_use(assumption: Formula, goal: Goal) -> AssumptionRule? {
+  match assumption {
+    :truth(false) => :false_elim
+    :negation(body) if assumes(goal, body) => :not_elim
+    :binary(:conjunction, left, right) if not (assumes(goal, left) and assumes(goal, right)) =>
+      :and_elim
+    :binary(:implication, left, right) if assumes(goal, left) and not assumes(goal, right) =>
+      :implies_elim
+    :binary(:equivalence, left, right)
+      if not (assumes(goal, :binary(:implication, left, right))
+        and assumes(goal, :binary(:implication, right, left))) => :iff_elim
+    :quantified(:existential, _, body)
+      if not goal.names.any(name => assumes(goal, instantiate(body, :name(name)))) => :exists_elim
+    else => none
+  }
+}
+
+fn assumes(goal: Goal, wanted: Formula) -> Bool {
+  goal.assumptions.any(formula => is_same(formula, wanted))
+}
+
+fn weight(formula: Formula) -> Int {
+  match formula {
+    :truth(_) => 1
+    :atom(_, arguments) => 1 + arguments.sum(term => term.leaves().size)
+    :negation(body) | :quantified(_, _, body) => 1 + weight(body)
+    :binary(_, left, right) => 1 + weight(left) + weight(right)
+  }
+}
