@@ -1,7 +1,9 @@
 // A hint is the first move of a proof that has really been found, or a reason to stop trying.
 import ./countermodel
 import ./formula { Sequent }
+import ./keymap
 import ./moves { Goal, Move }
+import ./printer { show }
 import ./proof { Proof }
 import ./search
 
@@ -20,6 +22,24 @@ pub fn hint(work: Proof, id: Size) -> Hint {
   :try_move(
     search.first_move(goal, linked_goals(work, id), work.symbols) else return :nothing_found
   )
+}
+
+pub fn Hint.advice(self, goal: Goal) -> Text {
+  match self {
+    :try_move(:on_goal(:contradiction)) =>
+      "Try RAA (press {keymap.goal_key(:contradiction)}): suppose that the goal is false."
+    :try_move(:on_goal(rule)) => "Try {rule.label} (press {keymap.goal_key(rule)}), which proves a goal of the form {rule.needs}."
+    :try_move(:on_assumption(rule, position)) => {
+      verb = if rule == :assumption { "matching the goal with" } else { "{rule.label} on" }
+      "Try {verb} assumption {position + 1}, {show(goal.assumptions[position])} (press {keymap.assumption_key_name(rule)})."
+    }
+    :try_move(_) => panic("the search only uses rules")
+    :false_claim(world) => "The claim itself can't be proved. It fails {world}."
+    :dead_end(world) => "This goal is a dead end, so undo. It fails {world}."
+    :nothing_found if goal.unknowns().is_empty() =>
+      "No short proof was found. A lemma may help, or having a formula first."
+    :nothing_found => "No short proof was found. If an unknown came before a name that it needs, undo, and use ∀I and ∃E first."
+  }
 }
 
 // Returns the other open goals that settling this one's unknowns could affect, directly or not.

@@ -54,6 +54,7 @@ const editing_help = [
   ("Tab", "next goal"),
   ("u", "undo"),
   ("U", "redo"),
+  ("?", "hint"),
   ("s", "save"),
   ("k", "keys"),
   ("q", "back"),
@@ -143,6 +144,7 @@ fn editing_keys(edit space: Workspace, edit shelf: Shelf) {
   if ui.is_pressed(:char('=')) { space.run(:ask(:unknown_to_settle), edit shelf) }
   if ui.is_pressed(:char('u')) { space.run(:undo, edit shelf) }
   if ui.is_pressed(:char('U')) { space.run(:redo, edit shelf) }
+  if ui.is_pressed(:char('?')) { space.run(:hint, edit shelf) }
   if ui.is_pressed(:char('k')) { space.run(:help, edit shelf) }
   if ui.is_pressed(:char('s')) { space.run(:save(false), edit shelf) }
   if ui.is_pressed(:char('q')) { space.run(:leave, edit shelf) }

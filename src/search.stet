@@ -31,7 +31,7 @@ pub fn first_move(goal: Goal, others: [Goal], symbols: Symbols) -> Move? {
     // Guesses that only the others need would let this goal wander.
     fewest = if others.is_empty() { limit } else { 0 }
     for guesses in fewest..=limit {
-      found = search.solve(Task { goal, guesses }, rest, symbols) catch _ { return none }
+      found = search.solve(Task { goal: copy goal, guesses }, rest, symbols) catch _ { return none }
       if found is not none { return found }
     }
   }
@@ -45,7 +45,7 @@ fn Search.solve(edit self, task: Task, rest: [Task], symbols: Symbols) -> Move? 
   goal = Goal {
     assumptions: task.goal.assumptions.map(formula => symbols.fill(formula)),
     conclusion: symbols.fill(task.goal.conclusion),
-    names: task.goal.names,
+    names: copy task.goal.names,
   }
 
   @work += weight(goal.conclusion) + goal.assumptions.sum(formula => weight(formula)) + rest.size

@@ -1,4 +1,5 @@
 // A Session runs the view with no terminal.
+import random
 import system { FakeDisk, FakeLog }
 import ./shelf { Shelf }
 
@@ -140,4 +141,64 @@ test "an exercise is resumed where it was left, and ticked when it's proved" {
   expect run_with("d").contains("You've saved no work on this exercise.")
   expect run_with("\riqy\r").contains("… identity")
   expect run_with("\r\rq").contains("✓ identity") and saved_proofs() == ["identity: 0 open"]
+}
+
+test "? gives a hint" {
+  expect screen_after("P -> P\r?").contains("Try →I (press i)")
+  expect screen_after("P & Q |- P\r?").contains("Try ∧E on assumption 1, P ∧ Q (press A).")
+  expect screen_after("P | ~P\rl?").contains("dead end, so undo. It fails when P is false.")
+  expect screen_after("P\r?").contains("The claim itself can't be proved.")
+}
+
+// Each answer leaves any question that was open, so that the keys after it are commands again.
+const any_keys = [
+  "a",
+  "l",
+  "r",
+  "i",
+  "b",
+  "n",
+  "f",
+  "e",
+  "c",
+  "t",
+  "A",
+  "O",
+  "I",
+  "B",
+  "N",
+  "F",
+  "E",
+  "X",
+  "\r",
+  "\r",
+  "\t",
+  up,
+  down,
+  left,
+  "u",
+  "U",
+  "1",
+  "2",
+  "L",
+  "k",
+  "q",
+  "y",
+  "d",
+  escape,
+  "s\r",
+  "=f(a)\r" + escape,
+  "hP(?1) | Q(a)\r" + escape,
+]
+
+test "no keys cause a panic at any size, or spoil the library" (seed: u8) {
+  var rng = random.new(seed), app = App { shelf: Shelf.load("library.json"), selected: seed % 23 }
+  var session = ui.Session.new((rng.below(100), rng.below(30)))
+  session.send_keys("\r")
+  for _ in 0..60 {
+    session.send_keys(any_keys[rng.below(any_keys.size)], uses_alt: false)
+    _ = session.render((edit provider) => with ui.View = edit provider { show(edit app) })
+  }
+
+  expect saved_proofs().size == app.shelf.library.entries.size
 }

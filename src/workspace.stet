@@ -1,5 +1,6 @@
 // The state of the screen where a proof is edited, and what the student can do there.
 import ./editor { Editor }
+import ./hints
 import ./lemma_menu
 import ./lemmas { Citation }
 import ./library { Entry, Library }
@@ -52,6 +53,7 @@ pub type Command =
   | next_goal
   | previous_goal
   | move_by(lines: Int)
+  | hint
   | help
   | save(then_leave: Bool)
   | leave
@@ -109,6 +111,10 @@ fn Workspace.try_to_run(edit self, command: Command, edit shelf: Shelf) {
       order = @proof().reading_order()
       at = order.find(@editor.now.selected) else panic("every node is in the tree")
       if order.get(at + lines) is some(id) { @editor.select(id) }
+    }
+    :hint => {
+      goal = @open_goal()
+      @notice = Notice { text: hints.hint(@proof(), @editor.now.selected).advice(goal) }
     }
     :help => @mode = :reading_help
     :save(then_leave) => @save(then_leave, edit shelf)
