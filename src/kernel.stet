@@ -60,9 +60,14 @@ fn derives(derivation: Derivation, assumptions: [Formula], goal: Formula) -> Boo
   for done, subgoal in left {
     invariant all_follow(assumptions, left[..done])
 
-    if not derives(derivation.branches[done], assumptions + subgoal.assumes, subgoal.conclusion) {
-      return false
+    branch = derivation.branches[done]
+    is_derived = if subgoal.assumes.is_empty() {
+      derives(branch, assumptions, subgoal.conclusion)
+    } else {
+      derives(branch, assumptions + subgoal.assumes, subgoal.conclusion)
     }
+
+    if not is_derived { return false }
   }
 
   true

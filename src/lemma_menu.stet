@@ -46,6 +46,12 @@ pub fn has_one_that_fits(lemmas: [Lemma], goal: Goal, symbols: Symbols) -> Bool 
 
 // Says what the lemma would leave to prove, or returns none if it doesn't fit.
 fn preview(citation: Citation, goal: Goal, symbols: Symbols) -> Text? {
+  // Most readings fail here, which saves matching them and writing a refusal.
+  conclusion = citation.theorem.statement.conclusion
+  if conclusion is not :atom(_, _) and not moves.has_same_head(conclusion, goal.conclusion) {
+    return none
+  }
+
   var trial = copy symbols
   var instance = citation.instance_for(goal.conclusion, goal.names, edit trial) catch _ {
     return none

@@ -89,8 +89,14 @@ pub fn attempt(move: Move, goal: Goal, before: Symbols) -> Step {
   // Unification has just made the goal the same as this assumption.
   if rule is :assumption(_) { return Step { rule, subgoals: [], symbols } }
 
-  subgoals = kernel.subgoals(rule, goal.assumptions, symbols.fill(goal.conclusion))
-    else refuse(misfit(move, goal))
+  // Of the other rules, only a lemma can have settled any of the goal's unknowns.
+  found = if rule is :lemma(_, _) {
+    kernel.subgoals(rule, goal.assumptions, symbols.fill(goal.conclusion))
+  } else {
+    kernel.subgoals(rule, goal.assumptions, goal.conclusion)
+  }
+
+  subgoals = found else refuse(misfit(move, goal))
   Step { rule, subgoals, symbols }
 }
 
@@ -105,7 +111,11 @@ pub fn offers(goal: Goal, symbols: Symbols) -> List<Move> {
 
   var moves: List<Move> = GoalRule.all.map(rule => Move.on_goal(rule))
   for rule in AssumptionRule.all {
-    for position in 0..goal.assumptions.size { moves.push(:on_assumption(rule, position)) }
+    for position, formula in goal.assumptions {
+      // This saves writing a refusal, with the whole goal in it, for each assumption.
+      if rule == :assumption and not has_same_head(formula, goal.conclusion) { continue }
+      moves.push(:on_assumption(rule, position))
+    }
   }
 
   moves.filter(move => fits(move, goal, symbols))

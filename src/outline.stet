@@ -14,22 +14,40 @@ pub fn draw(edit frame: Frame, version: Version) {
   at = order.find(version.selected) else panic("every node is in the tree")
 
   // In a deep proof the outer levels go off the left edge, to leave room for the formulas.
-  most_levels = frame.columns / 4
-  hidden_levels = max(guides(work, version.selected).size + 2 - most_levels, 0)
+  hidden_levels = max(guides(work, version.selected).size + 2 - most_levels(frame.columns), 0)
 
-  var rows = List<Row>(), selected_row = 0
-  for id in order[max(at - frame.rows, 0)..min(at + frame.rows + 1, order.size)] {
-    var levels = guides(work, id)
-    levels.remove_range(0, min(hidden_levels, levels.size))
-    levels.truncate(most_levels)
-    var margin = Margin.new(levels)
-    for line in assumption_lines(work, id) { rows.append(margin.wrap(line, frame.columns)) }
-    if id == version.selected { selected_row = rows.size }
-    rows.append(margin.wrap(goal_line(work, id, id == version.selected), frame.columns))
+  // Only the nodes that could be in view are laid out.
+  var (rows, selected_row) = lay_out(version, version.selected, hidden_levels, frame.columns)
+  for id in order[at + 1..] {
+    if rows.size - selected_row >= frame.rows { break }
+    rows.append(lay_out(version, id, hidden_levels, frame.columns).0)
+  }
+
+  for id in reverse order[..at] {
+    if selected_row >= frame.rows { break }
+    (above, _) = lay_out(version, id, hidden_levels, frame.columns)
+    selected_row += above.size
+    rows = above + rows
   }
 
   top = max(min(selected_row - frame.rows / 2, rows.size - frame.rows), 0)
   for y, row in rows[top..].first_items(frame.rows) { frame.put_row(0, y, row) }
+}
+
+fn most_levels(columns: Size) -> Size { columns / 4 }
+
+// Returns a node's rows, and which of them its goal starts on.
+fn lay_out(version: Version, id: Size, hidden_levels: Size, columns: Size) -> (List<Row>, Size) {
+  work = version.proof.value
+  var levels = guides(work, id)
+  levels.remove_range(0, min(hidden_levels, levels.size))
+  levels.truncate(most_levels(columns))
+
+  var margin = Margin.new(levels), rows = List<Row>()
+  for line in assumption_lines(work, id) { rows.append(margin.wrap(line, columns)) }
+  goal_row = rows.size
+  rows.append(margin.wrap(goal_line(work, id, id == version.selected), columns))
+  (rows, goal_row)
 }
 
 // One level of indentation. `starts` is true on the first node of its branch.

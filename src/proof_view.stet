@@ -188,7 +188,7 @@ fn question_panel(edit space: Workspace, edit shelf: Shelf, question: Question) 
   prompt: Text = match question {
     :formula_to_have => "Have: a formula to prove first, and then assume"
     :unknown_to_settle => "Settle an unknown"
-    :next_letter(citation) => "What does {citation.open_letters()[citation.answers.size].heading()} stand for in {printer.show_sequent(citation.theorem.statement)}?"
+    :next_letter(citation) => "What does {citation.open_letters()[citation.answers.size].heading()} stand for in {citation.name}?"
     :name_to_save(_) => if space.proof().is_finished() {
       "Name your new lemma"
     } else {
@@ -197,8 +197,14 @@ fn question_panel(edit space: Workspace, edit shelf: Shelf, question: Question) 
   }
 
   placeholder = if question is :name_to_save(_) { shelf.library.free_name(space.title) } else { "" }
-  ui.panel(prompt, () => if ui.text_input("answer", edit space.typed, placeholder: placeholder) {
-    space.run(:answer, edit shelf)
+  ui.panel(prompt, () => {
+    if question is :next_letter(citation) {
+      ui.text(printer.show_sequent(citation.theorem.statement), style: styles.muted)
+    }
+
+    if ui.text_input("answer", edit space.typed, placeholder: placeholder) {
+      space.run(:answer, edit shelf)
+    }
   })
 
   if ui.is_pressed(:escape) { space.run(:cancel, edit shelf) }

@@ -128,7 +128,7 @@ test "a lemma is offered, asks for its open letters, and explains a refusal" {
 
   start = "A -> B & C, ~(B & C) |- ~A\r"
   expect screen_after(start).contains("L lemma")
-  expect screen_after(start + "L1").contains("What does Q stand for in P → Q, ¬Q ⊢ ¬P?")
+  expect screen_after(start + "L1").contains("What does Q stand for in tollens?")
   expect screen_after(start + "L\rB &\r").contains("Expected a formula")
   expect screen_after(start + "L\rB & C\r\r\r\r").contains("saved as the lemma")
   expect run_with(left + "dy").contains(`"tollens" can't be deleted, because "proof" uses it.`)

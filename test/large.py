@@ -1,0 +1,61 @@
+#!/usr/bin/env python3
+"""Types very large proofs into the built program, and checks that they're saved and read back."""
+import fcntl, json, os, pty, select, struct, subprocess, termios, time
+
+
+def run(name, keys, expected):
+    """Sends the keys, waits for the expected text to be drawn, and quits."""
+    ours, theirs = pty.openpty()
+    fcntl.ioctl(ours, termios.TIOCSWINSZ, struct.pack("HHHH", 24, 80, 0, 0))
+    os.set_blocking(ours, False)
+    start = time.monotonic()
+    child = subprocess.Popen([os.environ["PROGRAM"], "library.json"], stdin=theirs, stdout=theirs)
+    left, drawn, is_done = keys.encode(), b"", False
+    try:
+        while child.poll() is None:
+            assert time.monotonic() - start < 120, f"{name} didn't end: {drawn[-2000:]}"
+            if not left and not is_done and expected.encode() in drawn:
+                left, is_done = b"qq", True
+            can_type = left and b"Natural deduction" in drawn
+            readable, writable, _ = select.select([ours], [ours] if can_type else [], [], 0.05)
+            if readable:
+                drawn += os.read(ours, 1 << 16)
+            if writable:
+                left = left[os.write(ours, left[:256]):]
+    finally:
+        child.kill()
+        os.close(ours)
+        os.close(theirs)
+
+    assert child.wait() == 0 and b"panic" not in drawn.lower(), f"{name}: {drawn[-2000:]}"
+    print(f"{name}: {time.monotonic() - start:.1f} s")
+
+
+def saved():
+    with open("library.json") as file:
+        return json.load(file)["proofs"]
+
+
+def paste(text):
+    return f"\x1b[200~{text}\x1b[201~"
+
+
+size = int(os.environ.get("SIZE", 200))
+deep = "".join(f"P{n} -> " for n in range(size)) + "P0"
+run("a deep proof", "n" + paste(deep) + "\r" + "i" * size + "\rdeep\r", 'lemma "deep"')
+wide = " & ".join(["P"] * size)
+run("a wide proof", "n" + paste("P |- " + wide) + "\r" + "a\r" * (size - 1) + "\rwide\r", 'lemma "wide"')
+assert [len(proof["steps"]) for proof in saved()] == [size + 1, 2 * size - 1]
+run("both read back", "\x1b[D\rq\x1b[B\r", "Proof: finished")
+
+# This one has no proof, and no finite countermodel either, so both searches run to their limits.
+endless = "forall x exists y R(x, y), forall x y z. R(x, y) & R(y, z) -> R(x, z) |- exists x R(x, x)"
+run("a hopeless hint", "n" + paste(endless) + "\r?", "No short proof")
+
+os.remove("library.json")
+run("one lemma", "\x1b[B\riAa\r\r\r", "saved as the lemma")
+[lemma] = saved()
+with open("library.json", "w") as file:
+    json.dump({"proofs": [{**lemma, "name": f"lemma {n}"} for n in range(5 * size)]}, file)
+run("a large library", "nA & B -> B & A\rL\rlast\r", 'lemma "last"')
+assert len(saved()) == 5 * size + 1
