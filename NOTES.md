@@ -12,3 +12,21 @@
 5. Every rule and lemma that I'm offered works when I choose it. One that's refused tells me what didn't match, and changes nothing.
 6. Undo puts back everything that the step changed, in every branch.
 7. What I've saved comes back as I left it, and is never overwritten by other work.
+
+## Other rules
+- ¬E and ⊥E work on any goal, and not only on ⊥.
+- →E on an implication that ends in the goal leaves just its antecedent to prove.
+- A proof may finish with an unknown unsettled, since any thing will do.
+- The editor chooses arbitrary names, and never one that the proof has used.
+- Enter takes an assumption that's exactly the goal without asking. Otherwise a rule that fits several assumptions asks which.
+- A letter with a different number of arguments is a different letter.
+- A lemma that concludes A → B also proves B from A. Likewise ↔ works in both directions, and ∀ for any term. The student is asked for any letter that the goal doesn't decide.
+- A lemma's letter that's only applied to terms other than distinct variables, as in P(a), matches only another letter with as many arguments.
+- Lemmas that don't fit are listed last and marked, and choosing one says why not.
+- A draft is saved in place, and becomes a lemma as soon as it's finished. A lemma is never replaced: a changed one is saved under another name. It can't be deleted while a saved proof uses it.
+- A saved proof reopens with its steps ready to undo. Steps that were undone aren't saved.
+- An exercise opens the saved proof of the same claim, if there is one.
+- After Ctrl-C or a signal, unsaved steps are kept as "NAME (recovered)". If that can't be saved, it's printed.
+- If the library's file is damaged or has a wrong step, the program says where, exits with 1 and leaves the file alone.
+- A formula that's nested 1,000 deep is refused. Nothing limits the size of the terms that unification builds.
+- Hints don't use lemmas. They give up after a fixed amount of work, and look for countermodels of up to three things.

@@ -1,3 +1,59 @@
 # deduce
 
-A full-screen editor for natural deduction proofs in first-order logic.
+A full-screen editor for natural deduction proofs in classical first-order logic. You work backward from a claim, one key for each rule. The proof grows as a tree, with the assumptions in scope beside it. Finished proofs become lemmas for later ones, and unfinished ones can be saved.
+
+    stet build
+    tmp/main                # keeps your proofs in ~/.local/share/deduce/library.json, or under $XDG_DATA_HOME
+    tmp/main course.json    # or in a file of your choice
+
+It opens on 23 exercises. Try "and commutes": press Down and Enter, then `i`, `A`, `a`, Enter, Enter, and Enter once more to save it as a lemma.
+
+    ▸ P ∧ Q → Q ∧ P  by →I
+    └ 1. P ∧ Q
+      ⊢ Q ∧ P  by ∧E 1
+      2. P
+      3. Q
+      ⊢ Q ∧ P  by ∧I
+      ├ ⊢ Q  by 3
+      └ ⊢ P  by 2
+
+## Notation
+Press `n` on the first screen to type a claim of your own. It's shown back to you as it was understood.
+
+| Type | For |
+|-|-|
+| `~P`, `P & Q`, `P \| Q`, `P -> Q`, `P <-> Q` | the connectives, tightest first. They group to the right |
+| `true`, `false` | ⊤ and ⊥ |
+| `R(a, f(x))` | a predicate, which starts with a capital, and terms, which are in lower case |
+| `forall x. P(x) -> Q(x)` | a quantifier whose scope runs as far right as it can |
+| `exists x P(x) -> Q` | one with no dot, which covers just `P(x)` |
+| `P, P -> Q \|- Q` | premises and a conclusion |
+
+`not`, `and`, `or` and the symbols `¬ ∧ ∨ → ↔ ∀ ∃ ⊤ ⊥ ⊢` work too.
+
+## Keys
+The rules that fit the selected goal are listed below the proof, and `k` explains every key.
+
+| | ∧ | ∨ | → | ↔ | ¬ | ∀ | ∃ | ⊤ | ⊥ |
+|-|-|-|-|-|-|-|-|-|-|
+| Prove it | `a` | `l` `r` | `i` | `b` | `n` | `f` | `e` | `t` | |
+| Use an assumption | `A` | `O` | `I` | `B` | `N` | `F` | `E` | | `X` |
+
+- Enter closes a goal with an assumption, `c` argues by contradiction, and `h` proves a formula of your choice first.
+- ∃I and ∀E leave their term unknown, as `?1`. A later match settles it everywhere, or `=` does so by hand.
+- `L` uses a lemma, with any formulas for its letters and any terms for its constants.
+- `?` suggests the next step of a proof that it has found, or shows a small world in which your goal is false.
+- Tab goes to the next open goal, `u` undoes, `U` redoes, `s` saves and `q` goes back.
+
+## What's proved
+- **A proof that's called finished has a true claim,** and so does every lemma. A small kernel checks each proof when its last goal closes, and when it's loaded. Whatever the kernel accepts is proved to hold in every finite world. So no assumption out of scope, captured variable or escaped name can make a false claim pass, in a lemma's use either. Infinite worlds are outside this proof.
+- **Substitution never captures.** Putting terms into a formula, or formulas into a lemma, keeps its meaning.
+- **Undo** brings back exactly the version from before the step, with all its branches and unknowns, and redo reverses that. A refused move changes nothing.
+- Each move on the list that "Rules that fit" is drawn from is accepted at that goal. The list is made by trying them.
+- Adding a proof to the library drops no lemma, and no draft but the one that it continues. Deleting one drops no other.
+
+## What's only tested
+- That the claim which is proved is the one you typed and see: reading, printing, the screen and its keys.
+- That names and assumptions stay in scope while a proof is unfinished, and that the kernel accepts every proof that the editor lets you close.
+- That the lemmas on offer fit, the wording of refusals, and hints. Following the hints finishes every exercise.
+- The file: reading it back, several windows at once, crashes, and rescuing work after Ctrl-C or a signal.
