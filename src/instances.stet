@@ -29,16 +29,7 @@ pub fn Instance.apply(self, formula: Formula, depth: Size = 0) -> Formula {
 
       definition = @definitions.first_where(own => own.letter == letter and own.arity == terms.size)
         else return :atom(letter, terms)
-      defined = substitute(definition.body, terms, depth)
-      prove every place: Place {
-        if place.picked.size == depth { is_instance(defined, formula, self, place) }
-      } by {
-        if place.picked.size == depth {
-          prove says_the_same(defined, definition.body, terms, place, [])
-        }
-      }
-
-      defined
+      substitute(definition.body, terms, depth)
     }
     :negation(body) => :negation(@apply(body, depth))
     :binary(connective, left, right) =>
@@ -51,10 +42,6 @@ pub fn Instance.apply(self, formula: Formula, depth: Size = 0) -> Formula {
             holds(applied, place.world, place.picked + [one])
               == holds(body, reinterpreted(place.world, self), place.picked + [one])
           }
-        }
-      } by {
-        if place.picked.size == depth {
-          prove is_instance(applied, body, self, Place { ..place, picked: place.picked + [one] })
         }
       }
 

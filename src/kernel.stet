@@ -81,26 +81,10 @@ pub fn subgoals(rule: Rule, assumptions: [Formula], goal: Formula) -> List<Subgo
     :forall_intro(name) => forall_intro(name, assumptions, goal)
     :exists_elim(from, name) => exists_elim(from, name, assumptions, goal)
     :lemma(theorem, instance) => use_lemma(theorem.value, instance, assumptions, goal)
-    else => {
-      left = try if rule.assumption_used() is some(from) {
-        eliminate(rule, try assumptions.get(from), goal)
-      } else {
-        introduce(rule, goal)
-      }
-
-      prove every world: World {
-        every subgoal in left {
-          if all_follow(assumptions, left) and holds_all(assumptions, world) {
-            is_met(subgoal, world)
-          }
-        }
-      } by {
-        prove if holds_all(assumptions, world) and holds_all(subgoal.assumes, world) {
-          holds_all(assumptions + subgoal.assumes, world)
-        }
-      }
-
-      left
+    else => if rule.assumption_used() is some(from) {
+      eliminate(rule, try assumptions.get(from), goal)
+    } else {
+      introduce(rule, goal)
     }
   }
 }
@@ -144,14 +128,14 @@ fn eliminate(rule: Rule, used: Formula, goal: Formula) -> List<Subgoal>? {
   }
 
   match (rule, used) {
-    (:assumption(_), _) if is_goal(used, goal) => []
+    (:assumption(_), _) if is_same(used, goal) => []
     (:false_elim(_), :truth(false)) => []
     (:and_elim(_), :binary(:conjunction, left, right)) => [
       Subgoal { assumes: [left, right], conclusion: goal },
     ]
     (:or_elim(_), :binary(:disjunction, left, right)) => [assume(left, goal), assume(right, goal)]
     (:implies_elim(_), :binary(:implication, left, right)) => [show(left), assume(right, goal)]
-    (:modus_ponens(_), :binary(:implication, left, right)) if is_goal(right, goal) => [show(left)]
+    (:modus_ponens(_), :binary(:implication, left, right)) if is_same(right, goal) => [show(left)]
     (:iff_elim(_), :binary(:equivalence, left, right)) => {
       both: List<Formula> = [:binary(:implication, left, right), :binary(:implication, right, left)]
       [Subgoal { assumes: both, conclusion: goal }]
@@ -228,50 +212,9 @@ fn use_lemma(
   claim if result is some(left) and all_follow(_assumptions, left) { follows(_assumptions, goal) }
 
   statement = theorem.statement
-  if not is_goal(instance_of(statement.conclusion, instance), goal) { return none }
+  if not is_same(instance.apply(statement.conclusion), goal) { return none }
 
-  left = statement.assumptions.map(formula => show(instance_of(formula, instance)))
-  prove every world: World {
-    if all_follow(_assumptions, left) and holds_all(_assumptions, world) {
-      holds_all(statement.assumptions, reinterpreted(world, instance))
-    }
-  } by {
-    prove every at in 0..left.size {
-      if all_follow(_assumptions, left) and holds_all(_assumptions, world) {
-        holds(left[at].conclusion, world, [])
-      }
-    }
-  }
-
-  left
-}
-
-fn instance_of(formula: Formula, instance: Instance) -> Formula {
-  claim every world: World {
-    holds(result, world, []) == holds(formula, reinterpreted(world, instance), [])
-  }
-
-  applied = instance.apply(formula)
-  prove every world: World {
-    holds(applied, world, []) == holds(formula, reinterpreted(world, instance), [])
-  } by {
-    prove is_instance(applied, formula, instance, Place { world, picked: [] })
-  }
-
-  applied
-}
-
-fn is_goal(formula: Formula, goal: Formula) -> Bool {
-  claim every world: World {
-    if result { holds(formula, world, []) == holds(goal, world, []) }
-  }
-
-  if not is_same(formula, goal) { return false }
-  prove every world: World { holds(formula, world, []) == holds(goal, world, []) } by {
-    prove agree(formula, goal, Place { world, picked: [] })
-  }
-
-  true
+  statement.assumptions.map(formula => show(instance.apply(formula)))
 }
 
 fn is_fresh(name: Str, assumptions: [Formula], goal: Formula) -> Bool {

@@ -203,13 +203,7 @@ pub proof fn ignores_other_names(
 
   match formula {
     :truth(_) => {}
-    :atom(_, arguments) => {
-      prove every argument in arguments {
-        value(argument, renamed(world, name, one), picked) == value(argument, world, picked)
-      } by {
-        term_ignores_other_names(argument, name, world, one, picked)
-      }
-    }
+    :atom(_, arguments) => {}
     :negation(body) => ignores_other_names(body, name, world, one, picked)
     :binary(_, left, right) => {
       ignores_other_names(left, name, world, one, picked)

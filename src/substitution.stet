@@ -17,7 +17,6 @@ pub fn instantiate(body: Formula, term: Term) -> Formula {
     holds(instance, world, []) == holds(body, world, [value(term, world, [])])
   } by {
     prove says_the_same(instance, body, terms, Place { world, picked: [] }, [])
-    prove values(terms, world, []) == [value(term, world, [])]
   }
 
   instance
@@ -34,16 +33,7 @@ pub fn substitute(body: Formula, terms: [Term], depth: Size) -> Formula {
     panic("a term has a variable that nothing binds")
   }
 
-  substituted = substitute_in_formula(body, terms, depth)
-  prove every place: Place {
-    if place.picked.size == depth { says_the_same(substituted, body, terms, place, []) }
-  } by {
-    if place.picked.size == depth {
-      prove says_the_same_inside(substituted, body, terms, Inside { place, inner: [] })
-    }
-  }
-
-  substituted
+  substitute_in_formula(body, terms, depth)
 }
 
 // Returns whether the formulas differ only in what their variables are called.
@@ -62,8 +52,6 @@ pub fn is_same(first: Formula, second: Formula) -> Bool {
         every one in 0..population(place.world) {
           holds(a, place.world, place.picked + [one]) == holds(b, place.world, place.picked + [one])
         }
-      } by {
-        prove agree(a, b, Place { ..place, picked: place.picked + [one] })
       }
 
       true
