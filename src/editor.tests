@@ -6,7 +6,7 @@ import ./samples { Sketch, some_action }
 fn visible(editor: Editor) -> Text {
   work = editor.now.proof.value
   goals = work.reading_order().map(id => "{work.goal(id)} {work.is_open(id)}")
-  "{goals} {editor.now.selected} {work.symbols.unknown_count()} {work.is_finished()}"
+  "{goals} {editor.now.selected} {work.symbols.unsettled()} {work.is_finished()}"
 }
 
 fn selected_goal(editor: Editor) -> Text {

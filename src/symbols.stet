@@ -22,8 +22,6 @@ pub fn Symbols.new(statement: Sequent) -> Symbols {
   symbols
 }
 
-pub fn Symbols.unknown_count(self) -> Size { @unknowns.size }
-
 pub fn Symbols.unsettled(self) -> List<Size> {
   var numbers = List<Size>()
   for position, unknown in @unknowns {
@@ -137,7 +135,10 @@ pub fn Symbols.unify(edit self, first: Formula, second: Formula, variables: [Tex
       @unify(a_right, b_right, variables)
     }
     (:quantified(q, _, a), :quantified(r, wanted, b)) if q == r => {
-      @unify(a, b, variables + [unused_variable(wanted, b, variables)])
+      // A message mustn't call the variable by a name that either side uses for something else.
+      var variable = unused_variable(wanted, b, variables)
+      while a.mentions(variable) { variable = unused_variable("{variable}'", b, variables) }
+      @unify(a, b, variables + [variable])
     }
     (:atom(_, _) | :truth(_), :atom(_, _) | :truth(_)) =>
       refuse("{show(first, variables)} isn't {show(second, variables)}.")

@@ -16,6 +16,7 @@ fn unified(first: Str, second: Str) -> Text {
 }
 
 test unified {
+  "forall y R(y, x)", "forall x R(x, x)"     => "x isn't x'."
   "R(?1, f(?2))", "R(a, f(b))"               => "S(a, b, ?3)"
   "R(?2, ?3)", "R(f(?3), b)"                 => "S(?1, f(b), b)"
   "P(?1)", "P(?3)"                           => "S(?1, ?2, ?1)"
