@@ -48,6 +48,9 @@ fn proof_list(edit app: App) {
       ui.label(progress_mark(item), style: styles.good, width: :fixed(1))
       ui.label(item.name, width: :fixed(20))
       ui.label(show_sequent(item.statement), width: :fill)
+      if item.entry is some(entry) and entry.open_goals > 0 {
+        ui.label("{entry.open_goals} open", style: styles.muted, width: :fit)
+      }
     })
   })
 }

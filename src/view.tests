@@ -90,7 +90,7 @@ test "a finished proof is named, and listed among the lemmas" {
 
 test "a draft is resumed with its undo, and becomes a lemma when it's finished" {
   _ = screen_after("P -> P & P\riasmine\r")
-  expect saved_proofs() == ["mine: 2 open"]
+  expect saved_proofs() == ["mine: 2 open"] and run_with(right).contains("2 open")
   expect run_with(right + "\ru").contains("▸ P ∧ P  open")
   _ = run_with(right + "\r\rs")
   expect saved_proofs() == ["mine: 1 open"]
