@@ -46,3 +46,10 @@ test "hints that start a proof never lead it into a dead end" (sketch: Sketch) {
   expect follow_hints("{formula} |- ~~({formula}) & true") is none
   expect follow_hints(formula) is not some(:dead_end(_))
 }
+
+test "the search gives up on a claim that's only false in an infinite world" {
+  endless =
+    "forall x exists y R(x, y), forall x y z. R(x, y) & R(y, z) -> R(x, z) |- exists x R(x, x)"
+  set_time_limit(120s)
+  expect hint(Proof.new(endless), 0) == :nothing_found
+}

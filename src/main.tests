@@ -56,3 +56,11 @@ test "it says so if there's no terminal" {
   Terminal.attached = false
   expect main() == 1 and Log.lines.any(line => line.contains("can't use the terminal"))
 }
+
+test "with no FILE, the library is under the home folder" {
+  run_as_written()
+  Env.arguments = []
+  Env.vars["HOME"] = "/home/ada"
+  Stdin.after(1s, "\ri\r\rqq")
+  expect main() == 0 and Fs.files.has("/home/ada/.local/share/deduce/library.json")
+}

@@ -1,7 +1,8 @@
 import random
+import ./lemmas { Citation, Lemma }
 import ./printer { show }
 import ./refusal { Refusal }
-import ./samples { proof_after, some_action }
+import ./samples { proof_after, sample_lemmas, some_action }
 
 fn open_conclusions(work: Proof) -> List<Text> {
   work.open_goals().map(id => show(work.goal(id).conclusion))
@@ -125,4 +126,40 @@ test "random moves keep names in scope, and finish true claims but never false o
   for claimed in false_claims {
     for _ in 0..150 { expect not wander(claimed, edit rng) }
   }
+}
+
+// Returns a use of a lemma, a `have` or a settling. It may well not fit.
+fn typed_move(lemmas: [Lemma], edit rng: random.Rng) -> Move {
+  terms = ["a", "b", "c", "?1", "?2", "?3", "f(?2)", "f(b)"]
+  term = terms[rng.below(terms.size)]
+  lemma = lemmas[rng.below(lemmas.size)]
+  citation = lemma.cite(rng.below(lemma.readings.size))
+  match rng.below(4) {
+    0 => :have("P({term}) -> P(?{rng.below(3) + 1})")
+    1 => :settle("?{rng.below(3) + 1} = {term}")
+    else => :lemma(Citation { ..citation, answers: citation.open_letters().map(_ => "P({term})") })
+  }
+}
+
+test "lemmas and typed terms let no name escape either" {
+  var rng = random.new(2), finished = 0
+  lemmas = sample_lemmas()
+  for claimed in true_claims[..] + false_claims {
+    for _ in 0..100 {
+      var work = Proof.new(claimed)
+      for _ in 0..20 {
+        action = some_action(work, u8(rng.below(256)), u8(rng.below(256))) else break
+        move = if rng.below(3) == 0 { typed_move(lemmas, edit rng) } else { action.move }
+        work.apply(Action { ..action, move }) catch Refusal(_) {}
+      }
+
+      expect keeps_names_in_scope(work)
+      expect true_claims.has(claimed) or not work.is_finished()
+      if work.is_finished() and work.actions.any(action => action.move is :lemma(_)) {
+        finished += 1
+      }
+    }
+  }
+
+  expect finished > 0
 }

@@ -9,6 +9,7 @@ const up = "\x1b[A"
 const down = "\x1b[B"
 const right = "\x1b[C"
 const left = "\x1b[D"
+const page_up = "\x1b[5~"
 const shift_tab = "\x1b[Z"
 const escape = "\x1b"
 
@@ -201,4 +202,10 @@ test "no keys cause a panic at any size, or spoil the library" (seed: u8) {
   }
 
   expect saved_proofs().size == app.shelf.library.entries.size
+}
+
+test "many assumptions scroll, starting from the newest" {
+  start = List.filled_by(30, at => "P{at + 1}").join(", ") + " |- Q\r"
+  expect screen_after(start).contains("││30. P30") and not screen_after(start).contains("││1. P1 ")
+  expect screen_after(start + page_up + page_up).contains("││1. P1 ")
 }
