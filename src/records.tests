@@ -1,0 +1,55 @@
+// A student's library was written by an earlier build, and its moves have to mean what they did.
+//
+// So never change the files in golden/ to make these tests pass. If a later build can save
+// something new, add another pair of files.
+import ./formula { Sequent }
+import ./library { Library }
+import ./printer { show_sequent }
+
+// The first build wrote this, apart from the white space.
+const first_library: Str = embed "golden/library-1.json"
+
+// What that build made of each proof.
+const first_goals: Str = embed "golden/library-1.txt"
+
+// A line for each goal: its number, the goal above it, and what its branch adds.
+fn goal_line(work: Proof, id: Size) -> Text {
+  (node, goal) = (work.nodes[id], work.goal(id))
+  own = Sequent {
+    assumptions: copy goal.assumptions[node.inherited..],
+    conclusion: goal.conclusion,
+  }
+
+  above = if node.parent is some(parent) { " from {parent}" } else { "" }
+  name = if node.name is some(arbitrary) { " for any {arbitrary}" } else { "" }
+  "  {id}{above}{name}: {show_sequent(own)}{if work.is_open(id) { "  (open)" } else { "" }}"
+}
+
+fn listing(library: Library) -> List<Text> {
+  library.entries.flat_map(entry => {
+    work = library.open(entry.record).now.proof
+    heading: List<Text> = [
+      "{if work.is_finished() { "lemma" } else { "draft" }} {entry.record.name}",
+    ]
+    heading + List.filled_by(work.nodes.size, id => goal_line(work.value, id))
+  })
+}
+
+test "a library from the first build opens with every goal as it was" {
+  (found, expected) = (listing(Library.from_json(first_library)), first_goals.lines())
+  for position, line in expected { expect found.get(position) == some(line) }
+  expect found.size == expected.size
+}
+
+test "saving it again changes none of its proofs" {
+  expect json.decode_saved<Records>(Library.from_json(first_library).to_json())
+    == json.decode_saved<Records>(first_library)
+}
+
+test "it uses every rule" {
+  used = json.decode_saved<Records>(first_library).proofs.flat_map(record => record.steps)
+  for rule in GoalRule.all { expect used.any(step => step.move == :on_goal(rule)) }
+  for rule in AssumptionRule.all {
+    expect used.any(step => step.move is :on_assumption(own, _) and own == rule)
+  }
+}
