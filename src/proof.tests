@@ -2,7 +2,7 @@ import random
 import ./lemmas { Citation, Lemma }
 import ./printer { show }
 import ./refusal { Refusal }
-import ./samples { proof_after, sample_lemmas, some_action }
+import ./samples { Sketch, any_action, proof_after, sample_lemmas, some_action }
 
 fn open_conclusions(work: Proof) -> List<Text> {
   work.open_goals().map(id => show(work.goal(id).conclusion))
@@ -162,4 +162,52 @@ test "lemmas and typed terms let no name escape either" {
   }
 
   expect finished > 0
+}
+
+test "a formula that was had is filled in when a later step settles its unknown" {
+  expect proof_after("P(a) |- exists x P(x)", [
+    :on_goal(:exists_intro),
+    :have("P(?1)"),
+    :on_assumption(:assumption, 0),
+    :on_assumption(:assumption, 1),
+  ]).is_finished()
+}
+
+// The claim assumes ⊥, so that ⊥E can close whatever the random moves leave. The kernel then has to
+// accept every one of them, with the unknowns as later moves settled them.
+fn finishes_after_any_moves(claimed: Str, lemmas: [Lemma], edit rng: random.Rng) -> Bool {
+  var work = Proof.new("false, {claimed}")
+  for _ in 0..24 {
+    action = any_action(work, lemmas, edit rng) else break
+    if action.move is :on_assumption(:false_elim, 0) { continue }
+    work.apply(action) catch Refusal(_) {}
+    expect keeps_names_in_scope(work)
+  }
+
+  for goal in work.open_goals() {
+    work.apply(Action { goal, move: :on_assumption(:false_elim, 0) })
+  }
+
+  work.is_finished()
+}
+
+test "the kernel accepts any proof whose last goal closes" {
+  set_time_limit(120s)
+  var rng = random.new(3)
+  lemmas = sample_lemmas()
+  for claimed in (true_claims[..] + false_claims).filter(claimed => claimed.contains("|-")) {
+    for _ in 0..40 { expect finishes_after_any_moves(claimed, lemmas, edit rng) }
+  }
+}
+
+test "the kernel accepts any closed proof of a generated claim" (
+  assumed: Sketch,
+  wanted: Sketch,
+  seed: u16,
+) {
+  var rng = random.new(seed)
+  premise = Sketch.quantified(:universal, :x, :quantified(:universal, :y, assumed))
+  conclusion = Sketch.quantified(:existential, :x, wanted)
+  claimed = "{show(premise.formula())} |- {show(conclusion.formula())}"
+  expect finishes_after_any_moves(claimed, sample_lemmas(), edit rng)
 }

@@ -1,7 +1,9 @@
 // Helpers for tests. Generated formulas have few letters and names, so they often match or clash.
+import random
 import ./formula { Connective, Formula, Quantifier, Term }
-import ./lemmas { Lemma }
-import ./moves { Move }
+import ./lemmas { Citation, Lemma }
+import ./moves { Goal, Move }
+import ./printer { show }
 import ./proof { Action, Proof }
 
 pub type Name = a | x | y
@@ -59,6 +61,39 @@ pub fn some_action(work: Proof, goal_choice: u8, move_choice: u8) -> Action? {
   closing = offered.filter(move => move is :on_assumption(:assumption, _))
   choices = if closing.is_empty() { offered } else { closing }
   Action { goal, move: choices[move_choice % choices.size] }
+}
+
+// Returns an action of any kind. Half are typed or use a lemma, and those may well be refused.
+pub fn any_action(work: Proof, lemmas: [Lemma], edit rng: random.Rng) -> Action? {
+  offered = try some_action(work, u8(rng.below(256)), u8(rng.below(256)))
+  if rng.below(2) == 0 { return offered }
+
+  goal = work.goal(offered.goal)
+  (unknown, term) = (any_unknown(goal, edit rng), any_term(goal, edit rng))
+  formulas = (goal.assumptions + [goal.conclusion]).map(formula => show(formula))
+    + ["R({unknown}, {term})", "exists y R(y, {term})", "forall y. Q(y) -> Q({unknown})"]
+  formula = formulas[rng.below(formulas.size)]
+  lemma = lemmas[rng.below(lemmas.size)]
+  citation = lemma.cite(rng.below(lemma.readings.size))
+  move: Move = match rng.below(4) {
+    0 => :have(formula)
+    1 => :settle("{unknown} = {term}")
+    else => :lemma(Citation { ..citation, answers: citation.open_letters().map(_ => formula) })
+  }
+
+  Action { ..offered, move }
+}
+
+// It's one of the goal's, or else one that may be another branch's or nobody's.
+fn any_unknown(goal: Goal, edit rng: random.Rng) -> Text {
+  numbers = goal.unknowns() + [rng.below(4) + 1]
+  "?{numbers[rng.below(numbers.size)]}"
+}
+
+fn any_term(goal: Goal, edit rng: random.Rng) -> Text {
+  leaves = goal.names + ["a", "b", "c", any_unknown(goal, edit rng)]
+  leaf = leaves[rng.below(leaves.size)]
+  if rng.below(3) == 0 { "f({leaf})" } else { leaf }
 }
 
 fn lemma(name: Str, claimed: Str, steps: [Move]) -> Lemma {
