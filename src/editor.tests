@@ -1,12 +1,15 @@
+import random
 import ./printer { show }
 import ./refusal { Refusal }
-import ./samples { Sketch, some_action }
+import ./samples { Sketch, any_action, sample_lemmas, some_action }
 
 // Everything that a student can see of the proof.
-fn visible(editor: Editor) -> Text {
+fn visible(editor: Editor) -> Text { "{goals_shown(editor)} {editor.now.selected}" }
+
+fn goals_shown(editor: Editor) -> Text {
   work = editor.now.proof.value
   goals = work.reading_order().map(id => "{work.goal(id)} {work.is_open(id)}")
-  "{goals} {editor.now.selected} {work.symbols.unsettled()} {work.is_finished()}"
+  "{goals} {work.symbols.unsettled()} {work.is_finished()}"
 }
 
 fn selected_goal(editor: Editor) -> Text {
@@ -58,4 +61,26 @@ test "undo retraces any moves exactly" (claimed: Sketch, choices: Choices) {
 
   for before in reverse seen { expect editor.undo() and visible(editor) == before }
   expect not editor.undo()
+}
+
+test "undo and redo retrace lemmas and typed moves, and a refusal changes nothing" (seed: u16) {
+  var editor =
+    Editor.new(Proof.new("forall x exists y R(x, y) |- exists y forall x. R(x, y) | Q(x)"))
+  var rng = random.new(seed), steps = List<(Text, Text)>()
+  lemmas = sample_lemmas()
+  for _ in 0..16 {
+    action = any_action(editor.now.proof.value, lemmas, edit rng) else break
+    editor.select(action.goal)
+    before = visible(editor)
+    editor.apply(action.move) catch Refusal(refusal) {
+      expect visible(editor) == before and not refusal.reason.is_blank()
+      continue
+    }
+
+    steps.push((before, goals_shown(editor)))
+  }
+
+  for (before, _) in reverse steps { expect editor.undo() and visible(editor) == before }
+  for (_, after) in steps { expect editor.redo() and goals_shown(editor) == after }
+  expect not editor.redo()
 }

@@ -1,6 +1,7 @@
+import random
 import ./printer { show }
 import ./refusal { Refusal }
-import ./samples { Sketch, proof_after, some_action }
+import ./samples { Sketch, any_action, proof_after, some_action }
 
 fn identity(name: Str, steps: Size = 2) -> Record {
   moves: List<Move> = [:on_goal(:implies_intro), :on_assumption(:assumption, 0)]
@@ -75,4 +76,22 @@ test "any proof comes back as it was saved" (claimed: Sketch, choices: Choices) 
   expect editor.now.proof.nodes == work.nodes
     and editor.now.proof.is_finished() == work.is_finished()
   expect editor.past.size == work.actions.size
+}
+
+const course: Str = embed "golden/library-1.json"
+
+test "a proof with lemmas and typed moves comes back with every goal as it was" (seed: u16) {
+  var work = Proof.new("forall x exists y R(x, y) |- exists y forall x. R(x, y) & Q(x)")
+  var library = Library.from_json(course), rng = random.new(seed)
+  lemmas = library.lemmas()
+  for _ in 0..16 {
+    work.apply(any_action(work, lemmas, edit rng) else break) catch Refusal(_) {}
+  }
+
+  library.put(Record.of("work", work), none)
+
+  again = Library.from_json(library.to_json())
+  reopened = again.open((again.find("work") else panic("it was saved")).record).now.proof
+  expect reopened.nodes == work.nodes and reopened.symbols.unsettled() == work.symbols.unsettled()
+  for id in 0..work.nodes.size { expect reopened.goal(id) == work.goal(id) }
 }
