@@ -35,6 +35,19 @@ pub fn Library.find(self, name: Str) -> Frozen<Entry>? {
   @entries.first_where(entry => entry.record.name == name)
 }
 
+// Another window may have deleted a lemma, and given its name to a different one. The same moves
+// would then come back as another proof.
+pub fn Library.check_lemmas(self, citations: [Citation]) {
+  for citation in citations {
+    reading = @find(citation.name)?.lemma?.readings.get(citation.reading)
+    if reading?.statement != some(citation.theorem.statement) {
+      refuse(
+        "The lemma \"{citation.name}\" was deleted in another window. Undo its use, or prove it again there."
+      )
+    }
+  }
+}
+
 // Adds a proof. It only takes the place of another if that's the draft which it was continued from.
 pub fn Library.put(edit self, record: Record, continues: Record?) {
   // No lemma is lost, and nor is any draft but that one.

@@ -55,7 +55,7 @@ fn rescue(edit app: App) {
   if not space.has_unsaved_work() { return }
 
   record = records.Record.of("{space.title} (recovered)", space.proof())
-  app.shelf.change(:put_beside(record)) catch refusal {
+  app.shelf.change(:put_beside(record, space.proof().citations())) catch refusal {
     Console.print(json.encode(Records { proofs: [record] }))
     io.print_error("deduce: your work is printed above, as a library of its own. {refusal.reason}")
     return

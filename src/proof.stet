@@ -4,6 +4,7 @@
 // it. Nodes keep their unknowns as they were made, and are filled in whenever they're read.
 import ./formula { Formula, Sequent }
 import ./kernel { Derivation, Rule, Theorem }
+import ./lemmas { Citation }
 import ./meaning { follows }
 import ./moves { Goal, Move }
 import ./parser
@@ -76,6 +77,10 @@ pub fn Proof.reading_order(self) -> List<Size> {
 }
 
 pub fn Proof.open_goals(self) -> List<Size> { @reading_order().filter(id => @is_open(id)) }
+
+pub fn Proof.citations(self) -> List<Citation> {
+  @actions.filter_map(action => if action.move is :lemma(citation) { some(citation) } else { none })
+}
 
 pub fn Proof.apply(edit self, action: Action) {
   claim @statement == old @statement

@@ -1,5 +1,6 @@
 // The library, and the file that it's kept in.
 import io
+import ./lemmas { Citation }
 import ./library { Library }
 import ./records { Record }
 import ./refusal { refuse }
@@ -7,10 +8,11 @@ import ./refusal { refuse }
 // `library` is what the file held when it was last read or changed.
 pub type Shelf { path: Path, pub readonly library: Frozen<Library> }
 
+// `uses` has the lemmas as the student saw them, since the record has only their names.
 pub type Change =
-  | put(Record, continues: Record?)
+  | put(Record, uses: List<Citation>, continues: Record?)
   // If the record's name is taken, it gets a number.
-  | put_beside(Record)
+  | put_beside(Record, uses: List<Citation>)
   | remove(Record)
 
 pub fn Shelf.load(path: Path) -> Shelf {
@@ -27,9 +29,13 @@ pub fn Shelf.change(edit self, change: Change) {
   io.update(@path, wait: 5s, contents => {
     library = if contents is some(bytes) { Library.from_json(bytes) } else { Library.new() }
     @library = Frozen.of(library)
+    if change is :put(_, citations, _) | :put_beside(_, citations) {
+      library.check_lemmas(citations)
+    }
+
     match change {
-      :put(record, continues) => library.put(record, continues)
-      :put_beside(record) =>
+      :put(record, _, continues) => library.put(record, continues)
+      :put_beside(record, _) =>
         library.put(Record { ..record, name: library.free_name(record.name) }, none)
       :remove(record) => library.remove(record)
     }

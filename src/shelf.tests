@@ -27,7 +27,7 @@ fn try_change(change: Change) -> Bool {
 test "windows that save at the same time all keep their work" {
   names = ["a", "b", "c"]
   simulate(only: [], () => {
-    expect tasks.map_index(3, at => try_change(:put(draft(names[at], 1), none)))
+    expect tasks.map_index(3, at => try_change(:put(draft(names[at], 1), [], none)))
       == [true, true, true]
   })
 
@@ -35,19 +35,20 @@ test "windows that save at the same time all keep their work" {
 }
 
 test "of windows that continue one draft, just one replaces it" {
-  expect try_change(:put(draft("mine", 0), none))
+  expect try_change(:put(draft("mine", 0), [], none))
   simulate(only: [], () => {
-    results = tasks.map_index(3, at => try_change(:put(draft("mine", at + 1), draft("mine", 0))))
+    results =
+      tasks.map_index(3, at => try_change(:put(draft("mine", at + 1), [], draft("mine", 0))))
     expect results.count(is_saved => is_saved) == 1
     expect saved() == [draft("mine", (results.find(true) else panic("one won")) + 1)]
   })
 }
 
 test "a crash or a power cut leaves the old library or the new one" {
-  expect try_change(:put(draft("old", 1), none))
-  is_saved = simulate(() => sim.with_crashes(() => try_change(:put(draft("new", 1), none)) catch _ {
-    false
-  }))
+  expect try_change(:put(draft("old", 1), [], none))
+  is_saved = simulate(
+    () => sim.with_crashes(() => try_change(:put(draft("new", 1), [], none)) catch _ { false })
+  )
 
   Disk.restart(Sim.below(9))
   expect saved() == [draft("new", 1), draft("old", 1)]

@@ -18,7 +18,12 @@ fn screen_after(keys: Str) -> Text { run_with("n{keys}") }
 
 // Starts the program on the library so far, and returns the screen after these keys are typed.
 fn run_with(keys: Str) -> Text {
-  var app = App { shelf: Shelf.load("library.json") }, session = ui.Session.new((80, 24))
+  var app = App { shelf: Shelf.load("library.json") }
+  type_into(edit app, keys)
+}
+
+fn type_into(edit app: App, keys: Str) -> Text {
+  var session = ui.Session.new((80, 24))
   session.send_keys(keys, uses_alt: false)
   frame = session.render((edit provider) => with ui.View = edit provider { show(edit app) })
   frame.text().replace("\u{a0}", " ")
@@ -136,6 +141,24 @@ test "a lemma is offered, asks for its open letters, and explains a refusal" {
 
   expect not screen_after("A & B\r").contains("L lemma")
   expect screen_after("A & B\rL1").contains("tollens concludes ¬P, which doesn't match the goal")
+}
+
+test "work isn't saved on top of a lemma that another window has swapped for a different one" {
+  _ = screen_after("P |- P | Q\rl\rside\r")
+  var app = App { shelf: Shelf.load("library.json") }
+  expect type_into(edit app, "nA | B\rL1").contains("▸ A  open")
+
+  _ = run_with(left + "dy")
+  _ = screen_after("Q |- P | Q\rr\rside\r")
+
+  // Saved, it would come back with B to prove. The second try comes after the file has been reread.
+  for keys in ["smine\r", "\r"] {
+    expect type_into(edit app, keys).contains(`The lemma "side" was deleted in another window.`)
+  }
+
+  expect saved_proofs() == ["side: 0 open"]
+  expect type_into(edit app, escape).contains("▸ A  open")
+  expect type_into(edit app, "uL1smine\r").contains(`Saved as "mine".`)
 }
 
 test "an exercise is resumed where it was left, and ticked when it's proved" {

@@ -250,7 +250,7 @@ fn Workspace.save(edit self, then_leave: Bool, edit shelf: Shelf) {
 
 fn Workspace.save_as(edit self, name: Str, then_leave: Bool, edit shelf: Shelf) {
   (record, is_lemma) = (Record.of(name, @proof()), @proof().is_finished())
-  shelf.change(:put(record, @saved?.record))
+  shelf.change(:put(record, @proof().citations(), @saved?.record))
   (@title, @saved) = (record.name, Saved { record, is_lemma })
   @mode = if then_leave { :closed } else { :editing }
   @notice = Notice {
