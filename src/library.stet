@@ -29,6 +29,16 @@ pub fn Library.to_json(self) -> Text {
   json.pretty(json.encode(Records { proofs: @entries.map(entry => entry.record) })) + "\n"
 }
 
+// Returns the record after the lemmas that it needs, so that they can be opened as a library.
+pub fn Library.with_its_lemmas(self, record: Record) -> Records {
+  var needed: List<Record> = [Record { ..record, name: @free_name(record.name) }]
+  for entry in reverse @entries {
+    if needed.any(user => user.cites(entry.record.name)) { needed.push(entry.record) }
+  }
+
+  Records { proofs: needed.reversed() }
+}
+
 pub fn Library.lemmas(self) -> List<Lemma> { @entries.filter_map(entry => entry.lemma) }
 
 pub fn Library.find(self, name: Str) -> Frozen<Entry>? {

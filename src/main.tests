@@ -2,6 +2,7 @@
 import sockets { FakeSignals }
 import system { FakeDisk, FakeEnv, FakeLog, FakeStdin, FakeStdout }
 import unix { FakeTerminal }
+import ./library { Library }
 
 with Env = FakeEnv { vars: Map(), arguments: ["library.json"] },
   Fs, Disk, FileInfo, FileControl = FakeDisk.new(),
@@ -10,6 +11,8 @@ with Env = FakeEnv { vars: Map(), arguments: ["library.json"] },
   Stdin = FakeStdin { input: [], stays_open: true },
   Stdout, Console = FakeStdout.new(),
   Terminal = FakeTerminal.new()
+
+const course: Str = embed "golden/library-1.json"
 
 fn saved_names() -> List<Text> {
   Shelf.load("library.json").library.entries.map(entry => entry.record.name)
@@ -44,6 +47,18 @@ test "work that can't be saved at the end is printed" {
   Fs.free_bytes = 0
   Stdin.after(1s, "nP -> P\ri\x03")
   expect main() == 130 and Stdout.out.contains(`"source":"P -> P"`)
+}
+
+test "printed work comes with the lemmas that it needs, so it opens as a library" {
+  run_as_written()
+  Fs.files["library.json"] = copy course.bytes
+  Fs.free_bytes = 0
+  Stdin.after(1s, "nT(e, e) |- exists x y T(x, y)\rL2\x03")
+  expect main() == 130
+
+  printed = Stdout.out[Stdout.out.find_bytes(`{"proofs"`) else panic("it was printed")..]
+  expect Library.from_json(printed).entries.map(entry => entry.record.name)
+    == ["pair", "pair used", "proof (recovered)"]
 }
 
 test "a file that isn't a library is left alone" {
