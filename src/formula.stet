@@ -3,6 +3,7 @@
 // A bound variable has no name, only a level: 0 belongs to the outermost quantifier of the whole
 // formula, 1 to the next one in, and so on. So a quantifier has no way to capture a name.
 import ./meaning
+import ./syntax { term_has }
 
 pub type Term =
   | bound(level: Size)
@@ -39,6 +40,8 @@ pub fn Sequent.formulas(self) -> List<Formula> { @assumptions + [@conclusion] }
 
 // Returns the variables, names and unknowns in the term, from left to right.
 pub fn Term.leaves(self) -> List<Term> {
+  claim every leaf: Term { result.has(leaf) == term_has(self, leaf) }
+
   if self is :apply(_, arguments) { arguments.flat_map(term => term.leaves()) } else { [self] }
 }
 

@@ -2,10 +2,13 @@
 //
 // No two arbitrary names in a proof are alike. Each unknown remembers which of them were in scope
 // when it was made, and can only be settled by a term that keeps to those.
+part proofs/symbols
+
 import ./formula { Formula, Sequent, Term }
 import ./instances { Instance }
 import ./printer { describe, show, show_term, unused_variable }
 import ./refusal { refuse }
+import ./syntax { Filling, filled, filled_term, term_for, term_has, unifies }
 
 type Unknown { may_use: List<Text>, solution: Term? = none }
 
@@ -14,6 +17,38 @@ pub type Symbols {
   unknowns: List<Unknown> = [],
   arbitrary: Set<Text> = Set(),
   constants: Set<Text> = Set(),
+  // What each unknown stands for, when the solutions are followed to their end.
+  pub readonly filling: ProofOnly<Filling> = proof_only(Filling { terms: [] }),
+}
+  // The solutions never contradict each other, as ?1 = f(?1) would.
+  claim solves(@filling, @unknowns)
+
+  // An unknown that has no solution stands for itself.
+  claim @filling.terms.size <= @unknowns.size
+  claim every at in 0..@unknowns.size {
+    if @unknowns[at].solution is none { term_for(at + 1, @filling) == :unknown(at + 1) }
+  }
+
+// Whether the filling agrees with every solution.
+spec fn solves(filling: Filling, unknowns: [Unknown]) -> Bool {
+  every at, unknown in unknowns {
+    if unknown.solution is some(solution) {
+      filling.terms.get(at) == some(filled_term(solution, filling))
+    }
+  }
+}
+
+pub spec fn Symbols.agrees_with(self, filling: Filling) -> Bool { solves(filling, @unknowns) }
+
+pub spec fn Symbols.is_settled(self, number: Size) -> Bool {
+  1 <= number <= @unknowns.size and @unknowns[number - 1].solution is not none
+}
+
+// Whether every unknown that was settled earlier still has the same solution.
+pub spec fn Symbols.continues(self, earlier: Symbols) -> Bool {
+  earlier.unknowns.size <= @unknowns.size and every at, unknown in earlier.unknowns {
+    unknown.solution is none or @unknowns[at].solution == unknown.solution
+  }
 }
 
 pub fn Symbols.new(statement: Sequent) -> Symbols {
@@ -62,6 +97,16 @@ pub fn Symbols.new_name(edit self) -> Text {
 
 // Replaces each unknown that has been settled.
 pub fn Symbols.fill_term(self, term: Term) -> Term {
+  claim result == filled_term(term, @filling)
+  claim every number: Size {
+    if term_has(result, :unknown(number)) { not @is_settled(number) }
+  }
+
+  claim filled_term(result, @filling) == result
+  claim every filling: Filling {
+    if @agrees_with(filling) { filled_term(result, filling) == filled_term(term, filling) }
+  }
+
   match term {
     :unknown(number) => if @unknowns[number - 1].solution is some(solution) {
       @fill_term(solution)
@@ -74,6 +119,8 @@ pub fn Symbols.fill_term(self, term: Term) -> Term {
 }
 
 pub fn Symbols.fill(self, formula: Formula) -> Formula {
+  claim result == filled(formula, @filling)
+
   match formula {
     :truth(_) => formula
     :atom(letter, arguments) => :atom(letter, arguments.map(argument => @fill_term(argument)))
@@ -123,10 +170,28 @@ fn Symbols.reserve(edit self, leaves: [Term]) {
 // Settles unknowns so that the formulas become the same, or says where they can't. Some may have
 // been settled before a failure, so call this on a copy.
 pub fn Symbols.unify(edit self, first: Formula, second: Formula, variables: [Text] = []) {
+  // What was settled stays settled.
+  claim @continues(old self)
+
+  // The formulas are now the same, and stay so however the other unknowns are settled.
+  claim if succeeds { unifies(@filling, first, second) }
+  claim every filling: Filling {
+    if succeeds and @agrees_with(filling) { unifies(filling, first, second) }
+  }
+
   match (first, second) {
     (:truth(a), :truth(b)) if a == b => {}
     (:atom(p, these), :atom(q, those))
       if p == q and these.size == those.size => for position, term in these {
+        invariant @continues(old self)
+        invariant every filling: Filling {
+          if @agrees_with(filling) {
+            every at in 0..position {
+              filled_term(these[at], filling) == filled_term(those[at], filling)
+            }
+          }
+        }
+
         @unify_terms(term, those[position], variables)
       }
     (:negation(a), :negation(b)) => @unify(a, b, variables)
@@ -149,6 +214,13 @@ pub fn Symbols.unify(edit self, first: Formula, second: Formula, variables: [Tex
 }
 
 pub fn Symbols.unify_terms(edit self, first: Term, second: Term, variables: [Text] = []) {
+  claim @continues(old self)
+  claim every filling: Filling {
+    if succeeds and @agrees_with(filling) {
+      filled_term(first, filling) == filled_term(second, filling)
+    }
+  }
+
   (one, other) = (@fill_term(first), @fill_term(second))
   if one == other { return }
 
@@ -159,6 +231,15 @@ pub fn Symbols.unify_terms(edit self, first: Term, second: Term, variables: [Tex
     (_, :unknown(number)) => @settle(number, one, variables)
     (:apply(f, these), :apply(g, those))
       if f == g and these.size == those.size => for position, term in these {
+        invariant @continues(old self)
+        invariant every filling: Filling {
+          if @agrees_with(filling) {
+            every at in 0..position {
+              filled_term(these[at], filling) == filled_term(those[at], filling)
+            }
+          }
+        }
+
         @unify_terms(term, those[position], variables)
       }
     else => refuse("{show_term(one, variables)} isn't {show_term(other, variables)}.")
@@ -166,18 +247,41 @@ pub fn Symbols.unify_terms(edit self, first: Term, second: Term, variables: [Tex
 }
 
 fn Symbols.settle(edit self, number: Size, term: Term, variables: [Text]) {
-  may_use = @unknowns[number - 1].may_use
-  for leaf in term.leaves() {
+  proved require not @is_settled(number) and filled_term(term, @filling) == term
+  claim @continues(old self)
+  claim if succeeds {
+    1 <= number <= @unknowns.size and @unknowns[number - 1].solution == some(term)
+  }
+
+  leaves = term.leaves()
+  for done, leaf in leaves {
+    invariant not leaves[..done].has(:unknown(number))
+
     if @objection(number, leaf, variables) is some(reason) {
       refuse("?{number} can't be {show_term(term, variables)}, because {reason}.")
     }
+  }
 
-    // Otherwise a name could get out later, through this inner unknown.
+  // Otherwise a name could get out later, through an inner unknown.
+  may_use = @unknowns[number - 1].may_use
+  for leaf in leaves {
+    invariant @unknowns.size == old @unknowns.size
+    invariant every at, unknown in @unknowns { unknown.solution == (old @unknowns)[at].solution }
+
     if leaf is :unknown(inner) {
       @unknowns[inner - 1].may_use.retain(name => may_use.has(name))
     }
   }
 
+  proof nothing_to_replace(term, number, term)
+  prove every other: Term {
+    filled_term(other, with_solution(@filling, @unknowns.size, number, term))
+      == replaced(filled_term(other, @filling), number, term)
+  } by {
+    fills_in_two_steps(other, @filling, @unknowns.size, number, term)
+  }
+
+  @filling = proof_only(with_solution(@filling, @unknowns.size, number, term))
   @unknowns[number - 1].solution = term
 }
 
