@@ -3,7 +3,7 @@
 // A bound variable has no name, only a level: 0 belongs to the outermost quantifier of the whole
 // formula, 1 to the next one in, and so on. So a quantifier has no way to capture a name.
 import ./meaning
-import ./syntax { term_has }
+import ./syntax { has, term_has }
 
 pub type Term =
   | bound(level: Size)
@@ -46,6 +46,8 @@ pub fn Term.leaves(self) -> List<Term> {
 }
 
 pub fn Formula.leaves(self) -> List<Term> {
+  claim every leaf: Term { result.has(leaf) == has(self, leaf) }
+
   match self {
     :truth(_) => []
     :atom(_, arguments) => arguments.flat_map(term => term.leaves())

@@ -8,7 +8,7 @@ import ./formula { Formula, Sequent, Term }
 import ./instances { Instance }
 import ./printer { describe, show, show_term, unused_variable }
 import ./refusal { refuse }
-import ./syntax { Filling, filled, filled_term, term_for, term_has, unifies }
+import ./syntax { Filling, filled, filled_term, has, term_for, term_has, unifies }
 
 type Unknown { may_use: List<Text>, solution: Term? = none }
 
@@ -29,6 +29,51 @@ pub type Symbols {
     if @unknowns[at].solution is none { term_for(at + 1, @filling) == :unknown(at + 1) }
   }
 
+  // **No escape.** An unknown stands only for constants, for the arbitrary names that it may use,
+  // and for unknowns that may use no more than it does. It never stands for a quantifier's
+  // variable.
+  claim every at in 0..@unknowns.size {
+    every leaf: Term {
+      if term_has(term_for(at + 1, @filling), leaf) {
+        leaf is not :bound(_) and is_known(leaf, @constants, @arbitrary) and every name: Text {
+          @unknowns[at].may_use.has(name) or is_clear_of(leaf, name, @unknowns, @constants)
+        }
+      }
+    }
+  }
+
+  claim every name: Text { not (@constants.has(name) and @arbitrary.has(name)) }
+
+spec fn is_known(leaf: Term, constants: Set<Text>, arbitrary: Set<Text>) -> Bool {
+  if leaf is :name(name) { constants.has(name) or arbitrary.has(name) } else { true }
+}
+
+// Whether the leaf isn't this arbitrary name, and can never come to hold it.
+spec fn is_clear_of(leaf: Term, name: Text, unknowns: [Unknown], constants: Set<Text>) -> Bool {
+  match leaf {
+    :name(own) => own != name or constants.has(name)
+    :unknown(number) => 1 <= number <= unknowns.size and not unknowns[number - 1].may_use.has(name)
+    :bound(_) | :apply(_, _) => true
+  }
+}
+
+pub spec fn Symbols.keeps_from_term(self, name: Text, term: Term) -> Bool {
+  every leaf: Term {
+    if term_has(term, leaf) { is_clear_of(leaf, name, @unknowns, @constants) }
+  }
+}
+
+// Whether this arbitrary name isn't in the formula, and can't get there through an unknown.
+pub spec fn Symbols.keeps_from(self, name: Text, formula: Formula) -> Bool {
+  every leaf: Term {
+    if has(formula, leaf) { is_clear_of(leaf, name, @unknowns, @constants) }
+  }
+}
+
+pub spec fn Symbols.is_constant(self, name: Text) -> Bool { @constants.has(name) }
+
+pub spec fn Symbols.is_arbitrary(self, name: Text) -> Bool { @arbitrary.has(name) }
+
 // Whether the filling agrees with every solution.
 spec fn solves(filling: Filling, unknowns: [Unknown]) -> Bool {
   every at, unknown in unknowns {
@@ -44,16 +89,41 @@ pub spec fn Symbols.is_settled(self, number: Size) -> Bool {
   1 <= number <= @unknowns.size and @unknowns[number - 1].solution is not none
 }
 
-// Whether every unknown that was settled earlier still has the same solution.
+// Whether every unknown that was settled earlier still has the same solution, none may use more
+// names than it could, and each name is of the kind that it was.
 pub spec fn Symbols.continues(self, earlier: Symbols) -> Bool {
-  earlier.unknowns.size <= @unknowns.size and every at, unknown in earlier.unknowns {
-    unknown.solution is none or @unknowns[at].solution == unknown.solution
-  }
+  earlier.unknowns.size <= @unknowns.size
+    and every at, unknown in earlier.unknowns {
+      (unknown.solution is none or @unknowns[at].solution == unknown.solution)
+        and every name: Text {
+          if @unknowns[at].may_use.has(name) { unknown.may_use.has(name) }
+        }
+    }
+    and every name: Text {
+      (@constants.has(name) or not earlier.constants.has(name))
+        and (@arbitrary.has(name) or not earlier.arbitrary.has(name))
+    }
 }
 
 pub fn Symbols.new(statement: Sequent) -> Symbols {
+  claim every name: Text {
+    every formula in statement.assumptions + [statement.conclusion] {
+      if has(formula, :name(name)) { result.is_constant(name) }
+    }
+  }
+
   var symbols = Symbols {}
-  for formula in statement.formulas() { symbols.reserve(formula.leaves()) }
+  formulas = statement.formulas()
+  for done, formula in formulas {
+    invariant every name: Text {
+      not symbols.is_arbitrary(name) and every own in formulas[..done] {
+        if has(own, :name(name)) { symbols.is_constant(name) }
+      }
+    }
+
+    symbols.reserve(formula.leaves())
+  }
+
   symbols
 }
 
@@ -76,15 +146,25 @@ pub fn Symbols.describe_solution(self, number: Size) -> Text? {
 
 // `scope` has the arbitrary names that it may use.
 pub fn Symbols.new_unknown(edit self, scope: [Text]) -> Term {
+  claim @continues(old self)
+  claim every name: Text { scope.has(name) or @keeps_from_term(name, result) }
+
   @unknowns.push(Unknown { may_use: copy scope })
   :unknown(@unknowns.size)
 }
 
 // Returns the first of a to e, a1 to e1 and so on that the proof hasn't used.
 pub fn Symbols.new_name(edit self) -> Text {
+  claim @continues(old self)
+  claim @is_arbitrary(result) and not (old self).is_arbitrary(result)
+
   var round = 0
   loop {
+    invariant identical(self, old self)
+
     for letter in "abcde".chars {
+      invariant identical(self, old self)
+
       name = if round == 0 { "{letter}" } else { "{letter}{round}" }
       if @constants.has(name) or @arbitrary.has(name) { continue }
       @arbitrary.add(name)
@@ -103,6 +183,10 @@ pub fn Symbols.fill_term(self, term: Term) -> Term {
   }
 
   claim filled_term(result, @filling) == result
+  claim every name: Text {
+    if @keeps_from_term(name, term) { @keeps_from_term(name, result) }
+  }
+
   claim every filling: Filling {
     if @agrees_with(filling) { filled_term(result, filling) == filled_term(term, filling) }
   }
@@ -120,6 +204,9 @@ pub fn Symbols.fill_term(self, term: Term) -> Term {
 
 pub fn Symbols.fill(self, formula: Formula) -> Formula {
   claim result == filled(formula, @filling)
+  claim every name: Text {
+    if @keeps_from(name, formula) { @keeps_from(name, result) }
+  }
 
   match formula {
     :truth(_) => formula
@@ -138,12 +225,30 @@ pub fn Symbols.fill_instance(self, take instance: Instance) -> Instance {
 
 // Accepts the leaves of something that the student typed at a goal with these names in scope.
 pub fn Symbols.admit(edit self, typed: [Term], scope: [Text]) {
-  for term in typed {
+  claim @continues(old self) and identical(@filling, old @filling)
+  claim every name: Text {
+    if succeeds and not scope.has(name) {
+      every term in typed {
+        term is :apply(_, _) or @keeps_from_term(name, filled_term(term, @filling))
+      }
+    }
+  }
+
+  for done, term in typed {
+    invariant every own in typed[..done] {
+      every leaf: Term {
+        if term_has(filled_term(own, @filling), leaf) { @is_admitted(leaf, scope) }
+      }
+    }
+
     if term is :unknown(number) and not 1 <= number <= @unknowns.size {
       refuse("There's no unknown ?{number}.")
     }
 
-    for leaf in @fill_term(term).leaves() {
+    leaves = @fill_term(term).leaves()
+    for checked, leaf in leaves {
+      invariant every own in leaves[..checked] { @is_admitted(own, scope) }
+
       if leaf is :name(name) and @arbitrary.has(name) and not scope.has(name) {
         refuse("{name} is arbitrary in another part of the proof, and can't be used here.")
       }
@@ -162,7 +267,18 @@ pub fn Symbols.admit(edit self, typed: [Term], scope: [Text]) {
 
 // Keeps the constants among these leaves from being chosen as arbitrary names.
 fn Symbols.reserve(edit self, leaves: [Term]) {
-  for leaf in leaves {
+  claim identical(self, Symbols { ..old self, constants: @constants }) and @continues(old self)
+  claim every name: Text {
+    if leaves.has(:name(name)) { @is_constant(name) or @is_arbitrary(name) }
+  }
+
+  for done, leaf in leaves {
+    invariant identical(self, Symbols { ..old self, constants: @constants })
+      and @continues(old self)
+    invariant every name: Text {
+      if leaves[..done].has(:name(name)) { @is_constant(name) or @is_arbitrary(name) }
+    }
+
     if leaf is :name(name) and not @arbitrary.has(name) { @constants.add(name) }
   }
 }
@@ -248,6 +364,10 @@ pub fn Symbols.unify_terms(edit self, first: Term, second: Term, variables: [Tex
 
 fn Symbols.settle(edit self, number: Size, term: Term, variables: [Text]) {
   proved require not @is_settled(number) and filled_term(term, @filling) == term
+  proved require every inner: Size {
+    if term_has(term, :unknown(inner)) { not @is_settled(inner) }
+  }
+
   claim @continues(old self)
   claim if succeeds {
     1 <= number <= @unknowns.size and @unknowns[number - 1].solution == some(term)
@@ -255,23 +375,17 @@ fn Symbols.settle(edit self, number: Size, term: Term, variables: [Text]) {
 
   leaves = term.leaves()
   for done, leaf in leaves {
-    invariant not leaves[..done].has(:unknown(number))
+    invariant every own in leaves[..done] { @may_hold(number, own) }
 
     if @objection(number, leaf, variables) is some(reason) {
       refuse("?{number} can't be {show_term(term, variables)}, because {reason}.")
     }
   }
 
-  // Otherwise a name could get out later, through an inner unknown.
-  may_use = @unknowns[number - 1].may_use
-  for leaf in leaves {
-    invariant @unknowns.size == old @unknowns.size
-    invariant every at, unknown in @unknowns { unknown.solution == (old @unknowns)[at].solution }
-
-    if leaf is :unknown(inner) {
-      @unknowns[inner - 1].may_use.retain(name => may_use.has(name))
-    }
-  }
+  // Otherwise a name could get out later: as a constant that's made arbitrary, or through an inner
+  // unknown.
+  @reserve(leaves)
+  narrow(edit @unknowns, leaves, number)
 
   proof nothing_to_replace(term, number, term)
   prove every other: Term {
@@ -285,8 +399,24 @@ fn Symbols.settle(edit self, number: Size, term: Term, variables: [Text]) {
   @unknowns[number - 1].solution = term
 }
 
+// Lets the unknowns among the leaves use only the names that the outer one may.
+fn narrow(edit unknowns: List<Unknown>, leaves: [Term], outer: Size) {
+  claim 1 <= outer <= unknowns.size and is_narrowed(unknowns, old unknowns, leaves, outer)
+
+  may_use = unknowns[outer - 1].may_use
+  for done, leaf in leaves {
+    invariant is_narrowed(unknowns, old unknowns, leaves[..done], outer)
+
+    if leaf is :unknown(inner) {
+      unknowns[inner - 1].may_use.retain(name => may_use.has(name))
+    }
+  }
+}
+
 // Returns why this leaf can't be part of what the unknown stands for.
 fn Symbols.objection(self, number: Size, leaf: Term, variables: [Text]) -> Text? {
+  claim (result is none) == @may_hold(number, leaf)
+
   match leaf {
     :bound(level) => "the quantifier would capture {variables[level]}"
     :unknown(inner) if inner == number => "it would contain itself"

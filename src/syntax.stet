@@ -10,6 +10,15 @@ pub spec fn term_has(term: Term, leaf: Term) -> Bool {
   }
 }
 
+pub spec fn has(formula: Formula, leaf: Term) -> Bool {
+  match formula {
+    :truth(_) => false
+    :atom(_, arguments) => any argument in arguments { term_has(argument, leaf) }
+    :negation(body) | :quantified(_, _, body) => has(body, leaf)
+    :binary(_, left, right) => has(left, leaf) or has(right, leaf)
+  }
+}
+
 // Whether the formulas differ only in what their variables are called.
 pub spec fn are_alike(first: Formula, second: Formula) -> Bool {
   match first {
@@ -55,4 +64,33 @@ pub spec fn filled(formula: Formula, filling: Filling) -> Formula {
 // Whether the filling makes the two formulas alike.
 pub spec fn unifies(filling: Filling, first: Formula, second: Formula) -> Bool {
   are_alike(filled(first, filling), filled(second, filling))
+}
+
+// Filling in adds just the leaves of the terms that it puts in.
+pub proof fn leaves_of_filled_term(term: Term, filling: Filling, leaf: Term) {
+  about term_has(filled_term(term, filling), leaf)
+  claim term_has(filled_term(term, filling), leaf)
+    == ((term_has(term, leaf) and leaf is not :unknown(_)) or any number: Size {
+      term_has(term, :unknown(number)) and term_has(term_for(number, filling), leaf)
+    })
+
+  if term is :apply(_, arguments) {
+    prove every argument in arguments {
+      term_has(filled_term(argument, filling), leaf)
+        == ((term_has(argument, leaf) and leaf is not :unknown(_)) or any number: Size {
+          term_has(argument, :unknown(number)) and term_has(term_for(number, filling), leaf)
+        })
+    } by {
+      leaves_of_filled_term(argument, filling, leaf)
+    }
+  }
+}
+
+pub proof fn leaves_of_filled(formula: Formula, filling: Filling, leaf: Term) {
+  about has(filled(formula, filling), leaf)
+  claim if has(filled(formula, filling), leaf) {
+    (has(formula, leaf) and leaf is not :unknown(_)) or any number: Size {
+      has(formula, :unknown(number)) and term_has(term_for(number, filling), leaf)
+    }
+  }
 }

@@ -48,3 +48,44 @@ proof fn nothing_to_replace(term: Term, number: Size, solution: Term) {
     }
   }
 }
+
+proof fn leaves_of_replaced(term: Term, number: Size, solution: Term, leaf: Term) {
+  about term_has(replaced(term, number, solution), leaf)
+  claim if term_has(replaced(term, number, solution), leaf) {
+    term_has(term, leaf) or (term_has(term, :unknown(number)) and term_has(solution, leaf))
+  }
+}
+
+spec fn Symbols.may_hold(self, number: Size, leaf: Term) -> Bool {
+  match leaf {
+    :bound(_) => false
+    :unknown(inner) => inner != number
+    :name(name) => not @arbitrary.has(name)
+      or (1 <= number <= @unknowns.size and @unknowns[number - 1].may_use.has(name))
+    :apply(_, _) => true
+  }
+}
+
+spec fn is_narrowed(now: [Unknown], before: [Unknown], leaves: [Term], outer: Size) -> Bool {
+  now.size == before.size
+    and 1 <= outer <= now.size <= 1 << 48
+    and every inner: Size {
+      if leaves.has(:unknown(inner)) { 1 <= inner <= now.size }
+    }
+    and every at in 0..now.size {
+      now[at].solution == before[at].solution and every name: Text {
+        now[at].may_use.has(name)
+          == (before[at].may_use.has(name)
+            and (before[outer - 1].may_use.has(name) or not leaves.has(:unknown(at + 1))))
+      }
+    }
+}
+
+spec fn Symbols.is_admitted(self, leaf: Term, scope: [Text]) -> Bool {
+  match leaf {
+    :name(name) => not @arbitrary.has(name) or scope.has(name)
+    :unknown(number) => 1 <= number <= @unknowns.size
+      and every name in @unknowns[number - 1].may_use { scope.has(name) }
+    :bound(_) | :apply(_, _) => true
+  }
+}
