@@ -44,67 +44,6 @@ pub type Symbols {
 
   claim every name: Text { not (@constants.has(name) and @arbitrary.has(name)) }
 
-spec fn is_known(leaf: Term, constants: Set<Text>, arbitrary: Set<Text>) -> Bool {
-  if leaf is :name(name) { constants.has(name) or arbitrary.has(name) } else { true }
-}
-
-// Whether the leaf isn't this arbitrary name, and can never come to hold it.
-spec fn is_clear_of(leaf: Term, name: Text, unknowns: [Unknown], constants: Set<Text>) -> Bool {
-  match leaf {
-    :name(own) => own != name or constants.has(name)
-    :unknown(number) => 1 <= number <= unknowns.size and not unknowns[number - 1].may_use.has(name)
-    :bound(_) | :apply(_, _) => true
-  }
-}
-
-pub spec fn Symbols.keeps_from_term(self, name: Text, term: Term) -> Bool {
-  every leaf: Term {
-    if term_has(term, leaf) { is_clear_of(leaf, name, @unknowns, @constants) }
-  }
-}
-
-// Whether this arbitrary name isn't in the formula, and can't get there through an unknown.
-pub spec fn Symbols.keeps_from(self, name: Text, formula: Formula) -> Bool {
-  every leaf: Term {
-    if has(formula, leaf) { is_clear_of(leaf, name, @unknowns, @constants) }
-  }
-}
-
-pub spec fn Symbols.is_constant(self, name: Text) -> Bool { @constants.has(name) }
-
-pub spec fn Symbols.is_arbitrary(self, name: Text) -> Bool { @arbitrary.has(name) }
-
-// Whether the filling agrees with every solution.
-spec fn solves(filling: Filling, unknowns: [Unknown]) -> Bool {
-  every at, unknown in unknowns {
-    if unknown.solution is some(solution) {
-      filling.terms.get(at) == some(filled_term(solution, filling))
-    }
-  }
-}
-
-pub spec fn Symbols.agrees_with(self, filling: Filling) -> Bool { solves(filling, @unknowns) }
-
-pub spec fn Symbols.is_settled(self, number: Size) -> Bool {
-  1 <= number <= @unknowns.size and @unknowns[number - 1].solution is not none
-}
-
-// Whether every unknown that was settled earlier still has the same solution, none may use more
-// names than it could, and each name is of the kind that it was.
-pub spec fn Symbols.continues(self, earlier: Symbols) -> Bool {
-  earlier.unknowns.size <= @unknowns.size
-    and every at, unknown in earlier.unknowns {
-      (unknown.solution is none or @unknowns[at].solution == unknown.solution)
-        and every name: Text {
-          if @unknowns[at].may_use.has(name) { unknown.may_use.has(name) }
-        }
-    }
-    and every name: Text {
-      (@constants.has(name) or not earlier.constants.has(name))
-        and (@arbitrary.has(name) or not earlier.arbitrary.has(name))
-    }
-}
-
 pub fn Symbols.new(statement: Sequent) -> Symbols {
   claim every name: Text {
     every formula in statement.assumptions + [statement.conclusion] {
@@ -179,7 +118,7 @@ pub fn Symbols.new_name(edit self) -> Text {
 pub fn Symbols.fill_term(self, term: Term) -> Term {
   claim result == filled_term(term, @filling)
   claim every number: Size {
-    if term_has(result, :unknown(number)) { not @is_settled(number) }
+    if term_has(result, :unknown(number)) { @is_unsettled(number) }
   }
 
   claim filled_term(result, @filling) == result
@@ -295,6 +234,14 @@ pub fn Symbols.unify(edit self, first: Formula, second: Formula, variables: [Tex
     if succeeds and @agrees_with(filling) { unifies(filling, first, second) }
   }
 
+  // It's refused only if nothing in scope could make them the same, and it rules out no way that
+  // would.
+  claim every filling: Filling {
+    if (old self).permits(filling) and unifies(filling, first, second) {
+      succeeds and @permits(filling)
+    }
+  }
+
   match (first, second) {
     (:truth(a), :truth(b)) if a == b => {}
     (:atom(p, these), :atom(q, those))
@@ -306,6 +253,10 @@ pub fn Symbols.unify(edit self, first: Formula, second: Formula, variables: [Tex
               filled_term(these[at], filling) == filled_term(those[at], filling)
             }
           }
+        }
+
+        invariant every filling: Filling {
+          if (old self).permits(filling) and unifies(filling, first, second) { @permits(filling) }
         }
 
         @unify_terms(term, those[position], variables)
@@ -337,6 +288,12 @@ pub fn Symbols.unify_terms(edit self, first: Term, second: Term, variables: [Tex
     }
   }
 
+  claim every filling: Filling {
+    if (old self).permits(filling) and filled_term(first, filling) == filled_term(second, filling) {
+      succeeds and @permits(filling)
+    }
+  }
+
   (one, other) = (@fill_term(first), @fill_term(second))
   if one == other { return }
 
@@ -356,6 +313,13 @@ pub fn Symbols.unify_terms(edit self, first: Term, second: Term, variables: [Tex
           }
         }
 
+        invariant every filling: Filling {
+          if (old self).permits(filling)
+              and filled_term(first, filling) == filled_term(second, filling) {
+            @permits(filling)
+          }
+        }
+
         @unify_terms(term, those[position], variables)
       }
     else => refuse("{show_term(one, variables)} isn't {show_term(other, variables)}.")
@@ -363,14 +327,27 @@ pub fn Symbols.unify_terms(edit self, first: Term, second: Term, variables: [Tex
 }
 
 fn Symbols.settle(edit self, number: Size, term: Term, variables: [Text]) {
-  proved require not @is_settled(number) and filled_term(term, @filling) == term
+  proved require term != :unknown(number)
+  proved require @is_unsettled(number) and filled_term(term, @filling) == term
   proved require every inner: Size {
-    if term_has(term, :unknown(inner)) { not @is_settled(inner) }
+    if term_has(term, :unknown(inner)) { @is_unsettled(inner) }
   }
 
   claim @continues(old self)
   claim if succeeds {
     1 <= number <= @unknowns.size and @unknowns[number - 1].solution == some(term)
+  }
+
+  claim every filling: Filling {
+    if (old self).permits(filling) and term_for(number, filling) == filled_term(term, filling) {
+      succeeds and @permits(filling)
+    }
+  }
+
+  prove every filling: Filling {
+    if term_has(term, :unknown(number)) { term_for(number, filling) != filled_term(term, filling) }
+  } by {
+    outgrows_its_unknowns(term, number, filling)
   }
 
   leaves = term.leaves()
@@ -425,4 +402,82 @@ fn Symbols.objection(self, number: Size, leaf: Term, variables: [Text]) -> Text?
     }
     else => none
   }
+}
+
+spec fn is_known(leaf: Term, constants: Set<Text>, arbitrary: Set<Text>) -> Bool {
+  if leaf is :name(name) { constants.has(name) or arbitrary.has(name) } else { true }
+}
+
+// Whether the leaf isn't this arbitrary name, and can never come to hold it.
+spec fn is_clear_of(leaf: Term, name: Text, unknowns: [Unknown], constants: Set<Text>) -> Bool {
+  match leaf {
+    :name(own) => own != name or constants.has(name)
+    :unknown(number) => 1 <= number <= unknowns.size and not unknowns[number - 1].may_use.has(name)
+    :bound(_) | :apply(_, _) => true
+  }
+}
+
+pub spec fn Symbols.keeps_from_term(self, name: Text, term: Term) -> Bool {
+  every leaf: Term {
+    if term_has(term, leaf) { is_clear_of(leaf, name, @unknowns, @constants) }
+  }
+}
+
+// Whether this arbitrary name isn't in the formula, and can't get there through an unknown.
+pub spec fn Symbols.keeps_from(self, name: Text, formula: Formula) -> Bool {
+  every leaf: Term {
+    if has(formula, leaf) { is_clear_of(leaf, name, @unknowns, @constants) }
+  }
+}
+
+pub spec fn Symbols.is_constant(self, name: Text) -> Bool { @constants.has(name) }
+
+pub spec fn Symbols.is_arbitrary(self, name: Text) -> Bool { @arbitrary.has(name) }
+
+// Whether the filling agrees with every solution.
+spec fn solves(filling: Filling, unknowns: [Unknown]) -> Bool {
+  every number: Size {
+    if 1 <= number <= unknowns.size and unknowns[number - 1].solution is some(solution) {
+      term_for(number, filling) == filled_term(solution, filling)
+    }
+  }
+}
+
+// Whether the unknowns could yet be settled like this: it keeps to their solutions and their
+// scopes.
+pub spec fn Symbols.permits(self, filling: Filling) -> Bool {
+  solves(filling, @unknowns) and every number: Size {
+    every leaf: Term {
+      if 1 <= number <= @unknowns.size and term_has(term_for(number, filling), leaf) {
+        leaf is not :bound(_)
+          and if leaf is :name(name) and @arbitrary.has(name) {
+            @unknowns[number - 1].may_use.has(name)
+          } else {
+            true
+          }
+      }
+    }
+  }
+}
+
+pub spec fn Symbols.agrees_with(self, filling: Filling) -> Bool { solves(filling, @unknowns) }
+
+pub spec fn Symbols.is_unsettled(self, number: Size) -> Bool {
+  1 <= number <= @unknowns.size and @unknowns[number - 1].solution is none
+}
+
+// Whether every unknown that was settled earlier still has the same solution, none may use more
+// names than it could, and each name is of the kind that it was.
+pub spec fn Symbols.continues(self, earlier: Symbols) -> Bool {
+  earlier.unknowns.size <= @unknowns.size
+    and every at, unknown in earlier.unknowns {
+      (unknown.solution is none or @unknowns[at].solution == unknown.solution)
+        and every name: Text {
+          if @unknowns[at].may_use.has(name) { unknown.may_use.has(name) }
+        }
+    }
+    and every name: Text {
+      (@constants.has(name) or not earlier.constants.has(name))
+        and (@arbitrary.has(name) or not earlier.arbitrary.has(name))
+    }
 }

@@ -89,3 +89,20 @@ spec fn Symbols.is_admitted(self, leaf: Term, scope: [Text]) -> Bool {
     :bound(_) | :apply(_, _) => true
   }
 }
+
+spec fn size(term: Term) -> Int {
+  claim result >= 1
+
+  if term is :apply(_, arguments) { 1 + arguments.sum(argument => size(argument)) } else { 1 }
+}
+
+proof fn outgrows_its_unknowns(term: Term, number: Size, filling: Filling) {
+  claim if term_has(term, :unknown(number)) and term != :unknown(number) {
+    size(term_for(number, filling)) < size(filled_term(term, filling))
+  }
+
+  if term is :apply(_, arguments)
+      and arguments.find_where(argument => term_has(argument, :unknown(number))) is some(at) {
+    outgrows_its_unknowns(arguments[at], number, filling)
+  }
+}
