@@ -58,6 +58,7 @@ pub fn Formula.leaves(self) -> List<Term> {
 
 pub fn Term.mentions(self, name: Str) -> Bool {
   claim result == meaning.occurs_in_term(name, self)
+  claim result == term_has(self, :name(name))
 
   match self {
     :name(own) => own == name
@@ -68,6 +69,7 @@ pub fn Term.mentions(self, name: Str) -> Bool {
 
 pub fn Formula.mentions(self, name: Str) -> Bool {
   claim result == meaning.occurs(name, self)
+  claim result == has(self, :name(name))
 
   match self {
     :truth(_) => false

@@ -3,6 +3,7 @@
 import ./formula { Formula, Term }
 import ./meaning { Layer, Naming, Place, World, holds, named, population, value, values }
 import ./substitution { says_the_same, substitute, uses_only_outer }
+import ./syntax
 
 // The body's first `arity` variables are the letter's arguments.
 pub data Definition { letter: Text, arity: Size, body: Formula }
@@ -13,6 +14,8 @@ pub data Instance { definitions: List<Definition> = [], constants: List<Constant
 
 // The formula lies under `depth` quantifiers.
 pub fn Instance.apply(self, formula: Formula, depth: Size = 0) -> Formula {
+  claim result == syntax.applied(self, formula, depth)
+
   // Nothing is captured: the result says what the formula does once its letters are reinterpreted.
   claim every place: Place {
     if place.picked.size == depth { is_instance(result, formula, self, place) }
@@ -51,6 +54,7 @@ pub fn Instance.apply(self, formula: Formula, depth: Size = 0) -> Formula {
 }
 
 fn Instance.apply_to_term(self, term: Term) -> Term {
+  claim result == syntax.applied_to_term(self, term)
   claim every place: Place {
     value(result, place.world, place.picked)
       == value(term, reinterpreted(place.world, self), place.picked)

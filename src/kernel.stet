@@ -2,6 +2,7 @@
 //
 // The rest of the editor only proposes derivations. Whatever mistake it makes, it can't have a
 // false claim accepted here.
+import ./calculus { is_derivation, left_by }
 import ./formula { Formula, Sequent, Term }
 import ./instances { Instance, is_instance, reinterpreted }
 import ./meaning { Place, World, follows, holds, holds_all, population, renamed, value }
@@ -48,17 +49,25 @@ pub data Derivation { rule: Rule, branches: List<Derivation> = [] }
 pub fn certify(statement: Sequent, derivation: Derivation) -> Theorem? {
   claim if result is some(theorem) { theorem.statement == statement }
 
+  // It accepts every derivation that follows the rules.
+  claim (result is not none)
+    == is_derivation(derivation, statement.assumptions, statement.conclusion)
+
   if not derives(derivation, statement.assumptions, statement.conclusion) { return none }
   Theorem { statement }
 }
 
 fn derives(derivation: Derivation, assumptions: [Formula], goal: Formula) -> Bool {
   claim if result { follows(assumptions, goal) }
+  claim result == is_derivation(derivation, assumptions, goal)
 
   left = subgoals(derivation.rule, assumptions, goal) else return false
   if left.size != derivation.branches.size { return false }
   for done, subgoal in left {
     invariant all_follow(assumptions, left[..done])
+    invariant every at in 0..done {
+      is_derivation(derivation.branches[at], assumptions + left[at].assumes, left[at].conclusion)
+    }
 
     branch = derivation.branches[done]
     is_derived = if subgoal.assumes.is_empty() {
@@ -76,6 +85,7 @@ fn derives(derivation: Derivation, assumptions: [Formula], goal: Formula) -> Boo
 // Returns what the rule leaves to prove, or none if it doesn't apply.
 pub fn subgoals(rule: Rule, assumptions: [Formula], goal: Formula) -> List<Subgoal>? {
   claim if result is some(left) and all_follow(assumptions, left) { follows(assumptions, goal) }
+  claim result == left_by(rule, assumptions, goal)
 
   match rule {
     :forall_intro(name) => forall_intro(name, assumptions, goal)

@@ -4,9 +4,11 @@
 // result says of its terms just what the original said of its variables.
 import ./formula { Formula, Term }
 import ./meaning { Place, World, holds, is_within, population, value, values }
+import ./syntax
 
 // Returns what the body of an outermost quantifier says about this term.
 pub fn instantiate(body: Formula, term: Term) -> Formula {
+  claim result == syntax.substituted(body, [term], 0)
   claim every world: World {
     holds(result, world, []) == holds(body, world, [value(term, world, [])])
   }
@@ -25,6 +27,7 @@ pub fn instantiate(body: Formula, term: Term) -> Formula {
 // The body's first variables are its parameters. This puts the terms in their place, and returns a
 // formula that belongs under `depth` quantifiers, whose variables the terms may use.
 pub fn substitute(body: Formula, terms: [Term], depth: Size) -> Formula {
+  claim result == syntax.substituted(body, terms, depth)
   claim every place: Place {
     if place.picked.size == depth { says_the_same(result, body, terms, place, []) }
   }
@@ -38,6 +41,7 @@ pub fn substitute(body: Formula, terms: [Term], depth: Size) -> Formula {
 
 // Returns whether the formulas differ only in what their variables are called.
 pub fn is_same(first: Formula, second: Formula) -> Bool {
+  claim result == syntax.are_alike(first, second)
   claim if result {
     every place: Place { agree(first, second, place) }
   }
@@ -73,6 +77,7 @@ pub fn uses_only_outer(term: Term, depth: Size) -> Bool {
 
 fn substitute_in_formula(body: Formula, terms: [Term], depth: Size) -> Formula {
   proved require every term in terms { is_within(term, depth) }
+  claim result == syntax.substituted(body, terms, depth)
   claim every at: Inside {
     if at.place.picked.size == depth { says_the_same_inside(result, body, terms, at) }
   }
@@ -111,6 +116,7 @@ fn substitute_in_formula(body: Formula, terms: [Term], depth: Size) -> Formula {
 
 fn substitute_in_term(body: Term, terms: [Term], depth: Size) -> Term {
   proved require every term in terms { is_within(term, depth) }
+  claim result == syntax.substituted_term(body, terms, depth)
   claim every at: Inside {
     if at.place.picked.size == depth {
       value(result, at.place.world, at.place.picked + at.inner)

@@ -1,6 +1,7 @@
 // How formulas are written, as opposed to what they mean. The claims about unknowns and scope are
 // stated in these terms, which call none of the program's code. None of this runs.
 import ./formula { Formula, Term }
+import ./instances { Instance }
 
 // Whether this variable, name or unknown is in the term.
 pub spec fn term_has(term: Term, leaf: Term) -> Bool {
@@ -29,6 +30,71 @@ pub spec fn are_alike(first: Formula, second: Formula) -> Bool {
       and are_alike(a_left, b_left)
       and are_alike(a_right, b_right)
     :quantified(q, _, a) => second is :quantified(r, _, b) and q == r and are_alike(a, b)
+  }
+}
+
+// The first variables are replaced by the terms, and the others are numbered from `depth`.
+pub spec fn substituted_term(body: Term, terms: [Term], depth: Size) -> Term {
+  match body {
+    :bound(level) => if level < terms.size {
+      terms[level]
+    } else {
+      :bound(as_level(level - terms.size + depth))
+    }
+    :apply(function, arguments) =>
+      :apply(function, arguments.map(argument => substituted_term(argument, terms, depth)))
+    :name(_) | :unknown(_) => body
+  }
+}
+
+// No formula is deep enough to need the 0.
+spec fn as_level(number: Int) -> Size { Size.of(number) else 0 }
+
+pub spec fn substituted(body: Formula, terms: [Term], depth: Size) -> Formula {
+  match body {
+    :truth(_) => body
+    :atom(letter, arguments) =>
+      :atom(letter, arguments.map(argument => substituted_term(argument, terms, depth)))
+    :negation(inner) => :negation(substituted(inner, terms, depth))
+    :binary(connective, left, right) =>
+      :binary(connective, substituted(left, terms, depth), substituted(right, terms, depth))
+    :quantified(quantifier, variable, inner) =>
+      :quantified(quantifier, variable, substituted(inner, terms, depth))
+  }
+}
+
+pub spec fn applied_to_term(instance: Instance, term: Term) -> Term {
+  match term {
+    :name(name) => if instance.constants.first_where(own => own.name == name) is some(constant) {
+      constant.term
+    } else {
+      term
+    }
+    :apply(function, arguments) =>
+      :apply(function, arguments.map(argument => applied_to_term(instance, argument)))
+    :bound(_) | :unknown(_) => term
+  }
+}
+
+// The formula with the instance's formulas for its letters, and terms for its constants.
+pub spec fn applied(instance: Instance, formula: Formula, depth: Size) -> Formula {
+  match formula {
+    :truth(_) => formula
+    :atom(letter, arguments) => {
+      terms = arguments.map(argument => applied_to_term(instance, argument))
+      if instance.definitions.first_where(
+        own => own.letter == letter and own.arity == arguments.size
+      ) is some(definition) {
+        substituted(definition.body, terms, depth)
+      } else {
+        :atom(letter, terms)
+      }
+    }
+    :negation(body) => :negation(applied(instance, body, depth))
+    :binary(connective, left, right) =>
+      :binary(connective, applied(instance, left, depth), applied(instance, right, depth))
+    :quantified(quantifier, variable, body) =>
+      :quantified(quantifier, variable, applied(instance, body, as_level(depth + 1)))
   }
 }
 
