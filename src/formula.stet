@@ -3,7 +3,7 @@
 // A bound variable has no name, only a level: 0 belongs to the outermost quantifier of the whole
 // formula, 1 to the next one in, and so on. So a quantifier has no way to capture a name.
 import ./meaning
-import ./syntax { has, term_has }
+import ./syntax { has, sequent_has, term_has }
 
 pub type Term =
   | bound(level: Size)
@@ -37,6 +37,12 @@ pub type Formula =
 pub data Sequent { assumptions: List<Formula>, conclusion: Formula }
 
 pub fn Sequent.formulas(self) -> List<Formula> { @assumptions + [@conclusion] }
+
+pub fn Sequent.leaves(self) -> List<Term> {
+  claim every leaf: Term { result.has(leaf) == sequent_has(self, leaf) }
+
+  @assumptions.flat_map(formula => formula.leaves()) + @conclusion.leaves()
+}
 
 // Returns the variables, names and unknowns in the term, from left to right.
 pub fn Term.leaves(self) -> List<Term> {

@@ -7,11 +7,13 @@ import ./formula { Formula, Sequent, Term }
 import ./instances { Instance, is_instance, reinterpreted }
 import ./meaning { Place, World, follows, holds, holds_all, population, renamed, value }
 import ./substitution { agree, instantiate, is_same }
+import ./syntax { has_no_unknowns }
 
 // A claim that has been proved.
 pub type Theorem { pub readonly statement: Sequent }
   // **Sound.** Its conclusion is true in every world where its assumptions are.
   claim follows(@statement.assumptions, @statement.conclusion)
+  claim has_no_unknowns(@statement)
 
 // `from` is the position of an assumption.
 pub type Rule =
@@ -47,6 +49,7 @@ pub data Derivation { rule: Rule, branches: List<Derivation> = [] }
 
 // Returns none unless the derivation proves the statement.
 pub fn certify(statement: Sequent, derivation: Derivation) -> Theorem? {
+  proved require has_no_unknowns(statement)
   claim if result is some(theorem) { theorem.statement == statement }
 
   // It accepts every derivation that follows the rules.

@@ -7,6 +7,7 @@ import ./printer { show, unused_variable }
 import ./refusal { refuse }
 import ./substitution { instantiate }
 import ./symbols { Symbols }
+import ./syntax { filled, filled_term, has, has_no_unknowns, replaces, sequent_has }
 
 // The first reading is the theorem as it was proved. The others take its conclusion apart, so that
 // a lemma A → B also proves B from A. Saved proofs cite a reading by its position.
@@ -51,13 +52,35 @@ pub fn Citation.instance_for(
   scope: [Text],
   edit symbols: Symbols,
 ) -> Instance {
+  claim symbols.continues(old symbols)
+
+  // The lemma's own constants are all replaced, and no name is brought in from outside the scope.
+  claim if succeeds { replaces_constants(result, @theorem.statement) }
+  claim every name: Text {
+    if succeeds and not scope.has(name) and (old symbols).keeps_from(name, goal) {
+      symbols.keeps_from_instance(name, result)
+    }
+  }
+
   var instance = match_conclusion(@theorem.statement, goal, scope, edit symbols) catch problem {
     refuse(
       "{@name} concludes {show(@theorem.statement.conclusion)}, which doesn't match the goal: {problem.reason}"
     )
   }
 
+  spec matched = instance
+  spec unified = symbols
   for position, letter in @open_letters() {
+    invariant symbols.continues(unified) and identical(symbols.filling, unified.filling)
+    invariant instance.constants == matched.constants
+    invariant every name: Text {
+      if not scope.has(name) and (old symbols).keeps_from(name, goal) {
+        every own in instance.definitions {
+          symbols.keeps_from(name, filled(own.body, symbols.filling))
+        }
+      }
+    }
+
     body = parser.parse_formula(@answers.get(position) else break, letter.parameters())
     symbols.admit(body.leaves(), scope)
     instance.definitions.push(Definition { letter: letter.name, arity: letter.arity, body })
@@ -72,8 +95,26 @@ fn match_conclusion(
   scope: [Text],
   edit symbols: Symbols,
 ) -> Instance {
+  claim symbols.continues(old symbols)
+  claim if succeeds { replaces_constants(result, statement) }
+  claim every name: Text {
+    if succeeds and not scope.has(name) and (old symbols).keeps_from(name, goal) {
+      symbols.keeps_from_instance(name, result)
+    }
+  }
+
   var instance = Instance {}
-  for leaf in statement.formulas().flat_map(formula => formula.leaves()) {
+  leaves = statement.leaves()
+  for done, leaf in leaves {
+    invariant symbols.continues(old symbols) and instance.definitions.is_empty()
+    invariant every name: Text {
+      if leaves[..done].has(:name(name)) { replaces(instance, :name(name)) }
+    }
+
+    invariant every name: Text {
+      scope.has(name) or symbols.keeps_from_instance(name, instance)
+    }
+
     if leaf is :name(name) and not instance.constants.any(constant => constant.name == name) {
       instance.constants.push(Constant { name, term: symbols.new_unknown(scope) })
     }
@@ -81,8 +122,13 @@ fn match_conclusion(
 
   // A letter whose arguments are different variables has one possible meaning, so it goes first.
   found = overlay(statement.conclusion, goal, [])
+  prove replaces_constants(instance, statement)
+  spec constants = instance.constants
   for place in found.filter(place => place.is_pattern())
       + found.filter(place => not place.is_pattern()) {
+    invariant instance.constants == constants
+    invariant every own in instance.definitions { is_drawn_from(own.body, goal) }
+
     (letter, arity) = (place.letter, place.arguments.size)
     if instance.definitions.any(own => own.letter == letter and own.arity == arity) { continue }
     if place.meaning() is some(body) {
@@ -99,6 +145,8 @@ data Occurrence { letter: Text, arguments: List<Term>, target: Formula, variable
 
 // Where the two differ in form this finds nothing, and unification says why.
 fn overlay(pattern: Formula, target: Formula, variables: [Text]) -> List<Occurrence> {
+  claim every place in result { is_drawn_from(place.target, target) }
+
   match (pattern, target) {
     (:atom(letter, arguments), _) => [
       Occurrence { letter, arguments, target, variables: copy variables },
@@ -119,6 +167,8 @@ fn Occurrence.is_pattern(self) -> Bool {
 // Returns what the letter has to stand for. One that's applied to other terms, as in P(a), could
 // mean many things, so it's only matched with another letter.
 fn Occurrence.meaning(self) -> Formula? {
+  claim if succeeds and result is some(body) { is_drawn_from(body, @target) }
+
   if not @is_pattern() {
     :atom(other, terms) = @target else return none
     return if terms.size == @arguments.size {
@@ -130,6 +180,11 @@ fn Occurrence.meaning(self) -> Formula? {
 
   var parameters = List<Term>()
   for level, variable in @variables {
+    invariant parameters.size == level
+    invariant every at: Size {
+      if at < level { parameters[at] is :bound(_) or not has(@target, :bound(at)) }
+    }
+
     position = @arguments.find(:bound(level))
     if position is none and @target.leaves().has(:bound(level)) {
       refuse(
@@ -196,6 +251,11 @@ fn derive(
   rule: Rule,
   last: Size,
 ) -> Theorem {
+  proved require every number: Size {
+    not has(conclusion, :unknown(number))
+      and every formula in assumptions { not has(formula, :unknown(number)) }
+  }
+
   by_theorem = Derivation {
     rule: :lemma(Frozen.of(theorem), Instance {}),
     branches: List.filled_by(theorem.statement.assumptions.size, at => Derivation {
@@ -207,4 +267,17 @@ fn derive(
   whole = Derivation { rule: :cut(theorem.statement.conclusion), branches: [by_theorem, by_rule] }
   kernel.certify(Sequent { assumptions: copy assumptions, conclusion }, whole)
     else panic("a reading follows from its theorem")
+}
+
+pub spec fn replaces_constants(instance: Instance, statement: Sequent) -> Bool {
+  every name: Text {
+    if sequent_has(statement, :name(name)) { replaces(instance, :name(name)) }
+  }
+}
+
+// Whether the formula has no names or unknowns but the source's.
+spec fn is_drawn_from(formula: Formula, source: Formula) -> Bool {
+  every leaf: Term {
+    if has(formula, leaf) { leaf is :bound(_) or has(source, leaf) }
+  }
 }

@@ -2,6 +2,7 @@
 import scan { Scanner }
 import ./formula { Connective, Formula, Quantifier, Sequent, Term }
 import ./refusal { refuse }
+import ./syntax { has_no_unknowns }
 
 // This keeps everything that walks a formula well within the stack.
 const max_nesting = 1000
@@ -19,6 +20,8 @@ type Parser { input: Scanner, variables: List<Text> }
 
 // Reads a formula, or assumptions and a conclusion, as in "P, P -> Q |- Q".
 pub fn parse_claim(text: Str) -> Sequent {
+  claim if succeeds { has_no_unknowns(result) }
+
   var parser = Parser { input: scan.new(text), variables: [] }
   sequent = parser.sequent() catch TooDeep(_) { refuse_nesting() }
   parser.finish()

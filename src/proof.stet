@@ -10,6 +10,7 @@ import ./moves { Goal, Move }
 import ./parser
 import ./refusal { refuse }
 import ./symbols { Symbols }
+import ./syntax { has_no_unknowns }
 
 // `inherited` counts the assumptions from above, and `name` is one that's arbitrary from here down.
 pub data Node {
@@ -36,6 +37,7 @@ pub type Proof {
   pub readonly theorem: Theorem? = none,
 }
   claim if @theorem is some(theorem) { theorem.statement == @statement }
+  claim has_no_unknowns(@statement)
 
 pub fn Proof.new(source: Str) -> Proof {
   statement = parser.parse_claim(source)

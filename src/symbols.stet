@@ -8,7 +8,9 @@ import ./formula { Formula, Sequent, Term }
 import ./instances { Instance }
 import ./printer { describe, show, show_term, unused_variable }
 import ./refusal { refuse }
-import ./syntax { Filling, filled, filled_term, has, term_for, term_has, unifies }
+import ./syntax {
+  Filling, filled, filled_instance, filled_term, has, sequent_has, term_for, term_has, unifies,
+}
 
 type Unknown { may_use: List<Text>, solution: Term? = none }
 
@@ -46,23 +48,11 @@ pub type Symbols {
 
 pub fn Symbols.new(statement: Sequent) -> Symbols {
   claim every name: Text {
-    every formula in statement.assumptions + [statement.conclusion] {
-      if has(formula, :name(name)) { result.is_constant(name) }
-    }
+    if sequent_has(statement, :name(name)) { result.is_constant(name) }
   }
 
   var symbols = Symbols {}
-  formulas = statement.formulas()
-  for done, formula in formulas {
-    invariant every name: Text {
-      not symbols.is_arbitrary(name) and every own in formulas[..done] {
-        if has(own, :name(name)) { symbols.is_constant(name) }
-      }
-    }
-
-    symbols.reserve(formula.leaves())
-  }
-
+  symbols.reserve(statement.leaves())
   symbols
 }
 
@@ -157,6 +147,8 @@ pub fn Symbols.fill(self, formula: Formula) -> Formula {
 }
 
 pub fn Symbols.fill_instance(self, take instance: Instance) -> Instance {
+  claim result == filled_instance(old instance, @filling)
+
   for edit definition in instance.definitions { definition.body = @fill(definition.body) }
   for edit constant in instance.constants { constant.term = @fill_term(constant.term) }
   instance
@@ -428,6 +420,11 @@ pub spec fn Symbols.keeps_from(self, name: Text, formula: Formula) -> Bool {
   every leaf: Term {
     if has(formula, leaf) { is_clear_of(leaf, name, @unknowns, @constants) }
   }
+}
+
+pub spec fn Symbols.keeps_from_instance(self, name: Text, instance: Instance) -> Bool {
+  (every definition in instance.definitions { @keeps_from(name, definition.body) })
+    and every constant in instance.constants { @keeps_from_term(name, constant.term) }
 }
 
 pub spec fn Symbols.is_constant(self, name: Text) -> Bool { @constants.has(name) }

@@ -1,7 +1,9 @@
 // How formulas are written, as opposed to what they mean. The claims about unknowns and scope are
 // stated in these terms, which call none of the program's code. None of this runs.
-import ./formula { Formula, Term }
-import ./instances { Instance }
+part proofs/syntax
+
+import ./formula { Formula, Sequent, Term }
+import ./instances { Constant, Definition, Instance }
 
 // Whether this variable, name or unknown is in the term.
 pub spec fn term_has(term: Term, leaf: Term) -> Bool {
@@ -18,6 +20,24 @@ pub spec fn has(formula: Formula, leaf: Term) -> Bool {
     :negation(body) | :quantified(_, _, body) => has(body, leaf)
     :binary(_, left, right) => has(left, leaf) or has(right, leaf)
   }
+}
+
+pub spec fn sequent_has(sequent: Sequent, leaf: Term) -> Bool {
+  has(sequent.conclusion, leaf) or any formula in sequent.assumptions { has(formula, leaf) }
+}
+
+pub spec fn has_no_unknowns(sequent: Sequent) -> Bool {
+  every number: Size { not sequent_has(sequent, :unknown(number)) }
+}
+
+pub spec fn instance_has(instance: Instance, leaf: Term) -> Bool {
+  (any definition in instance.definitions { has(definition.body, leaf) })
+    or any constant in instance.constants { term_has(constant.term, leaf) }
+}
+
+// Whether the leaf is a constant that the instance has a term for.
+pub spec fn replaces(instance: Instance, leaf: Term) -> Bool {
+  leaf is :name(name) and any constant in instance.constants { constant.name == name }
 }
 
 // Whether the formulas differ only in what their variables are called.
@@ -127,36 +147,20 @@ pub spec fn filled(formula: Formula, filling: Filling) -> Formula {
   }
 }
 
+pub spec fn filled_instance(instance: Instance, filling: Filling) -> Instance {
+  Instance {
+    definitions: instance.definitions.map(own => Definition {
+      ..own,
+      body: filled(own.body, filling),
+    }),
+    constants: instance.constants.map(own => Constant {
+      ..own,
+      term: filled_term(own.term, filling),
+    }),
+  }
+}
+
 // Whether the filling makes the two formulas alike.
 pub spec fn unifies(filling: Filling, first: Formula, second: Formula) -> Bool {
   are_alike(filled(first, filling), filled(second, filling))
-}
-
-// Filling in adds just the leaves of the terms that it puts in.
-pub proof fn leaves_of_filled_term(term: Term, filling: Filling, leaf: Term) {
-  about term_has(filled_term(term, filling), leaf)
-  claim term_has(filled_term(term, filling), leaf)
-    == ((term_has(term, leaf) and leaf is not :unknown(_)) or any number: Size {
-      term_has(term, :unknown(number)) and term_has(term_for(number, filling), leaf)
-    })
-
-  if term is :apply(_, arguments) {
-    prove every argument in arguments {
-      term_has(filled_term(argument, filling), leaf)
-        == ((term_has(argument, leaf) and leaf is not :unknown(_)) or any number: Size {
-          term_has(argument, :unknown(number)) and term_has(term_for(number, filling), leaf)
-        })
-    } by {
-      leaves_of_filled_term(argument, filling, leaf)
-    }
-  }
-}
-
-pub proof fn leaves_of_filled(formula: Formula, filling: Filling, leaf: Term) {
-  about has(filled(formula, filling), leaf)
-  claim if has(filled(formula, filling), leaf) {
-    (has(formula, leaf) and leaf is not :unknown(_)) or any number: Size {
-      has(formula, :unknown(number)) and term_has(term_for(number, filling), leaf)
-    }
-  }
 }

@@ -106,3 +106,10 @@ proof fn outgrows_its_unknowns(term: Term, number: Size, filling: Filling) {
     outgrows_its_unknowns(arguments[at], number, filling)
   }
 }
+
+pub proof fn filling_keeps_scope(symbols: Symbols, name: Text, formula: Formula) {
+  about symbols.keeps_from(name, filled(formula, symbols.filling))
+  claim if symbols.keeps_from(name, formula) {
+    symbols.keeps_from(name, filled(formula, symbols.filling))
+  }
+}
