@@ -1,14 +1,16 @@
 // The rules of natural deduction as a textbook gives them. The kernel is proved to accept exactly
 // these, and the editor to make no other steps. None of this runs.
-import ./formula { Formula }
+part proofs/calculus
+
+import ./formula { Formula, Term }
 import ./kernel { Derivation, Rule, Subgoal }
-import ./syntax { applied, are_alike, has, substituted }
+import ./syntax {
+  applied, are_alike, has, instance_has, replaces, sequent_has, substituted, term_has,
+}
 
 // What the rule leaves to prove, or none if it doesn't apply.
 pub spec fn left_by(rule: Rule, assumptions: [Formula], goal: Formula) -> List<Subgoal>? {
-  if rule is :forall_intro(name) | :exists_elim(_, name) and not is_fresh(name, assumptions, goal) {
-    return none
-  }
+  if arbitrary_in(rule) is some(name) and not is_fresh(name, assumptions, goal) { return none }
 
   if cited(rule) is some(from) {
     if from < assumptions.size { left_by_using(rule, assumptions[from], goal) } else { none }
@@ -84,6 +86,10 @@ pub spec fn cited(rule: Rule) -> Size? {
       | :exists_elim(from, _) => from
     else => none
   }
+}
+
+pub spec fn arbitrary_in(rule: Rule) -> Text? {
+  if rule is :forall_intro(name) | :exists_elim(_, name) { name } else { none }
 }
 
 pub spec fn is_fresh(name: Text, assumptions: [Formula], goal: Formula) -> Bool {

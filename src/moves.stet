@@ -1,5 +1,8 @@
 // What a student can do to one goal. A move becomes a rule of the kernel, once this module has
 // chosen its names and unknowns and done its unification.
+part proofs/moves
+
+import ./calculus { arbitrary_in, brings_in, left_by, subgoal_has }
 import ./formula { Formula, Term }
 import ./kernel { Rule, Subgoal }
 import ./lemmas { Citation }
@@ -8,6 +11,7 @@ import ./printer { describe, show }
 import ./refusal { refuse }
 import ./substitution { is_same }
 import ./symbols { Symbols }
+import ./syntax { has }
 
 pub table GoalRule | label: Str | needs: Str {
   true_intro       | "⊤I"       | "⊤"
@@ -64,6 +68,27 @@ pub data Step { rule: Rule?, subgoals: List<Subgoal>, symbols: Symbols }
 
 // Returns what the move would do, or refuses it.
 pub fn attempt(move: Move, goal: Goal, before: Symbols) -> Step {
+  claim if succeeds { result.symbols.continues(before) }
+
+  // An arbitrary name is new, and is for one subgoal.
+  claim if succeeds and result.rule is some(rule) and arbitrary_in(rule) is some(name) {
+    result.symbols.is_arbitrary(name)
+      and not before.is_arbitrary(name)
+      and result.subgoals.size == 1
+  }
+
+  // No other name comes into scope.
+  claim every name: Text {
+    if succeeds
+        and result.rule is some(rule)
+        and arbitrary_in(rule) != some(name)
+        and goal.is_out_of_scope(name, before) {
+      every subgoal in result.subgoals {
+        keeps_from_all(result.symbols, name, subgoal.assumes, subgoal.conclusion)
+      }
+    }
+  }
+
   var symbols = copy before
   rule = match move {
     :on_goal(chosen) => goal_rule(chosen, goal, edit symbols)
@@ -86,6 +111,13 @@ pub fn attempt(move: Move, goal: Goal, before: Symbols) -> Step {
     }
   }
 
+  prove symbols.continues(before)
+  prove every name: Text {
+    if arbitrary_in(rule) != some(name) and goal.is_out_of_scope(name, before) {
+      keeps_from_rule(symbols, name, rule)
+    }
+  }
+
   // Unification has just made the goal the same as this assumption.
   if rule is :assumption(_) { return Step { rule, subgoals: [], symbols } }
 
@@ -96,7 +128,23 @@ pub fn attempt(move: Move, goal: Goal, before: Symbols) -> Step {
     kernel.subgoals(rule, goal.assumptions, goal.conclusion)
   }
 
+  spec conclusion = if rule is :lemma(_, _) {
+    syntax.filled(goal.conclusion, symbols.filling)
+  } else {
+    goal.conclusion
+  }
+
   subgoals = found else refuse(misfit(move, goal))
+  prove every name: Text {
+    if arbitrary_in(rule) != some(name) and goal.is_out_of_scope(name, before) {
+      every subgoal in subgoals {
+        keeps_from_all(symbols, name, subgoal.assumes, subgoal.conclusion)
+      }
+    }
+  } by {
+    subgoals_keep_scope(symbols, name, rule, goal.assumptions, conclusion)
+  }
+
   Step { rule, subgoals, symbols }
 }
 
@@ -220,4 +268,19 @@ fn misfit(move: Move, goal: Goal) -> Text {
     }
     :have(_) | :settle(_) | :lemma(_) => panic("the kernel refused a move that was made to fit")
   }
+}
+
+// Whether the arbitrary name isn't one of the goal's, isn't in its formulas, and can't get there.
+pub spec fn Goal.is_out_of_scope(self, name: Text, symbols: Symbols) -> Bool {
+  not @names.has(name) and keeps_from_all(symbols, name, @assumptions, @conclusion)
+}
+
+pub spec fn keeps_from_all(
+  symbols: Symbols,
+  name: Text,
+  assumptions: [Formula],
+  conclusion: Formula,
+) -> Bool {
+  symbols.keeps_from(name, conclusion)
+    and every formula in assumptions { symbols.keeps_from(name, formula) }
 }

@@ -1,0 +1,43 @@
+// Why a move keeps names in their scope.
+part of moves
+
+spec fn keeps_from_rule(symbols: Symbols, name: Text, rule: Rule) -> Bool {
+  match rule {
+    :forall_intro(own) | :exists_elim(_, own) => own != name
+    :exists_intro(term) | :forall_elim(_, term) => symbols.keeps_from_term(name, term)
+    :cut(formula) => symbols.keeps_from(name, formula)
+    :lemma(theorem, instance) => symbols.keeps_from_instance(name, instance)
+      and lemmas.replaces_constants(instance, theorem.statement)
+    else => true
+  }
+}
+
+proof fn subgoals_keep_scope(
+  symbols: Symbols,
+  name: Text,
+  rule: Rule,
+  assumptions: [Formula],
+  goal: Formula,
+) {
+  claim if left_by(rule, assumptions, goal) is some(left)
+      and keeps_from_rule(symbols, name, rule)
+      and keeps_from_all(symbols, name, assumptions, goal) {
+    every subgoal in left {
+      keeps_from_all(symbols, name, subgoal.assumes, subgoal.conclusion)
+    }
+  }
+
+  prove every leaf: Term {
+    if left_by(rule, assumptions, goal) is some(left) and leaf is not :bound(_) {
+      every subgoal in left {
+        if subgoal_has(subgoal, leaf) {
+          brings_in(rule, leaf)
+            or has(goal, leaf)
+            or any formula in assumptions { has(formula, leaf) }
+        }
+      }
+    }
+  } by {
+    calculus.leaves_of_subgoals(rule, assumptions, goal, leaf)
+  }
+}
