@@ -2,15 +2,19 @@
 //
 // A node holds only the assumptions that its own branch makes, and sees those of the nodes above
 // it. Nodes keep their unknowns as they were made, and are filled in whenever they're read.
+import ./branches {
+  assumed_at, has_distinct_names, is_named_at, is_tree, is_under, keeps_goals, keeps_names_in,
+  parent_of,
+}
 import ./formula { Formula, Sequent }
-import ./kernel { Derivation, Rule, Theorem }
+import ./kernel { Derivation, Rule, Subgoal, Theorem }
 import ./lemmas { Citation }
 import ./meaning { follows }
 import ./moves { Goal, Move }
 import ./parser
 import ./refusal { refuse }
 import ./symbols { Symbols }
-import ./syntax { has_no_unknowns }
+import ./syntax { filled, has, has_no_unknowns }
 
 // `inherited` counts the assumptions from above, and `name` is one that's arbitrary from here down.
 pub data Node {
@@ -38,6 +42,19 @@ pub type Proof {
 }
   claim if @theorem is some(theorem) { theorem.statement == @statement }
   claim has_no_unknowns(@statement)
+  claim @nodes.size > 0 and is_tree(@nodes)
+  claim @nodes[0].assumes == @statement.assumptions
+    and @nodes[0].conclusion == @statement.conclusion
+
+  // The screen numbers a branch's assumptions on from those above it.
+  claim every id: Size {
+    if parent_of(id, @nodes) is some(parent) {
+      @nodes[id].inherited == assumed_at(parent, @nodes).size
+    }
+  }
+
+  // **No escape.** An arbitrary name is in no goal outside its branch, and can't get there later.
+  claim has_distinct_names(@nodes, @symbols) and keeps_names_in(@nodes, @symbols)
 
 pub fn Proof.new(source: Str) -> Proof {
   statement = parser.parse_claim(source)
@@ -55,12 +72,48 @@ pub fn Proof.is_finished(self) -> Bool {
 pub fn Proof.is_open(self, id: Size) -> Bool { id < @nodes.size and @nodes[id].reason is none }
 
 pub fn Proof.goal(self, id: Size) -> Goal {
+  // **In scope.** The student gets just the assumptions that were made on the way to this goal.
+  claim result.assumptions
+    == assumed_at(id, @nodes).map(formula => filled(formula, @symbols.filling))
+  claim id < @nodes.size and result.conclusion == filled(@nodes[id].conclusion, @symbols.filling)
+  claim every name: Text { result.names.has(name) == is_named_at(id, name, @nodes) }
+  claim every name: Text {
+    result.names.has(name) or result.is_out_of_scope(name, @symbols)
+  }
+
+  // The student never sees a name outside the branch that introduced it.
+  claim every other: Size {
+    if other < @nodes.size
+        and @nodes[other].name is some(name)
+        and not is_under(id, other, @nodes) {
+      not has(result.conclusion, :name(name))
+        and every formula in result.assumptions { not has(formula, :name(name)) }
+    }
+  }
+
   var path: List<Size> = [id]
-  while @nodes[path[path.size - 1]].parent is some(parent) { path.push(parent) }
+  while @nodes[path[path.size - 1]].parent is some(parent) {
+    invariant path.size > 0 and path[0] == id
+    invariant every at in 1..path.size { parent_of(path[at - 1], @nodes) == some(path[at]) }
+
+    path.push(parent)
+  }
 
   var goal = Goal { assumptions: [], conclusion: @symbols.fill(@nodes[id].conclusion) }
-  for above in reverse path {
-    for formula in @nodes[above].assumes { goal.assumptions.push(@symbols.fill(formula)) }
+  for at, above in reverse path {
+    invariant goal.conclusion == filled(@nodes[id].conclusion, @symbols.filling)
+    invariant if at == path.size {
+      goal.assumptions.is_empty()
+    } else {
+      goal.assumptions
+        == assumed_at(path[at], @nodes).map(formula => filled(formula, @symbols.filling))
+    }
+
+    invariant every name: Text {
+      goal.names.has(name) == (at < path.size and is_named_at(path[at], name, @nodes))
+    }
+
+    goal.assumptions.append(@nodes[above].assumes.map(formula => @symbols.fill(formula)))
     if @nodes[above].name is some(name) { goal.names.push(name) }
   }
 
@@ -86,6 +139,16 @@ pub fn Proof.citations(self) -> List<Citation> {
 
 pub fn Proof.apply(edit self, action: Action) {
   claim @statement == old @statement
+  claim if succeeds { @symbols.continues(old @symbols) } else { identical(self, old self) }
+
+  // A step gives no assumption to any goal but its own new subgoals.
+  claim every id: Size {
+    if id < old @nodes.size { assumed_at(id, @nodes) == assumed_at(id, old @nodes) }
+  }
+
+  claim every id: Size {
+    if old @nodes.size <= id < @nodes.size { parent_of(id, @nodes) == some(action.goal) }
+  }
 
   if not @is_open(action.goal) { refuse("That isn't an open goal.") }
 
@@ -95,22 +158,65 @@ pub fn Proof.apply(edit self, action: Action) {
   @actions.push(Frozen.of(action))
   rule = step.rule else return
 
-  var children = List<Size>()
-  for subgoal in step.subgoals {
-    children.push(@nodes.size)
-    @nodes.push(Frozen.of(Node {
-      parent: action.goal,
-      inherited: goal.assumptions.size,
-      name: moves.introduced_name(rule),
-      assumes: subgoal.assumes,
-      conclusion: subgoal.conclusion,
-    }))
+  spec earlier = @nodes
+  close(edit @nodes, action, goal.assumptions.size, rule, step.subgoals)
+  prove every id: Size {
+    if id < earlier.size {
+      assumed_at(id, @nodes) == assumed_at(id, earlier) and every name: Text {
+        is_named_at(id, name, @nodes) == is_named_at(id, name, earlier)
+      }
+    }
+  } by {
+    branches.growth_keeps_assumptions(id, @nodes, earlier)
   }
 
-  @nodes[action.goal].edit_value(node => node.reason = Reason { move: action.move, rule, children })
   if @nodes.all(node => node.reason is not none) {
     @theorem =
       kernel.certify(@statement, @derivation(0)) else panic("the kernel refused a closed proof")
+  }
+}
+
+// Gives the goal its reason, and adds a node for each of its subgoals.
+fn close(
+  edit nodes: List<Frozen<Node>>,
+  action: Action,
+  inherited: Size,
+  rule: Rule,
+  subgoals: [Subgoal],
+) {
+  proved require action.goal < nodes.size
+  claim keeps_goals(nodes, old nodes) and nodes.size == old nodes.size + subgoals.size
+  claim every id in 0..old nodes.size {
+    id == action.goal or nodes[id].reason == (old nodes)[id].reason
+  }
+
+  claim nodes[action.goal].reason is some(reason)
+    and reason.rule == rule
+    and reason.children == range_list(old nodes.size, nodes.size)
+  claim every id in old nodes.size..nodes.size {
+    nodes[id].value == child(action.goal, inherited, rule, subgoals[id - old nodes.size])
+  }
+
+  claim if is_tree(old nodes) and (old nodes)[action.goal].reason is none { is_tree(nodes) }
+
+  children = List.filled_by(subgoals.size, at => Size(nodes.size + at))
+  prove every id: Size {
+    if nodes.size <= id < nodes.size + subgoals.size {
+      children[id - nodes.size] == id and children.has(id)
+    }
+  }
+
+  nodes.append(subgoals.map(subgoal => Frozen.of(child(action.goal, inherited, rule, subgoal))))
+  nodes[action.goal].edit_value(node => node.reason = Reason { move: action.move, rule, children })
+}
+
+fn child(parent: Size, inherited: Size, rule: Rule, subgoal: Subgoal) -> Node {
+  Node {
+    parent,
+    inherited,
+    name: moves.introduced_name(rule),
+    assumes: subgoal.assumes,
+    conclusion: subgoal.conclusion,
   }
 }
 
@@ -126,5 +232,5 @@ fn Proof.derivation(self, id: Size) -> Derivation {
     else => reason.rule
   }
 
-  Derivation { rule, branches: reason.children.map(child => @derivation(child)) }
+  Derivation { rule, branches: reason.children.map(below => @derivation(below)) }
 }

@@ -1,0 +1,86 @@
+// What's in scope at each goal of a proof. The claims about a proof in progress are stated in these
+// terms. None of this runs.
+part proofs/branches
+
+import ./formula { Formula }
+import ./moves { keeps_from_all }
+import ./proof { Node }
+import ./symbols { Symbols }
+
+pub spec fn parent_of(id: Size, nodes: [Frozen<Node>]) -> Size? {
+  if id < nodes.size and nodes[id].parent is some(parent) and parent < id { parent } else { none }
+}
+
+// Whether the goal is this one, or was reached from it.
+pub spec fn is_under(id: Size, above: Size, nodes: [Frozen<Node>]) -> Bool {
+  decreases id
+
+  id == above or (parent_of(id, nodes) is some(parent) and is_under(parent, above, nodes))
+}
+
+// The assumptions that were made on the way from the claim to this goal, in order.
+pub spec fn assumed_at(id: Size, nodes: [Frozen<Node>]) -> [Formula] {
+  decreases id
+
+  if id >= nodes.size { return [] }
+  if parent_of(id, nodes) is some(parent) {
+    assumed_at(parent, nodes) + nodes[id].assumes
+  } else {
+    nodes[id].assumes
+  }
+}
+
+// Whether the name was introduced as arbitrary on the way from the claim to this goal.
+pub spec fn is_named_at(id: Size, name: Text, nodes: [Frozen<Node>]) -> Bool {
+  decreases id
+
+  id < nodes.size
+    and (nodes[id].name == some(name)
+      or (parent_of(id, nodes) is some(parent) and is_named_at(parent, name, nodes)))
+}
+
+// Whether each goal but the first is a subgoal of just one earlier goal, which lists it.
+pub spec fn is_tree(nodes: [Frozen<Node>]) -> Bool {
+  every id: Size {
+    if id < nodes.size {
+      (if nodes[id].parent is some(parent) {
+        parent < id and nodes[parent].reason is some(reason) and reason.children.has(id)
+      } else {
+        id == 0
+      })
+        and if nodes[id].reason is some(reason) {
+          every child in reason.children { parent_of(child, nodes) == some(id) }
+        } else {
+          true
+        }
+    }
+  }
+}
+
+// Whether each arbitrary name is introduced just once.
+pub spec fn has_distinct_names(nodes: [Frozen<Node>], symbols: Symbols) -> Bool {
+  every at, node in nodes {
+    if node.name is some(name) {
+      symbols.is_arbitrary(name) and every earlier in 0..at { nodes[earlier].name != some(name) }
+    }
+  }
+}
+
+// Whether each goal is clear of every arbitrary name but those of its own branch, however its
+// unknowns are settled.
+pub spec fn keeps_names_in(nodes: [Frozen<Node>], symbols: Symbols) -> Bool {
+  every id: Size {
+    every name: Text {
+      if id < nodes.size and not is_named_at(id, name, nodes) {
+        keeps_from_all(symbols, name, assumed_at(id, nodes), nodes[id].conclusion)
+      }
+    }
+  }
+}
+
+// Whether the earlier goals are all still there, with at most their reasons changed.
+pub spec fn keeps_goals(nodes: [Frozen<Node>], earlier: [Frozen<Node>]) -> Bool {
+  earlier.size <= nodes.size and every at, node in earlier {
+    Node { ..nodes[at].value, reason: none } == Node { ..node.value, reason: none }
+  }
+}
