@@ -5,7 +5,8 @@ part proofs/calculus
 import ./formula { Formula, Term }
 import ./kernel { Derivation, Rule, Subgoal }
 import ./syntax {
-  applied, are_alike, has, instance_has, replaces, sequent_has, substituted, term_has,
+  Filling, applied, are_alike, filled, filled_all, filled_instance, filled_term, has, instance_has,
+  is_closed, replaces, sequent_has, substituted, term_has,
 }
 
 // What the rule leaves to prove, or none if it doesn't apply.
@@ -24,6 +25,38 @@ pub spec fn is_derivation(derivation: Derivation, assumptions: [Formula], goal: 
   left = left_by(derivation.rule, assumptions, goal) else return false
   left.size == derivation.branches.size and every at, branch in derivation.branches {
     is_derivation(branch, assumptions + left[at].assumes, left[at].conclusion)
+  }
+}
+
+// Whether the rule leaves just these subgoals, once all the unknowns are filled in like this.
+pub spec fn is_step(
+  rule: Rule,
+  assumptions: [Formula],
+  goal: Formula,
+  subgoals: [Subgoal],
+  filling: Filling,
+) -> Bool {
+  are_filled(
+    left_by(filled_rule(rule, filling), filled_all(assumptions, filling), filled(goal, filling)),
+    subgoals,
+    filling,
+  )
+}
+
+spec fn are_filled(found: List<Subgoal>?, subgoals: [Subgoal], filling: Filling) -> Bool {
+  found is some(left) and left.size == subgoals.size and every at, subgoal in subgoals {
+    left[at].assumes == filled_all(subgoal.assumes, filling)
+      and left[at].conclusion == filled(subgoal.conclusion, filling)
+  }
+}
+
+pub spec fn filled_rule(rule: Rule, filling: Filling) -> Rule {
+  match rule {
+    :exists_intro(term) => :exists_intro(filled_term(term, filling))
+    :forall_elim(from, term) => :forall_elim(from, filled_term(term, filling))
+    :cut(formula) => :cut(filled(formula, filling))
+    :lemma(theorem, instance) => :lemma(theorem, filled_instance(instance, filling))
+    else => rule
   }
 }
 

@@ -125,6 +125,13 @@ pub spec fn term_for(number: Size, filling: Filling) -> Term {
   if 1 <= number <= filling.terms.size { filling.terms[number - 1] } else { :unknown(number) }
 }
 
+// Whether none of its terms has a variable, which a quantifier would capture.
+pub spec fn is_closed(filling: Filling) -> Bool {
+  every number: Size {
+    every level: Size { not term_has(term_for(number, filling), :bound(level)) }
+  }
+}
+
 pub spec fn filled_term(term: Term, filling: Filling) -> Term {
   match term {
     :unknown(number) => term_for(number, filling)
@@ -145,6 +152,10 @@ pub spec fn filled(formula: Formula, filling: Filling) -> Formula {
     :quantified(quantifier, variable, body) =>
       :quantified(quantifier, variable, filled(body, filling))
   }
+}
+
+pub spec fn filled_all(formulas: [Formula], filling: Filling) -> [Formula] {
+  formulas.map(formula => filled(formula, filling))
 }
 
 pub spec fn filled_instance(instance: Instance, filling: Filling) -> Instance {

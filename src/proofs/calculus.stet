@@ -28,3 +28,42 @@ pub proof fn leaves_of_subgoals(rule: Rule, assumptions: [Formula], goal: Formul
     }
   }
 }
+
+proof fn proving_survives(rule: Rule, goal: Formula, filling: Filling) {
+  require is_closed(filling)
+  claim if left_by_proving(rule, goal) is some(left) {
+    are_filled(left_by_proving(filled_rule(rule, filling), filled(goal, filling)), left, filling)
+  }
+
+  if rule is :lemma(theorem, instance) {
+    syntax.stay_alike(applied(instance, theorem.statement.conclusion, 0), goal, filling)
+  }
+}
+
+proof fn using_survives(rule: Rule, used: Formula, goal: Formula, filling: Filling) {
+  require is_closed(filling)
+  claim if left_by_using(rule, used, goal) is some(left) {
+    are_filled(
+      left_by_using(filled_rule(rule, filling), filled(used, filling), filled(goal, filling)),
+      left,
+      filling,
+    )
+  }
+}
+
+// A step stays right when its unknowns are filled in, unless that brings in its arbitrary name.
+pub proof fn survives_filling(rule: Rule, assumptions: [Formula], goal: Formula, filling: Filling) {
+  require is_closed(filling)
+  require if arbitrary_in(rule) is some(name) {
+    is_fresh(name, filled_all(assumptions, filling), filled(goal, filling))
+  }
+
+  claim if left_by(rule, assumptions, goal) is some(left) {
+    is_step(rule, assumptions, goal, left, filling)
+  }
+
+  proving_survives(rule, goal, filling)
+  if cited(rule) is some(from) and from < assumptions.size {
+    using_survives(rule, assumptions[from], goal, filling)
+  }
+}

@@ -1,4 +1,4 @@
-// Lemmas on where the leaves of a formula come from.
+// Lemmas on where the leaves of a formula come from, and on what survives filling in its unknowns.
 part of syntax
 
 // Filling in adds just the leaves of the terms that it puts in.
@@ -60,4 +60,101 @@ pub proof fn leaves_of_applied(instance: Instance, formula: Formula, depth: Size
   claim if has(applied(instance, formula, depth), leaf) and leaf is not :bound(_) {
     instance_has(instance, leaf) or (has(formula, leaf) and not replaces(instance, leaf))
   }
+}
+
+proof fn no_variable_to_substitute(term: Term, terms: [Term], depth: Size) {
+  require every level: Size { not term_has(term, :bound(level)) }
+  claim substituted_term(term, terms, depth) == term
+}
+
+proof fn fills_substituted_term(body: Term, terms: [Term], depth: Size, filling: Filling) {
+  require is_closed(filling)
+
+  about filled_term(substituted_term(body, terms, depth), filling)
+  claim filled_term(substituted_term(body, terms, depth), filling) == substituted_term(
+    filled_term(body, filling),
+    terms.map(term => filled_term(term, filling)),
+    depth,
+  )
+
+  if body is :unknown(number) {
+    no_variable_to_substitute(
+      term_for(number, filling),
+      terms.map(term => filled_term(term, filling)),
+      depth,
+    )
+  }
+
+  if body is :apply(_, arguments) {
+    prove every argument in arguments {
+      filled_term(substituted_term(argument, terms, depth), filling) == substituted_term(
+        filled_term(argument, filling),
+        terms.map(term => filled_term(term, filling)),
+        depth,
+      )
+    } by {
+      fills_substituted_term(argument, terms, depth, filling)
+    }
+  }
+}
+
+pub proof fn fills_substituted(body: Formula, terms: [Term], depth: Size, filling: Filling) {
+  require is_closed(filling)
+
+  about filled(substituted(body, terms, depth), filling)
+  claim filled(substituted(body, terms, depth), filling)
+    == substituted(filled(body, filling), terms.map(term => filled_term(term, filling)), depth)
+}
+
+proof fn fills_applied_term(instance: Instance, term: Term, filling: Filling) {
+  require every number: Size { not term_has(term, :unknown(number)) }
+
+  about filled_term(applied_to_term(instance, term), filling)
+  claim filled_term(applied_to_term(instance, term), filling)
+    == applied_to_term(filled_instance(instance, filling), term)
+
+  if term is :apply(_, arguments) {
+    prove every argument in arguments {
+      filled_term(applied_to_term(instance, argument), filling)
+        == applied_to_term(filled_instance(instance, filling), argument)
+    } by {
+      fills_applied_term(instance, argument, filling)
+    }
+  }
+}
+
+pub proof fn fills_applied(instance: Instance, formula: Formula, depth: Size, filling: Filling) {
+  require is_closed(filling), every number: Size { not has(formula, :unknown(number)) }
+
+  about filled(applied(instance, formula, depth), filling)
+  claim filled(applied(instance, formula, depth), filling)
+    == applied(filled_instance(instance, filling), formula, depth)
+
+  match formula {
+    :truth(_) => {}
+    :atom(letter, arguments) => {
+      whole = filled_instance(instance, filling)
+      prove arguments
+          .map(argument => applied_to_term(instance, argument))
+          .map(term => filled_term(term, filling))
+        == arguments.map(argument => applied_to_term(whole, argument))
+      prove whole.definitions.find_where(
+        own => own.letter == letter and own.arity == arguments.size
+      )
+        == instance.definitions.find_where(
+          own => own.letter == letter and own.arity == arguments.size
+        )
+    }
+    :negation(body) => fills_applied(instance, body, depth, filling)
+    :binary(_, left, right) => {
+      fills_applied(instance, left, depth, filling)
+      fills_applied(instance, right, depth, filling)
+    }
+    :quantified(_, _, body) => fills_applied(instance, body, as_level(depth + 1), filling)
+  }
+}
+
+pub proof fn stay_alike(first: Formula, second: Formula, filling: Filling) {
+  about are_alike(filled(first, filling), filled(second, filling))
+  claim if are_alike(first, second) { unifies(filling, first, second) }
 }
