@@ -2,7 +2,7 @@
 // chosen its names and unknowns and done its unification.
 part proofs/moves
 
-import ./calculus { arbitrary_in, brings_in, left_by, subgoal_has }
+import ./calculus { arbitrary_in, brings_in, is_step, left_by, subgoal_has }
 import ./formula { Formula, Term }
 import ./kernel { Rule, Subgoal }
 import ./lemmas { Citation }
@@ -11,7 +11,7 @@ import ./printer { describe, show }
 import ./refusal { refuse }
 import ./substitution { is_same }
 import ./symbols { Symbols }
-import ./syntax { has }
+import ./syntax { Filling, filled, filled_all, has }
 
 pub table GoalRule | label: Str | needs: Str {
   true_intro       | "⊤I"       | "⊤"
@@ -89,6 +89,16 @@ pub fn attempt(move: Move, goal: Goal, before: Symbols) -> Step {
     }
   }
 
+  // The step follows its rule, however the unknowns are settled later.
+  claim every filling: Filling {
+    if succeeds
+        and result.rule is some(rule)
+        and goal.is_in_scope(before)
+        and result.symbols.permits(filling) {
+      is_step(rule, goal.assumptions, goal.conclusion, result.subgoals, filling)
+    }
+  }
+
   var symbols = copy before
   rule = match move {
     :on_goal(chosen) => goal_rule(chosen, goal, edit symbols)
@@ -143,6 +153,15 @@ pub fn attempt(move: Move, goal: Goal, before: Symbols) -> Step {
     }
   } by {
     subgoals_keep_scope(symbols, name, rule, goal.assumptions, conclusion)
+  }
+
+  prove every filling: Filling {
+    if goal.is_in_scope(before) and symbols.permits(filling) {
+      is_step(rule, goal.assumptions, goal.conclusion, subgoals, filling)
+    }
+  } by {
+    prove filled(conclusion, filling) == filled(goal.conclusion, filling)
+    calculus.survives_filling(rule, goal.assumptions, conclusion, filling)
   }
 
   Step { rule, subgoals, symbols }
@@ -273,6 +292,13 @@ fn misfit(move: Move, goal: Goal) -> Text {
 // Whether the arbitrary name isn't one of the goal's, isn't in its formulas, and can't get there.
 pub spec fn Goal.is_out_of_scope(self, name: Text, symbols: Symbols) -> Bool {
   not @names.has(name) and keeps_from_all(symbols, name, @assumptions, @conclusion)
+}
+
+// Whether the goal has no arbitrary names but its own.
+pub spec fn Goal.is_in_scope(self, symbols: Symbols) -> Bool {
+  every name: Text {
+    if @names.has(name) { symbols.is_arbitrary(name) } else { @is_out_of_scope(name, symbols) }
+  }
 }
 
 pub spec fn keeps_from_all(

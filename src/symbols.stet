@@ -9,7 +9,8 @@ import ./instances { Instance }
 import ./printer { describe, show, show_term, unused_variable }
 import ./refusal { refuse }
 import ./syntax {
-  Filling, filled, filled_instance, filled_term, has, sequent_has, term_for, term_has, unifies,
+  Filling, filled, filled_instance, filled_term, has, is_closed, refines, sequent_has, term_for,
+  term_has, unifies,
 }
 
 type Unknown { may_use: List<Text>, solution: Term? = none }
@@ -22,28 +23,12 @@ pub type Symbols {
   // What each unknown stands for, when the solutions are followed to their end.
   pub readonly filling: ProofOnly<Filling> = proof_only(Filling { terms: [] }),
 }
-  // The solutions never contradict each other, as ?1 = f(?1) would.
-  claim solves(@filling, @unknowns)
-
-  // An unknown that has no solution stands for itself.
-  claim @filling.terms.size <= @unknowns.size
-  claim every at in 0..@unknowns.size {
-    if @unknowns[at].solution is none { term_for(at + 1, @filling) == :unknown(at + 1) }
-  }
+  claim is_most_general(@filling, @unknowns)
 
   // **No escape.** An unknown stands only for constants, for the arbitrary names that it may use,
   // and for unknowns that may use no more than it does. It never stands for a quantifier's
   // variable.
-  claim every at in 0..@unknowns.size {
-    every leaf: Term {
-      if term_has(term_for(at + 1, @filling), leaf) {
-        leaf is not :bound(_) and is_known(leaf, @constants, @arbitrary) and every name: Text {
-          @unknowns[at].may_use.has(name) or is_clear_of(leaf, name, @unknowns, @constants)
-        }
-      }
-    }
-  }
-
+  claim keeps_to_scopes(@filling, @unknowns, @constants, @arbitrary)
   claim every name: Text { not (@constants.has(name) and @arbitrary.has(name)) }
 
 pub fn Symbols.new(statement: Sequent) -> Symbols {
@@ -336,17 +321,12 @@ fn Symbols.settle(edit self, number: Size, term: Term, variables: [Text]) {
     }
   }
 
-  prove every filling: Filling {
-    if term_has(term, :unknown(number)) { term_for(number, filling) != filled_term(term, filling) }
-  } by {
-    outgrows_its_unknowns(term, number, filling)
-  }
-
   leaves = term.leaves()
   for done, leaf in leaves {
     invariant every own in leaves[..done] { @may_hold(number, own) }
 
     if @objection(number, leaf, variables) is some(reason) {
+      proof objection_is_final(self, number, term, leaf)
       refuse("?{number} can't be {show_term(term, variables)}, because {reason}.")
     }
   }
@@ -356,16 +336,11 @@ fn Symbols.settle(edit self, number: Size, term: Term, variables: [Text]) {
   @reserve(leaves)
   narrow(edit @unknowns, leaves, number)
 
-  proof nothing_to_replace(term, number, term)
-  prove every other: Term {
-    filled_term(other, with_solution(@filling, @unknowns.size, number, term))
-      == replaced(filled_term(other, @filling), number, term)
-  } by {
-    fills_in_two_steps(other, @filling, @unknowns.size, number, term)
-  }
-
+  spec earlier = self
   @filling = proof_only(with_solution(@filling, @unknowns.size, number, term))
   @unknowns[number - 1].solution = term
+  proof still_solves(earlier.filling, earlier.unknowns, @unknowns, number, term)
+  proof still_in_scope(earlier, @unknowns, number, term)
 }
 
 // Lets the unknowns among the leaves use only the names that the outer one may.
@@ -393,6 +368,37 @@ fn Symbols.objection(self, number: Size, leaf: Term, variables: [Text]) -> Text?
       "the arbitrary name {name} would escape: ?{number} is also used where {name} isn't in scope"
     }
     else => none
+  }
+}
+
+// Whether the filling agrees with every solution, and decides no more than they do.
+spec fn is_most_general(filling: Filling, unknowns: [Unknown]) -> Bool {
+  filling.terms.size <= unknowns.size
+    and solves(filling, unknowns)
+    and (every later: Filling {
+      if solves(later, unknowns) { refines(later, filling) }
+    })
+    and every number: Size {
+      if 1 <= number <= unknowns.size and unknowns[number - 1].solution is none {
+        term_for(number, filling) == :unknown(number)
+      }
+    }
+}
+
+spec fn keeps_to_scopes(
+  filling: Filling,
+  unknowns: [Unknown],
+  constants: Set<Text>,
+  arbitrary: Set<Text>,
+) -> Bool {
+  every number: Size {
+    every leaf: Term {
+      if 1 <= number <= unknowns.size and term_has(term_for(number, filling), leaf) {
+        leaf is not :bound(_) and is_known(leaf, constants, arbitrary) and every name: Text {
+          unknowns[number - 1].may_use.has(name) or is_clear_of(leaf, name, unknowns, constants)
+        }
+      }
+    }
   }
 }
 
@@ -443,15 +449,12 @@ spec fn solves(filling: Filling, unknowns: [Unknown]) -> Bool {
 // Whether the unknowns could yet be settled like this: it keeps to their solutions and their
 // scopes.
 pub spec fn Symbols.permits(self, filling: Filling) -> Bool {
-  solves(filling, @unknowns) and every number: Size {
-    every leaf: Term {
-      if 1 <= number <= @unknowns.size and term_has(term_for(number, filling), leaf) {
-        leaf is not :bound(_)
-          and if leaf is :name(name) and @arbitrary.has(name) {
-            @unknowns[number - 1].may_use.has(name)
-          } else {
-            true
-          }
+  solves(filling, @unknowns) and is_closed(filling) and every number: Size {
+    every name: Text {
+      if 1 <= number <= @unknowns.size
+          and @arbitrary.has(name)
+          and term_has(term_for(number, filling), :name(name)) {
+        @unknowns[number - 1].may_use.has(name)
       }
     }
   }

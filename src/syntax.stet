@@ -141,6 +141,13 @@ pub spec fn filled_term(term: Term, filling: Filling) -> Term {
   }
 }
 
+// Whether the later filling can be had by filling in what the earlier one left unknown.
+pub spec fn refines(later: Filling, earlier: Filling) -> Bool {
+  every number: Size {
+    filled_term(term_for(number, earlier), later) == term_for(number, later)
+  }
+}
+
 pub spec fn filled(formula: Formula, filling: Filling) -> Formula {
   match formula {
     :truth(_) => formula

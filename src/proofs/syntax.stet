@@ -158,3 +158,25 @@ pub proof fn stay_alike(first: Formula, second: Formula, filling: Filling) {
   about are_alike(filled(first, filling), filled(second, filling))
   claim if are_alike(first, second) { unifies(filling, first, second) }
 }
+
+pub proof fn fills_term_twice(term: Term, earlier: Filling, later: Filling) {
+  require refines(later, earlier)
+
+  about filled_term(filled_term(term, earlier), later)
+  claim filled_term(filled_term(term, earlier), later) == filled_term(term, later)
+
+  if term is :apply(_, arguments) {
+    prove every argument in arguments {
+      filled_term(filled_term(argument, earlier), later) == filled_term(argument, later)
+    } by {
+      fills_term_twice(argument, earlier, later)
+    }
+  }
+}
+
+pub proof fn fills_twice(formula: Formula, earlier: Filling, later: Filling) {
+  require refines(later, earlier)
+
+  about filled(filled(formula, earlier), later)
+  claim filled(filled(formula, earlier), later) == filled(formula, later)
+}
