@@ -2,10 +2,13 @@
 // terms. None of this runs.
 part proofs/branches
 
+import ./calculus { is_step }
 import ./formula { Formula }
+import ./kernel { Subgoal }
 import ./moves { keeps_from_all }
 import ./proof { Node }
 import ./symbols { Symbols }
+import ./syntax { Filling }
 
 pub spec fn parent_of(id: Size, nodes: [Frozen<Node>]) -> Size? {
   if id < nodes.size and nodes[id].parent is some(parent) and parent < id { parent } else { none }
@@ -82,5 +85,36 @@ pub spec fn keeps_names_in(nodes: [Frozen<Node>], symbols: Symbols) -> Bool {
 pub spec fn keeps_goals(nodes: [Frozen<Node>], earlier: [Frozen<Node>]) -> Bool {
   earlier.size <= nodes.size and every at, node in earlier {
     Node { ..nodes[at].value, reason: none } == Node { ..node.value, reason: none }
+  }
+}
+
+pub spec fn subgoals_at(children: [Size], nodes: [Frozen<Node>]) -> [Subgoal] {
+  children.map(id => if id < nodes.size {
+    Subgoal { assumes: nodes[id].assumes, conclusion: nodes[id].conclusion }
+  } else {
+    Subgoal { conclusion: :truth(false) }
+  })
+}
+
+// Whether the step at this goal, if it has one, follows its rule when the unknowns are filled in.
+pub spec fn follows_rule(id: Size, nodes: [Frozen<Node>], filling: Filling) -> Bool {
+  if id < nodes.size and nodes[id].reason is some(reason) {
+    is_step(
+      reason.rule,
+      assumed_at(id, nodes),
+      nodes[id].conclusion,
+      subgoals_at(reason.children, nodes),
+      filling,
+    )
+  } else {
+    true
+  }
+}
+
+pub spec fn follows_rules(nodes: [Frozen<Node>], symbols: Symbols) -> Bool {
+  every filling: Filling {
+    every id: Size {
+      if symbols.permits(filling) { follows_rule(id, nodes, filling) }
+    }
   }
 }

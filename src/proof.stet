@@ -3,9 +3,10 @@
 // A node holds only the assumptions that its own branch makes, and sees those of the nodes above
 // it. Nodes keep their unknowns as they were made, and are filled in whenever they're read.
 import ./branches {
-  assumed_at, has_distinct_names, is_named_at, is_tree, is_under, keeps_goals, keeps_names_in,
-  parent_of,
+  assumed_at, follows_rule, follows_rules, has_distinct_names, is_named_at, is_tree, is_under,
+  keeps_goals, keeps_names_in, parent_of, subgoals_at,
 }
+import ./calculus { is_derivation, is_step }
 import ./formula { Formula, Sequent }
 import ./kernel { Derivation, Rule, Subgoal, Theorem }
 import ./lemmas { Citation }
@@ -14,7 +15,7 @@ import ./moves { Goal, Move }
 import ./parser
 import ./refusal { refuse }
 import ./symbols { Symbols }
-import ./syntax { filled, has, has_no_unknowns }
+import ./syntax { Filling, filled, filled_all, has, has_no_unknowns }
 
 // `inherited` counts the assumptions from above, and `name` is one that's arbitrary from here down.
 pub data Node {
@@ -56,6 +57,9 @@ pub type Proof {
   // **No escape.** An arbitrary name is in no goal outside its branch, and can't get there later.
   claim has_distinct_names(@nodes, @symbols) and keeps_names_in(@nodes, @symbols)
 
+  // Each step follows its rule, and still will however the unknowns are settled.
+  claim follows_rules(@nodes, @symbols)
+
 pub fn Proof.new(source: Str) -> Proof {
   statement = parser.parse_claim(source)
   root = Node { assumes: statement.assumptions, conclusion: statement.conclusion }
@@ -80,6 +84,8 @@ pub fn Proof.goal(self, id: Size) -> Goal {
   claim every name: Text {
     result.names.has(name) or result.is_out_of_scope(name, @symbols)
   }
+
+  claim result.is_in_scope(@symbols)
 
   // The student never sees a name outside the branch that introduced it.
   claim every other: Size {
@@ -150,10 +156,16 @@ pub fn Proof.apply(edit self, action: Action) {
     if old @nodes.size <= id < @nodes.size { parent_of(id, @nodes) == some(action.goal) }
   }
 
+  // The kernel accepts every proof whose last goal closes.
+  claim if succeeds {
+    @theorem is not none or any node in @nodes { node.reason is none }
+  }
+
   if not @is_open(action.goal) { refuse("That isn't an open goal.") }
 
   goal = @goal(action.goal)
   step = moves.attempt(action.move, goal, @symbols)
+  spec subgoals = step.subgoals
   @symbols = step.symbols
   @actions.push(Frozen.of(action))
   rule = step.rule else return
@@ -170,9 +182,36 @@ pub fn Proof.apply(edit self, action: Action) {
     branches.growth_keeps_assumptions(id, @nodes, earlier)
   }
 
+  prove every filling: Filling {
+    every id: Size {
+      if @symbols.permits(filling) { follows_rule(id, @nodes, filling) }
+    }
+  } by {
+    if @symbols.permits(filling) {
+      branches.growth_keeps_step(id, @nodes, earlier, filling)
+      prove filled_all(goal.assumptions, filling)
+        == filled_all(assumed_at(action.goal, @nodes), filling)
+      prove filled(goal.conclusion, filling) == filled(@nodes[action.goal].conclusion, filling)
+      prove is_step(
+        rule,
+        assumed_at(action.goal, @nodes),
+        @nodes[action.goal].conclusion,
+        subgoals,
+        filling,
+      )
+      prove @nodes[action.goal].reason is some(reason)
+        and subgoals_at(reason.children, @nodes) == subgoals
+    }
+  }
+
   if @nodes.all(node => node.reason is not none) {
-    @theorem =
-      kernel.certify(@statement, @derivation(0)) else panic("the kernel refused a closed proof")
+    prove every formula in @statement.assumptions + [@statement.conclusion] {
+      filled(formula, @symbols.filling) == formula
+    } by {
+      syntax.nothing_to_fill(formula, @symbols.filling)
+    }
+
+    @theorem = kernel.certify(@statement, @derivation(0))
   }
 }
 
@@ -223,7 +262,23 @@ fn child(parent: Size, inherited: Size, rule: Rule, subgoal: Subgoal) -> Node {
 // An unknown that nothing has settled stays in. The kernel takes it for some one thing, and any
 // will do.
 fn Proof.derivation(self, id: Size) -> Derivation {
+  claim id < @nodes.size
+    and is_derivation(
+      result,
+      filled_all(assumed_at(id, @nodes), @symbols.filling),
+      filled(@nodes[id].conclusion, @symbols.filling),
+    )
+
   reason = @nodes[id].reason else panic("every goal is closed")
+  proof symbols.permits_its_own(@symbols)
+  prove follows_rule(id, @nodes, @symbols.filling)
+  prove every below in reason.children {
+    below < @nodes.size
+      and filled_all(assumed_at(below, @nodes), @symbols.filling)
+        == filled_all(assumed_at(id, @nodes), @symbols.filling)
+          + filled_all(@nodes[below].assumes, @symbols.filling)
+  }
+
   rule: Rule = match reason.rule {
     :exists_intro(witness) => :exists_intro(@symbols.fill_term(witness))
     :forall_elim(from, term) => :forall_elim(from, @symbols.fill_term(term))
@@ -232,5 +287,6 @@ fn Proof.derivation(self, id: Size) -> Derivation {
     else => reason.rule
   }
 
+  prove rule == calculus.filled_rule(reason.rule, @symbols.filling)
   Derivation { rule, branches: reason.children.map(below => @derivation(below)) }
 }

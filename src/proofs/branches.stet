@@ -24,3 +24,20 @@ pub proof fn name_is_from_above(id: Size, name: Text, nodes: [Frozen<Node>]) {
 
   if parent_of(id, nodes) is some(parent) { name_is_from_above(parent, name, nodes) }
 }
+
+pub proof fn growth_keeps_step(
+  id: Size,
+  nodes: [Frozen<Node>],
+  earlier: [Frozen<Node>],
+  filling: Filling,
+) {
+  require keeps_goals(nodes, earlier), is_tree(earlier)
+  claim if id < earlier.size and nodes[id].reason == earlier[id].reason {
+    follows_rule(id, nodes, filling) == follows_rule(id, earlier, filling)
+  }
+
+  if id < earlier.size and earlier[id].reason is some(reason) {
+    growth_keeps_assumptions(id, nodes, earlier)
+    prove subgoals_at(reason.children, nodes) == subgoals_at(reason.children, earlier)
+  }
+}

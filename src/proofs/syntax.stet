@@ -180,3 +180,30 @@ pub proof fn fills_twice(formula: Formula, earlier: Filling, later: Filling) {
   about filled(filled(formula, earlier), later)
   claim filled(filled(formula, earlier), later) == filled(formula, later)
 }
+
+proof fn no_unknown_in_term(term: Term, filling: Filling) {
+  require every number: Size { not term_has(term, :unknown(number)) }
+  claim filled_term(term, filling) == term
+}
+
+pub proof fn nothing_to_fill(formula: Formula, filling: Filling) {
+  claim if every number: Size { not has(formula, :unknown(number)) } {
+    filled(formula, filling) == formula
+  }
+
+  if every number: Size { not has(formula, :unknown(number)) } {
+    match formula {
+      :truth(_) => {}
+      :atom(_, arguments) => prove every argument in arguments {
+        filled_term(argument, filling) == argument
+      } by {
+        no_unknown_in_term(argument, filling)
+      }
+      :negation(body) | :quantified(_, _, body) => nothing_to_fill(body, filling)
+      :binary(_, left, right) => {
+        nothing_to_fill(left, filling)
+        nothing_to_fill(right, filling)
+      }
+    }
+  }
+}
