@@ -11,7 +11,7 @@ import ./printer { describe, show }
 import ./refusal { refuse }
 import ./substitution { is_same }
 import ./symbols { Symbols }
-import ./syntax { Filling, filled, filled_all, has }
+import ./syntax { Filling, filled, filled_all, has, unifies }
 
 pub table GoalRule | label: Str | needs: Str {
   true_intro       | "⊤I"       | "⊤"
@@ -85,6 +85,30 @@ pub fn attempt(move: Move, goal: Goal, before: Symbols) -> Step {
         and goal.is_out_of_scope(name, before) {
       every subgoal in result.subgoals {
         keeps_from_all(result.symbols, name, subgoal.assumes, subgoal.conclusion)
+      }
+    }
+  }
+
+  claim if succeeds and move is :on_assumption(_, position) { position < goal.assumptions.size }
+
+  // A rule is accepted exactly when its formula has the right form.
+  claim if move is :on_goal(rule) and goal.is_in_scope(before) {
+    succeeds == rule.suits(goal.conclusion)
+  }
+
+  claim if move is :on_assumption(rule, position)
+      and rule != :assumption
+      and goal.is_in_scope(before) {
+    succeeds == (position < goal.assumptions.size and rule.suits(goal.assumptions[position]))
+  }
+
+  // An assumption closes the goal exactly when the unknowns can be settled to make the two alike.
+  claim if move is :on_assumption(:assumption, position) {
+    if succeeds {
+      goal.is_closed_by(position, result.symbols.filling)
+    } else {
+      every filling: Filling {
+        not (before.permits(filling) and goal.is_closed_by(position, filling))
       }
     }
   }
@@ -176,12 +200,46 @@ pub fn fits(move: Move, goal: Goal, symbols: Symbols) -> Bool {
 pub fn offers(goal: Goal, symbols: Symbols) -> List<Move> {
   claim every move in result { attempt(move, goal, symbols) succeeds }
 
+  // None that would be accepted is left out.
+  claim every rule: GoalRule {
+    if attempt(:on_goal(rule), goal, symbols) returns _ { result.has(:on_goal(rule)) }
+  }
+
+  claim every rule: AssumptionRule {
+    every position: Size {
+      if attempt(:on_assumption(rule, position), goal, symbols) returns _ {
+        result.has(:on_assumption(rule, position))
+      }
+    }
+  }
+
   var moves: List<Move> = GoalRule.all.map(rule => Move.on_goal(rule))
-  for rule in AssumptionRule.all {
+  for done, rule in AssumptionRule.all {
+    invariant every own: GoalRule { moves.has(:on_goal(own)) }
+    invariant every own in AssumptionRule.all[..done] {
+      has_candidates(moves, own, goal, goal.assumptions.size)
+    }
+
     for position, formula in goal.assumptions {
+      invariant every own: GoalRule { moves.has(:on_goal(own)) }
+      invariant every own in AssumptionRule.all[..done] {
+        has_candidates(moves, own, goal, goal.assumptions.size)
+      }
+
+      invariant has_candidates(moves, rule, goal, position)
+
       // This saves writing a refusal, with the whole goal in it, for each assumption.
       if rule == :assumption and not has_same_head(formula, goal.conclusion) { continue }
       moves.push(:on_assumption(rule, position))
+    }
+  }
+
+  prove every rule: AssumptionRule { has_candidates(moves, rule, goal, goal.assumptions.size) }
+  prove every rule: AssumptionRule {
+    every position: Size {
+      if attempt(:on_assumption(rule, position), goal, symbols) returns _ {
+        moves.has(:on_assumption(rule, position))
+      }
     }
   }
 
@@ -214,6 +272,10 @@ pub fn why_no_assumption_fits(rule: AssumptionRule, goal: Goal, symbols: Symbols
 }
 
 pub fn has_same_head(first: Formula, second: Formula) -> Bool {
+  claim every filling: Filling {
+    if unifies(filling, first, second) { result }
+  }
+
   if (first, second) is (:atom(p, _), :atom(q, _)) {
     p == q
   } else {
@@ -287,6 +349,38 @@ fn misfit(move: Move, goal: Goal) -> Text {
     }
     :have(_) | :settle(_) | :lemma(_) => panic("the kernel refused a move that was made to fit")
   }
+}
+
+pub spec fn GoalRule.suits(self, goal: Formula) -> Bool {
+  match self {
+    :true_intro => goal is :truth(true)
+    :and_intro => goal is :binary(:conjunction, _, _)
+    :or_intro_left | :or_intro_right => goal is :binary(:disjunction, _, _)
+    :implies_intro => goal is :binary(:implication, _, _)
+    :iff_intro => goal is :binary(:equivalence, _, _)
+    :not_intro => goal is :negation(_)
+    :forall_intro => goal is :quantified(:universal, _, _)
+    :exists_intro => goal is :quantified(:existential, _, _)
+    :contradiction => true
+  }
+}
+
+pub spec fn AssumptionRule.suits(self, used: Formula) -> Bool {
+  match self {
+    :assumption => true
+    :false_elim => used is :truth(false)
+    :and_elim => used is :binary(:conjunction, _, _)
+    :or_elim => used is :binary(:disjunction, _, _)
+    :implies_elim => used is :binary(:implication, _, _)
+    :iff_elim => used is :binary(:equivalence, _, _)
+    :not_elim => used is :negation(_)
+    :forall_elim => used is :quantified(:universal, _, _)
+    :exists_elim => used is :quantified(:existential, _, _)
+  }
+}
+
+pub spec fn Goal.is_closed_by(self, position: Size, filling: Filling) -> Bool {
+  position < @assumptions.size and unifies(filling, @assumptions[position], @conclusion)
 }
 
 // Whether the arbitrary name isn't one of the goal's, isn't in its formulas, and can't get there.

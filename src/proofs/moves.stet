@@ -1,4 +1,4 @@
-// Why a move keeps names in their scope.
+// Why a move keeps names in their scope, and why no move is left off the offers.
 part of moves
 
 spec fn keeps_from_rule(symbols: Symbols, name: Text, rule: Rule) -> Bool {
@@ -39,5 +39,16 @@ proof fn subgoals_keep_scope(
     }
   } by {
     calculus.leaves_of_subgoals(rule, assumptions, goal, leaf)
+  }
+}
+
+// Whether the list has the rule on each of the first `count` assumptions that it might fit.
+spec fn has_candidates(moves: [Move], rule: AssumptionRule, goal: Goal, count: Int) -> Bool {
+  every position: Size {
+    if position < count and position < goal.assumptions.size {
+      moves.has(:on_assumption(rule, position))
+        or (rule == :assumption
+          and every filling: Filling { not goal.is_closed_by(position, filling) })
+    }
   }
 }
