@@ -2,7 +2,7 @@
 import ./formula { Formula }
 import ./instances { Definition }
 import ./lemmas { Citation, Lemma, variables_up_to }
-import ./moves { Goal }
+import ./moves { Goal, matches }
 import ./printer { show_all, show_sequent }
 import ./symbols { Symbols }
 import ./workspace { Choice }
@@ -10,10 +10,37 @@ import ./workspace { Choice }
 // Lists each reading that fits the goal, the most telling first. The lemmas that don't fit come
 // last, so that the student can choose one to be told why not.
 pub fn choices(lemmas: [Lemma], goal: Goal, symbols: Symbols) -> List<Choice> {
+  // A lemma is marked as fitting exactly when it matches the goal.
+  claim every choice in result {
+    choice.move is :lemma(citation) and choice.fits == matches(citation, goal, symbols)
+  }
+
+  // No reading that matches is left out.
+  claim every lemma in lemmas {
+    every reading in 0..lemma.readings.size {
+      not matches(lemma.cite(reading), goal, symbols)
+        or any choice in result { choice.move == :lemma(lemma.cite(reading)) }
+    }
+  }
+
   var fitting = List<(Citation, Text)>(), others = List<(Citation, Text)>()
-  for lemma in lemmas {
+  for done, lemma in lemmas {
+    invariant are_marked(fitting, true, goal, symbols) and are_marked(others, false, goal, symbols)
+    invariant every own in lemmas[..done] {
+      has_readings(fitting, own, own.readings.size, goal, symbols)
+    }
+
     before = fitting.size
     for reading in 0..lemma.readings.size {
+      invariant are_marked(fitting, true, goal, symbols)
+      invariant every own in lemmas[..done] {
+        has_readings(fitting, own, own.readings.size, goal, symbols)
+      }
+
+      invariant has_readings(fitting, lemma, reading, goal, symbols)
+      invariant fitting.size >= before
+        and (fitting.size > before or reading == 0 or not matches(lemma.cite(0), goal, symbols))
+
       if preview(lemma.cite(reading), goal, symbols) is some(text) {
         fitting.push((lemma.cite(reading), text))
       }
@@ -23,8 +50,14 @@ pub fn choices(lemmas: [Lemma], goal: Goal, symbols: Symbols) -> List<Choice> {
   }
 
   fitting.sort_by(((citation, _)) => vagueness(citation))
+  entries = fitting + others
   var listed = List<Choice>()
-  for position, (citation, outcome) in fitting + others {
+  for position, (citation, outcome) in entries {
+    invariant listed.size == position
+    invariant every at, choice in listed {
+      choice.move == :lemma(entries[at].0) and choice.fits == (at < fitting.size)
+    }
+
     fits = position < fitting.size
     listed.push(Choice {
       number: position + 1,
@@ -39,6 +72,18 @@ pub fn choices(lemmas: [Lemma], goal: Goal, symbols: Symbols) -> List<Choice> {
 }
 
 pub fn has_one_that_fits(lemmas: [Lemma], goal: Goal, symbols: Symbols) -> Bool {
+  claim if result {
+    any lemma in lemmas {
+      any reading in 0..lemma.readings.size { matches(lemma.cite(reading), goal, symbols) }
+    }
+  }
+
+  claim every lemma in lemmas {
+    every reading in 0..lemma.readings.size {
+      if matches(lemma.cite(reading), goal, symbols) returns true { result }
+    }
+  }
+
   lemmas.any(lemma => any reading in 0..lemma.readings.size {
     preview(lemma.cite(reading), goal, symbols) is not none
   })
@@ -46,6 +91,8 @@ pub fn has_one_that_fits(lemmas: [Lemma], goal: Goal, symbols: Symbols) -> Bool 
 
 // Says what the lemma would leave to prove, or returns none if it doesn't fit.
 fn preview(citation: Citation, goal: Goal, symbols: Symbols) -> Text? {
+  claim (result is not none) == matches(citation, goal, symbols)
+
   // Most readings fail here, which saves matching them and writing a refusal.
   conclusion = citation.theorem.statement.conclusion
   if conclusion is not :atom(_, _) and not moves.has_same_head(conclusion, goal.conclusion) {
@@ -78,4 +125,22 @@ fn preview(citation: Citation, goal: Goal, symbols: Symbols) -> Text? {
 fn vagueness(citation: Citation) -> (Bool, Int, Int) {
   statement = citation.theorem.statement
   (statement.conclusion is :atom(_, _), citation.open_letters().size, statement.assumptions.size)
+}
+
+spec fn are_marked(listed: [(Citation, Text)], fits: Bool, goal: Goal, symbols: Symbols) -> Bool {
+  every entry in listed { matches(entry.0, goal, symbols) == fits }
+}
+
+// Whether the list has each of the lemma's first `count` readings that matches.
+spec fn has_readings(
+  listed: [(Citation, Text)],
+  lemma: Lemma,
+  count: Size,
+  goal: Goal,
+  symbols: Symbols,
+) -> Bool {
+  every reading in 0..min(count, lemma.readings.size) {
+    not matches(lemma.cite(reading), goal, symbols)
+      or any entry in listed { entry.0 == lemma.cite(reading) }
+  }
 }

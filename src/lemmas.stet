@@ -6,8 +6,11 @@ import ./parser
 import ./printer { show, unused_variable }
 import ./refusal { refuse }
 import ./substitution { instantiate }
-import ./symbols { Symbols }
-import ./syntax { filled, filled_term, has, has_no_unknowns, replaces, sequent_has }
+import ./symbols { Symbols, permits_its_own }
+import ./syntax {
+  applied, are_alike, filled, filled_term, has, has_letter, has_no_unknowns, replaces, sequent_has,
+  unifies,
+}
 
 // The first reading is the theorem as it was proved. The others take its conclusion apart, so that
 // a lemma A → B also proves B from A. Saved proofs cite a reading by its position.
@@ -35,9 +38,15 @@ pub fn Letter.heading(self) -> Text { show(:atom(@name, variables_up_to(@arity))
 
 // Returns the letters that only the lemma's assumptions have. The student says what they stand for.
 pub fn Citation.open_letters(self) -> List<Letter> {
+  claim every letter in result {
+    not has_letter(@theorem.statement.conclusion, letter.name, letter.arity)
+  }
+
   decided = letters(@theorem.statement.conclusion)
   var open = List<Letter>()
   for letter in @theorem.statement.assumptions.flat_map(formula => letters(formula)) {
+    invariant every own in open { not decided.has(own) }
+
     if not decided.has(letter) { open.push_unique(letter) }
   }
 
@@ -53,6 +62,10 @@ pub fn Citation.instance_for(
   edit symbols: Symbols,
 ) -> Instance {
   claim symbols.continues(old symbols)
+
+  claim if succeeds {
+    are_alike(applied(result, @theorem.statement.conclusion, 0), filled(goal, symbols.filling))
+  }
 
   // The lemma's own constants are all replaced, and no name is brought in from outside the scope.
   claim if succeeds { replaces_constants(result, @theorem.statement) }
@@ -71,8 +84,8 @@ pub fn Citation.instance_for(
   spec matched = instance
   spec unified = symbols
   for position, letter in @open_letters() {
+    invariant syntax.adds_other_letters(instance, matched, @theorem.statement.conclusion)
     invariant symbols.continues(unified) and identical(symbols.filling, unified.filling)
-    invariant instance.constants == matched.constants
     invariant every name: Text {
       if not scope.has(name) and (old symbols).keeps_from(name, goal) {
         every own in instance.definitions {
@@ -86,6 +99,9 @@ pub fn Citation.instance_for(
     instance.definitions.push(Definition { letter: letter.name, arity: letter.arity, body })
   }
 
+  proof permits_its_own(symbols)
+  proof syntax.ignores_other_letters(instance, matched, @theorem.statement.conclusion, 0)
+  proof syntax.fills_applied(instance, @theorem.statement.conclusion, 0, symbols.filling)
   symbols.fill_instance(instance)
 }
 
@@ -97,6 +113,10 @@ fn match_conclusion(
 ) -> Instance {
   claim symbols.continues(old symbols)
   claim if succeeds { replaces_constants(result, statement) }
+  claim if succeeds {
+    unifies(symbols.filling, applied(result, statement.conclusion, 0), goal)
+  }
+
   claim every name: Text {
     if succeeds and not scope.has(name) and (old symbols).keeps_from(name, goal) {
       symbols.keeps_from_instance(name, result)
@@ -204,6 +224,10 @@ pub fn variables_up_to(count: Size) -> List<Term> {
 }
 
 fn letters(formula: Formula) -> List<Letter> {
+  claim every letter: Letter {
+    result.has(letter) == has_letter(formula, letter.name, letter.arity)
+  }
+
   match formula {
     :truth(_) => []
     :atom(name, arguments) => [Letter { name, arity: arguments.size }]

@@ -113,6 +113,11 @@ pub fn attempt(move: Move, goal: Goal, before: Symbols) -> Step {
     }
   }
 
+  // A lemma that has all its answers is accepted exactly when it matches.
+  claim if move is :lemma(citation) and citation.answers.size == citation.open_letters().size {
+    succeeds == matches(citation, goal, before)
+  }
+
   // The step follows its rule, however the unknowns are settled later.
   claim every filling: Filling {
     if succeeds
@@ -193,6 +198,13 @@ pub fn attempt(move: Move, goal: Goal, before: Symbols) -> Step {
 
 pub fn fits(move: Move, goal: Goal, symbols: Symbols) -> Bool {
   _ = attempt(move, goal, symbols) catch _ { return false }
+  true
+}
+
+// Returns whether the lemma's conclusion matches the goal, and any answers so far are acceptable.
+pub fn matches(citation: Citation, goal: Goal, symbols: Symbols) -> Bool {
+  var trial = copy symbols
+  _ = citation.instance_for(goal.conclusion, goal.names, edit trial) catch _ { return false }
   true
 }
 
@@ -341,6 +353,9 @@ fn settle(typed: Str, goal: Goal, edit symbols: Symbols) {
 
 // The names that this module chooses are new, so the kernel can only object to a formula's form.
 fn misfit(move: Move, goal: Goal) -> Text {
+  // It never objects to a lemma that was matched, or to a `have`.
+  proved require move is :on_goal(_) | :on_assumption(_, _)
+
   match move {
     :on_goal(rule) => "{rule.label} needs a goal of the form {rule.needs}, but {show(goal.conclusion)} is {describe(goal.conclusion)}."
     :on_assumption(rule, position) => {

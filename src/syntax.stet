@@ -22,6 +22,15 @@ pub spec fn has(formula: Formula, leaf: Term) -> Bool {
   }
 }
 
+pub spec fn has_letter(formula: Formula, letter: Text, arity: Size) -> Bool {
+  match formula {
+    :truth(_) => false
+    :atom(own, arguments) => own == letter and arguments.size == arity
+    :negation(body) | :quantified(_, _, body) => has_letter(body, letter, arity)
+    :binary(_, left, right) => has_letter(left, letter, arity) or has_letter(right, letter, arity)
+  }
+}
+
 pub spec fn sequent_has(sequent: Sequent, leaf: Term) -> Bool {
   has(sequent.conclusion, leaf) or any formula in sequent.assumptions { has(formula, leaf) }
 }
@@ -33,6 +42,15 @@ pub spec fn has_no_unknowns(sequent: Sequent) -> Bool {
 pub spec fn instance_has(instance: Instance, leaf: Term) -> Bool {
   (any definition in instance.definitions { has(definition.body, leaf) })
     or any constant in instance.constants { term_has(constant.term, leaf) }
+}
+
+// Whether the instance is the earlier one, with more definitions of letters that the formula lacks.
+pub spec fn adds_other_letters(instance: Instance, earlier: Instance, formula: Formula) -> Bool {
+  instance.constants == earlier.constants
+    and earlier.definitions.is_prefix_of(instance.definitions)
+    and every at in earlier.definitions.size..instance.definitions.size {
+      not has_letter(formula, instance.definitions[at].letter, instance.definitions[at].arity)
+    }
 }
 
 // Whether the leaf is a constant that the instance has a term for.

@@ -207,3 +207,50 @@ pub proof fn nothing_to_fill(formula: Formula, filling: Filling) {
     }
   }
 }
+
+proof fn term_ignores_letters(instance: Instance, earlier: Instance, term: Term) {
+  require instance.constants == earlier.constants
+  claim applied_to_term(instance, term) == applied_to_term(earlier, term)
+
+  if term is :apply(_, arguments) {
+    prove every argument in arguments {
+      applied_to_term(instance, argument) == applied_to_term(earlier, argument)
+    } by {
+      term_ignores_letters(instance, earlier, argument)
+    }
+  }
+}
+
+pub proof fn ignores_other_letters(
+  instance: Instance,
+  earlier: Instance,
+  formula: Formula,
+  depth: Size,
+) {
+  require adds_other_letters(instance, earlier, formula)
+  claim applied(instance, formula, depth) == applied(earlier, formula, depth)
+
+  match formula {
+    :truth(_) => {}
+    :atom(letter, arguments) => {
+      prove every argument in arguments {
+        applied_to_term(instance, argument) == applied_to_term(earlier, argument)
+      } by {
+        term_ignores_letters(instance, earlier, argument)
+      }
+
+      prove instance.definitions.find_where(
+        own => own.letter == letter and own.arity == arguments.size
+      )
+        == earlier.definitions.find_where(
+          own => own.letter == letter and own.arity == arguments.size
+        )
+    }
+    :negation(body) => ignores_other_letters(instance, earlier, body, depth)
+    :binary(_, left, right) => {
+      ignores_other_letters(instance, earlier, left, depth)
+      ignores_other_letters(instance, earlier, right, depth)
+    }
+    :quantified(_, _, body) => ignores_other_letters(instance, earlier, body, as_level(depth + 1))
+  }
+}
