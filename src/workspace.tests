@@ -1,0 +1,65 @@
+// The claims say which moves and lemmas fit. These tests go on from there to the commands that the
+// keys run, and to the questions that those ask.
+import random
+import system { FakeDisk, FakeLog }
+import ./moves { GoalRule }
+import ./samples { any_action, sample_lemmas }
+
+with Fs, Disk, FileInfo, FileControl = FakeDisk.new(), Log = FakeLog.new()
+
+const claims = [
+  "forall x exists y R(x, y), ~Q(a) | false |- exists y forall x. R(x, y) <-> true",
+  "forall x. Q(x) -> R(x, f(x)), Q(a) & (P <-> Q(b)) |- exists x y. R(x, y) & ~Q(y)",
+]
+
+// Returns the workspace after some random moves, at an open goal.
+fn wandered(seed: u16) -> Workspace {
+  var rng = random.new(seed), editor = Editor.new(Proof.new(claims[seed % claims.size]))
+  lemmas = sample_lemmas()
+  for _ in 0..rng.below(14) {
+    action = any_action(editor.now.proof.value, lemmas, edit rng) else break
+    editor.select(action.goal)
+    editor.apply(action.move) catch Refusal(_) {}
+  }
+
+  if editor.now.proof.is_finished() { _ = editor.undo() }
+  Workspace { editor, title: "proof" }
+}
+
+// Runs the command, takes the first choice of any menu, and answers ⊤ for any letter. Returns
+// whether that made a step. If it didn't, the student has to be told why, and nothing may change.
+fn makes_a_step(start: Workspace, command: Command) -> Bool {
+  var space = copy start, shelf = Shelf.load("library.json")
+  space.run(command, edit shelf)
+  while space.notice.tone != :bad and space.mode is :choosing(_) | :asking(:next_letter(_)) {
+    space.typed = "true"
+    space.run(:answer, edit shelf)
+  }
+
+  if space.editor.past.size == start.editor.past.size + 1 { return true }
+
+  (now, before) = (space.proof(), start.proof())
+  expect space.notice.tone == :bad and not space.notice.text.is_blank()
+  expect now.nodes == before.nodes and now.symbols.unsettled() == before.symbols.unsettled()
+  false
+}
+
+test "a rule's key works just when the rule is offered" (seed: u16) {
+  space = wandered(seed)
+  offered = moves.offers(space.open_goal(), space.proof().symbols)
+  for rule in GoalRule.all {
+    expect makes_a_step(space, :move(:on_goal(rule))) == offered.has(:on_goal(rule))
+  }
+
+  for rule in AssumptionRule.all {
+    expect makes_a_step(space, :use_assumption(rule))
+      == offered.any(move => move is :on_assumption(own, _) and own == rule)
+  }
+}
+
+test "a lemma works, once its letters are given, just when it's marked as fitting" (seed: u16) {
+  space = wandered(seed)
+  for choice in lemma_menu.choices(sample_lemmas(), space.open_goal(), space.proof().symbols) {
+    expect makes_a_step(space, :move(choice.move)) == choice.fits
+  }
+}
