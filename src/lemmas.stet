@@ -45,8 +45,6 @@ pub fn Citation.open_letters(self) -> List<Letter> {
   decided = letters(@theorem.statement.conclusion)
   var open = List<Letter>()
   for letter in @theorem.statement.assumptions.flat_map(formula => letters(formula)) {
-    invariant every own in open { not decided.has(own) }
-
     if not decided.has(letter) { open.push_unique(letter) }
   }
 
@@ -82,10 +80,7 @@ pub fn Citation.instance_for(
   }
 
   spec matched = instance
-  spec unified = symbols
   for position, letter in @open_letters() {
-    invariant syntax.adds_other_letters(instance, matched, @theorem.statement.conclusion)
-    invariant symbols.continues(unified) and identical(symbols.filling, unified.filling)
     invariant every name: Text {
       if not scope.has(name) and (old symbols).keeps_from(name, goal) {
         every own in instance.definitions {
@@ -99,7 +94,6 @@ pub fn Citation.instance_for(
     instance.definitions.push(Definition { letter: letter.name, arity: letter.arity, body })
   }
 
-  proof permits_its_own(symbols)
   proof syntax.ignores_other_letters(instance, matched, @theorem.statement.conclusion, 0)
   proof syntax.fills_applied(instance, @theorem.statement.conclusion, 0, symbols.filling)
   symbols.fill_instance(instance)
@@ -126,13 +120,8 @@ fn match_conclusion(
   var instance = Instance {}
   leaves = statement.leaves()
   for done, leaf in leaves {
-    invariant symbols.continues(old symbols) and instance.definitions.is_empty()
     invariant every name: Text {
       if leaves[..done].has(:name(name)) { replaces(instance, :name(name)) }
-    }
-
-    invariant every name: Text {
-      scope.has(name) or symbols.keeps_from_instance(name, instance)
     }
 
     if leaf is :name(name) and not instance.constants.any(constant => constant.name == name) {
@@ -142,11 +131,8 @@ fn match_conclusion(
 
   // A letter whose arguments are different variables has one possible meaning, so it goes first.
   found = overlay(statement.conclusion, goal, [])
-  prove replaces_constants(instance, statement)
-  spec constants = instance.constants
   for place in found.filter(place => place.is_pattern())
       + found.filter(place => not place.is_pattern()) {
-    invariant instance.constants == constants
     invariant every own in instance.definitions { is_drawn_from(own.body, goal) }
 
     (letter, arity) = (place.letter, place.arguments.size)

@@ -189,7 +189,6 @@ pub fn attempt(move: Move, goal: Goal, before: Symbols) -> Step {
       is_step(rule, goal.assumptions, goal.conclusion, subgoals, filling)
     }
   } by {
-    prove filled(conclusion, filling) == filled(goal.conclusion, filling)
     calculus.survives_filling(rule, goal.assumptions, conclusion, filling)
   }
 
@@ -233,11 +232,6 @@ pub fn offers(goal: Goal, symbols: Symbols) -> List<Move> {
     }
 
     for position, formula in goal.assumptions {
-      invariant every own: GoalRule { moves.has(:on_goal(own)) }
-      invariant every own in AssumptionRule.all[..done] {
-        has_candidates(moves, own, goal, goal.assumptions.size)
-      }
-
       invariant has_candidates(moves, rule, goal, position)
 
       // This saves writing a refusal, with the whole goal in it, for each assumption.

@@ -270,7 +270,6 @@ fn Proof.derivation(self, id: Size) -> Derivation {
     )
 
   reason = @nodes[id].reason else panic("every goal is closed")
-  proof symbols.permits_its_own(@symbols)
   prove follows_rule(id, @nodes, @symbols.filling)
   prove every below in reason.children {
     below < @nodes.size

@@ -52,11 +52,6 @@ pub fn is_same(first: Formula, second: Formula) -> Bool {
       c == d and is_same(a_left, b_left) and is_same(a_right, b_right)
     (:quantified(q, _, a), :quantified(r, _, b)) => {
       if q != r or not is_same(a, b) { return false }
-      prove every place: Place {
-        every one in 0..population(place.world) {
-          holds(a, place.world, place.picked + [one]) == holds(b, place.world, place.picked + [one])
-        }
-      }
 
       true
     }

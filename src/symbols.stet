@@ -74,11 +74,7 @@ pub fn Symbols.new_name(edit self) -> Text {
 
   var round = 0
   loop {
-    invariant identical(self, old self)
-
     for letter in "abcde".chars {
-      invariant identical(self, old self)
-
       name = if round == 0 { "{letter}" } else { "{letter}{round}" }
       if @constants.has(name) or @arbitrary.has(name) { continue }
       @arbitrary.add(name)
@@ -188,12 +184,9 @@ fn Symbols.reserve(edit self, leaves: [Term]) {
     if leaves.has(:name(name)) { @is_constant(name) or @is_arbitrary(name) }
   }
 
-  for done, leaf in leaves {
+  for leaf in leaves {
     invariant identical(self, Symbols { ..old self, constants: @constants })
       and @continues(old self)
-    invariant every name: Text {
-      if leaves[..done].has(:name(name)) { @is_constant(name) or @is_arbitrary(name) }
-    }
 
     if leaf is :name(name) and not @arbitrary.has(name) { @constants.add(name) }
   }
@@ -223,7 +216,6 @@ pub fn Symbols.unify(edit self, first: Formula, second: Formula, variables: [Tex
     (:truth(a), :truth(b)) if a == b => {}
     (:atom(p, these), :atom(q, those))
       if p == q and these.size == those.size => for position, term in these {
-        invariant @continues(old self)
         invariant every filling: Filling {
           if @agrees_with(filling) {
             every at in 0..position {
@@ -281,19 +273,11 @@ pub fn Symbols.unify_terms(edit self, first: Term, second: Term, variables: [Tex
     (_, :unknown(number)) => @settle(number, one, variables)
     (:apply(f, these), :apply(g, those))
       if f == g and these.size == those.size => for position, term in these {
-        invariant @continues(old self)
         invariant every filling: Filling {
           if @agrees_with(filling) {
             every at in 0..position {
               filled_term(these[at], filling) == filled_term(those[at], filling)
             }
-          }
-        }
-
-        invariant every filling: Filling {
-          if (old self).permits(filling)
-              and filled_term(first, filling) == filled_term(second, filling) {
-            @permits(filling)
           }
         }
 
@@ -348,9 +332,7 @@ fn narrow(edit unknowns: List<Unknown>, leaves: [Term], outer: Size) {
   claim 1 <= outer <= unknowns.size and is_narrowed(unknowns, old unknowns, leaves, outer)
 
   may_use = unknowns[outer - 1].may_use
-  for done, leaf in leaves {
-    invariant is_narrowed(unknowns, old unknowns, leaves[..done], outer)
-
+  for leaf in leaves {
     if leaf is :unknown(inner) {
       unknowns[inner - 1].may_use.retain(name => may_use.has(name))
     }

@@ -202,10 +202,6 @@ proof fn still_solves(
       }
     }
   } by {
-    prove if solves(later, now) {
-      solves(later, before) and term_for(number, later) == filled_term(term, later)
-    }
-
     replacing_changes_nothing(term_for(own, filling), number, term, later)
   }
 }

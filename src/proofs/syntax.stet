@@ -138,12 +138,6 @@ pub proof fn fills_applied(instance: Instance, formula: Formula, depth: Size, fi
           .map(argument => applied_to_term(instance, argument))
           .map(term => filled_term(term, filling))
         == arguments.map(argument => applied_to_term(whole, argument))
-      prove whole.definitions.find_where(
-        own => own.letter == letter and own.arity == arguments.size
-      )
-        == instance.definitions.find_where(
-          own => own.letter == letter and own.arity == arguments.size
-        )
     }
     :negation(body) => fills_applied(instance, body, depth, filling)
     :binary(_, left, right) => {
@@ -208,19 +202,6 @@ pub proof fn nothing_to_fill(formula: Formula, filling: Filling) {
   }
 }
 
-proof fn term_ignores_letters(instance: Instance, earlier: Instance, term: Term) {
-  require instance.constants == earlier.constants
-  claim applied_to_term(instance, term) == applied_to_term(earlier, term)
-
-  if term is :apply(_, arguments) {
-    prove every argument in arguments {
-      applied_to_term(instance, argument) == applied_to_term(earlier, argument)
-    } by {
-      term_ignores_letters(instance, earlier, argument)
-    }
-  }
-}
-
 pub proof fn ignores_other_letters(
   instance: Instance,
   earlier: Instance,
@@ -232,20 +213,7 @@ pub proof fn ignores_other_letters(
 
   match formula {
     :truth(_) => {}
-    :atom(letter, arguments) => {
-      prove every argument in arguments {
-        applied_to_term(instance, argument) == applied_to_term(earlier, argument)
-      } by {
-        term_ignores_letters(instance, earlier, argument)
-      }
-
-      prove instance.definitions.find_where(
-        own => own.letter == letter and own.arity == arguments.size
-      )
-        == earlier.definitions.find_where(
-          own => own.letter == letter and own.arity == arguments.size
-        )
-    }
+    :atom(letter, arguments) => {}
     :negation(body) => ignores_other_letters(instance, earlier, body, depth)
     :binary(_, left, right) => {
       ignores_other_letters(instance, earlier, left, depth)
