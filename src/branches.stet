@@ -5,10 +5,10 @@ part proofs/branches
 import ./calculus { is_step }
 import ./formula { Formula }
 import ./kernel { Subgoal }
-import ./moves { keeps_from_all }
+import ./moves { Goal, keeps_from_all }
 import ./proof { Node }
 import ./symbols { Symbols }
-import ./syntax { Filling }
+import ./syntax { Filling, filled, filled_all }
 
 pub spec fn parent_of(id: Size, nodes: [Frozen<Node>]) -> Size? {
   if id < nodes.size and nodes[id].parent is some(parent) and parent < id { parent } else { none }

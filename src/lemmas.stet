@@ -6,11 +6,8 @@ import ./parser
 import ./printer { show, unused_variable }
 import ./refusal { refuse }
 import ./substitution { instantiate }
-import ./symbols { Symbols, permits_its_own }
-import ./syntax {
-  applied, are_alike, filled, filled_term, has, has_letter, has_no_unknowns, replaces, sequent_has,
-  unifies,
-}
+import ./symbols { Symbols }
+import ./syntax { applied, are_alike, filled, has, has_letter, replaces, sequent_has, unifies }
 
 // The first reading is the theorem as it was proved. The others take its conclusion apart, so that
 // a lemma A → B also proves B from A. Saved proofs cite a reading by its position.

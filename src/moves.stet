@@ -11,7 +11,7 @@ import ./printer { describe, show }
 import ./refusal { refuse }
 import ./substitution { is_same }
 import ./symbols { Symbols }
-import ./syntax { Filling, filled, filled_all, has, unifies }
+import ./syntax { Filling, filled, has, unifies }
 
 pub table GoalRule | label: Str | needs: Str {
   true_intro       | "⊤I"       | "⊤"
@@ -167,31 +167,8 @@ pub fn attempt(move: Move, goal: Goal, before: Symbols) -> Step {
     kernel.subgoals(rule, goal.assumptions, goal.conclusion)
   }
 
-  spec conclusion = if rule is :lemma(_, _) {
-    syntax.filled(goal.conclusion, symbols.filling)
-  } else {
-    goal.conclusion
-  }
-
   subgoals = found else refuse(misfit(move, goal))
-  prove every name: Text {
-    if arbitrary_in(rule) != some(name) and goal.is_out_of_scope(name, before) {
-      every subgoal in subgoals {
-        keeps_from_all(symbols, name, subgoal.assumes, subgoal.conclusion)
-      }
-    }
-  } by {
-    subgoals_keep_scope(symbols, name, rule, goal.assumptions, conclusion)
-  }
-
-  prove every filling: Filling {
-    if goal.is_in_scope(before) and symbols.permits(filling) {
-      is_step(rule, goal.assumptions, goal.conclusion, subgoals, filling)
-    }
-  } by {
-    calculus.survives_filling(rule, goal.assumptions, conclusion, filling)
-  }
-
+  proof step_is_right(rule, goal, subgoals, before, symbols)
   Step { rule, subgoals, symbols }
 }
 
@@ -201,6 +178,7 @@ pub fn fits(move: Move, goal: Goal, symbols: Symbols) -> Bool {
 }
 
 // Returns whether the lemma's conclusion matches the goal, and any answers so far are acceptable.
+// Only claims call this.
 pub fn matches(citation: Citation, goal: Goal, symbols: Symbols) -> Bool {
   var trial = copy symbols
   _ = citation.instance_for(goal.conclusion, goal.names, edit trial) catch _ { return false }

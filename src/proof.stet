@@ -3,10 +3,10 @@
 // A node holds only the assumptions that its own branch makes, and sees those of the nodes above
 // it. Nodes keep their unknowns as they were made, and are filled in whenever they're read.
 import ./branches {
-  assumed_at, follows_rule, follows_rules, has_distinct_names, is_named_at, is_tree, is_under,
-  keeps_goals, keeps_names_in, parent_of, subgoals_at,
+  assumed_at, follows_rules, has_distinct_names, is_named_at, is_tree, is_under, keeps_goals,
+  keeps_names_in, parent_of,
 }
-import ./calculus { is_derivation, is_step }
+import ./calculus { is_derivation }
 import ./formula { Formula, Sequent }
 import ./kernel { Derivation, Rule, Subgoal, Theorem }
 import ./lemmas { Citation }
@@ -15,7 +15,7 @@ import ./moves { Goal, Move }
 import ./parser
 import ./refusal { refuse }
 import ./symbols { Symbols }
-import ./syntax { Filling, filled, filled_all, has, has_no_unknowns }
+import ./syntax { filled, filled_all, has, has_no_unknowns }
 
 // `inherited` counts the assumptions from above, and `name` is one that's arbitrary from here down.
 pub data Node {
@@ -77,14 +77,9 @@ pub fn Proof.is_open(self, id: Size) -> Bool { id < @nodes.size and @nodes[id].r
 
 pub fn Proof.goal(self, id: Size) -> Goal {
   // **In scope.** The student gets just the assumptions that were made on the way to this goal.
-  claim result.assumptions
-    == assumed_at(id, @nodes).map(formula => filled(formula, @symbols.filling))
+  claim result.assumptions == filled_all(assumed_at(id, @nodes), @symbols.filling)
   claim id < @nodes.size and result.conclusion == filled(@nodes[id].conclusion, @symbols.filling)
   claim every name: Text { result.names.has(name) == is_named_at(id, name, @nodes) }
-  claim every name: Text {
-    result.names.has(name) or result.is_out_of_scope(name, @symbols)
-  }
-
   claim result.is_in_scope(@symbols)
 
   // The student never sees a name outside the branch that introduced it.
@@ -111,8 +106,7 @@ pub fn Proof.goal(self, id: Size) -> Goal {
     invariant if at == path.size {
       goal.assumptions.is_empty()
     } else {
-      goal.assumptions
-        == assumed_at(path[at], @nodes).map(formula => filled(formula, @symbols.filling))
+      goal.assumptions == filled_all(assumed_at(path[at], @nodes), @symbols.filling)
     }
 
     invariant every name: Text {
@@ -172,45 +166,10 @@ pub fn Proof.apply(edit self, action: Action) {
 
   spec earlier = @nodes
   close(edit @nodes, action, goal.assumptions.size, rule, step.subgoals)
-  prove every id: Size {
-    if id < earlier.size {
-      assumed_at(id, @nodes) == assumed_at(id, earlier) and every name: Text {
-        is_named_at(id, name, @nodes) == is_named_at(id, name, earlier)
-      }
-    }
-  } by {
-    branches.growth_keeps_assumptions(id, @nodes, earlier)
-  }
-
-  prove every filling: Filling {
-    every id: Size {
-      if @symbols.permits(filling) { follows_rule(id, @nodes, filling) }
-    }
-  } by {
-    if @symbols.permits(filling) {
-      branches.growth_keeps_step(id, @nodes, earlier, filling)
-      prove filled_all(goal.assumptions, filling)
-        == filled_all(assumed_at(action.goal, @nodes), filling)
-      prove filled(goal.conclusion, filling) == filled(@nodes[action.goal].conclusion, filling)
-      prove is_step(
-        rule,
-        assumed_at(action.goal, @nodes),
-        @nodes[action.goal].conclusion,
-        subgoals,
-        filling,
-      )
-      prove @nodes[action.goal].reason is some(reason)
-        and subgoals_at(reason.children, @nodes) == subgoals
-    }
-  }
-
+  proof branches.growth_keeps_scope(@nodes, earlier)
+  proof branches.growth_keeps_rules(@nodes, earlier, @symbols, action.goal, goal, subgoals)
   if @nodes.all(node => node.reason is not none) {
-    prove every formula in @statement.assumptions + [@statement.conclusion] {
-      filled(formula, @symbols.filling) == formula
-    } by {
-      syntax.nothing_to_fill(formula, @symbols.filling)
-    }
-
+    proof syntax.nothing_to_fill_in(@statement, @symbols.filling)
     @theorem = kernel.certify(@statement, @derivation(0))
   }
 }
@@ -270,14 +229,7 @@ fn Proof.derivation(self, id: Size) -> Derivation {
     )
 
   reason = @nodes[id].reason else panic("every goal is closed")
-  prove follows_rule(id, @nodes, @symbols.filling)
-  prove every below in reason.children {
-    below < @nodes.size
-      and filled_all(assumed_at(below, @nodes), @symbols.filling)
-        == filled_all(assumed_at(id, @nodes), @symbols.filling)
-          + filled_all(@nodes[below].assumes, @symbols.filling)
-  }
-
+  proof branches.step_as_settled(id, @nodes, @symbols)
   rule: Rule = match reason.rule {
     :exists_intro(witness) => :exists_intro(@symbols.fill_term(witness))
     :forall_elim(from, term) => :forall_elim(from, @symbols.fill_term(term))

@@ -1,4 +1,4 @@
-// Why a move keeps names in their scope, and why no move is left off the offers.
+// Why a move follows its rule and keeps names in scope, and why none is left off the offers.
 part of moves
 
 spec fn keeps_from_rule(symbols: Symbols, name: Text, rule: Rule) -> Bool {
@@ -50,5 +50,41 @@ spec fn has_candidates(moves: [Move], rule: AssumptionRule, goal: Goal, count: I
         or (rule == :assumption
           and every filling: Filling { not goal.is_closed_by(position, filling) })
     }
+  }
+}
+
+spec fn conclusion_for(rule: Rule, goal: Goal, symbols: Symbols) -> Formula {
+  if rule is :lemma(_, _) { filled(goal.conclusion, symbols.filling) } else { goal.conclusion }
+}
+
+proof fn step_is_right(
+  rule: Rule,
+  goal: Goal,
+  subgoals: List<Subgoal>,
+  before: Symbols,
+  symbols: Symbols,
+) {
+  require symbols.continues(before)
+  require left_by(rule, goal.assumptions, conclusion_for(rule, goal, symbols)) == some(subgoals)
+  require if arbitrary_in(rule) is some(name) {
+    symbols.is_arbitrary(name) and not before.is_arbitrary(name)
+  }
+
+  claim every name: Text {
+    if keeps_from_rule(symbols, name, rule) and goal.is_out_of_scope(name, before) {
+      every subgoal in subgoals {
+        keeps_from_all(symbols, name, subgoal.assumes, subgoal.conclusion)
+      }
+    }
+  } by {
+    subgoals_keep_scope(symbols, name, rule, goal.assumptions, conclusion_for(rule, goal, symbols))
+  }
+
+  claim every filling: Filling {
+    if goal.is_in_scope(before) and symbols.permits(filling) {
+      is_step(rule, goal.assumptions, goal.conclusion, subgoals, filling)
+    }
+  } by {
+    calculus.survives_filling(rule, goal.assumptions, conclusion_for(rule, goal, symbols), filling)
   }
 }

@@ -1,4 +1,4 @@
-// Why settling an unknown leaves the solutions consistent.
+// Why settling an unknown leaves the solutions consistent and in scope.
 part of symbols
 
 spec fn replaced(term: Term, number: Size, solution: Term) -> Term {

@@ -180,7 +180,7 @@ proof fn no_unknown_in_term(term: Term, filling: Filling) {
   claim filled_term(term, filling) == term
 }
 
-pub proof fn nothing_to_fill(formula: Formula, filling: Filling) {
+proof fn nothing_to_fill(formula: Formula, filling: Filling) {
   claim if every number: Size { not has(formula, :unknown(number)) } {
     filled(formula, filling) == formula
   }
@@ -212,13 +212,21 @@ pub proof fn ignores_other_letters(
   claim applied(instance, formula, depth) == applied(earlier, formula, depth)
 
   match formula {
-    :truth(_) => {}
-    :atom(letter, arguments) => {}
+    :truth(_) | :atom(_, _) => {}
     :negation(body) => ignores_other_letters(instance, earlier, body, depth)
     :binary(_, left, right) => {
       ignores_other_letters(instance, earlier, left, depth)
       ignores_other_letters(instance, earlier, right, depth)
     }
     :quantified(_, _, body) => ignores_other_letters(instance, earlier, body, as_level(depth + 1))
+  }
+}
+
+pub proof fn nothing_to_fill_in(sequent: Sequent, filling: Filling) {
+  require has_no_unknowns(sequent)
+  claim every formula in sequent.assumptions + [sequent.conclusion] {
+    filled(formula, filling) == formula
+  } by {
+    nothing_to_fill(formula, filling)
   }
 }
