@@ -48,12 +48,20 @@ The rules that fit the selected goal are listed below the proof, and `k` explain
 ## What's proved
 - **A proof that's called finished has a true claim,** and so does every lemma. A small kernel checks each proof when its last goal closes, and when it's loaded. Whatever the kernel accepts is proved to hold in every finite world. So no assumption out of scope, captured variable or escaped name can make a false claim pass, in a lemma's use either. Infinite worlds are outside this proof.
 - **Substitution never captures.** Putting terms into a formula, or formulas into a lemma, keeps its meaning.
+- **Assumptions stay in their branch,** finished or not. A goal has exactly the assumptions that were made on the way to it, a rule can use no other, and a step gives none to any goal but its own subgoals.
+- **An arbitrary name never escapes.** It's new, it's in no goal outside its branch, and no unknown there can come to hold it. An unknown never holds a quantifier's variable either.
+- **Unification** makes the two formulas the same, and what was settled stays settled. It's refused only if no terms that the unknowns may stand for would do, and it settles no more than it has to.
+- **Every step follows its rule,** and still does however its unknowns are settled later. So the kernel accepts every proof whose last goal closes.
+- **The rules on offer are exactly those that are accepted** at that goal: each whose formula has the right form, and each assumption that unifies with the goal.
+- **A lemma is marked as fitting** exactly when the editor can match it to the goal, and every reading that it can match is listed. A match really concludes the goal. A lemma that asks for no letters is accepted exactly when it's marked.
 - **Undo** brings back exactly the version from before the step, with all its branches and unknowns, and redo reverses that. A refused move changes nothing.
-- Each move on the list that "Rules that fit" is drawn from is accepted at that goal. The list is made by trying them.
 - Adding a proof to the library drops no lemma, and no draft but the one that it continues. Deleting one drops no other.
 
+These proofs are about the proof and the library in memory, and stop short of the screen and the file. They cover the steps that come to an end, so they don't rule out a crash or a hang. A few things are checked on every call instead, and stop the step as a bug: that a substituted term has no unbound variable, and that each reading of a lemma follows from it.
+
 ## What's only tested
-- That the claim which is proved is the one you typed and see: reading, printing, the screen and its keys.
-- That names and assumptions stay in scope while a proof is unfinished, and that the kernel accepts every proof that the editor lets you close.
-- That the lemmas on offer fit, the wording of refusals, and hints. Following the hints finishes every exercise.
-- The file: reading it back, several windows at once, crashes, and rescuing work after Ctrl-C or a signal.
+- That the claim which is proved is the one you typed and see: reading, printing, the screen and its keys. That includes which rule a key stands for, and that `h` and `=` use just what you typed.
+- That the editor finds a lemma's match where there is one, and that a marked lemma works once you've given its letters.
+- The wording of refusals, and hints. Following the hints finishes every exercise.
+- That saved work comes back as it was, including a library from the first build that has every kind of move.
+- The file: several windows at once, a lemma that another window deletes, crashes, and rescuing work after Ctrl-C or a signal.
