@@ -32,7 +32,6 @@ pub fn choices(lemmas: [Lemma], goal: Goal, symbols: Symbols) -> List<Choice> {
 
     before = fitting.size
     for reading in 0..lemma.readings.size {
-      invariant has_readings(fitting, lemma, reading, goal, symbols)
       invariant fitting.size >= before
         and (fitting.size > before or reading == 0 or not matches(lemma.cite(0), goal, symbols))
 

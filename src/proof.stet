@@ -238,6 +238,7 @@ fn Proof.derivation(self, id: Size) -> Derivation {
     else => reason.rule
   }
 
+  // The kernel compares formulas as they are, so no settled unknown may be left in the rule.
   prove rule == calculus.filled_rule(reason.rule, @symbols.filling)
   Derivation { rule, branches: reason.children.map(below => @derivation(below)) }
 }

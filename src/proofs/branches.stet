@@ -50,8 +50,6 @@ pub proof fn growth_keeps_scope(nodes: [Frozen<Node>], earlier: [Frozen<Node>]) 
         is_named_at(id, name, nodes) == is_named_at(id, name, earlier)
       }
     }
-  } by {
-    growth_keeps_assumptions(id, nodes, earlier)
   }
 }
 
