@@ -62,6 +62,11 @@ test "a menu asks which assumption, and Esc leaves it" {
   expect screen_after(start + escape).contains("▸ P(?1)")
 }
 
+test "12 in a menu chooses the twelfth assumption, and not the second" {
+  start = "P, A & B, P, P, P, P, P, P, P, P, P, C & D |- C\rA"
+  expect screen_after(start + "12").contains("by ∧E 12")
+}
+
 test "refusals are explained" {
   expect screen_after("P\r\r").contains("There are no assumptions in scope")
   expect screen_after("Q |- P\r\r").contains("The goal P is atomic with the letter P, and no")
