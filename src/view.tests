@@ -1,6 +1,8 @@
 // A Session runs the view with no terminal.
 import random
 import system { FakeDisk, FakeLog }
+import ./moves { Move }
+import ./samples { proof_after }
 import ./shelf { Shelf }
 
 with Fs, Disk, FileInfo, FileControl = FakeDisk.new(), Log = FakeLog.new()
@@ -65,6 +67,31 @@ test "a menu asks which assumption, and Esc leaves it" {
 test "12 in a menu chooses the twelfth assumption, and not the second" {
   start = "P, A & B, P, P, P, P, P, P, P, P, P, C & D |- C\rA"
   expect screen_after(start + "12").contains("by ∧E 12")
+}
+
+// Types the keys at a menu, and Enter if it's still waiting. Returns the moves that were made.
+fn moves_chosen(take app: App, keys: Str) -> List<Move> {
+  _ = type_into(edit app, keys)
+  if app.workspace?.mode is some(:choosing(_)) { _ = type_into(edit app, "\r") }
+  (app.workspace else panic("it's open")).proof().actions.map(action => action.move)
+}
+
+test "any number in a menu chooses what's listed beside it" (seed: u16) {
+  var rng = random.new(seed)
+  premises = List.filled_by(rng.below(130), _ => if rng.below(4) == 0 { "A & B" } else { "P" })
+  var app = App { shelf: Shelf.load("library.json") }
+  app.typed = "A & B, {(premises + ["A & B"]).join(", ")} |- true"
+  if seed % 2 == 0 {
+    truth = proof_after("true", [:on_goal(:true_intro)])
+    for number in 0..=rng.below(25) {
+      app.shelf.change(:put(Record.of("{number}", truth), [], none))
+    }
+  }
+
+  _ = type_into(edit app, if seed % 2 == 0 { "n\rL" } else { "n\rA" })
+  some(:choosing(menu)) = app.workspace?.mode else panic("there's a menu")
+  choice = menu.choices[rng.below(menu.choices.size)]
+  expect moves_chosen(app, "{choice.number}") == [choice.move]
 }
 
 test "refusals are explained" {
