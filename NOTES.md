@@ -19,6 +19,7 @@
 - A proof may finish with an unknown unsettled, since any thing will do.
 - The editor chooses arbitrary names, and never one that the proof has used.
 - Enter takes an assumption that's exactly the goal without asking. Otherwise a rule that fits several assumptions asks which.
+- Typing a number in a menu chooses it at once. If a longer number there begins the same way, the menu waits for another digit or Enter.
 - A letter with a different number of arguments is a different letter.
 - A lemma that concludes A → B also proves B from A. Likewise ↔ works in both directions, and ∀ for any term. The student is asked for any letter that the goal doesn't decide.
 - A lemma's letter that's only applied to terms other than distinct variables, as in P(a), matches only another letter with as many arguments.

@@ -171,13 +171,11 @@ fn menu_panel(edit space: Workspace, edit shelf: Shelf, menu: Menu) {
       )
     })
 
-    if edit space.mode is :choosing(current) { current.selected = selected }
+    if selected != menu.selected { space.run(:highlight(selected), edit shelf) }
   })
 
-  for choice in menu.choices {
-    if choice.number <= 9 and ui.is_pressed(:char(Char(u8('0' + choice.number)))) {
-      space.run(:move(choice.move), edit shelf)
-    }
+  for digit in "0123456789".chars {
+    if ui.is_pressed(:char(digit)) { space.run(:type_number("{space.digits}{digit}"), edit shelf) }
   }
 
   if ui.is_pressed(:enter) { space.run(:answer, edit shelf) }

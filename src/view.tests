@@ -69,6 +69,18 @@ test "12 in a menu chooses the twelfth assumption, and not the second" {
   expect screen_after(start + "12").contains("by ∧E 12")
 }
 
+test "a menu waits for another digit only if one could follow" {
+  start = "A & B, C & D, P, P, P, P, P, P, P, P, P, E & F |- C\rA"
+  expect screen_after(start + "2").contains("by ∧E 2")
+  expect screen_after(start + "1").contains("Type another digit, or press Enter for 1.")
+  expect screen_after(start + "1\r").contains("by ∧E 1 ")
+  expect screen_after(start + "13").contains("There's no number 13 in this list.")
+
+  // A wrong number or an arrow starts the number again.
+  expect screen_after(start + "132").contains("by ∧E 2")
+  expect screen_after(start + "1" + down + "2").contains("by ∧E 2")
+}
+
 // Types the keys at a menu, and Enter if it's still waiting. Returns the moves that were made.
 fn moves_chosen(take app: App, keys: Str) -> List<Move> {
   _ = type_into(edit app, keys)

@@ -15,7 +15,7 @@ import ./substitution { is_same }
 pub type Tone = plain | good | bad
 pub data Notice { text: Text = "", tone: Tone = :plain }
 
-// Pressing its number chooses it.
+// Typing its number chooses it.
 pub data Choice { number: Size, text: Text, detail: Text = "", fits: Bool = true, move: Move }
 pub data Menu { title: Text, choices: List<Choice>, selected: Size = 0 }
 
@@ -37,6 +37,8 @@ pub data Workspace {
   saved: Saved? = none,
   mode: Mode = :editing,
   typed: Text = "",
+  // The start of a menu's number. Like the notice, it lasts until the next command.
+  digits: Text = "",
   notice: Notice = Notice {},
 }
 
@@ -45,6 +47,8 @@ pub type Command =
   // Finds the assumptions that the rule fits, and asks which to use if there are several.
   | use_assumption(AssumptionRule)
   | choose_lemma
+  | highlight(position: Size)
+  | type_number(digits: Text)
   | ask(Question)
   | answer
   | cancel
@@ -83,7 +87,7 @@ pub fn Workspace.proof(self) -> read Proof { @editor.now.proof.value }
 pub fn Workspace.is_at_open_goal(self) -> Bool { @proof().is_open(@editor.now.selected) }
 
 pub fn Workspace.run(edit self, command: Command, edit shelf: Shelf) {
-  @notice = Notice {}
+  (@notice, @digits) = (Notice {}, "")
   was_finished = @proof().is_finished()
   {
     @try_to_run(command, edit shelf)
@@ -100,6 +104,8 @@ fn Workspace.try_to_run(edit self, command: Command, edit shelf: Shelf) {
     :move(move) => @choose(move)
     :choose_lemma => @list_lemmas(shelf.library.value)
     :use_assumption(rule) => @use_assumption(rule)
+    :highlight(position) => if edit @mode is :choosing(menu) { menu.selected = position }
+    :type_number(digits) => @type_number(digits)
     :ask(question) => @ask(question)
     :answer => @answer(edit shelf)
     :cancel => @mode = :editing
@@ -142,6 +148,19 @@ fn Workspace.choose(edit self, move: Move) {
   }
 
   @make(move)
+}
+
+// Chooses as soon as the digits can only mean one number of the menu.
+fn Workspace.type_number(edit self, digits: Str) {
+  if edit @mode is :choosing(menu) {
+    fitting = menu.choices.filter(choice => "{choice.number}".starts_with(digits))
+    first = fitting.first() else refuse("There's no number {digits} in this list.")
+    menu.selected = menu.choices.find(first) else panic("it's one of them")
+    if fitting.size == 1 and "{first.number}" == digits { return @choose(first.move) }
+
+    @digits = digits
+    @notice = Notice { text: "Type another digit, or press Enter for {first.number}." }
+  }
 }
 
 fn Workspace.list_lemmas(edit self, library: Library) {
