@@ -3,6 +3,8 @@ import sockets { FakeSignals }
 import system { FakeDisk, FakeEnv, FakeLog, FakeStdin, FakeStdout }
 import unix { FakeTerminal }
 import ./library { Library }
+import ./printer { show }
+import ./typing { type_into }
 
 with Env = FakeEnv { vars: Map(), arguments: ["library.json"] },
   Fs, Disk, FileInfo, FileControl = FakeDisk.new(),
@@ -49,16 +51,39 @@ test "work that can't be saved at the end is printed" {
   expect main() == 130 and Stdout.out.contains(`"source":"P -> P"`)
 }
 
+fn printed_library() -> Library {
+  Library.from_json(Stdout.out[Stdout.out.find_bytes(`{"proofs"`) else panic("it was printed")..])
+}
+
 test "printed work comes with the lemmas that it needs, so it opens as a library" {
   run_as_written()
   Fs.files["library.json"] = copy course.bytes
   Fs.free_bytes = 0
   Stdin.after(1s, "nT(e, e) |- exists x y T(x, y)\rL2\x03")
   expect main() == 130
-
-  printed = Stdout.out[Stdout.out.find_bytes(`{"proofs"`) else panic("it was printed")..]
-  expect Library.from_json(printed).entries.map(entry => entry.record.name)
+  expect printed_library().entries.map(entry => entry.record.name)
     == ["pair", "pair used", "proof (recovered)"]
+}
+
+// Opens a window on the library so far, and types these keys in it.
+fn window_after(keys: Str) -> App {
+  var app = App { shelf: Shelf.load("library.json") }
+  _ = type_into(edit app, keys)
+  app
+}
+
+const delete_first_lemma = "\x1b[Ddy"
+
+test "printed work has the lemma that was used, though a refused save has seen it swapped" {
+  run_as_written()
+  var app = window_after("nP |- P | Q\rl\rside\rqnA | B\rL1")
+  _ = window_after(delete_first_lemma + "nQ |- P | Q\rr\rside\r")
+  expect type_into(edit app, "smine\r").contains("was deleted in another window")
+  rescue(edit app)
+
+  library = printed_library()
+  work = library.open(library.entries[1].record).now.proof
+  expect show(work.goal(1).conclusion) == "A"
 }
 
 test "a file that isn't a library is left alone" {

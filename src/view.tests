@@ -1,9 +1,9 @@
-// A Session runs the view with no terminal.
 import random
 import system { FakeDisk, FakeLog }
 import ./moves { Move }
 import ./samples { proof_after }
 import ./shelf { Shelf }
+import ./typing { type_into }
 
 with Fs, Disk, FileInfo, FileControl = FakeDisk.new(), Log = FakeLog.new()
 
@@ -22,13 +22,6 @@ fn screen_after(keys: Str) -> Text { run_with("n{keys}") }
 fn run_with(keys: Str) -> Text {
   var app = App { shelf: Shelf.load("library.json") }
   type_into(edit app, keys)
-}
-
-fn type_into(edit app: App, keys: Str) -> Text {
-  var session = ui.Session.new((80, 24))
-  session.send_keys(keys, uses_alt: false)
-  frame = session.render((edit provider) => with ui.View = edit provider { show(edit app) })
-  frame.text().replace("\u{a0}", " ")
 }
 
 test "a claim is shown as it was understood" { expect screen_after("P & Q").contains("P ∧ Q") }
