@@ -1,4 +1,5 @@
 // These tests run the real main on a fake terminal. Time is simulated, so waiting takes no time.
+import random
 import sockets { FakeSignals }
 import system { FakeDisk, FakeEnv, FakeLog, FakeStdin, FakeStdout }
 import unix { FakeTerminal }
@@ -72,18 +73,62 @@ fn window_after(keys: Str) -> App {
   app
 }
 
-const delete_first_lemma = "\x1b[Ddy"
+const down = "\x1b[B"
+const left = "\x1b[D"
+const escape = "\x1b"
 
 test "printed work has the lemma that was used, though a refused save has seen it swapped" {
   run_as_written()
   var app = window_after("nP |- P | Q\rl\rside\rqnA | B\rL1")
-  _ = window_after(delete_first_lemma + "nQ |- P | Q\rr\rside\r")
+  _ = window_after(left + "dynQ |- P | Q\rr\rside\r")
   expect type_into(edit app, "smine\r").contains("was deleted in another window")
   rescue(edit app)
 
   library = printed_library()
   work = library.open(library.entries[1].record).now.proof
   expect show(work.goal(1).conclusion) == "A"
+}
+
+// Deletes the lemmas if it can, and proves two that take this side of a disjunction. The second
+// uses the first.
+fn replace_lemmas(side: Str, key: Str) {
+  _ = window_after(left + down + "dydy")
+  if not saved_names().is_empty() { return }
+
+  _ = window_after("n{side} |- P | Q\r{key}\rinner\rqn{side} |- P | Q\rL1\router\r")
+}
+
+test "rescued work opens with every goal as it was, whatever other windows have done" (seed: u16) {
+  run_as_written()
+  var rng = random.new(seed)
+  replace_lemmas("P", "l")
+  var app = window_after("n(A | B) & (C | D) & (E | F)\ra\ta")
+  for _ in 0..=rng.below(3) {
+    _ = type_into(edit app, ["L1", "L2", "L2u"][rng.below(3)] + escape)
+    match rng.below(4) {
+      0 => replace_lemmas("P", "l")
+      1 => replace_lemmas("Q", "r")
+      2 => _ = window_after(left + down + "dy")
+      else => {}
+    }
+
+    _ = type_into(edit app, ["", "s\r" + escape][rng.below(2)])
+    _ = type_into(edit app, ["\t", "U\t"][rng.below(2)])
+  }
+
+  space = copy (app.workspace else panic("it's open"))
+  if not space.has_unsaved_work() { return }
+
+  rescue(edit app)
+  library = if Stdout.out.is_empty() {
+    Shelf.load("library.json").library.value
+  } else {
+    printed_library()
+  }
+
+  rescued = library.open(library.entries[library.entries.size - 1].record).now.proof
+  expect rescued.nodes.size == space.proof().nodes.size
+  for id in 0..rescued.nodes.size { expect rescued.goal(id) == space.proof().goal(id) }
 }
 
 test "a file that isn't a library is left alone" {
