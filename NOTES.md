@@ -28,7 +28,7 @@
 - A proof isn't saved if a lemma that it uses has been deleted in another window, unless that name now has a lemma that reads the same.
 - A saved proof reopens with its steps ready to undo. Steps that were undone aren't saved.
 - An exercise opens the saved proof of the same claim, if there is one.
-- After Ctrl-C or a signal, unsaved steps are kept as "NAME (recovered)". If that can't be saved, it's printed, with the lemmas that it uses.
+- After Ctrl-C or a signal, unsaved steps are kept as "NAME (recovered)". If that can't be saved, it's printed, with the lemmas that it uses as they were when they were used. If two of those share a name, the later one gets a prime.
 - If the library's file is damaged or has a wrong step, the program says where, exits with 1 and leaves the file alone.
 - A formula that's nested 1,000 deep is refused. Nothing limits the size of the terms that unification builds.
 - Hints don't use lemmas. They give up after a fixed amount of work, and look for countermodels of up to three things.

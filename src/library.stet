@@ -29,14 +29,16 @@ pub fn Library.to_json(self) -> Text {
   json.pretty(json.encode(Records { proofs: @entries.map(entry => entry.record) })) + "\n"
 }
 
-// Returns the record after the lemmas that it needs, so that they can be opened as a library.
-pub fn Library.with_its_lemmas(self, record: Record) -> Records {
-  var needed: List<Record> = [Record { ..record, name: @free_name(record.name) }]
+// Returns the lemma of this name, after those that it needs.
+pub fn Library.needed_for(self, name: Str) -> List<Record> {
+  var needed = List<Record>()
   for entry in reverse @entries {
-    if needed.any(user => user.cites(entry.record.name)) { needed.push(entry.record) }
+    if entry.record.name == name or needed.any(user => user.cites(entry.record.name)) {
+      needed.push(entry.record)
+    }
   }
 
-  Records { proofs: needed.reversed() }
+  needed.reversed()
 }
 
 pub fn Library.lemmas(self) -> List<Lemma> { @entries.filter_map(entry => entry.lemma) }
@@ -47,10 +49,14 @@ pub fn Library.find(self, name: Str) -> Frozen<Entry>? {
 
 // Another window may have deleted a lemma, and given its name to a different one. The same moves
 // would then come back as another proof.
+pub fn Library.has_lemma(self, citation: Citation) -> Bool {
+  reading = @find(citation.name)?.lemma?.readings.get(citation.reading)
+  reading?.statement == some(citation.theorem.statement)
+}
+
 pub fn Library.check_lemmas(self, citations: [Citation]) {
   for citation in citations {
-    reading = @find(citation.name)?.lemma?.readings.get(citation.reading)
-    if reading?.statement != some(citation.theorem.statement) {
+    if not @has_lemma(citation) {
       refuse(
         "The lemma \"{citation.name}\" was deleted in another window. Undo its use, or prove it again there."
       )

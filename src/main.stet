@@ -55,11 +55,8 @@ fn rescue(edit app: App) {
   if not space.has_unsaved_work() { return }
 
   record = records.Record.of("{space.title} (recovered)", space.proof())
-
-  // The change rereads the file, which may no longer have the lemmas that were used.
-  library = app.shelf.library
   app.shelf.change(:put_beside(record, space.proof().citations())) catch refusal {
-    Console.print(json.encode(library.with_its_lemmas(record)))
+    Console.print(json.encode(app.shelf.export(record.name, space.proof())))
     io.print_error("deduce: your work is printed above, as a library of its own. {refusal.reason}")
     return
   }

@@ -89,6 +89,17 @@ test "printed work has the lemma that was used, though a refused save has seen i
   expect show(work.goal(1).conclusion) == "A"
 }
 
+test "printed work keeps apart two lemmas that had one name" {
+  run_as_written()
+  var app = window_after("nP |- P | Q\rl\rside\rqn(A | B) & (C | D)\raL1\t")
+  _ = window_after(left + "dynQ |- P | Q\rr\rside\r")
+  _ = type_into(edit app, "s\r" + escape)
+  _ = type_into(edit app, "L1")
+  rescue(edit app)
+  expect printed_library().entries.map(entry => "{entry.record.name}: {entry.record.source}")
+    == ["side: P |- P | Q", "side': Q |- P | Q", "proof (recovered): (A | B) & (C | D)"]
+}
+
 // Deletes the lemmas if it can, and proves two that take this side of a disjunction. The second
 // uses the first.
 fn replace_lemmas(side: Str, key: Str) {

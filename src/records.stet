@@ -28,6 +28,21 @@ pub fn Record.cites(self, lemma: Str) -> Bool {
   @steps.any(step => step.move is :lemma(name, _, _) and name == lemma)
 }
 
+// Adds the record unless it's there already, and returns its name here. That gets a prime if a
+// different record has it.
+pub fn Records.add(edit self, take record: Record) -> Text {
+  while @proofs.any(own => own.name == record.name and own != record) { record.name.add("'") }
+  @proofs.push_unique(record)
+  record.name
+}
+
+// Returns the step, with any lemma that it uses called by its new name.
+pub fn SavedStep.renaming(self, new_names: Map<Text, Text>) -> SavedStep {
+  :lemma(name, reading, answers) = @move else return self
+  renamed = new_names.get(name) else panic("a lemma comes before its uses")
+  SavedStep { ..self, move: :lemma(renamed, reading, answers) }
+}
+
 pub fn saved_steps(work: Proof) -> List<SavedStep> {
   work.actions.map(action => SavedStep { goal: action.goal, move: saved_move(action.move) })
 }
