@@ -198,6 +198,16 @@ test "work isn't saved on top of a lemma that another window has swapped for a d
   expect type_into(edit app, "uL1smine\r").contains(`Saved as "mine".`)
 }
 
+test "a lemma that another window has deleted can be saved again" {
+  var app = App { shelf: Shelf.load("library.json") }
+  expect type_into(edit app, "nP -> P\ri\rsame\rs").contains("This is saved already.")
+
+  _ = run_with(left + "dy")
+  expect type_into(edit app, "s").contains("Name your new lemma")
+  expect type_into(edit app, "\r").contains("saved as the lemma")
+    and saved_proofs() == ["same: 0 open"]
+}
+
 test "an exercise is resumed where it was left, and ticked when it's proved" {
   expect run_with("d").contains("You've saved no work on this exercise.")
   expect run_with("\riqy\r").contains("… identity")
