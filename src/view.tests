@@ -208,6 +208,29 @@ test "a lemma that another window has deleted can be saved again" {
     and saved_proofs() == ["same: 0 open"]
 }
 
+test "when s says that a proof is saved, the file has it" (seed: u16) {
+  var rng = random.new(seed), app = App { shelf: Shelf.load("library.json") }
+  _ = type_into(edit app, ["nP -> P\ri\r\r", "nP -> P\ris\r"][seed % 2])
+  elsewhere = ["", left + "dy", right + "dy", "nQ -> Q\ri\r\r", right + "\rcs"]
+  for _ in 0..6 {
+    if rng.below(2) == 0 {
+      _ = type_into(edit app, ["\r", "u", "U"][rng.below(3)] + escape)
+    }
+
+    _ = run_with(elsewhere[rng.below(elsewhere.size)])
+    _ = type_into(edit app, "s")
+    if app.workspace?.mode is some(:asking(_)) { _ = type_into(edit app, "\r") }
+
+    space = copy (app.workspace else panic("it's open"))
+    if space.notice.tone != :bad {
+      expect Shelf.load("library.json").library.find(space.title)?.record
+        == some(Record.of(space.title, space.proof()))
+    }
+
+    _ = type_into(edit app, escape)
+  }
+}
+
 test "an exercise is resumed where it was left, and ticked when it's proved" {
   expect run_with("d").contains("You've saved no work on this exercise.")
   expect run_with("\riqy\r").contains("… identity")
