@@ -26,6 +26,7 @@
 - Lemmas that don't fit are listed last and marked, and choosing one says why not.
 - A draft is saved in place, and becomes a lemma as soon as it's finished. A lemma is never replaced: a changed one is saved under another name. It can't be deleted while a saved proof uses it.
 - A proof isn't saved if a lemma that it uses has been deleted in another window, unless that name now has a lemma that reads the same.
+- If another window deletes the proof that's open, `s` saves it again.
 - A saved proof reopens with its steps ready to undo. Steps that were undone aren't saved.
 - An exercise opens the saved proof of the same claim, if there is one.
 - After Ctrl-C or a signal, unsaved steps are kept as "NAME (recovered)". If that can't be saved, it's printed, with the lemmas that it uses as they were when they were used. If two of those share a name, the later one gets a prime.

@@ -21,12 +21,19 @@ pub type Change =
   | put_beside(Record, uses: List<Citation>)
   | remove(Record)
 
-pub fn Shelf.load(path: Path) -> Shelf {
-  bytes = io.read(path) catch io.Error { reason: :missing, .. } {
-    return Shelf { path, library: Frozen.of(Library.new()) }
+pub fn Shelf.load(path: Path) -> Shelf { Shelf { path, library: Frozen.of(read_library(path)) } }
+
+pub fn Shelf.reread(edit self) {
+  library = read_library(@path) catch io.Error(problem) {
+    refuse("The library can't be read: {problem}")
   }
 
-  Shelf { path, library: Frozen.of(Library.from_json(bytes)) }
+  @catch_up(library)
+}
+
+fn read_library(path: Path) -> Library {
+  bytes = io.read(path) catch io.Error { reason: :missing, .. } { return Library.new() }
+  Library.from_json(bytes)
 }
 
 // Another window may have saved since, so the change is made to what the file holds now.

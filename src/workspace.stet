@@ -256,8 +256,14 @@ fn Workspace.answer(edit self, edit shelf: Shelf) {
 // A draft is saved in place. Anything else needs a name, since a lemma is never replaced.
 fn Workspace.save(edit self, then_leave: Bool, edit shelf: Shelf) {
   if @saved is some(saved) and saved.is_lemma and saved.record.steps == saved_steps(@proof()) {
-    @notice = Notice { text: "This is saved already." }
-    return
+    shelf.reread()
+    if shelf.library.find(saved.record.name)?.record == some(saved.record) {
+      @notice = Notice { text: "This is saved already." }
+      return
+    }
+
+    // Another window has deleted it.
+    @saved = none
   }
 
   // If saving in place is refused, the question stays up, so that another name can be tried.
