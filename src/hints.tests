@@ -4,8 +4,9 @@ import ./printer { show }
 import ./samples { Sketch, proof_after }
 
 // Returns the last hint, or none if following them finished the proof.
-fn follow_hints(claimed: Str) -> Hint? {
+fn follow_hints(claimed: Str, first_steps: [Move] = []) -> Hint? {
   var editor = Editor.new(Proof.new(claimed))
+  for move in first_steps { editor.apply(move) }
   while not editor.now.proof.is_finished() {
     expect editor.past.size < 200
     next = hint(editor.now.proof.value, editor.now.selected)
@@ -21,6 +22,15 @@ test "following the hints finishes every exercise" {
   for exercise in exercises.all {
     expect (exercise.name, follow_hints(exercise.source)) == (exercise.name, none)
   }
+}
+
+test "hints finish an exercise that was begun in a roundabout way" {
+  claimed = "forall x y z. R(x, y) & R(y, z) -> R(x, z), forall x ~R(x, x) |- R(a, b) -> ~R(b, a)"
+  expect follow_hints(claimed, [
+    :on_goal(:implies_intro),
+    :on_goal(:contradiction),
+    :on_assumption(:forall_elim, 1),
+  ]) is none
 }
 
 test "a hint tells a false claim from a wrong turn" {
