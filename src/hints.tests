@@ -1,7 +1,8 @@
+import random
 import ./editor { Editor }
 import ./exercises
 import ./printer { show }
-import ./samples { Sketch, proof_after }
+import ./samples { Sketch, proof_after, some_action }
 
 // Returns the last hint, or none if following them finished the proof.
 fn follow_hints(claimed: Str, first_steps: [Move] = []) -> Hint? {
@@ -11,10 +12,21 @@ fn follow_hints(claimed: Str, first_steps: [Move] = []) -> Hint? {
     expect editor.past.size < 200
     next = hint(editor.now.proof.value, editor.now.selected)
     :try_move(move) = next else return next
+    known = editor.now.proof.nodes.size
     editor.apply(move)
+    for id in known..editor.now.proof.nodes.size { expect_progress(editor.now.proof.value, id) }
   }
 
   none
+}
+
+// The goal has to differ from each one on the way to it.
+fn expect_progress(work: Proof, id: Size) {
+  var at = id
+  while work.nodes[at].parent is some(parent) {
+    expect work.goal(id) != work.goal(parent)
+    at = parent
+  }
 }
 
 test "following the hints finishes every exercise" {
@@ -31,6 +43,19 @@ test "hints finish an exercise that was begun in a roundabout way" {
     :on_goal(:contradiction),
     :on_assumption(:forall_elim, 1),
   ]) is none
+}
+
+test "however an exercise was begun, hints come to an end and never repeat a goal" (seed: u16) {
+  set_time_limit(120s)
+  var rng = random.new(seed)
+  for exercise in exercises.all {
+    var work = Proof.new(exercise.source)
+    for _ in 0..rng.below(7) {
+      work.apply(some_action(work, 0, u8(rng.below(256))) else break)
+    }
+
+    _ = follow_hints(exercise.source, work.actions.map(action => action.move))
+  }
 }
 
 test "a hint tells a false claim from a wrong turn" {
