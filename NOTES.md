@@ -32,4 +32,5 @@
 - After Ctrl-C or a signal, unsaved steps are kept as "NAME (recovered)". If that can't be saved, it's printed, with the lemmas that it uses as they were when they were used. If two of those share a name, the later one gets a prime.
 - If the library's file is damaged or has a wrong step, the program says where, exits with 1 and leaves the file alone.
 - A formula that's nested 1,000 deep is refused. Nothing limits the size of the terms that unification builds.
+- A hint never leads back to a goal higher in its branch that had the same assumptions. If that's the only way found, it says to undo.
 - Hints don't use lemmas. They give up after a fixed amount of work, and look for countermodels of up to three things.

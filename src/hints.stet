@@ -1,14 +1,15 @@
 // A hint is the first move of a proof that has really been found, or a reason to stop trying.
 import ./countermodel
-import ./formula { Sequent }
+import ./formula { Formula, Sequent }
 import ./keymap
 import ./moves { Goal, Move }
 import ./printer { show }
 import ./proof { Proof }
 import ./search
+import ./substitution { is_same }
 
 // A Text describes a countermodel.
-pub type Hint = try_move(Move) | false_claim(Text) | dead_end(Text) | nothing_found
+pub type Hint = try_move(Move) | false_claim(Text) | dead_end(Text) | detour | nothing_found
 
 pub fn hint(work: Proof, id: Size) -> Hint {
   if countermodel.find(work.statement) is some(world) { return :false_claim(world) }
@@ -19,9 +20,14 @@ pub fn hint(work: Proof, id: Size) -> Hint {
     return :dead_end(world)
   }
 
-  :try_move(
-    search.first_move(goal, linked_goals(work, id), work.symbols) else return :nothing_found
-  )
+  others = linked_goals(work, id)
+  move = search.first_move(goal, others, work.symbols) else return :nothing_found
+
+  // Each hint comes from a new search, so hints that led back could go round for ever.
+  backward = moves_that_lead_back(work, id)
+  if not backward.has(move) { return :try_move(move) }
+
+  :try_move(search.first_move(goal, others, work.symbols, backward) else return :detour)
 }
 
 pub fn Hint.advice(self, goal: Goal) -> Text {
@@ -36,10 +42,28 @@ pub fn Hint.advice(self, goal: Goal) -> Text {
     :try_move(_) => panic("the search only uses rules")
     :false_claim(world) => "The claim itself can't be proved. It fails {world}."
     :dead_end(world) => "This goal is a dead end, so undo. It fails {world}."
+    :detour => "The only proof that was found leads back to a goal above this one, so undo."
     :nothing_found if goal.unknowns().is_empty() =>
       "No short proof was found. A lemma may help, or having a formula first."
     :nothing_found => "No short proof was found. If an unknown came before a name that it needs, undo, and use ∀I and ∃E first."
   }
+}
+
+// Returns the moves that would leave a goal from higher in this branch, with no more assumptions.
+fn moves_that_lead_back(work: Proof, id: Size) -> List<Move> {
+  goal = work.goal(id)
+  var above: List<Formula> = [goal.conclusion], at = id
+  while work.nodes[at].assumes.is_empty() and work.nodes[at].parent is some(parent) {
+    above.push(work.symbols.fill(work.nodes[parent].conclusion))
+    at = parent
+  }
+
+  moves.offers(goal, work.symbols).filter(move => {
+    step = moves.attempt(move, goal, work.symbols) catch _ { panic("it's on offer") }
+    step.subgoals.any(left => {
+      left.assumes.is_empty() and above.any(formula => is_same(formula, left.conclusion))
+    })
+  })
 }
 
 // Returns the other open goals that settling this one's unknowns could affect, directly or not.

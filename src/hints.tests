@@ -45,9 +45,9 @@ test "hints finish an exercise that was begun in a roundabout way" {
   ]) is none
 }
 
-test "however an exercise was begun, hints come to an end and never repeat a goal" (seed: u16) {
+test "however an exercise was begun, hints come to an end and never repeat a goal" {
   set_time_limit(120s)
-  var rng = random.new(seed)
+  var rng = random.new(each(0..32))
   for exercise in exercises.all {
     var work = Proof.new(exercise.source)
     for _ in 0..rng.below(7) {
@@ -61,6 +61,10 @@ test "however an exercise was begun, hints come to an end and never repeat a goa
 test "a hint tells a false claim from a wrong turn" {
   expect hint(Proof.new("P | Q -> P"), 0) == :false_claim("when P is false, Q is true")
   expect hint(proof_after("P | ~P", [:on_goal(:or_intro_left)]), 1) == :dead_end("when P is false")
+}
+
+test "a hint says to undo if the only way on is back" {
+  expect hint(proof_after("P, ~P, ~Q |- P", [:on_assumption(:not_elim, 2)]), 1) == :detour
 }
 
 test "a hint doesn't settle an unknown in a way that spoils another goal" {

@@ -16,14 +16,14 @@ const most_moves = 1000
 
 // A focused goal has just been given a formula by ∀E or →E, and has to use that next. Those rules
 // can always wait until their result is needed, so this loses no proofs.
-data Task { goal: Goal, guesses: Int, is_focused: Bool = false }
+data Task { goal: Goal, guesses: Int, is_focused: Bool = false, barred: List<Move> = [] }
 
 type Search { work: Int = 0 }
 data OutOfTime {}
 
 // Returns a move that begins a proof of the goal, and leaves the others provable too. Those are the
-// goals that it shares unknowns with.
-pub fn first_move(goal: Goal, others: [Goal], symbols: Symbols) -> Move? {
+// goals that it shares unknowns with. The move isn't one of those that are barred.
+pub fn first_move(goal: Goal, others: [Goal], symbols: Symbols, barred: [Move] = []) -> Move? {
   var search = Search {}
   for limit in 0..=most_guesses {
     rest = others.map(other => Task { goal: other, guesses: limit })
@@ -31,7 +31,8 @@ pub fn first_move(goal: Goal, others: [Goal], symbols: Symbols) -> Move? {
     // Guesses that only the others need would let this goal wander.
     fewest = if others.is_empty() { limit } else { 0 }
     for guesses in fewest..=limit {
-      found = search.solve(Task { goal: copy goal, guesses }, rest, symbols) catch _ { return none }
+      task = Task { goal: copy goal, guesses, barred: copy barred }
+      found = search.solve(task, rest, symbols) catch _ { return none }
       if found is not none { return found }
     }
   }
@@ -58,7 +59,7 @@ fn Search.solve(edit self, task: Task, rest: [Task], symbols: Symbols) -> Move? 
   }
 
   for (move, cost) in candidates(goal, task.is_focused) {
-    if cost > task.guesses { continue }
+    if cost > task.guesses or task.barred.has(move) { continue }
     step = moves.attempt(move, goal, symbols) catch _ { continue }
     rule = step.rule else panic("the search settles nothing by hand")
     var tasks = step.subgoals.map(subgoal => subtask(goal, rule, subgoal, task.guesses - cost))
