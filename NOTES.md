@@ -3,6 +3,7 @@
 ## Open questions
 - SPEC.md doesn't say which first-order logic. This is the classical one, without equality, about a world that has at least one thing in it.
 - SPEC.md doesn't say how general a lemma is. Here its predicate letters stand for any formulas, and its constants for any terms. Its function letters stand only for themselves.
+- SPEC.md sets no limit on the size of a term, and there's none. Each unknown that's settled can double a term, so a contrived claim of 600 characters takes gigabytes, the editor stops answering, and unsaved steps are lost. Should a step that builds a huge term be refused? Some right proofs would then be refused too, even saved ones.
 
 ## Rules that must always hold
 1. A proof that's called finished really proves my claim.
@@ -31,6 +32,6 @@
 - An exercise opens the saved proof of the same claim, if there is one.
 - After Ctrl-C or a signal, unsaved steps are kept as "NAME (recovered)". If that can't be saved, it's printed, with the lemmas that it uses as they were when they were used. If two of those share a name, the later one gets a prime.
 - If the library's file is damaged or has a wrong step, the program says where, exits with 1 and leaves the file alone.
-- A formula that's nested 1,000 deep is refused. Nothing limits the size of the terms that unification builds.
+- A formula that's nested 1,000 deep is refused.
 - A hint never leads back to a goal higher in its branch that had the same assumptions. If that's the only way found, it says to undo.
-- Hints don't use lemmas. They give up after a fixed amount of work, and look for countermodels of up to three things.
+- Hints don't use lemmas. They give up after a fixed amount of search, which usually takes about a second but takes longer with dozens of assumptions. They look for countermodels of up to three things.

@@ -46,7 +46,7 @@ The rules that fit the selected goal are listed below the proof, and `k` explain
 - Tab goes to the next open goal, `u` undoes, `U` redoes, `s` saves and `q` goes back.
 
 ## What's proved
-- **A proof that's called finished has a true claim,** and so does every lemma. A small kernel checks each proof when its last goal closes, and when it's loaded. Whatever the kernel accepts is proved to hold in every finite world. So no assumption out of scope, captured variable or escaped name can make a false claim pass, in a lemma's use either. Infinite worlds are outside this proof.
+- **A proof that's called finished has a claim that's true in every finite world,** and so does every lemma. A small kernel checks each proof when its last goal closes, and when it's loaded. So no assumption out of scope, captured variable or escaped name can make a claim with a finite counterexample pass, in a lemma's use either. For infinite worlds, what's proved is that the kernel accepts exactly the derivations that follow the rules in src/calculus.stet. That those rules are sound there is taken on trust.
 - **Substitution never captures.** Putting terms into a formula, or formulas into a lemma, keeps its meaning.
 - **Assumptions stay in their branch,** finished or not. A goal has exactly the assumptions that were made on the way to it, a rule can use no other, and a step gives none to any goal but its own subgoals.
 - **An arbitrary name never escapes.** It's new, it's in no goal outside its branch, and no unknown there can come to hold it. An unknown never holds a quantifier's variable either.
@@ -60,8 +60,8 @@ The rules that fit the selected goal are listed below the proof, and `k` explain
 These proofs are about the proof and the library in memory, and stop short of the screen and the file. They cover the steps that come to an end, so they don't rule out a crash or a hang. A few things are checked on every call instead, and stop the step as a bug: that a substituted term has no unbound variable, and that each reading of a lemma follows from it.
 
 ## What's only tested
-- That the claim which is proved is the one you typed and see: reading, printing, the screen and its keys. That includes which rule a key stands for, and that `h` and `=` use just what you typed.
+- That the claim which is proved is the one you typed and see: reading, printing, the screen and its keys. That includes which rule a key stands for, which choice a menu's number stands for, and that `h` and `=` use just what you typed.
 - That the editor finds a lemma's match where there is one, and that a marked lemma works once you've given its letters.
-- The wording of refusals, and hints. Following the hints finishes every exercise.
+- The wording of refusals, and hints. Following the hints finishes every exercise from its first step. After other steps they may give up, and they're tested not to go in circles.
 - That saved work comes back as it was, including a library from the first build that has every kind of move.
-- The file: several windows at once, a lemma that another window deletes, crashes, and rescuing work after Ctrl-C or a signal.
+- The file: several windows at once, a lemma that another window deletes, that `s` says "saved" only of what's in the file, crashes, and rescuing work after Ctrl-C or a signal.
