@@ -1,6 +1,7 @@
 import ./moves { Move }
 import ./printer { show_sequent }
-import ./samples { proof_after, sample_lemmas }
+import ./proof { Proof }
+import ./samples { Sketch, proof_after, sample_lemmas }
 
 fn named(name: Str) -> Lemma {
   sample_lemmas().first_where(lemma => lemma.name == name) else panic("there's no {name}")
@@ -26,6 +27,25 @@ test "letters stand for formulas" {
   expect left_by("A & ~B", [using("swap", 1)]) == "¬B ∧ A"
   expect left_by("exists y forall z. R(y, z) & Q(b)", [using("witness")]) == "∀z (R(?1, z) ∧ Q(b))"
   expect left_by("S(b, b)", [using("diagonal", 1)]) == "∀x ∀y S(x, y)"
+}
+
+// In these conclusions, each letter's arguments are different variables.
+test "a lemma matches every instance of its conclusion" (p: Sketch, q: Sketch) {
+  instance = Instance {
+    definitions: [
+      Definition { letter: "P", arity: 0, body: p.formula() },
+      Definition { letter: "Q", arity: 0, body: q.formula() },
+      Definition { letter: "P", arity: 1, body: p.formula([:x]) },
+    ],
+  }
+
+  for name in ["swap", "tollens", "vacuous", "witness"] {
+    lemma = named(name)
+    for reading, theorem in lemma.readings {
+      goal = Proof.new(show(instance.apply(theorem.statement.conclusion)))
+      expect moves.matches(lemma.cite(reading), goal.goal(0), goal.symbols)
+    }
+  }
 }
 
 test "the student says what the goal doesn't decide" {
