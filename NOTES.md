@@ -1,20 +1,27 @@
 # Notes
 
 ## Open questions
-- SPEC.md doesn't say which first-order logic. This is the classical one, without equality, about a world that has at least one thing in it.
-- SPEC.md doesn't say how general a lemma is. Here its predicate letters stand for any formulas, and its constants for any terms. Its function letters stand only for themselves.
-- SPEC.md sets no limit on the size of a term, and there's none. Each unknown that's settled can double a term, so a contrived claim of 600 characters takes gigabytes, the editor stops answering, and unsaved steps are lost. Should a step that builds a huge term be refused? Some right proofs would then be refused too, even saved ones.
+None.
 
 ## Rules that must always hold
-1. A proof that's called finished really proves my claim.
+1. A proof that's called finished really proves my claim, with = read as identity.
 2. I can use an assumption only in the branch that made it.
 3. Putting a term or a formula into another never captures a variable.
-4. A name that was introduced as arbitrary never leaves its branch, even through an unknown that's settled later.
+4. A name that was introduced as arbitrary never leaves its branch, even through an unknown that's settled later, or through an equation.
 5. Every rule and lemma that I'm offered works when I choose it. One that's refused tells me what didn't match, and changes nothing.
 6. Undo puts back everything that the step changed, in every branch.
 7. What I've saved comes back as I left it, and is never overwritten by other work.
+8. Replacing equals changes just the places that I chose, to the result that I was shown, and never captures or frees a variable.
+9. A hint never calls a valid claim false.
 
 ## Other rules
+- The logic is classical, with identity, and a world has at least one thing in it.
+- An equation or a ≠ is shown in brackets right after a quantifier, and so is a ≠ after ¬.
+- A word that begins an equation is a term, even if it's spelled like a keyword, as in `not(x) = y`.
+- =I and a match with an assumption settle unknowns, but neither turns an equation round.
+- =E lists all its choices in one menu: by equation, then direction, then formula with the goal first, then place from left to right. Each shows its result and the unknowns that it would settle. If there's only one, it's made at once.
+- =E changes the goal, or adds a changed copy of an assumption other than its equation. A term that holds a quantifier's variable is never a place.
+- =E can replace a term in all its places in one formula. Those are the places that read the same before the match settles anything.
 - ¬E and ⊥E work on any goal, and not only on ⊥.
 - →E on an implication that ends in the goal leaves just its antecedent to prove.
 - A proof may finish with an unknown unsettled, since any thing will do.
@@ -23,7 +30,9 @@
 - Typing a number in a menu chooses it at once. If a longer number there begins the same way, the menu waits for another digit or Enter.
 - A letter with a different number of arguments is a different letter.
 - A lemma that concludes A → B also proves B from A. Likewise ↔ works in both directions, and ∀ for any term. The student is asked for any letter that the goal doesn't decide.
-- A lemma's letter that's only applied to terms other than distinct variables, as in P(a), matches only another letter with as many arguments.
+- A lemma's letter that's only applied to terms other than distinct variables, as in P(a), matches only another letter with as many arguments, or an equation if it has two.
+- A lemma's = stands only for =. Its function letter stands for any function letter with as many arguments, and two of them may stand for the same one. An unknown in the goal doesn't decide a function letter, so the student is asked, after any predicate letters.
+- In a step that was saved before function letters could stand for others, each still stands for itself.
 - Lemmas that don't fit are listed last and marked, and choosing one says why not.
 - A draft is saved in place, and becomes a lemma as soon as it's finished. A lemma is never replaced: a changed one is saved under another name. It can't be deleted while a saved proof uses it.
 - A proof isn't saved if a lemma that it uses has been deleted in another window, unless that name now has a lemma that reads the same.
@@ -32,6 +41,8 @@
 - An exercise opens the saved proof of the same claim, if there is one.
 - After Ctrl-C or a signal, unsaved steps are kept as "NAME (recovered)". If that can't be saved, it's printed, with the lemmas that it uses as they were when they were used. If two of those share a name, the later one gets a prime.
 - If the library's file is damaged or has a wrong step, the program says where, exits with 1 and leaves the file alone.
-- A formula that's nested 1,000 deep is refused.
+- A formula that's nested 1,000 deep is refused. There's no limit on the size of a term that unknowns build up.
 - A hint never leads back to a goal higher in its branch that had the same assumptions. If that's the only way found, it says to undo.
+- In a hint's world, = is true only of a thing and itself. If the failure depends on an equation, the hint says how many things there are.
+- Hints use =E only on the goal, and say which choice of its menu to take.
 - Hints don't use lemmas. They give up after a fixed amount of search, which usually takes about a second but takes longer with dozens of assumptions. They look for countermodels of up to three things.
