@@ -15,8 +15,14 @@ data Cell { is_fact: Bool, symbol: Text, arguments: List<Int> }
 
 type Stop = undecided(Cell) | out_of_time
 
-// A fact's value is 1 if it's true.
-type Search { things: Int, cells: Map<Cell, Int> = Map(), steps: Int = 0 }
+// A fact's value is 1 if it's true. Once an equation has been worked out, it may matter how many
+// things there are, even if no cell has one in it.
+type Search {
+  things: Int,
+  cells: Map<Cell, Int> = Map(),
+  steps: Int = 0,
+  has_met_equation: Bool = false,
+}
 
 // Describes the world that it found. None doesn't mean that there isn't one. The sequent mustn't
 // have unknowns.
@@ -55,6 +61,10 @@ fn Search.is_true(edit self, formula: Formula, picked: [Int]) -> Bool {
   match formula {
     :truth(is_true) => is_true
     :atom(letter, arguments) => @look_up(true, letter, arguments, picked) == 1
+    :equation(left, right) => {
+      @has_met_equation = true
+      @value(left, picked) == @value(right, picked)
+    }
     :negation(body) => not @is_true(body, picked)
     :binary(:conjunction, left, right) => @is_true(left, picked) and @is_true(right, picked)
     :binary(:disjunction, left, right) => @is_true(left, picked) or @is_true(right, picked)
@@ -89,13 +99,14 @@ fn Search.describe(self) -> Text {
   entries = @cells.entry_list()
     .sorted_by(entry => (entry.key.is_fact, entry.key.symbol[..], entry.key.arguments[..]))
   facts = entries.map(entry => describe_cell(entry.key, entry.value))
-  if facts.is_empty() { return "in every world" }
-  if entries.all(entry => entry.key.is_fact and entry.key.arguments.is_empty()) {
-    return "when {facts.join(", ")}"
+  if not @has_met_equation
+      and entries.all(entry => entry.key.is_fact and entry.key.arguments.is_empty()) {
+    return if facts.is_empty() { "in every world" } else { "when {facts.join(", ")}" }
   }
 
   things = List.filled_by(@things, thing => "#{thing + 1}").join(", ")
-  "in a world of just {things}, where {facts.join(", ")}"
+  world = "in a world of just {things}"
+  if facts.is_empty() { world } else { "{world}, where {facts.join(", ")}" }
 }
 
 fn describe_cell(cell: Cell, value: Int) -> Text {

@@ -11,6 +11,18 @@ test found {
   "P | ~P"                         => "none"
 }
 
+test "= is true only of a thing and itself" {
+  expect found("P(a), P(b) |- a = b")
+    == "in a world of just #1, #2, where a is #1, b is #2, P(#1) is true, P(#2) is true"
+  expect found("a = b, P(a) |- P(b)") == "none" and found("a = b |- f(a) = f(b)") == "none"
+}
+
+test "a world's size is given when an equation depends on it" {
+  expect found("exists x y. x != y") == "in a world of just #1"
+  expect found("forall x y x = y") == "in a world of just #1, #2"
+  expect found("P |- exists x y. x != y") == "in a world of just #1, where P is true"
+}
+
 test "the quantifiers can't be swapped" {
   expect found("forall x exists y R(x, y) |- exists y forall x R(x, y)") != "none"
 }

@@ -28,6 +28,7 @@ pub table Quantifier | symbol: Str {
 pub type Formula =
   | truth(Bool)
   | atom(letter: Text, List<Term>)
+  | equation(Term, Term)
   | negation(Formula)
   | binary(Connective, Formula, Formula)
   // The variable's name is only for showing the formula.
@@ -57,6 +58,7 @@ pub fn Formula.leaves(self) -> List<Term> {
   match self {
     :truth(_) => []
     :atom(_, arguments) => arguments.flat_map(term => term.leaves())
+    :equation(left, right) => left.leaves() + right.leaves()
     :negation(body) | :quantified(_, _, body) => body.leaves()
     :binary(_, left, right) => left.leaves() + right.leaves()
   }
@@ -80,6 +82,7 @@ pub fn Formula.mentions(self, name: Str) -> Bool {
   match self {
     :truth(_) => false
     :atom(_, arguments) => arguments.any(term => term.mentions(name))
+    :equation(left, right) => left.mentions(name) or right.mentions(name)
     :negation(body) | :quantified(_, _, body) => body.mentions(name)
     :binary(_, left, right) => left.mentions(name) or right.mentions(name)
   }

@@ -34,6 +34,7 @@ pub fn Instance.apply(self, formula: Formula, depth: Size = 0) -> Formula {
         else return :atom(letter, terms)
       substitute(definition.body, terms, depth)
     }
+    :equation(left, right) => :equation(@apply_to_term(left), @apply_to_term(right))
     :negation(body) => :negation(@apply(body, depth))
     :binary(connective, left, right) =>
       :binary(connective, @apply(left, depth), @apply(right, depth))

@@ -168,11 +168,15 @@ fn Occurrence.is_pattern(self) -> Bool {
 }
 
 // Returns what the letter has to stand for. One that's applied to other terms, as in P(a), could
-// mean many things, so it's only matched with another letter.
+// mean many things, so it's only matched with another letter, or with =.
 fn Occurrence.meaning(self) -> Formula? {
   claim if succeeds and result is some(body) { is_drawn_from(body, @target) }
 
   if not @is_pattern() {
+    if @target is :equation(_, _) and @arguments.size == 2 {
+      return :equation(:bound(0), :bound(1))
+    }
+
     :atom(other, terms) = @target else return none
     return if terms.size == @arguments.size {
       :atom(other, variables_up_to(terms.size))
@@ -212,7 +216,7 @@ fn letters(formula: Formula) -> List<Letter> {
   }
 
   match formula {
-    :truth(_) => []
+    :truth(_) | :equation(_, _) => []
     :atom(name, arguments) => [Letter { name, arity: arguments.size }]
     :negation(body) | :quantified(_, _, body) => letters(body)
     :binary(_, left, right) => letters(left) + letters(right)

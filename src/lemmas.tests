@@ -29,6 +29,12 @@ test "letters stand for formulas" {
   expect left_by("S(b, b)", [using("diagonal", 1)]) == "∀x ∀y S(x, y)"
 }
 
+test "letters stand for equations" {
+  expect left_by("exists x x = c", [using("witness")]) == "?1 = c"
+  expect left_by("a = b & c != d", [using("swap", 1)]) == "c ≠ d ∧ a = b"
+  expect left_by("f(b) = f(b)", [using("diagonal", 1)]) == "∀x ∀y (x = y)"
+}
+
 // In these conclusions, each letter's arguments are different variables.
 test "a lemma matches every instance of its conclusion" (p: Sketch, q: Sketch) {
   instance = Instance {

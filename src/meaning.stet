@@ -61,6 +61,7 @@ pub spec fn holds(formula: Formula, world: World, picked: [Int]) -> Bool {
     :truth(is_true) => is_true
     :atom(letter, arguments) =>
       is_fact(letter, values(arguments, world, picked), world.tables, world.layers)
+    :equation(left, right) => value(left, world, picked) == value(right, world, picked)
     :negation(body) => not holds(body, world, picked)
     :binary(:conjunction, left, right) => holds(left, world, picked) and holds(right, world, picked)
     :binary(:disjunction, left, right) => holds(left, world, picked) or holds(right, world, picked)
@@ -92,7 +93,7 @@ spec fn size(formula: Formula) -> Int {
   claim result >= 1
 
   match formula {
-    :truth(_) | :atom(_, _) => 1
+    :truth(_) | :atom(_, _) | :equation(_, _) => 1
     :negation(body) | :quantified(_, _, body) => 1 + size(body)
     :binary(_, left, right) => 1 + size(left) + size(right)
   }
@@ -169,6 +170,7 @@ pub spec fn occurs(name: Str, formula: Formula) -> Bool {
   match formula {
     :truth(_) => false
     :atom(_, arguments) => any argument in arguments { occurs_in_term(name, argument) }
+    :equation(left, right) => occurs_in_term(name, left) or occurs_in_term(name, right)
     :negation(body) | :quantified(_, _, body) => occurs(name, body)
     :binary(_, left, right) => occurs(name, left) or occurs(name, right)
   }
@@ -202,8 +204,7 @@ pub proof fn ignores_other_names(
   claim holds(formula, renamed(world, name, one), picked) == holds(formula, world, picked)
 
   match formula {
-    :truth(_) => {}
-    :atom(_, arguments) => {}
+    :truth(_) | :atom(_, _) | :equation(_, _) => {}
     :negation(body) => ignores_other_names(body, name, world, one, picked)
     :binary(_, left, right) => {
       ignores_other_names(left, name, world, one, picked)

@@ -11,6 +11,7 @@ const digits = ascii_set("0123456789")
 const name_chars = ascii_set_where(c => c is 'a'..='z' | '0'..='9' | '_' | '\'')
 const letter_chars = ascii_set_where(c => c is 'A'..='Z' | 'a'..='z' | '0'..='9' | '_' | '\'')
 const keywords = ["and", "exists", "false", "forall", "not", "or", "true"]
+const unequal_signs = ["≠", "!="]
 
 // Each binds more tightly than the one before it.
 const connectives: [Connective; 4] = [:equivalence, :implication, :disjunction, :conjunction]
@@ -89,6 +90,7 @@ fn Parser.eat_connective(edit self, connective: Connective) -> Bool {
 fn Parser.operand(edit self) -> Formula {
   max_depth max_nesting
 
+  if @is_at_equation() { return @equation() }
   if @eat(["¬", "~"]) or @eat_keyword("not") { return :negation(@operand()) }
   if @eat(["∀"]) or @eat_keyword("forall") { return @quantified(:universal) }
   if @eat(["∃"]) or @eat_keyword("exists") { return @quantified(:existential) }
@@ -102,7 +104,46 @@ fn Parser.operand(edit self) -> Formula {
 
   if @input.skip_to_token() is not some('A'..='Z') { @expected("a formula, such as P or R(a, b),") }
   letter: Text = @input.eat_word(letter_chars)
-  :atom(letter, @arguments())
+  arguments = @arguments()
+  if is_at_sign(@input) {
+    refuse("= goes between terms, which are in lower case. Between formulas, write <->.")
+  }
+
+  :atom(letter, arguments)
+}
+
+fn Parser.equation(edit self) -> Formula {
+  left = @term()
+  is_negated = @eat(unequal_signs)
+  if not is_negated and not @eat(["="]) { @expected("= or !=") }
+
+  equation = Formula.equation(left, @term())
+  if is_at_sign(@input) {
+    refuse("An equation has just two sides. Join two equations with &.")
+  }
+
+  if is_negated { :negation(equation) } else { equation }
+}
+
+// Only the sign after a term tells it from a keyword or a quantifier's next variable. Compare
+// "forall x f(x) = a" with "forall x y (x = y)".
+fn Parser.is_at_equation(self) -> Bool {
+  var ahead = copy @input
+  _ = ahead.eat_token("?")
+  if ahead.eat_word(name_chars).is_empty() { return false }
+
+  var depth = if ahead.eat_token("(") { 1 } else { 0 }
+  while depth > 0 {
+    next = ahead.next() else return false
+    if next == '(' { depth += 1 }
+    if next == ')' { depth -= 1 }
+  }
+
+  is_at_sign(ahead)
+}
+
+fn is_at_sign(take ahead: Scanner) -> Bool {
+  ahead.eat_token("=") or unequal_signs.any(sign => ahead.eat_token(sign))
 }
 
 // After a dot the scope runs as far right as it can. Without one, it's as short as that of ¬.
@@ -112,7 +153,7 @@ fn Parser.quantified(edit self, quantifier: Quantifier) -> Formula {
   if not @is_at_variable() { @expected("a variable, such as x,") }
   variable: Text = @input.eat_word(name_chars)
   @variables.push(variable)
-  body = if @is_at_variable() {
+  body = if @is_at_variable() and not @is_at_equation() {
     @quantified(quantifier)
   } else if @eat(["."]) {
     @formula()

@@ -30,6 +30,38 @@ test read_back {
   "P(?1)"                             => "A claim can't have an unknown in it."
 }
 
+test "an equation can stand wherever a predicate can" {
+  for (typed, shown) in [
+    ("~a = b", "a ≠ b"),
+    ("a != b", "a ≠ b"),
+    ("a ≠ b", "a ≠ b"),
+    ("not a=b", "a ≠ b"),
+    ("not(a = b)", "a ≠ b"),
+    ("~a != b", "¬(a ≠ b)"),
+    ("a = b & P -> f(a, 0) != b", "a = b ∧ P → f(a, 0) ≠ b"),
+    ("a = b, 0 = a |- b = 0", "a = b, 0 = a ⊢ b = 0"),
+    ("forall x y x = y", "∀x ∀y (x = y)"),
+    ("forall x y (x = y)", "∀x ∀y (x = y)"),
+    ("forall x y(f(x) = y) | P", "∀x ∀y (f(x) = y) ∨ P"),
+    ("exists x f(x) = a", "∃x (f(x) = a)"),
+    ("exists x y x != y", "∃x ∃y (x ≠ y)"),
+    ("exists x x = a & P(x)", "∃x (x = a) ∧ P(x)"),
+    ("forall x not(not(x)) = x", "∀x (not(not(x)) = x)"),
+    ("true != false", "true ≠ false"),
+  ] {
+    expect read_back(typed) == shown and read_back(shown) == shown
+  }
+}
+
+test "a wrong equation is refused with a reason" {
+  expect read_back("a = b = c") == "An equation has just two sides. Join two equations with &."
+  expect read_back("P = Q").starts_with("= goes between terms")
+  expect read_back("a") == `Expected a formula, such as P or R(a, b), at "a".`
+  expect read_back("a = P") == `Expected a term in lower case, such as a or f(x), at "P".`
+  expect read_back("f(a b) = c") == `Expected a comma or ) at "b) = c".`
+  expect read_back("?1 = a") == "A claim can't have an unknown in it."
+}
+
 test "a variable is shown under another name if its own would capture" {
   formula: Formula = :quantified(:universal, "x", :atom("R", [:bound(0), :name("x")]))
   expect show(formula) == "∀x' R(x', x)"
@@ -43,7 +75,7 @@ test "a formula that's nested too deeply is refused" {
 
 fn without_variable_names(formula: Formula) -> Formula {
   match formula {
-    :truth(_) | :atom(_, _) => formula
+    :truth(_) | :atom(_, _) | :equation(_, _) => formula
     :negation(body) => :negation(without_variable_names(body))
     :binary(connective, left, right) =>
       :binary(connective, without_variable_names(left), without_variable_names(right))

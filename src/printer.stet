@@ -15,6 +15,9 @@ pub fn show(formula: Formula, variables: [Text] = []) -> Text {
   match formula {
     :truth(is_true) => if is_true { "⊤" } else { "⊥" }
     :atom(letter, arguments) => show_call(letter, arguments, variables)
+    :equation(left, right) => "{show_term(left, variables)} = {show_term(right, variables)}"
+    :negation(:equation(left, right)) =>
+      "{show_term(left, variables)} ≠ {show_term(right, variables)}"
     :negation(body) => "¬{show_operand(body, variables)}"
     :binary(connective, left, right) => {
       is_chain = right is :binary(inner, _, _) and inner == connective and is_tight(inner)
@@ -44,6 +47,7 @@ pub table describe(formula: Formula) -> Str {
   :truth(true)                    => "the constant ⊤"
   :truth(false)                   => "a contradiction"
   :atom(_, _)                     => "atomic"
+  :equation(_, _)                 => "an equation"
   :negation(_)                    => "a negation"
   :binary(:conjunction, _, _)     => "a conjunction"
   :binary(:disjunction, _, _)     => "a disjunction"
@@ -66,7 +70,7 @@ fn show_call(head: Str, arguments: [Term], variables: [Text]) -> Text {
 }
 
 fn show_operand(formula: Formula, variables: [Text]) -> Text {
-  if formula is :binary(_, _, _) {
+  if formula is :binary(_, _, _) or has_sign(formula) {
     "({show(formula, variables)})"
   } else {
     show(formula, variables)
@@ -75,8 +79,11 @@ fn show_operand(formula: Formula, variables: [Text]) -> Text {
 
 // A reader is only expected to know that ∧ and ∨ bind more tightly than the arrows.
 fn show_side(outer: Connective, side: Formula, variables: [Text]) -> Text {
-  is_clear = side is :binary(inner, _, _) and is_tight(inner) and not is_tight(outer)
+  is_clear =
+    has_sign(side) or (side is :binary(inner, _, _) and is_tight(inner) and not is_tight(outer))
   if is_clear { show(side, variables) } else { show_operand(side, variables) }
 }
+
+fn has_sign(formula: Formula) -> Bool { formula is :equation(_, _) | :negation(:equation(_, _)) }
 
 fn is_tight(connective: Connective) -> Bool { connective is :conjunction | :disjunction }

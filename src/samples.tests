@@ -14,6 +14,7 @@ pub type Sketch =
   | p
   | q(TermSketch)
   | r(TermSketch, TermSketch)
+  | equation(TermSketch, TermSketch)
   | negation(Sketch)
   | binary(Connective, Sketch, Sketch)
   | quantified(Quantifier, Name, Sketch)
@@ -24,6 +25,7 @@ pub fn Sketch.formula(self, variables: [Name] = []) -> Formula {
     :p => :atom("P", [])
     :q(only) => :atom("Q", [only.term(variables)])
     :r(first, second) => :atom("R", [first.term(variables), second.term(variables)])
+    :equation(left, right) => :equation(left.term(variables), right.term(variables))
     :negation(body) => :negation(body.formula(variables))
     :binary(connective, left, right) =>
       :binary(connective, left.formula(variables), right.formula(variables))

@@ -188,6 +188,7 @@ fn weight(formula: Formula) -> Int {
   match formula {
     :truth(_) => 1
     :atom(_, arguments) => 1 + arguments.sum(term => term.leaves().size)
+    :equation(left, right) => 1 + left.leaves().size + right.leaves().size
     :negation(body) | :quantified(_, _, body) => 1 + weight(body)
     :binary(_, left, right) => 1 + weight(left) + weight(right)
   }

@@ -81,6 +81,8 @@ fn substitute_in_formula(body: Formula, terms: [Term], depth: Size) -> Formula {
     :truth(_) => body
     :atom(letter, arguments) =>
       :atom(letter, arguments.map(argument => substitute_in_term(argument, terms, depth)))
+    :equation(left, right) =>
+      :equation(substitute_in_term(left, terms, depth), substitute_in_term(right, terms, depth))
     :negation(inner) => :negation(substitute_in_formula(inner, terms, depth))
     :binary(connective, left, right) => :binary(
       connective,

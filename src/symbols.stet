@@ -121,6 +121,7 @@ pub fn Symbols.fill(self, formula: Formula) -> Formula {
   match formula {
     :truth(_) => formula
     :atom(letter, arguments) => :atom(letter, arguments.map(argument => @fill_term(argument)))
+    :equation(left, right) => :equation(@fill_term(left), @fill_term(right))
     :negation(body) => :negation(@fill(body))
     :binary(connective, left, right) => :binary(connective, @fill(left), @fill(right))
     :quantified(quantifier, variable, body) => :quantified(quantifier, variable, @fill(body))
@@ -230,6 +231,10 @@ pub fn Symbols.unify(edit self, first: Formula, second: Formula, variables: [Tex
 
         @unify_terms(term, those[position], variables)
       }
+    (:equation(a_left, a_right), :equation(b_left, b_right)) => {
+      @unify_terms(a_left, b_left, variables)
+      @unify_terms(a_right, b_right, variables)
+    }
     (:negation(a), :negation(b)) => @unify(a, b, variables)
     (:binary(c, a_left, a_right), :binary(d, b_left, b_right)) if c == d => {
       @unify(a_left, b_left, variables)

@@ -25,6 +25,9 @@ test unified {
   "P(f(a))", "P(g(a))"                       => "f(a) isn't g(a)."
   "~P(a)", "~P(a, a)"                        => "P(a) isn't P(a, a)."
   "P -> Q & R", "P -> Q | R"                 => "Q ∧ R is a conjunction, but Q ∨ R is a disjunction."
+  "?1 = f(?2)", "a = f(b)"                   => "S(a, b, ?3)"
+  "a = b", "b = a"                           => "a isn't b."
+  "a = b", "R(a, b)"                         => "a = b is an equation, but R(a, b) is atomic."
   "P(?1)", "P(f(?1))"                        => "?1 can't be f(?1), because it would contain itself."
   "forall x R(x, ?1)", "forall y R(y, f(y))" => "?1 can't be f(y), because the quantifier would capture y."
 }

@@ -17,6 +17,7 @@ pub spec fn has(formula: Formula, leaf: Term) -> Bool {
   match formula {
     :truth(_) => false
     :atom(_, arguments) => any argument in arguments { term_has(argument, leaf) }
+    :equation(left, right) => term_has(left, leaf) or term_has(right, leaf)
     :negation(body) | :quantified(_, _, body) => has(body, leaf)
     :binary(_, left, right) => has(left, leaf) or has(right, leaf)
   }
@@ -24,7 +25,7 @@ pub spec fn has(formula: Formula, leaf: Term) -> Bool {
 
 pub spec fn has_letter(formula: Formula, letter: Text, arity: Size) -> Bool {
   match formula {
-    :truth(_) => false
+    :truth(_) | :equation(_, _) => false
     :atom(own, arguments) => own == letter and arguments.size == arity
     :negation(body) | :quantified(_, _, body) => has_letter(body, letter, arity)
     :binary(_, left, right) => has_letter(left, letter, arity) or has_letter(right, letter, arity)
@@ -61,7 +62,7 @@ pub spec fn replaces(instance: Instance, leaf: Term) -> Bool {
 // Whether the formulas differ only in what their variables are called.
 pub spec fn are_alike(first: Formula, second: Formula) -> Bool {
   match first {
-    :truth(_) | :atom(_, _) => first == second
+    :truth(_) | :atom(_, _) | :equation(_, _) => first == second
     :negation(a) => second is :negation(b) and are_alike(a, b)
     :binary(c, a_left, a_right) => second is :binary(d, b_left, b_right)
       and c == d
@@ -93,6 +94,8 @@ pub spec fn substituted(body: Formula, terms: [Term], depth: Size) -> Formula {
     :truth(_) => body
     :atom(letter, arguments) =>
       :atom(letter, arguments.map(argument => substituted_term(argument, terms, depth)))
+    :equation(left, right) =>
+      :equation(substituted_term(left, terms, depth), substituted_term(right, terms, depth))
     :negation(inner) => :negation(substituted(inner, terms, depth))
     :binary(connective, left, right) =>
       :binary(connective, substituted(left, terms, depth), substituted(right, terms, depth))
@@ -128,6 +131,8 @@ pub spec fn applied(instance: Instance, formula: Formula, depth: Size) -> Formul
         :atom(letter, terms)
       }
     }
+    :equation(left, right) =>
+      :equation(applied_to_term(instance, left), applied_to_term(instance, right))
     :negation(body) => :negation(applied(instance, body, depth))
     :binary(connective, left, right) =>
       :binary(connective, applied(instance, left, depth), applied(instance, right, depth))
@@ -171,6 +176,7 @@ pub spec fn filled(formula: Formula, filling: Filling) -> Formula {
     :truth(_) => formula
     :atom(letter, arguments) =>
       :atom(letter, arguments.map(argument => filled_term(argument, filling)))
+    :equation(left, right) => :equation(filled_term(left, filling), filled_term(right, filling))
     :negation(body) => :negation(filled(body, filling))
     :binary(connective, left, right) =>
       :binary(connective, filled(left, filling), filled(right, filling))

@@ -26,6 +26,17 @@ fn run_with(keys: Str) -> Text {
 
 test "a claim is shown as it was understood" { expect screen_after("P & Q").contains("P ∧ Q") }
 
+test "the notation's help shows equations" {
+  expect screen_after("")
+    .contains("f(a) = b   a != b                 two terms are the same thing, or aren't")
+}
+
+test "¬I on a ≠ b assumes a = b" {
+  screen = screen_after(each("~a = b", "a != b", "a ≠ b") + "\rn")
+  expect screen.contains("⊢ a ≠ b  by ¬I") and screen.contains("│1. a = b")
+  expect screen.contains("▸ ⊥  open")
+}
+
 test "each rule has its key" {
   for keys in [
     "P & Q -> Q & P\riAa\r\r",

@@ -131,7 +131,7 @@ pub proof fn fills_applied(instance: Instance, formula: Formula, depth: Size, fi
     == applied(filled_instance(instance, filling), formula, depth)
 
   match formula {
-    :truth(_) => {}
+    :truth(_) | :equation(_, _) => {}
     :atom(letter, arguments) => {
       whole = filled_instance(instance, filling)
       prove arguments
@@ -193,6 +193,10 @@ proof fn nothing_to_fill(formula: Formula, filling: Filling) {
       } by {
         no_unknown_in_term(argument, filling)
       }
+      :equation(left, right) => {
+        no_unknown_in_term(left, filling)
+        no_unknown_in_term(right, filling)
+      }
       :negation(body) | :quantified(_, _, body) => nothing_to_fill(body, filling)
       :binary(_, left, right) => {
         nothing_to_fill(left, filling)
@@ -212,7 +216,7 @@ pub proof fn ignores_other_letters(
   claim applied(instance, formula, depth) == applied(earlier, formula, depth)
 
   match formula {
-    :truth(_) | :atom(_, _) => {}
+    :truth(_) | :atom(_, _) | :equation(_, _) => {}
     :negation(body) => ignores_other_letters(instance, earlier, body, depth)
     :binary(_, left, right) => {
       ignores_other_letters(instance, earlier, left, depth)
