@@ -73,6 +73,7 @@ pub spec fn left_by_proving(rule: Rule, goal: Formula) -> List<Subgoal>? {
       to_prove(substituted(a, [:name(name)], 0)),
     ]
     (:exists_intro(term), :quantified(:existential, _, a)) => [to_prove(substituted(a, [term], 0))]
+    (:equals_intro, :equation(s, t)) if s == t => []
     (:contradiction, _) => [given(:negation(goal), :truth(false))]
     (:cut(a), _) => [to_prove(a), given(a, goal)]
     (:lemma(theorem, instance), _)

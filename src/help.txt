@@ -7,12 +7,12 @@ n ¬I  ¬A     assume A, prove ⊥         N ¬E  ¬A     prove A, for any goal
 f ∀I  ∀x A   prove A for a new name    F ∀E  ∀x A   assume A for an unknown
 e ∃I  ∃x A   prove A for an unknown    E ∃E  ∃x A   assume A for a new name
 t ⊤I  ⊤      nothing is left           X ⊥E  ⊥      closes any goal
+d =I  t = t  match the two sides
 c RAA A      assume ¬A, prove ⊥        Enter        closes a goal it matches
 
 L  use a lemma, with any formulas in place of its letters
 h  have: prove a formula of your choice, and then assume it
 =  settle an unknown yourself, as in ?1 = f(a)
-
 Tab or →  next open goal               ↑ ↓        any line of the proof
 Shift-Tab or ←  the one before         PgUp PgDn  scroll the assumptions
 u  undo    U  redo    ?  hint    s  save    q  back to the lists

@@ -27,6 +27,7 @@ pub type Rule =
   | not_intro
   | forall_intro(name: Text)
   | exists_intro(witness: Term)
+  | equals_intro
   | false_elim(from: Size)
   | and_elim(from: Size)
   | or_elim(from: Size)
@@ -126,6 +127,7 @@ fn introduce(rule: Rule, goal: Formula) -> List<Subgoal>? {
 
       [show(instance)]
     }
+    (:equals_intro, :equation(left, right)) if left == right => []
     (:contradiction, _) => [assume(:negation(goal), :truth(false))]
     (:cut(formula), _) => [show(formula), assume(formula, goal)]
     else => none

@@ -31,6 +31,10 @@ test "a rule has to fit its goal and its assumption" {
   expect not accepts("P -> Q, P |- R", [:modus_ponens(0), :assumption(1)])
 }
 
+test "=I needs the same term on both sides" {
+  expect accepts("f(a) = f(a)", [:equals_intro]) and not accepts("a = b", [:equals_intro])
+}
+
 test "an assumption can't be used in the branch beside it" {
   uses_first = Derivation { rule: :assumption(0) }
   branches: List<Derivation> = [

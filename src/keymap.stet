@@ -11,6 +11,7 @@ pub table goal_key(rule: GoalRule) -> Char {
   :not_intro      => 'n'
   :forall_intro   => 'f'
   :exists_intro   => 'e'
+  :equals_intro   => 'd'
   :contradiction  => 'c'
 }
 

@@ -23,6 +23,7 @@ pub table GoalRule | label: Str | needs: Str {
   not_intro        | "¬I"       | "¬A"
   forall_intro     | "∀I"       | "∀x A"
   exists_intro     | "∃I"       | "∃x A"
+  equals_intro     | "=I"       | "t = t"
   contradiction    | "RAA"      | "A"
 }
 
@@ -92,7 +93,7 @@ pub fn attempt(move: Move, goal: Goal, before: Symbols) -> Step {
   claim if succeeds and move is :on_assumption(_, position) { position < goal.assumptions.size }
 
   // A rule is accepted exactly when its formula has the right form.
-  claim if move is :on_goal(rule) and goal.is_in_scope(before) {
+  claim if move is :on_goal(rule) and rule != :equals_intro and goal.is_in_scope(before) {
     succeeds == rule.suits(goal.conclusion)
   }
 
@@ -109,6 +110,17 @@ pub fn attempt(move: Move, goal: Goal, before: Symbols) -> Step {
     } else {
       every filling: Filling {
         not (before.permits(filling) and goal.is_closed_by(position, filling))
+      }
+    }
+  }
+
+  // =I closes the goal exactly when the unknowns can be settled to make its sides the same.
+  claim if move is :on_goal(:equals_intro) {
+    if succeeds {
+      goal.has_same_sides(result.symbols.filling)
+    } else {
+      every filling: Filling {
+        not (before.permits(filling) and goal.has_same_sides(filling))
       }
     }
   }
@@ -160,8 +172,8 @@ pub fn attempt(move: Move, goal: Goal, before: Symbols) -> Step {
   // Unification has just made the goal the same as this assumption.
   if rule is :assumption(_) { return Step { rule, subgoals: [], symbols } }
 
-  // Of the other rules, only a lemma can have settled any of the goal's unknowns.
-  found = if rule is :lemma(_, _) {
+  // Of the other rules, only these can have settled any of the goal's unknowns.
+  found = if rule is :lemma(_, _) | :equals_intro {
     kernel.subgoals(rule, goal.assumptions, symbols.fill(goal.conclusion))
   } else {
     kernel.subgoals(rule, goal.assumptions, goal.conclusion)
@@ -283,6 +295,15 @@ fn goal_rule(chosen: GoalRule, goal: Goal, edit symbols: Symbols) -> Rule {
     :not_intro => :not_intro
     :forall_intro => :forall_intro(symbols.new_name())
     :exists_intro => :exists_intro(symbols.new_unknown(goal.names))
+    :equals_intro => {
+      if goal.conclusion is :equation(left, right) {
+        symbols.unify_terms(left, right) catch problem {
+          refuse("The sides of {show(goal.conclusion)} don't match: {problem.reason}")
+        }
+      }
+
+      :equals_intro
+    }
     :contradiction => :contradiction
   }
 }
@@ -348,6 +369,7 @@ pub spec fn GoalRule.suits(self, goal: Formula) -> Bool {
     :not_intro => goal is :negation(_)
     :forall_intro => goal is :quantified(:universal, _, _)
     :exists_intro => goal is :quantified(:existential, _, _)
+    :equals_intro => goal is :equation(_, _)
     :contradiction => true
   }
 }
@@ -368,6 +390,10 @@ pub spec fn AssumptionRule.suits(self, used: Formula) -> Bool {
 
 pub spec fn Goal.is_closed_by(self, position: Size, filling: Filling) -> Bool {
   position < @assumptions.size and unifies(filling, @assumptions[position], @conclusion)
+}
+
+pub spec fn Goal.has_same_sides(self, filling: Filling) -> Bool {
+  filled(@conclusion, filling) is :equation(left, right) and left == right
 }
 
 // Whether the arbitrary name isn't one of the goal's, isn't in its formulas, and can't get there.

@@ -30,6 +30,7 @@ test outcome {
   "~P", :on_goal(:not_intro)                               => "P ⊢ ⊥"
   "forall x R(x, a)", :on_goal(:forall_intro)              => "R(b, a)"
   "exists x P(x)", :on_goal(:exists_intro)                 => "P(?1)"
+  "f(a) = f(a)", :on_goal(:equals_intro)                   => ""
   "P", :on_goal(:contradiction)                            => "¬P ⊢ ⊥"
   "P |- P", :on_assumption(:assumption, 0)                 => ""
   "false |- P", :on_assumption(:false_elim, 0)             => ""
@@ -53,6 +54,8 @@ test "a refusal says what didn't match" {
     == "Assumption 1 doesn't match the goal: a isn't b."
   expect outcome("P |- P", :on_assumption(:assumption, 1))
     == "That assumption isn't in scope at this goal."
+  expect outcome("P", :on_goal(:equals_intro))
+    == "=I needs a goal of the form t = t, but P is atomic."
   expect outcome("P", :have("Q(?1)")) == "There's no unknown ?1."
   expect outcome("P", :settle("?1")).starts_with("Write an unknown, = and a term")
   expect outcome("P", :settle("a = b")).starts_with("Write an unknown before the =")

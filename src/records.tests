@@ -12,6 +12,10 @@ const first_library: Str = embed "golden/library-1.json"
 // What that build made of each proof.
 const first_goals: Str = embed "golden/library-1.txt"
 
+// These have the moves that came with identity.
+const second_library: Str = embed "golden/library-2.json"
+const second_goals: Str = embed "golden/library-2.txt"
+
 // A line for each goal: its number, the goal above it, and what its branch adds.
 fn goal_line(work: Proof, id: Size) -> Text {
   (node, goal) = (work.nodes[id], work.goal(id))
@@ -35,19 +39,24 @@ fn listing(library: Library) -> List<Text> {
   })
 }
 
-test "a library from the first build opens with every goal as it was" {
-  (found, expected) = (listing(Library.from_json(first_library)), first_goals.lines())
-  for position, line in expected { expect found.get(position) == some(line) }
-  expect found.size == expected.size
+test "a library from an earlier build opens with every goal as it was" {
+  for (library, goals) in [(first_library, first_goals), (second_library, second_goals)] {
+    (found, expected) = (listing(Library.from_json(library)), goals.lines())
+    for position, line in expected { expect found.get(position) == some(line) }
+    expect found.size == expected.size
+  }
 }
 
 test "saving it again changes none of its proofs" {
-  expect json.decode_saved<Records>(Library.from_json(first_library).to_json())
-    == json.decode_saved<Records>(first_library)
+  library = each(first_library, second_library)
+  expect json.decode_saved<Records>(Library.from_json(library).to_json())
+    == json.decode_saved<Records>(library)
 }
 
-test "it uses every rule" {
-  used = json.decode_saved<Records>(first_library).proofs.flat_map(record => record.steps)
+test "they use every rule" {
+  proofs = json.decode_saved<Records>(first_library).proofs
+    + json.decode_saved<Records>(second_library).proofs
+  used = proofs.flat_map(record => record.steps)
   for rule in GoalRule.all { expect used.any(step => step.move == :on_goal(rule)) }
   for rule in AssumptionRule.all {
     expect used.any(step => step.move is :on_assumption(own, _) and own == rule)

@@ -110,6 +110,7 @@ fn candidates(goal: Goal, is_focused: Bool) -> List<(Move, Int)> {
 
   if is_focused { return matches + guesses }
 
+  if goal.conclusion is :equation(_, _) { matches.push((:on_goal(:equals_intro), 0)) }
   if goal.conclusion is :binary(:disjunction, _, _) {
     matches.append([(:on_goal(:or_intro_left), 1), (:on_goal(:or_intro_right), 1)])
   }
@@ -143,6 +144,7 @@ fn safe_move(goal: Goal) -> Move? {
 
   match goal.conclusion {
     :truth(true) => return :on_goal(:true_intro)
+    :equation(left, right) if left == right => return :on_goal(:equals_intro)
     :binary(:implication, _, _) => return :on_goal(:implies_intro)
     :negation(_) => return :on_goal(:not_intro)
     :quantified(:universal, _, _) => return :on_goal(:forall_intro)

@@ -51,6 +51,24 @@ test "each rule has its key" {
   }
 }
 
+test "neither Enter nor d turns an equation round" {
+  start = "a = b |- b = a\r"
+  expect screen_after(start + "\r").contains("Assumption 1 doesn't match the goal: a isn't b.")
+  expect screen_after(start + "d").contains("The sides of b = a don't match: b isn't a.")
+  expect screen_after(start + "\rdu").contains("There's nothing to undo.")
+  expect not screen_after(start).contains("d =I")
+}
+
+test "d settles unknowns as any match does" {
+  expect screen_after("exists x x = f(a)\re").contains("d =I")
+  expect screen_after("exists x x = f(a)\re?").contains("Try =I (press d)")
+  expect screen_after("exists x x = f(a)\red").contains("Proof: finished")
+  expect screen_after("exists x x = f(x)\red")
+    .contains("?1 can't be f(?1), because it would contain")
+  expect screen_after("exists y forall x x = y\refd").contains("the arbitrary name a")
+  expect screen_after("exists y forall x x = y\refd").contains("▸ a = ?1  open")
+}
+
 test "the selected goal has its own assumptions and rules" {
   start = "P | Q |- R & (S -> S)\raO"
   expect screen_after(start).contains("│2. P") and screen_after(start).contains("O ∨E 1   c RAA")

@@ -54,7 +54,11 @@ spec fn has_candidates(moves: [Move], rule: AssumptionRule, goal: Goal, count: I
 }
 
 spec fn conclusion_for(rule: Rule, goal: Goal, symbols: Symbols) -> Formula {
-  if rule is :lemma(_, _) { filled(goal.conclusion, symbols.filling) } else { goal.conclusion }
+  if rule is :lemma(_, _) | :equals_intro {
+    filled(goal.conclusion, symbols.filling)
+  } else {
+    goal.conclusion
+  }
 }
 
 proof fn step_is_right(
