@@ -3,15 +3,18 @@
 part proofs/calculus
 
 import ./formula { Formula, Term }
-import ./kernel { Derivation, Rule, Subgoal }
+import ./kernel { Derivation, Replacement, Rule, Subgoal }
 import ./syntax {
-  Filling, applied, are_alike, filled, filled_all, filled_instance, filled_term, has, instance_has,
-  is_closed, replaces, sequent_has, substituted, term_has,
+  Filling, applied, are_alike, filled, filled_all, filled_instance, filled_term, has,
+  has_no_variables, instance_has, is_closed, replaced_at, replaces, sequent_has, substituted,
+  term_has,
 }
 
 // What the rule leaves to prove, or none if it doesn't apply.
 pub spec fn left_by(rule: Rule, assumptions: [Formula], goal: Formula) -> List<Subgoal>? {
   if arbitrary_in(rule) is some(name) and not is_fresh(name, assumptions, goal) { return none }
+
+  if rule is :equals_elim(use) { return left_by_replacing(use, assumptions, goal) }
 
   if cited(rule) is some(from) {
     if from < assumptions.size { left_by_using(rule, assumptions[from], goal) } else { none }
@@ -102,6 +105,26 @@ pub spec fn left_by_using(rule: Rule, used: Formula, goal: Formula) -> List<Subg
       given(substituted(a, [:name(name)], 0), goal),
     ]
     else => none
+  }
+}
+
+pub spec fn left_by_replacing(
+  use: Replacement,
+  assumptions: [Formula],
+  goal: Formula,
+) -> List<Subgoal>? {
+  if use.equation >= assumptions.size { return none }
+  :equation(s, t) = assumptions[use.equation] else return none
+  if not (has_no_variables(s) and has_no_variables(t)) { return none }
+
+  (was, now) = if use.is_reversed { (t, s) } else { (s, t) }
+  if use.target is some(at) {
+    if at >= assumptions.size { return none }
+    changed = replaced_at(assumptions[at], use.routes, was, now) else return none
+    [given(changed, goal)]
+  } else {
+    changed = replaced_at(goal, use.routes, was, now) else return none
+    [to_prove(changed)]
   }
 }
 

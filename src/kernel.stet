@@ -6,7 +6,8 @@ import ./calculus { is_derivation, left_by }
 import ./formula { Formula, Sequent, Term }
 import ./instances { Instance, is_instance, reinterpreted }
 import ./meaning { Place, World, follows, holds, holds_all, population, renamed, value }
-import ./substitution { agree, instantiate, is_same }
+import ./places { Route }
+import ./substitution { agree, instantiate, is_same, uses_only_outer }
 import ./syntax { has_no_unknowns }
 
 // A claim that has been proved.
@@ -38,9 +39,20 @@ pub type Rule =
   | not_elim(from: Size)
   | forall_elim(from: Size, Term)
   | exists_elim(from: Size, name: Text)
+  | equals_elim(Replacement)
   | contradiction
   | cut(Formula)
   | lemma(Frozen<Theorem>, Instance)
+
+// One use of =E. `equation` and `target` are positions of assumptions, and with no target it
+// changes the goal. The equation's right side takes the place of its left, unless it's reversed.
+pub data Replacement { equation: Size, is_reversed: Bool, target: Size?, routes: List<Route> }
+
+// Returns the side that's replaced, and the side that takes its place.
+pub fn Replacement.sides(self, assumptions: [Formula]) -> (Term, Term)? {
+  :equation(left, right) = (try assumptions.get(@equation)) else return none
+  if @is_reversed { (right, left) } else { (left, right) }
+}
 
 // What's left to prove after a rule. It may use the goal's assumptions as well as its own.
 pub data Subgoal { assumes: List<Formula> = [], conclusion: Formula }
@@ -94,6 +106,7 @@ pub fn subgoals(rule: Rule, assumptions: [Formula], goal: Formula) -> List<Subgo
   match rule {
     :forall_intro(name) => forall_intro(name, assumptions, goal)
     :exists_elim(from, name) => exists_elim(from, name, assumptions, goal)
+    :equals_elim(replacement) => equals_elim(replacement, assumptions, goal)
     :lemma(theorem, instance) => use_lemma(theorem.value, instance, assumptions, goal)
     else => if rule.assumption_used() is some(from) {
       eliminate(rule, try assumptions.get(from), goal)
@@ -214,6 +227,20 @@ fn exists_elim(from: Size, name: Text, assumptions: [Formula], goal: Formula) ->
   }
 
   [assume(instance, goal)]
+}
+
+// What's true of a thing is true of it under another name.
+fn equals_elim(replacement: Replacement, assumptions: [Formula], goal: Formula) -> List<Subgoal>? {
+  claim if result is some(left) and all_follow(assumptions, left) { follows(assumptions, goal) }
+
+  (was, now) = try replacement.sides(assumptions)
+  if not uses_only_outer(was, 0) or not uses_only_outer(now, 0) { return none }
+
+  if replacement.target is some(at) {
+    [assume(try places.replace_at(try assumptions.get(at), replacement.routes, was, now), goal)]
+  } else {
+    [show(try places.replace_at(goal, replacement.routes, was, now))]
+  }
 }
 
 // An instance of a theorem proves its conclusion, and leaves its assumptions to prove.

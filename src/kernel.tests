@@ -35,6 +35,37 @@ test "=I needs the same term on both sides" {
   expect accepts("f(a) = f(a)", [:equals_intro]) and not accepts("a = b", [:equals_intro])
 }
 
+fn replacing(equation: Size, target: Size?, routes: [Route], is_reversed: Bool = false) -> Rule {
+  :equals_elim(Replacement { equation, is_reversed, target, routes: copy routes })
+}
+
+test "=E replaces one side by the other, in just the places that it names" {
+  expect accepts("a = b |- b = a", [replacing(0, none, [[1]]), :equals_intro])
+  expect accepts("a = b |- b = a", [replacing(0, none, [[0]], true), :equals_intro])
+  expect accepts("a = b, R(a, a) |- R(a, b)", [replacing(0, 1, [[1]]), :assumption(2)])
+  expect not accepts("a = b, R(a, a) |- R(b, b)", [replacing(0, 1, [[1]]), :assumption(2)])
+  expect accepts("a = b, P | ~forall x R(x, f(a, a)) |- P | ~forall x R(x, f(b, b))", [
+    replacing(0, 1, [[1, 1, 0], [1, 1, 1]]),
+    :assumption(2),
+  ])
+}
+
+test "=E needs an equation, and its side in each place" {
+  expect not accepts("R(a, b), P(b) |- P(a)", [replacing(0, none, [[0]]), :assumption(1)])
+  expect not accepts("a = b, P(b) |- P(c)", [replacing(0, none, [[0]]), :assumption(1)])
+  expect not accepts("a = b, P(b) |- P(a)", [replacing(0, none, [[1]]), :assumption(1)])
+  expect not accepts("a = b, P(b) |- P(a)", [replacing(0, 2, [[0]]), :assumption(1)])
+  expect not accepts("x = b, forall x P(b) |- forall x P(x)", [
+    replacing(0, none, [[0]]),
+    :assumption(1),
+  ])
+}
+
+test "=E refuses an equation whose variable a quantifier would capture" {
+  loose: Formula = :equation(:name("a"), :bound(0))
+  expect subgoals(replacing(0, none, [[0]]), [loose], parser.parse_formula("forall x P(a)")) is none
+}
+
 test "an assumption can't be used in the branch beside it" {
   uses_first = Derivation { rule: :assumption(0) }
   branches: List<Derivation> = [

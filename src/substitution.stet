@@ -62,6 +62,7 @@ pub fn is_same(first: Formula, second: Formula) -> Bool {
 // Returns whether all of the term's variables belong to the first `depth` quantifiers.
 pub fn uses_only_outer(term: Term, depth: Size) -> Bool {
   claim result == is_within(term, depth)
+  claim if depth == 0 { result == syntax.has_no_variables(term) }
 
   match term {
     :bound(level) => level < depth

@@ -4,6 +4,7 @@ part proofs/syntax
 
 import ./formula { Formula, Sequent, Term }
 import ./instances { Constant, Definition, Instance }
+import ./places { Route }
 
 // Whether this variable, name or unknown is in the term.
 pub spec fn term_has(term: Term, leaf: Term) -> Bool {
@@ -102,6 +103,77 @@ pub spec fn substituted(body: Formula, terms: [Term], depth: Size) -> Formula {
     :quantified(quantifier, variable, inner) =>
       :quantified(quantifier, variable, substituted(inner, terms, depth))
   }
+}
+
+// Whether the term holds no quantifier's variable.
+pub spec fn has_no_variables(term: Term) -> Bool {
+  every level: Size { not term_has(term, :bound(level)) }
+}
+
+// The term that the route leads to.
+pub spec fn term_at(formula: Formula, route: [Size]) -> Term? {
+  match formula {
+    :truth(_) => none
+    :atom(_, arguments) => term_among(arguments, route)
+    :equation(left, right) => term_among([left, right], route)
+    :negation(body) | :quantified(_, _, body) => term_at(body, route)
+    :binary(_, left, right) => if route.size == 0 or route[0] > 1 {
+      none
+    } else if route[0] == 0 {
+      term_at(left, route[1..])
+    } else {
+      term_at(right, route[1..])
+    }
+  }
+}
+
+pub spec fn term_among(terms: [Term], route: [Size]) -> Term? {
+  decreases route.size
+
+  if route.size == 0 or route[0] >= terms.size { return none }
+  if route.size == 1 { return terms[route[0]] }
+  if terms[route[0]] is :apply(_, arguments) { term_among(arguments, route[1..]) } else { none }
+}
+
+// The formula with this term where the route leads, and all else as it was.
+pub spec fn put(formula: Formula, route: [Size], now: Term) -> Formula {
+  match formula {
+    :truth(_) => formula
+    :atom(letter, arguments) => :atom(letter, put_among(arguments, route, now))
+    :equation(left, right) => {
+      sides = put_among([left, right], route, now)
+      :equation(sides[0], sides[1])
+    }
+    :negation(body) => :negation(put(body, route, now))
+    :binary(connective, left, right) => if route.size == 0 {
+      formula
+    } else if route[0] == 0 {
+      :binary(connective, put(left, route[1..], now), right)
+    } else {
+      :binary(connective, left, put(right, route[1..], now))
+    }
+    :quantified(quantifier, variable, body) =>
+      :quantified(quantifier, variable, put(body, route, now))
+  }
+}
+
+pub spec fn put_among(terms: [Term], route: [Size], now: Term) -> [Term] {
+  decreases route.size
+  claim result.size == terms.size
+
+  if route.size == 0 or route[0] >= terms.size { return terms }
+  if route.size == 1 { return terms.with_item_at(route[0], now) }
+  :apply(function, arguments) = terms[route[0]] else return terms
+  terms.with_item_at(route[0], :apply(function, put_among(arguments, route[1..], now)))
+}
+
+// The formula with `now` in place of `was` at each route, or none if `was` isn't there.
+pub spec fn replaced_at(formula: Formula, routes: [Route], was: Term, now: Term) -> Formula? {
+  decreases routes.size
+
+  if routes.size == 0 { return formula }
+  if term_at(formula, routes[0]) != some(was) { return none }
+  replaced_at(put(formula, routes[0], now), routes[1..], was, now)
 }
 
 pub spec fn applied_to_term(instance: Instance, term: Term) -> Term {

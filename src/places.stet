@@ -1,0 +1,84 @@
+// The places where terms stand in a formula, and putting other terms there.
+import ./formula { Formula, Term }
+import ./syntax
+
+// The way to a place from the top of a formula. It says which part to go into at each binary
+// connective, predicate, equation and function, counting from 0.
+pub type Route = List<Size>
+
+// Returns none if the route leads to no term.
+pub fn term_at(formula: Formula, route: [Size]) -> Term? {
+  claim result == syntax.term_at(formula, route)
+
+  match formula {
+    :truth(_) => none
+    :atom(_, arguments) => term_among(arguments, route)
+    :equation(left, right) => term_among([left, right], route)
+    :negation(body) | :quantified(_, _, body) => term_at(body, route)
+    :binary(_, left, right) => match try route.first() {
+      0 => term_at(left, route[1..])
+      1 => term_at(right, route[1..])
+      else => none
+    }
+  }
+}
+
+fn term_among(terms: [Term], route: [Size]) -> Term? {
+  claim result == syntax.term_among(terms, route)
+
+  term = try terms.get(try route.first())
+  if route.size == 1 { return term }
+  :apply(_, arguments) = term else return none
+  term_among(arguments, route[1..])
+}
+
+// Puts `now` in each of these places. Returns none unless `was` stands in all of them.
+pub fn replace_at(formula: Formula, routes: [Route], was: Term, now: Term) -> Formula? {
+  claim result == syntax.replaced_at(formula, routes, was, now)
+
+  var changed = copy formula
+  for done, route in routes {
+    invariant syntax.replaced_at(changed, routes[done..], was, now)
+      == syntax.replaced_at(formula, routes, was, now)
+
+    if term_at(changed, route) != some(was) { return none }
+    changed = put(changed, route, now)
+  }
+
+  changed
+}
+
+// The route has to lead to a term.
+fn put(take formula: Formula, route: [Size], now: Term) -> Formula {
+  claim result == syntax.put(old formula, route, now)
+
+  match take formula {
+    :truth(is_true) => :truth(is_true)
+    :atom(letter, arguments) => :atom(letter, put_among(arguments, route, now))
+    :equation(left, right) => {
+      sides = put_among([left, right], route, now)
+      :equation(sides[0], sides[1])
+    }
+    :negation(body) => :negation(put(body, route, now))
+    :binary(connective, left, right) => if route[0] == 0 {
+      :binary(connective, put(left, route[1..], now), right)
+    } else {
+      :binary(connective, left, put(right, route[1..], now))
+    }
+    :quantified(quantifier, variable, body) =>
+      :quantified(quantifier, variable, put(body, route, now))
+  }
+}
+
+fn put_among(take terms: List<Term>, route: [Size], now: Term) -> List<Term> {
+  claim result == syntax.put_among(old terms, route, now)
+
+  at = route[0]
+  if route.size == 1 {
+    terms[at] = now
+  } else if terms[at] is :apply(function, arguments) {
+    terms[at] = :apply(function, put_among(arguments, route[1..], now))
+  }
+
+  terms
+}
