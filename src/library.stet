@@ -152,6 +152,7 @@ fn Library.move(self, saved: SavedMove) -> Move {
     :on_assumption(rule, position) => :on_assumption(rule, position)
     :have(typed) => :have(typed)
     :settle(typed) => :settle(typed)
+    :replace(use) => :replace(use)
     :lemma(name, reading, answers) => {
       entry = @find(name) else refuse("There's no lemma called \"{name}\".")
       lemma = entry.lemma else refuse("\"{name}\" isn't finished.")

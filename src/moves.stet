@@ -4,12 +4,13 @@ part proofs/moves
 
 import ./calculus { arbitrary_in, brings_in, is_step, left_by, subgoal_has }
 import ./formula { Formula, Term }
-import ./kernel { Rule, Subgoal }
+import ./kernel { Replacement, Rule, Subgoal }
 import ./lemmas { Citation }
 import ./parser
+import ./places
 import ./printer { describe, show }
 import ./refusal { refuse }
-import ./substitution { is_same }
+import ./substitution { is_same, uses_only_outer }
 import ./symbols { Symbols }
 import ./syntax { Filling, filled, has, unifies }
 
@@ -48,6 +49,8 @@ pub type Move =
   // Settles an unknown by hand, as in "?1 = f(a)".
   | settle(Text)
   | lemma(Citation)
+  // Uses =E.
+  | replace(Replacement)
 
 // `names` has the arbitrary names that are in scope. No settled unknown is left in the formulas.
 pub data Goal { assumptions: List<Formula>, conclusion: Formula, names: List<Text> = [] }
@@ -62,6 +65,11 @@ pub fn Goal.unknowns(self) -> List<Size> {
   }
 
   numbers
+}
+
+// Returns the assumption at this position, or with no position the conclusion.
+pub fn Goal.formula(self, position: Size?) -> read Formula? {
+  if position is some(at) { @assumptions.get(at) } else { @conclusion }
 }
 
 // What a move comes to. Settling an unknown has no rule, and leaves the goal open.
@@ -156,6 +164,10 @@ pub fn attempt(move: Move, goal: Goal, before: Symbols) -> Step {
 
       Rule.lemma(citation.theorem, citation.instance_for(goal.conclusion, goal.names, edit symbols))
     }
+    :replace(use) => {
+      match_place(use, goal, edit symbols)
+      Rule.equals_elim(use)
+    }
     :settle(typed) => {
       settle(typed, goal, edit symbols)
       return Step { rule: none, subgoals: [], symbols }
@@ -175,6 +187,9 @@ pub fn attempt(move: Move, goal: Goal, before: Symbols) -> Step {
   // Of the other rules, only these can have settled any of the goal's unknowns.
   found = if rule is :lemma(_, _) | :equals_intro {
     kernel.subgoals(rule, goal.assumptions, symbols.fill(goal.conclusion))
+  } else if rule is :equals_elim(_) {
+    assumptions = goal.assumptions.map(formula => symbols.fill(formula))
+    kernel.subgoals(rule, assumptions, symbols.fill(goal.conclusion))
   } else {
     kernel.subgoals(rule, goal.assumptions, goal.conclusion)
   }
@@ -197,7 +212,7 @@ pub fn matches(citation: Citation, goal: Goal, symbols: Symbols) -> Bool {
   true
 }
 
-// Returns the moves that need no typing and fit the goal.
+// Returns the rules that fit the goal, apart from =E, whose uses replacements.stet lists.
 pub fn offers(goal: Goal, symbols: Symbols) -> List<Move> {
   claim every move in result { attempt(move, goal, symbols) succeeds }
 
@@ -334,6 +349,20 @@ fn assumption_rule(chosen: AssumptionRule, from: Size, goal: Goal, edit symbols:
   }
 }
 
+// Matches the equation's side with the first place. The kernel checks that the others hold the
+// same.
+fn match_place(use: Replacement, goal: Goal, edit symbols: Symbols) {
+  (side, _) =
+    use.sides(goal.assumptions) else refuse("That isn't an equation in scope at this goal.")
+  if use.target == some(use.equation) { refuse("An equation can't be used on itself.") }
+
+  formula = goal.formula(use.target) else refuse("That assumption isn't in scope at this goal.")
+  route = use.routes.first() else refuse("=E needs a place.")
+  term = places.term_at(formula, route) else refuse("There's no such place in {show(formula)}.")
+  if not uses_only_outer(term, 0) { refuse("That term holds a quantifier's variable.") }
+  symbols.unify_terms(side, term)
+}
+
 fn settle(typed: Str, goal: Goal, edit symbols: Symbols) {
   (left, some(right)) =
     typed.cut('=') else refuse("Write an unknown, = and a term, as in ?1 = f(a).")
@@ -344,10 +373,11 @@ fn settle(typed: Str, goal: Goal, edit symbols: Symbols) {
   symbols.unify_terms(unknown, term)
 }
 
-// The names that this module chooses are new, so the kernel can only object to a formula's form.
+// The names that this module chooses are new, so the kernel can only object to a formula's form, or
+// to the places in an edited file.
 fn misfit(move: Move, goal: Goal) -> Text {
   // It never objects to a lemma that was matched, or to a `have`.
-  proved require move is :on_goal(_) | :on_assumption(_, _)
+  proved require move is :on_goal(_) | :on_assumption(_, _) | :replace(_)
 
   match move {
     :on_goal(rule) => "{rule.label} needs a goal of the form {rule.needs}, but {show(goal.conclusion)} is {describe(goal.conclusion)}."
@@ -355,6 +385,7 @@ fn misfit(move: Move, goal: Goal) -> Text {
       used = goal.assumptions[position]
       "{rule.label} needs an assumption of the form {rule.needs}, but {show(used)} is {describe(used)}."
     }
+    :replace(_) => "Those places don't all hold the same term."
     :have(_) | :settle(_) | :lemma(_) => panic("the kernel refused a move that was made to fit")
   }
 }

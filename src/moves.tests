@@ -1,5 +1,6 @@
 import ./formula { Sequent }
 import ./printer { show_sequent }
+import ./samples { replacing }
 
 fn goal_of(statement: Sequent) -> Goal {
   Goal { assumptions: statement.assumptions, conclusion: statement.conclusion }
@@ -59,6 +60,32 @@ test "a refusal says what didn't match" {
   expect outcome("P", :have("Q(?1)")) == "There's no unknown ?1."
   expect outcome("P", :settle("?1")).starts_with("Write an unknown, = and a term")
   expect outcome("P", :settle("a = b")).starts_with("Write an unknown before the =")
+}
+
+test "=E leaves the changed goal, or adds the changed assumption" {
+  expect outcome("a = b |- R(a, a)", replacing(0, none, [[1]])) == "R(a, b)"
+  expect outcome("a = b |- R(a, a)", replacing(0, none, [[0], [1]])) == "R(b, b)"
+  expect outcome("a = b, P(f(a)) |- Q", replacing(0, 1, [[0, 0]])) == "P(f(b)) ⊢ Q"
+  expect outcome("a = x |- forall x R(x, a)", replacing(0, none, [[1]])) == "∀x' R(x', x)"
+}
+
+test "=E refuses what only an edited file could ask for" {
+  claimed = "a = b, P(a) |- forall x R(x, a, c)"
+  for (move, reason) in [
+    (replacing(1, none, [[1]]), "That isn't an equation in scope at this goal."),
+    (replacing(2, none, [[1]]), "That isn't an equation in scope at this goal."),
+    (replacing(0, 0, [[0]]), "An equation can't be used on itself."),
+    (replacing(0, 2, [[0]]), "That assumption isn't in scope at this goal."),
+    (replacing(0, none, []), "=E needs a place."),
+    (replacing(0, 1, [[]]), "There's no such place in P(a)."),
+    (replacing(0, 1, [[0, 0]]), "There's no such place in P(a)."),
+    (replacing(0, none, [[0]]), "That term holds a quantifier's variable."),
+    (replacing(0, none, [[2]]), "a isn't c."),
+    (replacing(0, none, [[1], [2]]), "Those places don't all hold the same term."),
+    (replacing(0, none, [[1], [0]]), "Those places don't all hold the same term."),
+  ] {
+    expect outcome(claimed, move) == reason
+  }
 }
 
 test "exactly the rules that fit are offered" {

@@ -1,6 +1,7 @@
 // Draws a proof as an indented tree. Each goal comes after the assumptions that its branch makes.
 import extra/tui { Frame, Run, Style }
 import ./editor { Version }
+import ./kernel { Rule }
 import ./printer { show, show_term }
 import ./proof { Proof, Reason }
 import ./styles { formula_runs, run }
@@ -58,7 +59,7 @@ fn guides(work: Proof, id: Size) -> List<Guide> {
   var levels = List<Guide>(), child = id
   while work.nodes[child].parent is some(parent) {
     reason = work.nodes[parent].reason else panic("a parent has a reason")
-    if not reason.rule is :and_elim(_) | :iff_elim(_) | :forall_elim(_, _) | :exists_elim(_, _) {
+    if not only_assumes(reason.rule) {
       levels.push(Guide { starts: child == id, has_later_sibling: reason.children.last() != child })
     }
 
@@ -66,6 +67,11 @@ fn guides(work: Proof, id: Size) -> List<Guide> {
   }
 
   levels.reversed()
+}
+
+fn only_assumes(rule: Rule) -> Bool {
+  rule is :and_elim(_) | :iff_elim(_) | :forall_elim(_, _) | :exists_elim(_, _)
+    or (rule is :equals_elim(use) and use.target is not none)
 }
 
 // What goes before the next row of a node, and before the rows after that.
@@ -141,6 +147,8 @@ fn citation(work: Proof, reason: Reason) -> Text {
     :on_assumption(rule, position) => "{rule.label} {position + 1}"
     :have(_) => "have"
     :lemma(cited) => "lemma {cited.name}"
+    :replace(use) =>
+      "=E {use.equation + 1}{if use.target is some(at) { " on {at + 1}" } else { "" }}"
     :settle(_) => panic("settling an unknown closes no goal")
   }
 

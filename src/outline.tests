@@ -1,5 +1,5 @@
 import ./moves { Move }
-import ./samples { proof_after }
+import ./samples { proof_after, replacing }
 
 fn drawn(work: Proof, selected: Size, columns: Int, rows: Int) -> Text {
   var frame = Frame.new((columns, rows))
@@ -25,6 +25,18 @@ test "branches are indented, and assumptions come before the goals that may use 
       ├ ⊢ ∃y P(y)  by ∃I with a
       │ └ ⊢ P(a)  by 2
       └ ▸ Q → Q  open
+    """
+}
+
+test "=E names its equation, and any assumption that it changed" {
+  work = proof_after("a = b, P(a) |- Q(a)", [replacing(0, 1, [[0]]), replacing(0, none, [[0]])])
+  expect drawn(work, 2, 60, 20) == """
+    1. a = b
+    2. P(a)
+    ⊢ Q(a)  by =E 1 on 2
+    3. P(b)
+    ⊢ Q(a)  by =E 1
+    └ ▸ Q(b)  open
     """
 }
 

@@ -49,8 +49,8 @@ pub fn replace_at(formula: Formula, routes: [Route], was: Term, now: Term) -> Fo
 }
 
 // The route has to lead to a term.
-fn put(take formula: Formula, route: [Size], now: Term) -> Formula {
-  claim result == syntax.put(old formula, route, now)
+fn put(take formula: Formula, route: [Size], take now: Term) -> Formula {
+  claim result == syntax.put(old formula, route, old now)
 
   match take formula {
     :truth(is_true) => :truth(is_true)
@@ -70,14 +70,13 @@ fn put(take formula: Formula, route: [Size], now: Term) -> Formula {
   }
 }
 
-fn put_among(take terms: List<Term>, route: [Size], now: Term) -> List<Term> {
-  claim result == syntax.put_among(old terms, route, now)
+fn put_among(take terms: List<Term>, route: [Size], take now: Term) -> List<Term> {
+  claim result == syntax.put_among(old terms, route, old now)
 
-  at = route[0]
   if route.size == 1 {
-    terms[at] = now
-  } else if terms[at] is :apply(function, arguments) {
-    terms[at] = :apply(function, put_among(arguments, route[1..], now))
+    terms[route[0]] = now
+  } else if edit terms[route[0]] is :apply(_, arguments) {
+    arguments = put_among(arguments, route[1..], now)
   }
 
   terms

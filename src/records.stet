@@ -1,6 +1,7 @@
 // How a proof is saved: as its claim and the moves that were made. A record never says that a proof
 // is finished. That's found out by making its moves again, so an edited file can't forge a lemma.
 import json { Json }
+import ./kernel { Replacement }
 import ./moves { AssumptionRule, GoalRule, Move }
 import ./proof { Proof }
 
@@ -10,6 +11,7 @@ pub type SavedMove =
   | have(Text)
   | settle(Text)
   | lemma(name: Text, reading: Size, answers: List<Text>)
+  | replace(Replacement)
 
 // Goals are numbered in the order that they were made, from 0.
 pub data SavedStep { goal: Size, move: SavedMove }
@@ -53,6 +55,7 @@ fn saved_move(move: Move) -> SavedMove {
     :on_assumption(rule, position) => :on_assumption(rule, position)
     :have(typed) => :have(typed)
     :settle(typed) => :settle(typed)
+    :replace(use) => :replace(use)
     :lemma(citation) => :lemma(citation.name, citation.reading, citation.answers)
   }
 }

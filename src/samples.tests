@@ -1,8 +1,10 @@
 // Helpers for tests. Generated formulas have few letters and names, so they often match or clash.
 import random
 import ./formula { Connective, Formula, Quantifier, Term }
+import ./kernel { Replacement }
 import ./lemmas { Citation, Lemma }
 import ./moves { Goal, Move }
+import ./places { Route }
 import ./printer { show }
 import ./proof { Action, Proof }
 
@@ -51,6 +53,11 @@ pub fn proof_after(claimed: Str, steps: [Move]) -> Proof {
   var work = Proof.new(claimed)
   for move in steps { work.apply(Action { goal: work.open_goals()[0], move }) }
   work
+}
+
+// =E from left to right.
+pub fn replacing(equation: Size, target: Size?, routes: [Route]) -> Move {
+  :replace(Replacement { equation, is_reversed: false, target, routes: copy routes })
 }
 
 // Returns an action that's on offer, chosen by the two numbers. It closes a goal if it can.
