@@ -7,7 +7,7 @@ n ¬I  ¬A     assume A, prove ⊥         N ¬E  ¬A     prove A, for any goal
 f ∀I  ∀x A   prove A for a new name    F ∀E  ∀x A   assume A for an unknown
 e ∃I  ∃x A   prove A for an unknown    E ∃E  ∃x A   assume A for a new name
 t ⊤I  ⊤      nothing is left           X ⊥E  ⊥      closes any goal
-d =I  t = t  match the two sides
+d =I  t = t  match the two sides       D =E  s = t  replace equals by equals
 c RAA A      assume ¬A, prove ⊥        Enter        closes a goal it matches
 
 L  use a lemma, with any formulas in place of its letters

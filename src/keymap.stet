@@ -28,6 +28,9 @@ pub table assumption_key(rule: AssumptionRule) -> Char? {
   :exists_elim  => 'E'
 }
 
+// =E
+pub const replace_key: Char = 'D'
+
 pub fn assumption_key_name(rule: AssumptionRule) -> Text {
   if assumption_key(rule) is some(key) { "{key}" } else { "Enter" }
 }

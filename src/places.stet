@@ -1,10 +1,46 @@
 // The places where terms stand in a formula, and putting other terms there.
 import ./formula { Formula, Term }
-import ./syntax
+import ./substitution { uses_only_outer }
+import ./syntax { Filling, filled_term, has_no_variables }
 
 // The way to a place from the top of a formula. It says which part to go into at each binary
 // connective, predicate, equation and function, counting from 0.
 pub type Route = List<Size>
+
+pub data Place { route: Route, term: Term }
+
+// Returns the places whose terms look as if the side could match them, from left to right. A term
+// that holds a quantifier's variable isn't a place. `above` is the route to the formula.
+pub fn like(side: Term, formula: Formula, above: [Size] = []) -> List<Place> {
+  match formula {
+    :truth(_) => []
+    :atom(_, arguments) => like_among(side, arguments, above)
+    :equation(left, right) => like_among(side, [left, right], above)
+    :negation(body) | :quantified(_, _, body) => like(side, body, above)
+    :binary(_, left, right) => like(side, left, above + [0]) + like(side, right, above + [1])
+  }
+}
+
+fn like_among(side: Term, terms: [Term], above: [Size]) -> List<Place> {
+  var found = List<Place>()
+  for at, term in terms {
+    if has_same_head(side, term) and uses_only_outer(term, 0) {
+      found.push(Place { route: above + [at], term })
+    }
+
+    if term is :apply(_, arguments) { found.append(like_among(side, arguments, above + [at])) }
+  }
+
+  found
+}
+
+fn has_same_head(first: Term, second: Term) -> Bool {
+  match (first, second) {
+    (:unknown(_), _) | (_, :unknown(_)) => true
+    (:apply(f, _), :apply(g, _)) => f == g
+    else => first == second
+  }
+}
 
 // Returns none if the route leads to no term.
 pub fn term_at(formula: Formula, route: [Size]) -> Term? {

@@ -7,6 +7,7 @@ import ./library { Library }
 import ./moves { AssumptionRule, Goal, GoalRule, Move }
 import ./outline
 import ./printer
+import ./replacements
 import ./shelf { Shelf }
 import ./styles { formula_runs, run }
 import ./workspace { Menu, Question, Workspace }
@@ -104,16 +105,22 @@ fn offer_runs(space: Workspace, goal: Goal, library: Library) -> List<Run> {
   offered = moves.offers(goal, space.proof().symbols)
   var entries = List<(Text, Text)>()
   for rule in AssumptionRule.all {
-    numbers = offered.filter_map(move => if move is :on_assumption(own, position) and own == rule {
-      some("{position + 1}")
-    } else {
-      none
-    })
+    positions = offered.filter_map(
+      move => if move is :on_assumption(own, position) and own == rule {
+        some(position)
+      } else {
+        none
+      }
+    )
 
-    listed = numbers.first_items(4).join(",") + if numbers.size > 4 { ",…" } else { "" }
-    if not numbers.is_empty() {
-      entries.push((keymap.assumption_key_name(rule), "{rule.label} {listed}"))
+    if not positions.is_empty() {
+      entries.push((keymap.assumption_key_name(rule), "{rule.label} {numbers(positions)}"))
     }
+  }
+
+  equations = replacements.usable_equations(goal, space.proof().symbols)
+  if not equations.is_empty() {
+    entries.push(("{keymap.replace_key}", "=E {numbers(equations)}"))
   }
 
   for move in offered {
@@ -129,6 +136,11 @@ fn offer_runs(space: Workspace, goal: Goal, library: Library) -> List<Run> {
   entries.flat_map(((key, text)) => styles.key_runs(key, text))
 }
 
+fn numbers(positions: [Size]) -> Text {
+  listed = positions.first_items(4).map(position => "{position + 1}").join(",")
+  if positions.size > 4 { "{listed},…" } else { listed }
+}
+
 fn editing_keys(edit space: Workspace, edit shelf: Shelf) {
   for rule in GoalRule.all {
     if ui.is_pressed(:char(keymap.goal_key(rule))) { space.run(:move(:on_goal(rule)), edit shelf) }
@@ -139,6 +151,7 @@ fn editing_keys(edit space: Workspace, edit shelf: Shelf) {
     if ui.is_pressed(key) { space.run(:use_assumption(rule), edit shelf) }
   }
 
+  if ui.is_pressed(:char(keymap.replace_key)) { space.run(:use_equation, edit shelf) }
   if ui.is_pressed(:char('L')) { space.run(:choose_lemma, edit shelf) }
   if ui.is_pressed(:char('h')) { space.run(:ask(:formula_to_have), edit shelf) }
   if ui.is_pressed(:char('=')) { space.run(:ask(:unknown_to_settle), edit shelf) }

@@ -9,6 +9,7 @@ import ./printer { show }
 import ./proof { Proof }
 import ./records { Record, saved_steps }
 import ./refusal { Refusal, refuse }
+import ./replacements
 import ./shelf { Shelf }
 import ./substitution { is_same }
 
@@ -46,6 +47,8 @@ pub type Command =
   | move(Move)
   // Finds the assumptions that the rule fits, and asks which to use if there are several.
   | use_assumption(AssumptionRule)
+  // Finds the ways to use =E, and asks which if there are several.
+  | use_equation
   | choose_lemma
   | highlight(position: Size)
   | type_number(digits: Text)
@@ -104,6 +107,7 @@ fn Workspace.try_to_run(edit self, command: Command, edit shelf: Shelf) {
     :move(move) => @choose(move)
     :choose_lemma => @list_lemmas(shelf.library.value)
     :use_assumption(rule) => @use_assumption(rule)
+    :use_equation => @use_equation()
     :highlight(position) => if edit @mode is :choosing(menu) { menu.selected = position }
     :type_number(digits) => @type_number(digits)
     :ask(question) => @ask(question)
@@ -215,6 +219,16 @@ fn Workspace.use_assumption(edit self, rule: AssumptionRule) {
       },
       choices,
     })
+  }
+}
+
+fn Workspace.use_equation(edit self) {
+  goal = @open_goal()
+  choices = replacements.choices(goal, @proof().symbols)
+  match choices {
+    [] => refuse(replacements.why_none_fits(goal, @proof().symbols))
+    [only] => @make(only.move)
+    else => @mode = :choosing(Menu { title: "=E: which of these {choices.size} results?", choices })
   }
 }
 
