@@ -64,8 +64,9 @@ test "undo retraces any moves exactly" (claimed: Sketch, choices: Choices) {
 }
 
 test "undo and redo retrace lemmas and typed moves, and a refusal changes nothing" (seed: u16) {
+  claimed = each("R(x, y)", "f(x) = y")
   var editor =
-    Editor.new(Proof.new("forall x exists y R(x, y) |- exists y forall x. R(x, y) | Q(x)"))
+    Editor.new(Proof.new("forall x exists y {claimed} |- exists y forall x. R(x, y) | Q(x)"))
   var rng = random.new(seed), steps = List<(Text, Text)>()
   lemmas = sample_lemmas()
   for _ in 0..16 {

@@ -81,7 +81,8 @@ test "any proof comes back as it was saved" (claimed: Sketch, choices: Choices) 
 const course: Str = embed "golden/library-1.json"
 
 test "a proof with lemmas and typed moves comes back with every goal as it was" (seed: u16) {
-  var work = Proof.new("forall x exists y R(x, y) |- exists y forall x. R(x, y) & Q(x)")
+  claimed = each("R(x, y)", "f(x) = y")
+  var work = Proof.new("forall x exists y {claimed} |- exists y forall x. R(x, y) & Q(x)")
   var library = Library.from_json(course), rng = random.new(seed)
   lemmas = library.lemmas()
   for _ in 0..16 {

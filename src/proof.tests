@@ -91,6 +91,7 @@ const true_claims = [
   "exists x forall y R(x, y) |- forall y exists x R(x, y)",
   "forall x. P(x) & Q(f(x)) |- forall x exists y. Q(y) & P(x)",
   "~exists x P(x) |- forall x ~P(x)",
+  "exists x. x = a & P(f(x)) |- exists y. P(f(a)) & y = a",
 ]
 
 const false_claims = [
@@ -99,6 +100,8 @@ const false_claims = [
   "forall x R(x, f(x)) |- exists y forall x R(x, y)",
   "forall x. P(x) | Q(x) |- forall x P(x) | forall x Q(x)",
   "exists x forall y. P(x) <-> P(y)",
+  "forall x exists y x = y |- exists y forall x x = y",
+  "forall x exists y f(x) = y, P(f(a)) |- forall x P(f(x))",
 ]
 
 // Makes moves at random, and returns whether they finished the proof.

@@ -1,5 +1,6 @@
 import ./moves { Move }
-import ./samples { proof_after }
+import ./instances
+import ./samples { Sketch, proof_after }
 
 fn menu(claimed: Str, steps: [Move] = []) -> List<Choice> {
   work = proof_after(claimed, steps)
@@ -34,4 +35,28 @@ test "each choice says where it comes from, and what it would settle" {
 test "a term that only the match makes the same is left as it is" {
   listed = menu("f(a) = b |- exists x T(f(a), f(a), f(x))", [:on_goal(:exists_intro)])
   expect listed[2].text == "T(f(a), f(a), b)" and listed[4].text == "T(b, b, f(?1))"
+}
+
+// A plain model, which works on text. Returns the text with `now` for each occurrence of `was` in
+// turn, and then for all of them.
+fn rewritings(text: Str, was: Str, now: Str) -> List<Text> {
+  pieces = text.split_text(was).map(piece => "{piece}")
+  singles = List.filled_by(pieces.size - 1, at => {
+    pieces[..at + 1].join(was) + now + pieces[at + 1..].join(was)
+  })
+
+  if singles.size > 1 { singles + [pieces.join(now)] } else { singles }
+}
+
+// The formula is shown with the constant c where it had a, so that no variable is spelled like it.
+test "the choices are those of a model that works on text" (sketch: Sketch) {
+  instance = instances.Instance { constants: [instances.Constant { name: "a", term: :name("c") }] }
+  formula = show(instance.apply(sketch.formula()))
+  was = each("c", "f(c)")
+  expected = rewritings(formula, was, "g(d)")
+
+  // As an assumption the formula may be an equation too, with choices of its own.
+  found = menu(each("{was} = g(d) |- {formula}", "g(d) = {was}, {formula} |- P"))
+    .filter(choice => choice.move is :replace(use) and use.equation == 0)
+  expect found.map(choice => choice.text) == expected
 }

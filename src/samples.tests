@@ -7,6 +7,7 @@ import ./moves { Goal, Move }
 import ./places { Route }
 import ./printer { show }
 import ./proof { Action, Proof }
+import ./replacements
 
 pub type Name = a | x | y
 pub type TermSketch = name(Name) | f(Name)
@@ -67,7 +68,8 @@ pub fn some_action(work: Proof, goal_choice: u8, move_choice: u8) -> Action? {
 
   goal = open[goal_choice % open.size]
   offered = moves.offers(work.goal(goal), work.symbols)
-  closing = offered.filter(move => move is :on_assumption(:assumption, _))
+    + replacements.offers(work.goal(goal), work.symbols).map(use => Move.replace(use))
+  closing = offered.filter(move => move is :on_assumption(:assumption, _) | :on_goal(:equals_intro))
   choices = if closing.is_empty() { offered } else { closing }
   Action { goal, move: choices[move_choice % choices.size] }
 }

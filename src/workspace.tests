@@ -10,6 +10,7 @@ with Fs, Disk, FileInfo, FileControl = FakeDisk.new(), Log = FakeLog.new()
 const claims = [
   "forall x exists y R(x, y), ~Q(a) | false |- exists y forall x. R(x, y) <-> true",
   "forall x. Q(x) -> R(x, f(x)), Q(a) & (P <-> Q(b)) |- exists x y. R(x, y) & ~Q(y)",
+  "forall x f(x) = x, exists x. x = a & Q(x) |- exists x forall y. R(f(y), a) & x = f(a)",
 ]
 
 // Returns the workspace after some random moves, at an open goal.
@@ -54,6 +55,32 @@ test "a rule's key works just when the rule is offered" (seed: u16) {
   for rule in AssumptionRule.all {
     expect makes_a_step(space, :use_assumption(rule))
       == offered.any(move => move is :on_assumption(own, _) and own == rule)
+  }
+}
+
+test "D works just when =E is offered" (seed: u16) {
+  space = wandered(seed)
+  usable = replacements.usable_equations(space.open_goal(), space.proof().symbols)
+  expect makes_a_step(space, :use_equation) == not usable.is_empty()
+}
+
+test "each choice of =E gives the result that was shown, and changes nothing else" (seed: u16) {
+  start = wandered(seed)
+  before = start.open_goal()
+  for choice in replacements.choices(before, start.proof().symbols) {
+    var space = copy start, shelf = Shelf.load("library.json")
+    space.run(:move(choice.move), edit shelf)
+    :replace(use) = choice.move else panic("it lists uses of =E")
+
+    (after, symbols) = (space.open_goal(), space.proof().symbols)
+    kept = before.assumptions.map(formula => symbols.fill(formula))
+    expected = if use.target is none {
+      kept.map(formula => show(formula)) + [choice.text]
+    } else {
+      kept.map(formula => show(formula)) + [choice.text, show(symbols.fill(before.conclusion))]
+    }
+
+    expect (after.assumptions + [after.conclusion]).map(formula => show(formula)) == expected
   }
 }
 
