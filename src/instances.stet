@@ -1,16 +1,21 @@
-// Instances of a lemma, in which formulas stand for its predicate letters and terms for its
-// constants.
+// Instances of a lemma, in which formulas stand for its predicate letters, terms for its
+// constants, and function letters for its own. Its = stands only for =.
 import ./formula { Formula, Term }
-import ./meaning { Layer, Naming, Place, World, holds, named, population, value, values }
+import ./meaning { Layer, Naming, Place, World, holds, meant, named, population, value, values }
 import ./substitution { says_the_same, substitute, uses_only_outer }
 import ./syntax
 
 // The body's first `arity` variables are the letter's arguments.
 pub data Definition { letter: Text, arity: Size, body: Formula }
 pub data Constant { name: Text, term: Term }
+pub data Renaming { letter: Text, arity: Size, stands_for: Text }
 
 // A letter or a constant that isn't listed stands for itself.
-pub data Instance { definitions: List<Definition> = [], constants: List<Constant> = [] }
+pub data Instance {
+  definitions: List<Definition> = [],
+  constants: List<Constant> = [],
+  functions: List<Renaming> = [],
+}
 
 // The formula lies under `depth` quantifiers.
 pub fn Instance.apply(self, formula: Formula, depth: Size = 0) -> Formula {
@@ -80,8 +85,14 @@ fn Instance.apply_to_term(self, term: Term) -> Term {
 
       constant.term
     }
-    :apply(function, arguments) =>
-      :apply(function, arguments.map(argument => @apply_to_term(argument)))
+    :apply(function, arguments) => {
+      renaming =
+        @functions.first_where(own => own.letter == function and own.arity == arguments.size)
+      :apply(
+        renaming?.stands_for else function,
+        arguments.map(argument => @apply_to_term(argument)),
+      )
+    }
     :bound(_) | :unknown(_) => term
   }
 }
@@ -91,7 +102,10 @@ pub spec fn reinterpreted(world: World, instance: Instance) -> World {
   World {
     tables: world.tables,
     names: namings(instance.constants, world) + world.names,
-    layers: [Layer { definitions: instance.definitions, names: world.names }] + world.layers,
+    renamings: renamings(instance.functions, world) + world.renamings,
+    layers: [
+      Layer { definitions: instance.definitions, names: world.names, renamings: world.renamings },
+    ] + world.layers,
   }
 }
 
@@ -107,6 +121,13 @@ pub spec fn is_instance(
 
 spec fn namings(constants: [Constant], world: World) -> [Naming] {
   constants.map(constant => Naming { name: constant.name, thing: value(constant.term, world, []) })
+}
+
+spec fn renamings(functions: [Renaming], world: World) -> [Renaming] {
+  functions.map(own => Renaming {
+    ..own,
+    stands_for: meant(world.renamings, own.stands_for, own.arity),
+  })
 }
 
 spec fn thing_for(name: Text, constants: [Constant], world: World) -> Int {

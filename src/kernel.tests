@@ -109,3 +109,27 @@ test "a lemma proves just its instances" {
   expect not accepts("forall x exists z R(x, z, a) |- exists y R(y, y, a)", rules)
   expect not accepts("exists z R(b, z, a) |- exists z R(y, z, a)", rules)
 }
+
+test "a lemma's function letter stands for one other, and its = for none" {
+  derivation = Derivation {
+    rule: replacing(0, none, [[0, 0]]),
+    branches: [Derivation { rule: :equals_intro }],
+  }
+
+  theorem = certify(parse_claim("a = b |- f(a) = f(b)"), derivation) else panic("it's true")
+  instance = Instance {
+    definitions: [
+      instances.Definition {
+        letter: "=",
+        arity: 2,
+        body: parser.parse_formula("R(x, y)", ["x", "y"]),
+      },
+    ],
+    functions: [instances.Renaming { letter: "f", arity: 1, stands_for: "g" }],
+  }
+
+  rules: List<Rule> = [:lemma(Frozen.of(theorem), instance), :assumption(0)]
+  expect accepts("a = b |- g(a) = g(b)", rules)
+  expect not accepts("a = b |- g(a) = f(b)", rules)
+  expect not accepts("R(a, b) |- R(g(a), g(b))", rules)
+}

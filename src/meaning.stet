@@ -1,15 +1,25 @@
 // What it means for a formula to be true. The claims about substitution and about finished proofs
 // are stated in these terms, which call none of the program's code. None of this runs.
 import ./formula { Formula, Term }
-import ./instances { Definition }
+import ./instances { Definition, Renaming }
 
 // A world has any finite number of things in it, and at least one. They're numbered from 0.
-// With no layers, its tables say which facts are true.
-pub spec data World { tables: Tables, names: List<Naming>, layers: List<Layer> }
+// With no layers, its tables say which facts are true. A function letter that's renamed uses
+// another letter's table. = is true only of a thing and itself.
+pub spec data World {
+  tables: Tables,
+  names: List<Naming>,
+  renamings: List<Renaming>,
+  layers: List<Layer>,
+}
 
 // A layer defines some predicates by formulas about the layers after it. A lemma holds in these
 // worlds too, which is why its instances hold.
-pub spec data Layer { definitions: List<Definition>, names: List<Naming> }
+pub spec data Layer {
+  definitions: List<Definition>,
+  names: List<Naming>,
+  renamings: List<Renaming>,
+}
 
 pub spec data Tables {
   last_thing: Int,
@@ -39,7 +49,7 @@ pub spec fn value(term: Term, world: World, picked: [Int]) -> Int {
       world,
       look_up(
         world.tables.functions,
-        function,
+        meant(world.renamings, function, arguments.size),
         arguments.map(argument => value(argument, world, picked)),
       ),
     )
@@ -83,7 +93,11 @@ spec fn is_fact(letter: Text, things: [Int], tables: Tables, layers: [Layer]) ->
   if layers.size == 0 { return look_up(tables.facts, letter, things) != 0 }
   if layers[0].definitions.first_where(own => own.letter == letter and own.arity == things.size)
       is some(definition) {
-    holds(definition.body, World { tables, names: layers[0].names, layers: layers[1..] }, things)
+    holds(
+      definition.body,
+      World { tables, names: layers[0].names, renamings: layers[0].renamings, layers: layers[1..] },
+      things,
+    )
   } else {
     is_fact(letter, things, tables, layers[1..])
   }
@@ -118,6 +132,15 @@ pub spec fn renamed(world: World, name: Text, one: Int) -> World {
 pub spec fn named(names: [Naming], name: Text) -> Int {
   if names.size == 0 { return 0 }
   if names[0].name == name { names[0].thing } else { named(names[1..], name) }
+}
+
+pub spec fn meant(renamings: [Renaming], letter: Text, arity: Int) -> Text {
+  if renamings.size == 0 { return letter }
+  if renamings[0].letter == letter and renamings[0].arity == arity {
+    renamings[0].stands_for
+  } else {
+    meant(renamings[1..], letter, arity)
+  }
 }
 
 spec fn thing(world: World, number: Int) -> Int {

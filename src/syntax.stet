@@ -3,7 +3,7 @@
 part proofs/syntax
 
 import ./formula { Formula, Sequent, Term }
-import ./instances { Constant, Definition, Instance }
+import ./instances { Constant, Definition, Instance, Renaming }
 import ./places { Route }
 
 // Whether this variable, name or unknown is in the term.
@@ -49,6 +49,7 @@ pub spec fn instance_has(instance: Instance, leaf: Term) -> Bool {
 // Whether the instance is the earlier one, with more definitions of letters that the formula lacks.
 pub spec fn adds_other_letters(instance: Instance, earlier: Instance, formula: Formula) -> Bool {
   instance.constants == earlier.constants
+    and instance.functions == earlier.functions
     and earlier.definitions.is_prefix_of(instance.definitions)
     and every at in earlier.definitions.size..instance.definitions.size {
       not has_letter(formula, instance.definitions[at].letter, instance.definitions[at].arity)
@@ -176,6 +177,14 @@ pub spec fn replaced_at(formula: Formula, routes: [Route], was: Term, now: Term)
   replaced_at(put(formula, routes[0], now), routes[1..], was, now)
 }
 
+pub spec fn function_for(letter: Text, arity: Int, functions: [Renaming]) -> Text {
+  if functions.first_where(own => own.letter == letter and own.arity == arity) is some(renaming) {
+    renaming.stands_for
+  } else {
+    letter
+  }
+}
+
 pub spec fn applied_to_term(instance: Instance, term: Term) -> Term {
   match term {
     :name(name) => if instance.constants.first_where(own => own.name == name) is some(constant) {
@@ -183,8 +192,10 @@ pub spec fn applied_to_term(instance: Instance, term: Term) -> Term {
     } else {
       term
     }
-    :apply(function, arguments) =>
-      :apply(function, arguments.map(argument => applied_to_term(instance, argument)))
+    :apply(function, arguments) => :apply(
+      function_for(function, arguments.size, instance.functions),
+      arguments.map(argument => applied_to_term(instance, argument)),
+    )
     :bound(_) | :unknown(_) => term
   }
 }
@@ -271,6 +282,7 @@ pub spec fn filled_instance(instance: Instance, filling: Filling) -> Instance {
       ..own,
       term: filled_term(own.term, filling),
     }),
+    functions: instance.functions,
   }
 }
 
