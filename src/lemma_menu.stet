@@ -1,5 +1,6 @@
 // The lemmas as they're offered at one goal.
 import ./formula { Formula }
+import ./function_letters
 import ./instances { Definition }
 import ./lemmas { Citation, Lemma, variables_up_to }
 import ./moves { Goal, matches }
@@ -99,15 +100,18 @@ fn preview(citation: Citation, goal: Goal, symbols: Symbols) -> Text? {
   }
 
   premises = citation.theorem.statement.assumptions
-  if premises.is_empty() { return "closes the goal" }
-
-  open = citation.open_letters()
-  for letter in open {
+  open = citation.open_letters() + function_letters.left_open(instance)
+  for letter in citation.open_letters() {
     blank: Formula = :atom("[{letter.name}]", variables_up_to(letter.arity))
     instance.definitions.push(Definition { letter: letter.name, arity: letter.arity, body: blank })
   }
 
-  left = "leaves {show_all(premises.map(premise => instance.apply(premise)))}"
+  left: Text = if premises.is_empty() {
+    "closes the goal"
+  } else {
+    "leaves {show_all(premises.map(premise => instance.apply(premise)))}"
+  }
+
   if open.is_empty() {
     left
   } else {

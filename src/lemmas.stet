@@ -1,6 +1,7 @@
 // Matching a lemma to a goal. This only proposes an instance, which the kernel then checks.
 import ./formula { Formula, Sequent, Term }
-import ./instances { Constant, Definition, Instance }
+import ./function_letters
+import ./instances { Constant, Definition, Instance, Renaming }
 import ./kernel { Derivation, Rule, Theorem }
 import ./parser
 import ./printer { show, unused_variable }
@@ -13,8 +14,15 @@ import ./syntax { applied, are_alike, filled, has, has_letter, replaces, sequent
 // a lemma A → B also proves B from A. Saved proofs cite a reading by its position.
 pub data Lemma { name: Text, readings: List<Frozen<Theorem>> }
 
-// One use of a lemma. `answers` has a typed formula for each letter that the goal doesn't decide.
-pub data Citation { name: Text, reading: Size, theorem: Frozen<Theorem>, answers: List<Text> = [] }
+// One use of a lemma. `answers` has a typed formula for each predicate letter that the goal doesn't
+// decide, and `functions` has a typed letter for each such function letter.
+pub data Citation {
+  name: Text,
+  reading: Size,
+  theorem: Frozen<Theorem>,
+  answers: List<Text> = [],
+  functions: List<Renaming> = [],
+}
 
 pub data Letter { name: Text, arity: Size }
 
@@ -33,7 +41,8 @@ pub fn Letter.parameters(self) -> List<Text> {
 // Shows the letter with its parameters, as in "R(x, y)".
 pub fn Letter.heading(self) -> Text { show(:atom(@name, variables_up_to(@arity)), @parameters()) }
 
-// Returns the letters that only the lemma's assumptions have. The student says what they stand for.
+// Returns the predicate letters that only the lemma's assumptions have. The student says what they
+// stand for.
 pub fn Citation.open_letters(self) -> List<Letter> {
   claim every letter in result {
     not has_letter(@theorem.statement.conclusion, letter.name, letter.arity)
@@ -49,7 +58,7 @@ pub fn Citation.open_letters(self) -> List<Letter> {
 }
 
 // Returns the instance whose conclusion is the goal. `scope` has the goal's arbitrary names. Open
-// letters that have no answer yet are left as they are.
+// predicate letters that have no answer yet are left as they are, and function letters get blanks.
 pub fn Citation.instance_for(
   self,
   goal: Formula,
@@ -70,7 +79,18 @@ pub fn Citation.instance_for(
     }
   }
 
-  var instance = match_conclusion(@theorem.statement, goal, scope, edit symbols) catch problem {
+  functions = @functions.map(own => Renaming {
+    ..own,
+    stands_for: parser.parse_function_letter(own.stands_for),
+  })
+
+  var instance = match_conclusion(
+    @theorem.statement,
+    functions,
+    goal,
+    scope,
+    edit symbols,
+  ) catch problem {
     refuse(
       "{@name} concludes {show(@theorem.statement.conclusion)}, which doesn't match the goal: {problem.reason}"
     )
@@ -98,6 +118,7 @@ pub fn Citation.instance_for(
 
 fn match_conclusion(
   statement: Sequent,
+  functions: [Renaming],
   goal: Formula,
   scope: [Text],
   edit symbols: Symbols,
@@ -139,7 +160,11 @@ fn match_conclusion(
     }
   }
 
-  symbols.unify(instance.apply(statement.conclusion), goal)
+  instance.functions = function_letters.decide(statement, functions, instance, goal, symbols)
+  symbols.unify(instance.apply(statement.conclusion), goal) catch problem {
+    refuse("{function_letters.preface(instance.functions)}{problem.reason}")
+  }
+
   instance
 }
 

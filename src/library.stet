@@ -2,6 +2,7 @@
 import json
 import ./editor { Editor }
 import ./formula { Sequent }
+import ./function_letters
 import ./lemmas { Citation, Lemma }
 import ./moves { Move }
 import ./proof { Action, Proof }
@@ -154,10 +155,18 @@ fn Library.move(self, saved: SavedMove) -> Move {
     :settle(typed) => :settle(typed)
     :replace(use) => :replace(use)
     :lemma(name, reading, answers) => {
-      entry = @find(name) else refuse("There's no lemma called \"{name}\".")
-      lemma = entry.lemma else refuse("\"{name}\" isn't finished.")
-      if reading >= lemma.readings.size { refuse("\"{name}\" can't be read in that way.") }
-      :lemma(Citation { ..lemma.cite(reading), answers })
+      citation = @cite(name, reading)
+      functions = function_letters.as_themselves(citation.theorem.statement)
+      :lemma(Citation { ..citation, answers, functions })
     }
+    :general_lemma(name, reading, answers, functions) =>
+      :lemma(Citation { ..@cite(name, reading), answers, functions })
   }
+}
+
+fn Library.cite(self, name: Str, reading: Size) -> Citation {
+  entry = @find(name) else refuse("There's no lemma called \"{name}\".")
+  lemma = entry.lemma else refuse("\"{name}\" isn't finished.")
+  if reading >= lemma.readings.size { refuse("\"{name}\" can't be read in that way.") }
+  lemma.cite(reading)
 }

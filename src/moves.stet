@@ -4,6 +4,7 @@ part proofs/moves
 
 import ./calculus { arbitrary_in, brings_in, is_step, left_by, subgoal_has }
 import ./formula { Formula, Term }
+import ./function_letters
 import ./kernel { Replacement, Rule, Subgoal }
 import ./lemmas { Citation }
 import ./parser
@@ -134,7 +135,9 @@ pub fn attempt(move: Move, goal: Goal, before: Symbols) -> Step {
   }
 
   // A lemma that has all its answers is accepted exactly when it matches.
-  claim if move is :lemma(citation) and citation.answers.size == citation.open_letters().size {
+  claim if move is :lemma(citation)
+      and citation.answers.size == citation.open_letters().size
+      and not asks_for_function(citation, goal, before) {
     succeeds == matches(citation, goal, before)
   }
 
@@ -162,7 +165,12 @@ pub fn attempt(move: Move, goal: Goal, before: Symbols) -> Step {
         refuse("{citation.name} needs a formula for each letter that the goal doesn't decide.")
       }
 
-      Rule.lemma(citation.theorem, citation.instance_for(goal.conclusion, goal.names, edit symbols))
+      instance = citation.instance_for(goal.conclusion, goal.names, edit symbols)
+      if not function_letters.left_open(instance).is_empty() {
+        refuse("{citation.name} needs a letter for each function that the goal doesn't decide.")
+      }
+
+      Rule.lemma(citation.theorem, instance)
     }
     :replace(use) => {
       match_place(use, goal, edit symbols)
@@ -210,6 +218,13 @@ pub fn matches(citation: Citation, goal: Goal, symbols: Symbols) -> Bool {
   var trial = copy symbols
   _ = citation.instance_for(goal.conclusion, goal.names, edit trial) catch _ { return false }
   true
+}
+
+// Returns whether the lemma matches, but leaves a function letter open. Only claims call this.
+pub fn asks_for_function(citation: Citation, goal: Goal, symbols: Symbols) -> Bool {
+  var trial = copy symbols
+  instance = citation.instance_for(goal.conclusion, goal.names, edit trial) catch _ { return false }
+  not function_letters.left_open(instance).is_empty()
 }
 
 // Returns the rules that fit the goal, apart from =E, whose uses replacements.stet lists.

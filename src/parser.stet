@@ -48,6 +48,15 @@ pub fn parse_term(text: Str) -> Term {
   term
 }
 
+pub fn parse_function_letter(text: Str) -> Text {
+  letter = text.trim()
+  if letter.is_empty() or letter.skip(0, name_chars) < letter.size {
+    refuse("Type just a function letter, in lower case, such as g.")
+  }
+
+  letter
+}
+
 fn refuse_nesting() -> never { refuse("That's nested too deeply to read.") }
 
 fn Parser.sequent(edit self) -> Sequent {

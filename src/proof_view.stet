@@ -200,6 +200,7 @@ fn question_panel(edit space: Workspace, edit shelf: Shelf, question: Question) 
     :formula_to_have => "Have: a formula to prove first, and then assume"
     :unknown_to_settle => "Settle an unknown"
     :next_letter(citation) => "What does {citation.open_letters()[citation.answers.size].heading()} stand for in {citation.name}?"
+    :next_function(citation, letter) => "What does {letter.name} stand for in {citation.name}?"
     :name_to_save(_) => if space.proof().is_finished() {
       "Name your new lemma"
     } else {
@@ -209,8 +210,13 @@ fn question_panel(edit space: Workspace, edit shelf: Shelf, question: Question) 
 
   placeholder = if question is :name_to_save(_) { shelf.library.free_name(space.title) } else { "" }
   ui.panel(prompt, () => {
-    if question is :next_letter(citation) {
+    if question is :next_letter(citation) | :next_function(citation, _) {
       ui.text(printer.show_sequent(citation.theorem.statement), style: styles.muted)
+    }
+
+    if question is :next_function(_, letter) {
+      arguments = letter.arity.with_noun("argument", "arguments")
+      ui.text("Type a function letter, such as g. It will take {arguments}.", style: styles.muted)
     }
 
     if ui.text_input("answer", edit space.typed, placeholder: placeholder) {

@@ -1,6 +1,8 @@
 // How a proof is saved: as its claim and the moves that were made. A record never says that a proof
 // is finished. That's found out by making its moves again, so an edited file can't forge a lemma.
 import json { Json }
+import ./function_letters
+import ./instances { Renaming }
 import ./kernel { Replacement }
 import ./moves { AssumptionRule, GoalRule, Move }
 import ./proof { Proof }
@@ -10,7 +12,10 @@ pub type SavedMove =
   | on_assumption(AssumptionRule, position: Size)
   | have(Text)
   | settle(Text)
+  // Each function letter stands for itself, as they all did in the first build.
   | lemma(name: Text, reading: Size, answers: List<Text>)
+  // The goal decides each function letter that isn't listed.
+  | general_lemma(name: Text, reading: Size, answers: List<Text>, functions: List<Renaming>)
   | replace(Replacement)
 
 // Goals are numbered in the order that they were made, from 0.
@@ -27,7 +32,9 @@ pub fn Record.of(name: Str, work: Proof) -> Record {
 }
 
 pub fn Record.cites(self, lemma: Str) -> Bool {
-  @steps.any(step => step.move is :lemma(name, _, _) and name == lemma)
+  @steps.any(
+    step => step.move is :lemma(name, _, _) | :general_lemma(name, _, _, _) and name == lemma
+  )
 }
 
 // Adds the record unless it's there already, and returns its name here. That gets a prime if a
@@ -40,9 +47,12 @@ pub fn Records.add(edit self, take record: Record) -> Text {
 
 // Returns the step, with any lemma that it uses called by its new name.
 pub fn SavedStep.renaming(self, new_names: Map<Text, Text>) -> SavedStep {
-  :lemma(name, reading, answers) = @move else return self
-  renamed = new_names.get(name) else panic("a lemma comes before its uses")
-  SavedStep { ..self, move: :lemma(renamed, reading, answers) }
+  var move = copy @move
+  if edit move is :lemma(name, _, _) | :general_lemma(name, _, _, _) {
+    name = new_names.get(name) else panic("a lemma comes before its uses")
+  }
+
+  SavedStep { ..self, move }
 }
 
 pub fn saved_steps(work: Proof) -> List<SavedStep> {
@@ -56,6 +66,10 @@ fn saved_move(move: Move) -> SavedMove {
     :have(typed) => :have(typed)
     :settle(typed) => :settle(typed)
     :replace(use) => :replace(use)
-    :lemma(citation) => :lemma(citation.name, citation.reading, citation.answers)
+    :lemma(cited) => if cited.functions == function_letters.as_themselves(cited.theorem.statement) {
+      :lemma(cited.name, cited.reading, cited.answers)
+    } else {
+      :general_lemma(cited.name, cited.reading, cited.answers, cited.functions)
+    }
   }
 }

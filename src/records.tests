@@ -12,7 +12,8 @@ const first_library: Str = embed "golden/library-1.json"
 // What that build made of each proof.
 const first_goals: Str = embed "golden/library-1.txt"
 
-// These have the moves that came with identity.
+// These have the moves that came with identity. The two that are "used before" are as the build
+// before that saved them, when a function letter stood only for itself.
 const second_library: Str = embed "golden/library-2.json"
 const second_goals: Str = embed "golden/library-2.txt"
 

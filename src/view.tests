@@ -262,6 +262,29 @@ test "a lemma is offered, asks for its open letters, and explains a refusal" {
   expect screen_after("A & B\rL1").contains("tollens concludes ¬P, which doesn't match the goal")
 }
 
+test "a lemma about f serves for g, but its = stands only for =" {
+  _ = screen_after("a = b |- f(a) = f(b)\rD1dsame\r")
+  expect screen_after("g(c) = g(d)\r").contains("L lemma")
+  expect screen_after("g(c) = g(d)\rL").contains("leaves c = d")
+  expect screen_after("g(c) = g(d)\rL1").contains("▸ c = d  open")
+  expect screen_after("g(c) = h(d)\rL").contains("doesn't fit")
+  expect screen_after("g(c) = h(d)\rL1").contains("with g for f,")
+  expect screen_after("R(g(c), g(d))\rL").contains("doesn't fit")
+  expect screen_after("R(g(c), g(d))\rL1").contains("equation, but R(g(c), g(d)) is atomic.")
+}
+
+test "the student is asked for a function letter that the goal doesn't decide" {
+  _ = screen_after("forall x R(x, f(x)) |- forall x exists y R(x, y)\rfFe\rtotal\r")
+  start = "forall x exists y S(x, y)\rL"
+  expect screen_after(start).contains("leaves ∀x S(x, [f](x)), once you've chosen f")
+  expect screen_after(start + "1").contains("What does f stand for in total?")
+  expect screen_after(start + "1" + each("", "G", "g(x)", "[f]") + "\r")
+    .contains("Type just a function letter")
+  expect screen_after(start + "1g\rs\r").contains("▸ ∀x S(x, g(x))  open")
+  expect run_with(right + "\r").contains("▸ ∀x S(x, g(x))  open")
+  expect run_with(left + "dy").contains(`"total" can't be deleted, because "proof" uses it.`)
+}
+
 test "work isn't saved on top of a lemma that another window has swapped for a different one" {
   _ = screen_after("P |- P | Q\rl\rside\r")
   var app = App { shelf: Shelf.load("library.json") }

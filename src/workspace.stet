@@ -1,8 +1,9 @@
 // The state of the screen where a proof is edited, and what the student can do there.
 import ./editor { Editor }
+import ./function_letters
 import ./hints
 import ./lemma_menu
-import ./lemmas { Citation }
+import ./lemmas { Citation, Letter }
 import ./library { Entry, Library }
 import ./moves { AssumptionRule, Goal, Move }
 import ./printer { show }
@@ -24,6 +25,7 @@ pub type Question =
   | formula_to_have
   | unknown_to_settle
   | next_letter(Citation)
+  | next_function(Citation, Letter)
   | name_to_save(then_leave: Bool)
 
 pub type Mode = editing | choosing(Menu) | asking(Question) | reading_help | leaving | closed
@@ -144,11 +146,14 @@ fn Workspace.open_goal(self) -> Goal {
 
 // A lemma may need answers first. Those so far are checked before the next is asked for.
 fn Workspace.choose(edit self, move: Move) {
-  if move is :lemma(citation) and citation.answers.size < citation.open_letters().size {
+  if move is :lemma(citation) {
     goal = @open_goal()
     var trial = copy @proof().symbols
-    _ = citation.instance_for(goal.conclusion, goal.names, edit trial)
-    return @ask(:next_letter(citation))
+    instance = citation.instance_for(goal.conclusion, goal.names, edit trial)
+    if citation.answers.size < citation.open_letters().size { return @ask(:next_letter(citation)) }
+    if function_letters.left_open(instance).first() is some(letter) {
+      return @ask(:next_function(citation, letter))
+    }
   }
 
   @make(move)
@@ -240,7 +245,7 @@ fn Workspace.ask(edit self, question: Question) {
     }
     :unknown_to_settle =>
       "?{@open_goal().unknowns().first() else refuse("There's no unknown at this goal.")} = "
-    :next_letter(_) | :name_to_save(_) => ""
+    :next_letter(_) | :next_function(_, _) | :name_to_save(_) => ""
   }
 
   @mode = :asking(question)
@@ -254,6 +259,10 @@ fn Workspace.answer(edit self, edit shelf: Shelf) {
     :asking(:unknown_to_settle) => @make(:settle(@typed))
     :asking(:next_letter(citation)) =>
       @choose(:lemma(Citation { ..citation, answers: citation.answers + [@typed] }))
+    :asking(:next_function(citation, letter)) => {
+      functions = citation.functions + [function_letters.rename(letter, @typed)]
+      @choose(:lemma(Citation { ..citation, functions }))
+    }
     :asking(:name_to_save(then_leave)) => {
       name: Text = if @typed.is_blank() {
         shelf.library.free_name(@title)
