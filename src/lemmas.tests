@@ -86,3 +86,57 @@ test "a lemma can't capture a variable, or let a name escape" {
     using("swap"),
   ]).contains("would escape")
 }
+
+fn open_functions(name: Str, claimed: Str, steps: [Move] = []) -> List<Text> {
+  work = proof_after(claimed, steps)
+  goal = work.goal(work.open_goals()[0])
+  var symbols = copy work.symbols
+  instance = named(name).cite(0).instance_for(goal.conclusion, goal.names, edit symbols)
+  function_letters.left_open(instance).map(letter => letter.name)
+}
+
+test "a function letter stands for one letter with as many arguments" {
+  expect left_by("S(h(c), g(g(d)))", [using("images")]) == "∀x ∀y S(x, g(y))"
+  expect left_by("f(c) = f(f(d))", [using("images")]) == "∀x ∀y (x = f(y))"
+  expect left_by("g(c) = h(d)", [using("congruence")]).ends_with("with g for f, g(?2) isn't h(d).")
+  expect left_by("g(c, c) = g(d, d)", [using("congruence")]).ends_with("f(?1) isn't g(c, c).")
+  expect left_by("c = d", [using("congruence")]).ends_with("f(?1) isn't c.")
+}
+
+test "a function letter isn't mistaken for the goal's own of that name" {
+  expect left_by("forall x R(f(x), x) -> R(f(g(c)), g(c))", [using("instance")]) == ""
+  expect left_by("forall x R(f(x), x) -> R(g(g(c)), g(c))", [using("instance")])
+    .ends_with("f(f(?1)) isn't g(g(c)).")
+}
+
+test "an unknown doesn't decide a function letter, unless the match settles it" {
+  any_term: List<Move> = [:on_goal(:exists_intro)]
+  expect open_functions("congruence", "exists x x = g(c)", any_term).is_empty()
+  expect open_functions("congruence", "exists x x = x", any_term) == ["f"]
+  expect open_functions("images", "exists x S(x, k(k(c)))", any_term) == ["g"]
+  expect open_functions("instance", "forall x Q -> Q") == ["f"]
+  expect open_functions("instance", "exists y. forall x R(x, x) -> R(y, g(c))", any_term).is_empty()
+  expect left_by("exists x x = x", any_term + [using("congruence")])
+    == "congruence needs a letter for each function that the goal doesn't decide."
+
+  // Here g has to be the same as h, so one answer does for both.
+  expect open_functions("images", "exists x S(x, x)", any_term) == ["h", "f"]
+}
+
+type FunctionLetter = f | g | h
+
+test "a lemma matches whatever its function letters are renamed to" (
+  p: Sketch,
+  letters: [FunctionLetter; 3],
+) {
+  instance = Instance {
+    definitions: [Definition { letter: "P", arity: 1, body: p.formula([:x]) }],
+    functions: List.filled_by(3, at => {
+      Renaming { letter: FunctionLetter.all[at].name, arity: 1, stands_for: letters[at].name }
+    }),
+  }
+
+  lemma = named(each("congruence", "images", "instance"))
+  goal = Proof.new(show(instance.apply(lemma.readings[0].statement.conclusion)))
+  expect moves.matches(lemma.cite(0), goal.goal(0), goal.symbols)
+}

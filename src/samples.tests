@@ -1,6 +1,8 @@
 // Helpers for tests. Generated formulas have few letters and names, so they often match or clash.
 import random
 import ./formula { Connective, Formula, Quantifier, Term }
+import ./function_letters
+import ./instances { Renaming }
 import ./kernel { Replacement }
 import ./lemmas { Citation, Lemma }
 import ./moves { Goal, Move }
@@ -85,7 +87,7 @@ pub fn any_action(work: Proof, lemmas: [Lemma], edit rng: random.Rng) -> Action?
     + ["R({unknown}, {term})", "exists y R(y, {term})", "forall y. Q(y) -> Q({unknown})"]
   formula = formulas[rng.below(formulas.size)]
   lemma = lemmas[rng.below(lemmas.size)]
-  citation = lemma.cite(rng.below(lemma.readings.size))
+  citation = with_some_functions(lemma.cite(rng.below(lemma.readings.size)), edit rng)
   move: Move = match rng.below(4) {
     0 => :have(formula)
     1 => :settle("{unknown} = {term}")
@@ -93,6 +95,17 @@ pub fn any_action(work: Proof, lemmas: [Lemma], edit rng: random.Rng) -> Action?
   }
 
   Action { ..offered, move }
+}
+
+// Chooses f or g for some of the lemma's function letters, and leaves the others to the goal.
+fn with_some_functions(take citation: Citation, edit rng: random.Rng) -> Citation {
+  for own in function_letters.as_themselves(citation.theorem.statement) {
+    if ["f", "g"].get(rng.below(3)) is some(stands_for) {
+      citation.functions.push(Renaming { ..own, stands_for })
+    }
+  }
+
+  citation
 }
 
 // It's one of the goal's, or else one that may be another branch's or nobody's.
@@ -147,6 +160,20 @@ pub fn sample_lemmas() -> List<Lemma> {
       :on_assumption(:forall_elim, 0),
       :on_assumption(:and_elim, 1),
       by(2),
+    ]),
+    lemma("congruence", "a = b |- f(a) = f(b)", [
+      replacing(0, none, [[0, 0]]),
+      :on_goal(:equals_intro),
+    ]),
+    lemma("images", "forall x y R(x, h(y)) |- R(g(a), h(f(b)))", [
+      :on_assumption(:forall_elim, 0),
+      :on_assumption(:forall_elim, 1),
+      by(2),
+    ]),
+    lemma("instance", "forall x P(x) -> P(f(a))", [
+      :on_goal(:implies_intro),
+      :on_assumption(:forall_elim, 0),
+      by(1),
     ]),
   ]
 }

@@ -27,13 +27,14 @@ fn wandered(seed: u16) -> Workspace {
   Workspace { editor, title: "proof" }
 }
 
-// Runs the command, takes the first choice of any menu, and answers ⊤ for any letter. Returns
+// Runs the command, takes the first choice of any menu, and answers ⊤ or g for any letter. Returns
 // whether that made a step. If it didn't, the student has to be told why, and nothing may change.
 fn makes_a_step(start: Workspace, command: Command) -> Bool {
   var space = copy start, shelf = Shelf.load("library.json")
   space.run(command, edit shelf)
-  while space.notice.tone != :bad and space.mode is :choosing(_) | :asking(:next_letter(_)) {
-    space.typed = "true"
+  while space.notice.tone != :bad
+      and space.mode is :choosing(_) | :asking(:next_letter(_) | :next_function(_, _)) {
+    space.typed = if space.mode is :asking(:next_function(_, _)) { "g" } else { "true" }
     space.run(:answer, edit shelf)
   }
 
