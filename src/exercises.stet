@@ -38,4 +38,16 @@ pub const all: List<Exercise> = [
   },
   Exercise { name: "the barber", source: "~exists x forall y. Shaves(x, y) <-> ~Shaves(y, y)" },
   Exercise { name: "the drinker", source: "exists x. Drinks(x) -> forall y Drinks(y)" },
+  Exercise { name: "symmetry", source: "a = b |- b = a" },
+  Exercise { name: "transitivity", source: "a = b, b = c |- a = c" },
+  Exercise { name: "telling apart", source: "P(a), ~P(b) |- a != b" },
+  Exercise { name: "one point", source: "P(a) <-> exists x. x = a & P(x)" },
+  Exercise {
+    name: "at most one",
+    source: "exists x forall y. P(y) <-> y = x |- forall x y. P(x) & P(y) -> x = y",
+  },
+  Exercise {
+    name: "left and right units",
+    source: "forall x m(l, x) = x, forall x m(x, r) = x |- l = r",
+  },
 ]

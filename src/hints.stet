@@ -5,8 +5,10 @@ import ./keymap
 import ./moves { Goal, Move }
 import ./printer { show }
 import ./proof { Proof }
+import ./replacements
 import ./search
 import ./substitution { is_same }
+import ./symbols { Symbols }
 
 // A Text describes a countermodel.
 pub type Hint = try_move(Move) | false_claim(Text) | dead_end(Text) | detour | nothing_found
@@ -30,7 +32,7 @@ pub fn hint(work: Proof, id: Size) -> Hint {
   :try_move(search.first_move(goal, others, work.symbols, backward) else return :detour)
 }
 
-pub fn Hint.advice(self, goal: Goal) -> Text {
+pub fn Hint.advice(self, goal: Goal, symbols: Symbols) -> Text {
   match self {
     :try_move(:on_goal(:contradiction)) =>
       "Try RAA (press {keymap.goal_key(:contradiction)}): suppose that the goal is false."
@@ -38,6 +40,13 @@ pub fn Hint.advice(self, goal: Goal) -> Text {
     :try_move(:on_assumption(rule, position)) => {
       verb = if rule == :assumption { "matching the goal with" } else { "{rule.label} on" }
       "Try {verb} assumption {position + 1}, {show(goal.assumptions[position])} (press {keymap.assumption_key_name(rule)})."
+    }
+    :try_move(:replace(use)) => {
+      choices = replacements.choices(goal, symbols)
+      choice = choices.first_where(own => own.move is :replace(listed) and listed == use)
+        else panic("it's on offer")
+      which = if choices.size > 1 { " It's choice {choice.number}." } else { "" }
+      "Try =E with assumption {use.equation + 1}, {show(goal.assumptions[use.equation])}, to get {choice.text} (press {keymap.replace_key}).{which}"
     }
     :try_move(_) => panic("the search only uses rules")
     :false_claim(world) => "The claim itself can't be proved. It fails {world}."
@@ -58,10 +67,13 @@ fn moves_that_lead_back(work: Proof, id: Size) -> List<Move> {
     at = parent
   }
 
-  moves.offers(goal, work.symbols).filter(move => {
+  offered = moves.offers(goal, work.symbols)
+    + replacements.offers(goal, work.symbols).map(use => Move.replace(use))
+  offered.filter(move => {
     step = moves.attempt(move, goal, work.symbols) catch _ { panic("it's on offer") }
     step.subgoals.any(left => {
-      left.assumes.is_empty() and above.any(formula => is_same(formula, left.conclusion))
+      left.assumes.is_empty()
+        and above.any(formula => is_same(step.symbols.fill(formula), left.conclusion))
     })
   })
 }

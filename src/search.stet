@@ -5,6 +5,8 @@
 import ./formula { Formula }
 import ./kernel { Rule, Subgoal }
 import ./moves { AssumptionRule, Goal, Move }
+import ./places
+import ./replacements
 import ./substitution { instantiate, is_same }
 import ./symbols { Symbols }
 
@@ -49,7 +51,8 @@ fn Search.solve(edit self, task: Task, rest: [Task], symbols: Symbols) -> Move? 
     names: copy task.goal.names,
   }
 
-  @work += weight(goal.conclusion) + goal.assumptions.sum(formula => weight(formula)) + rest.size
+  size = weight(goal.conclusion) + goal.assumptions.sum(formula => weight(formula))
+  @work += size + rest.size
   if @work > most_work { fail OutOfTime {} }
 
   // How a goal without unknowns is proved can't matter to the rest, so one proof of it is enough.
@@ -60,6 +63,9 @@ fn Search.solve(edit self, task: Task, rest: [Task], symbols: Symbols) -> Move? 
 
   for (move, cost) in candidates(goal, task.is_focused) {
     if cost > task.guesses or task.barred.has(move) { continue }
+
+    // One equation can have many places, and trying each goes through all the assumptions.
+    if move is :replace(_) { @work += size }
     step = moves.attempt(move, goal, symbols) catch _ { continue }
     rule = step.rule else panic("the search settles nothing by hand")
     var tasks = step.subgoals.map(subgoal => subtask(goal, rule, subgoal, task.guesses - cost))
@@ -106,6 +112,10 @@ fn candidates(goal: Goal, is_focused: Bool) -> List<(Move, Int)> {
     if guess_on(formula, goal) is some(rule) {
       guesses.push((:on_assumption(rule, position), cost))
     }
+
+    if formula is :equation(_, _) {
+      guesses.append(rewritings(goal, position).map(move => (move, cost)))
+    }
   }
 
   if is_focused { return matches + guesses }
@@ -124,6 +134,17 @@ fn candidates(goal: Goal, is_focused: Bool) -> List<(Move, Int)> {
   }
 
   matches + guesses
+}
+
+// =E can wait until the goal has been taken apart, and whatever it does to an assumption it can do
+// backward to the goal. A place that's only an unknown is better left to a match.
+fn rewritings(goal: Goal, equation: Size) -> List<Move> {
+  if goal.conclusion is not :atom(_, _) | :equation(_, _) { return [] }
+
+  [false, true]
+    .flat_map(is_reversed => replacements.candidates_in(goal, equation, is_reversed, none))
+    .filter(use => places.term_at(goal.conclusion, use.routes[0]) is not some(:unknown(_)))
+    .map(use => Move.replace(use))
 }
 
 fn guess_on(assumption: Formula, goal: Goal) -> AssumptionRule? {

@@ -1,5 +1,6 @@
 import random
 import system { FakeDisk, FakeLog }
+import ./exercises
 import ./moves { Move }
 import ./samples { proof_after }
 import ./shelf { Shelf }
@@ -349,6 +350,15 @@ test "? gives a hint" {
   expect screen_after("P\r?").contains("The claim itself can't be proved.")
 }
 
+test "? uses both rules of identity, and shows worlds in which = is identity" {
+  expect screen_after("a = b, P(a) |- P(b)\r?")
+    .contains("Try =E with assumption 1, a = b, to get P(a) (press D). It's choice 2.")
+  expect screen_after("a = b, P(a) |- P(b)\rD2").contains("▸ P(a)  open")
+  expect screen_after("P(a), P(b) |- a = b\r?")
+    .contains("It fails in a world of just #1, #2, where")
+  expect screen_after("exists x y. x != y\r?").contains("It fails in a world of just #1.")
+}
+
 // Each answer leaves any question that was open, so that the keys after it are commands again.
 const any_keys = [
   "a",
@@ -392,7 +402,8 @@ const any_keys = [
 ]
 
 test "no keys cause a panic at any size, or spoil the library" (seed: u8) {
-  var rng = random.new(seed), app = App { shelf: Shelf.load("library.json"), selected: seed % 23 }
+  var rng = random.new(seed)
+  var app = App { shelf: Shelf.load("library.json"), selected: seed % exercises.all.size }
   var session = ui.Session.new((rng.below(100), rng.below(30)))
   session.send_keys("\r")
   for _ in 0..60 {

@@ -126,7 +126,9 @@ fn Workspace.try_to_run(edit self, command: Command, edit shelf: Shelf) {
     }
     :hint => {
       goal = @open_goal()
-      @notice = Notice { text: hints.hint(@proof(), @editor.now.selected).advice(goal) }
+      @notice = Notice {
+        text: hints.hint(@proof(), @editor.now.selected).advice(goal, @proof().symbols),
+      }
     }
     :help => @mode = :reading_help
     :save(then_leave) => @save(then_leave, edit shelf)
