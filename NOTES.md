@@ -44,5 +44,5 @@ None.
 - A formula that's nested 1,000 deep is refused. There's no limit on the size of a term that unknowns build up.
 - A hint never leads back to a goal higher in its branch that had the same assumptions. If that's the only way found, it says to undo.
 - In a hint's world, = is true only of a thing and itself. If the failure depends on an equation, the hint says how many things there are.
-- Hints use =E only on the goal, and say which choice of its menu to take.
+- Hints use =E only on the goal, and say which choice of its menu to take. Where there's an equation, they go on to look for a shorter proof than the first.
 - Hints don't use lemmas. They give up after a fixed amount of search, which usually takes about a second but takes longer with dozens of assumptions. They look for countermodels of up to three things.

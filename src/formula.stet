@@ -87,3 +87,12 @@ pub fn Formula.mentions(self, name: Str) -> Bool {
     :binary(_, left, right) => left.mentions(name) or right.mentions(name)
   }
 }
+
+pub fn Formula.has_equation(self) -> Bool {
+  match self {
+    :equation(_, _) => true
+    :truth(_) | :atom(_, _) => false
+    :negation(body) | :quantified(_, _, body) => body.has_equation()
+    :binary(_, left, right) => left.has_equation() or right.has_equation()
+  }
+}

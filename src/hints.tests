@@ -1,8 +1,9 @@
 import random
 import ./editor { Editor }
 import ./exercises
+import ./instances { Constant, Instance }
 import ./printer { show }
-import ./samples { Sketch, proof_after, some_action }
+import ./samples { Sketch, proof_after, replacing, some_action }
 
 // Returns the last hint, or none if following them finished the proof.
 fn follow_hints(claimed: Str, first_steps: [Move] = []) -> Hint? {
@@ -43,6 +44,29 @@ test "hints finish an exercise that was begun in a roundabout way" {
     :on_goal(:contradiction),
     :on_assumption(:forall_elim, 1),
   ]) is none
+}
+
+// The first proof that's found for each of these settles an equation to one like b = b.
+test "hints don't waste an equation, and then get it again for ever" {
+  set_time_limit(120s)
+  for claimed in [
+    "exists x P(x), forall x y. P(x) & P(y) -> x = y |- exists x forall y. P(y) <-> y = x",
+    "exists x. P(x) & forall y. P(y) -> y = x |- forall x y. P(x) & P(y) -> x = y",
+  ] {
+    expect follow_hints(claimed) is none
+  }
+}
+
+test "hints don't undo the student's =E with another" {
+  expect follow_hints("a = b, P(a) |- P(a)", [replacing(0, none, [[0]])]) is none
+  expect hint(proof_after("a = b |- a = a", [replacing(0, none, [[0], [1]])]), 1)
+    == :try_move(:on_goal(:equals_intro))
+}
+
+test "a hint never calls it false that equals can replace equals" (sketch: Sketch) {
+  instance = Instance { constants: [Constant { name: "a", term: :apply("f", [:name("c")]) }] }
+  claimed = "f(c) = a, {show(sketch.formula())} |- {show(instance.apply(sketch.formula()))}"
+  expect countermodel.find(Proof.new(claimed).statement) is none
 }
 
 test "however an exercise was begun, hints come to an end and never repeat a goal" {

@@ -16,11 +16,15 @@ const most_guesses = 9
 const most_work = 4_000_000
 const most_moves = 1000
 
+// Each move takes some work, so no proof that's found has this many.
+const no_limit = most_work
+
 // A focused goal has just been given a formula by ∀E or →E, and has to use that next. Those rules
 // can always wait until their result is needed, so this loses no proofs.
 data Task { goal: Goal, guesses: Int, is_focused: Bool = false, barred: List<Move> = [] }
 
-type Search { work: Int = 0 }
+// `spare` is how many of its moves the latest proof didn't need.
+type Search { work: Int = 0, spare: Int = 0 }
 data OutOfTime {}
 
 // Returns a move that begins a proof of the goal, and leaves the others provable too. Those are the
@@ -34,16 +38,35 @@ pub fn first_move(goal: Goal, others: [Goal], symbols: Symbols, barred: [Move] =
     fewest = if others.is_empty() { limit } else { 0 }
     for guesses in fewest..=limit {
       task = Task { goal: copy goal, guesses, barred: copy barred }
-      found = search.solve(task, rest, symbols) catch _ { return none }
-      if found is not none { return found }
+      found = search.solve(task, rest, symbols, no_limit) catch _ { return none }
+      move = found else continue
+      if not has_equation(goal) and not others.any(other => has_equation(other)) { return move }
+      return search.shorten(move, Task { ..task, guesses: limit }, rest, symbols)
     }
   }
 
   none
 }
 
-fn Search.solve(edit self, task: Task, rest: [Task], symbols: Symbols) -> Move? {
+// The first proof may get an equation, waste it, as by settling it to b = b, and then get it again.
+// Each hint comes from a new search, so hints would waste it for ever. A shortest proof doesn't.
+fn Search.shorten(edit self, take move: Move, task: Task, rest: [Task], symbols: Symbols) -> Move {
+  var allowed = no_limit
+  loop {
+    allowed -= @spare + 1
+    move = (@solve(task, rest, symbols, allowed) catch _ { none }) else return move
+  }
+}
+
+fn has_equation(goal: Goal) -> Bool {
+  goal.conclusion.has_equation() or goal.assumptions.any(formula => formula.has_equation())
+}
+
+// `allowed` is how many moves it may make, for this goal and the rest together.
+fn Search.solve(edit self, task: Task, rest: [Task], symbols: Symbols, allowed: Int) -> Move? {
   max_depth most_moves
+
+  if allowed <= rest.size { return none }
 
   goal = Goal {
     assumptions: task.goal.assumptions.map(formula => symbols.fill(formula)),
@@ -57,8 +80,8 @@ fn Search.solve(edit self, task: Task, rest: [Task], symbols: Symbols) -> Move? 
 
   // How a goal without unknowns is proved can't matter to the rest, so one proof of it is enough.
   if not rest.is_empty() and goal.unknowns().is_empty() {
-    move = try @solve(task, [], symbols)
-    return if @solve_all(rest, symbols) { move } else { none }
+    move = try @solve(task, [], symbols, allowed - rest.size)
+    return if @solve_all(rest, symbols, @spare + rest.size) { move } else { none }
   }
 
   for (move, cost) in candidates(goal, task.is_focused) {
@@ -72,14 +95,15 @@ fn Search.solve(edit self, task: Task, rest: [Task], symbols: Symbols) -> Move? 
 
     // The focused branch settles unknowns, which narrows the search in the other.
     if rule is :implies_elim(_) { tasks.reverse() }
-    if @solve_all(tasks + rest, step.symbols) { return move }
+    if @solve_all(tasks + rest, step.symbols, allowed - 1) { return move }
   }
 
   none
 }
 
-fn Search.solve_all(edit self, tasks: [Task], symbols: Symbols) -> Bool {
-  tasks.is_empty() or @solve(tasks[0], tasks[1..], symbols) is not none
+fn Search.solve_all(edit self, tasks: [Task], symbols: Symbols, allowed: Int) -> Bool {
+  @spare = allowed
+  tasks.is_empty() or @solve(tasks[0], tasks[1..], symbols, allowed) is not none
 }
 
 fn subtask(parent: Goal, rule: Rule, subgoal: Subgoal, guesses: Int) -> Task {
