@@ -52,6 +52,16 @@ run("both read back", "\x1b[D\rq\x1b[B\r", "Proof: finished")
 endless = "forall x exists y R(x, y), forall x y z. R(x, y) & R(y, z) -> R(x, z) |- exists x R(x, x)"
 run("a hopeless hint", "n" + paste(endless) + "\r?", "No short proof")
 
+# No equation here has a place, so each is tried on every formula whenever the screen is drawn.
+apart = ", ".join(f"a{n} = b{n}" for n in range(size))
+run("many equations", "n" + paste(apart + " |- P(c)") + "\rD", "was found")
+chain = ", ".join(f"a{n} = a{n + 1}" for n in range(size))
+run("a hint on a chain", "n" + paste(f"{chain} |- a0 = a{size}") + "\r?", "No short proof")
+many = "a = b |- R(" + ", ".join(["a"] * size) + ") | true"
+run("many places", "n" + paste(many) + f"\rD{size + 1}rtplaces\r", 'lemma "places"')
+nested = "forall x f(x) = x |- P(" + "f(" * size + "a" + ")" * size + ") | true"
+run("a deep term", "n" + paste(nested) + f"\rFD{size}rtnested\r", 'lemma "nested"')
+
 os.remove("library.json")
 run("one lemma", "\x1b[B\riAa\r\r\r", "saved as the lemma")
 [lemma] = saved()
