@@ -4,6 +4,7 @@ part proofs/calculus
 
 import ./formula { Formula, Term }
 import ./kernel { Derivation, Replacement, Rule, Subgoal }
+import ./places
 import ./syntax {
   Filling, applied, are_alike, filled, filled_all, filled_instance, filled_term, has,
   has_no_variables, instance_has, is_closed, replaced_at, replaces, sequent_has, substituted,
@@ -113,19 +114,25 @@ pub spec fn left_by_replacing(
   assumptions: [Formula],
   goal: Formula,
 ) -> List<Subgoal>? {
+  (was, now) = sides_of(use, assumptions) else return none
+  if not (has_no_variables(was) and has_no_variables(now)) { return none }
+
+  formula = changed_by(use, assumptions, goal) else return none
+  changed = replaced_at(formula, use.routes, was, now) else return none
+  if use.target is none { [to_prove(changed)] } else { [given(changed, goal)] }
+}
+
+// The side of the equation that =E takes out, and the side that it puts in.
+pub spec fn sides_of(use: Replacement, assumptions: [Formula]) -> (Term, Term)? {
   if use.equation >= assumptions.size { return none }
   :equation(s, t) = assumptions[use.equation] else return none
-  if not (has_no_variables(s) and has_no_variables(t)) { return none }
+  if use.is_reversed { (t, s) } else { (s, t) }
+}
 
-  (was, now) = if use.is_reversed { (t, s) } else { (s, t) }
-  if use.target is some(at) {
-    if at >= assumptions.size { return none }
-    changed = replaced_at(assumptions[at], use.routes, was, now) else return none
-    [given(changed, goal)]
-  } else {
-    changed = replaced_at(goal, use.routes, was, now) else return none
-    [to_prove(changed)]
-  }
+// The formula that =E works on.
+pub spec fn changed_by(use: Replacement, assumptions: [Formula], goal: Formula) -> Formula? {
+  at = use.target else return goal
+  if at < assumptions.size { assumptions[at] } else { none }
 }
 
 // The position of the assumption that the rule uses.

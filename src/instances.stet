@@ -86,6 +86,16 @@ fn Instance.apply_to_term(self, term: Term) -> Term {
       constant.term
     }
     :apply(function, arguments) => {
+      prove every place: Place {
+        meant(reinterpreted(place.world, self).renamings, function, arguments.size) == meant(
+          place.world.renamings,
+          syntax.function_for(function, arguments.size, @functions),
+          arguments.size,
+        )
+      } by {
+        first_renaming_wins(function, arguments.size, @functions, place.world)
+      }
+
       renaming =
         @functions.first_where(own => own.letter == function and own.arity == arguments.size)
       :apply(
@@ -142,4 +152,11 @@ proof fn first_naming_wins(name: Text, constants: [Constant], world: World) {
   claim named(namings(constants, world) + world.names, name) == thing_for(name, constants, world)
 
   if constants.size > 0 { first_naming_wins(name, constants[1..], world) }
+}
+
+proof fn first_renaming_wins(letter: Text, arity: Int, functions: [Renaming], world: World) {
+  claim meant(renamings(functions, world) + world.renamings, letter, arity)
+    == meant(world.renamings, syntax.function_for(letter, arity, functions), arity)
+
+  if functions.size > 0 { first_renaming_wins(letter, arity, functions[1..], world) }
 }

@@ -232,15 +232,20 @@ fn exists_elim(from: Size, name: Text, assumptions: [Formula], goal: Formula) ->
 // What's true of a thing is true of it under another name.
 fn equals_elim(replacement: Replacement, assumptions: [Formula], goal: Formula) -> List<Subgoal>? {
   claim if result is some(left) and all_follow(assumptions, left) { follows(assumptions, goal) }
+  claim result == calculus.left_by_replacing(replacement, assumptions, goal)
 
   (was, now) = try replacement.sides(assumptions)
   if not uses_only_outer(was, 0) or not uses_only_outer(now, 0) { return none }
 
-  if replacement.target is some(at) {
-    [assume(try places.replace_at(try assumptions.get(at), replacement.routes, was, now), goal)]
-  } else {
-    [show(try places.replace_at(goal, replacement.routes, was, now))]
+  formula = if replacement.target is some(at) { try assumptions.get(at) } else { goal }
+  changed = try places.replace_at(formula, replacement.routes, was, now)
+  prove every world: World {
+    if holds_all(assumptions, world) { holds(changed, world, []) == holds(formula, world, []) }
+  } by {
+    places.keeps_meaning(formula, replacement.routes, was, now, world)
   }
+
+  [if replacement.target is none { show(changed) } else { assume(changed, goal) }]
 }
 
 // An instance of a theorem proves its conclusion, and leaves its assumptions to prove.

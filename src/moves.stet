@@ -13,7 +13,7 @@ import ./printer { describe, show }
 import ./refusal { refuse }
 import ./substitution { is_same, uses_only_outer }
 import ./symbols { Symbols }
-import ./syntax { Filling, filled, has, unifies }
+import ./syntax { Filling, filled, filled_all, filled_term, has, has_no_variables, unifies }
 
 pub table GoalRule | label: Str | needs: Str {
   true_intro       | "⊤I"       | "⊤"

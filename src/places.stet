@@ -1,7 +1,10 @@
 // The places where terms stand in a formula, and putting other terms there.
+part proofs/places
+
 import ./formula { Formula, Term }
+import ./meaning { World, holds, value, values, population }
 import ./substitution { uses_only_outer }
-import ./syntax { Filling, filled_term, has_no_variables }
+import ./syntax { Filling, filled, filled_term, has, has_no_variables, replaced_at, term_has }
 
 // The way to a place from the top of a formula. It says which part to go into at each binary
 // connective, predicate, equation and function, counting from 0.

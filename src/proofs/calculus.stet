@@ -27,6 +27,35 @@ pub proof fn leaves_of_subgoals(rule: Rule, assumptions: [Formula], goal: Formul
       }
     }
   }
+
+  if rule is :equals_elim(use)
+      and sides_of(use, assumptions) is some((was, now))
+      and changed_by(use, assumptions, goal) is some(formula) {
+    places.keeps_leaves(formula, use.routes, was, now, leaf)
+  }
+}
+
+proof fn replacing_survives(
+  use: Replacement,
+  assumptions: [Formula],
+  goal: Formula,
+  filling: Filling,
+) {
+  require is_closed(filling)
+  claim if left_by_replacing(use, assumptions, goal) is some(left) {
+    are_filled(
+      left_by_replacing(use, filled_all(assumptions, filling), filled(goal, filling)),
+      left,
+      filling,
+    )
+  }
+
+  if sides_of(use, assumptions) is some((was, now))
+      and changed_by(use, assumptions, goal) is some(formula) {
+    syntax.gains_no_variables(was, filling)
+    syntax.gains_no_variables(now, filling)
+    places.survives_filling(formula, use.routes, was, now, filling)
+  }
 }
 
 proof fn proving_survives(rule: Rule, goal: Formula, filling: Filling) {
@@ -63,6 +92,7 @@ pub proof fn survives_filling(rule: Rule, assumptions: [Formula], goal: Formula,
   }
 
   proving_survives(rule, goal, filling)
+  if rule is :equals_elim(use) { replacing_survives(use, assumptions, goal, filling) }
   if cited(rule) is some(from) and from < assumptions.size {
     using_survives(rule, assumptions[from], goal, filling)
   }

@@ -53,8 +53,16 @@ spec fn has_candidates(moves: [Move], rule: AssumptionRule, goal: Goal, count: I
   }
 }
 
+spec fn assumptions_for(rule: Rule, goal: Goal, symbols: Symbols) -> [Formula] {
+  if rule is :equals_elim(_) {
+    filled_all(goal.assumptions, symbols.filling)
+  } else {
+    goal.assumptions
+  }
+}
+
 spec fn conclusion_for(rule: Rule, goal: Goal, symbols: Symbols) -> Formula {
-  if rule is :lemma(_, _) | :equals_intro {
+  if rule is :lemma(_, _) | :equals_intro | :equals_elim(_) {
     filled(goal.conclusion, symbols.filling)
   } else {
     goal.conclusion
@@ -69,7 +77,8 @@ proof fn step_is_right(
   symbols: Symbols,
 ) {
   require symbols.continues(before)
-  require left_by(rule, goal.assumptions, conclusion_for(rule, goal, symbols)) == some(subgoals)
+  require left_by(rule, assumptions_for(rule, goal, symbols), conclusion_for(rule, goal, symbols))
+    == some(subgoals)
   require if arbitrary_in(rule) is some(name) {
     symbols.is_arbitrary(name) and not before.is_arbitrary(name)
   }
@@ -81,7 +90,13 @@ proof fn step_is_right(
       }
     }
   } by {
-    subgoals_keep_scope(symbols, name, rule, goal.assumptions, conclusion_for(rule, goal, symbols))
+    subgoals_keep_scope(
+      symbols,
+      name,
+      rule,
+      assumptions_for(rule, goal, symbols),
+      conclusion_for(rule, goal, symbols),
+    )
   }
 
   claim every filling: Filling {
@@ -89,6 +104,11 @@ proof fn step_is_right(
       is_step(rule, goal.assumptions, goal.conclusion, subgoals, filling)
     }
   } by {
-    calculus.survives_filling(rule, goal.assumptions, conclusion_for(rule, goal, symbols), filling)
+    calculus.survives_filling(
+      rule,
+      assumptions_for(rule, goal, symbols),
+      conclusion_for(rule, goal, symbols),
+      filling,
+    )
   }
 }

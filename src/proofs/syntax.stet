@@ -30,6 +30,15 @@ pub proof fn leaves_of_filled(formula: Formula, filling: Filling, leaf: Term) {
   }
 }
 
+pub proof fn gains_no_variables(term: Term, filling: Filling) {
+  require is_closed(filling)
+  claim has_no_variables(filled_term(term, filling)) == has_no_variables(term)
+
+  prove every level: Size {
+    term_has(filled_term(term, filling), :bound(level)) == term_has(term, :bound(level))
+  }
+}
+
 pub proof fn leaves_of_substituted_term(body: Term, terms: [Term], depth: Size, leaf: Term) {
   about term_has(substituted_term(body, terms, depth), leaf)
   claim if term_has(substituted_term(body, terms, depth), leaf) and leaf is not :bound(_) {
