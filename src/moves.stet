@@ -134,6 +134,19 @@ pub fn attempt(move: Move, goal: Goal, before: Symbols) -> Step {
     }
   }
 
+  // =E is made at the places that were chosen. At one place, it's accepted exactly when the
+  // unknowns can be settled to make the side match.
+  claim if succeeds and move is :replace(use) { result.rule == some(:equals_elim(use)) }
+  claim if move is :replace(use) and use.routes.size == 1 {
+    if succeeds {
+      goal.has_place(use, result.symbols.filling)
+    } else {
+      every filling: Filling {
+        not (before.permits(filling) and goal.has_place(use, filling))
+      }
+    }
+  }
+
   // A lemma that has all its answers is accepted exactly when it matches.
   claim if move is :lemma(citation)
       and citation.answers.size == citation.open_letters().size
@@ -195,8 +208,9 @@ pub fn attempt(move: Move, goal: Goal, before: Symbols) -> Step {
   // Of the other rules, only these can have settled any of the goal's unknowns.
   found = if rule is :lemma(_, _) | :equals_intro {
     kernel.subgoals(rule, goal.assumptions, symbols.fill(goal.conclusion))
-  } else if rule is :equals_elim(_) {
+  } else if rule is :equals_elim(use) {
     assumptions = goal.assumptions.map(formula => symbols.fill(formula))
+    proof place_is_accepted(use, goal, symbols.filling)
     kernel.subgoals(rule, assumptions, symbols.fill(goal.conclusion))
   } else {
     kernel.subgoals(rule, goal.assumptions, goal.conclusion)
@@ -440,6 +454,20 @@ pub spec fn Goal.is_closed_by(self, position: Size, filling: Filling) -> Bool {
 
 pub spec fn Goal.has_same_sides(self, filling: Filling) -> Bool {
   filled(@conclusion, filling) is :equation(left, right) and left == right
+}
+
+// Whether the filling makes the equation's side the same as the term in the first place, which is
+// in another formula and holds no quantifier's variable.
+pub spec fn Goal.has_place(self, use: Replacement, filling: Filling) -> Bool {
+  use.target != some(use.equation)
+    and use.routes.size > 0
+    and calculus.sides_of(use, @assumptions) is some((was, now))
+    and calculus.changed_by(use, @assumptions, @conclusion) is some(formula)
+    and syntax.term_at(formula, use.routes[0]) is some(term)
+    and has_no_variables(was)
+    and has_no_variables(now)
+    and has_no_variables(term)
+    and filled_term(was, filling) == filled_term(term, filling)
 }
 
 // Whether the arbitrary name isn't one of the goal's, isn't in its formulas, and can't get there.

@@ -75,6 +75,24 @@ fn term_among(terms: [Term], route: [Size]) -> Term? {
 pub fn replace_at(formula: Formula, routes: [Route], was: Term, now: Term) -> Formula? {
   claim result == syntax.replaced_at(formula, routes, was, now)
 
+  // Every term is as it was, unless it's in or around one of those places.
+  claim every other: Route {
+    if result is some(changed) and every route in routes { are_apart(route, other) } {
+      syntax.term_at(changed, other) == syntax.term_at(formula, other)
+    }
+  } by {
+    keeps_others(formula, routes, was, now, other)
+  }
+
+  // If neither term holds a variable, then none is captured, and none is freed or lost.
+  claim every level: Size {
+    if result is some(changed) and has_no_variables(was) and has_no_variables(now) {
+      has(changed, :bound(level)) == has(formula, :bound(level))
+    }
+  } by {
+    keeps_leaves(formula, routes, was, now, :bound(level))
+  }
+
   var changed = copy formula
   for done, route in routes {
     invariant syntax.replaced_at(changed, routes[done..], was, now)
@@ -119,4 +137,13 @@ fn put_among(take terms: List<Term>, route: [Size], take now: Term) -> List<Term
   }
 
   terms
+}
+
+// Whether the routes part ways, so that neither place is inside the other.
+pub spec fn are_apart(first: [Size], second: [Size]) -> Bool {
+  decreases first.size
+
+  first.size > 0
+    and second.size > 0
+    and (first[0] != second[0] or are_apart(first[1..], second[1..]))
 }

@@ -112,3 +112,32 @@ proof fn step_is_right(
     )
   }
 }
+
+proof fn place_is_accepted(use: Replacement, goal: Goal, filling: Filling) {
+  require syntax.is_closed(filling)
+  claim if use.routes.size == 1 and goal.has_place(use, filling) {
+    calculus.left_by_replacing(
+      use,
+      filled_all(goal.assumptions, filling),
+      filled(goal.conclusion, filling),
+    ) is not none
+  }
+
+  claim if calculus.left_by_replacing(
+    use,
+    filled_all(goal.assumptions, filling),
+    filled(goal.conclusion, filling),
+  ) is not none and calculus.sides_of(use, goal.assumptions) is some((was, now)) {
+    has_no_variables(was) and has_no_variables(now)
+  }
+
+  if calculus.sides_of(use, goal.assumptions) is some((was, now)) {
+    syntax.gains_no_variables(was, filling)
+    syntax.gains_no_variables(now, filling)
+    if use.routes.size == 1
+        and calculus.changed_by(use, goal.assumptions, goal.conclusion) is some(formula)
+        and syntax.term_at(formula, use.routes[0]) is some(term) {
+      places.formula_keeps_place(formula, use.routes[0], term, now, filling)
+    }
+  }
+}

@@ -128,6 +128,55 @@ pub proof fn keeps_leaves(formula: Formula, routes: [Route], was: Term, now: Ter
   }
 }
 
+proof fn terms_keep_others(terms: [Term], route: [Size], now: Term, other: [Size]) {
+  require are_apart(route, other)
+  decreases route.size
+  claim syntax.term_among(syntax.put_among(terms, route, now), other)
+    == syntax.term_among(terms, other)
+
+  if route[0] == other[0] and route[0] < terms.size and terms[route[0]] is :apply(_, arguments) {
+    terms_keep_others(arguments, route[1..], now, other[1..])
+  }
+}
+
+proof fn formula_keeps_others(formula: Formula, route: [Size], now: Term, other: [Size]) {
+  require are_apart(route, other), syntax.term_at(formula, route) is not none
+  claim syntax.term_at(syntax.put(formula, route, now), other) == syntax.term_at(formula, other)
+
+  match formula {
+    :truth(_) => {}
+    :atom(_, arguments) => terms_keep_others(arguments, route, now, other)
+    :equation(left, right) => {
+      terms_keep_others([left, right], route, now, other)
+      sides = syntax.put_among([left, right], route, now)
+      prove sides == [sides[0], sides[1]]
+    }
+    :negation(body) | :quantified(_, _, body) => formula_keeps_others(body, route, now, other)
+    :binary(_, left, right) => if route[0] == other[0] {
+      if route[0] == 0 {
+        formula_keeps_others(left, route[1..], now, other[1..])
+      } else {
+        formula_keeps_others(right, route[1..], now, other[1..])
+      }
+    }
+  }
+}
+
+proof fn keeps_others(formula: Formula, routes: [Route], was: Term, now: Term, other: [Size]) {
+  decreases routes.size
+  claim if replaced_at(formula, routes, was, now) is some(changed)
+      and every route in routes { are_apart(route, other) } {
+    syntax.term_at(changed, other) == syntax.term_at(formula, other)
+  }
+
+  if routes.size > 0
+      and are_apart(routes[0], other)
+      and syntax.term_at(formula, routes[0]) == some(was) {
+    formula_keeps_others(formula, routes[0], now, other)
+    keeps_others(syntax.put(formula, routes[0], now), routes[1..], was, now, other)
+  }
+}
+
 spec fn filled_terms(terms: [Term], filling: Filling) -> [Term] {
   terms.map(term => filled_term(term, filling))
 }
