@@ -15,6 +15,10 @@ pub data Place { route: Route, term: Term }
 // Returns the places whose terms look as if the side could match them, from left to right. A term
 // that holds a quantifier's variable isn't a place. `above` is the route to the formula.
 pub fn like(side: Term, formula: Formula, above: [Size] = []) -> List<Place> {
+  claim every route: Route {
+    if could_match(side, syntax.term_at(formula, route)) { has_route(result, above + route) }
+  }
+
   match formula {
     :truth(_) => []
     :atom(_, arguments) => like_among(side, arguments, above)
@@ -25,8 +29,18 @@ pub fn like(side: Term, formula: Formula, above: [Size] = []) -> List<Place> {
 }
 
 fn like_among(side: Term, terms: [Term], above: [Size]) -> List<Place> {
+  claim every route: Route {
+    if could_match(side, syntax.term_among(terms, route)) { has_route(result, above + route) }
+  }
+
   var found = List<Place>()
   for at, term in terms {
+    invariant every route: Route {
+      if could_match(side, syntax.term_among(terms, route)) and route[0] < at {
+        has_route(found, above + route)
+      }
+    }
+
     if has_same_head(side, term) and uses_only_outer(term, 0) {
       found.push(Place { route: above + [at], term })
     }
@@ -38,6 +52,10 @@ fn like_among(side: Term, terms: [Term], above: [Size]) -> List<Place> {
 }
 
 fn has_same_head(first: Term, second: Term) -> Bool {
+  claim every filling: Filling {
+    if filled_term(first, filling) == filled_term(second, filling) { result }
+  }
+
   match (first, second) {
     (:unknown(_), _) | (_, :unknown(_)) => true
     (:apply(f, _), :apply(g, _)) => f == g
@@ -146,4 +164,15 @@ pub spec fn are_apart(first: [Size], second: [Size]) -> Bool {
   first.size > 0
     and second.size > 0
     and (first[0] != second[0] or are_apart(first[1..], second[1..]))
+}
+
+// Whether there's a term with no variables, which some filling makes the same as the side.
+pub spec fn could_match(side: Term, found: Term?) -> Bool {
+  found is some(term)
+    and has_no_variables(term)
+    and any filling: Filling { filled_term(side, filling) == filled_term(term, filling) }
+}
+
+pub spec fn has_route(found: [Place], route: [Size]) -> Bool {
+  any place in found { place.route == route }
 }
