@@ -151,7 +151,9 @@ fn Parser.is_at_equation(self) -> Bool {
   is_at_sign(ahead)
 }
 
+// Someone who types => means an arrow.
 fn is_at_sign(take ahead: Scanner) -> Bool {
+  if ahead.eat_token("=>") { return false }
   ahead.eat_token("=") or unequal_signs.any(sign => ahead.eat_token(sign))
 }
 

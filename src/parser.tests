@@ -56,6 +56,7 @@ test "an equation can stand wherever a predicate can" {
 test "a wrong equation is refused with a reason" {
   expect read_back("a = b = c") == "An equation has just two sides. Join two equations with &."
   expect read_back("P = Q").starts_with("= goes between terms")
+  expect read_back("P => Q") == `Expected a connective or the end at "=> Q".`
   expect read_back("a") == `Expected a formula, such as P or R(a, b), at "a".`
   expect read_back("a = P") == `Expected a term in lower case, such as a or f(x), at "P".`
   expect read_back("f(a b) = c") == `Expected a comma or ) at "b) = c".`
