@@ -54,6 +54,20 @@ test "saving it again changes none of its proofs" {
     == json.decode_saved<Records>(library)
 }
 
+test "a proof that has just been opened has no steps but those that were saved" {
+  library = Library.from_json(each(first_library, second_library))
+  for entry in library.entries {
+    expect saved_steps(library.open(entry.record).now.proof.value) == entry.record.steps
+  }
+}
+
+test "a step follows its lemma to a new name, and keeps its function letters" {
+  functions: List<Renaming> = [Renaming { letter: "f", arity: 1, stands_for: "g" }]
+  step = SavedStep { goal: 0, move: :general_lemma("total", 0, [], functions) }
+  expect step.renaming(Map.of_pairs([("total", "total'")])).move
+    == :general_lemma("total'", 0, [], functions)
+}
+
 test "they use every rule" {
   proofs = json.decode_saved<Records>(first_library).proofs
     + json.decode_saved<Records>(second_library).proofs
