@@ -1,12 +1,12 @@
 # deduce
 
-A full-screen editor for natural deduction proofs in classical first-order logic. You work backward from a claim, one key for each rule. The proof grows as a tree, with the assumptions in scope beside it. Finished proofs become lemmas for later ones, and unfinished ones can be saved.
+A full-screen editor for natural deduction proofs in classical first-order logic with identity. You work backward from a claim, one key for each rule. The proof grows as a tree, with the assumptions in scope beside it. Finished proofs become lemmas for later ones, and unfinished ones can be saved.
 
     stet build
     tmp/main                # keeps your proofs in ~/.local/share/deduce/library.json, or under $XDG_DATA_HOME
     tmp/main course.json    # or in a file of your choice
 
-It opens on 23 exercises. Try "and commutes": press Down and Enter, then `i`, `A`, `a`, Enter, Enter, and Enter once more to save it as a lemma.
+It opens on 29 exercises. Try "and commutes": press Down and Enter, then `i`, `A`, `a`, Enter, Enter, and Enter once more to save it as a lemma.
 
     ▸ P ∧ Q → Q ∧ P  by →I
     └ 1. P ∧ Q
@@ -25,35 +25,40 @@ Press `n` on the first screen to type a claim of your own. It's shown back to yo
 | `~P`, `P & Q`, `P \| Q`, `P -> Q`, `P <-> Q` | the connectives, tightest first. They group to the right |
 | `true`, `false` | ⊤ and ⊥ |
 | `R(a, f(x))` | a predicate, which starts with a capital, and terms, which are in lower case |
+| `f(a) = b`, `a != b` | an equation between any two terms, and its negation |
 | `forall x. P(x) -> Q(x)` | a quantifier whose scope runs as far right as it can |
 | `exists x P(x) -> Q` | one with no dot, which covers just `P(x)` |
 | `P, P -> Q \|- Q` | premises and a conclusion |
 
-`not`, `and`, `or` and the symbols `¬ ∧ ∨ → ↔ ∀ ∃ ⊤ ⊥ ⊢` work too.
+`not`, `and`, `or` and the symbols `¬ ∧ ∨ → ↔ ∀ ∃ ⊤ ⊥ ≠ ⊢` work too.
 
 ## Keys
 The rules that fit the selected goal are listed below the proof, and `k` explains every key.
 
-| | ∧ | ∨ | → | ↔ | ¬ | ∀ | ∃ | ⊤ | ⊥ |
-|-|-|-|-|-|-|-|-|-|-|
-| Prove it | `a` | `l` `r` | `i` | `b` | `n` | `f` | `e` | `t` | |
-| Use an assumption | `A` | `O` | `I` | `B` | `N` | `F` | `E` | | `X` |
+| | ∧ | ∨ | → | ↔ | ¬ | ∀ | ∃ | ⊤ | ⊥ | = |
+|-|-|-|-|-|-|-|-|-|-|-|
+| Prove it | `a` | `l` `r` | `i` | `b` | `n` | `f` | `e` | `t` | | `d` |
+| Use an assumption | `A` | `O` | `I` | `B` | `N` | `F` | `E` | | `X` | `D` |
 
 - Enter closes a goal with an assumption, `c` argues by contradiction, and `h` proves a formula of your choice first.
 - ∃I and ∀E leave their term unknown, as `?1`. A later match settles it everywhere, or `=` does so by hand.
-- `L` uses a lemma, with any formulas for its letters and any terms for its constants.
+- `d` closes an equation whose sides match. `D` puts one side of an equation in place of the other, in the goal or in a copy of another assumption, and lists the results to choose from. Nothing else turns an equation round.
+- `L` uses a lemma, with any formulas for its predicate letters, any function letters for its own, and any terms for its constants. Its `=` stands only for `=`.
 - `?` suggests the next step of a proof that it has found, or shows a small world in which your goal is false.
 - Tab goes to the next open goal, `u` undoes, `U` redoes, `s` saves and `q` goes back.
 
+There's no limit on the size of a term. Each unknown that's settled can double one, so a contrived claim of a few hundred characters can exhaust memory, and unsaved steps are then lost.
+
 ## What's proved
-- **A proof that's called finished has a claim that's true in every finite world,** and so does every lemma. A small kernel checks each proof when its last goal closes, and when it's loaded. So no assumption out of scope, captured variable or escaped name can make a claim with a finite counterexample pass, in a lemma's use either. For infinite worlds, what's proved is that the kernel accepts exactly the derivations that follow the rules in src/calculus.stet. That those rules are sound there is taken on trust.
-- **Substitution never captures.** Putting terms into a formula, or formulas into a lemma, keeps its meaning.
+- **A proof that's called finished has a claim that's true in every finite world,** with `=` read as identity, and so does every lemma. A small kernel checks each proof when its last goal closes, and when it's loaded. So no assumption out of scope, captured variable or escaped name can make a claim with a finite counterexample pass, in a lemma's use either. For infinite worlds, what's proved is that the kernel accepts exactly the derivations that follow the rules in src/calculus.stet. That those rules are sound there is taken on trust.
+- **Substitution never captures.** Putting terms into a formula, or formulas and function letters into a lemma, keeps its meaning.
+- **Replacing equals** puts the other side in just the places that the step names, and leaves every term apart from those as it was. It captures and frees no variable. At a single place, it's accepted exactly when the side can match the term there, and that term holds no quantifier's variable.
 - **Assumptions stay in their branch,** finished or not. A goal has exactly the assumptions that were made on the way to it, a rule can use no other, and a step gives none to any goal but its own subgoals.
-- **An arbitrary name never escapes.** It's new, it's in no goal outside its branch, and no unknown there can come to hold it. An unknown never holds a quantifier's variable either.
+- **An arbitrary name never escapes.** It's new, it's in no goal outside its branch, and no unknown there can come to hold it, through an equation or otherwise. An unknown never holds a quantifier's variable either.
 - **Unification** makes the two formulas the same, and what was settled stays settled. It's refused only if no terms that the unknowns may stand for would do, and it settles no more than it has to.
 - **Every step follows its rule,** and still does however its unknowns are settled later. So the kernel accepts every proof whose last goal closes.
-- **The rules on offer are exactly those that are accepted** at that goal: each whose formula has the right form, and each assumption that unifies with the goal.
-- **A lemma is marked as fitting** exactly when the editor can match it to the goal, and every reading that it can match is listed. A match really concludes the goal. A lemma that asks for no letters is accepted exactly when it's marked.
+- **The rules on offer are exactly those that are accepted** at that goal: each whose formula has the right form, each assumption that unifies with the goal, and =I if the sides unify. Each use of =E on offer is accepted, and no single place is left out.
+- **A lemma is marked as fitting** exactly when the editor can match it to the goal, and every reading that it can match is listed. A match really concludes the goal. A lemma that asks for no predicate or function letters is accepted exactly when it's marked.
 - **Undo** brings back exactly the version from before the step, with all its branches and unknowns, and redo reverses that. A refused move changes nothing.
 - Adding a proof to the library drops no lemma, and no draft but the one that it continues. Deleting one drops no other.
 
@@ -61,7 +66,8 @@ These proofs are about the proof and the library in memory, and stop short of th
 
 ## What's only tested
 - That the claim which is proved is the one you typed and see: reading, printing, the screen and its keys. That includes which rule a key stands for, which choice a menu's number stands for, and that `h` and `=` use just what you typed.
-- That the editor finds a lemma's match where there is one, and that a marked lemma works once you've given its letters.
-- The wording of refusals, and hints. Following the hints finishes every exercise from its first step. After other steps they may give up, and they're tested not to go in circles.
-- That saved work comes back as it was, including a library from the first build that has every kind of move.
+- That =E's menu shows the result that you then get, and that it offers to replace a term in all its places at once.
+- That the editor finds a lemma's match where there is one, that it asks for just the function letters which the goal doesn't decide, and that a marked lemma works once you've given its letters.
+- The wording of refusals, and hints, including that a hint never calls a valid claim false. Following the hints finishes every exercise from its first step. After other steps they may give up, and they're tested not to go in circles on the exercises.
+- That saved work comes back as it was, including libraries from earlier builds that between them have every kind of move.
 - The file: several windows at once, a lemma that another window deletes, that `s` says "saved" only of what's in the file, crashes, and rescuing work after Ctrl-C or a signal.
