@@ -69,5 +69,5 @@ These proofs are about the proof and the library in memory, and stop short of th
 - That =E's menu shows the result that you then get, and that it offers to replace a term in all its places at once.
 - That the editor finds a lemma's match where there is one, that it asks for just the function letters which the goal doesn't decide, and that a marked lemma works once you've given its letters.
 - The wording of refusals, and hints, including that a hint never calls a valid claim false. Following the hints finishes every exercise from its first step. After other steps they may give up, and they're tested not to go in circles on the exercises.
-- That saved work comes back as it was, including libraries from earlier builds that between them have every kind of move.
+- That saved work comes back as it was, including a library from the first build, and a second with the kinds of move that came later.
 - The file: several windows at once, a lemma that another window deletes, that `s` says "saved" only of what's in the file, crashes, and rescuing work after Ctrl-C or a signal.

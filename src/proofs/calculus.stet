@@ -52,8 +52,10 @@ proof fn replacing_survives(
 
   if sides_of(use, assumptions) is some((was, now))
       and changed_by(use, assumptions, goal) is some(formula) {
+    // Both sides are still free of variables.
     syntax.gains_no_variables(was, filling)
     syntax.gains_no_variables(now, filling)
+
     places.survives_filling(formula, use.routes, was, now, filling)
   }
 }

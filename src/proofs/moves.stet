@@ -132,8 +132,10 @@ proof fn place_is_accepted(use: Replacement, goal: Goal, filling: Filling) {
   }
 
   if calculus.sides_of(use, goal.assumptions) is some((was, now)) {
+    // Filling in doesn't change whether either side has a variable.
     syntax.gains_no_variables(was, filling)
     syntax.gains_no_variables(now, filling)
+
     if use.routes.size == 1
         and calculus.changed_by(use, goal.assumptions, goal.conclusion) is some(formula)
         and syntax.term_at(formula, use.routes[0]) is some(term) {

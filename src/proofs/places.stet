@@ -32,17 +32,14 @@ proof fn formula_keeps_meaning(
   require value(was, world, []) == value(now, world, [])
   claim holds(syntax.put(formula, route, now), world, picked) == holds(formula, world, picked)
 
+  // Neither term has a variable, so they're the same thing under any quantifiers.
   meaning.ignores_inner_variables(was, world, [], picked)
   meaning.ignores_inner_variables(now, world, [], picked)
+
   match formula {
     :truth(_) => {}
     :atom(_, arguments) => terms_keep_values(arguments, route, was, now, world, picked)
-    :equation(left, right) => {
-      terms_keep_values([left, right], route, was, now, world, picked)
-      sides = syntax.put_among([left, right], route, now)
-      prove values(sides, world, picked)[0] == value(sides[0], world, picked)
-      prove values(sides, world, picked)[1] == value(sides[1], world, picked)
-    }
+    :equation(left, right) => terms_keep_values([left, right], route, was, now, world, picked)
     :negation(body) => formula_keeps_meaning(body, route, was, now, world, picked)
     :binary(_, left, right) => if route[0] == 0 {
       formula_keeps_meaning(left, route[1..], was, now, world, picked)
@@ -144,13 +141,8 @@ proof fn formula_keeps_others(formula: Formula, route: [Size], now: Term, other:
   claim syntax.term_at(syntax.put(formula, route, now), other) == syntax.term_at(formula, other)
 
   match formula {
-    :truth(_) => {}
+    :truth(_) | :equation(_, _) => {}
     :atom(_, arguments) => terms_keep_others(arguments, route, now, other)
-    :equation(left, right) => {
-      terms_keep_others([left, right], route, now, other)
-      sides = syntax.put_among([left, right], route, now)
-      prove sides == [sides[0], sides[1]]
-    }
     :negation(body) | :quantified(_, _, body) => formula_keeps_others(body, route, now, other)
     :binary(_, left, right) => if route[0] == other[0] {
       if route[0] == 0 {
@@ -208,11 +200,7 @@ pub proof fn formula_keeps_place(
   match formula {
     :truth(_) => {}
     :atom(_, arguments) => terms_keep_places(arguments, route, was, now, filling)
-    :equation(left, right) => {
-      terms_keep_places([left, right], route, was, now, filling)
-      prove filled_terms([left, right], filling)
-        == [filled_term(left, filling), filled_term(right, filling)]
-    }
+    :equation(left, right) => terms_keep_places([left, right], route, was, now, filling)
     :negation(body) | :quantified(_, _, body) => formula_keeps_place(body, route, was, now, filling)
     :binary(_, left, right) => if route[0] == 0 {
       formula_keeps_place(left, route[1..], was, now, filling)

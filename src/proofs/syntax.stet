@@ -33,10 +33,6 @@ pub proof fn leaves_of_filled(formula: Formula, filling: Filling, leaf: Term) {
 pub proof fn gains_no_variables(term: Term, filling: Filling) {
   require is_closed(filling)
   claim has_no_variables(filled_term(term, filling)) == has_no_variables(term)
-
-  prove every level: Size {
-    term_has(filled_term(term, filling), :bound(level)) == term_has(term, :bound(level))
-  }
 }
 
 pub proof fn leaves_of_substituted_term(body: Term, terms: [Term], depth: Size, leaf: Term) {
@@ -196,15 +192,11 @@ proof fn nothing_to_fill(formula: Formula, filling: Filling) {
 
   if every number: Size { not has(formula, :unknown(number)) } {
     match formula {
-      :truth(_) => {}
+      :truth(_) | :equation(_, _) => {}
       :atom(_, arguments) => prove every argument in arguments {
         filled_term(argument, filling) == argument
       } by {
         no_unknown_in_term(argument, filling)
-      }
-      :equation(left, right) => {
-        no_unknown_in_term(left, filling)
-        no_unknown_in_term(right, filling)
       }
       :negation(body) | :quantified(_, _, body) => nothing_to_fill(body, filling)
       :binary(_, left, right) => {
