@@ -1,7 +1,7 @@
 # Notes
 
 ## Open questions
-None.
+- What if a step that stays is only right because of an unknown that a step which goes had settled? The ticket says both that the step stays as it is, and that the unknown is unknown again. For now the step stays, and counts as settling what it needs. For example, →E on `P → Q(a)` left just `P` because the goal `Q(?1)` had become `Q(a)`, so `?1` is still `a` until that →E goes too.
 
 ## Rules that must always hold
 1. A proof that's called finished really proves my claim, with = read as identity.
@@ -13,6 +13,7 @@ None.
 7. What I've saved comes back as I left it, and is never overwritten by other work.
 8. Replacing equals changes just the places that I chose, to the result that I was shown, and never captures or frees a variable.
 9. A hint never calls a valid claim false.
+10. Taking back a step removes that step and those on the goals that it left, however deep, and no other.
 
 ## Other rules
 - The logic is classical, with identity, and a world has at least one thing in it.
@@ -25,7 +26,12 @@ None.
 - ¬E and ⊥E work on any goal, and not only on ⊥.
 - →E on an implication that ends in the goal leaves just its antecedent to prove.
 - A proof may finish with an unknown unsettled, since any thing will do.
-- The editor chooses arbitrary names, and never one that the proof has used.
+- The editor chooses arbitrary names, and never one that the proof has used. A name or an unknown's number that's been taken back may be given out again.
+- Backspace takes back the selected line's step without asking, in a finished proof too. The line stays selected, and a message counts the steps that went, apart from `=`. One `u` undoes it. It's refused on an open goal, and takes back nothing in a menu or a question.
+- After Backspace, an unknown is unknown again if it was settled only by steps that went, or by `=` on a line that went. `=` on the selected line stays.
+- The steps that stay keep their arbitrary names, the numbers of their unknowns, their subgoals and a lemma's function letters.
+- A step that stays still settles what it needs. →E that left just the antecedent matches its consequent with the goal. =E keeps the term that its place is inside, and keeps its places alike.
+- An unknown that was typed in a step that stays is still there, even if the step that made it went. It can use only the arbitrary names of the line where it was typed.
 - Enter takes an assumption that's exactly the goal without asking. Otherwise a rule that fits several assumptions asks which.
 - Typing a number in a menu chooses it at once. If a longer number there begins the same way, the menu waits for another digit or Enter.
 - A letter with a different number of arguments is a different letter.
@@ -37,7 +43,7 @@ None.
 - A draft is saved in place, and becomes a lemma as soon as it's finished. A lemma is never replaced: a changed one is saved under another name. It can't be deleted while a saved proof uses it.
 - A proof isn't saved if a lemma that it uses has been deleted in another window, unless that name now has a lemma that reads the same.
 - If another window deletes the proof that's open, `s` saves it again.
-- A saved proof reopens with its steps ready to undo. Steps that were undone aren't saved.
+- A saved proof reopens with its steps ready to undo. Steps that were undone or taken back aren't saved, and the lemmas that only they used can be deleted.
 - An exercise opens the saved proof of the same claim, if there is one.
 - After Ctrl-C or a signal, unsaved steps are kept as "NAME (recovered)". If that can't be saved, it's printed, with the lemmas that it uses as they were when they were used. If two of those share a name, the later one gets a prime.
 - If the library's file is damaged or has a wrong step, the program says where, exits with 1 and leaves the file alone.
