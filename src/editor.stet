@@ -3,6 +3,7 @@
 // Undo goes back to a whole earlier version, so it can't miss a branch or an unknown.
 import ./moves { Move }
 import ./proof { Action, Proof }
+import ./take_back
 
 pub data Version { proof: Frozen<Proof>, selected: Size }
 
@@ -26,6 +27,19 @@ pub fn Editor.apply(edit self, move: Move) {
 
   next = @now.after(move)
   @past.push(replace(edit @now, next))
+  @undone.clear()
+}
+
+// Takes back the step on the selected line, which stays selected.
+pub fn Editor.take_back(edit self) {
+  claim if fails { identical(self, old self) }
+  claim if succeeds {
+    identical(@past, old @past + [old @now]) and @undone.is_empty()
+  }
+
+  rest = take_back.without_step(@now.proof.value, @now.selected)
+  selected = rest.new_ids[@now.selected] else panic("the line itself stays")
+  @past.push(replace(edit @now, Version { proof: Frozen.of(rest.proof), selected }))
   @undone.clear()
 }
 

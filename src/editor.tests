@@ -48,6 +48,23 @@ test "the selection goes round the open goals in both directions" {
   expect seen == ["Q", "R", "P", "R", "Q"]
 }
 
+test "a line whose step is taken back stays selected, and that's one thing to undo" {
+  var editor = Editor.new(Proof.new("(P & Q) & (R & S)"))
+  for goal in [0, 2, 1] {
+    editor.select(goal)
+    editor.apply(:on_goal(:and_intro))
+  }
+
+  editor.select(2)
+  before = visible(editor)
+  editor.take_back()
+  after = visible(editor)
+  expect selected_goal(editor) == "R ∧ S" and editor.now.proof.open_goals().size == 3
+  expect editor.take_back() fails Refusal { .. }
+  expect editor.undo() and visible(editor) == before
+  expect editor.redo() and visible(editor) == after
+}
+
 type Choices = List<(u8, u8)> where it.size <= 12
 
 test "undo retraces any moves exactly" (claimed: Sketch, choices: Choices) {
