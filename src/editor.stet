@@ -30,6 +30,14 @@ pub fn Editor.apply(edit self, move: Move) {
   @undone.clear()
 }
 
+// Makes the move as a part of the one before it, so that one undo takes back both.
+pub fn Editor.amend(edit self, move: Move) {
+  require @undone.is_empty()
+  claim identical(@past, old @past)
+
+  @now = @now.after(move)
+}
+
 // Takes back the step on the selected line, which stays selected.
 pub fn Editor.take_back(edit self) {
   claim if fails { identical(self, old self) }

@@ -120,9 +120,15 @@ pub fn Library.free_name(self, wanted: Str) -> Text {
 // Opens one of this library's proofs, with its steps ready to undo.
 pub fn Library.open(self, record: Record) -> Editor {
   var editor = Editor.new(Proof.new(record.source))
-  for step in record.steps {
+  for position, step in record.steps {
     editor.select(step.goal)
-    editor.apply(@move(step.move))
+
+    // The student never sees a remnant, so it's undone together with the step that needs it.
+    if position > 0 and record.steps[position - 1].move is :restore(_) {
+      editor.amend(@move(step.move))
+    } else {
+      editor.apply(@move(step.move))
+    }
   }
 
   editor
@@ -154,6 +160,7 @@ fn Library.move(self, saved: SavedMove) -> Move {
     :have(typed) => :have(typed)
     :settle(typed) => :settle(typed)
     :replace(use) => :replace(use)
+    :restore(remnant) => :restore(remnant)
     :lemma(name, reading, answers) => {
       citation = @cite(name, reading)
       functions = function_letters.as_themselves(citation.theorem.statement)

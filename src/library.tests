@@ -2,6 +2,7 @@ import random
 import ./printer { show }
 import ./refusal { Refusal }
 import ./samples { Sketch, any_action, proof_after, some_action }
+import ./take_back
 
 fn identity(name: Str, steps: Size = 2) -> Record {
   moves: List<Move> = [:on_goal(:implies_intro), :on_assumption(:assumption, 0)]
@@ -95,4 +96,36 @@ test "a proof with lemmas and typed moves comes back with every goal as it was" 
   reopened = again.open((again.find("work") else panic("it was saved")).record).now.proof
   expect reopened.nodes == work.nodes and reopened.symbols.unsettled() == work.symbols.unsettled()
   for id in 0..work.nodes.size { expect reopened.goal(id) == work.goal(id) }
+}
+
+// The left branch's name and unknown have gone, and the right branch has the next ones.
+fn with_remnants() -> Proof {
+  var work = proof_after("forall x exists y P(x, y) & forall x exists y Q(x, y)", [
+    :on_goal(:and_intro),
+    :on_goal(:forall_intro),
+    :on_goal(:exists_intro),
+  ])
+  work.apply(Action { goal: 2, move: :on_goal(:forall_intro) })
+  work.apply(Action { goal: 5, move: :on_goal(:exists_intro) })
+  take_back.without_step(work, 1).proof
+}
+
+test "a proof with a step taken back comes back with just the student's steps to undo" {
+  var library = Library.new(), selected = List<Text>()
+  library.put(Record.of("work", with_remnants()), none)
+
+  again = Library.from_json(library.to_json())
+  var editor = again.open(again.entries[0].record)
+  expect editor.now.proof.nodes == with_remnants().nodes
+  while editor.undo() {
+    selected.push(show(editor.now.proof.goal(editor.now.selected).conclusion))
+  }
+
+  expect selected == ["∃y Q(b, y)", "∀x ∃y Q(x, y)", "∀x ∃y P(x, y) ∧ ∀x ∃y Q(x, y)"]
+}
+
+test "an edited file can't ask for any number of unknowns" {
+  saved = json.encode(Records { proofs: [Record.of("work", with_remnants())] })
+  expect loaded(saved.replace(`"unknown":1`, `"unknown":1000000000000`))
+    == `Step 4 of "work" is wrong: ?1000000000000 isn't the next unknown.`
 }

@@ -52,6 +52,15 @@ pub type Move =
   | lemma(Citation)
   // Uses =E.
   | replace(Replacement)
+  // The editor makes this move, just before a step that needs it.
+  | restore(Remnant)
+
+// Something that steps which were taken back had done, and that a later step still relies on.
+pub type Remnant =
+  // They made the unknown of this number.
+  | unknown(number: Size)
+  // They used this name, so it wasn't chosen as an arbitrary one.
+  | name(Text)
 
 // `names` has the arbitrary names that are in scope. No settled unknown is left in the formulas.
 pub data Goal { assumptions: List<Formula>, conclusion: Formula, names: List<Text> = [] }
@@ -73,7 +82,7 @@ pub fn Goal.formula(self, position: Size?) -> read Formula? {
   if position is some(at) { @assumptions.get(at) } else { @conclusion }
 }
 
-// What a move comes to. Settling an unknown has no rule, and leaves the goal open.
+// What a move comes to. Settling and restoring have no rule, and leave the goal open.
 pub data Step { rule: Rule?, subgoals: List<Subgoal>, symbols: Symbols }
 
 // Returns what the move would do, or refuses it.
@@ -191,6 +200,10 @@ pub fn attempt(move: Move, goal: Goal, before: Symbols) -> Step {
     }
     :settle(typed) => {
       settle(typed, goal, edit symbols)
+      return Step { rule: none, subgoals: [], symbols }
+    }
+    :restore(remnant) => {
+      restore(remnant, goal, edit symbols)
       return Step { rule: none, subgoals: [], symbols }
     }
   }
@@ -402,6 +415,18 @@ fn settle(typed: Str, goal: Goal, edit symbols: Symbols) {
   symbols.unify_terms(unknown, term)
 }
 
+pub fn restore(remnant: Remnant, goal: Goal, edit symbols: Symbols) {
+  claim symbols.continues(old symbols)
+
+  match remnant {
+    :unknown(number) => {
+      if number != symbols.unknown_count() + 1 { refuse("?{number} isn't the next unknown.") }
+      symbols.add_spare_unknown()
+    }
+    :name(name) => symbols.admit([:name(name)], goal.names)
+  }
+}
+
 // The names that this module chooses are new, so the kernel can only object to a formula's form, or
 // to the places in an edited file.
 fn misfit(move: Move, goal: Goal) -> Text {
@@ -415,7 +440,8 @@ fn misfit(move: Move, goal: Goal) -> Text {
       "{rule.label} needs an assumption of the form {rule.needs}, but {show(used)} is {describe(used)}."
     }
     :replace(_) => "Those places don't all hold the same term."
-    :have(_) | :settle(_) | :lemma(_) => panic("the kernel refused a move that was made to fit")
+    :have(_) | :settle(_) | :restore(_) | :lemma(_) =>
+      panic("the kernel refused a move that was made to fit")
   }
 }
 

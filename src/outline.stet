@@ -149,7 +149,7 @@ fn citation(work: Proof, reason: Reason) -> Text {
     :lemma(cited) => "lemma {cited.name}"
     :replace(use) =>
       "=E {use.equation + 1}{if use.target is some(at) { " on {at + 1}" } else { "" }}"
-    :settle(_) => panic("settling an unknown closes no goal")
+    :settle(_) | :restore(_) => panic("that move closes no goal")
   }
 
   if reason.rule is :exists_intro(term) | :forall_elim(_, term) {

@@ -4,7 +4,7 @@ import json { Json }
 import ./function_letters
 import ./instances { Renaming }
 import ./kernel { Replacement }
-import ./moves { AssumptionRule, GoalRule, Move }
+import ./moves { AssumptionRule, GoalRule, Move, Remnant }
 import ./proof { Proof }
 
 pub type SavedMove =
@@ -17,6 +17,7 @@ pub type SavedMove =
   // The goal decides each function letter that isn't listed.
   | general_lemma(name: Text, reading: Size, answers: List<Text>, functions: List<Renaming>)
   | replace(Replacement)
+  | restore(Remnant)
 
 // Goals are numbered in the order that they were made, from 0.
 pub data SavedStep { goal: Size, move: SavedMove }
@@ -66,6 +67,7 @@ fn saved_move(move: Move) -> SavedMove {
     :have(typed) => :have(typed)
     :settle(typed) => :settle(typed)
     :replace(use) => :replace(use)
+    :restore(remnant) => :restore(remnant)
     :lemma(cited) => if cited.functions == function_letters.as_themselves(cited.theorem.statement) {
       :lemma(cited.name, cited.reading, cited.answers)
     } else {

@@ -41,6 +41,8 @@ pub fn Symbols.new(statement: Sequent) -> Symbols {
   symbols
 }
 
+pub fn Symbols.unknown_count(self) -> Size { @unknowns.size }
+
 pub fn Symbols.unsettled(self) -> List<Size> {
   var numbers = List<Size>()
   for position, unknown in @unknowns {
@@ -65,6 +67,13 @@ pub fn Symbols.new_unknown(edit self, scope: [Text]) -> Term {
 
   @unknowns.push(Unknown { may_use: copy scope })
   :unknown(@unknowns.size)
+}
+
+// Adds an unknown that's in no goal yet, so no arbitrary name is barred from it.
+pub fn Symbols.add_spare_unknown(edit self) {
+  claim @continues(old self)
+
+  _ = @new_unknown(@arbitrary.keys())
 }
 
 // Returns the first of a to e, a1 to e1 and so on that the proof hasn't used.

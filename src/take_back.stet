@@ -2,6 +2,7 @@
 // nothing that the others settled is left in it.
 import ./proof { Action, Proof }
 import ./refusal { refuse }
+import ./remnants
 
 // What's left of a proof. `new_ids` says what each of its goals is numbered now, unless it went.
 pub data Remainder { proof: Proof, new_ids: List<Size?> }
@@ -14,13 +15,17 @@ pub fn without_step(work: Proof, line: Size) -> Remainder {
 
   var rest = Proof.new(work.source), new_ids = List<Size?>.filled(work.nodes.size, none)
   new_ids[0] = 0
-  for action in work.actions {
-    goal = new_ids[action.goal] else continue
-    if action.move is :settle(_) {
-      rest.apply(Action { goal, move: action.move })
-    } else if action.goal != line {
-      reason = work.nodes[action.goal].reason else panic("this move gave it one")
-      rest.apply(Action { goal, move: action.move })
+  for made in remnants.history(work) {
+    goal = new_ids[made.goal] else continue
+    if made.goal == line and made.rule is not none { continue }
+
+    for remnant in remnants.needed_by(made, rest.goal(goal), rest.symbols) {
+      rest.apply(Action { goal, move: :restore(remnant) })
+    }
+
+    rest.apply(Action { goal, move: made.move })
+    if made.rule is not none {
+      reason = work.nodes[made.goal].reason else panic("this move gave it one")
       again = rest.nodes[goal].reason else panic("it has just been given one")
       if again.children.size != reason.children.size { panic("a step keeps its subgoals") }
       for at, child in reason.children { new_ids[child] = again.children[at] }

@@ -1,10 +1,11 @@
 import ./moves { Move }
 import ./printer { show }
 import ./refusal { Refusal }
-import ./samples { proof_after }
+import ./samples { proof_after, sample_lemmas }
 
 const and_intro: Move = :on_goal(:and_intro)
 const exists_intro: Move = :on_goal(:exists_intro)
+const forall_intro: Move = :on_goal(:forall_intro)
 
 fn by(position: Size) -> Move { :on_assumption(:assumption, position) }
 
@@ -63,4 +64,50 @@ test "= goes with its line, and stays on the line whose step goes" {
 
   on_it = proof_after(claimed, [exists_intro, settle, and_intro])
   expect lines(without(on_it, "P(c) ∧ Q(c)"))[1..] == ["○ P(c) ∧ Q(c)"]
+}
+
+// Makes the move at the first open goal that reads like this.
+fn make(edit work: Proof, shown: Str, move: Move) {
+  at = lines(work).find("○ {shown}") else panic("no open {shown} in {lines(work)}")
+  work.apply(Action { goal: work.reading_order()[at], move })
+}
+
+// Takes back the step on the left of a conjunction, which was made before the one on the right.
+fn right_side_after(claimed: Str, left: Move, right: Move) -> List<Text> {
+  var work = proof_after(claimed, [and_intro, left])
+  work.apply(Action { goal: 2, move: right })
+  lines(without_step(work, 1).proof)[3..]
+}
+
+test "a later step keeps its unknown's number" {
+  expect right_side_after("exists x P(x) & exists x Q(x)", exists_intro, exists_intro)
+    == ["○ Q(?2)"]
+}
+
+test "a later step keeps its arbitrary name" {
+  left: Move = each(forall_intro, :have("P(a)"))
+  expect right_side_after("forall x P(x) & forall x Q(x)", left, forall_intro) == ["○ Q(b)"]
+}
+
+test "the unknowns that a lemma makes are counted, whether it goes or stays" {
+  images = sample_lemmas().first_where(lemma => lemma.name == "images") else panic("it's a sample")
+  use = Move.lemma(images.cite(0))
+  var work = proof_after("exists x P(x) & R(g(c), h(f(d))) & exists x Q(x)", [and_intro])
+  make(edit work, "∃x P(x)", exists_intro)
+  make(edit work, "R(g(c), h(f(d))) ∧ ∃x Q(x)", and_intro)
+  make(edit work, "R(g(c), h(f(d)))", use)
+  make(edit work, "∃x Q(x)", exists_intro)
+  expect lines(without(work, each("∃x P(x)", "R(g(c), h(f(d)))"))).last() == "○ Q(?4)"
+}
+
+test "a number or a name is free again once no step comes after it" {
+  var work = proof_after("forall x exists y P(x, y) & forall x exists y Q(x, y)", [and_intro])
+  for goal in [1, 3, 2, 5] {
+    work.apply(Action { goal, move: if goal < 3 { forall_intro } else { exists_intro } })
+  }
+
+  var rest = without(work, "∀x ∃y P(x, y)")
+  expect lines(rest).last() == "○ Q(b, ?2)"
+  rest = without(rest, "∀x ∃y Q(x, y)")
+  expect rest.actions.size == 1
 }
