@@ -61,6 +61,8 @@ pub type Remnant =
   | unknown(number: Size)
   // They used this name, so it wasn't chosen as an arbitrary one.
   | name(Text)
+  // They kept this unknown to the goal's arbitrary names, so it could be typed there.
+  | confinement(number: Size)
 
 // `names` has the arbitrary names that are in scope. No settled unknown is left in the formulas.
 pub data Goal { assumptions: List<Formula>, conclusion: Formula, names: List<Text> = [] }
@@ -424,6 +426,7 @@ pub fn restore(remnant: Remnant, goal: Goal, edit symbols: Symbols) {
       symbols.add_spare_unknown()
     }
     :name(name) => symbols.admit([:name(name)], goal.names)
+    :confinement(number) => symbols.confine(number, goal.names)
   }
 }
 

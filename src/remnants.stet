@@ -1,7 +1,9 @@
 // What a move needs of the steps that were taken back, to come out as it did the first time. This
 // only proposes remnants, which are then made as moves like any other.
+import ./formula { Term }
 import ./kernel { Rule }
 import ./moves { Goal, Move, Remnant }
+import ./parser
 import ./proof { Proof }
 import ./symbols { Symbols }
 
@@ -29,6 +31,11 @@ pub fn history(work: Proof) -> List<Made> {
 // The goal and the symbols are those of the proof that's being made again.
 pub fn needed_by(made: Made, goal: Goal, symbols: Symbols) -> List<Remnant> {
   var plan = Plan { goal, symbols }
+  for leaf in typed_leaves(made.move) {
+    // A lemma's answer may also hold an unknown that the lemma itself makes.
+    if leaf is :unknown(number) and number <= made.unknowns { plan.allow_typing(number) }
+  }
+
   if made.rule is some(rule) {
     if unknowns_made_by(rule) > 0 { plan.make_unknowns_up_to(made.unknowns) }
     if moves.introduced_name(rule) is some(name) { plan.use_names_before(name) }
@@ -45,6 +52,15 @@ fn unknowns_made_by(rule: Rule) -> Size {
   }
 }
 
+fn typed_leaves(move: Move) -> List<Term> {
+  match move {
+    :have(typed) => parser.parse_formula(typed).leaves()
+    :settle(typed) => typed.split('=').list().flat_map(side => parser.parse_term(side).leaves())
+    :lemma(citation) => citation.answers.flat_map(typed => parser.parse_formula(typed).leaves())
+    :on_goal(_) | :on_assumption(_, _) | :replace(_) | :restore(_) => []
+  }
+}
+
 // The remnants so far, and the symbols as they'll be after them.
 type Plan { goal: Goal, symbols: Symbols, remnants: List<Remnant> = [] }
 
@@ -55,6 +71,16 @@ fn Plan.add(edit self, remnant: Remnant) {
 
 fn Plan.make_unknowns_up_to(edit self, last: Size) {
   while @symbols.unknown_count() < last { @add(:unknown(@symbols.unknown_count() + 1)) }
+}
+
+// An unknown can be typed only where it exists, and can't come to hold a name that's out of scope.
+fn Plan.allow_typing(edit self, number: Size) {
+  @make_unknowns_up_to(number)
+  for leaf in @symbols.fill_term(:unknown(number)).leaves() {
+    if leaf is :unknown(inner) and not @symbols.is_confined_to(inner, @goal.names) {
+      @add(:confinement(inner))
+    }
+  }
 }
 
 // The wanted name was free when its step was first made, and no more names are in use now.

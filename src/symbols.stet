@@ -56,6 +56,10 @@ pub fn Symbols.may_use(self, number: Size, name: Str) -> Bool {
   @unknowns[number - 1].may_use.has(name)
 }
 
+pub fn Symbols.is_confined_to(self, number: Size, scope: [Text]) -> Bool {
+  @unknowns[number - 1].may_use.all(name => scope.has(name))
+}
+
 pub fn Symbols.describe_solution(self, number: Size) -> Text? {
   "?{number} is now {show_term(@fill_term(try @unknowns[number - 1].solution))}."
 }
@@ -74,6 +78,15 @@ pub fn Symbols.add_spare_unknown(edit self) {
   claim @continues(old self)
 
   _ = @new_unknown(@arbitrary.keys())
+}
+
+// Bars an unknown from every arbitrary name that isn't in this scope.
+pub fn Symbols.confine(edit self, number: Size, scope: [Text]) {
+  claim @continues(old self)
+
+  if not 1 <= number <= @unknowns.size { refuse("There's no unknown ?{number}.") }
+  if @unknowns[number - 1].solution is not none { refuse("?{number} is settled already.") }
+  @unknowns[number - 1].may_use.retain(name => scope.has(name))
 }
 
 // Returns the first of a to e, a1 to e1 and so on that the proof hasn't used.

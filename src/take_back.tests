@@ -1,3 +1,4 @@
+import ./lemmas { Citation }
 import ./moves { Move }
 import ./printer { show }
 import ./refusal { Refusal }
@@ -110,4 +111,54 @@ test "a number or a name is free again once no step comes after it" {
   expect lines(rest).last() == "○ Q(b, ?2)"
   rest = without(rest, "∀x ∃y Q(x, y)")
   expect rest.actions.size == 1
+}
+
+test "a typed unknown is the same one as before, though an earlier one has gone" {
+  var work = proof_after("exists x P(x) & exists x y R(x, y)", [and_intro, exists_intro])
+  make(edit work, "∃x ∃y R(x, y)", exists_intro)
+  make(edit work, "∃y R(?2, y)", exists_intro)
+  make(edit work, "R(?2, ?3)", :settle("?2 = c"))
+  expect lines(without(work, "∃x P(x)")).last() == "○ R(c, ?3)"
+}
+
+// The left branch makes ?2 and puts it into ?1, which leaves Q(f(?2)) open on the right.
+fn with_unknown_from_the_left() -> Proof {
+  proof_after("forall x P(f(x)) |- exists x. P(x) & Q(x)", [
+    exists_intro,
+    and_intro,
+    :on_assumption(:forall_elim, 0),
+    by(1),
+  ])
+}
+
+test "a step stays though the unknown that was typed in it came from one that goes" {
+  var work = with_unknown_from_the_left()
+  make(edit work, "Q(f(?2))", :have("R(?2)"))
+  expect lines(without(work, "P(f(?2))"))[2..] == ["○ P(?1)", "Q(?1)", "○ R(?2)", "○ Q(?1)"]
+
+  make(edit work, "R(?2)", :settle("?2 = c"))
+  expect lines(without(work, "P(f(c))"))[2..] == ["○ P(?1)", "Q(?1)", "○ R(c)", "○ Q(?1)"]
+}
+
+test "so does a lemma with such an unknown in its answer" {
+  tollens = sample_lemmas().first_where(own => own.name == "tollens") else panic("it's a sample")
+  var work = proof_after("exists x P(x) & ~Q", [and_intro, exists_intro])
+  make(edit work, "¬Q", :lemma(Citation { ..tollens.cite(0), answers: ["R(?1)"] }))
+  expect lines(without(work, "∃x P(x)"))[2..] == ["¬Q", "○ Q → R(?1)", "○ ¬R(?1)"]
+}
+
+test "an unknown that was typed in another branch still can't let a name escape there" {
+  var work = proof_after("P(c) |- (forall y. P(y) -> exists x P(x)) & Q", [
+    and_intro,
+    forall_intro,
+    :on_goal(:implies_intro),
+    exists_intro,
+    by(0),
+  ])
+  make(edit work, "Q", :have("R(?1)"))
+
+  var rest = without(work, "P(c)")
+  expect lines(rest).last_items(4) == ["○ P(?1)", "Q", "○ R(?1)", "○ Q"]
+  expect make(edit rest, "P(?1)", by(1)) fails Refusal { .. }
+  make(edit rest, "P(?1)", by(0))
 }
