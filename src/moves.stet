@@ -63,6 +63,8 @@ pub type Remnant =
   | name(Text)
   // They kept this unknown to the goal's arbitrary names, so it could be typed there.
   | confinement(number: Size)
+  // They settled an unknown, as in "?1 = f(a)", and the step is only right if it stays so.
+  | solution(Text)
 
 // `names` has the arbitrary names that are in scope. No settled unknown is left in the formulas.
 pub data Goal { assumptions: List<Formula>, conclusion: Formula, names: List<Text> = [] }
@@ -427,6 +429,7 @@ pub fn restore(remnant: Remnant, goal: Goal, edit symbols: Symbols) {
     }
     :name(name) => symbols.admit([:name(name)], goal.names)
     :confinement(number) => symbols.confine(number, goal.names)
+    :solution(text) => settle(text, goal, edit symbols)
   }
 }
 

@@ -1,10 +1,14 @@
 // What a move needs of the steps that were taken back, to come out as it did the first time. This
 // only proposes remnants, which are then made as moves like any other.
-import ./formula { Term }
-import ./kernel { Rule }
+import ./formula { Formula, Term }
+import ./kernel { Replacement, Rule }
+import ./lemmas { Citation }
 import ./moves { Goal, Move, Remnant }
 import ./parser
+import ./places
+import ./printer { show_term }
 import ./proof { Proof }
+import ./refusal { refuse }
 import ./symbols { Symbols }
 
 // One of the student's moves, the rule that it came to, and how many unknowns there were before it.
@@ -28,8 +32,9 @@ pub fn history(work: Proof) -> List<Made> {
   made
 }
 
-// The goal and the symbols are those of the proof that's being made again.
-pub fn needed_by(made: Made, goal: Goal, symbols: Symbols) -> List<Remnant> {
+// The goal and the symbols are those of the proof that's being made again, and `original` is how
+// the symbols ended the first time.
+pub fn needed_by(made: Made, goal: Goal, symbols: Symbols, original: Symbols) -> List<Remnant> {
   var plan = Plan { goal, symbols }
   for leaf in typed_leaves(made.move) {
     // A lemma's answer may also hold an unknown that the lemma itself makes.
@@ -39,9 +44,22 @@ pub fn needed_by(made: Made, goal: Goal, symbols: Symbols) -> List<Remnant> {
   if made.rule is some(rule) {
     if unknowns_made_by(rule) > 0 { plan.make_unknowns_up_to(made.unknowns) }
     if moves.introduced_name(rule) is some(name) { plan.use_names_before(name) }
+    if rule is :modus_ponens(from) { plan.end_in_goal(from) }
+    if rule is :equals_elim(use) { plan.keep_places(use, original) }
   }
 
   plan.remnants
+}
+
+// Returns the move itself, unless it's a lemma whose function letters the goal no longer decides.
+pub fn move_again(made: Made, goal: Goal, symbols: Symbols) -> Move {
+  if made.move is :lemma(citation)
+      and made.rule is some(:lemma(_, instance))
+      and not moves.fits(made.move, goal, symbols) {
+    :lemma(Citation { ..citation, functions: instance.functions })
+  } else {
+    made.move
+  }
 }
 
 fn unknowns_made_by(rule: Rule) -> Size {
@@ -90,5 +108,65 @@ fn Plan.use_names_before(edit self, wanted: Str) {
     name = trial.new_name()
     if name == wanted { return }
     @add(:name(name))
+  }
+}
+
+// Otherwise →E would leave a second goal, with the consequent assumed.
+fn Plan.end_in_goal(edit self, from: Size) {
+  :binary(:implication, _, consequent) = @goal.assumptions[from] else panic("→E was used on it")
+  var trial = copy @symbols
+  trial.unify(consequent, @goal.conclusion)
+  @settle_as_in(trial)
+}
+
+// Each place has to be there, and hold the same term as the first. =E matches that one itself.
+fn Plan.keep_places(edit self, use: Replacement, original: Symbols) {
+  for route in use.routes {
+    while @unknown_above(use, route) is some(number) {
+      var term = Term.unknown(number)
+      while term is :unknown(next) {
+        term = original.solution(next) else panic("the place was inside its solution")
+      }
+
+      @settle(number, term)
+    }
+  }
+
+  formula = @symbols.fill(@changed_by(use))
+  terms = use.routes.map(route => places.term_at(formula, route) else panic("it's there now"))
+  var trial = copy @symbols
+  for term in terms { trial.unify_terms(terms[0], term) }
+  @settle_as_in(trial)
+}
+
+fn Plan.changed_by(self, use: Replacement) -> read Formula {
+  @goal.formula(use.target) else panic("=E was used on it")
+}
+
+// Returns the unknown at which the route stops short, if it does.
+fn Plan.unknown_above(self, use: Replacement, route: [Size]) -> Size? {
+  formula = @symbols.fill(@changed_by(use))
+  if places.term_at(formula, route) is not none { return none }
+
+  for size in reverse 0..route.size {
+    if places.term_at(formula, route[..size]) is some(:unknown(number)) { return number }
+  }
+
+  panic("the formula differs from the first time only at its unknowns")
+}
+
+fn Plan.settle_as_in(edit self, trial: Symbols) {
+  for number in @symbols.unsettled() {
+    if trial.solution(number) is some(term) { @settle(number, trial.fill_term(term)) }
+  }
+}
+
+fn Plan.settle(edit self, number: Size, term: Term) {
+  for leaf in term.leaves() {
+    if leaf is :unknown(inner) { @allow_typing(inner) }
+  }
+
+  @add(:solution("?{number} = {show_term(term)}")) catch problem {
+    refuse("A step that would stay relies on what ?{number} stands for. {problem.reason}")
   }
 }

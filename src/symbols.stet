@@ -60,6 +60,9 @@ pub fn Symbols.is_confined_to(self, number: Size, scope: [Text]) -> Bool {
   @unknowns[number - 1].may_use.all(name => scope.has(name))
 }
 
+// Returns the term as it was when the unknown was settled, with nothing filled in since.
+pub fn Symbols.solution(self, number: Size) -> Term? { @unknowns[number - 1].solution }
+
 pub fn Symbols.describe_solution(self, number: Size) -> Text? {
   "?{number} is now {show_term(@fill_term(try @unknowns[number - 1].solution))}."
 }

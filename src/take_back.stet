@@ -19,11 +19,12 @@ pub fn without_step(work: Proof, line: Size) -> Remainder {
     goal = new_ids[made.goal] else continue
     if made.goal == line and made.rule is not none { continue }
 
-    for remnant in remnants.needed_by(made, rest.goal(goal), rest.symbols) {
+    shown = rest.goal(goal)
+    for remnant in remnants.needed_by(made, shown, rest.symbols, work.symbols) {
       rest.apply(Action { goal, move: :restore(remnant) })
     }
 
-    rest.apply(Action { goal, move: made.move })
+    rest.apply(Action { goal, move: remnants.move_again(made, shown, rest.symbols) })
     if made.rule is not none {
       reason = work.nodes[made.goal].reason else panic("this move gave it one")
       again = rest.nodes[goal].reason else panic("it has just been given one")

@@ -2,13 +2,17 @@ import ./lemmas { Citation }
 import ./moves { Move }
 import ./printer { show }
 import ./refusal { Refusal }
-import ./samples { proof_after, sample_lemmas }
+import ./samples { proof_after, replacing, sample_lemmas }
 
 const and_intro: Move = :on_goal(:and_intro)
 const exists_intro: Move = :on_goal(:exists_intro)
 const forall_intro: Move = :on_goal(:forall_intro)
 
 fn by(position: Size) -> Move { :on_assumption(:assumption, position) }
+
+fn cite(name: Str) -> Citation {
+  (sample_lemmas().first_where(lemma => lemma.name == name) else panic("it's a sample")).cite(0)
+}
 
 // The goals from the top of the page to the bottom, with a mark on those that are open.
 fn lines(work: Proof) -> List<Text> {
@@ -91,8 +95,7 @@ test "a later step keeps its arbitrary name" {
 }
 
 test "the unknowns that a lemma makes are counted, whether it goes or stays" {
-  images = sample_lemmas().first_where(lemma => lemma.name == "images") else panic("it's a sample")
-  use = Move.lemma(images.cite(0))
+  use = Move.lemma(cite("images"))
   var work = proof_after("exists x P(x) & R(g(c), h(f(d))) & exists x Q(x)", [and_intro])
   make(edit work, "∃x P(x)", exists_intro)
   make(edit work, "R(g(c), h(f(d))) ∧ ∃x Q(x)", and_intro)
@@ -141,9 +144,8 @@ test "a step stays though the unknown that was typed in it came from one that go
 }
 
 test "so does a lemma with such an unknown in its answer" {
-  tollens = sample_lemmas().first_where(own => own.name == "tollens") else panic("it's a sample")
   var work = proof_after("exists x P(x) & ~Q", [and_intro, exists_intro])
-  make(edit work, "¬Q", :lemma(Citation { ..tollens.cite(0), answers: ["R(?1)"] }))
+  make(edit work, "¬Q", :lemma(Citation { ..cite("tollens"), answers: ["R(?1)"] }))
   expect lines(without(work, "∃x P(x)"))[2..] == ["¬Q", "○ Q → R(?1)", "○ ¬R(?1)"]
 }
 
@@ -161,4 +163,76 @@ test "an unknown that was typed in another branch still can't let a name escape 
   expect lines(rest).last_items(4) == ["○ P(?1)", "Q", "○ R(?1)", "○ Q"]
   expect make(edit rest, "P(?1)", by(1)) fails Refusal { .. }
   make(edit rest, "P(?1)", by(0))
+}
+
+// The claim is ∃x (P(x) ∧ …). Matching P with the first assumption settles ?1, then the move is
+// made on the right, and then the match is taken back. Returns the lines from P down.
+fn after_relying(claimed: Str, move: Move) -> List<Text> {
+  work = proof_after(claimed, [exists_intro, and_intro, by(0), move])
+  lines(without_step(work, 2).proof)[2..]
+}
+
+test "→E that ended in the goal still leaves just its antecedent" {
+  expect after_relying("P(a), R -> Q(a) |- exists x. P(x) & Q(x)", :on_assumption(:implies_elim, 1))
+    == ["○ P(a)", "Q(a)", "○ R"]
+}
+
+test "→E settles no more than it needs" {
+  var work = proof_after("P(a, a), forall x. R -> Q(x) |- exists x y. P(x, y) & Q(x)", [
+    exists_intro,
+    exists_intro,
+    and_intro,
+    by(0),
+    :on_assumption(:forall_elim, 1),
+    :have("P(?3, ?3)"),
+    by(0),
+    :on_assumption(:implies_elim, 2),
+  ])
+  work = without(without(work, "P(a, a)"), "P(a, a)")
+  expect lines(work)[3..] == ["○ P(?1, ?2)", "Q(?1)", "Q(?1)", "○ P(?1, ?1)", "Q(?1)", "○ R"]
+}
+
+test "=E keeps the term that its place is inside, and its places alike" {
+  expect after_relying("P(f(a)), a = b |- exists x. P(x) & Q(x)", replacing(1, none, [[0, 0]]))
+    == ["○ P(f(a))", "Q(f(a))", "○ Q(f(b))"]
+  expect after_relying("P(a), a = b |- exists x. P(x) & R(a, x)", replacing(1, none, [[0], [1]]))
+    == ["○ P(a)", "R(a, a)", "○ R(b, b)"]
+}
+
+test "=E that doesn't touch an unknown lets it be unknown again" {
+  expect after_relying("P(a), a = b |- exists x. P(x) & R(a, x)", replacing(1, none, [[0]]))
+    == ["○ P(?1)", "R(a, ?1)", "○ R(b, ?1)"]
+}
+
+test "a lemma keeps a function letter that the goal no longer decides" {
+  expect after_relying("P(g(c)) |- exists x. P(x) & x = x", :lemma(cite("congruence")))
+    == ["○ P(g(?2))", "g(?2) = g(?2)", "○ ?2 = ?2"]
+}
+
+test "what a step relied on goes when that step does" {
+  work = proof_after("P(a), R -> Q(a) |- exists x. P(x) & Q(x)", [
+    exists_intro,
+    and_intro,
+    by(0),
+    :on_assumption(:implies_elim, 1),
+  ])
+  expect lines(without(without(work, "P(a)"), "Q(a)"))[2..] == ["○ P(?1)", "○ Q(?1)"]
+}
+
+test "a term that's too deep to be saved isn't kept, and the student is told" {
+  (open, close) = ("f(".repeat(600), ")".repeat(600))
+  work = proof_after("a = b |- exists x y. (true & true) & Q(y)", [
+    exists_intro,
+    exists_intro,
+    and_intro,
+    and_intro,
+    :settle("?1 = {open}a{close}"),
+    :settle("?2 = g(a, {open}?1{close})"),
+    :on_goal(:true_intro),
+    :on_goal(:true_intro),
+    replacing(0, none, [[0, 0]]),
+  ])
+  expect without(work, "⊤ ∧ ⊤") fails Refusal {
+    reason: "A step that would stay relies on what ?2 stands for. That's nested too deeply to read.",
+  }
 }
