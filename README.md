@@ -45,6 +45,7 @@ The rules that fit the selected goal are listed below the proof, and `k` explain
 - `d` closes an equation whose sides match. `D` puts one side of an equation in place of the other, in the goal or in a copy of another assumption, and lists the results to choose from. Nothing else turns an equation round.
 - `L` uses a lemma, with any formulas for its predicate letters, any function letters for its own, and any terms for its constants. Its `=` stands only for `=`.
 - `?` suggests the next step of a proof that it has found, or shows a small world in which your goal is false.
+- Backspace takes back the step on the selected line, and the steps on the goals that it left. Every other step stays, whenever it was made, and `u` brings back those that went. ↑ and ↓ select any line.
 - Tab goes to the next open goal, `u` undoes, `U` redoes, `s` saves and `q` goes back.
 
 There's no limit on the size of a term. Each unknown that's settled can double one, so a contrived claim of a few hundred characters can exhaust memory, and unsaved steps are then lost.

@@ -16,6 +16,6 @@ h  have: prove a formula of your choice, and then assume it
 Tab or →  next open goal               ↑ ↓        any line of the proof
 Shift-Tab or ←  the one before         PgUp PgDn  scroll the assumptions
 u  undo    U  redo    ?  hint    s  save    q  back to the lists
-
+Backspace  take back the selected line's step, and those on the goals it left
 An unknown such as ?1 is a term that a later match settles, everywhere at
 once. It can't use an arbitrary name made after it, so use f and E first.

@@ -133,6 +133,9 @@ pub fn Proof.reading_order(self) -> List<Size> {
 
 pub fn Proof.open_goals(self) -> List<Size> { @reading_order().filter(id => @is_open(id)) }
 
+// Settling an unknown isn't counted.
+pub fn Proof.step_count(self) -> Size { @nodes.count(node => node.reason is not none) }
+
 pub fn Proof.citations(self) -> List<Citation> {
   @actions.filter_map(action => if action.move is :lemma(citation) { some(citation) } else { none })
 }

@@ -37,6 +37,8 @@ pub fn show(edit space: Workspace, edit shelf: Shelf) {
           "Rules that fit",
           () => ui.styled_text(offer_runs(space, goal, shelf.library.value)),
         )
+      } else {
+        styles.key_line([("Backspace", "take back this step")])
       }
 
       editing_keys(edit space, edit shelf)
@@ -155,6 +157,7 @@ fn editing_keys(edit space: Workspace, edit shelf: Shelf) {
   if ui.is_pressed(:char('L')) { space.run(:choose_lemma, edit shelf) }
   if ui.is_pressed(:char('h')) { space.run(:ask(:formula_to_have), edit shelf) }
   if ui.is_pressed(:char('=')) { space.run(:ask(:unknown_to_settle), edit shelf) }
+  if ui.is_pressed(:backspace) { space.run(:take_back, edit shelf) }
   if ui.is_pressed(:char('u')) { space.run(:undo, edit shelf) }
   if ui.is_pressed(:char('U')) { space.run(:redo, edit shelf) }
   if ui.is_pressed(:char('?')) { space.run(:hint, edit shelf) }

@@ -15,6 +15,7 @@ const left = "\x1b[D"
 const page_up = "\x1b[5~"
 const shift_tab = "\x1b[Z"
 const escape = "\x1b"
+const backspace = "\x7f"
 
 // Starts a new claim, which the keys begin with.
 fn screen_after(keys: Str) -> Text { run_with("n{keys}") }
@@ -190,12 +191,93 @@ test "an unknown is settled by hand, and undo unsettles it" {
   expect screen_after(start + "uU").contains("○ Q(f(c))")
 }
 
+const wrong_side = "P | Q, R |- (Q | P) & R\ral\t\r{up}{backspace}"
+
+test "Backspace takes back one wrong step, and keeps the later ones" {
+  screen = screen_after(wrong_side)
+  expect screen.contains("Took back 1 step. Press u to bring it back.")
+  expect screen.contains("▸ Q ∨ P  open") and screen.contains("Proof: 1 open goal")
+  expect not screen.contains("Q  open") and screen.contains("⊢ R  by 2")
+  expect screen_after(wrong_side + "Or\rl\r").contains("Proof: finished")
+}
+
+test "u brings the step back, and U takes it back again" {
+  screen = screen_after(wrong_side + "u")
+  expect screen.contains("▸ Q ∨ P  by ∨I left") and screen.contains("○ Q  open")
+  expect screen.contains("⊢ R  by 2")
+  expect screen_after(wrong_side + "uU") == screen_after(wrong_side + "\t")
+}
+
+test "Backspace counts the steps that go, and takes their assumptions with them" {
+  start = "P & Q -> Q & P\riAa\r" + up.repeat(3) + backspace
+  screen = screen_after(start)
+  expect screen.contains("Took back 3 steps. Press u to bring them back.")
+  expect screen.contains("▸ Q ∧ P  open") and screen.contains("││1. P ∧ Q")
+  expect not screen.contains("2. P")
+  expect screen_after(start + up + backspace + "\t") == screen_after("P & Q -> Q & P\r")
+}
+
+test "Backspace on a match makes its unknown unknown again" {
+  start = "P(a), P(b), Q(b) |- exists x. P(x) & Q(x)\rea\r1"
+  expect screen_after(start).contains("▸ Q(a)  open")
+
+  screen = screen_after(start + up + backspace)
+  expect screen.contains("▸ P(?1)  open") and screen.contains("○ Q(?1)  open")
+  expect screen_after(start + up + backspace + "\r2\r").contains("Proof: finished")
+}
+
+test "= is taken back only with its line, and isn't counted" {
+  start = "exists x. P(x) & Q(x)\re"
+  screen = screen_after(start + "a=c\r" + up + backspace)
+  expect screen.contains("▸ P(?1) ∧ Q(?1)  open") and screen.contains("Took back 1 step.")
+  expect screen_after(start + "=c\ra" + up + backspace).contains("▸ P(c) ∧ Q(c)  open")
+}
+
+// Esc is typed last, since the keys that followed it could be read as a part of it.
+fn after_escape(before: Str) -> App {
+  var app = App { shelf: Shelf.load("library.json") }
+  _ = type_into(edit app, "n{before}{escape}")
+  app
+}
+
+test "Backspace makes a finished proof unfinished" {
+  var app = after_escape("P -> P\ri\r")
+  screen = type_into(edit app, down + backspace)
+  expect screen.contains("Proof: 1 open goal") and not screen.contains("finished")
+  expect type_into(edit app, "\r").contains("Proof: finished")
+}
+
+test "Backspace is refused on an open goal, and deletes a character in an answer" {
+  start = "P -> P\riu" + backspace
+  expect screen_after(start).contains("This line has no step to take back.")
+  expect screen_after(start + "U").contains("by →I")
+
+  screen = screen_after(start + "UhPQ" + backspace + "\r")
+  expect screen.contains("by →I") and screen.contains("⊢ P  by have")
+  expect screen.contains("├ ▸ P  open")
+}
+
+test "Backspace takes back no step in a menu or a question, or in the list of keys" {
+  start =
+    each("P(a), P(b) |- exists x P(x)\re\r", "P -> P\ri\r", "P -> P\ri{up}q", "P -> P\ri{up}k")
+  expect screen_after(start + backspace) == screen_after(start)
+}
+
+test "the screen offers Backspace just when it would take back a step" {
+  offer = "Backspace take back this step"
+  expect screen_after("P -> P\ri" + up).contains(offer)
+  expect screen_after("P -> P\ri\r" + escape).contains(offer)
+  expect not screen_after("P -> P\ri").contains(offer)
+  expect not screen_after("P -> P\ri\r").contains(offer)
+}
+
 test "k lists the keys, and they all fit on the screen" {
   screen = screen_after("P\rk")
   for words in [
     "To prove the goal",
     "argue by cases",
     "d =I  t = t  match the two sides       D =E  s = t  replace equals by equals",
+    "Backspace  take back the selected line's step, and those on the goals it left",
     "so use f and E first.",
   ] {
     expect screen.contains(words)
@@ -240,6 +322,24 @@ test "changing a lemma saves a copy, and deleting one asks first" {
   expect saved_proofs() == ["same: 0 open", "same 2: 1 open"]
   _ = run_with(left + "dy")
   expect saved_proofs() == ["same 2: 1 open"]
+}
+
+test "taking back a step of a lemma leaves the lemma as it is" {
+  _ = screen_after("P, Q |- P & Q\ra\r\rboth\r")
+  start = left + "\r" + down + backspace
+  expect run_with(start + "q").contains("Save this proof first?")
+  expect run_with(start + "uq").contains("new claim")
+  _ = run_with(start + "s\r")
+  expect saved_proofs() == ["both: 0 open", "both 2: 1 open"]
+}
+
+test "a lemma can be deleted once its use has been taken back and that's saved" {
+  _ = screen_after("P -> P\ri\rsame\r")
+  _ = screen_after("(A -> A) & (B -> C)\raL1ismine\r")
+  expect run_with(left + "dy").contains(`"same" can't be deleted`)
+  _ = run_with(right + "\r" + up + up + backspace + "s")
+  _ = run_with(left + "dy")
+  expect saved_proofs() == ["mine: 2 open"] and run_with(right + "\r").contains("by →I")
 }
 
 test "a save that fails says so, and the work stays on the screen" {
@@ -388,6 +488,8 @@ const any_keys = [
   left,
   "u",
   "U",
+  backspace,
+  up + backspace,
   "1",
   "2",
   "L",

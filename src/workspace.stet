@@ -57,6 +57,7 @@ pub type Command =
   | ask(Question)
   | answer
   | cancel
+  | take_back
   | undo
   | redo
   | next_goal
@@ -115,6 +116,7 @@ fn Workspace.try_to_run(edit self, command: Command, edit shelf: Shelf) {
     :ask(question) => @ask(question)
     :answer => @answer(edit shelf)
     :cancel => @mode = :editing
+    :take_back => @take_back()
     :undo => if not @editor.undo() { refuse("There's nothing to undo.") }
     :redo => if not @editor.redo() { refuse("There's nothing to redo.") }
     :next_goal => @editor.select_open_goal(true)
@@ -194,6 +196,16 @@ fn Workspace.make(edit self, move: Move) {
     Notice {
       text: unsettled.filter_map(number => @proof().symbols.describe_solution(number)).join(" "),
     }
+  }
+}
+
+fn Workspace.take_back(edit self) {
+  before = @proof().step_count()
+  @editor.take_back()
+  gone = before - @proof().step_count()
+  them = if gone == 1 { "it" } else { "them" }
+  @notice = Notice {
+    text: "Took back {gone.with_noun("step", "steps")}. Press u to bring {them} back.",
   }
 }
 
