@@ -98,6 +98,26 @@ test "a proof with lemmas and typed moves comes back with every goal as it was" 
   for id in 0..work.nodes.size { expect reopened.goal(id) == work.goal(id) }
 }
 
+test "a proof comes back as it was whichever steps were taken back" (seed: u16) {
+  var work =
+    Proof.new("forall x exists y f(x) = y, P(f(c)) |- exists x. P(x) & forall y. R(x, y) & Q(x)")
+  var library = Library.from_json(course), rng = random.new(seed)
+  lemmas = library.lemmas()
+  for round in 1..=24 {
+    work.apply(any_action(work, lemmas, edit rng) else break) catch Refusal(_) {}
+    line = rng.below(work.nodes.size)
+    if round % 8 == 0 and not work.is_open(line) { work = take_back.without_step(work, line).proof }
+  }
+
+  library.put(Record.of("work", work), none)
+
+  again = Library.from_json(library.to_json())
+  editor = again.open((again.find("work") else panic("it was saved")).record)
+  expect editor.now.proof.nodes == work.nodes
+  for id in 0..work.nodes.size { expect editor.now.proof.goal(id) == work.goal(id) }
+  expect editor.past.size == work.actions.count(action => action.move is not :restore(_))
+}
+
 // The left branch's name and unknown have gone, and the right branch has the next ones.
 fn with_remnants() -> Proof {
   var work = proof_after("forall x exists y P(x, y) & forall x exists y Q(x, y)", [

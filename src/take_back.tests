@@ -1,8 +1,10 @@
-import ./lemmas { Citation }
+import random
+import ./lemmas { Citation, Lemma }
 import ./moves { Move }
 import ./printer { show }
+import ./proof { Reason }
 import ./refusal { Refusal }
-import ./samples { proof_after, replacing, sample_lemmas }
+import ./samples { any_action, proof_after, replacing, sample_lemmas }
 
 const and_intro: Move = :on_goal(:and_intro)
 const exists_intro: Move = :on_goal(:exists_intro)
@@ -235,4 +237,115 @@ test "a term that's too deep to be saved isn't kept, and the student is told" {
   expect without(work, "⊤ ∧ ⊤") fails Refusal {
     reason: "A step that would stay relies on what ?2 stands for. That's nested too deeply to read.",
   }
+}
+
+// In these, branches share unknowns, and →E, =E and lemmas can come to rely on them. Each assumes
+// ⊥, so that any proof of it can be finished.
+const tangled_claims = [
+  "false, P(f(a)), P(b), R -> Q(f(a)), a = b |- exists x y. (P(x) & Q(x)) & (P(y) & R(x, y))",
+  "false, forall x P(f(x)), forall x f(x) = x |- exists x y. P(x) & (x = y & forall z R(z, f(y)))",
+  "false, forall x exists y R(x, y), Q(f(c)) |- exists x. (forall y exists z R(y, z)) & Q(x) & x = x",
+  "false, P(a), P(g(a, b)), forall x. S -> Q(x), b = a |- exists x y. (P(x) & P(y)) & Q(x) & R(x, y)",
+]
+
+// Makes a few moves at random. It favors those that split the proof, and never uses ⊥E.
+fn wander(edit work: Proof, lemmas: [Lemma], count: Size, edit rng: random.Rng) {
+  for _ in 0..count {
+    action = any_action(work, lemmas, edit rng) else return
+    if action.move is :on_assumption(:false_elim, _) { continue }
+
+    splitting = [exists_intro, and_intro, forall_intro].first_where(
+      move => moves.fits(move, work.goal(action.goal), work.symbols)
+    )
+    move = if splitting is some(own) and rng.below(4) > 0 { own } else { action.move }
+    work.apply(Action { ..action, move }) catch Refusal(_) {}
+  }
+}
+
+fn any_step(work: Proof, edit rng: random.Rng) -> Size? {
+  closed = work.reading_order().filter(id => not work.is_open(id))
+  if closed.is_empty() { none } else { closed[rng.below(closed.size)] }
+}
+
+// A lemma's instance and a formula that was had hold terms, which are checked in their subgoals.
+fn is_same_step(step: Reason, earlier: Reason) -> Bool {
+  match (step.rule, earlier.rule) {
+    (:lemma(theorem, instance), :lemma(cited, first)) =>
+      theorem == cited and instance.functions == first.functions
+    (:cut(_), _) => step.move == earlier.move
+    else => step.move == earlier.move and step.rule == earlier.rule
+  }
+}
+
+// Goes down both trees together. `id` is a goal of `rest`, and `was` is the same one in `work`.
+fn expect_same_but(line: Size, rest: Proof, id: Size, work: Proof, was: Size) {
+  (goal, before) = (rest.goal(id), work.goal(was))
+
+  // Settling the unknowns as they were gives back the same goal.
+  expect goal.names == before.names
+  expect (goal.assumptions + [goal.conclusion]).map(formula => work.symbols.fill(formula))
+    == before.assumptions + [before.conclusion]
+
+  expect rest.is_open(id) == (was == line or work.is_open(was))
+  if rest.nodes[id].reason is some(reason) and work.nodes[was].reason is some(earlier) {
+    expect is_same_step(reason, earlier) and reason.children.size == earlier.children.size
+    for at, child in reason.children {
+      expect_same_but(line, rest, child, work, earlier.children[at])
+    }
+  }
+}
+
+// Between random moves, tries taking back every step, and goes on from one of the results. Returns
+// the kinds of remnant that were called for.
+fn take_back_at_random(claimed: Str, lemmas: [Lemma], edit rng: random.Rng) -> List<Text> {
+  var work = Proof.new(claimed), kinds = List<Text>()
+  for _ in 0..3 {
+    wander(edit work, lemmas, 24, edit rng)
+    for line in work.reading_order().filter(id => not work.is_open(id)) {
+      rest = without_step(work, line).proof
+      expect_same_but(line, rest, 0, work, 0)
+      for action in rest.actions {
+        if action.move is :restore(remnant) { kinds.push_unique("{remnant}".cut('(').0) }
+      }
+    }
+
+    work = without_step(work, any_step(work, edit rng) else continue).proof
+  }
+
+  for goal in work.open_goals() {
+    work.apply(Action { goal, move: :on_assumption(:false_elim, 0) })
+  }
+
+  expect work.is_finished()
+  kinds
+}
+
+test "any step can be taken back, the others stay as they are, and the kernel accepts them" {
+  set_time_limit(120s)
+  var rng = random.new(1), kinds = Set<Text>()
+  lemmas = sample_lemmas()
+  for claimed in tangled_claims {
+    for _ in 0..20 { kinds.extend(take_back_at_random(claimed, lemmas, edit rng)) }
+  }
+
+  expect kinds == Set<Text>.of(["unknown", "name", "confinement", "solution"])
+}
+
+test "a step that's taken back leaves no trace once the step above it goes too" (seed: u16) {
+  var rng = random.new(seed), work = Proof.new(tangled_claims[seed % tangled_claims.size])
+  wander(edit work, sample_lemmas(), 30, edit rng)
+  line = any_step(work, edit rng) else return
+  above = work.nodes[line].parent else return
+
+  first = without_step(work, line)
+  in_two = without_step(first.proof, first.new_ids[above] else panic("it stays")).proof
+  at_once = without_step(work, above).proof
+
+  // A term is kept as it was last settled, and after the first of the two, another step may have
+  // settled it with unknowns of its own.
+  expect keeps_a_solution(at_once) or lines(in_two) == lines(at_once)
+}
+
+fn keeps_a_solution(work: Proof) -> Bool {
+  work.actions.any(action => action.move is :restore(:solution(_)))
 }
