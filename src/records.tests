@@ -17,6 +17,10 @@ const first_goals: Str = embed "golden/library-1.txt"
 const second_library: Str = embed "golden/library-2.json"
 const second_goals: Str = embed "golden/library-2.txt"
 
+// In these a step has been taken back, and those that stay need each kind of remnant.
+const third_library: Str = embed "golden/library-3.json"
+const third_goals: Str = embed "golden/library-3.txt"
+
 // A line for each goal: its number, the goal above it, and what its branch adds.
 fn goal_line(work: Proof, id: Size) -> Text {
   (node, goal) = (work.nodes[id], work.goal(id))
@@ -41,7 +45,11 @@ fn listing(library: Library) -> List<Text> {
 }
 
 test "a library from an earlier build opens with every goal as it was" {
-  for (library, goals) in [(first_library, first_goals), (second_library, second_goals)] {
+  for (library, goals) in [
+    (first_library, first_goals),
+    (second_library, second_goals),
+    (third_library, third_goals),
+  ] {
     (found, expected) = (listing(Library.from_json(library)), goals.lines())
     for position, line in expected { expect found.get(position) == some(line) }
     expect found.size == expected.size
@@ -49,13 +57,13 @@ test "a library from an earlier build opens with every goal as it was" {
 }
 
 test "saving it again changes none of its proofs" {
-  library = each(first_library, second_library)
+  library = each(first_library, second_library, third_library)
   expect json.decode_saved<Records>(Library.from_json(library).to_json())
     == json.decode_saved<Records>(library)
 }
 
 test "a proof that has just been opened has no steps but those that were saved" {
-  library = Library.from_json(each(first_library, second_library))
+  library = Library.from_json(each(first_library, second_library, third_library))
   for entry in library.entries {
     expect saved_steps(library.open(entry.record).now.proof.value) == entry.record.steps
   }

@@ -63,6 +63,17 @@ nested = "forall x f(x) = x |- P(" + "f(" * size + "a" + ")" * size + ") | true"
 run("a deep term", "n" + paste(nested) + f"\rFD{size}rtnested\r", 'lemma "nested"')
 
 os.remove("library.json")
+up, backspace = "\x1b[A", "\x7f"
+run("a deep proof taken back", "n" + paste(deep) + "\r" + "i" * size + up * size + backspace, f"{size} steps")
+
+# The left branch makes many names and unknowns, and the right one has to keep the next of each.
+layers = "".join(f"forall x{n} exists y{n} " for n in range(size // 2)) + "P"
+keys = f"\ra{'fe' * (size // 2)}\t{'fe' * (size // 2)}\t{up * size}{backspace}sgaps\r"
+run("many names taken back", "n" + paste(f"{layers} & {layers}") + keys, 'Saved as "gaps"')
+assert sum("restore" in step["move"] for step in saved()[-1]["steps"]) == size
+run("they read back", "\x1b[C\r", "2 open goals")
+
+os.remove("library.json")
 run("one lemma", "\x1b[B\riAa\r\r\r", "saved as the lemma")
 [lemma] = saved()
 with open("library.json", "w") as file:
