@@ -6,7 +6,7 @@ import ./calculus { is_step }
 import ./formula { Formula }
 import ./kernel { Subgoal }
 import ./moves { Goal, keeps_from_all }
-import ./proof { Node }
+import ./proof { Action, Node }
 import ./symbols { Symbols }
 import ./syntax { Filling, filled, filled_all }
 
@@ -85,6 +85,58 @@ pub spec fn keeps_names_in(nodes: [Frozen<Node>], symbols: Symbols) -> Bool {
 pub spec fn keeps_goals(nodes: [Frozen<Node>], earlier: [Frozen<Node>]) -> Bool {
   earlier.size <= nodes.size and every at, node in earlier {
     Node { ..nodes[at].value, reason: none } == Node { ..node.value, reason: none }
+  }
+}
+
+// Whether this goal was open and now has a step, whose subgoals are the only new goals and are
+// open.
+pub spec fn adds_step(goal: Size, nodes: [Frozen<Node>], earlier: [Frozen<Node>]) -> Bool {
+  goal < earlier.size
+    and earlier.size <= nodes.size
+    and earlier[goal].reason is none
+    and nodes[goal].reason is some(reason)
+    and reason.children == range_list(earlier.size, nodes.size)
+    and every id in 0..nodes.size {
+      id == goal or nodes[id].reason == if id < earlier.size { earlier[id].reason } else { none }
+    }
+}
+
+// Whether the steps in the tree are just those among the actions.
+pub spec fn lists_steps(actions: [Frozen<Action>], nodes: [Frozen<Node>]) -> Bool {
+  (every id, node in nodes {
+    if node.reason is some(reason) {
+      reason.made_at < actions.size
+        and actions[reason.made_at].goal == id
+        and actions[reason.made_at].move == reason.move
+        and reason.move is not :settle(_) | :restore(_)
+    }
+  })
+    and every at, action in actions {
+      action.move is :settle(_) | :restore(_)
+        or (action.goal < nodes.size
+          and nodes[action.goal].reason is some(reason)
+          and reason.made_at == at)
+    }
+}
+
+// Whether each step was made at a time of its own, after the step above it, and lists each of its
+// subgoals once.
+pub spec fn is_in_order(nodes: [Frozen<Node>]) -> Bool {
+  every id, node in nodes {
+    if node.reason is some(reason) {
+      has_no_repeats(reason.children) and every other, own in nodes {
+        if own.reason is some(step) {
+          (other == id or step.made_at != reason.made_at)
+            and (node.parent != some(other) or step.made_at < reason.made_at)
+        }
+      }
+    }
+  }
+}
+
+pub spec fn has_no_repeats(ids: [Size]) -> Bool {
+  every at, id in ids {
+    every earlier in 0..at { ids[earlier] != id }
   }
 }
 

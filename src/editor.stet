@@ -45,6 +45,14 @@ pub fn Editor.take_back(edit self) {
     identical(@past, old @past + [old @now]) and @undone.is_empty()
   }
 
+  // The selected line is the one whose step went, and no other step went but those below it.
+  claim if succeeds {
+    any new_ids: List<Size?> {
+      take_back.lacks_only(old @now.selected, @now.proof.nodes, old @now.proof.nodes, new_ids)
+        and new_ids.get(old @now.selected) == some(some(@now.selected))
+    }
+  }
+
   rest = take_back.without_step(@now.proof.value, @now.selected)
   selected = rest.new_ids[@now.selected] else panic("the line itself stays")
   @past.push(replace(edit @now, Version { proof: Frozen.of(rest.proof), selected }))

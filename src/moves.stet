@@ -55,6 +55,9 @@ pub type Move =
   // The editor makes this move, just before a step that needs it.
   | restore(Remnant)
 
+// Returns whether the move gives its goal a rule. The others leave it open.
+pub fn Move.is_step(self) -> Bool { self is not :settle(_) | :restore(_) }
+
 // Something that steps which were taken back had done, and that a later step still relies on.
 pub type Remnant =
   // They made the unknown of this number.
@@ -92,6 +95,7 @@ pub data Step { rule: Rule?, subgoals: List<Subgoal>, symbols: Symbols }
 // Returns what the move would do, or refuses it.
 pub fn attempt(move: Move, goal: Goal, before: Symbols) -> Step {
   claim if succeeds { result.symbols.continues(before) }
+  claim if succeeds { (result.rule is not none) == move.is_step() }
 
   // An arbitrary name is new, and is for one subgoal.
   claim if succeeds and result.rule is some(rule) and arbitrary_in(rule) is some(name) {

@@ -3,8 +3,8 @@
 // A node holds only the assumptions that its own branch makes, and sees those of the nodes above
 // it. Nodes keep their unknowns as they were made, and are filled in whenever they're read.
 import ./branches {
-  assumed_at, follows_rules, has_distinct_names, is_named_at, is_tree, is_under, keeps_goals,
-  keeps_names_in, parent_of,
+  adds_step, assumed_at, follows_rules, has_distinct_names, is_in_order, is_named_at, is_tree,
+  is_under, keeps_goals, keeps_names_in, lists_steps, parent_of,
 }
 import ./calculus { is_derivation }
 import ./formula { Formula, Sequent }
@@ -27,7 +27,8 @@ pub data Node {
   reason: Reason? = none,
 }
 
-pub data Reason { move: Move, rule: Rule, children: List<Size> }
+// `made_at` is the move's position among the proof's actions.
+pub data Reason { move: Move, rule: Rule, children: List<Size>, made_at: Size }
 
 // A move, and the node that it was made at.
 pub data Action { goal: Size, move: Move }
@@ -42,6 +43,7 @@ pub type Proof {
   pub readonly theorem: Theorem? = none,
 }
   claim if @theorem is some(theorem) { theorem.statement == @statement }
+  claim @theorem is none or every node in @nodes { node.reason is not none }
   claim has_no_unknowns(@statement)
   claim @nodes.size > 0 and is_tree(@nodes)
   claim @nodes[0].assumes == @statement.assumptions
@@ -60,8 +62,16 @@ pub type Proof {
   // Each step follows its rule, and still will however the unknowns are settled.
   claim follows_rules(@nodes, @symbols)
 
-pub fn Proof.new(source: Str) -> Proof {
-  statement = parser.parse_claim(source)
+  // The actions are what's saved, and what's made again when a step is taken back.
+  claim lists_steps(@actions, @nodes) and is_in_order(@nodes)
+
+pub fn Proof.new(source: Str) -> Proof { start(source, parser.parse_claim(source)) }
+
+pub fn Proof.without_moves(self) -> Proof { start(@source, @statement) }
+
+fn start(source: Str, statement: Sequent) -> Proof {
+  proved require has_no_unknowns(statement)
+
   root = Node { assumes: statement.assumptions, conclusion: statement.conclusion }
   Proof { source, statement, nodes: [Frozen.of(root)], symbols: Symbols.new(statement) }
 }
@@ -144,6 +154,14 @@ pub fn Proof.apply(edit self, action: Action) {
   claim @statement == old @statement
   claim if succeeds { @symbols.continues(old @symbols) } else { identical(self, old self) }
 
+  // It makes this step, and changes no other.
+  claim if succeeds and not action.move.is_step() { @nodes == old @nodes }
+  claim if succeeds and action.move.is_step() {
+    adds_step(action.goal, @nodes, old @nodes)
+      and @nodes[action.goal].reason is some(reason)
+      and reason.move == action.move
+  }
+
   // A step gives no assumption to any goal but its own new subgoals.
   claim every id: Size {
     if id < old @nodes.size { assumed_at(id, @nodes) == assumed_at(id, old @nodes) }
@@ -168,7 +186,7 @@ pub fn Proof.apply(edit self, action: Action) {
   rule = step.rule else return
 
   spec earlier = @nodes
-  close(edit @nodes, action, goal.assumptions.size, rule, step.subgoals)
+  close(edit @nodes, action, @actions.size - 1, goal.assumptions.size, rule, step.subgoals)
   proof branches.growth_keeps_scope(@nodes, earlier)
   proof branches.growth_keeps_rules(@nodes, earlier, @symbols, action.goal, goal, subgoals)
   if @nodes.all(node => node.reason is not none) {
@@ -181,6 +199,7 @@ pub fn Proof.apply(edit self, action: Action) {
 fn close(
   edit nodes: List<Frozen<Node>>,
   action: Action,
+  made_at: Size,
   inherited: Size,
   rule: Rule,
   subgoals: [Subgoal],
@@ -192,6 +211,8 @@ fn close(
   }
 
   claim nodes[action.goal].reason is some(reason)
+    and reason.move == action.move
+    and reason.made_at == made_at
     and reason.rule == rule
     and reason.children == range_list(old nodes.size, nodes.size)
   claim every id in old nodes.size..nodes.size {
@@ -208,7 +229,12 @@ fn close(
   }
 
   nodes.append(subgoals.map(subgoal => Frozen.of(child(action.goal, inherited, rule, subgoal))))
-  nodes[action.goal].edit_value(node => node.reason = Reason { move: action.move, rule, children })
+  nodes[action.goal].edit_value(node => node.reason = Reason {
+    move: action.move,
+    rule,
+    children,
+    made_at,
+  })
 }
 
 fn child(parent: Size, inherited: Size, rule: Rule, subgoal: Subgoal) -> Node {

@@ -10,26 +10,24 @@ import ./printer { show_term }
 import ./proof { Proof }
 import ./refusal { refuse }
 import ./symbols { Symbols }
+import ./take_back
 
 // One of the student's moves, the rule that it came to, and how many unknowns there were before it.
-pub data Made { goal: Size, move: Move, rule: Rule?, unknowns: Size }
+pub data Made { move: Move, rule: Rule?, unknowns: Size }
 
-// Returns the student's moves in order. Remnants are left out, since they may not be needed again.
-pub fn history(work: Proof) -> List<Made> {
-  var made = List<Made>(), unknowns: Size = 0
+// Returns how many unknowns there were before each of the proof's actions.
+pub fn unknowns_before_each(work: Proof) -> List<Size> {
+  var counts = List<Size>(), count: Size = 0
   for action in work.actions {
-    match action.move {
-      :restore(remnant) => if remnant is :unknown(number) { unknowns = number }
-      :settle(_) => made.push(Made { goal: action.goal, move: action.move, rule: none, unknowns })
-      else => {
-        reason = work.nodes[action.goal].reason else panic("this move gave it one")
-        made.push(Made { goal: action.goal, move: action.move, rule: reason.rule, unknowns })
-        unknowns += unknowns_made_by(reason.rule)
-      }
+    counts.push(count)
+    if action.move is :restore(:unknown(number)) { count = number }
+    if action.move.is_step() {
+      reason = work.nodes[action.goal].reason else panic("this move gave it one")
+      count += unknowns_made_by(reason.rule)
     }
   }
 
-  made
+  counts
 }
 
 // The goal and the symbols are those of the proof that's being made again, and `original` is how
@@ -53,6 +51,8 @@ pub fn needed_by(made: Made, goal: Goal, symbols: Symbols, original: Symbols) ->
 
 // Returns the move itself, unless it's a lemma whose function letters the goal no longer decides.
 pub fn move_again(made: Made, goal: Goal, symbols: Symbols) -> Move {
+  claim take_back.is_same_move(result, made.move)
+
   if made.move is :lemma(citation)
       and made.rule is some(:lemma(_, instance))
       and not moves.fits(made.move, goal, symbols) {
