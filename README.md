@@ -45,7 +45,7 @@ The rules that fit the selected goal are listed below the proof, and `k` explain
 - `d` closes an equation whose sides match. `D` puts one side of an equation in place of the other, in the goal or in a copy of another assumption, and lists the results to choose from. Nothing else turns an equation round.
 - `L` uses a lemma, with any formulas for its predicate letters, any function letters for its own, and any terms for its constants. Its `=` stands only for `=`.
 - `?` suggests the next step of a proof that it has found, or shows a small world in which your goal is false.
-- Backspace takes back the step on the selected line, and the steps on the goals that it left. Every other step stays, whenever it was made, and `u` brings back those that went. ↑ and ↓ select any line.
+- Backspace takes back the step on the selected line, and the steps on the goals that it left. Every other step stays, whenever it was made, and `u` brings back those that went. An unknown that only they settled is unknown again, unless a step that stays relies on it. ↑ and ↓ select any line.
 - Tab goes to the next open goal, `u` undoes, `U` redoes, `s` saves and `q` goes back.
 
 There's no limit on the size of a term. Each unknown that's settled can double one, so a contrived claim of a few hundred characters can exhaust memory, and unsaved steps are then lost.
@@ -61,6 +61,7 @@ There's no limit on the size of a term. Each unknown that's settled can double o
 - **The rules on offer are exactly those that are accepted** at that goal: each whose formula has the right form, each assumption that unifies with the goal, and =I if the sides unify. Each use of =E on offer is accepted, and no single place is left out.
 - **A lemma is marked as fitting** exactly when the editor can match it to the goal, and every reading that it can match is listed. A match really concludes the goal. A lemma that asks for no predicate or function letters is accepted exactly when it's marked.
 - **Undo** brings back exactly the version from before the step, with all its branches and unknowns, and redo reverses that. A refused move changes nothing.
+- **Taking back a step** removes that step and those on the goals that it left, however deep, and no other. Every other line keeps its place in the tree and its move, apart from a lemma's function letters. The claim is the same, the proof is unfinished, and the line is open and selected. It's one thing to undo, and on an open goal it's refused and changes nothing. That a step which stays has as many subgoals as before is checked on every call.
 - Adding a proof to the library drops no lemma, and no draft but the one that it continues. Deleting one drops no other.
 
 These proofs are about the proof and the library in memory, and stop short of the screen and the file. They cover the steps that come to an end, so they don't rule out a crash or a hang. A few things are checked on every call instead, and stop the step as a bug: that a substituted term has no unbound variable, and that each reading of a lemma follows from it.
@@ -69,6 +70,7 @@ These proofs are about the proof and the library in memory, and stop short of th
 - That the claim which is proved is the one you typed and see: reading, printing, the screen and its keys. That includes which rule a key stands for, which choice a menu's number stands for, and that `h` and `=` use just what you typed.
 - That =E's menu shows the result that you then get, and that it offers to replace a term in all its places at once.
 - That the editor finds a lemma's match where there is one, that it asks for just the function letters which the goal doesn't decide, and that a marked lemma works once you've given its letters.
+- That Backspace is accepted on a line that has a step, and its count of the steps that went. That the lines which stay keep their formulas, arbitrary names, unknowns' numbers and function letters, and which unknowns are unknown again.
 - The wording of refusals, and hints, including that a hint never calls a valid claim false. Following the hints finishes every exercise from its first step. After other steps they may give up, and they're tested not to go in circles on the exercises.
-- That saved work comes back as it was, including a library from the first build, and a second with the kinds of move that came later.
+- That saved work comes back as it was, including a library from the first build, and two more with the kinds of move that came later.
 - The file: several windows at once, a lemma that another window deletes, that `s` says "saved" only of what's in the file, crashes, and rescuing work after Ctrl-C or a signal.
