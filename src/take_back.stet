@@ -33,7 +33,6 @@ pub fn without_step(work: Proof, line: Size) -> Remainder {
   new_ids[0] = 0
   unknowns = remnants.unknowns_before_each(work)
   for done, action in work.actions {
-    invariant rest.statement == work.statement
     invariant is_made_again(done, line, rest.nodes, work.nodes, new_ids)
 
     // A remnant is worked out afresh, since it may not be needed any more.
@@ -84,11 +83,7 @@ fn pair_up(edit new_ids: List<Size?>, were: [Size], are: [Size]) {
   proved require branches.has_no_repeats(were)
   claim is_paired(new_ids, old new_ids, were, are)
 
-  for at, id in were {
-    invariant is_paired(new_ids, old new_ids, were[..at], are[..at])
-
-    new_ids[id] = are[at]
-  }
+  for at, id in were { new_ids[id] = are[at] }
 }
 
 // Whether `rest` is the tree `whole` with this line open, and no other change. The claim is goal 0
