@@ -27,7 +27,7 @@
 - →E on an implication that ends in the goal leaves just its antecedent to prove.
 - A proof may finish with an unknown unsettled, since any thing will do.
 - The editor chooses arbitrary names, and never one that the proof has used. A name or an unknown's number that's been taken back may be given out again.
-- Backspace takes back the selected line's step without asking, in a finished proof too. The line stays selected, and a message counts the steps that went, apart from `=`. One `u` undoes it. It's refused on an open goal, and takes back nothing in a menu or a question.
+- Backspace takes back the selected line's step without asking, in a finished proof too. The line stays selected, and a message counts the steps that went, apart from `=`. One `u` undoes it. It's refused on an open goal, and takes back nothing in a menu or a question. Ctrl-H does the same, since some terminals send that.
 - After Backspace, an unknown is unknown again if it was settled only by steps that went, or by `=` on a line that went. `=` on the selected line stays.
 - The steps that stay keep their arbitrary names, the numbers of their unknowns, their subgoals and a lemma's function letters.
 - A step that stays still settles what it needs. →E that left just the antecedent matches its consequent with the goal. =E keeps the term that its place is inside, and keeps its places alike. If that needs a term that's nested 1,000 deep, Backspace is refused.

@@ -157,7 +157,6 @@ fn editing_keys(edit space: Workspace, edit shelf: Shelf) {
   if ui.is_pressed(:char('L')) { space.run(:choose_lemma, edit shelf) }
   if ui.is_pressed(:char('h')) { space.run(:ask(:formula_to_have), edit shelf) }
   if ui.is_pressed(:char('=')) { space.run(:ask(:unknown_to_settle), edit shelf) }
-  if ui.is_pressed(:backspace) { space.run(:take_back, edit shelf) }
   if ui.is_pressed(:char('u')) { space.run(:undo, edit shelf) }
   if ui.is_pressed(:char('U')) { space.run(:redo, edit shelf) }
   if ui.is_pressed(:char('?')) { space.run(:hint, edit shelf) }
@@ -170,6 +169,11 @@ fn editing_keys(edit space: Workspace, edit shelf: Shelf) {
   if ui.is_pressed(:right) { space.run(:next_goal, edit shelf) }
   if ui.is_pressed(:tab, mods: :shift) { space.run(:previous_goal, edit shelf) }
   if ui.is_pressed(:left) { space.run(:previous_goal, edit shelf) }
+
+  // Some terminals send Ctrl-H for Backspace.
+  if ui.is_pressed(:backspace) or ui.is_pressed(:char('h'), mods: :ctrl) {
+    space.run(:take_back, edit shelf)
+  }
 }
 
 fn menu_panel(edit space: Workspace, edit shelf: Shelf, menu: Menu) {

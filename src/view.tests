@@ -201,6 +201,10 @@ test "Backspace takes back one wrong step, and keeps the later ones" {
   expect screen_after(wrong_side + "Or\rl\r").contains("Proof: finished")
 }
 
+test "it works on a terminal that sends Ctrl-H for Backspace" {
+  expect screen_after("P -> P\ri" + up + "\x08").contains("Took back 1 step.")
+}
+
 test "u brings the step back, and U takes it back again" {
   screen = screen_after(wrong_side + "u")
   expect screen.contains("▸ Q ∨ P  by ∨I left") and screen.contains("○ Q  open")
