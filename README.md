@@ -51,7 +51,7 @@ The rules that fit the selected goal are listed below the proof, and `k` explain
 There's no limit on the size of a term. Each unknown that's settled can double one, so a contrived claim of a few hundred characters can exhaust memory, and unsaved steps are then lost.
 
 ## What's proved
-- **A proof that's called finished has a claim that's true in every finite world,** with `=` read as identity, and so does every lemma. A small kernel checks each proof when its last goal closes, and when it's loaded. So no assumption out of scope, captured variable or escaped name can make a claim with a finite counterexample pass, in a lemma's use either. For infinite worlds, what's proved is that the kernel accepts exactly the derivations that follow the rules in src/calculus.stet. That those rules are sound there is taken on trust.
+- **A proof that's called finished has a claim that's true in every finite world,** with `=` read as identity, and so does every lemma. A small checker, the kernel, goes over each proof when its last goal closes, and when it's loaded. It accepts exactly the proofs that follow the textbook rules in src/calculus.stet. That those rules are also sound in infinite worlds is taken on trust.
 - **Substitution never captures.** Putting terms into a formula, or formulas and function letters into a lemma, keeps its meaning.
 - **Replacing equals** puts the other side in just the places that the step names, and leaves every term apart from those as it was. It captures and frees no variable. At a single place, it's accepted exactly when the side can match the term there, and that term holds no quantifier's variable.
 - **Assumptions stay in their branch,** finished or not. A goal has exactly the assumptions that were made on the way to it, a rule can use no other, and a step gives none to any goal but its own subgoals.
@@ -59,18 +59,18 @@ There's no limit on the size of a term. Each unknown that's settled can double o
 - **Unification** makes the two formulas the same, and what was settled stays settled. It's refused only if no terms that the unknowns may stand for would do, and it settles no more than it has to.
 - **Every step follows its rule,** and still does however its unknowns are settled later. So the kernel accepts every proof whose last goal closes.
 - **The rules on offer are exactly those that are accepted** at that goal: each whose formula has the right form, each assumption that unifies with the goal, and =I if the sides unify. Each use of =E on offer is accepted, and no single place is left out.
-- **A lemma is marked as fitting** exactly when the editor can match it to the goal, and every reading that it can match is listed. A match really concludes the goal. A lemma that asks for no predicate or function letters is accepted exactly when it's marked.
-- **Undo** brings back exactly the version from before the step, with all its branches and unknowns, and redo reverses that. A refused move changes nothing.
-- **Taking back a step** removes that step and those on the goals that it left, however deep, and no other. Every other line keeps its place in the tree and its move, apart from a lemma's function letters. The claim is the same, the proof is unfinished, and the line is open and selected. It's one thing to undo, and on an open goal it's refused and changes nothing. That a step which stays has as many subgoals as before is checked on every call.
+- **A lemma that's listed as fitting really concludes the goal,** and is accepted if it has no letters to ask you for. Every way of using it that the editor can match is listed. The editor doesn't find every match: a lemma that concludes `P(a)` "doesn't fit" the goal `R(b, c)`.
+- **Undo** brings back exactly the version from before the step, with all its branches and unknowns, and redo reverses that. A refused step changes nothing. In a proof that you've reopened, the earlier versions are rebuilt from the file, which is only tested.
+- **Taking back a step** removes that step and those on the goals that it left, however deep, and no other. Every other line keeps its place in the tree, and the rule, assumption or lemma that you chose for it. That its formulas stay the same is only tested. The claim is the same, the proof is unfinished, and the line is open and selected. One `u` undoes it. On an open goal it's refused, and changes nothing.
 - Adding a proof to the library drops no lemma, and no draft but the one that it continues. Deleting one drops no other.
 
-These proofs are about the proof and the library in memory, and stop short of the screen and the file. They cover the steps that come to an end, so they don't rule out a crash or a hang. A few things are checked on every call instead, and stop the step as a bug: that a substituted term has no unbound variable, and that each reading of a lemma follows from it.
+All of this is about your proof and library in memory, and not the screen or the file. It doesn't rule out a crash or a hang. Three things are checked on every call instead, and a failure stops the step and reports a bug: that a substituted term has no unbound variable, that each way of using a lemma follows from it, and that a step which stays after Backspace leaves as many goals as before.
 
 ## What's only tested
 - That the claim which is proved is the one you typed and see: reading, printing, the screen and its keys. That includes which rule a key stands for, which choice a menu's number stands for, and that `h` and `=` use just what you typed.
 - That =E's menu shows the result that you then get, and that it offers to replace a term in all its places at once.
-- That the editor finds a lemma's match where there is one, that it asks for just the function letters which the goal doesn't decide, and that a marked lemma works once you've given its letters.
-- That Backspace is accepted on a line that has a step, and its count of the steps that went. That the lines which stay keep their formulas, arbitrary names, unknowns' numbers and function letters, and which unknowns are unknown again.
-- The wording of refusals, and hints, including that a hint never calls a valid claim false. Following the hints finishes every exercise from its first step. After other steps they may give up, and they're tested not to go in circles on the exercises.
+- That the editor finds a lemma's match, within the limits in NOTES.md. That it asks for just the function letters which the goal doesn't decide, and that a lemma which fits works once you've given its letters.
+- That Backspace is accepted on a line that has a step, and its count of the steps that went. That the lines which stay keep their formulas, arbitrary names, unknowns' numbers, a lemma's function letters and what you settled with `=`. Which unknowns are unknown again.
+- The wording of refusals, and hints, including that a hint never calls a valid claim false. Following the hints finishes every exercise from its first step. After other steps they may give up. They're tested not to go in circles on the exercises, but they do on some other claims (see REVIEWS.md).
 - That saved work comes back as it was, including a library from the first build, and two more with the kinds of move that came later.
-- The file: several windows at once, a lemma that another window deletes, that `s` says "saved" only of what's in the file, crashes, and rescuing work after Ctrl-C or a signal.
+- The file: several windows at once, a lemma that another window deletes, that `s` says "saved" only of what's in the file, crashes, and rescuing work after Ctrl-C or a signal. Closing the terminal during a slow hint can still lose unsaved steps (see REVIEWS.md).
