@@ -14,8 +14,8 @@ def read_until(terminal, is_done):
             drawn += os.read(terminal, 1 << 16)
 
 
-def steps_kept(claim, keys, shown, slow_key, how):
-    """Types the keys, waits for `shown`, presses the slow key, and stops the program soon after."""
+def steps_kept(claim, keys, slow_key, how):
+    """Types the keys and then the slow one, and stops the program soon after."""
     ours, theirs = pty.openpty()
     fcntl.ioctl(ours, termios.TIOCSWINSZ, struct.pack("HHHH", 24, 80, 0, 0))
     child = subprocess.Popen(
@@ -28,15 +28,18 @@ def steps_kept(claim, keys, shown, slow_key, how):
     )
     try:
         read_until(ours, lambda drawn: b"Natural deduction" in drawn)
-        os.write(ours, f"n\x1b[200~{claim}\x1b[201~\r{keys}".encode())
-        read_until(ours, lambda drawn: shown.encode() in drawn)
+        os.write(ours, f"n\x1b[200~{claim}\x1b[201~\r{keys}U".encode())
+        read_until(ours, lambda drawn: b"nothing to redo" in drawn)
         os.write(ours, slow_key.encode())
         time.sleep(0.5)
         if how == "closing the terminal":
             os.close(ours)
             child.wait(120)
         else:
-            child.send_signal(getattr(signal, how))
+            if how == "Ctrl-C":
+                os.write(ours, b"\x03")
+            else:
+                child.send_signal(getattr(signal, how))
             read_until(ours, lambda _: child.poll() is not None)
             os.close(ours)
     finally:
@@ -58,5 +61,20 @@ def addition(n):
 
 for n in (10, 20):
     for how in ("closing the terminal", "SIGTERM"):
-        kept = steps_kept(addition(n), "F2", "∀E 2", "?", how)
+        kept = steps_kept(addition(n), "F2", "?", how)
         assert kept == [{"on_assumption": ["forall_elim", 1]}], kept
+
+# Ctrl-C is a key, so it waits its turn.
+assert len(steps_kept(addition(4), "F2", "?", "Ctrl-C")) == 1
+
+# Each key that searches is given work that outlasts the five seconds which a signal leaves.
+endless = "forall x exists y R(x, y), forall x y z. R(x, y) & R(y, z) -> R(x, z) |- exists x R(x, x)"
+slow_keys = [
+    ("?", addition(100)),
+    ("?", "".join(f"exists x P{n}(x), " for n in range(80)) + endless),
+    ("D", "a = b, " * 20 + "P |- R(" + ", ".join(["a"] * 2000) + ")"),
+]
+for key, claim in slow_keys:
+    for how in ("closing the terminal", "SIGTERM", "SIGHUP", "SIGINT", "SIGQUIT"):
+        kept = steps_kept(claim, "c", key, how)
+        assert kept == [{"on_goal": "contradiction"}], kept
