@@ -14,6 +14,7 @@
 8. Replacing equals changes just the places that I chose, to the result that I was shown, and never captures or frees a variable.
 9. A hint never calls a valid claim false.
 10. Taking back a step removes that step and those on the goals that it left, however deep, and no other.
+11. Closing the terminal, Ctrl-C or SIGTERM during a hint never loses my steps.
 
 ## Other rules
 - The logic is classical, with identity, and a world has at least one thing in it.
@@ -45,10 +46,11 @@
 - If another window deletes the proof that's open, `s` saves it again.
 - A saved proof reopens with its steps ready to undo. Steps that were undone or taken back aren't saved, and the lemmas that only they used can be deleted.
 - An exercise opens the saved proof of the same claim, if there is one.
+- A signal or a closed terminal stops a hint or the making of =E's menu at once. Keys, including Ctrl-C, wait until it's done.
 - After Ctrl-C or a signal, unsaved steps are kept as "NAME (recovered)". If that can't be saved, it's printed, with the lemmas that it uses as they were when they were used. If two of those share a name, the later one gets a prime.
 - If the library's file is damaged or has a wrong step, the program says where, exits with 1 and leaves the file alone.
 - A formula that's nested 1,000 deep is refused. There's no limit on the size of a term that unknowns build up.
 - A hint never leads back to a goal higher in its branch that had the same assumptions. If that's the only way found, it says to undo.
 - In a hint's world, = is true only of a thing and itself. If the failure depends on an equation, the hint says how many things there are.
 - Hints use =E only on the goal, and say which choice of its menu to take. Where there's an equation, they go on to look for a shorter proof than the first.
-- Hints don't use lemmas. They give up after a fixed amount of search, which usually takes about a second but takes longer with dozens of assumptions. They look for countermodels of up to three things.
+- Hints don't use lemmas. They give up after a fixed amount of search, and not after a fixed time. That's about a second on a small claim, but it grows with the depth of the terms and the number of assumptions, to ten seconds or far more. They look for countermodels of up to three things.

@@ -73,4 +73,4 @@ All of this is about your proof and library in memory, and not the screen or the
 - That Backspace is accepted on a line that has a step, and its count of the steps that went. That the lines which stay keep their formulas, arbitrary names, unknowns' numbers, a lemma's function letters and what you settled with `=`. Which unknowns are unknown again.
 - The wording of refusals, and hints, including that a hint never calls a valid claim false. Following the hints finishes every exercise from its first step. After other steps they may give up. They're tested not to go in circles on the exercises, but they do on some other claims (see REVIEWS.md).
 - That saved work comes back as it was, including a library from the first build, and two more with the kinds of move that came later.
-- The file: several windows at once, a lemma that another window deletes, that `s` says "saved" only of what's in the file, crashes, and rescuing work after Ctrl-C or a signal. Closing the terminal during a slow hint can still lose unsaved steps (see REVIEWS.md).
+- The file: several windows at once, a lemma that another window deletes, that `s` says "saved" only of what's in the file, crashes, and rescuing work after Ctrl-C, a signal or a closed terminal, even during a slow hint.

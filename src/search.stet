@@ -12,7 +12,8 @@ import ./symbols { Symbols }
 
 const most_guesses = 9
 
-// These keep a search to about a second, and within the stack. Work is counted in symbols handled.
+// These end a search, and keep it within the stack. Work is counted in formulas' symbols, leaving
+// out function letters, so deep terms make it take longer.
 const most_work = 4_000_000
 const most_moves = 1000
 

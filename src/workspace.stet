@@ -1,4 +1,5 @@
 // The state of the screen where a proof is edited, and what the student can do there.
+import cores
 import ./editor { Editor }
 import ./function_letters
 import ./hints
@@ -128,9 +129,9 @@ fn Workspace.try_to_run(edit self, command: Command, edit shelf: Shelf) {
     }
     :hint => {
       goal = @open_goal()
-      @notice = Notice {
-        text: hints.hint(@proof(), @editor.now.selected).advice(goal, @proof().symbols),
-      }
+      (work, id) = (@proof(), @editor.now.selected)
+      text = cores.compute(() => hints.hint(work, id).advice(goal, work.symbols)) else stopped()
+      @notice = Notice { text }
     }
     :help => @mode = :reading_help
     :save(then_leave) => @save(then_leave, edit shelf)
@@ -138,6 +139,10 @@ fn Workspace.try_to_run(edit self, command: Command, edit shelf: Shelf) {
     :discard => @mode = :closed
   }
 }
+
+// A signal only arrives at a wait, and leaves a few seconds to rescue the student's work. So a long
+// search goes through `cores.compute`, which returns none as soon as there's a signal.
+fn stopped() -> never { refuse("The program is stopping.") }
 
 fn Workspace.open_goal(self) -> Goal {
   if @proof().is_finished() { refuse("The proof is finished.") }
@@ -242,10 +247,10 @@ fn Workspace.use_assumption(edit self, rule: AssumptionRule) {
 }
 
 fn Workspace.use_equation(edit self) {
-  goal = @open_goal()
-  choices = replacements.choices(goal, @proof().symbols)
+  (goal, symbols) = (@open_goal(), @proof().symbols)
+  choices = cores.compute(() => replacements.choices(goal, symbols)) else stopped()
   match choices {
-    [] => refuse(replacements.why_none_fits(goal, @proof().symbols))
+    [] => refuse(replacements.why_none_fits(goal, symbols))
     [only] => @make(only.move)
     else => @mode = :choosing(Menu { title: "=E: which of these {choices.size} results?", choices })
   }
