@@ -367,6 +367,40 @@ test "a lemma is offered, asks for its open letters, and explains a refusal" {
   expect screen_after("A & B\rL1").contains("tollens concludes ¬P, which doesn't match the goal")
 }
 
+fn prove_both() {
+  _ = screen_after("forall x. P(x) & Q(x) |- forall x P(x)\rfFA\rboth\r")
+}
+
+test "a constant called x can be named in the answer for a lemma's letter" {
+  prove_both()
+  start = "forall y. R(x, y) & S(x, y) |- forall y R(x, y)\rL1"
+  expect screen_after(start).contains("What does Q(x') stand for in both?")
+  expect screen_after(start + "S(x, x')\r").contains("▸ ∀x' (R(x, x') ∧ S(x, x'))  open")
+  expect screen_after(start + "S(x, x')\r\r\r").contains("saved as the lemma")
+  reopened = run_with(left + down + "\r")
+  expect reopened.contains("Proof: finished") and reopened.contains("∀x' (R(x, x') ∧ S(x, x'))")
+
+  expect screen_after("forall y. R(y) & S(x, y) |- forall y R(y)\rL1S(x, x')\r\r")
+    .contains("Proof: finished")
+}
+
+test "without a clash, the question is about x" {
+  prove_both()
+  start = "forall y. R(c, y) & S(c, y) |- forall y R(c, y)\rL1"
+  expect screen_after(start).contains("What does Q(x) stand for in both?")
+  expect screen_after(start + "S(c, x)\r\r").contains("Proof: finished")
+}
+
+const before_primes: Str = embed "golden/library-4.json"
+
+test "an answer that was saved before variables got primes keeps its meaning" {
+  Fs.files["library.json"] = copy before_primes.bytes
+  goal = "▸ ∀x' (R(x, x') ∧ S(x', y))  open"
+  expect run_with(right + "\r").contains(goal)
+  expect run_with(right + "\rfsu").contains(goal)
+  expect run_with(right + "\ru").contains(goal)
+}
+
 test "a lemma about f serves for g, but its = stands only for =" {
   _ = screen_after("a = b |- f(a) = f(b)\rD1dsame\r")
   expect screen_after("g(c) = g(d)\r").contains("L lemma")
