@@ -1,9 +1,13 @@
 import random
 import system { FakeDisk, FakeLog }
 import ./exercises
+import ./formula { Formula, Term }
+import ./lemmas { variables_up_to }
 import ./moves { Move }
+import ./proof { Proof }
 import ./samples { proof_after }
 import ./shelf { Shelf }
+import ./substitution { is_same }
 import ./typing { type_into }
 
 with Fs, Disk, FileInfo, FileControl = FakeDisk.new(), Log = FakeLog.new()
@@ -389,6 +393,64 @@ test "without a clash, the question is about x" {
   start = "forall y. R(c, y) & S(c, y) |- forall y R(c, y)\rL1"
   expect screen_after(start).contains("What does Q(x) stand for in both?")
   expect screen_after(start + "S(c, x)\r\r").contains("Proof: finished")
+}
+
+// Returns the variables of the question on the screen, and checks that they avoid the used names.
+fn variables_asked(screen: Str, plain: [Str], used: [Text]) -> List<Text> {
+  (_, some(rest)) = screen.cut_text("What does ") else panic("there's a question")
+  (heading, _) = rest.cut_text(" stand for")
+  variables = heading.split_in(ascii_set("(), "))
+    .filter(word => not word.is_empty())[1..]
+    .map(word => "{word}")
+  expect variables.size == plain.size
+  for at, variable in variables {
+    expect variable.trim_chars("'") == plain[at] and not used.has(variable)
+    expect variable == plain[at] or used.has(variable.trim_suffix("'"))
+  }
+
+  variables
+}
+
+fn open_conclusions(work: Proof) -> List<Formula> {
+  work.open_goals().map(id => work.goal(id).conclusion)
+}
+
+test "every name in an answer means what it does in the proof, now and later" (seed: u16) {
+  _ = screen_after(
+    "P, Z, forall x Q(x), forall x y R(x, y), forall p q r s T(p, q, r, s) |- P\r\r\r"
+  )
+  var rng = random.new(seed), app = App { shelf: Shelf.load("library.json") }
+  names: List<Text> = ["x", "x", "x'", "x''", "y", "y'", "x1", "x4", "x4'", "c"]
+  var used = List.filled_by(3, _ => names[rng.below(names.size)])
+
+  // One name is in the claim, and the others are typed in a branch that the lemma isn't in.
+  start = "nA({used[0]}) & exists w B(w)\ra\te={used[1]}\rhC({used[2]})\r{shift_tab}L1"
+  var screen = type_into(edit app, start), meant = List<Formula>()
+  plain: List<List<Str>> = [[], ["x"], ["x", "y"], ["x1", "x2", "x3", "x4"]]
+  for letter in plain {
+    variables = variables_asked(screen, letter, used)
+    if rng.choice(names) is some(name) and not variables.has(name) { used.push(name) }
+    screen = type_into(edit app, "S({(variables + used).join(", ")})\r")
+
+    terms = variables_up_to(letter.size) + used.map(name => Term.name(name))
+    var formula = Formula.atom("S", terms)
+    for _ in letter { formula = :quantified(:universal, "v", formula) }
+    meant.push(formula)
+  }
+
+  // Taking back the other branch's steps frees its names, and makes the lemma's step again.
+  for keys in ["s\r", down.repeat(5) + backspace + "s"] {
+    _ = type_into(edit app, keys)
+    library = Shelf.load("library.json").library
+    for work in [
+      copy (app.workspace else panic("it's open")).proof(),
+      copy library.open(library.entries[1].record).now.proof.value,
+    ] {
+      for at, formula in meant { expect is_same(open_conclusions(work)[at + 1], formula) }
+    }
+  }
+
+  expect app.workspace?.proof().step_count() == some(2)
 }
 
 const before_primes: Str = embed "golden/library-4.json"
