@@ -15,6 +15,7 @@
 9. A hint never calls a valid claim false.
 10. Taking back a step removes that step and those on the goals that it left, however deep, and no other.
 11. Closing the terminal, Ctrl-C or SIGTERM during a hint never loses my steps.
+12. A name in my answer for a lemma's letter is never captured.
 
 ## Other rules
 - The logic is classical, with identity, and a world has at least one thing in it.
@@ -37,6 +38,7 @@
 - Typing a number in a menu chooses it at once. If a longer number there begins the same way, the menu waits for another digit or Enter.
 - A letter with a different number of arguments is a different letter.
 - A lemma that concludes A → B also proves B from A. Likewise ↔ works in both directions, and ∀ for any term. The student is asked for any letter that the goal doesn't decide.
+- In the question for a lemma's letter, a variable gets primes until it differs from every name that the proof, in any branch, or an earlier answer uses. A saved answer keeps the variables that it was asked with, so one from before this rule keeps its meaning.
 - A lemma's letter that's only applied to terms other than distinct variables, as in P(a), matches only another letter with as many arguments, or an equation if it has two.
 - A lemma's = stands only for =. Its function letter stands for any function letter with as many arguments, and two of them may stand for the same one. An unknown in the goal doesn't decide a function letter, so the student is asked, after any predicate letters.
 - In a step that was saved before function letters could stand for others, each still stands for itself.

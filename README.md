@@ -43,7 +43,7 @@ The rules that fit the selected goal are listed below the proof, and `k` explain
 - Enter closes a goal with an assumption, `c` argues by contradiction, and `h` proves a formula of your choice first.
 - ∃I and ∀E leave their term unknown, as `?1`. A later match settles it everywhere, or `=` does so by hand.
 - `d` closes an equation whose sides match. `D` puts one side of an equation in place of the other, in the goal or in a copy of another assumption, and lists the results to choose from. Nothing else turns an equation round.
-- `L` uses a lemma, with any formulas for its predicate letters, any function letters for its own, and any terms for its constants. Its `=` stands only for `=`.
+- `L` uses a lemma, with any formulas for its predicate letters, any function letters for its own, and any terms for its constants. Its `=` stands only for `=`. If your proof has a constant `x`, you're asked about `Q(x')` and not `Q(x)`, so that your answer can name both.
 - `?` suggests the next step of a proof that it has found, or shows a small world in which your goal is false.
 - Backspace takes back the step on the selected line, and the steps on the goals that it left. Every other step stays, whenever it was made, and `u` brings back those that went. An unknown that only they settled is unknown again, unless a step that stays relies on it. ↑ and ↓ select any line.
 - Tab goes to the next open goal, `u` undoes, `U` redoes, `s` saves and `q` goes back.
@@ -52,7 +52,7 @@ There's no limit on the size of a term. Each unknown that's settled can double o
 
 ## What's proved
 - **A proof that's called finished has a claim that's true in every finite world,** with `=` read as identity, and so does every lemma. A small checker, the kernel, goes over each proof when its last goal closes, and when it's loaded. It accepts exactly the proofs that follow the textbook rules in src/calculus.stet. That those rules are also sound in infinite worlds is taken on trust.
-- **Substitution never captures.** Putting terms into a formula, or formulas and function letters into a lemma, keeps its meaning.
+- **Substitution never captures.** Putting terms into a formula, or formulas and function letters into a lemma, keeps its meaning. The variables that are chosen for a question about a lemma's letter are none of the proof's constants or arbitrary names.
 - **Replacing equals** puts the other side in just the places that the step names, and leaves every term apart from those as it was. It captures and frees no variable. At a single place, it's accepted exactly when the side can match the term there, and that term holds no quantifier's variable.
 - **Assumptions stay in their branch,** finished or not. A goal has exactly the assumptions that were made on the way to it, a rule can use no other, and a step gives none to any goal but its own subgoals.
 - **An arbitrary name never escapes.** It's new, it's in no goal outside its branch, and no unknown there can come to hold it, through an equation or otherwise. An unknown never holds a quantifier's variable either.
@@ -69,8 +69,8 @@ All of this is about your proof and library in memory, and not the screen or the
 ## What's only tested
 - That the claim which is proved is the one you typed and see: reading, printing, the screen and its keys. That includes which rule a key stands for, which choice a menu's number stands for, and that `h` and `=` use just what you typed.
 - That =E's menu shows the result that you then get, and that it offers to replace a term in all its places at once.
-- That the editor finds a lemma's match, within the limits in NOTES.md. That it asks for just the function letters which the goal doesn't decide, and that a lemma which fits works once you've given its letters.
+- That the editor finds a lemma's match, within the limits in NOTES.md. That it asks for just the function letters which the goal doesn't decide, and that a lemma which fits works once you've given its letters. That the question shows those variables, that they avoid the names in your earlier answers, and that your answer is read with them.
 - That Backspace is accepted on a line that has a step, and its count of the steps that went. That the lines which stay keep their formulas, arbitrary names, unknowns' numbers, a lemma's function letters and what you settled with `=`. Which unknowns are unknown again.
 - The wording of refusals, and hints, including that a hint never calls a valid claim false. Following the hints finishes every exercise from its first step. After other steps they may give up. They're tested not to go in circles on the exercises, but they do on some other claims (see REVIEWS.md).
-- That saved work comes back as it was, including a library from the first build, and two more with the kinds of move that came later.
+- That saved work comes back as it was, including a library from the first build, and others with the kinds of move that came later.
 - The file: several windows at once, a lemma that another window deletes, that `s` says "saved" only of what's in the file, crashes, and rescuing work after Ctrl-C, a signal or a closed terminal, even during a slow hint.

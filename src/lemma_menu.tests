@@ -29,7 +29,9 @@ test "a lemma can be used just when the menu says that it fits" (claimed: Sketch
   for goal in work.open_goals() {
     for choice in choices_at(work, goal) {
       :lemma(citation) = choice.move else panic("it lists lemmas")
-      answers = citation.open_letters().map(letter => "~{letter.heading()}")
+      answers = citation.plain_answers(
+        citation.open_letters().map(letter => "~{letter.heading(letter.plain_variables())}")
+      )
       var trial = copy work, answered = Citation { ..citation, answers }
       while choice.fits and next_function(answered, work, goal) is some(letter) {
         answered.functions.push(function_letters.rename(letter, "g"))

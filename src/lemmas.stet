@@ -20,9 +20,12 @@ pub data Citation {
   name: Text,
   reading: Size,
   theorem: Frozen<Theorem>,
-  answers: List<Text> = [],
+  answers: List<Answer> = [],
   functions: List<Renaming> = [],
 }
+
+// It keeps the variables of its question, so that it reads the same whatever names come and go.
+pub data Answer { variables: List<Text>, formula: Text }
 
 pub data Letter { name: Text, arity: Size }
 
@@ -34,12 +37,26 @@ pub fn Lemma.cite(self, reading: Size) -> Citation {
   Citation { name: @name, reading, theorem: @readings[reading] }
 }
 
-pub fn Letter.parameters(self) -> List<Text> {
+pub fn Letter.plain_variables(self) -> List<Text> {
   List.filled_by(@arity, at => if @arity <= 3 { "{Char("xyz"[at])}" } else { "x{at + 1}" })
 }
 
-// Shows the letter with its parameters, as in "R(x, y)".
-pub fn Letter.heading(self) -> Text { show(:atom(@name, variables_up_to(@arity)), @parameters()) }
+// Returns the variables for the question of what the letter stands for.
+pub fn Letter.variables(self, symbols: Symbols) -> List<Text> {
+  claim result.size == @arity
+
+  // **No capture.** None of them is a name that the proof has used.
+  claim every variable in result {
+    not symbols.is_constant(variable) and not symbols.is_arbitrary(variable)
+  }
+
+  @plain_variables().map(variable => symbols.primed_until_unused(variable))
+}
+
+// Shows the letter with these variables, as in "R(x, y)".
+pub fn Letter.heading(self, variables: [Text]) -> Text {
+  show(:atom(@name, variables_up_to(@arity)), variables)
+}
 
 // Returns the predicate letters that only the lemma's assumptions have. The student says what they
 // stand for.
@@ -55,6 +72,16 @@ pub fn Citation.open_letters(self) -> List<Letter> {
   }
 
   open
+}
+
+// Returns the formulas as answers to questions whose variables had no primes.
+pub fn Citation.plain_answers(self, formulas: [Text]) -> List<Answer> {
+  open = @open_letters()
+  if formulas.size > open.size { refuse("{@name} has more answers than letters.") }
+  List.filled_by(formulas.size, at => Answer {
+    variables: open[at].plain_variables(),
+    formula: formulas[at],
+  })
 }
 
 // Returns the instance whose conclusion is the goal. `scope` has the goal's arbitrary names. Open
@@ -106,7 +133,12 @@ pub fn Citation.instance_for(
       }
     }
 
-    body = parser.parse_formula(@answers.get(position) else break, letter.parameters())
+    answer = @answers.get(position) else break
+    if answer.variables.size != letter.arity {
+      refuse("The answer for {letter.name} has the wrong number of variables.")
+    }
+
+    body = parser.parse_formula(answer.formula, answer.variables)
     symbols.admit(body.leaves(), scope)
     instance.definitions.push(Definition { letter: letter.name, arity: letter.arity, body })
   }

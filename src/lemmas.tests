@@ -8,7 +8,8 @@ fn named(name: Str) -> Lemma {
 }
 
 fn using(name: Str, reading: Size = 0, answers: [Text] = []) -> Move {
-  :lemma(Citation { ..named(name).cite(reading), answers: copy answers })
+  citation = named(name).cite(reading)
+  :lemma(Citation { ..citation, answers: citation.plain_answers(answers) })
 }
 
 // Returns the goals that are left, or else the refusal.
@@ -55,7 +56,11 @@ test "a lemma matches every instance of its conclusion" (p: Sketch, q: Sketch) {
 }
 
 test "the student says what the goal doesn't decide" {
-  expect named("both").cite(0).open_letters().map(letter => letter.heading()) == ["Q(x)"]
+  expect named("both")
+      .cite(0)
+      .open_letters()
+      .map(letter => letter.heading(letter.plain_variables()))
+    == ["Q(x)"]
   expect left_by("~A", [using("tollens", 0, ["B & C"])]) == "A → B ∧ C; ¬(B ∧ C)"
   expect left_by("forall y A(y)", [using("both", 0, ["exists y R(x, y)"])])
     == "∀x (A(x) ∧ ∃y R(x, y))"

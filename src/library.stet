@@ -164,9 +164,13 @@ fn Library.move(self, saved: SavedMove) -> Move {
     :lemma(name, reading, answers) => {
       citation = @cite(name, reading)
       functions = function_letters.as_themselves(citation.theorem.statement)
-      :lemma(Citation { ..citation, answers, functions })
+      :lemma(Citation { ..citation, answers: citation.plain_answers(answers), functions })
     }
-    :general_lemma(name, reading, answers, functions) =>
+    :general_lemma(name, reading, answers, functions) => {
+      citation = @cite(name, reading)
+      :lemma(Citation { ..citation, answers: citation.plain_answers(answers), functions })
+    }
+    :primed_lemma(name, reading, answers, functions) =>
       :lemma(Citation { ..@cite(name, reading), answers, functions })
   }
 }

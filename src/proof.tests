@@ -140,7 +140,10 @@ fn typed_move(lemmas: [Lemma], edit rng: random.Rng) -> Move {
   match rng.below(4) {
     0 => :have("P({term}) -> P(?{rng.below(3) + 1})")
     1 => :settle("?{rng.below(3) + 1} = {term}")
-    else => :lemma(Citation { ..citation, answers: citation.open_letters().map(_ => "P({term})") })
+    else => :lemma(Citation {
+      ..citation,
+      answers: citation.plain_answers(citation.open_letters().map(_ => "P({term})")),
+    })
   }
 }
 

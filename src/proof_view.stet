@@ -206,7 +206,7 @@ fn question_panel(edit space: Workspace, edit shelf: Shelf, question: Question) 
   prompt: Text = match question {
     :formula_to_have => "Have: a formula to prove first, and then assume"
     :unknown_to_settle => "Settle an unknown"
-    :next_letter(citation) => "What does {citation.open_letters()[citation.answers.size].heading()} stand for in {citation.name}?"
+    :next_letter(citation, variables) => "What does {citation.open_letters()[citation.answers.size].heading(variables)} stand for in {citation.name}?"
     :next_function(citation, letter) => "What does {letter.name} stand for in {citation.name}?"
     :name_to_save(_) => if space.proof().is_finished() {
       "Name your new lemma"
@@ -217,7 +217,7 @@ fn question_panel(edit space: Workspace, edit shelf: Shelf, question: Question) 
 
   placeholder = if question is :name_to_save(_) { shelf.library.free_name(space.title) } else { "" }
   ui.panel(prompt, () => {
-    if question is :next_letter(citation) | :next_function(citation, _) {
+    if question is :next_letter(citation, _) | :next_function(citation, _) {
       ui.text(printer.show_sequent(citation.theorem.statement), style: styles.muted)
     }
 

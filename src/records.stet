@@ -4,6 +4,7 @@ import json { Json }
 import ./function_letters
 import ./instances { Renaming }
 import ./kernel { Replacement }
+import ./lemmas { Answer, Citation }
 import ./moves { AssumptionRule, GoalRule, Move, Remnant }
 import ./proof { Proof }
 
@@ -18,6 +19,8 @@ pub type SavedMove =
   | general_lemma(name: Text, reading: Size, answers: List<Text>, functions: List<Renaming>)
   | replace(Replacement)
   | restore(Remnant)
+  // Some question's variable had a prime. In the two kinds above none does, whatever it captures.
+  | primed_lemma(name: Text, reading: Size, answers: List<Answer>, functions: List<Renaming>)
 
 // Goals are numbered in the order that they were made, from 0.
 pub data SavedStep { goal: Size, move: SavedMove }
@@ -34,7 +37,10 @@ pub fn Record.of(name: Str, work: Proof) -> Record {
 
 pub fn Record.cites(self, lemma: Str) -> Bool {
   @steps.any(
-    step => step.move is :lemma(name, _, _) | :general_lemma(name, _, _, _) and name == lemma
+    step => step.move is :lemma(name, _, _)
+        | :general_lemma(name, _, _, _)
+        | :primed_lemma(name, _, _, _)
+      and name == lemma
   )
 }
 
@@ -49,7 +55,9 @@ pub fn Records.add(edit self, take record: Record) -> Text {
 // Returns the step, with any lemma that it uses called by its new name.
 pub fn SavedStep.renaming(self, new_names: Map<Text, Text>) -> SavedStep {
   var move = copy @move
-  if edit move is :lemma(name, _, _) | :general_lemma(name, _, _, _) {
+  if edit move is :lemma(name, _, _)
+      | :general_lemma(name, _, _, _)
+      | :primed_lemma(name, _, _, _) {
     name = new_names.get(name) else panic("a lemma comes before its uses")
   }
 
@@ -68,10 +76,19 @@ fn saved_move(move: Move) -> SavedMove {
     :settle(typed) => :settle(typed)
     :replace(use) => :replace(use)
     :restore(remnant) => :restore(remnant)
-    :lemma(cited) => if cited.functions == function_letters.as_themselves(cited.theorem.statement) {
-      :lemma(cited.name, cited.reading, cited.answers)
-    } else {
-      :general_lemma(cited.name, cited.reading, cited.answers, cited.functions)
-    }
+    :lemma(cited) => saved_citation(cited)
+  }
+}
+
+// Uses the oldest kind of move that can say it.
+fn saved_citation(cited: Citation) -> SavedMove {
+  (letters, formulas) = (cited.open_letters(), cited.answers.map(answer => answer.formula))
+  if cited.answers.map(answer => answer.variables)
+      != letters.map(letter => letter.plain_variables()) {
+    :primed_lemma(cited.name, cited.reading, cited.answers, cited.functions)
+  } else if cited.functions == function_letters.as_themselves(cited.theorem.statement) {
+    :lemma(cited.name, cited.reading, formulas)
+  } else {
+    :general_lemma(cited.name, cited.reading, formulas, cited.functions)
   }
 }

@@ -74,7 +74,8 @@ fn typed_leaves(move: Move) -> List<Term> {
   match move {
     :have(typed) => parser.parse_formula(typed).leaves()
     :settle(typed) => typed.split('=').list().flat_map(side => parser.parse_term(side).leaves())
-    :lemma(citation) => citation.answers.flat_map(typed => parser.parse_formula(typed).leaves())
+    :lemma(citation) =>
+      citation.answers.flat_map(answer => parser.parse_formula(answer.formula).leaves())
     :on_goal(_) | :on_assumption(_, _) | :replace(_) | :restore(_) => []
   }
 }

@@ -91,7 +91,10 @@ pub fn any_action(work: Proof, lemmas: [Lemma], edit rng: random.Rng) -> Action?
   move: Move = match rng.below(4) {
     0 => :have(formula)
     1 => :settle("{unknown} = {term}")
-    else => :lemma(Citation { ..citation, answers: citation.open_letters().map(_ => formula) })
+    else => :lemma(Citation {
+      ..citation,
+      answers: citation.plain_answers(citation.open_letters().map(_ => formula)),
+    })
   }
 
   Action { ..offered, move }

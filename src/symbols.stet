@@ -110,6 +110,14 @@ pub fn Symbols.new_name(edit self) -> Text {
   }
 }
 
+pub fn Symbols.primed_until_unused(self, wanted: Str) -> Text {
+  claim not @is_constant(result) and not @is_arbitrary(result)
+
+  var name: Text = wanted
+  while @constants.has(name) or @arbitrary.has(name) { name.add("'") }
+  name
+}
+
 // Replaces each unknown that has been settled.
 pub fn Symbols.fill_term(self, term: Term) -> Term {
   claim result == filled_term(term, @filling)

@@ -147,7 +147,11 @@ test "a step stays though the unknown that was typed in it came from one that go
 
 test "so does a lemma with such an unknown in its answer" {
   var work = proof_after("exists x P(x) & ~Q", [and_intro, exists_intro])
-  make(edit work, "¬Q", :lemma(Citation { ..cite("tollens"), answers: ["R(?1)"] }))
+  make(edit work, "¬Q", :lemma(Citation {
+    ..cite("tollens"),
+    answers: cite("tollens").plain_answers(["R(?1)"]),
+  }))
+
   expect lines(without(work, "∃x P(x)"))[2..] == ["¬Q", "○ Q → R(?1)", "○ ¬R(?1)"]
 }
 

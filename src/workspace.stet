@@ -4,7 +4,7 @@ import ./editor { Editor }
 import ./function_letters
 import ./hints
 import ./lemma_menu
-import ./lemmas { Citation, Letter }
+import ./lemmas { Answer, Citation, Letter }
 import ./library { Entry, Library }
 import ./moves { AssumptionRule, Goal, Move }
 import ./printer { show }
@@ -25,7 +25,7 @@ pub data Menu { title: Text, choices: List<Choice>, selected: Size = 0 }
 pub type Question =
   | formula_to_have
   | unknown_to_settle
-  | next_letter(Citation)
+  | next_letter(Citation, variables: List<Text>)
   | next_function(Citation, Letter)
   | name_to_save(then_leave: Bool)
 
@@ -159,7 +159,11 @@ fn Workspace.choose(edit self, move: Move) {
     goal = @open_goal()
     var trial = copy @proof().symbols
     instance = citation.instance_for(goal.conclusion, goal.names, edit trial)
-    if citation.answers.size < citation.open_letters().size { return @ask(:next_letter(citation)) }
+    if citation.open_letters().get(citation.answers.size) is some(letter) {
+      // The trial has the names of the earlier answers too.
+      return @ask(:next_letter(citation, letter.variables(trial)))
+    }
+
     if function_letters.left_open(instance).first() is some(letter) {
       return @ask(:next_function(citation, letter))
     }
@@ -264,7 +268,7 @@ fn Workspace.ask(edit self, question: Question) {
     }
     :unknown_to_settle =>
       "?{@open_goal().unknowns().first() else refuse("There's no unknown at this goal.")} = "
-    :next_letter(_) | :next_function(_, _) | :name_to_save(_) => ""
+    :next_letter(_, _) | :next_function(_, _) | :name_to_save(_) => ""
   }
 
   @mode = :asking(question)
@@ -276,8 +280,10 @@ fn Workspace.answer(edit self, edit shelf: Shelf) {
     :choosing(menu) => @choose(menu.choices[menu.selected].move)
     :asking(:formula_to_have) => @make(:have(@typed))
     :asking(:unknown_to_settle) => @make(:settle(@typed))
-    :asking(:next_letter(citation)) =>
-      @choose(:lemma(Citation { ..citation, answers: citation.answers + [@typed] }))
+    :asking(:next_letter(citation, variables)) => {
+      answers = citation.answers + [Answer { variables, formula: @typed }]
+      @choose(:lemma(Citation { ..citation, answers }))
+    }
     :asking(:next_function(citation, letter)) => {
       functions = citation.functions + [function_letters.rename(letter, @typed)]
       @choose(:lemma(Citation { ..citation, functions }))

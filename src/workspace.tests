@@ -33,7 +33,7 @@ fn makes_a_step(start: Workspace, command: Command) -> Bool {
   var space = copy start, shelf = Shelf.load("library.json")
   space.run(command, edit shelf)
   while space.notice.tone != :bad
-      and space.mode is :choosing(_) | :asking(:next_letter(_) | :next_function(_, _)) {
+      and space.mode is :choosing(_) | :asking(:next_letter(_, _) | :next_function(_, _)) {
     space.typed = if space.mode is :asking(:next_function(_, _)) { "g" } else { "true" }
     space.run(:answer, edit shelf)
   }
