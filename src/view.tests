@@ -255,6 +255,25 @@ test "Backspace makes a finished proof unfinished" {
   expect type_into(edit app, "\r").contains("Proof: finished")
 }
 
+const offer_to_save = "Press s to save it."
+
+test "undo finishes a proof without asking for its name, so U still redoes" {
+  var app = after_escape("P -> P\ri\r")
+  screen = type_into(edit app, down + backspace + "u")
+  expect screen.contains("Proof: finished") and screen.contains(offer_to_save)
+  expect not screen.contains("Name your new lemma")
+  expect type_into(edit app, "U").contains("▸ P  open")
+  expect type_into(edit app, "us").contains("Name your new lemma")
+}
+
+test "nor does redo ask, and q then offers to save" {
+  var app = after_escape("P -> P\ri\r")
+  screen = type_into(edit app, "uU")
+  expect screen.contains("Proof: finished") and screen.contains(offer_to_save)
+  expect not screen.contains("Name your new lemma")
+  expect type_into(edit app, "q").contains("Save this proof first?")
+}
+
 test "Backspace is refused on an open goal, and deletes a character in an answer" {
   start = "P -> P\riu" + backspace
   expect screen_after(start).contains("This line has no step to take back.")
