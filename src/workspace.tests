@@ -91,3 +91,59 @@ test "a lemma works, once its letters are given, just when it's marked as fittin
     expect makes_a_step(space, :move(choice.move)) == choice.fits
   }
 }
+
+type Happening = step | undo | redo | take_back | save | disk_fills
+
+test "undo and redo ask nothing, and say when a finished proof isn't saved" (seed: u16) {
+  var rng = random.new(seed), shelf = Shelf.load("library.json")
+  var space = Workspace { editor: Editor.new(Proof.new("true & true")), title: "proof" }
+  for _ in 0..40 {
+    happening = [
+      Happening.step,
+      :step,
+      :undo,
+      :undo,
+      :redo,
+      :redo,
+      :take_back,
+      :save,
+      :disk_fills,
+    ][rng.below(9)]
+    had_name = space.saved is some(saved) and not saved.is_lemma
+    was_finished = space.proof().is_finished()
+    match happening {
+      :step => {
+        space.run(:next_goal, edit shelf)
+        space.run(
+          :move(:on_goal(if space.proof().nodes.size == 1 { :and_intro } else { :true_intro })),
+          edit shelf,
+        )
+        if not was_finished and space.proof().is_finished() and space.has_unsaved_work() {
+          expect space.mode is :asking(:name_to_save(_))
+        }
+      }
+      :undo | :redo => {
+        space.run(if happening == :undo { :undo } else { :redo }, edit shelf)
+        expect space.mode is :editing
+        if not was_finished {
+          is_unsaved = space.proof().is_finished() and space.has_unsaved_work()
+          expect space.notice.text.contains("Press s to save it.") == is_unsaved
+
+          // A draft needs no name, so it still becomes a lemma as soon as it's finished.
+          if had_name and is_unsaved { expect space.notice.tone == :bad }
+        }
+      }
+      :take_back => {
+        space.editor.select(rng.below(space.proof().nodes.size))
+        space.run(:take_back, edit shelf)
+      }
+      :save => {
+        space.run(:save(false), edit shelf)
+        space.run(:answer, edit shelf)
+      }
+      :disk_fills => if rng.below(4) == 0 { Fs.free_bytes = 0 }
+    }
+
+    space.run(:cancel, edit shelf)
+  }
+}
