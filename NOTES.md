@@ -44,6 +44,7 @@
 - In a step that was saved before function letters could stand for others, each still stands for itself.
 - Lemmas that don't fit are listed last and marked, and choosing one says why not.
 - A draft is saved in place, and becomes a lemma as soon as it's finished. A lemma is never replaced: a changed one is saved under another name. It can't be deleted while a saved proof uses it.
+- Undo and redo never ask for a name. A draft that they finish is saved in place. If they leave a proof finished and unsaved, they say that `s` saves it.
 - A proof isn't saved if a lemma that it uses has been deleted in another window, unless that name now has a lemma that reads the same.
 - If another window deletes the proof that's open, `s` saves it again.
 - A saved proof reopens with its steps ready to undo. Steps that were undone or taken back aren't saved, and the lemmas that only they used can be deleted.

@@ -274,6 +274,11 @@ test "nor does redo ask, and q then offers to save" {
   expect type_into(edit app, "q").contains("Save this proof first?")
 }
 
+test "a draft that redo finishes becomes a lemma, since it has its name" {
+  var app = after_escape("P -> P\ri\r")
+  expect type_into(edit app, "usmine\rU").contains(`saved as the lemma "mine"`)
+}
+
 test "Backspace is refused on an open goal, and deletes a character in an answer" {
   start = "P -> P\riu" + backspace
   expect screen_after(start).contains("This line has no step to take back.")

@@ -99,7 +99,11 @@ pub fn Workspace.run(edit self, command: Command, edit shelf: Shelf) {
   {
     @try_to_run(command, edit shelf)
     if @proof().is_finished() and not was_finished and @has_unsaved_work() {
-      @save(false, edit shelf)
+      if command is :undo | :redo {
+        @save_without_asking(edit shelf)
+      } else {
+        @save(false, edit shelf)
+      }
     }
   } catch Refusal(refusal) {
     @notice = Notice { text: refusal.reason, tone: :bad }
@@ -318,6 +322,17 @@ fn Workspace.save(edit self, then_leave: Bool, edit shelf: Shelf) {
   @ask(:name_to_save(then_leave))
   if @saved is some(saved) and not saved.is_lemma {
     @save_as(saved.record.name, then_leave, edit shelf)
+  }
+}
+
+// After undo or redo, the next key is often another, which a question would take for its answer.
+fn Workspace.save_without_asking(edit self, edit shelf: Shelf) {
+  reminder = "The proof is finished. Press s to save it."
+  @notice = Notice { text: reminder }
+  if @saved is some(saved) and not saved.is_lemma {
+    @save_as(saved.record.name, false, edit shelf) catch refusal {
+      refuse("{refusal.reason}\n{reminder}")
+    }
   }
 }
 
