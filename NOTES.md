@@ -1,7 +1,7 @@
 # Notes
 
 ## Open questions
-- What if a step that stays is only right because of an unknown that a step which goes had settled? The ticket says both that the step stays as it is, and that the unknown is unknown again. For now the step stays, and counts as settling what it needs. For example, →E on `P → Q(a)` left just `P` because the goal `Q(?1)` had become `Q(a)`, so `?1` is still `a` until that →E goes too.
+None.
 
 ## Rules that must always hold
 1. A proof that's called finished really proves my claim, with = read as identity.
@@ -32,7 +32,7 @@
 - Backspace takes back the selected line's step without asking, in a finished proof too. The line stays selected, and a message counts the steps that went, apart from `=`. One `u` undoes it. It's refused on an open goal, and takes back nothing in a menu or a question. Ctrl-H does the same, since some terminals send that.
 - After Backspace, an unknown is unknown again if it was settled only by steps that went, or by `=` on a line that went. `=` on the selected line stays.
 - The steps that stay keep their arbitrary names, the numbers of their unknowns, their subgoals and a lemma's function letters.
-- A step that stays still settles what it needs. →E that left just the antecedent matches its consequent with the goal. =E keeps the term that its place is inside, and keeps its places alike. If that needs a term that's nested 1,000 deep, Backspace is refused.
+- A step that stays still settles the unknowns that it needs, even those that a step which went had settled. →E that left just the antecedent matches its consequent with the goal. =E keeps the term that its place is inside, and keeps its places alike. If that needs a term that's nested 1,000 deep, Backspace is refused.
 - An unknown that was typed in a step that stays is still there, even if the step that made it went. It can use only the arbitrary names of the line where it was typed.
 - Enter takes an assumption that's exactly the goal without asking. Otherwise a rule that fits several assumptions asks which.
 - Typing a number in a menu chooses it at once. If a longer number there begins the same way, the menu waits for another digit or Enter.
