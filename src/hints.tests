@@ -10,7 +10,7 @@ fn follow_hints(claimed: Str, first_steps: [Move] = []) -> Hint? {
   var editor = Editor.new(Proof.new(claimed))
   for move in first_steps { editor.apply(move) }
   while not editor.now.proof.is_finished() {
-    expect editor.past.size < 200
+    expect editor.past.size < 100
     next = hint(editor.now.proof.value, editor.now.selected)
     :try_move(move) = next else return next
     known = editor.now.proof.nodes.size
@@ -55,6 +55,22 @@ test "hints don't waste an equation, and then get it again for ever" {
   ] {
     expect follow_hints(claimed) is none
   }
+}
+
+test "following the hints finishes a claim about a symmetric, transitive relation" {
+  set_time_limit(120s)
+  rules = "forall x y. R(x, y) -> R(y, x), forall x y z. R(x, y) & R(y, z) -> R(x, z)"
+  expect follow_hints("{rules}, R(a, b), R(c, b) |- R(a, c)") is none
+}
+
+test "hints finish or give up within 100 steps on claims where they could go round" {
+  set_time_limit(120s)
+  claimed = each(
+    "exists x P(x), forall x y. P(x) & P(y) -> R(x, y), forall x y. R(x, y) -> P(x) |- exists x forall y. P(y) <-> R(y, x)",
+    "Q(a) | Q(a), exists x0 (Q(x0) | P(x0)) |- ((P(a) & P(a)) | (Q(a) <-> P(a))) | ((P(a) <-> Q(a)) <-> forall x0 P(x0))",
+  )
+
+  expect follow_hints(claimed) is none | some(:nothing_found)
 }
 
 test "hints don't undo the student's =E with another" {
