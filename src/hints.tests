@@ -5,8 +5,9 @@ import ./instances { Constant, Instance }
 import ./printer { show }
 import ./samples { Sketch, proof_after, replacing, some_action }
 
-// Returns the last hint, or none if following them finished the proof.
-fn follow_hints(claimed: Str, first_steps: [Move] = []) -> Hint? {
+// Returns the last hint, or none if following them finished the proof. After each, Tab is pressed
+// as many times as the next of `tabs` says.
+fn follow_hints(claimed: Str, first_steps: [Move] = [], tabs: [Int] = [0]) -> Hint? {
   var editor = Editor.new(Proof.new(claimed))
   for move in first_steps { editor.apply(move) }
   while not editor.now.proof.is_finished() {
@@ -16,6 +17,7 @@ fn follow_hints(claimed: Str, first_steps: [Move] = []) -> Hint? {
     known = editor.now.proof.nodes.size
     editor.apply(move)
     for id in known..editor.now.proof.nodes.size { expect_progress(editor.now.proof.value, id) }
+    for _ in 0..tabs[editor.past.size % tabs.size] { editor.select_open_goal(true) }
   }
 
   none
@@ -71,6 +73,25 @@ test "hints finish or give up within 100 steps on claims where they could go rou
   )
 
   expect follow_hints(claimed) is none | some(:nothing_found)
+}
+
+// Each of these can be used again on what it gives, or on what another gives.
+const rules_that_feed_each_other = [
+  "forall x y. R(x, y) -> R(y, x)",
+  "forall x y. R(x, y) -> P(x)",
+  "forall x y. P(x) & P(y) -> R(x, y)",
+  "forall x y. P(x) & R(x, y) -> P(y)",
+]
+
+test "following the hints comes to an end, whichever goal each is asked at" (seed: u16) {
+  set_time_limit(120s)
+  var rng = random.new(seed), rules = rules_that_feed_each_other.map(rule => "{rule}")
+  rng.shuffle(edit rules)
+  facts = List.filled_by(3, _ => "R({Char("abc"[rng.below(3)])}, {Char("abc"[rng.below(3)])})")
+  claimed = "{(rules[..3] + facts[..2]).join(", ")} |- {facts[2]}"
+  for tabs in [List.filled(1, 0), List.filled_by(7, _ => rng.below(3))] {
+    expect follow_hints(claimed, [], tabs) is none | some(:false_claim(_) | :nothing_found)
+  }
 }
 
 test "hints don't undo the student's =E with another" {
