@@ -16,6 +16,7 @@ None.
 10. Taking back a step removes that step and those on the goals that it left, however deep, and no other.
 11. Closing the terminal, Ctrl-C or SIGTERM during a hint never loses my steps.
 12. A name in my answer for a lemma's letter is never captured.
+13. Following the hints always comes to an end: the proof is finished, or a hint has no step to suggest.
 
 ## Other rules
 - The logic is classical, with identity, and a world has at least one thing in it.
@@ -53,6 +54,7 @@ None.
 - After Ctrl-C or a signal, unsaved steps are kept as "NAME (recovered)". If that can't be saved, it's printed, with the lemmas that it uses as they were when they were used. If two of those share a name, the later one gets a prime.
 - If the library's file is damaged or has a wrong step, the program says where, exits with 1 and leaves the file alone.
 - A formula that's nested 1,000 deep is refused. There's no limit on the size of a term that unknowns build up.
+- Hints keep to the proof that they found, whichever goal I ask at, unless they soon find a shorter one or its step can't be made yet. They give up after twice as many steps as it had. A step of my own, undo or Backspace starts a new search.
 - A hint never leads back to a goal higher in its branch that had the same assumptions. If that's the only way found, it says to undo.
 - In a hint's world, = is true only of a thing and itself. If the failure depends on an equation, the hint says how many things there are.
 - Hints use =E only on the goal, and say which choice of its menu to take. Where there's an equation, they go on to look for a shorter proof than the first.

@@ -1,35 +1,113 @@
-// A hint is the first move of a proof that has really been found, or a reason to stop trying.
+// A hint is the next move of a proof that has really been found, or a reason to stop trying.
 import ./countermodel
 import ./formula { Formula, Sequent }
 import ./keymap
 import ./moves { Goal, Move }
 import ./printer { show }
-import ./proof { Proof }
+import ./proof { Action, Proof }
 import ./replacements
-import ./search
-import ./substitution { is_same }
+import ./search { Aim, Plan }
 import ./symbols { Symbols }
 
 // A Text describes a countermodel.
 pub type Hint = try_move(Move) | false_claim(Text) | dead_end(Text) | detour | nothing_found
 
-pub fn hint(work: Proof, id: Size) -> Hint {
+// The proof that the hints are following. A new search needn't find the rest of it, so hints that
+// forgot it could go round for ever.
+//
+// `plans` has what's left for each open goal, as things stood after `actions`. A plan may be
+// swapped for another, but each step that's taken uses up one of `steps_left`.
+pub type Guide {
+  actions: List<Frozen<Action>> = [],
+  plans: Map<Size, Plan> = Map(),
+  steps_left: Int = 0,
+}
+
+pub fn Guide.new() -> Guide { Guide {} }
+
+pub fn Guide.hint(edit self, work: Proof, id: Size) -> Hint {
+  @catch_up(work)
+  ids = linked_goals(work, id)
+  aims = ids.map(own => aim_at(work, own))
+  if @plans.has(id) {
+    return :try_move(@go_on(ids, aims, work.symbols) else return :nothing_found)
+  }
+
   if countermodel.find(work.statement) is some(world) { return :false_claim(world) }
 
-  goal = work.goal(id)
+  goal = aims[0].goal
   sequent = Sequent { assumptions: goal.assumptions, conclusion: goal.conclusion }
   if goal.unknowns().is_empty() and countermodel.find(sequent) is some(world) {
     return :dead_end(world)
   }
 
-  others = linked_goals(work, id)
-  move = search.first_move(goal, others, work.symbols) else return :nothing_found
+  plans = search.find(aims, work.symbols) else {
+    return if has_detour(aims, work.symbols) { :detour } else { :nothing_found }
+  }
 
-  // Each hint comes from a new search, so hints that led back could go round for ever.
-  backward = moves_that_lead_back(work, id)
-  if not backward.has(move) { return :try_move(move) }
+  // The spare half is for a plan that has to be swapped for a longer one.
+  @steps_left += 2 * plans.sum(plan => plan.steps())
+  :try_move(@adopt(ids, plans))
+}
 
-  :try_move(search.first_move(goal, others, work.symbols, backward) else return :detour)
+// Moves the plans on past the steps that followed them. Any other change to the proof drops them.
+fn Guide.catch_up(edit self, work: Proof) {
+  is_followed = work.actions.first_items(@actions.size) == @actions
+    and work.actions[@actions.size..].all(action => @follow(action.value, work))
+  if not is_followed { self = Guide {} }
+  @actions = work.actions
+}
+
+// Returns false if the action wasn't planned.
+fn Guide.follow(edit self, action: Action, work: Proof) -> Bool {
+  plan = @plans.swap_remove(action.goal) else return false
+  if plan.move != action.move { return false }
+
+  reason = work.nodes[action.goal].reason else panic("a plan has only steps")
+  for at, child in reason.children {
+    // →E leaves a second goal if the unknown that makes it end in the goal isn't settled yet.
+    @plans[child] = plan.branches.get(at)
+      else Plan { move: :on_assumption(:assumption, work.nodes[child].inherited) }
+  }
+
+  @steps_left -= 1
+  true
+}
+
+// Returns the next move at a goal that has a plan.
+fn Guide.go_on(edit self, ids: [Size], aims: [Aim], symbols: Symbols) -> Move? {
+  if @steps_left <= 0 { return none }
+
+  // Enter would take this one, whichever the hint named.
+  if aims[0].goal.exact_match() is some(position) {
+    return @adopt(ids, [Plan { move: :on_assumption(:assumption, position) }])
+  }
+
+  // The search may have done another goal first, and settled an unknown that this move needs.
+  move = @plans[ids[0]].move
+  if not can_suggest(move, aims[0], symbols) {
+    return @adopt(ids, try search.find(aims, symbols, @steps_left))
+  }
+
+  planned = ids.filter_map(id => @plans.get(id)).sum(plan => plan.steps())
+  @adopt(ids, search.find(aims, symbols, planned - 1, search.quick_look) else return move)
+}
+
+// Returns the first plan's move.
+fn Guide.adopt(edit self, ids: [Size], plans: [Plan]) -> Move {
+  for at, plan in plans { @plans[ids[at]] = plan }
+  plans[0].move
+}
+
+fn can_suggest(move: Move, aim: Aim, symbols: Symbols) -> Bool {
+  step = moves.attempt(move, aim.goal, symbols) catch _ { return false }
+  if move is :replace(use) and not replacements.offers(aim.goal, symbols).has(use) { return false }
+  not aim.is_led_back_by(step)
+}
+
+// Returns whether a proof is soon found if it may lead back to the goals above.
+fn has_detour(aims: [Aim], symbols: Symbols) -> Bool {
+  search.find(aims.map(aim => Aim { goal: aim.goal }), symbols, work: search.quick_look) is not none
 }
 
 pub fn Hint.advice(self, goal: Goal, symbols: Symbols) -> Text {
@@ -58,35 +136,29 @@ pub fn Hint.advice(self, goal: Goal, symbols: Symbols) -> Text {
   }
 }
 
-// Returns the moves that would leave a goal from higher in this branch, with no more assumptions.
-fn moves_that_lead_back(work: Proof, id: Size) -> List<Move> {
-  goal = work.goal(id)
-  var above: List<Formula> = [goal.conclusion], at = id
+fn aim_at(work: Proof, id: Size) -> Aim {
+  var above = List<Formula>(), at = id
   while work.nodes[at].assumes.is_empty() and work.nodes[at].parent is some(parent) {
-    above.push(work.symbols.fill(work.nodes[parent].conclusion))
+    above.push(work.nodes[parent].conclusion)
     at = parent
   }
 
-  offered = moves.offers(goal, work.symbols)
-    + replacements.offers(goal, work.symbols).map(use => Move.replace(use))
-  offered.filter(move => {
-    step = moves.attempt(move, goal, work.symbols) catch _ { panic("it's on offer") }
-    step.subgoals.any(left => {
-      left.assumes.is_empty()
-        and above.any(formula => is_same(step.symbols.fill(formula), left.conclusion))
-    })
-  })
+  Aim { goal: work.goal(id), above }
 }
 
-// Returns the other open goals that settling this one's unknowns could affect, directly or not.
-fn linked_goals(work: Proof, id: Size) -> List<Goal> {
-  var unknowns = Set.of(work.goal(id).unknowns()), linked = List<Goal>()
-  if unknowns.is_empty() { return [] }
+// Returns this goal, and then the other open ones that settling its unknowns could affect, directly
+// or not.
+fn linked_goals(work: Proof, id: Size) -> List<Size> {
+  var unknowns = Set.of(work.goal(id).unknowns()), linked: List<Size> = [id]
+  if unknowns.is_empty() { return linked }
 
-  var others = work.open_goals().filter(other => other != id).map(other => work.goal(other))
-  while others.find_where(goal => goal.unknowns().any(number => unknowns.has(number))) is some(at) {
-    unknowns.extend(others[at].unknowns())
-    linked.push(others.remove(at))
+  var others = work.open_goals()
+    .filter(other => other != id)
+    .map(other => (other, work.goal(other).unknowns()))
+  while others.find_where(((_, own)) => own.any(number => unknowns.has(number))) is some(at) {
+    (other, own) = others.remove(at)
+    unknowns.extend(own)
+    linked.push(other)
   }
 
   linked

@@ -5,14 +5,19 @@ import ./instances { Constant, Instance }
 import ./printer { show }
 import ./samples { Sketch, proof_after, replacing, some_action }
 
+fn hint(work: Proof, id: Size) -> Hint {
+  var guide = Guide.new()
+  guide.hint(work, id)
+}
+
 // Returns the last hint, or none if following them finished the proof. After each, Tab is pressed
 // as many times as the next of `tabs` says.
 fn follow_hints(claimed: Str, first_steps: [Move] = [], tabs: [Int] = [0]) -> Hint? {
-  var editor = Editor.new(Proof.new(claimed))
+  var editor = Editor.new(Proof.new(claimed)), guide = Guide.new()
   for move in first_steps { editor.apply(move) }
   while not editor.now.proof.is_finished() {
     expect editor.past.size < 100
-    next = hint(editor.now.proof.value, editor.now.selected)
+    next = guide.hint(editor.now.proof.value, editor.now.selected)
     :try_move(move) = next else return next
     known = editor.now.proof.nodes.size
     editor.apply(move)
@@ -73,6 +78,32 @@ test "hints finish or give up within 100 steps on claims where they could go rou
   )
 
   expect follow_hints(claimed) is none | some(:nothing_found)
+}
+
+// The search closes the second goal of →E first, and so settles the unknown that =E works inside.
+test "hints finish a proof whose goals the editor takes in another order than the search" {
+  set_time_limit(120s)
+  expect follow_hints(
+    each(
+      "forall x. P(x) -> Q(x), P(f(a)), a = b |- Q(f(b))",
+      "forall x. P(x) & R(x) -> Q(x), P(f(a)), R(f(b)), a = b |- Q(f(b))",
+      "forall x. P(x) -> x = f(x), Q(f(f(c))), P(f(a)), S(f(c)), b = a, a = c |- Q(f(c))",
+    )
+  ) is none
+}
+
+test "hints drop their plan when the student does something else, or undoes" {
+  var editor = Editor.new(Proof.new("P, Q |- (P | R) & (R | Q)")), guide = Guide.new()
+  expect guide.hint(editor.now.proof.value, 0) == :try_move(:on_goal(:and_intro))
+  editor.apply(:on_goal(:and_intro))
+  editor.apply(:on_goal(:or_intro_right))
+  expect guide.hint(editor.now.proof.value, 3) is :dead_end(_)
+  expect guide.hint(editor.now.proof.value, 2) == :try_move(:on_goal(:or_intro_right))
+
+  // Goal 2 is now another one.
+  expect editor.undo() and editor.undo()
+  editor.apply(:have("P"))
+  expect guide.hint(editor.now.proof.value, 2) == :try_move(:on_goal(:and_intro))
 }
 
 // Each of these can be used again on what it gives, or on what another gives.

@@ -89,6 +89,11 @@ pub fn Goal.formula(self, position: Size?) -> read Formula? {
   if position is some(at) { @assumptions.get(at) } else { @conclusion }
 }
 
+// Returns the first assumption that's the conclusion as it stands.
+pub fn Goal.exact_match(self) -> Size? {
+  @assumptions.find_where(formula => is_same(formula, @conclusion))
+}
+
 // What a move comes to. Settling and restoring have no rule, and leave the goal open.
 pub data Step { rule: Rule?, subgoals: List<Subgoal>, symbols: Symbols }
 

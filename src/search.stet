@@ -1,10 +1,10 @@
-// Searches for a proof by making the student's own moves, in order to suggest the first of them.
+// Searches for a proof by making the student's own moves, in order to suggest them.
 //
 // A move that can't spoil a proof is made at once. Any other is a guess, and the search allows more
 // and more guesses in each branch, so that it finds a simple proof before a roundabout one.
 import ./formula { Formula }
 import ./kernel { Rule, Subgoal }
-import ./moves { AssumptionRule, Goal, Move }
+import ./moves { AssumptionRule, Goal, Move, Step }
 import ./places
 import ./replacements
 import ./substitution { instantiate, is_same }
@@ -17,32 +17,56 @@ const most_guesses = 9
 const most_work = 4_000_000
 const most_moves = 1000
 
+// The work for a search that a hint can do without.
+pub const quick_look = most_work / 20
+
 // Each move takes some work, so no proof that's found has this many.
-const no_limit = most_work
+pub const no_limit = most_work
+
+// A proof of one goal: a move, and a plan for each goal that it leaves.
+pub data Plan { move: Move, branches: List<Plan> = [] }
+
+pub fn Plan.steps(self) -> Int { 1 + @branches.sum(branch => branch.steps()) }
+
+// `above` has the conclusions of the goals higher in its branch that had the same assumptions.
+pub data Aim { goal: Goal, above: List<Formula> = [] }
+
+pub fn Aim.is_led_back_by(self, step: Step) -> Bool {
+  step.subgoals.any(left => {
+    left.assumes.is_empty()
+      and (is_same(step.symbols.fill(@goal.conclusion), left.conclusion)
+        or @above.any(formula => is_same(step.symbols.fill(formula), left.conclusion)))
+  })
+}
 
 // A focused goal has just been given a formula by ∀E or →E, and has to use that next. Those rules
 // can always wait until their result is needed, so this loses no proofs.
-data Task { goal: Goal, guesses: Int, is_focused: Bool = false, barred: List<Move> = [] }
+data Task { aim: Aim, guesses: Int, is_focused: Bool = false }
 
 // `spare` is how many of its moves the latest proof didn't need.
-type Search { work: Int = 0, spare: Int = 0 }
+type Search { work_left: Int, spare: Int = 0 }
 data OutOfTime {}
 
-// Returns a move that begins a proof of the goal, and leaves the others provable too. Those are the
-// goals that it shares unknowns with. The move isn't one of those that are barred.
-pub fn first_move(goal: Goal, others: [Goal], symbols: Symbols, barred: [Move] = []) -> Move? {
-  var search = Search {}
+// Returns a plan for each goal, which together take at most `allowed` moves and never lead back.
+// The first goal is the student's, and the others are those that it shares unknowns with.
+pub fn find(
+  aims: [Aim],
+  symbols: Symbols,
+  allowed: Int = no_limit,
+  work: Int = most_work,
+) -> List<Plan>? {
+  var search = Search { work_left: work }
   for limit in 0..=most_guesses {
-    rest = others.map(other => Task { goal: other, guesses: limit })
+    rest = aims[1..].map(aim => Task { aim, guesses: limit })
 
     // Guesses that only the others need would let this goal wander.
-    fewest = if others.is_empty() { limit } else { 0 }
+    fewest = if rest.is_empty() { limit } else { 0 }
     for guesses in fewest..=limit {
-      task = Task { goal: copy goal, guesses, barred: copy barred }
-      found = search.solve(task, rest, symbols, no_limit) catch _ { return none }
-      move = found else continue
-      if not has_equation(goal) and not others.any(other => has_equation(other)) { return move }
-      return search.shorten(move, Task { ..task, guesses: limit }, rest, symbols)
+      task = Task { aim: aims[0], guesses }
+      found = search.solve(task, rest, symbols, allowed) catch _ { return none }
+      plans = found else continue
+      if not aims.any(aim => has_equation(aim.goal)) { return plans }
+      return search.shorten(plans, allowed, Task { ..task, guesses: limit }, rest, symbols)
     }
   }
 
@@ -50,12 +74,18 @@ pub fn first_move(goal: Goal, others: [Goal], symbols: Symbols, barred: [Move] =
 }
 
 // The first proof may get an equation, waste it, as by settling it to b = b, and then get it again.
-// Each hint comes from a new search, so hints would waste it for ever. A shortest proof doesn't.
-fn Search.shorten(edit self, take move: Move, task: Task, rest: [Task], symbols: Symbols) -> Move {
-  var allowed = no_limit
+// A shortest proof doesn't.
+fn Search.shorten(
+  edit self,
+  take plans: List<Plan>,
+  take allowed: Int,
+  task: Task,
+  rest: [Task],
+  symbols: Symbols,
+) -> List<Plan> {
   loop {
     allowed -= @spare + 1
-    move = (@solve(task, rest, symbols, allowed) catch _ { none }) else return move
+    plans = (@solve(task, rest, symbols, allowed) catch _ { none }) else return plans
   }
 }
 
@@ -63,51 +93,66 @@ fn has_equation(goal: Goal) -> Bool {
   goal.conclusion.has_equation() or goal.assumptions.any(formula => formula.has_equation())
 }
 
-// `allowed` is how many moves it may make, for this goal and the rest together.
-fn Search.solve(edit self, task: Task, rest: [Task], symbols: Symbols, allowed: Int) -> Move? {
+// Returns a plan for the task, and then one for each of the rest. `allowed` is how many moves they
+// may make together.
+fn Search.solve(
+  edit self,
+  task: Task,
+  rest: [Task],
+  symbols: Symbols,
+  allowed: Int,
+) -> List<Plan>? {
   max_depth most_moves
 
   if allowed <= rest.size { return none }
 
   goal = Goal {
-    assumptions: task.goal.assumptions.map(formula => symbols.fill(formula)),
-    conclusion: symbols.fill(task.goal.conclusion),
-    names: copy task.goal.names,
+    assumptions: task.aim.goal.assumptions.map(formula => symbols.fill(formula)),
+    conclusion: symbols.fill(task.aim.goal.conclusion),
+    names: copy task.aim.goal.names,
   }
 
   size = weight(goal.conclusion) + goal.assumptions.sum(formula => weight(formula))
-  @work += size + rest.size
-  if @work > most_work { fail OutOfTime {} }
+  @work_left -= size + rest.size
+  if @work_left < 0 { fail OutOfTime {} }
 
   // How a goal without unknowns is proved can't matter to the rest, so one proof of it is enough.
   if not rest.is_empty() and goal.unknowns().is_empty() {
-    move = try @solve(task, [], symbols, allowed - rest.size)
-    return if @solve_all(rest, symbols, @spare + rest.size) { move } else { none }
+    own = try @solve(task, [], symbols, allowed - rest.size)
+    return own + (try @solve_all(rest, symbols, @spare + rest.size))
   }
 
   for (move, cost) in candidates(goal, task.is_focused) {
-    if cost > task.guesses or task.barred.has(move) { continue }
+    if cost > task.guesses { continue }
 
     // One equation can have many places, and trying each goes through all the assumptions.
-    if move is :replace(_) { @work += size }
+    if move is :replace(_) { @work_left -= size }
     step = moves.attempt(move, goal, symbols) catch _ { continue }
+    if task.aim.is_led_back_by(step) { continue }
+
     rule = step.rule else panic("the search settles nothing by hand")
-    var tasks = step.subgoals.map(subgoal => subtask(goal, rule, subgoal, task.guesses - cost))
+    var tasks = step.subgoals.map(
+      subgoal => subtask(goal, task.aim.above, rule, subgoal, task.guesses - cost)
+    )
 
     // The focused branch settles unknowns, which narrows the search in the other.
     if rule is :implies_elim(_) { tasks.reverse() }
-    if @solve_all(tasks + rest, step.symbols, allowed - 1) { return move }
+    var branches = @solve_all(tasks + rest, step.symbols, allowed - 1) else continue
+    later = branches.split_off(tasks.size)
+    if rule is :implies_elim(_) { branches.reverse() }
+    own: List<Plan> = [Plan { move, branches }]
+    return own + later
   }
 
   none
 }
 
-fn Search.solve_all(edit self, tasks: [Task], symbols: Symbols, allowed: Int) -> Bool {
+fn Search.solve_all(edit self, tasks: [Task], symbols: Symbols, allowed: Int) -> List<Plan>? {
   @spare = allowed
-  tasks.is_empty() or @solve(tasks[0], tasks[1..], symbols, allowed) is not none
+  if tasks.is_empty() { [] } else { @solve(tasks[0], tasks[1..], symbols, allowed) }
 }
 
-fn subtask(parent: Goal, rule: Rule, subgoal: Subgoal, guesses: Int) -> Task {
+fn subtask(parent: Goal, above: [Formula], rule: Rule, subgoal: Subgoal, guesses: Int) -> Task {
   var goal = Goal {
     assumptions: parent.assumptions + subgoal.assumes,
     conclusion: subgoal.conclusion,
@@ -116,7 +161,10 @@ fn subtask(parent: Goal, rule: Rule, subgoal: Subgoal, guesses: Int) -> Task {
 
   if moves.introduced_name(rule) is some(name) { goal.names.push(name) }
   Task {
-    goal,
+    aim: Aim {
+      goal,
+      above: if subgoal.assumes.is_empty() { above + [parent.conclusion] } else { [] },
+    },
     guesses,
     is_focused: rule is :forall_elim(_, _) | :implies_elim(_) and not subgoal.assumes.is_empty(),
   }
@@ -184,9 +232,7 @@ fn guess_on(assumption: Formula, goal: Goal) -> AssumptionRule? {
 
 // Returns a move that keeps a provable goal provable, and hasn't been made already.
 fn safe_move(goal: Goal) -> Move? {
-  if goal.assumptions.find_where(formula => is_same(formula, goal.conclusion)) is some(position) {
-    return :on_assumption(:assumption, position)
-  }
+  if goal.exact_match() is some(position) { return :on_assumption(:assumption, position) }
 
   match goal.conclusion {
     :truth(true) => return :on_goal(:true_intro)

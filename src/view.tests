@@ -574,6 +574,36 @@ test "? gives a hint" {
   expect screen_after("P\r?").contains("The claim itself can't be proved.")
 }
 
+// Asks for a hint, and presses the key and the assumption's number that it names.
+fn press_as_hinted(edit app: App) {
+  _ = type_into(edit app, "?")
+  advice = copy (app.workspace else panic("it's open")).notice.text
+  (_, some(rest)) = advice.cut_text("(press ") else panic("it has no step: {advice}")
+  (key, _) = rest.cut(')')
+  _ = type_into(edit app, if key == "Enter" { "\r" } else { key })
+  if app.workspace?.mode is some(:choosing(_)) {
+    (_, some(number)) = advice.cut_text("assumption ") else panic("it names one")
+    _ = type_into(edit app, number.cut(',').0)
+  }
+
+  if app.workspace?.mode is some(:choosing(_)) { _ = type_into(edit app, "\r") }
+}
+
+const relation = "forall x y. R(x, y) -> R(y, x), forall x y z. R(x, y) & R(y, z) -> R(x, z), R(a, b), R(c, b) |- R(a, c)"
+
+test "pressing the keys that the hints name finishes a proof, with undo and redo between" {
+  set_time_limit(120s)
+  var app = App { shelf: Shelf.load("library.json") }
+  _ = type_into(edit app, "n{relation}\r")
+  for _ in 0..100 {
+    press_as_hinted(edit app)
+    if app.workspace?.proof().is_finished() == some(true) { break }
+    _ = type_into(edit app, "uU")
+  }
+
+  expect type_into(edit app, "").contains("Proof: finished")
+}
+
 test "? uses both rules of identity, and shows worlds in which = is identity" {
   expect screen_after("a = b, P(a) |- P(b)\r?")
     .contains("Try =E with assumption 1, a = b, to get P(a) (press D). It's choice 2.")

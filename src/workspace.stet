@@ -2,7 +2,7 @@
 import cores
 import ./editor { Editor }
 import ./function_letters
-import ./hints
+import ./hints { Guide }
 import ./lemma_menu
 import ./lemmas { Answer, Citation, Letter }
 import ./library { Entry, Library }
@@ -13,7 +13,6 @@ import ./records { Record, saved_steps }
 import ./refusal { Refusal, refuse }
 import ./replacements
 import ./shelf { Shelf }
-import ./substitution { is_same }
 
 pub type Tone = plain | good | bad
 pub data Notice { text: Text = "", tone: Tone = :plain }
@@ -44,6 +43,7 @@ pub data Workspace {
   // The start of a menu's number. Like the notice, it lasts until the next command.
   digits: Text = "",
   notice: Notice = Notice {},
+  guide: Guide = Guide.new(),
 }
 
 pub type Command =
@@ -134,8 +134,13 @@ fn Workspace.try_to_run(edit self, command: Command, edit shelf: Shelf) {
     :hint => {
       goal = @open_goal()
       (work, id) = (@proof(), @editor.now.selected)
-      text = cores.compute(() => hints.hint(work, id).advice(goal, work.symbols)) else stopped()
-      @notice = Notice { text }
+      (guide, text) = cores.compute(() => {
+        var guide = copy @guide
+        advice = guide.hint(work, id).advice(goal, work.symbols)
+        (guide, advice)
+      }) else stopped()
+
+      (@guide, @notice) = (guide, Notice { text })
     }
     :help => @mode = :reading_help
     :save(then_leave) => @save(then_leave, edit shelf)
@@ -226,9 +231,7 @@ fn Workspace.use_assumption(edit self, rule: AssumptionRule) {
   goal = @open_goal()
 
   // An exact match settles nothing, so no other choice could be better.
-  if rule == :assumption
-      and goal.assumptions.find_where(formula => is_same(formula, goal.conclusion))
-        is some(position) {
+  if rule == :assumption and goal.exact_match() is some(position) {
     return @make(:on_assumption(rule, position))
   }
 
