@@ -54,7 +54,7 @@ None.
 - After Ctrl-C or a signal, unsaved steps are kept as "NAME (recovered)". If that can't be saved, it's printed, with the lemmas that it uses as they were when they were used. If two of those share a name, the later one gets a prime.
 - If the library's file is damaged or has a wrong step, the program says where, exits with 1 and leaves the file alone.
 - A formula that's nested 1,000 deep is refused. There's no limit on the size of a term that unknowns build up.
-- Hints keep to the proof that they found, whichever goal I ask at, unless they soon find a shorter one or its step can't be made yet. They give up after twice as many steps as it had. A step of my own, undo or Backspace starts a new search.
+- Hints keep to the proof that they found, whichever goal I ask at, unless they soon find a shorter one or its step can't be made yet. They give up after twice as many steps as it had. A step of my own, undo or Backspace starts a new search. So does reopening a proof, unless all its steps were the hints' own. To find that out, its first hint asks for those again, and takes longer.
 - A hint never leads back to a goal higher in its branch that had the same assumptions. If that's the only way found, it says to undo.
 - In a hint's world, = is true only of a thing and itself. If the failure depends on an equation, the hint says how many things there are.
 - Hints use =E only on the goal, and say which choice of its menu to take. Where there's an equation, they go on to look for a shorter proof than the first.

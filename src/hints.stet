@@ -21,11 +21,15 @@ pub type Guide {
   actions: List<Frozen<Action>> = [],
   plans: Map<Size, Plan> = Map(),
   steps_left: Int = 0,
+  has_to_retrace: Bool = false,
 }
 
 pub fn Guide.new() -> Guide { Guide {} }
 
+pub fn Guide.for_reopened_proof() -> Guide { Guide { has_to_retrace: true } }
+
 pub fn Guide.hint(edit self, work: Proof, id: Size) -> Hint {
+  if replace(edit @has_to_retrace, false) { @retrace(work) }
   @catch_up(work)
   ids = linked_goals(work, id)
   aims = ids.map(own => aim_at(work, own))
@@ -48,6 +52,16 @@ pub fn Guide.hint(edit self, work: Proof, id: Size) -> Hint {
   // The spare half is for a plan that has to be swapped for a longer one.
   @steps_left += 2 * plans.sum(plan => plan.steps())
   :try_move(@adopt(ids, plans))
+}
+
+// Plans aren't saved. But the same questions get the same hints, so asking again from the first step
+// brings back a plan that has been followed since then.
+fn Guide.retrace(edit self, work: Proof) {
+  var earlier = work.without_moves()
+  for action in work.actions {
+    if @hint(earlier, action.goal) != :try_move(action.move) { return }
+    earlier.apply(action.value) catch _ { panic("it was made before") }
+  }
 }
 
 // Moves the plans on past the steps that followed them. Any other change to the proof drops them.

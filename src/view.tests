@@ -604,6 +604,19 @@ test "pressing the keys that the hints name finishes a proof, with undo and redo
   expect type_into(edit app, "").contains("Proof: finished")
 }
 
+test "so does pressing them if the proof is saved and reopened after every step" {
+  set_time_limit(120s)
+  _ = screen_after("{relation}\rs\r")
+  for _ in 0..100 {
+    var app = App { shelf: Shelf.load("library.json") }
+    _ = type_into(edit app, right + "\r")
+    press_as_hinted(edit app)
+    if type_into(edit app, "s").contains("Proof: finished") { break }
+  }
+
+  expect saved_proofs() == ["proof: 0 open"]
+}
+
 test "? uses both rules of identity, and shows worlds in which = is identity" {
   expect screen_after("a = b, P(a) |- P(b)\r?")
     .contains("Try =E with assumption 1, a = b, to get P(a) (press D). It's choice 2.")

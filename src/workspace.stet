@@ -75,6 +75,7 @@ pub fn Workspace.resume(entry: Entry, library: Library) -> Workspace {
     editor: library.open(entry.record),
     title: entry.record.name,
     saved: Saved { record: entry.record, is_lemma: entry.lemma is not none },
+    guide: Guide.for_reopened_proof(),
   }
 }
 
