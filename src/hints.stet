@@ -30,11 +30,12 @@ pub fn Guide.for_reopened_proof() -> Guide { Guide { has_to_retrace: true } }
 
 pub fn Guide.hint(edit self, work: Proof, id: Size) -> Hint {
   if replace(edit @has_to_retrace, false) { @retrace(work) }
+  has_moved = work.actions.size != @actions.size
   @catch_up(work)
   ids = linked_goals(work, id)
   aims = ids.map(own => aim_at(work, own))
   if @plans.has(id) {
-    return :try_move(@go_on(ids, aims, work.symbols) else return :nothing_found)
+    return :try_move(@go_on(ids, aims, work.symbols, has_moved) else return :nothing_found)
   }
 
   if countermodel.find(work.statement) is some(world) { return :false_claim(world) }
@@ -54,8 +55,8 @@ pub fn Guide.hint(edit self, work: Proof, id: Size) -> Hint {
   :try_move(@adopt(ids, plans))
 }
 
-// Plans aren't saved. But the same questions get the same hints, so asking again from the first step
-// brings back a plan that has been followed since then.
+// Plans aren't saved. But the same questions get the same hints, so asking again from the first
+// step brings back a plan that has been followed since then.
 fn Guide.retrace(edit self, work: Proof) {
   var earlier = work.without_moves()
   for action in work.actions {
@@ -89,7 +90,7 @@ fn Guide.follow(edit self, action: Action, work: Proof) -> Bool {
 }
 
 // Returns the next move at a goal that has a plan.
-fn Guide.go_on(edit self, ids: [Size], aims: [Aim], symbols: Symbols) -> Move? {
+fn Guide.go_on(edit self, ids: [Size], aims: [Aim], symbols: Symbols, has_moved: Bool) -> Move? {
   if @steps_left <= 0 { return none }
 
   // Enter would take this one, whichever the hint named.
@@ -102,6 +103,9 @@ fn Guide.go_on(edit self, ids: [Size], aims: [Aim], symbols: Symbols) -> Move? {
   if not can_suggest(move, aims[0], symbols) {
     return @adopt(ids, try search.find(aims, symbols, @steps_left))
   }
+
+  // Asking twice gets the same hint.
+  if not has_moved { return move }
 
   planned = ids.filter_map(id => @plans.get(id)).sum(plan => plan.steps())
   @adopt(ids, search.find(aims, symbols, planned - 1, search.quick_look) else return move)

@@ -19,6 +19,7 @@ fn follow_hints(claimed: Str, first_steps: [Move] = [], tabs: [Int] = [0]) -> Hi
     expect editor.past.size < 100
     next = guide.hint(editor.now.proof.value, editor.now.selected)
     :try_move(move) = next else return next
+    expect guide.hint(editor.now.proof.value, editor.now.selected) == next
     known = editor.now.proof.nodes.size
     editor.apply(move)
     for id in known..editor.now.proof.nodes.size { expect_progress(editor.now.proof.value, id) }
