@@ -45,6 +45,19 @@ test "following the hints finishes every exercise" {
   }
 }
 
+test "following the hints finishes a beginner's claims" {
+  claimed = each(
+    "P, P -> Q |- Q | R",
+    "P -> Q, R -> S, P | R |- Q | S",
+    "P -> Q |- P -> Q | R",
+    "P -> Q, ~(P & Q) |- ~P",
+    "P, P -> Q, Q | R -> S |- S",
+    "P(a), P(a) -> Q(a) |- exists x Q(x)",
+  )
+
+  expect follow_hints(claimed) is none
+}
+
 test "hints finish an exercise that was begun in a roundabout way" {
   claimed = "forall x y z. R(x, y) & R(y, z) -> R(x, z), forall x ~R(x, x) |- R(a, b) -> ~R(b, a)"
   expect follow_hints(claimed, [
