@@ -3,7 +3,7 @@ import ./editor { Editor }
 import ./exercises
 import ./instances { Constant, Instance }
 import ./printer { show }
-import ./samples { Sketch, proof_after, replacing, some_action }
+import ./samples { Sketch, proof_after, replacing, some_action, valid_claim }
 
 fn hint(work: Proof, id: Size) -> Hint {
   var guide = Guide.new()
@@ -12,11 +12,16 @@ fn hint(work: Proof, id: Size) -> Hint {
 
 // Returns the last hint, or none if following them finished the proof. After each, Tab is pressed
 // as many times as the next of `tabs` says.
-fn follow_hints(claimed: Str, first_steps: [Move] = [], tabs: [Int] = [0]) -> Hint? {
+fn follow_hints(
+  claimed: Str,
+  first_steps: [Move] = [],
+  tabs: [Int] = [0],
+  most_steps: Int = 100,
+) -> Hint? {
   var editor = Editor.new(Proof.new(claimed)), guide = Guide.new()
   for move in first_steps { editor.apply(move) }
   while not editor.now.proof.is_finished() {
-    expect editor.past.size < 100
+    expect editor.past.size < most_steps
     next = guide.hint(editor.now.proof.value, editor.now.selected)
     :try_move(move) = next else return next
     expect guide.hint(editor.now.proof.value, editor.now.selected) == next
@@ -56,6 +61,15 @@ test "following the hints finishes a beginner's claims" {
   )
 
   expect follow_hints(claimed) is none
+}
+
+test "following the hints finishes any valid claim of four letters and a dozen connectives" (
+  seed: u16,
+) {
+  set_time_limit(120s)
+  var rng = random.new(seed)
+  claimed = valid_claim(rng.below(13), edit rng)
+  expect (claimed, follow_hints(claimed, most_steps: 2000)) == (claimed, none)
 }
 
 test "hints finish an exercise that was begun in a roundabout way" {

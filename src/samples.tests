@@ -1,13 +1,13 @@
 // Helpers for tests. Generated formulas have few letters and names, so they often match or clash.
 import random
-import ./formula { Connective, Formula, Quantifier, Term }
+import ./formula { Connective, Formula, Quantifier, Sequent, Term }
 import ./function_letters
 import ./instances { Renaming }
 import ./kernel { Replacement }
 import ./lemmas { Citation, Lemma }
 import ./moves { Goal, Move }
 import ./places { Route }
-import ./printer { show }
+import ./printer { show, show_sequent }
 import ./proof { Action, Proof }
 import ./replacements
 
@@ -179,4 +179,57 @@ pub fn sample_lemmas() -> List<Lemma> {
       by(1),
     ]),
   ]
+}
+
+// Returns a valid claim with no quantifier or equation, up to four letters and this many connectives.
+pub fn valid_claim(connectives: Size, edit rng: random.Rng) -> Text {
+  // Claims with few kinds of connective, such as just ↔, are harder than a mix of them all.
+  kinds = List.filled_by(rng.below(6) + 1, _ => Connective.all.get(rng.below(5))) + [some(:equivalence)]
+  letters = ["P", "Q", "R", "S"][rng.below(3)..].map(letter => Formula.atom(letter, []))
+  loop {
+    var formulas = List<Formula>(), left: Int = connectives
+    for _ in 0..rng.below(4) {
+      size = rng.below(left + 1)
+      formulas.push(any_formula(size, kinds, letters, edit rng))
+      left -= size
+    }
+
+    claimed = Sequent { assumptions: formulas, conclusion: any_formula(left, kinds, letters, edit rng) }
+    is_valid = every row in 0..16 {
+      is_true_in(row, claimed.conclusion) or not formulas.all(formula => is_true_in(row, formula))
+    }
+
+    if is_valid { return show_sequent(claimed) }
+  }
+}
+
+// A kind that's none stands for ¬.
+fn any_formula(size: Int, kinds: [Connective?], letters: [Formula], edit rng: random.Rng) -> Formula {
+  if size == 0 {
+    return if rng.below(30) == 0 { :truth(rng.below(2) == 0) } else { letters[rng.below(letters.size)] }
+  }
+
+  kind = kinds[rng.below(kinds.size)] else return :negation(any_formula(size - 1, kinds, letters, edit rng))
+  on_left = rng.below(size)
+  left = any_formula(on_left, kinds, letters, edit rng)
+  :binary(kind, left, any_formula(size - 1 - on_left, kinds, letters, edit rng))
+}
+
+// The row's bits say which of P, Q, R and S are true.
+fn is_true_in(row: Int, formula: Formula) -> Bool {
+  match formula {
+    :truth(is_true) => is_true
+    :atom(letter, _) => (row >> (letter[0] - 'P')) & 1 == 1
+    :negation(body) => not is_true_in(row, body)
+    :binary(connective, left, right) => {
+      (a, b) = (is_true_in(row, left), is_true_in(row, right))
+      match connective {
+        :conjunction => a and b
+        :disjunction => a or b
+        :implication => b or not a
+        :equivalence => a == b
+      }
+    }
+    :equation(_, _) | :quantified(_, _, _) => panic("it has only letters and connectives")
+  }
 }
