@@ -39,12 +39,13 @@ pub fn Aim.is_led_back_by(self, step: Step) -> Bool {
   })
 }
 
-// A focused goal has just been given a formula by ∀E or →E, and has to use that next. Those rules
-// can always wait until their result is needed, so this loses no proofs.
+// A focused goal has just been given a formula by ∀E or →E, and has to use that next. A guess can
+// always wait until its result is needed, but a safe →E doesn't, so only a wide search, in which
+// that starts no focus, loses no proofs.
 data Task { aim: Aim, guesses: Int, is_focused: Bool = false }
 
 // `spare` is how many of its moves the latest proof didn't need.
-type Search { work_left: Int, spare: Int = 0 }
+type Search { is_wide: Bool, work_left: Int, spare: Int = 0 }
 data OutOfTime {}
 
 // Returns a plan for each goal, which together take at most `allowed` moves and never lead back.
@@ -55,7 +56,15 @@ pub fn find(
   allowed: Int = no_limit,
   work: Int = most_work,
 ) -> List<Plan>? {
-  var search = Search { work_left: work }
+  // A narrow search gets further with the same work, and often fails at once if it's going to.
+  var narrow = Search { is_wide: false, work_left: work }
+  if narrow.deepen(aims, symbols, allowed) is some(plans) { return plans }
+
+  var wide = Search { is_wide: true, work_left: max(narrow.work_left, work / 4) }
+  wide.deepen(aims, symbols, allowed)
+}
+
+fn Search.deepen(edit self, aims: [Aim], symbols: Symbols, allowed: Int) -> List<Plan>? {
   for limit in 0..=most_guesses {
     rest = aims[1..].map(aim => Task { aim, guesses: limit })
 
@@ -63,10 +72,10 @@ pub fn find(
     fewest = if rest.is_empty() { limit } else { 0 }
     for guesses in fewest..=limit {
       task = Task { aim: aims[0], guesses }
-      found = search.solve(task, rest, symbols, allowed) catch _ { return none }
+      found = @solve(task, rest, symbols, allowed) catch _ { return none }
       plans = found else continue
       if not aims.any(aim => has_equation(aim.goal)) { return plans }
-      return search.shorten(plans, allowed, Task { ..task, guesses: limit }, rest, symbols)
+      return @shorten(plans, allowed, Task { ..task, guesses: limit }, rest, symbols)
     }
   }
 
@@ -134,6 +143,10 @@ fn Search.solve(
     var tasks = step.subgoals.map(
       subgoal => subtask(goal, task.aim.above, rule, subgoal, task.guesses - cost)
     )
+
+    if @is_wide and cost == 0 and not task.is_focused {
+      for edit below in tasks { below.is_focused = false }
+    }
 
     // The focused branch settles unknowns, which narrows the search in the other.
     if rule is :implies_elim(_) { tasks.reverse() }
