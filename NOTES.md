@@ -58,4 +58,5 @@ None.
 - A hint never leads back to a goal higher in its branch that had the same assumptions. If that's the only way found, it says to undo.
 - In a hint's world, = is true only of a thing and itself. If the failure depends on an equation, the hint says how many things there are.
 - Hints use =E only on the goal, and say which choice of its menu to take. Where there's an equation, they go on to look for a shorter proof than the first.
+- If the search gives up on a goal that its connectives alone make valid, the hints follow a proof from its truth table.
 - Hints don't use lemmas. They give up after a fixed amount of search, and not after a fixed time. That's about a second on a small claim, but it grows with the depth of the terms and the number of assumptions, to ten seconds or far more. They look for countermodels of up to three things.

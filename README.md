@@ -44,7 +44,7 @@ The rules that fit the selected goal are listed below the proof, and `k` explain
 - ∃I and ∀E leave their term unknown, as `?1`. A later match settles it everywhere, or `=` does so by hand.
 - `d` closes an equation whose sides match. `D` puts one side of an equation in place of the other, in the goal or in a copy of another assumption, and lists the results to choose from. Nothing else turns an equation round.
 - `L` uses a lemma, with any formulas for its predicate letters, any function letters for its own, and any terms for its constants. Its `=` stands only for `=`. If your proof has a constant `x`, you're asked about `Q(x')` and not `Q(x)`, so that your answer can name both.
-- `?` suggests the next step of a proof that it has found, or shows a small world in which your goal is false.
+- `?` suggests the next step of a proof that it has found, or shows a small world in which your goal is false. From the first step, the hints finish every valid claim that has no quantifier or equation, up to four letters and a dozen connectives, though that can take hundreds of steps. Beyond that they may give up. A hint usually comes at once, and a hard one in a second or two. With deep terms or dozens of assumptions it can take far longer, and keys wait until it's done. You can close the terminal meanwhile, and your steps are kept.
 - Backspace takes back the step on the selected line, and the steps on the goals that it left. Every other step stays, whenever it was made, and `u` brings back those that went. An unknown that only they settled is unknown again, unless a step that stays relies on it. ↑ and ↓ select any line.
 - Tab goes to the next open goal, `u` undoes, `U` redoes, `s` saves and `q` goes back.
 
@@ -71,6 +71,6 @@ All of this is about your proof and library in memory, and not the screen or the
 - That =E's menu shows the result that you then get, and that it offers to replace a term in all its places at once.
 - That the editor finds a lemma's match, within the limits in NOTES.md. That it asks for just the function letters which the goal doesn't decide, and that a lemma which fits works once you've given its letters. That the question shows those variables, that they avoid the names in your earlier answers, and that your answer is read with them.
 - That Backspace is accepted on a line that has a step, and its count of the steps that went. That the lines which stay keep their formulas, arbitrary names, unknowns' numbers, a lemma's function letters and what you settled with `=`. Which unknowns are unknown again.
-- The wording of refusals, and hints, including that a hint never calls a valid claim false. Following the hints finishes every exercise from its first step. After other steps they may give up. Following them comes to an end, whichever goals you ask at.
+- The wording of refusals, and hints, including that a hint never calls a valid claim false. Following the hints finishes every exercise from its first step, and every valid claim within the limit above. After other steps they may give up. Following them comes to an end, whichever goals you ask at.
 - That saved work comes back as it was, including a library from the first build, and others with the kinds of move that came later.
 - The file: several windows at once, a lemma that another window deletes, that `s` says "saved" only of what's in the file, crashes, and rescuing work after Ctrl-C, a signal or a closed terminal, even during a slow hint.

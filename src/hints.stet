@@ -8,6 +8,7 @@ import ./proof { Action, Proof }
 import ./replacements
 import ./search { Aim, Plan }
 import ./symbols { Symbols }
+import ./tableau
 
 // A Text describes a countermodel.
 pub type Hint = try_move(Move) | false_claim(Text) | dead_end(Text) | detour | nothing_found
@@ -46,7 +47,7 @@ pub fn Guide.hint(edit self, work: Proof, id: Size) -> Hint {
     return :dead_end(world)
   }
 
-  plans = search.find(aims, work.symbols) else {
+  plans = search.find(aims, work.symbols) else by_tableau(aims[0], work.symbols) else {
     return if has_detour(aims, work.symbols) { :detour } else { :nothing_found }
   }
 
@@ -115,6 +116,12 @@ fn Guide.go_on(edit self, ids: [Size], aims: [Aim], symbols: Symbols, has_moved:
 fn Guide.adopt(edit self, ids: [Size], plans: [Plan]) -> Move {
   for at, plan in plans { @plans[ids[at]] = plan }
   plans[0].move
+}
+
+// It settles no unknown, so the other goals are no worse off.
+fn by_tableau(aim: Aim, symbols: Symbols) -> List<Plan>? {
+  plan = try tableau.find(aim.goal, symbols)
+  if can_suggest(plan.move, aim, symbols) { [plan] } else { none }
 }
 
 fn can_suggest(move: Move, aim: Aim, symbols: Symbols) -> Bool {

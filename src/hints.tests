@@ -72,6 +72,11 @@ test "following the hints finishes any valid claim of four letters and a dozen c
   expect (claimed, follow_hints(claimed, most_steps: 2000)) == (claimed, none)
 }
 
+test "hints finish a claim that needs more guesses in a row than the search makes" {
+  set_time_limit(120s)
+  expect follow_hints("P |- Q | Q | Q | Q | Q | Q | Q | Q | Q | Q | P") is none
+}
+
 test "hints finish an exercise that was begun in a roundabout way" {
   claimed = "forall x y z. R(x, y) & R(y, z) -> R(x, z), forall x ~R(x, x) |- R(a, b) -> ~R(b, a)"
   expect follow_hints(claimed, [

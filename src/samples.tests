@@ -181,10 +181,12 @@ pub fn sample_lemmas() -> List<Lemma> {
   ]
 }
 
-// Returns a valid claim with no quantifier or equation, up to four letters and this many connectives.
+// Returns a valid claim with no quantifier or equation, up to four letters and this many
+// connectives.
 pub fn valid_claim(connectives: Size, edit rng: random.Rng) -> Text {
   // Claims with few kinds of connective, such as just ↔, are harder than a mix of them all.
-  kinds = List.filled_by(rng.below(6) + 1, _ => Connective.all.get(rng.below(5))) + [some(:equivalence)]
+  kinds =
+    List.filled_by(rng.below(6) + 1, _ => Connective.all.get(rng.below(5))) + [some(:equivalence)]
   letters = ["P", "Q", "R", "S"][rng.below(3)..].map(letter => Formula.atom(letter, []))
   loop {
     var formulas = List<Formula>(), left: Int = connectives
@@ -194,7 +196,11 @@ pub fn valid_claim(connectives: Size, edit rng: random.Rng) -> Text {
       left -= size
     }
 
-    claimed = Sequent { assumptions: formulas, conclusion: any_formula(left, kinds, letters, edit rng) }
+    claimed = Sequent {
+      assumptions: formulas,
+      conclusion: any_formula(left, kinds, letters, edit rng),
+    }
+
     is_valid = every row in 0..16 {
       is_true_in(row, claimed.conclusion) or not formulas.all(formula => is_true_in(row, formula))
     }
@@ -204,12 +210,22 @@ pub fn valid_claim(connectives: Size, edit rng: random.Rng) -> Text {
 }
 
 // A kind that's none stands for ¬.
-fn any_formula(size: Int, kinds: [Connective?], letters: [Formula], edit rng: random.Rng) -> Formula {
+fn any_formula(
+  size: Int,
+  kinds: [Connective?],
+  letters: [Formula],
+  edit rng: random.Rng,
+) -> Formula {
   if size == 0 {
-    return if rng.below(30) == 0 { :truth(rng.below(2) == 0) } else { letters[rng.below(letters.size)] }
+    return if rng.below(30) == 0 {
+      :truth(rng.below(2) == 0)
+    } else {
+      letters[rng.below(letters.size)]
+    }
   }
 
-  kind = kinds[rng.below(kinds.size)] else return :negation(any_formula(size - 1, kinds, letters, edit rng))
+  kind = kinds[rng.below(kinds.size)]
+    else return :negation(any_formula(size - 1, kinds, letters, edit rng))
   on_left = rng.below(size)
   left = any_formula(on_left, kinds, letters, edit rng)
   :binary(kind, left, any_formula(size - 1 - on_left, kinds, letters, edit rng))

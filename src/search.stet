@@ -291,7 +291,7 @@ fn assumes(goal: Goal, wanted: Formula) -> Bool {
   goal.assumptions.any(formula => is_same(formula, wanted))
 }
 
-fn weight(formula: Formula) -> Int {
+pub fn weight(formula: Formula) -> Int {
   match formula {
     :truth(_) => 1
     :atom(_, arguments) => 1 + arguments.sum(term => term.leaves().size)

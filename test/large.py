@@ -52,6 +52,10 @@ run("both read back", "\x1b[D\rq\x1b[B\r", "Proof: finished")
 endless = "forall x exists y R(x, y), forall x y z. R(x, y) & R(y, z) -> R(x, z) |- exists x R(x, x)"
 run("a hopeless hint", "n" + paste(endless) + "\r?", "No short proof")
 
+# The search runs to its limit on this, and then a truth table finds a proof of over 400 steps.
+parity = "((S <-> (Q <-> R)) <-> (((P <-> (R <-> Q)) <-> Q) <-> (Q <-> R))) <-> (R <-> (S <-> P))"
+run("a hint on a dozen connectives", "n" + paste(parity) + "\r?", "Try ↔I")
+
 # No equation here has a place, so each is tried on every formula whenever the screen is drawn.
 apart = ", ".join(f"a{n} = b{n}" for n in range(size))
 run("many equations", "n" + paste(apart + " |- P(c)") + "\rD", "was found")
