@@ -131,7 +131,7 @@ fn Search.solve(
     return own + (try @solve_all(rest, symbols, @spare + rest.size))
   }
 
-  for (move, cost) in candidates(goal, task.is_focused) {
+  for (move, cost) in candidates(goal, task.is_focused, task.guesses) {
     if cost > task.guesses { continue }
 
     // One equation can have many places, and trying each goes through all the assumptions.
@@ -184,7 +184,7 @@ fn subtask(parent: Goal, above: [Formula], rule: Rule, subgoal: Subgoal, guesses
 }
 
 // Returns the moves to try, each with the number of guesses that it counts as.
-fn candidates(goal: Goal, is_focused: Bool) -> List<(Move, Int)> {
+fn candidates(goal: Goal, is_focused: Bool, guesses_left: Int) -> List<(Move, Int)> {
   if safe_move(goal) is some(move) { return [(move, 0)] }
 
   (first, cost) = if is_focused { (goal.assumptions.size - 1, 0) } else { (0, 1) }
@@ -199,7 +199,8 @@ fn candidates(goal: Goal, is_focused: Bool) -> List<(Move, Int)> {
       guesses.push((:on_assumption(rule, position), cost))
     }
 
-    if formula is :equation(_, _) {
+    // Listing the places in a deep term is slow, and most goals have no guess left to spend on one.
+    if formula is :equation(_, _) and cost <= guesses_left {
       guesses.append(rewritings(goal, position).map(move => (move, cost)))
     }
   }
