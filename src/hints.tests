@@ -125,6 +125,13 @@ test "hints finish a proof whose goals the editor takes in another order than th
   ) is none
 }
 
+// The search ends a focus here with an =E that only settles an unknown, and leaves the same goal.
+test "hints finish a claim whose first proof has a step that leads back" {
+  set_time_limit(120s)
+  claimed = "a = b, exists x. x = x <-> forall y f(x) = y |- forall x y Q(x) -> R(c, a) | c = f(a)"
+  expect follow_hints(claimed) is none
+}
+
 test "hints drop their plan when the student does something else, or undoes" {
   var editor = Editor.new(Proof.new("P, Q |- (P | R) & (R | Q)")), guide = Guide.new()
   expect guide.hint(editor.now.proof.value, 0) == :try_move(:on_goal(:and_intro))

@@ -137,12 +137,15 @@ fn Search.solve(
     // One equation can have many places, and trying each goes through all the assumptions.
     if move is :replace(_) { @work_left -= size }
     step = moves.attempt(move, goal, symbols) catch _ { continue }
-    if task.aim.is_led_back_by(step) { continue }
+
+    // A step that only ends a focus may be needed here. The hints find a way round it when they
+    // come to it, since their search starts with no focus.
+    if not task.is_focused and task.aim.is_led_back_by(step) { continue }
 
     rule = step.rule else panic("the search settles nothing by hand")
-    var tasks = step.subgoals.map(
-      subgoal => subtask(goal, task.aim.above, rule, subgoal, task.guesses - cost)
-    )
+    above = if task.is_focused { [] } else { task.aim.above + [goal.conclusion] }
+    var tasks =
+      step.subgoals.map(subgoal => subtask(goal, above, rule, subgoal, task.guesses - cost))
 
     if @is_wide and cost == 0 and not task.is_focused {
       for edit below in tasks { below.is_focused = false }
@@ -174,10 +177,7 @@ fn subtask(parent: Goal, above: [Formula], rule: Rule, subgoal: Subgoal, guesses
 
   if moves.introduced_name(rule) is some(name) { goal.names.push(name) }
   Task {
-    aim: Aim {
-      goal,
-      above: if subgoal.assumes.is_empty() { above + [parent.conclusion] } else { [] },
-    },
+    aim: Aim { goal, above: if subgoal.assumes.is_empty() { copy above } else { [] } },
     guesses,
     is_focused: rule is :forall_elim(_, _) | :implies_elim(_) and not subgoal.assumes.is_empty(),
   }
