@@ -48,8 +48,8 @@ data Task { aim: Aim, guesses: Int, is_focused: Bool = false }
 type Search { is_wide: Bool, work_left: Int, spare: Int = 0 }
 data OutOfTime {}
 
-// Returns a plan for each goal, which together take at most `allowed` moves and never lead back.
-// The first goal is the student's, and the others are those that it shares unknowns with.
+// Returns a plan for each goal, which together take at most `allowed` moves. The first goal is the
+// student's, whose move doesn't lead back, and the others are those that it shares unknowns with.
 pub fn find(
   aims: [Aim],
   symbols: Symbols,
@@ -131,6 +131,7 @@ fn Search.solve(
     return own + (try @solve_all(rest, symbols, @spare + rest.size))
   }
 
+  above = if task.is_focused { [] } else { copy task.aim.above + [goal.conclusion] }
   for (move, cost) in candidates(goal, task.is_focused, task.guesses) {
     if cost > task.guesses { continue }
 
@@ -143,10 +144,10 @@ fn Search.solve(
     if not task.is_focused and task.aim.is_led_back_by(step) { continue }
 
     rule = step.rule else panic("the search settles nothing by hand")
-    above = if task.is_focused { [] } else { task.aim.above + [goal.conclusion] }
     var tasks =
       step.subgoals.map(subgoal => subtask(goal, above, rule, subgoal, task.guesses - cost))
 
+    // A move that costs nothing outside a focus is a safe one.
     if @is_wide and cost == 0 and not task.is_focused {
       for edit below in tasks { below.is_focused = false }
     }
