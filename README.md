@@ -71,6 +71,6 @@ All of this is about your proof and library in memory, and not the screen or the
 - That =E's menu shows the result that you then get, and that it offers to replace a term in all its places at once.
 - That the editor finds a lemma's match, within the limits in NOTES.md. That it asks for just the function letters which the goal doesn't decide, and that a lemma which fits works once you've given its letters. That the question shows those variables, that they avoid the names in your earlier answers, and that your answer is read with them.
 - That Backspace is accepted on a line that has a step, and its count of the steps that went. That the lines which stay keep their formulas, arbitrary names, unknowns' numbers, a lemma's function letters and what you settled with `=`. Which unknowns are unknown again.
-- The wording of refusals, and hints, including that a hint never calls a valid claim false. Following the hints finishes every exercise from its first step, and every valid claim within the limit above. After other steps they may give up. Following them comes to an end, whichever goals you ask at.
+- The wording of refusals, and hints, including that a hint never calls a valid claim false. Following the hints finishes every exercise from its first step, and every valid claim within the limit above. After other steps they may give up. Following them comes to an end, whichever goals you ask at, because they keep to one proof. If you reopen a proof that has steps of your own, they choose one afresh.
 - That saved work comes back as it was, including a library from the first build, and others with the kinds of move that came later.
 - The file: several windows at once, a lemma that another window deletes, that `s` says "saved" only of what's in the file, crashes, and rescuing work after Ctrl-C, a signal or a closed terminal, even during a slow hint.

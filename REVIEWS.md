@@ -1,4 +1,5 @@
 # Reviews
+Bugs 1 to 4 below were fixed on 2027-01-07.
 
 ## 2027-01-06, at 726a88c
 Two bugs, both to do with hints. I found none in Backspace, and no bad proof that was called finished.
