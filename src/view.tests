@@ -127,6 +127,23 @@ test "the selected goal has its own assumptions and rules" {
   expect screen_after(start + up + "i").contains("This line has its step already.")
 }
 
+test "the arrows go to the next open goal and the one before" {
+  start = "P & Q & R\ra{right}a"
+  expect screen_after(start).contains("▸ Q  open")
+  expect screen_after(start + left).contains("▸ P  open")
+  expect screen_after(start + left + right + right).contains("▸ R  open")
+}
+
+test "a rule that fits many assumptions is listed with the first four" {
+  expect screen_after("A & B, B & C, C & D, D & E, E & F |- G\r").contains("│A ∧E 1,2,3,4,… ")
+}
+
+test "arbitrary names go on from e to a1, and are listed beside the proof" {
+  screen = screen_after("forall u v w x y z R(u, v, w, x, y, z)\rffffff")
+  expect screen.contains("▸ R(a, b, c, d, e, a1)  open")
+  expect screen.contains("││Arbitrary: a, b, c, d, e,") and screen.contains("││a1 ")
+}
+
 test "a menu asks which assumption, and Esc leaves it" {
   start = "P(a), P(b) |- exists x P(x)\re\r"
   expect screen_after(start).contains("Match which assumption?")
@@ -185,6 +202,27 @@ test "refusals are explained" {
     .contains("?1 can't be a, because the arbitrary name a")
   expect screen_after("exists x forall y. P(y) -> P(x)\refi").contains("?1 can't use a")
   expect screen_after("P\rhQ &\r").contains("Expected a formula")
+}
+
+test "Enter explains the three newest assumptions that nearly match" {
+  screen = screen_after("P(a), P(b), P(c), P(d) |- P(e)\r\r")
+  expect screen.lines().filter(line => line.contains("Assumption")).map(line => line.trim()) == [
+    "Assumption 4 doesn't match the goal: d isn't e.",
+    "Assumption 3 doesn't match the goal: c isn't e.",
+    "Assumption 2 doesn't match the goal: b isn't e.",
+  ]
+}
+
+test "= needs an unknown, and ? needs an open goal" {
+  expect screen_after("P -> P\r=").contains("There's no unknown at this goal.")
+
+  var app = after_escape("P -> P\ri\r")
+  expect type_into(edit app, "?").contains("The proof is finished.")
+}
+
+test "a match says what each unknown that it settled is now" {
+  expect screen_after("R(a, f(b)), S |- exists x y. R(x, y) & S\reea\r")
+    .contains("?1 is now a. ?2 is now f(b).")
 }
 
 test "an unknown is settled by hand, and undo unsettles it" {
@@ -538,6 +576,19 @@ test "a lemma that another window has deleted can be saved again" {
     and saved_proofs() == ["same: 0 open"]
 }
 
+test "a draft isn't deleted if another window has changed it since the question" {
+  var first = App { shelf: Shelf.load("library.json") }
+  expect type_into(edit first, "nP -> P & P\ris").contains("Name this unfinished proof")
+  _ = type_into(edit first, "mine\r")
+
+  var second = App { shelf: Shelf.load("library.json") }
+  expect type_into(edit second, right + "d").contains(`Delete "mine"?`)
+  _ = type_into(edit first, "as")
+  screen = type_into(edit second, "y")
+  expect screen.contains(`"mine" was changed in another window.`)
+  expect screen.contains("… mine") and screen.contains("2 open")
+}
+
 test "when s says that a proof is saved, the file has it" (seed: u16) {
   var rng = random.new(seed), app = App { shelf: Shelf.load("library.json") }
   _ = type_into(edit app, ["nP -> P\ri\r\r", "nP -> P\ris\r"][seed % 2])
@@ -572,6 +623,21 @@ test "? gives a hint" {
   expect screen_after("P & Q |- P\r?").contains("Try ∧E on assumption 1, P ∧ Q (press A).")
   expect screen_after("P | ~P\rl?").contains("dead end, so undo. It fails when P is false.")
   expect screen_after("P\r?").contains("The claim itself can't be proved.")
+}
+
+// Returns the hint after these keys, which the screen has to show in full, though it may wrap.
+fn hint_after(keys: Str) -> Text {
+  var app = App { shelf: Shelf.load("library.json") }
+  screen = type_into(edit app, "n{keys}?")
+  advice = copy (app.workspace else panic("it's open")).notice.text
+  expect screen.words().list().join(" ").contains(advice)
+  advice
+}
+
+test hint_after {
+  "P | ~P\r"                          => "Try RAA (press c): suppose that the goal is false."
+  "exists x P(x) |- exists x P(x)\re" => "No short proof was found. If an unknown came before a name that it needs, undo, and use ∀I and ∃E first."
+  "P, ~P, ~Q |- P\rN3"                => "The only proof that was found leads back to a goal above this one, so undo."
 }
 
 // Asks for a hint, and presses the key and the assumption's number that it names.
