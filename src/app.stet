@@ -3,12 +3,13 @@ import ./editor { Editor }
 import ./exercises { Exercise }
 import ./formula { Sequent }
 import ./library { Entry }
+import ./notice { Notice }
 import ./parser
 import ./proof { Proof }
 import ./records { Record }
 import ./refusal { Refusal, refuse }
 import ./shelf { Shelf }
-import ./workspace { Notice, Workspace }
+import ./workspace { Workspace }
 
 pub table Tab | title: Str   | when_empty: Str {
   exercises   | "Exercises"  | ""

@@ -1,9 +1,7 @@
 // A hint is the next move of a proof that has really been found, or a reason to stop trying.
 import ./countermodel
 import ./formula { Formula, Sequent }
-import ./keymap
 import ./moves { Goal, Move }
-import ./printer { show }
 import ./proof { Action, Proof }
 import ./replacements
 import ./search { Aim, Plan }
@@ -133,32 +131,6 @@ fn can_suggest(move: Move, aim: Aim, symbols: Symbols) -> Bool {
 // Returns whether a proof is soon found if it may lead back to the goals above.
 fn has_detour(aims: [Aim], symbols: Symbols) -> Bool {
   search.find(aims.map(aim => Aim { goal: aim.goal }), symbols, work: search.quick_look) is not none
-}
-
-pub fn Hint.advice(self, goal: Goal, symbols: Symbols) -> Text {
-  match self {
-    :try_move(:on_goal(:contradiction)) =>
-      "Try RAA (press {keymap.goal_key(:contradiction)}): suppose that the goal is false."
-    :try_move(:on_goal(rule)) => "Try {rule.label} (press {keymap.goal_key(rule)}), which proves a goal of the form {rule.needs}."
-    :try_move(:on_assumption(rule, position)) => {
-      verb = if rule == :assumption { "matching the goal with" } else { "{rule.label} on" }
-      "Try {verb} assumption {position + 1}, {show(goal.assumptions[position])} (press {keymap.assumption_key_name(rule)})."
-    }
-    :try_move(:replace(use)) => {
-      choices = replacements.choices(goal, symbols)
-      choice = choices.first_where(own => own.move is :replace(listed) and listed == use)
-        else panic("it's on offer")
-      which = if choices.size > 1 { " It's choice {choice.number}." } else { "" }
-      "Try =E with assumption {use.equation + 1}, {show(goal.assumptions[use.equation])}, to get {choice.text} (press {keymap.replace_key}).{which}"
-    }
-    :try_move(_) => panic("the search only uses rules")
-    :false_claim(world) => "The claim itself can't be proved. It fails {world}."
-    :dead_end(world) => "This goal is a dead end, so undo. It fails {world}."
-    :detour => "The only proof that was found leads back to a goal above this one, so undo."
-    :nothing_found if goal.unknowns().is_empty() =>
-      "No short proof was found. A lemma may help, or having a formula first."
-    :nothing_found => "No short proof was found. If an unknown came before a name that it needs, undo, and use ∀I and ∃E first."
-  }
 }
 
 fn aim_at(work: Proof, id: Size) -> Aim {

@@ -3,10 +3,10 @@ import ./formula { Formula }
 import ./function_letters
 import ./instances { Definition }
 import ./lemmas { Citation, Lemma, variables_up_to }
+import ./menu { Choice }
 import ./moves { Goal, matches }
 import ./printer { show_all, show_sequent }
 import ./symbols { Symbols }
-import ./workspace { Choice }
 
 // Lists each reading that fits the goal, the most telling first. The lemmas that don't fit come
 // last, so that the student can choose one to be told why not.

@@ -4,13 +4,14 @@ import extra/tui { Run }
 import ./keymap
 import ./lemma_menu
 import ./library { Library }
+import ./menu { Menu }
 import ./moves { AssumptionRule, Goal, GoalRule, Move }
 import ./outline
 import ./printer
 import ./replacements
 import ./shelf { Shelf }
 import ./styles { formula_runs, run }
-import ./workspace { Menu, Question, Workspace }
+import ./workspace { Question, Workspace }
 
 pub fn show(edit space: Workspace, edit shelf: Shelf) {
   if space.mode is :reading_help { return help_page(edit space, edit shelf) }

@@ -1,7 +1,7 @@
 // The colors and small widgets that the screens share.
 import extra/term_ui as ui
 import extra/tui { Run, Style }
-import ./workspace { Notice }
+import ./notice { Notice }
 
 pub const plain = Style {}
 pub const muted = Style { dim: true }

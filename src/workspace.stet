@@ -1,25 +1,21 @@
 // The state of the screen where a proof is edited, and what the student can do there.
 import cores
+import ./advice
 import ./editor { Editor }
+import ./equation_menu
 import ./function_letters
 import ./hints { Guide }
 import ./lemma_menu
 import ./lemmas { Answer, Citation, Letter }
 import ./library { Entry, Library }
+import ./menu { Choice, Menu }
 import ./moves { AssumptionRule, Goal, Move }
+import ./notice { Notice }
 import ./printer { show }
 import ./proof { Proof }
 import ./records { Record, saved_steps }
 import ./refusal { Refusal, refuse }
-import ./replacements
 import ./shelf { Shelf }
-
-pub type Tone = plain | good | bad
-pub data Notice { text: Text = "", tone: Tone = :plain }
-
-// Typing its number chooses it.
-pub data Choice { number: Size, text: Text, detail: Text = "", fits: Bool = true, move: Move }
-pub data Menu { title: Text, choices: List<Choice>, selected: Size = 0 }
 
 pub type Question =
   | formula_to_have
@@ -137,8 +133,8 @@ fn Workspace.try_to_run(edit self, command: Command, edit shelf: Shelf) {
       (work, id) = (@proof(), @editor.now.selected)
       (guide, text) = cores.compute(() => {
         var guide = copy @guide
-        advice = guide.hint(work, id).advice(goal, work.symbols)
-        (guide, advice)
+        words = advice.text(guide.hint(work, id), goal, work.symbols)
+        (guide, words)
       }) else stopped()
 
       (@guide, @notice) = (guide, Notice { text })
@@ -260,9 +256,9 @@ fn Workspace.use_assumption(edit self, rule: AssumptionRule) {
 
 fn Workspace.use_equation(edit self) {
   (goal, symbols) = (@open_goal(), @proof().symbols)
-  choices = cores.compute(() => replacements.choices(goal, symbols)) else stopped()
+  choices = cores.compute(() => equation_menu.choices(goal, symbols)) else stopped()
   match choices {
-    [] => refuse(replacements.why_none_fits(goal, symbols))
+    [] => refuse(equation_menu.why_none_fits(goal, symbols))
     [only] => @make(only.move)
     else => @mode = :choosing(Menu { title: "=E: which of these {choices.size} results?", choices })
   }

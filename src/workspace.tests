@@ -3,6 +3,7 @@
 import random
 import system { FakeDisk, FakeLog }
 import ./moves { GoalRule }
+import ./replacements
 import ./samples { any_action, sample_lemmas }
 
 with Fs, Disk, FileInfo, FileControl = FakeDisk.new(), Log = FakeLog.new()
@@ -68,7 +69,7 @@ test "D works just when =E is offered" (seed: u16) {
 test "each choice of =E gives the result that was shown, and changes nothing else" (seed: u16) {
   start = wandered(seed)
   before = start.open_goal()
-  for choice in replacements.choices(before, start.proof().symbols) {
+  for choice in equation_menu.choices(before, start.proof().symbols) {
     var space = copy start, shelf = Shelf.load("library.json")
     space.run(:move(choice.move), edit shelf)
     :replace(use) = choice.move else panic("it lists uses of =E")

@@ -2,12 +2,12 @@ import ./moves { Move }
 import ./instances
 import ./samples { Sketch, proof_after }
 
-fn menu(claimed: Str, steps: [Move] = []) -> List<Choice> {
+fn choices_after(claimed: Str, steps: [Move] = []) -> List<Choice> {
   work = proof_after(claimed, steps)
   choices(work.goal(work.open_goals()[0]), work.symbols)
 }
 
-fn results(claimed: Str) -> Text { menu(claimed).map(choice => choice.text).join("; ") }
+fn results(claimed: Str) -> Text { choices_after(claimed).map(choice => choice.text).join("; ") }
 
 test results {
   "a = b |- b = a"                 => "b = b; a = a"
@@ -24,8 +24,9 @@ test results {
 }
 
 test "each choice says where it comes from, and what it would settle" {
-  listed = menu("forall x f(x) = x, P(b) |- R(f(a), f(a))", [:on_assumption(:forall_elim, 0)])
-    .map(choice => "{choice.text} {choice.detail}")
+  listed = choices_after("forall x f(x) = x, P(b) |- R(f(a), f(a))", [
+    :on_assumption(:forall_elim, 0),
+  ]).map(choice => "{choice.text} {choice.detail}")
   expect listed.size == 10
   expect listed[0] == "R(a, f(a)) from the goal, by 3 left to right, with a for ?1"
   expect listed[2] == "R(a, a) from the goal, by 3 left to right, in 2 places, with a for ?1"
@@ -33,7 +34,7 @@ test "each choice says where it comes from, and what it would settle" {
 }
 
 test "a term that only the match makes the same is left as it is" {
-  listed = menu("f(a) = b |- exists x T(f(a), f(a), f(x))", [:on_goal(:exists_intro)])
+  listed = choices_after("f(a) = b |- exists x T(f(a), f(a), f(x))", [:on_goal(:exists_intro)])
   expect listed[2].text == "T(f(a), f(a), b)" and listed[4].text == "T(b, b, f(?1))"
 }
 
@@ -56,7 +57,7 @@ test "the choices are those of a model that works on text" (sketch: Sketch) {
   expected = rewritings(formula, was, "g(d)")
 
   // As an assumption the formula may be an equation too, with choices of its own.
-  found = menu(each("{was} = g(d) |- {formula}", "g(d) = {was}, {formula} |- P"))
+  found = choices_after(each("{was} = g(d) |- {formula}", "g(d) = {was}, {formula} |- P"))
     .filter(choice => choice.move is :replace(use) and use.equation == 0)
   expect found.map(choice => choice.text) == expected
 }
