@@ -1,10 +1,18 @@
 // The uses of =E as they're offered at one goal.
 import ./kernel { Replacement }
-import ./menu { Choice }
+import ./menu { Choice, Menu }
 import ./moves { Goal, attempt }
 import ./printer { show, show_term }
+import ./refusal { refuse }
 import ./replacements
 import ./symbols { Symbols }
+
+// Refuses if no equation has a place.
+pub fn build(goal: Goal, symbols: Symbols) -> Menu {
+  listed = choices(goal, symbols)
+  if listed.is_empty() { refuse(why_none_fits(goal, symbols)) }
+  Menu { title: "=E: which of these {listed.size} results?", choices: listed }
+}
 
 pub fn choices(goal: Goal, symbols: Symbols) -> List<Choice> {
   var listed = List<Choice>()
@@ -37,7 +45,7 @@ fn preview(use: Replacement, goal: Goal, symbols: Symbols) -> (Text, Text) {
 }
 
 // Says what wasn't found, for a goal where no equation has a place.
-pub fn why_none_fits(goal: Goal, symbols: Symbols) -> Text {
+fn why_none_fits(goal: Goal, symbols: Symbols) -> Text {
   newest = replacements.equations(goal).last_items(3).reversed()
   if newest.is_empty() {
     return "=E needs an assumption of the form s = t, and none in scope has that form."

@@ -3,10 +3,21 @@ import ./formula { Formula }
 import ./function_letters
 import ./instances { Definition }
 import ./lemmas { Citation, Lemma, variables_up_to }
-import ./menu { Choice }
+import ./menu { Choice, Menu }
 import ./moves { Goal, matches }
 import ./printer { show_all, show_sequent }
+import ./refusal { refuse }
 import ./symbols { Symbols }
+
+// Refuses if there are no lemmas.
+pub fn build(lemmas: [Lemma], goal: Goal, symbols: Symbols) -> Menu {
+  listed = choices(lemmas, goal, symbols)
+  if listed.is_empty() {
+    refuse("There are no lemmas yet. Each proof that you finish becomes one.")
+  }
+
+  Menu { title: "Use which lemma?", choices: listed }
+}
 
 // Lists each reading that fits the goal, the most telling first. The lemmas that don't fit come
 // last, so that the student can choose one to be told why not.

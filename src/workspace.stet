@@ -1,6 +1,7 @@
 // The state of the screen where a proof is edited, and what the student can do there.
 import cores
 import ./advice
+import ./assumption_menu
 import ./editor { Editor }
 import ./equation_menu
 import ./function_letters
@@ -8,10 +9,9 @@ import ./hints { Guide }
 import ./lemma_menu
 import ./lemmas { Answer, Citation, Letter }
 import ./library { Entry, Library }
-import ./menu { Choice, Menu }
+import ./menu { Menu }
 import ./moves { AssumptionRule, Goal, Move }
 import ./notice { Notice }
-import ./printer { show }
 import ./proof { Proof }
 import ./records { Record, saved_steps }
 import ./refusal { Refusal, refuse }
@@ -110,9 +110,13 @@ pub fn Workspace.run(edit self, command: Command, edit shelf: Shelf) {
 fn Workspace.try_to_run(edit self, command: Command, edit shelf: Shelf) {
   match command {
     :move(move) => @choose(move)
-    :choose_lemma => @list_lemmas(shelf.library.value)
-    :use_assumption(rule) => @use_assumption(rule)
-    :use_equation => @use_equation()
+    :choose_lemma =>
+      @mode = :choosing(lemma_menu.build(shelf.library.lemmas(), @open_goal(), @proof().symbols))
+    :use_assumption(rule) => @offer(assumption_menu.build(rule, @open_goal(), @proof().symbols))
+    :use_equation => {
+      (goal, symbols) = (@open_goal(), @proof().symbols)
+      @offer(cores.compute(() => equation_menu.build(goal, symbols)) else stopped())
+    }
     :highlight(position) => if edit @mode is :choosing(menu) { menu.selected = position }
     :type_number(digits) => @type_number(digits)
     :ask(question) => @ask(question)
@@ -178,26 +182,21 @@ fn Workspace.choose(edit self, move: Move) {
   @make(move)
 }
 
+// Makes the menu's move at once if it has only one.
+fn Workspace.offer(edit self, take menu: Menu) {
+  if menu.choices is [only] { @make(only.move) } else { @mode = :choosing(menu) }
+}
+
 // Chooses as soon as the digits can only mean one number of the menu.
 fn Workspace.type_number(edit self, digits: Str) {
   if edit @mode is :choosing(menu) {
-    fitting = menu.choices.filter(choice => "{choice.number}".starts_with(digits))
-    first = fitting.first() else refuse("There's no number {digits} in this list.")
-    menu.selected = menu.choices.find(first) else panic("it's one of them")
-    if fitting.size == 1 and "{first.number}" == digits { return @choose(first.move) }
+    is_complete = menu.select_number(digits)
+    choice = menu.selected_choice()
+    if is_complete { return @choose(choice.move) }
 
     @digits = digits
-    @notice = Notice { text: "Type another digit, or press Enter for {first.number}." }
+    @notice = Notice { text: "Type another digit, or press Enter for {choice.number}." }
   }
-}
-
-fn Workspace.list_lemmas(edit self, library: Library) {
-  choices = lemma_menu.choices(library.lemmas(), @open_goal(), @proof().symbols)
-  if choices.is_empty() {
-    refuse("There are no lemmas yet. Each proof that you finish becomes one.")
-  }
-
-  @mode = :choosing(Menu { title: "Use which lemma?", choices })
 }
 
 fn Workspace.make(edit self, move: Move) {
@@ -224,46 +223,6 @@ fn Workspace.take_back(edit self) {
   }
 }
 
-fn Workspace.use_assumption(edit self, rule: AssumptionRule) {
-  goal = @open_goal()
-
-  // An exact match settles nothing, so no other choice could be better.
-  if rule == :assumption and goal.exact_match() is some(position) {
-    return @make(:on_assumption(rule, position))
-  }
-
-  var choices = List<Choice>()
-  for position, formula in goal.assumptions {
-    move = Move.on_assumption(rule, position)
-    if moves.fits(move, goal, @proof().symbols) {
-      choices.push(Choice { number: position + 1, text: show(formula), move })
-    }
-  }
-
-  match choices {
-    [] => refuse(moves.why_no_assumption_fits(rule, goal, @proof().symbols))
-    [only] => @make(only.move)
-    else => @mode = :choosing(Menu {
-      title: if rule == :assumption {
-        "Match which assumption?"
-      } else {
-        "{rule.label} on which assumption?"
-      },
-      choices,
-    })
-  }
-}
-
-fn Workspace.use_equation(edit self) {
-  (goal, symbols) = (@open_goal(), @proof().symbols)
-  choices = cores.compute(() => equation_menu.choices(goal, symbols)) else stopped()
-  match choices {
-    [] => refuse(equation_menu.why_none_fits(goal, symbols))
-    [only] => @make(only.move)
-    else => @mode = :choosing(Menu { title: "=E: which of these {choices.size} results?", choices })
-  }
-}
-
 fn Workspace.ask(edit self, question: Question) {
   @typed = match question {
     :formula_to_have => {
@@ -281,7 +240,7 @@ fn Workspace.ask(edit self, question: Question) {
 // A refused answer stays on the screen, to be corrected.
 fn Workspace.answer(edit self, edit shelf: Shelf) {
   match @mode {
-    :choosing(menu) => @choose(menu.choices[menu.selected].move)
+    :choosing(menu) => @choose(menu.selected_choice().move)
     :asking(:formula_to_have) => @make(:have(@typed))
     :asking(:unknown_to_settle) => @make(:settle(@typed))
     :asking(:next_letter(citation, variables)) => {

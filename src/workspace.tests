@@ -3,6 +3,7 @@
 import random
 import system { FakeDisk, FakeLog }
 import ./moves { GoalRule }
+import ./printer { show }
 import ./replacements
 import ./samples { any_action, sample_lemmas }
 
