@@ -3,6 +3,7 @@ import extra/term_ui as ui
 import extra/tui { Run }
 import ./keymap
 import ./lemma_menu
+import ./lemma_questions { LemmaQuestion }
 import ./library { Library }
 import ./menu { Menu }
 import ./moves { AssumptionRule, Goal, GoalRule, Move }
@@ -207,8 +208,7 @@ fn question_panel(edit space: Workspace, edit shelf: Shelf, question: Question) 
   prompt: Text = match question {
     :formula_to_have => "Have: a formula to prove first, and then assume"
     :unknown_to_settle => "Settle an unknown"
-    :next_letter(citation, variables) => "What does {citation.open_letters()[citation.answers.size].heading(variables)} stand for in {citation.name}?"
-    :next_function(citation, letter) => "What does {letter.name} stand for in {citation.name}?"
+    :about_lemma(asked) => asked.prompt()
     :name_to_save(_) => if space.proof().is_finished() {
       "Name your new lemma"
     } else {
@@ -218,21 +218,21 @@ fn question_panel(edit space: Workspace, edit shelf: Shelf, question: Question) 
 
   placeholder = if question is :name_to_save(_) { shelf.library.free_name(space.title) } else { "" }
   ui.panel(prompt, () => {
-    if question is :next_letter(citation, _) | :next_function(citation, _) {
-      ui.text(printer.show_sequent(citation.theorem.statement), style: styles.muted)
-    }
-
-    if question is :next_function(_, letter) {
-      arguments = letter.arity.with_noun("argument", "arguments")
-      ui.text("Type a function letter, such as g. It will take {arguments}.", style: styles.muted)
-    }
-
+    if question is :about_lemma(asked) { lemma_reminder(asked) }
     if ui.text_input("answer", edit space.typed, placeholder: placeholder) {
       space.run(:answer, edit shelf)
     }
   })
 
   if ui.is_pressed(:escape) { space.run(:cancel, edit shelf) }
+}
+
+fn lemma_reminder(question: LemmaQuestion) {
+  ui.text(printer.show_sequent(question.citation.theorem.statement), style: styles.muted)
+  if question.subject is :function(letter) {
+    arguments = letter.arity.with_noun("argument", "arguments")
+    ui.text("Type a function letter, such as g. It will take {arguments}.", style: styles.muted)
+  }
 }
 
 fn leaving_panel(edit space: Workspace, edit shelf: Shelf) {

@@ -4,10 +4,9 @@ import ./advice
 import ./assumption_menu
 import ./editor { Editor }
 import ./equation_menu
-import ./function_letters
 import ./hints { Guide }
 import ./lemma_menu
-import ./lemmas { Answer, Citation, Letter }
+import ./lemma_questions { LemmaQuestion }
 import ./library { Entry, Library }
 import ./menu { Menu }
 import ./moves { AssumptionRule, Goal, Move }
@@ -20,8 +19,7 @@ import ./shelf { Shelf }
 pub type Question =
   | formula_to_have
   | unknown_to_settle
-  | next_letter(Citation, variables: List<Text>)
-  | next_function(Citation, Letter)
+  | about_lemma(LemmaQuestion)
   | name_to_save(then_leave: Bool)
 
 pub type Mode = editing | choosing(Menu) | asking(Question) | reading_help | leaving | closed
@@ -163,23 +161,14 @@ fn Workspace.open_goal(self) -> Goal {
   @proof().goal(@editor.now.selected)
 }
 
-// A lemma may need answers first. Those so far are checked before the next is asked for.
+// Makes the move, unless it's a lemma that needs an answer first.
 fn Workspace.choose(edit self, move: Move) {
-  if move is :lemma(citation) {
-    goal = @open_goal()
-    var trial = copy @proof().symbols
-    instance = citation.instance_for(goal.conclusion, goal.names, edit trial)
-    if citation.open_letters().get(citation.answers.size) is some(letter) {
-      // The trial has the names of the earlier answers too.
-      return @ask(:next_letter(citation, letter.variables(trial)))
-    }
-
-    if function_letters.left_open(instance).first() is some(letter) {
-      return @ask(:next_function(citation, letter))
-    }
+  if move is :lemma(citation)
+      and lemma_questions.next(citation, @open_goal(), @proof().symbols) is some(question) {
+    @ask(:about_lemma(question))
+  } else {
+    @make(move)
   }
-
-  @make(move)
 }
 
 // Makes the menu's move at once if it has only one.
@@ -231,7 +220,7 @@ fn Workspace.ask(edit self, question: Question) {
     }
     :unknown_to_settle =>
       "?{@open_goal().unknowns().first() else refuse("There's no unknown at this goal.")} = "
-    :next_letter(_, _) | :next_function(_, _) | :name_to_save(_) => ""
+    :about_lemma(_) | :name_to_save(_) => ""
   }
 
   @mode = :asking(question)
@@ -243,14 +232,7 @@ fn Workspace.answer(edit self, edit shelf: Shelf) {
     :choosing(menu) => @choose(menu.selected_choice().move)
     :asking(:formula_to_have) => @make(:have(@typed))
     :asking(:unknown_to_settle) => @make(:settle(@typed))
-    :asking(:next_letter(citation, variables)) => {
-      answers = citation.answers + [Answer { variables, formula: @typed }]
-      @choose(:lemma(Citation { ..citation, answers }))
-    }
-    :asking(:next_function(citation, letter)) => {
-      functions = citation.functions + [function_letters.rename(letter, @typed)]
-      @choose(:lemma(Citation { ..citation, functions }))
-    }
+    :asking(:about_lemma(question)) => @choose(:lemma(question.with_answer(@typed)))
     :asking(:name_to_save(then_leave)) => {
       name: Text = if @typed.is_blank() {
         shelf.library.free_name(@title)

@@ -34,9 +34,9 @@ fn wandered(seed: u16) -> Workspace {
 fn makes_a_step(start: Workspace, command: Command) -> Bool {
   var space = copy start, shelf = Shelf.load("library.json")
   space.run(command, edit shelf)
-  while space.notice.tone != :bad
-      and space.mode is :choosing(_) | :asking(:next_letter(_, _) | :next_function(_, _)) {
-    space.typed = if space.mode is :asking(:next_function(_, _)) { "g" } else { "true" }
+  while space.notice.tone != :bad and space.mode is :choosing(_) | :asking(:about_lemma(_)) {
+    is_function = space.mode is :asking(:about_lemma(asked)) and asked.subject is :function(_)
+    space.typed = if is_function { "g" } else { "true" }
     space.run(:answer, edit shelf)
   }
 
