@@ -1,5 +1,4 @@
 // The state of the interface, and what the student can do on its first screen.
-import ./editor { Editor }
 import ./exercises { Exercise }
 import ./formula { Sequent }
 import ./library { Entry }
@@ -67,12 +66,12 @@ fn App.try_to_run(edit self, command: Command) {
       @workspace = if item.entry is some(entry) {
         Workspace.resume(entry.value, @shelf.library.value)
       } else {
-        Workspace { editor: Editor.new(Proof.new(item.source)), title: item.name }
+        Workspace.new(Proof.new(item.source), item.name)
       }
     }
     :new_claim => @mode = :typing_claim
     :start_claim => {
-      @workspace = Workspace { editor: Editor.new(Proof.new(@typed)), title: "proof" }
+      @workspace = Workspace.new(Proof.new(@typed), "proof")
       (@mode, @typed) = (:browsing, "")
     }
     :ask_to_remove => if @items().get(@selected) is some(item) {

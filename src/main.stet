@@ -54,7 +54,7 @@ fn rescue(edit app: App) {
   space = app.workspace else return
   if not space.has_unsaved_work() { return }
 
-  record = records.Record.of("{space.title} (recovered)", space.proof())
+  record = records.Record.of("{space.filing.title} (recovered)", space.proof())
   app.shelf.change(:put_beside(record, space.proof().citations())) catch refusal {
     Console.print(json.encode(app.shelf.export(record.name, space.proof())))
     io.print_error("deduce: your work is printed above, as a library of its own. {refusal.reason}")

@@ -216,7 +216,12 @@ fn question_panel(edit space: Workspace, edit shelf: Shelf, question: Question) 
     }
   }
 
-  placeholder = if question is :name_to_save(_) { shelf.library.free_name(space.title) } else { "" }
+  placeholder = if question is :name_to_save(_) {
+    space.filing.suggested_name(shelf.library.value)
+  } else {
+    ""
+  }
+
   ui.panel(prompt, () => {
     if question is :about_lemma(asked) { lemma_reminder(asked) }
     if ui.text_input("answer", edit space.typed, placeholder: placeholder) {

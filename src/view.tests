@@ -604,8 +604,8 @@ test "when s says that a proof is saved, the file has it" (seed: u16) {
 
     space = copy (app.workspace else panic("it's open"))
     if space.notice.tone != :bad {
-      expect Shelf.load("library.json").library.find(space.title)?.record
-        == some(Record.of(space.title, space.proof()))
+      expect Shelf.load("library.json").library.find(space.filing.title)?.record
+        == some(Record.of(space.filing.title, space.proof()))
     }
 
     _ = type_into(edit app, escape)

@@ -12,8 +12,8 @@ import ./menu { Menu }
 import ./moves { AssumptionRule, Goal, Move }
 import ./notice { Notice }
 import ./proof { Proof }
-import ./records { Record, saved_steps }
 import ./refusal { Refusal, refuse }
+import ./saving { Filing, Occasion, Outcome }
 import ./shelf { Shelf }
 
 pub type Question =
@@ -24,14 +24,9 @@ pub type Question =
 
 pub type Mode = editing | choosing(Menu) | asking(Question) | reading_help | leaving | closed
 
-// What this proof was when it was last opened or saved.
-pub data Saved { record: Record, is_lemma: Bool }
-
-// `title` is the name that it has, or the one to suggest.
 pub data Workspace {
   editor: Editor,
-  title: Text,
-  saved: Saved? = none,
+  filing: Filing,
   mode: Mode = :editing,
   typed: Text = "",
   // The start of a menu's number. Like the notice, it lasts until the next command.
@@ -64,25 +59,19 @@ pub type Command =
   | leave
   | discard
 
+pub fn Workspace.new(take start: Proof, title: Str) -> Workspace {
+  Workspace { editor: Editor.new(start), filing: Filing { title } }
+}
+
 pub fn Workspace.resume(entry: Entry, library: Library) -> Workspace {
   Workspace {
     editor: library.open(entry.record),
-    title: entry.record.name,
-    saved: Saved { record: entry.record, is_lemma: entry.lemma is not none },
+    filing: Filing.of(entry.record, entry.lemma is not none),
     guide: Guide.for_reopened_proof(),
   }
 }
 
-// Undoing part of a lemma, to look through it, makes nothing new to save.
-pub fn Workspace.has_unsaved_work(self) -> Bool {
-  steps = saved_steps(@proof())
-  saved = @saved else return not steps.is_empty()
-  if saved.is_lemma {
-    steps != saved.record.steps.first_items(steps.size)
-  } else {
-    steps != saved.record.steps
-  }
-}
+pub fn Workspace.has_unsaved_work(self) -> Bool { @filing.lacks(@proof()) }
 
 pub fn Workspace.proof(self) -> read Proof { @editor.now.proof.value }
 
@@ -90,62 +79,63 @@ pub fn Workspace.is_at_open_goal(self) -> Bool { @proof().is_open(@editor.now.se
 
 pub fn Workspace.run(edit self, command: Command, edit shelf: Shelf) {
   (@notice, @digits) = (Notice {}, "")
-  was_finished = @proof().is_finished()
-  {
-    @try_to_run(command, edit shelf)
-    if @proof().is_finished() and not was_finished and @has_unsaved_work() {
-      if command is :undo | :redo {
-        @save_without_asking(edit shelf)
-      } else {
-        @save(false, edit shelf)
-      }
-    }
-  } catch Refusal(refusal) {
+  @try_to_run(command, edit shelf) catch Refusal(refusal) {
     @notice = Notice { text: refusal.reason, tone: :bad }
   }
 }
 
 fn Workspace.try_to_run(edit self, command: Command, edit shelf: Shelf) {
   match command {
-    :move(move) => @choose(move)
+    :move(move) => @choose(move, edit shelf)
     :choose_lemma =>
       @mode = :choosing(lemma_menu.build(shelf.library.lemmas(), @open_goal(), @proof().symbols))
-    :use_assumption(rule) => @offer(assumption_menu.build(rule, @open_goal(), @proof().symbols))
+    :use_assumption(rule) =>
+      @offer(assumption_menu.build(rule, @open_goal(), @proof().symbols), edit shelf)
     :use_equation => {
       (goal, symbols) = (@open_goal(), @proof().symbols)
-      @offer(cores.compute(() => equation_menu.build(goal, symbols)) else stopped())
+      @offer(cores.compute(() => equation_menu.build(goal, symbols)) else stopped(), edit shelf)
     }
     :highlight(position) => if edit @mode is :choosing(menu) { menu.selected = position }
-    :type_number(digits) => @type_number(digits)
+    :type_number(digits) => @type_number(digits, edit shelf)
     :ask(question) => @ask(question)
     :answer => @answer(edit shelf)
     :cancel => @mode = :editing
     :take_back => @take_back()
-    :undo => if not @editor.undo() { refuse("There's nothing to undo.") }
-    :redo => if not @editor.redo() { refuse("There's nothing to redo.") }
+    :undo => {
+      if not @editor.undo() { refuse("There's nothing to undo.") }
+      @save(:undid_or_redid, edit shelf)
+    }
+    :redo => {
+      if not @editor.redo() { refuse("There's nothing to redo.") }
+      @save(:undid_or_redid, edit shelf)
+    }
     :next_goal => @editor.select_open_goal(true)
     :previous_goal => @editor.select_open_goal(false)
-    :move_by(lines) => {
-      order = @proof().reading_order()
-      at = order.find(@editor.now.selected) else panic("every node is in the tree")
-      if order.get(at + lines) is some(id) { @editor.select(id) }
-    }
-    :hint => {
-      goal = @open_goal()
-      (work, id) = (@proof(), @editor.now.selected)
-      (guide, text) = cores.compute(() => {
-        var guide = copy @guide
-        words = advice.text(guide.hint(work, id), goal, work.symbols)
-        (guide, words)
-      }) else stopped()
-
-      (@guide, @notice) = (guide, Notice { text })
-    }
+    :move_by(lines) => @move_by(lines)
+    :hint => @hint()
     :help => @mode = :reading_help
-    :save(then_leave) => @save(then_leave, edit shelf)
+    :save(then_leave) => @save(:asked_to_save, edit shelf, then_leave)
     :leave => @mode = if @has_unsaved_work() { :leaving } else { :closed }
     :discard => @mode = :closed
   }
+}
+
+fn Workspace.move_by(edit self, lines: Int) {
+  order = @proof().reading_order()
+  at = order.find(@editor.now.selected) else panic("every node is in the tree")
+  if order.get(at + lines) is some(id) { @editor.select(id) }
+}
+
+fn Workspace.hint(edit self) {
+  goal = @open_goal()
+  (work, id) = (@proof(), @editor.now.selected)
+  (guide, text) = cores.compute(() => {
+    var guide = copy @guide
+    words = advice.text(guide.hint(work, id), goal, work.symbols)
+    (guide, words)
+  }) else stopped()
+
+  (@guide, @notice) = (guide, Notice { text })
 }
 
 // A signal only arrives at a wait, and leaves a few seconds to rescue the student's work. So a long
@@ -162,33 +152,33 @@ fn Workspace.open_goal(self) -> Goal {
 }
 
 // Makes the move, unless it's a lemma that needs an answer first.
-fn Workspace.choose(edit self, move: Move) {
+fn Workspace.choose(edit self, move: Move, edit shelf: Shelf) {
   if move is :lemma(citation)
       and lemma_questions.next(citation, @open_goal(), @proof().symbols) is some(question) {
     @ask(:about_lemma(question))
   } else {
-    @make(move)
+    @make(move, edit shelf)
   }
 }
 
 // Makes the menu's move at once if it has only one.
-fn Workspace.offer(edit self, take menu: Menu) {
-  if menu.choices is [only] { @make(only.move) } else { @mode = :choosing(menu) }
+fn Workspace.offer(edit self, take menu: Menu, edit shelf: Shelf) {
+  if menu.choices is [only] { @make(only.move, edit shelf) } else { @mode = :choosing(menu) }
 }
 
 // Chooses as soon as the digits can only mean one number of the menu.
-fn Workspace.type_number(edit self, digits: Str) {
+fn Workspace.type_number(edit self, digits: Str, edit shelf: Shelf) {
   if edit @mode is :choosing(menu) {
     is_complete = menu.select_number(digits)
     choice = menu.selected_choice()
-    if is_complete { return @choose(choice.move) }
+    if is_complete { return @choose(choice.move, edit shelf) }
 
     @digits = digits
     @notice = Notice { text: "Type another digit, or press Enter for {choice.number}." }
   }
 }
 
-fn Workspace.make(edit self, move: Move) {
+fn Workspace.make(edit self, move: Move, edit shelf: Shelf) {
   _ = @open_goal()
   unsettled = @proof().symbols.unsettled()
   @editor.apply(move)
@@ -200,6 +190,8 @@ fn Workspace.make(edit self, move: Move) {
       text: unsettled.filter_map(number => @proof().symbols.describe_solution(number)).join(" "),
     }
   }
+
+  @save(:made_step, edit shelf)
 }
 
 fn Workspace.take_back(edit self) {
@@ -229,65 +221,28 @@ fn Workspace.ask(edit self, question: Question) {
 // A refused answer stays on the screen, to be corrected.
 fn Workspace.answer(edit self, edit shelf: Shelf) {
   match @mode {
-    :choosing(menu) => @choose(menu.selected_choice().move)
-    :asking(:formula_to_have) => @make(:have(@typed))
-    :asking(:unknown_to_settle) => @make(:settle(@typed))
-    :asking(:about_lemma(question)) => @choose(:lemma(question.with_answer(@typed)))
-    :asking(:name_to_save(then_leave)) => {
-      name: Text = if @typed.is_blank() {
-        shelf.library.free_name(@title)
-      } else {
-        "{@typed.trim()}"
-      }
-
-      @save_as(name, then_leave, edit shelf)
-    }
+    :choosing(menu) => @choose(menu.selected_choice().move, edit shelf)
+    :asking(:formula_to_have) => @make(:have(@typed), edit shelf)
+    :asking(:unknown_to_settle) => @make(:settle(@typed), edit shelf)
+    :asking(:about_lemma(question)) => @choose(:lemma(question.with_answer(@typed)), edit shelf)
+    :asking(:name_to_save(then_leave)) =>
+      @report(@filing.save_as(@typed, @editor.now.proof.value, edit shelf), then_leave)
     :editing | :reading_help | :leaving | :closed => {}
   }
 }
 
-// A draft is saved in place. Anything else needs a name, since a lemma is never replaced.
-fn Workspace.save(edit self, then_leave: Bool, edit shelf: Shelf) {
-  if @saved is some(saved) and saved.is_lemma and saved.record.steps == saved_steps(@proof()) {
-    shelf.reread()
-    if shelf.library.find(saved.record.name)?.record == some(saved.record) {
-      @notice = Notice { text: "This is saved already." }
-      return
-    }
-
-    // Another window has deleted it.
-    @saved = none
-  }
-
-  // If saving in place is refused, the question stays up, so that another name can be tried.
-  @ask(:name_to_save(then_leave))
-  if @saved is some(saved) and not saved.is_lemma {
-    @save_as(saved.record.name, then_leave, edit shelf)
-  }
+fn Workspace.save(edit self, occasion: Occasion, edit shelf: Shelf, then_leave: Bool = false) {
+  @report(@filing.save(occasion, @editor.now.proof.value, edit shelf), then_leave)
 }
 
-// After undo or redo, the next key is often another, which a question would take for its answer.
-fn Workspace.save_without_asking(edit self, edit shelf: Shelf) {
-  reminder = "The proof is finished. Press s to save it."
-  @notice = Notice { text: reminder }
-  if @saved is some(saved) and not saved.is_lemma {
-    @save_as(saved.record.name, false, edit shelf) catch refusal {
-      refuse("{refusal.reason}\n{reminder}")
+fn Workspace.report(edit self, outcome: Outcome, then_leave: Bool) {
+  match outcome {
+    :not_due => {}
+    :written(notice) => (@mode, @notice) = (if then_leave { :closed } else { :editing }, notice)
+    :not_written(notice) => @notice = notice
+    :needs_name(refusal) => {
+      @ask(:name_to_save(then_leave))
+      if refusal is some(problem) { fail problem }
     }
-  }
-}
-
-fn Workspace.save_as(edit self, name: Str, then_leave: Bool, edit shelf: Shelf) {
-  (record, is_lemma) = (Record.of(name, @proof()), @proof().is_finished())
-  shelf.change(:put(record, @proof().citations(), @saved?.record))
-  (@title, @saved) = (record.name, Saved { record, is_lemma })
-  @mode = if then_leave { :closed } else { :editing }
-  @notice = Notice {
-    text: if is_lemma {
-      "Proved, and saved as the lemma \"{@title}\"."
-    } else {
-      "Saved as \"{@title}\"."
-    },
-    tone: :good,
   }
 }

@@ -26,7 +26,7 @@ fn wandered(seed: u16) -> Workspace {
   }
 
   if editor.now.proof.is_finished() { _ = editor.undo() }
-  Workspace { editor, title: "proof" }
+  Workspace { editor, filing: Filing { title: "proof" } }
 }
 
 // Runs the command, takes the first choice of any menu, and answers ⊤ or g for any letter. Returns
@@ -98,7 +98,7 @@ type Happening = step | undo | redo | take_back | save | disk_fills
 
 test "undo and redo ask nothing, and say when a finished proof isn't saved" (seed: u16) {
   var rng = random.new(seed), shelf = Shelf.load("library.json")
-  var space = Workspace { editor: Editor.new(Proof.new("true & true")), title: "proof" }
+  var space = Workspace.new(Proof.new("true & true"), "proof")
   for _ in 0..40 {
     happening = [
       Happening.step,
@@ -111,7 +111,7 @@ test "undo and redo ask nothing, and say when a finished proof isn't saved" (see
       :save,
       :disk_fills,
     ][rng.below(9)]
-    had_name = space.saved is some(saved) and not saved.is_lemma
+    had_name = space.filing.saved is :draft(_)
     was_finished = space.proof().is_finished()
     match happening {
       :step => {
