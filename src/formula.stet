@@ -96,3 +96,14 @@ pub fn Formula.has_equation(self) -> Bool {
     :binary(_, left, right) => left.has_equation() or right.has_equation()
   }
 }
+
+// Counts the formula's symbols, leaving out function letters.
+pub fn Formula.weight(self) -> Int {
+  match self {
+    :truth(_) => 1
+    :atom(_, arguments) => 1 + arguments.sum(term => term.leaves().size)
+    :equation(left, right) => 1 + left.leaves().size + right.leaves().size
+    :negation(body) | :quantified(_, _, body) => 1 + body.weight()
+    :binary(_, left, right) => 1 + left.weight() + right.weight()
+  }
+}

@@ -2,9 +2,10 @@
 import ./countermodel
 import ./formula { Formula, Sequent }
 import ./moves { Goal, Move }
+import ./plans { Plan }
 import ./proof { Action, Proof }
 import ./replacements
-import ./search { Aim, Plan }
+import ./search { Aim }
 import ./symbols { Symbols }
 import ./tableau
 

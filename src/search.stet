@@ -6,6 +6,7 @@ import ./formula { Formula }
 import ./kernel { Rule, Subgoal }
 import ./moves { AssumptionRule, Goal, Move, Step }
 import ./places
+import ./plans { Plan }
 import ./replacements
 import ./substitution { instantiate, is_same }
 import ./symbols { Symbols }
@@ -22,11 +23,6 @@ pub const quick_look = most_work / 20
 
 // Each move takes some work, so no proof that's found has this many.
 pub const no_limit = most_work
-
-// A proof of one goal: a move, and a plan for each goal that it leaves.
-pub data Plan { move: Move, branches: List<Plan> = [] }
-
-pub fn Plan.steps(self) -> Int { 1 + @branches.sum(branch => branch.steps()) }
 
 // `above` has the conclusions of the goals higher in its branch that had the same assumptions.
 pub data Aim { goal: Goal, above: List<Formula> = [] }
@@ -121,7 +117,7 @@ fn Search.solve(
     names: copy task.aim.goal.names,
   }
 
-  size = weight(goal.conclusion) + goal.assumptions.sum(formula => weight(formula))
+  size = goal.conclusion.weight() + goal.assumptions.sum(formula => formula.weight())
   @work_left -= size + rest.size
   if @work_left < 0 { fail OutOfTime {} }
 
@@ -291,14 +287,4 @@ fn safe_use(assumption: Formula, goal: Goal) -> AssumptionRule? {
 
 fn assumes(goal: Goal, wanted: Formula) -> Bool {
   goal.assumptions.any(formula => is_same(formula, wanted))
-}
-
-pub fn weight(formula: Formula) -> Int {
-  match formula {
-    :truth(_) => 1
-    :atom(_, arguments) => 1 + arguments.sum(term => term.leaves().size)
-    :equation(left, right) => 1 + left.leaves().size + right.leaves().size
-    :negation(body) | :quantified(_, _, body) => 1 + weight(body)
-    :binary(_, left, right) => 1 + weight(left) + weight(right)
-  }
 }

@@ -4,7 +4,7 @@
 // apart just once, so it ends. Its proofs are often longer than the search's.
 import ./formula { Formula }
 import ./moves { AssumptionRule, Goal, GoalRule, Move }
-import ./search { Plan }
+import ./plans { Plan }
 import ./substitution { is_same }
 import ./symbols { Symbols }
 
@@ -74,7 +74,7 @@ fn Tableau.make(edit self, way: [Move], goal: Goal, facts: [Fact]) -> Plan {
 fn Tableau.trim(edit self, edit facts: List<Fact>, goal: Formula) {
   for fact in facts
       .filter(fact => not fact.is_letter())
-      .sorted_by(fact => -search.weight(fact.formula())) {
+      .sorted_by(fact => -fact.formula().weight()) {
     at = facts.find(fact) else panic("it's still there")
     if @follows(goal, without(at, facts)) { facts.remove(at) }
   }
@@ -161,7 +161,7 @@ fn Fact.is_letter(self) -> Bool {
 fn Tableau.follows(edit self, goal: Formula, facts: [Fact]) -> Bool {
   var row = Map<Formula, Bool>()
   for fact in facts {
-    @work += search.weight(fact.formula())
+    @work += fact.formula().weight()
     if fact.is_letter() { row[fact.formula()] = fact is :held(_, _) }
   }
 
