@@ -4,12 +4,11 @@
 // and more guesses in each branch, so that it finds a simple proof before a roundabout one.
 import ./formula { Formula }
 import ./kernel { Rule, Subgoal }
-import ./moves { AssumptionRule, Goal, Move, Step }
-import ./places
+import ./moves { Goal, Move, Step }
 import ./plans { Plan }
-import ./replacements
-import ./substitution { instantiate, is_same }
+import ./substitution { is_same }
 import ./symbols { Symbols }
+import ./tactics { Tactic }
 
 const most_guesses = 9
 
@@ -128,8 +127,8 @@ fn Search.solve(
   }
 
   above = if task.is_focused { [] } else { copy task.aim.above + [goal.conclusion] }
-  for (move, cost) in candidates(goal, task.is_focused, task.guesses) {
-    if cost > task.guesses { continue }
+  for tactic in tactics.for_goal(goal, task.is_focused, task.guesses > 0) {
+    move = tactic.move
 
     // One equation can have many places, and trying each goes through all the assumptions.
     if move is :replace(_) { @work_left -= size }
@@ -140,13 +139,16 @@ fn Search.solve(
     if not task.is_focused and task.aim.is_led_back_by(step) { continue }
 
     rule = step.rule else panic("the search settles nothing by hand")
-    var tasks =
-      step.subgoals.map(subgoal => subtask(goal, above, rule, subgoal, task.guesses - cost))
-
-    // A move that costs nothing outside a focus is a safe one.
-    if @is_wide and cost == 0 and not task.is_focused {
-      for edit below in tasks { below.is_focused = false }
-    }
+    var tasks = step.subgoals.map(subgoal => {
+      subtask(
+        goal,
+        above,
+        subgoal,
+        rule,
+        task.guesses - tactic.risk.guesses,
+        @may_focus(task, tactic),
+      )
+    })
 
     // The focused branch settles unknowns, which narrows the search in the other.
     if rule is :implies_elim(_) { tasks.reverse() }
@@ -165,7 +167,18 @@ fn Search.solve_all(edit self, tasks: [Task], symbols: Symbols, allowed: Int) ->
   if tasks.is_empty() { [] } else { @solve(tasks[0], tasks[1..], symbols, allowed) }
 }
 
-fn subtask(parent: Goal, above: [Formula], rule: Rule, subgoal: Subgoal, guesses: Int) -> Task {
+fn Search.may_focus(self, task: Task, tactic: Tactic) -> Bool {
+  not @is_wide or tactic.risk != :safe or task.is_focused
+}
+
+fn subtask(
+  parent: Goal,
+  above: [Formula],
+  subgoal: Subgoal,
+  rule: Rule,
+  guesses: Int,
+  may_focus: Bool,
+) -> Task {
   var goal = Goal {
     assumptions: parent.assumptions + subgoal.assumes,
     conclusion: subgoal.conclusion,
@@ -176,115 +189,8 @@ fn subtask(parent: Goal, above: [Formula], rule: Rule, subgoal: Subgoal, guesses
   Task {
     aim: Aim { goal, above: if subgoal.assumes.is_empty() { copy above } else { [] } },
     guesses,
-    is_focused: rule is :forall_elim(_, _) | :implies_elim(_) and not subgoal.assumes.is_empty(),
+    is_focused: may_focus
+      and rule is :forall_elim(_, _) | :implies_elim(_)
+      and not subgoal.assumes.is_empty(),
   }
-}
-
-// Returns the moves to try, each with the number of guesses that it counts as.
-fn candidates(goal: Goal, is_focused: Bool, guesses_left: Int) -> List<(Move, Int)> {
-  if safe_move(goal) is some(move) { return [(move, 0)] }
-
-  (first, cost) = if is_focused { (goal.assumptions.size - 1, 0) } else { (0, 1) }
-  var matches = List<(Move, Int)>(), guesses = List<(Move, Int)>()
-  for position in reverse first..goal.assumptions.size {
-    formula = goal.assumptions[position]
-    if moves.has_same_head(formula, goal.conclusion) {
-      matches.push((:on_assumption(:assumption, position), 0))
-    }
-
-    if guess_on(formula, goal) is some(rule) {
-      guesses.push((:on_assumption(rule, position), cost))
-    }
-
-    // Listing the places in a deep term is slow, and most goals have no guess left to spend on one.
-    if formula is :equation(_, _) and cost <= guesses_left {
-      guesses.append(rewritings(goal, position).map(move => (move, cost)))
-    }
-  }
-
-  if is_focused { return matches + guesses }
-
-  if goal.conclusion is :equation(_, _) { matches.push((:on_goal(:equals_intro), 0)) }
-  if goal.conclusion is :binary(:disjunction, _, _) {
-    matches.append([(:on_goal(:or_intro_left), 1), (:on_goal(:or_intro_right), 1)])
-  }
-
-  if goal.conclusion is :quantified(:existential, _, _) {
-    matches.push((:on_goal(:exists_intro), 1))
-  }
-
-  if goal.conclusion != :truth(false) and not assumes(goal, :negation(goal.conclusion)) {
-    guesses.push((:on_goal(:contradiction), 1))
-  }
-
-  matches + guesses
-}
-
-// =E can wait until the goal has been taken apart, and whatever it does to an assumption it can do
-// backward to the goal. A place that's only an unknown is better left to a match.
-fn rewritings(goal: Goal, equation: Size) -> List<Move> {
-  if goal.conclusion is not :atom(_, _) | :equation(_, _) { return [] }
-
-  [false, true]
-    .flat_map(is_reversed => replacements.candidates_in(goal, equation, is_reversed, none))
-    .filter(use => places.term_at(goal.conclusion, use.routes[0]) is not some(:unknown(_)))
-    .map(use => Move.replace(use))
-}
-
-fn guess_on(assumption: Formula, goal: Goal) -> AssumptionRule? {
-  match assumption {
-    :binary(:implication, left, right)
-      if not assumes(goal, right) and not is_same(left, goal.conclusion) => :implies_elim
-    :negation(body) if not is_same(body, goal.conclusion) => :not_elim
-    :quantified(:universal, _, _) => :forall_elim
-    else => none
-  }
-}
-
-// Returns a move that keeps a provable goal provable, and hasn't been made already.
-fn safe_move(goal: Goal) -> Move? {
-  if goal.exact_match() is some(position) { return :on_assumption(:assumption, position) }
-
-  match goal.conclusion {
-    :truth(true) => return :on_goal(:true_intro)
-    :equation(left, right) if left == right => return :on_goal(:equals_intro)
-    :binary(:implication, _, _) => return :on_goal(:implies_intro)
-    :negation(_) => return :on_goal(:not_intro)
-    :quantified(:universal, _, _) => return :on_goal(:forall_intro)
-    else => {}
-  }
-
-  for position, formula in goal.assumptions {
-    if safe_use(formula, goal) is some(rule) { return :on_assumption(rule, position) }
-  }
-
-  // The rules that branch come last, so that the work above is only done once.
-  if goal.conclusion is :binary(:conjunction, _, _) { return :on_goal(:and_intro) }
-  if goal.conclusion is :binary(:equivalence, _, _) { return :on_goal(:iff_intro) }
-  :on_assumption(:or_elim, try goal.assumptions.find_where(formula => {
-    formula is :binary(:disjunction, left, right)
-      and not assumes(goal, left)
-      and not assumes(goal, right)
-  }))
-}
-
-fn safe_use(assumption: Formula, goal: Goal) -> AssumptionRule? {
-  match assumption {
-    :truth(false) => :false_elim
-    :negation(body) if assumes(goal, body) => :not_elim
-    :binary(:conjunction, left, right) if not (assumes(goal, left) and assumes(goal, right)) =>
-      :and_elim
-    :binary(:implication, left, right) if assumes(goal, left) and not assumes(goal, right) =>
-      :implies_elim
-    :binary(:equivalence, left, right)
-      if not (assumes(goal, :binary(:implication, left, right))
-        and assumes(goal, :binary(:implication, right, left))) => :iff_elim
-    :quantified(:existential, _, body)
-      if not goal.names.any(name => assumes(goal, instantiate(body, :name(name)))) => :exists_elim
-    else => none
-  }
-}
-
-fn assumes(goal: Goal, wanted: Formula) -> Bool {
-  goal.assumptions.any(formula => is_same(formula, wanted))
 }
