@@ -34,13 +34,15 @@ pub fn Aim.is_led_back_by(self, step: Step) -> Bool {
   })
 }
 
-// A focused goal has just been given a formula by ∀E or →E, and has to use that next. A guess can
-// always wait until its result is needed, but a safe →E doesn't, so only a wide search, in which
-// that starts no focus, loses no proofs.
-data Task { aim: Aim, guesses: Int, is_focused: Bool = false }
+// A goal to solve with at most this many guesses in any branch. A focused one has just been given a
+// formula by ∀E or →E, and has to use that next.
+data Task { id: Int, aim: Aim, guesses: Int, is_focused: Bool }
 
-// `spare` is how many of its moves the latest proof didn't need.
-type Search { is_wide: Bool, work_left: Int, spare: Int = 0 }
+// The move that was made for a task, and the ids of the tasks that it left. Tasks may be solved in
+// any order, so their decisions are only put together as plans at the end.
+data Decision { id: Int, move: Move, subtasks: List<Int> }
+
+type Search { is_wide: Bool, work_left: Int, last_id: Int = 0 }
 data OutOfTime {}
 
 // Returns a plan for each goal, which together take at most `allowed` moves. The first goal is the
@@ -61,16 +63,21 @@ pub fn find(
 
 fn Search.deepen(edit self, aims: [Aim], symbols: Symbols, allowed: Int) -> List<Plan>? {
   for limit in 0..=most_guesses {
-    rest = aims[1..].map(aim => Task { aim, guesses: limit })
+    var tasks = aims.map(aim => @new_task(aim, limit))
 
-    // Guesses that only the others need would let this goal wander.
-    fewest = if rest.is_empty() { limit } else { 0 }
+    // Guesses that only the others need would let the student's goal wander.
+    fewest = if aims.size == 1 { limit } else { 0 }
     for guesses in fewest..=limit {
-      task = Task { aim: aims[0], guesses }
-      found = @solve(task, rest, symbols, allowed) catch _ { return none }
-      plans = found else continue
-      if not aims.any(aim => has_equation(aim.goal)) { return plans }
-      return @shorten(plans, allowed, Task { ..task, guesses: limit }, rest, symbols)
+      tasks[0].guesses = guesses
+      found = @solve_all(tasks, symbols, allowed) catch _ { return none }
+      var decisions = found else continue
+      if aims.any(aim => has_equation(aim.goal)) {
+        tasks[0].guesses = limit
+        decisions = @shorten(decisions, tasks, symbols)
+      }
+
+      by_id = Map.of(decisions, decision => (decision.id, decision))
+      return tasks.map(task => plan_for(task.id, by_id))
     }
   }
 
@@ -81,15 +88,12 @@ fn Search.deepen(edit self, aims: [Aim], symbols: Symbols, allowed: Int) -> List
 // A shortest proof doesn't.
 fn Search.shorten(
   edit self,
-  take plans: List<Plan>,
-  take allowed: Int,
-  task: Task,
-  rest: [Task],
+  take best: List<Decision>,
+  tasks: [Task],
   symbols: Symbols,
-) -> List<Plan> {
+) -> List<Decision> {
   loop {
-    allowed -= @spare + 1
-    plans = (@solve(task, rest, symbols, allowed) catch _ { none }) else return plans
+    best = (@solve_all(tasks, symbols, best.size - 1) catch _ { none }) else return best
   }
 }
 
@@ -97,88 +101,114 @@ fn has_equation(goal: Goal) -> Bool {
   goal.conclusion.has_equation() or goal.assumptions.any(formula => formula.has_equation())
 }
 
-// Returns a plan for the task, and then one for each of the rest. `allowed` is how many moves they
-// may make together.
+fn plan_for(id: Int, decisions: Map<Int, Decision>) -> Plan {
+  decision = decisions.get(id) else panic("every task was solved")
+  Plan { move: decision.move, branches: decision.subtasks.map(below => plan_for(below, decisions)) }
+}
+
+// Returns at most `allowed` decisions, which solve all the tasks.
+fn Search.solve_all(edit self, tasks: [Task], symbols: Symbols, allowed: Int) -> List<Decision>? {
+  if tasks.is_empty() { [] } else { @solve(tasks[0], tasks[1..], symbols, allowed) }
+}
+
+// Tries each tactic on the task, until one lets its subtasks and the rest be solved too.
 fn Search.solve(
   edit self,
   task: Task,
   rest: [Task],
   symbols: Symbols,
   allowed: Int,
-) -> List<Plan>? {
+) -> List<Decision>? {
   max_depth most_moves
 
   if allowed <= rest.size { return none }
 
-  goal = Goal {
-    assumptions: task.aim.goal.assumptions.map(formula => symbols.fill(formula)),
-    conclusion: symbols.fill(task.aim.goal.conclusion),
-    names: copy task.aim.goal.names,
-  }
-
-  size = goal.conclusion.weight() + goal.assumptions.sum(formula => formula.weight())
-  @work_left -= size + rest.size
-  if @work_left < 0 { fail OutOfTime {} }
-
-  // How a goal without unknowns is proved can't matter to the rest, so one proof of it is enough.
+  goal = filled_in(task.aim.goal, symbols)
+  size = @count_visit(goal, rest.size)
   if not rest.is_empty() and goal.unknowns().is_empty() {
-    own = try @solve(task, [], symbols, allowed - rest.size)
-    return own + (try @solve_all(rest, symbols, @spare + rest.size))
+    return @solve_separately(task, rest, symbols, allowed)
   }
 
-  above = if task.is_focused { [] } else { copy task.aim.above + [goal.conclusion] }
   for tactic in tactics.for_goal(goal, task.is_focused, task.guesses > 0) {
-    move = tactic.move
-
-    // One equation can have many places, and trying each goes through all the assumptions.
-    if move is :replace(_) { @work_left -= size }
-    step = moves.attempt(move, goal, symbols) catch _ { continue }
-
-    // A step that only ends a focus may be needed here. The hints find a way round it when they
-    // come to it, since their search starts with no focus.
-    if not task.is_focused and task.aim.is_led_back_by(step) { continue }
-
-    rule = step.rule else panic("the search settles nothing by hand")
-    var tasks = step.subgoals.map(subgoal => {
-      subtask(
-        goal,
-        above,
-        subgoal,
-        rule,
-        task.guesses - tactic.risk.guesses,
-        @may_focus(task, tactic),
-      )
-    })
-
-    // The focused branch settles unknowns, which narrows the search in the other.
-    if rule is :implies_elim(_) { tasks.reverse() }
-    var branches = @solve_all(tasks + rest, step.symbols, allowed - 1) else continue
-    later = branches.split_off(tasks.size)
-    if rule is :implies_elim(_) { branches.reverse() }
-    own: List<Plan> = [Plan { move, branches }]
-    return own + later
+    @count_attempt(tactic.move, size)
+    step = task.attempt(tactic.move, goal, symbols) else continue
+    subtasks = @subtasks(task, goal, tactic, step)
+    decision = Decision { id: task.id, move: tactic.move, subtasks: subtasks.map(own => own.id) }
+    var decisions =
+      @solve_all(in_solving_order(subtasks, step) + rest, step.symbols, allowed - 1) else continue
+    decisions.push(decision)
+    return decisions
   }
 
   none
 }
 
-fn Search.solve_all(edit self, tasks: [Task], symbols: Symbols, allowed: Int) -> List<Plan>? {
-  @spare = allowed
-  if tasks.is_empty() { [] } else { @solve(tasks[0], tasks[1..], symbols, allowed) }
+// How a goal without unknowns is proved can't matter to the rest, so one proof of it is enough.
+fn Search.solve_separately(
+  edit self,
+  task: Task,
+  rest: [Task],
+  symbols: Symbols,
+  allowed: Int,
+) -> List<Decision>? {
+  own = try @solve(task, [], symbols, allowed - rest.size)
+  others = try @solve_all(rest, symbols, allowed - own.size)
+  others + own
 }
 
-fn Search.may_focus(self, task: Task, tactic: Tactic) -> Bool {
-  not @is_wide or tactic.risk != :safe or task.is_focused
+fn filled_in(goal: Goal, symbols: Symbols) -> Goal {
+  Goal {
+    assumptions: goal.assumptions.map(formula => symbols.fill(formula)),
+    conclusion: symbols.fill(goal.conclusion),
+    names: copy goal.names,
+  }
 }
 
-fn subtask(
-  parent: Goal,
-  above: [Formula],
-  subgoal: Subgoal,
-  rule: Rule,
-  guesses: Int,
-  may_focus: Bool,
-) -> Task {
+// Ends the search if its work has run out, and otherwise returns the goal's size.
+fn Search.count_visit(edit self, goal: Goal, waiting: Size) -> Int {
+  size = goal.conclusion.weight() + goal.assumptions.sum(formula => formula.weight())
+  @work_left -= size + waiting
+  if @work_left < 0 { fail OutOfTime {} }
+  size
+}
+
+// One equation can have many places, and trying each goes through all the assumptions.
+fn Search.count_attempt(edit self, move: Move, goal_size: Int) {
+  if move is :replace(_) { @work_left -= goal_size }
+}
+
+// Returns none if the move is refused, or leads back to a goal above.
+fn Task.attempt(self, move: Move, goal: Goal, symbols: Symbols) -> Step? {
+  step = moves.attempt(move, goal, symbols) catch _ { return none }
+
+  // A step that only ends a focus may be needed here. The hints find a way round it when they come
+  // to it, since their search starts with no focus.
+  if not @is_focused and @aim.is_led_back_by(step) { none } else { step }
+}
+
+// Returns a task for each goal that the step leaves. `goal` is the parent's, filled in.
+fn Search.subtasks(edit self, parent: Task, goal: Goal, tactic: Tactic, step: Step) -> List<Task> {
+  rule = step.rule else panic("the search settles nothing by hand")
+  has_focus = @focuses_after(rule, tactic, parent)
+  step.subgoals.map(subgoal => {
+    var aim = Aim { goal: goal_below(goal, rule, subgoal) }
+    if subgoal.assumes.is_empty() and not parent.is_focused {
+      aim.above = copy parent.aim.above + [goal.conclusion]
+    }
+
+    is_focused = has_focus and not subgoal.assumes.is_empty()
+    @new_task(aim, parent.guesses - tactic.risk.guesses, is_focused)
+  })
+}
+
+// A guess can always wait until its result is needed, so a focus on that result loses no proofs. A
+// safe →E doesn't wait, so a wide search lets it carry on a focus, but not start one.
+fn Search.focuses_after(self, rule: Rule, tactic: Tactic, parent: Task) -> Bool {
+  if @is_wide and tactic.risk == :safe and not parent.is_focused { return false }
+  rule is :forall_elim(_, _) | :implies_elim(_)
+}
+
+fn goal_below(parent: Goal, rule: Rule, subgoal: Subgoal) -> Goal {
   var goal = Goal {
     assumptions: parent.assumptions + subgoal.assumes,
     conclusion: subgoal.conclusion,
@@ -186,11 +216,17 @@ fn subtask(
   }
 
   if moves.introduced_name(rule) is some(name) { goal.names.push(name) }
-  Task {
-    aim: Aim { goal, above: if subgoal.assumes.is_empty() { copy above } else { [] } },
-    guesses,
-    is_focused: may_focus
-      and rule is :forall_elim(_, _) | :implies_elim(_)
-      and not subgoal.assumes.is_empty(),
-  }
+  goal
+}
+
+fn Search.new_task(edit self, take aim: Aim, guesses: Int, is_focused: Bool = false) -> Task {
+  @last_id += 1
+  Task { id: @last_id, aim, guesses, is_focused }
+}
+
+// →E's second goal, which uses its result, goes first. That settles unknowns, which narrows the
+// search for its antecedent.
+fn in_solving_order(take subtasks: List<Task>, step: Step) -> List<Task> {
+  if step.rule is some(:implies_elim(_)) { subtasks.reverse() }
+  subtasks
 }
