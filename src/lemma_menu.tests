@@ -1,7 +1,7 @@
 import ./lemmas { Letter }
 import ./proof { Action, Proof }
 import ./printer { show }
-import ./samples { Sketch, sample_lemmas, some_action }
+import ./samples { Sketch, sample_lemmas, some_action, with_answers }
 
 fn choices_at(work: Proof, goal: Size) -> List<Choice> {
   choices(sample_lemmas(), work.goal(goal), work.symbols)
@@ -29,10 +29,8 @@ test "a lemma can be used just when the menu says that it fits" (claimed: Sketch
   for goal in work.open_goals() {
     for choice in choices_at(work, goal) {
       :lemma(citation) = choice.move else panic("it lists lemmas")
-      answers = citation.plain_answers(
-        citation.open_letters().map(letter => "~{letter.heading(letter.plain_variables())}")
-      )
-      var trial = copy work, answered = Citation { ..citation, answers }
+      answers = citation.open_letters().map(letter => "~{letter.heading(letter.plain_variables())}")
+      var trial = copy work, answered = with_answers(citation, answers)
       while choice.fits and next_function(answered, work, goal) is some(letter) {
         answered.functions.push(function_letters.rename(letter, "g"))
       }

@@ -74,16 +74,6 @@ pub fn Citation.open_letters(self) -> List<Letter> {
   open
 }
 
-// Returns the formulas as answers to questions whose variables had no primes.
-pub fn Citation.plain_answers(self, formulas: [Text]) -> List<Answer> {
-  open = @open_letters()
-  if formulas.size > open.size { refuse("{@name} has more answers than letters.") }
-  List.filled_by(formulas.size, at => Answer {
-    variables: open[at].plain_variables(),
-    formula: formulas[at],
-  })
-}
-
 // Returns the instance whose conclusion is the goal. `scope` has the goal's arbitrary names. Open
 // predicate letters that have no answer yet are left as they are, and function letters get blanks.
 pub fn Citation.instance_for(

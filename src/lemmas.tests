@@ -1,15 +1,14 @@
 import ./moves { Move }
 import ./printer { show_sequent }
 import ./proof { Proof }
-import ./samples { Sketch, proof_after, sample_lemmas }
+import ./samples { Sketch, proof_after, sample_lemmas, with_answers }
 
 fn named(name: Str) -> Lemma {
   sample_lemmas().first_where(lemma => lemma.name == name) else panic("there's no {name}")
 }
 
 fn using(name: Str, reading: Size = 0, answers: [Text] = []) -> Move {
-  citation = named(name).cite(reading)
-  :lemma(Citation { ..citation, answers: citation.plain_answers(answers) })
+  :lemma(with_answers(named(name).cite(reading), answers))
 }
 
 // Returns the goals that are left, or else the refusal.

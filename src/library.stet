@@ -2,12 +2,12 @@
 import json
 import ./editor { Editor }
 import ./formula { Sequent }
-import ./function_letters
 import ./lemmas { Citation, Lemma }
 import ./moves { Move }
 import ./proof { Action, Proof }
-import ./records { Record, Records, SavedMove }
+import ./records { Record, Records }
 import ./refusal { refuse }
+import ./saved_moves { SavedMove }
 
 pub data Entry { record: Record, statement: Sequent, open_goals: Size, lemma: Lemma? }
 
@@ -154,25 +154,7 @@ fn Library.replay(self, record: Record) -> Entry {
 }
 
 fn Library.move(self, saved: SavedMove) -> Move {
-  match saved {
-    :on_goal(rule) => :on_goal(rule)
-    :on_assumption(rule, position) => :on_assumption(rule, position)
-    :have(typed) => :have(typed)
-    :settle(typed) => :settle(typed)
-    :replace(use) => :replace(use)
-    :restore(remnant) => :restore(remnant)
-    :lemma(name, reading, answers) => {
-      citation = @cite(name, reading)
-      functions = function_letters.as_themselves(citation.theorem.statement)
-      :lemma(Citation { ..citation, answers: citation.plain_answers(answers), functions })
-    }
-    :general_lemma(name, reading, answers, functions) => {
-      citation = @cite(name, reading)
-      :lemma(Citation { ..citation, answers: citation.plain_answers(answers), functions })
-    }
-    :primed_lemma(name, reading, answers, functions) =>
-      :lemma(Citation { ..@cite(name, reading), answers, functions })
-  }
+  saved.to_move((name, reading) => @cite(name, reading))
 }
 
 fn Library.cite(self, name: Str, reading: Size) -> Citation {

@@ -1,8 +1,8 @@
 import random
-import ./lemmas { Citation, Lemma }
+import ./lemmas { Lemma }
 import ./printer { show }
 import ./refusal { Refusal }
-import ./samples { Sketch, any_action, proof_after, sample_lemmas, some_action }
+import ./samples { Sketch, any_action, proof_after, sample_lemmas, some_action, with_answers }
 
 fn open_conclusions(work: Proof) -> List<Text> {
   work.open_goals().map(id => show(work.goal(id).conclusion))
@@ -140,10 +140,7 @@ fn typed_move(lemmas: [Lemma], edit rng: random.Rng) -> Move {
   match rng.below(4) {
     0 => :have("P({term}) -> P(?{rng.below(3) + 1})")
     1 => :settle("?{rng.below(3) + 1} = {term}")
-    else => :lemma(Citation {
-      ..citation,
-      answers: citation.plain_answers(citation.open_letters().map(_ => "P({term})")),
-    })
+    else => :lemma(with_answers(citation, citation.open_letters().map(_ => "P({term})")))
   }
 }
 

@@ -3,7 +3,9 @@
 // So never change the files in golden/ to make these tests pass. If a later build can save
 // something new, add another pair of files.
 import ./formula { Sequent }
+import ./instances { Renaming }
 import ./library { Library }
+import ./moves { AssumptionRule, GoalRule }
 import ./printer { show_sequent }
 import ./refusal { Refusal }
 

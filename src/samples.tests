@@ -4,7 +4,7 @@ import ./formula { Connective, Formula, Quantifier, Sequent, Term }
 import ./function_letters
 import ./instances { Renaming }
 import ./kernel { Replacement }
-import ./lemmas { Citation, Lemma }
+import ./lemmas { Answer, Citation, Lemma }
 import ./moves { Goal, Move }
 import ./places { Route }
 import ./printer { show, show_sequent }
@@ -63,6 +63,16 @@ pub fn replacing(equation: Size, target: Size?, routes: [Route]) -> Move {
   :replace(Replacement { equation, is_reversed: false, target, routes: copy routes })
 }
 
+// Gives these formulas for the lemma's first open letters, in terms of x, y and z.
+pub fn with_answers(take citation: Citation, formulas: [Text]) -> Citation {
+  letters = citation.open_letters()
+  for at, formula in formulas {
+    citation.answers.push(Answer { variables: letters[at].plain_variables(), formula })
+  }
+
+  citation
+}
+
 // Returns an action that's on offer, chosen by the two numbers. It closes a goal if it can.
 pub fn some_action(work: Proof, goal_choice: u8, move_choice: u8) -> Action? {
   open = work.open_goals()
@@ -91,10 +101,7 @@ pub fn any_action(work: Proof, lemmas: [Lemma], edit rng: random.Rng) -> Action?
   move: Move = match rng.below(4) {
     0 => :have(formula)
     1 => :settle("{unknown} = {term}")
-    else => :lemma(Citation {
-      ..citation,
-      answers: citation.plain_answers(citation.open_letters().map(_ => formula)),
-    })
+    else => :lemma(with_answers(citation, citation.open_letters().map(_ => formula)))
   }
 
   Action { ..offered, move }

@@ -4,7 +4,7 @@ import ./moves { Move }
 import ./printer { show }
 import ./proof { Reason }
 import ./refusal { Refusal }
-import ./samples { any_action, proof_after, replacing, sample_lemmas }
+import ./samples { any_action, proof_after, replacing, sample_lemmas, with_answers }
 
 const and_intro: Move = :on_goal(:and_intro)
 const exists_intro: Move = :on_goal(:exists_intro)
@@ -147,11 +147,7 @@ test "a step stays though the unknown that was typed in it came from one that go
 
 test "so does a lemma with such an unknown in its answer" {
   var work = proof_after("exists x P(x) & ~Q", [and_intro, exists_intro])
-  make(edit work, "¬Q", :lemma(Citation {
-    ..cite("tollens"),
-    answers: cite("tollens").plain_answers(["R(?1)"]),
-  }))
-
+  make(edit work, "¬Q", :lemma(with_answers(cite("tollens"), ["R(?1)"])))
   expect lines(without(work, "∃x P(x)"))[2..] == ["¬Q", "○ Q → R(?1)", "○ ¬R(?1)"]
 }
 
