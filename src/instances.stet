@@ -1,7 +1,7 @@
 // Instances of a lemma, in which formulas stand for its predicate letters, terms for its
 // constants, and function letters for its own. Its = stands only for =.
 import ./formula { Formula, Term }
-import ./meaning { Layer, Naming, Place, World, holds, meant, named, population, value, values }
+import ./meaning { Layer, Naming, Situation, World, holds, meant, named, population, value, values }
 import ./substitution { says_the_same, substitute, uses_only_outer }
 import ./syntax
 
@@ -22,17 +22,17 @@ pub fn Instance.apply(self, formula: Formula, depth: Size = 0) -> Formula {
   claim result == syntax.applied(self, formula, depth)
 
   // Nothing is captured: the result says what the formula does once its letters are reinterpreted.
-  claim every place: Place {
-    if place.picked.size == depth { is_instance(result, formula, self, place) }
+  claim every situation: Situation {
+    if situation.picked.size == depth { is_instance(result, formula, self, situation) }
   }
 
   match formula {
     :truth(_) => formula
     :atom(letter, arguments) => {
       terms = arguments.map(argument => @apply_to_term(argument))
-      prove every place: Place {
-        values(terms, place.world, place.picked)
-          == values(arguments, reinterpreted(place.world, self), place.picked)
+      prove every situation: Situation {
+        values(terms, situation.world, situation.picked)
+          == values(arguments, reinterpreted(situation.world, self), situation.picked)
       }
 
       definition = @definitions.first_where(own => own.letter == letter and own.arity == terms.size)
@@ -45,11 +45,11 @@ pub fn Instance.apply(self, formula: Formula, depth: Size = 0) -> Formula {
       :binary(connective, @apply(left, depth), @apply(right, depth))
     :quantified(quantifier, variable, body) => {
       applied = @apply(body, depth + 1)
-      prove every place: Place {
-        every one in 0..population(place.world) {
-          if place.picked.size == depth {
-            holds(applied, place.world, place.picked + [one])
-              == holds(body, reinterpreted(place.world, self), place.picked + [one])
+      prove every situation: Situation {
+        every one in 0..population(situation.world) {
+          if situation.picked.size == depth {
+            holds(applied, situation.world, situation.picked + [one])
+              == holds(body, reinterpreted(situation.world, self), situation.picked + [one])
           }
         }
       }
@@ -61,39 +61,40 @@ pub fn Instance.apply(self, formula: Formula, depth: Size = 0) -> Formula {
 
 fn Instance.apply_to_term(self, term: Term) -> Term {
   claim result == syntax.applied_to_term(self, term)
-  claim every place: Place {
-    value(result, place.world, place.picked)
-      == value(term, reinterpreted(place.world, self), place.picked)
+  claim every situation: Situation {
+    value(result, situation.world, situation.picked)
+      == value(term, reinterpreted(situation.world, self), situation.picked)
   }
 
   match term {
     :name(name) => {
-      prove every place: Place {
-        named(reinterpreted(place.world, self).names, name)
-          == thing_for(name, @constants, place.world)
+      prove every situation: Situation {
+        named(reinterpreted(situation.world, self).names, name)
+          == thing_for(name, @constants, situation.world)
       } by {
-        first_naming_wins(name, @constants, place.world)
+        first_naming_wins(name, @constants, situation.world)
       }
 
       constant = @constants.first_where(own => own.name == name) else return term
       if not uses_only_outer(constant.term, 0) { panic("a term has a variable that nothing binds") }
-      prove every place: Place {
-        value(constant.term, place.world, place.picked) == value(constant.term, place.world, [])
+      prove every situation: Situation {
+        value(constant.term, situation.world, situation.picked)
+          == value(constant.term, situation.world, [])
       } by {
-        meaning.ignores_inner_variables(constant.term, place.world, [], place.picked)
+        meaning.ignores_inner_variables(constant.term, situation.world, [], situation.picked)
       }
 
       constant.term
     }
     :apply(function, arguments) => {
-      prove every place: Place {
-        meant(reinterpreted(place.world, self).renamings, function, arguments.size) == meant(
-          place.world.renamings,
+      prove every situation: Situation {
+        meant(reinterpreted(situation.world, self).renamings, function, arguments.size) == meant(
+          situation.world.renamings,
           syntax.function_for(function, arguments.size, @functions),
           arguments.size,
         )
       } by {
-        first_renaming_wins(function, arguments.size, @functions, place.world)
+        first_renaming_wins(function, arguments.size, @functions, situation.world)
       }
 
       renaming =
@@ -123,10 +124,10 @@ pub spec fn is_instance(
   applied: Formula,
   formula: Formula,
   instance: Instance,
-  place: Place,
+  situation: Situation,
 ) -> Bool {
-  holds(applied, place.world, place.picked)
-    == holds(formula, reinterpreted(place.world, instance), place.picked)
+  holds(applied, situation.world, situation.picked)
+    == holds(formula, reinterpreted(situation.world, instance), situation.picked)
 }
 
 spec fn namings(constants: [Constant], world: World) -> [Naming] {

@@ -5,7 +5,7 @@
 import ./calculus { is_derivation, left_by }
 import ./formula { Formula, Sequent, Term }
 import ./instances { Instance, is_instance, reinterpreted }
-import ./meaning { Place, World, follows, holds, holds_all, population, renamed, value }
+import ./meaning { Situation, World, follows, holds, holds_all, population, renamed, value }
 import ./places { Route }
 import ./substitution { agree, instantiate, is_same, uses_only_outer }
 import ./syntax { has_no_unknowns }
@@ -124,9 +124,9 @@ fn introduce(rule: Rule, goal: Formula) -> List<Subgoal>? {
 
   match (rule, goal) {
     (:true_intro, :truth(true)) => []
-    (:and_intro, :binary(:conjunction, left, right)) => [show(left), show(right)]
-    (:or_intro_left, :binary(:disjunction, left, _)) => [show(left)]
-    (:or_intro_right, :binary(:disjunction, _, right)) => [show(right)]
+    (:and_intro, :binary(:conjunction, left, right)) => [to_prove(left), to_prove(right)]
+    (:or_intro_left, :binary(:disjunction, left, _)) => [to_prove(left)]
+    (:or_intro_right, :binary(:disjunction, _, right)) => [to_prove(right)]
     (:implies_intro, :binary(:implication, left, right)) => [assume(left, right)]
     (:iff_intro, :binary(:equivalence, left, right)) => [assume(left, right), assume(right, left)]
     (:not_intro, :negation(body)) => [assume(body, :truth(false))]
@@ -138,11 +138,11 @@ fn introduce(rule: Rule, goal: Formula) -> List<Subgoal>? {
         one_case(goal, world, value(witness, world, []))
       }
 
-      [show(instance)]
+      [to_prove(instance)]
     }
     (:equals_intro, :equation(left, right)) if left == right => []
     (:contradiction, _) => [assume(:negation(goal), :truth(false))]
-    (:cut(formula), _) => [show(formula), assume(formula, goal)]
+    (:cut(formula), _) => [to_prove(formula), assume(formula, goal)]
     else => none
   }
 }
@@ -162,13 +162,15 @@ fn eliminate(rule: Rule, used: Formula, goal: Formula) -> List<Subgoal>? {
       Subgoal { assumes: [left, right], conclusion: goal },
     ]
     (:or_elim(_), :binary(:disjunction, left, right)) => [assume(left, goal), assume(right, goal)]
-    (:implies_elim(_), :binary(:implication, left, right)) => [show(left), assume(right, goal)]
-    (:modus_ponens(_), :binary(:implication, left, right)) if is_same(right, goal) => [show(left)]
+    (:implies_elim(_), :binary(:implication, left, right)) => [to_prove(left), assume(right, goal)]
+    (:modus_ponens(_), :binary(:implication, left, right)) if is_same(right, goal) => [
+      to_prove(left),
+    ]
     (:iff_elim(_), :binary(:equivalence, left, right)) => {
       both: List<Formula> = [:binary(:implication, left, right), :binary(:implication, right, left)]
       [Subgoal { assumes: both, conclusion: goal }]
     }
-    (:not_elim(_), :negation(body)) => [show(body)]
+    (:not_elim(_), :negation(body)) => [to_prove(body)]
     (:forall_elim(_, term), :quantified(:universal, _, body)) => {
       instance = instantiate(body, term)
       prove every world: World {
@@ -201,7 +203,7 @@ fn forall_intro(name: Text, assumptions: [Formula], goal: Formula) -> List<Subgo
     prove if holds_all(assumptions, world) { holds_all(assumptions, renamed(world, name, one)) }
   }
 
-  [show(instance)]
+  [to_prove(instance)]
 }
 
 // A name that's used nowhere else may stand for the thing that exists.
@@ -245,7 +247,7 @@ fn equals_elim(replacement: Replacement, assumptions: [Formula], goal: Formula) 
     places.keeps_meaning(formula, replacement.routes, was, now, world)
   }
 
-  [if replacement.target is none { show(changed) } else { assume(changed, goal) }]
+  [if replacement.target is none { to_prove(changed) } else { assume(changed, goal) }]
 }
 
 // An instance of a theorem proves its conclusion, and leaves its assumptions to prove.
@@ -261,7 +263,7 @@ fn use_lemma(
   statement = theorem.statement
   if not is_same(instance.apply(statement.conclusion), goal) { return none }
 
-  statement.assumptions.map(formula => show(instance.apply(formula)))
+  statement.assumptions.map(formula => to_prove(instance.apply(formula)))
 }
 
 fn is_fresh(name: Str, assumptions: [Formula], goal: Formula) -> Bool {
@@ -284,7 +286,7 @@ pub fn Rule.assumption_used(self) -> Size? {
   }
 }
 
-fn show(conclusion: Formula) -> Subgoal { Subgoal { conclusion } }
+fn to_prove(conclusion: Formula) -> Subgoal { Subgoal { conclusion } }
 
 fn assume(assumption: Formula, conclusion: Formula) -> Subgoal {
   Subgoal { assumes: [assumption], conclusion }

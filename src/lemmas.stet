@@ -171,13 +171,13 @@ fn match_conclusion(
 
   // A letter whose arguments are different variables has one possible meaning, so it goes first.
   found = overlay(statement.conclusion, goal, [])
-  for place in found.filter(place => place.is_pattern())
-      + found.filter(place => not place.is_pattern()) {
+  for occurrence in found.filter(occurrence => occurrence.is_pattern())
+      + found.filter(occurrence => not occurrence.is_pattern()) {
     invariant every own in instance.definitions { is_drawn_from(own.body, goal) }
 
-    (letter, arity) = (place.letter, place.arguments.size)
+    (letter, arity) = (occurrence.letter, occurrence.arguments.size)
     if instance.definitions.any(own => own.letter == letter and own.arity == arity) { continue }
-    if place.meaning() is some(body) {
+    if occurrence.meaning() is some(body) {
       instance.definitions.push(Definition { letter, arity, body })
     }
   }
@@ -195,7 +195,7 @@ data Occurrence { letter: Text, arguments: List<Term>, target: Formula, variable
 
 // Where the two differ in form this finds nothing, and unification says why.
 fn overlay(pattern: Formula, target: Formula, variables: [Text]) -> List<Occurrence> {
-  claim every place in result { is_drawn_from(place.target, target) }
+  claim every occurrence in result { is_drawn_from(occurrence.target, target) }
 
   match (pattern, target) {
     (:atom(letter, arguments), _) => [

@@ -33,8 +33,9 @@ pub spec data Row { letter: Text, inputs: List<Int>, output: Int }
 
 pub spec data Naming { name: Text, thing: Int }
 
-// A place inside a formula: a world, and the things that the quantifiers so far have picked.
-pub spec data Place { world: World, picked: List<Int> }
+// What a part of a formula is judged in: a world, and the things that the quantifiers around it
+// have picked.
+pub spec data Situation { world: World, picked: List<Int> }
 
 pub spec fn population(world: World) -> Int { max(world.tables.last_thing, 0) + 1 }
 

@@ -15,7 +15,7 @@ pub fn draw(edit frame: Frame, version: Version) {
   at = order.find(version.selected) else panic("every node is in the tree")
 
   // In a deep proof the outer levels go off the left edge, to leave room for the formulas.
-  hidden_levels = max(guides(work, version.selected).size + 2 - most_levels(frame.columns), 0)
+  hidden_levels = max(indents(work, version.selected).size + 2 - most_levels(frame.columns), 0)
 
   // Only the nodes that could be in view are laid out.
   var (rows, selected_row) = lay_out(version, version.selected, hidden_levels, frame.columns)
@@ -40,7 +40,7 @@ fn most_levels(columns: Size) -> Size { columns / 4 }
 // Returns a node's rows, and which of them its goal starts on.
 fn lay_out(version: Version, id: Size, hidden_levels: Size, columns: Size) -> (List<Row>, Size) {
   work = version.proof.value
-  var levels = guides(work, id)
+  var levels = indents(work, id)
   levels.remove_range(0, min(hidden_levels, levels.size))
   levels.truncate(most_levels(columns))
 
@@ -52,15 +52,18 @@ fn lay_out(version: Version, id: Size, hidden_levels: Size, columns: Size) -> (L
 }
 
 // One level of indentation. `starts` is true on the first node of its branch.
-data Guide { starts: Bool, has_later_sibling: Bool }
+data Indent { starts: Bool, has_later_sibling: Bool }
 
 // A step that only adds assumptions carries on at the same level. Any other starts new branches.
-fn guides(work: Proof, id: Size) -> List<Guide> {
-  var levels = List<Guide>(), child = id
+fn indents(work: Proof, id: Size) -> List<Indent> {
+  var levels = List<Indent>(), child = id
   while work.nodes[child].parent is some(parent) {
     reason = work.nodes[parent].reason else panic("a parent has a reason")
     if not only_assumes(reason.rule) {
-      levels.push(Guide { starts: child == id, has_later_sibling: reason.children.last() != child })
+      levels.push(Indent {
+        starts: child == id,
+        has_later_sibling: reason.children.last() != child,
+      })
     }
 
     child = parent
@@ -77,7 +80,7 @@ fn only_assumes(rule: Rule) -> Bool {
 // What goes before the next row of a node, and before the rows after that.
 type Margin { next: Text = "", later: Text = "" }
 
-fn Margin.new(levels: [Guide]) -> Margin {
+fn Margin.new(levels: [Indent]) -> Margin {
   var margin = Margin {}
   for level in levels {
     line = if level.has_later_sibling { "│ " } else { "  " }
@@ -137,10 +140,10 @@ fn goal_line(work: Proof, id: Size, is_selected: Bool) -> Line {
   })
 
   reason = node.reason else return Line { mark, text: text + [run("  open", styles.muted)] }
-  Line { mark, text: text + formula_runs("  by {citation(work, reason)}", styles.good) }
+  Line { mark, text: text + formula_runs("  by {justification(work, reason)}", styles.good) }
 }
 
-fn citation(work: Proof, reason: Reason) -> Text {
+fn justification(work: Proof, reason: Reason) -> Text {
   rule = match reason.move {
     :on_goal(rule) => "{rule.label}"
     :on_assumption(:assumption, position) => "{position + 1}"

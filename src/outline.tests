@@ -40,7 +40,7 @@ test "=E names its equation, and any assumption that it changed" {
     """
 }
 
-test "a long formula wraps beside the guides" {
+test "a long formula wraps beside the lines of the tree" {
   work = proof_after("(First & Second & Third) & Q", [:on_goal(:and_intro)])
   expect drawn(work, 2, 20, 3) == "├ ○ First ∧ Second ∧\n│   Third  open\n└ ▸ Q  open"
 }

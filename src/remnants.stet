@@ -33,20 +33,20 @@ pub fn unknowns_before_each(work: Proof) -> List<Size> {
 // The goal and the symbols are those of the proof that's being made again, and `original` is how
 // the symbols ended the first time.
 pub fn needed_by(made: Made, goal: Goal, symbols: Symbols, original: Symbols) -> List<Remnant> {
-  var plan = Plan { goal, symbols }
+  var groundwork = Groundwork { goal, symbols }
   for leaf in typed_leaves(made.move) {
     // A lemma's answer may also hold an unknown that the lemma itself makes.
-    if leaf is :unknown(number) and number <= made.unknowns { plan.allow_typing(number) }
+    if leaf is :unknown(number) and number <= made.unknowns { groundwork.allow_typing(number) }
   }
 
   if made.rule is some(rule) {
-    if unknowns_made_by(rule) > 0 { plan.make_unknowns_up_to(made.unknowns) }
-    if moves.introduced_name(rule) is some(name) { plan.use_names_before(name) }
-    if rule is :modus_ponens(from) { plan.end_in_goal(from) }
-    if rule is :equals_elim(use) { plan.keep_places(use, original) }
+    if unknowns_made_by(rule) > 0 { groundwork.make_unknowns_up_to(made.unknowns) }
+    if moves.introduced_name(rule) is some(name) { groundwork.use_names_before(name) }
+    if rule is :modus_ponens(from) { groundwork.end_in_goal(from) }
+    if rule is :equals_elim(use) { groundwork.keep_places(use, original) }
   }
 
-  plan.remnants
+  groundwork.remnants
 }
 
 // Returns the move itself, unless it's a lemma whose function letters the goal no longer decides.
@@ -81,19 +81,19 @@ fn typed_leaves(move: Move) -> List<Term> {
 }
 
 // The remnants so far, and the symbols as they'll be after them.
-type Plan { goal: Goal, symbols: Symbols, remnants: List<Remnant> = [] }
+type Groundwork { goal: Goal, symbols: Symbols, remnants: List<Remnant> = [] }
 
-fn Plan.add(edit self, remnant: Remnant) {
+fn Groundwork.add(edit self, remnant: Remnant) {
   moves.restore(remnant, @goal, edit @symbols)
   @remnants.push(remnant)
 }
 
-fn Plan.make_unknowns_up_to(edit self, last: Size) {
+fn Groundwork.make_unknowns_up_to(edit self, last: Size) {
   while @symbols.unknown_count() < last { @add(:unknown(@symbols.unknown_count() + 1)) }
 }
 
 // An unknown can be typed only where it exists, and can't come to hold a name that's out of scope.
-fn Plan.allow_typing(edit self, number: Size) {
+fn Groundwork.allow_typing(edit self, number: Size) {
   @make_unknowns_up_to(number)
   for leaf in @symbols.fill_term(:unknown(number)).leaves() {
     if leaf is :unknown(inner) and not @symbols.is_confined_to(inner, @goal.names) {
@@ -103,7 +103,7 @@ fn Plan.allow_typing(edit self, number: Size) {
 }
 
 // The wanted name was free when its step was first made, and no more names are in use now.
-fn Plan.use_names_before(edit self, wanted: Str) {
+fn Groundwork.use_names_before(edit self, wanted: Str) {
   var trial = copy @symbols
   loop {
     name = trial.new_name()
@@ -113,7 +113,7 @@ fn Plan.use_names_before(edit self, wanted: Str) {
 }
 
 // Otherwise →E would leave a second goal, with the consequent assumed.
-fn Plan.end_in_goal(edit self, from: Size) {
+fn Groundwork.end_in_goal(edit self, from: Size) {
   :binary(:implication, _, consequent) = @goal.assumptions[from] else panic("→E was used on it")
   var trial = copy @symbols
   trial.unify(consequent, @goal.conclusion)
@@ -121,7 +121,7 @@ fn Plan.end_in_goal(edit self, from: Size) {
 }
 
 // Each place has to be there, and hold the same term as the first. =E matches that one itself.
-fn Plan.keep_places(edit self, use: Replacement, original: Symbols) {
+fn Groundwork.keep_places(edit self, use: Replacement, original: Symbols) {
   for route in use.routes {
     while @unknown_above(use, route) is some(number) {
       var term = Term.unknown(number)
@@ -140,12 +140,12 @@ fn Plan.keep_places(edit self, use: Replacement, original: Symbols) {
   @settle_as_in(trial)
 }
 
-fn Plan.changed_by(self, use: Replacement) -> read Formula {
+fn Groundwork.changed_by(self, use: Replacement) -> read Formula {
   @goal.formula(use.target) else panic("=E was used on it")
 }
 
 // Returns the unknown at which the route stops short, if it does.
-fn Plan.unknown_above(self, use: Replacement, route: [Size]) -> Size? {
+fn Groundwork.unknown_above(self, use: Replacement, route: [Size]) -> Size? {
   formula = @symbols.fill(@changed_by(use))
   if places.term_at(formula, route) is not none { return none }
 
@@ -156,13 +156,13 @@ fn Plan.unknown_above(self, use: Replacement, route: [Size]) -> Size? {
   panic("the formula differs from the first time only at its unknowns")
 }
 
-fn Plan.settle_as_in(edit self, trial: Symbols) {
+fn Groundwork.settle_as_in(edit self, trial: Symbols) {
   for number in @symbols.unsettled() {
     if trial.solution(number) is some(term) { @settle(number, trial.fill_term(term)) }
   }
 }
 
-fn Plan.settle(edit self, number: Size, term: Term) {
+fn Groundwork.settle(edit self, number: Size, term: Term) {
   for leaf in term.leaves() {
     if leaf is :unknown(inner) { @allow_typing(inner) }
   }

@@ -3,7 +3,7 @@
 // Capturing a variable would change what a formula says. So the claims here are about meaning: the
 // result says of its terms just what the original said of its variables.
 import ./formula { Formula, Term }
-import ./meaning { Place, World, holds, is_within, population, value, values }
+import ./meaning { Situation, World, holds, is_within, population, value, values }
 import ./syntax
 
 // Returns what the body of an outermost quantifier says about this term.
@@ -18,7 +18,7 @@ pub fn instantiate(body: Formula, term: Term) -> Formula {
   prove every world: World {
     holds(instance, world, []) == holds(body, world, [value(term, world, [])])
   } by {
-    prove says_the_same(instance, body, terms, Place { world, picked: [] }, [])
+    prove says_the_same(instance, body, terms, Situation { world, picked: [] }, [])
   }
 
   instance
@@ -28,8 +28,8 @@ pub fn instantiate(body: Formula, term: Term) -> Formula {
 // formula that belongs under `depth` quantifiers, whose variables the terms may use.
 pub fn substitute(body: Formula, terms: [Term], depth: Size) -> Formula {
   claim result == syntax.substituted(body, terms, depth)
-  claim every place: Place {
-    if place.picked.size == depth { says_the_same(result, body, terms, place, []) }
+  claim every situation: Situation {
+    if situation.picked.size == depth { says_the_same(result, body, terms, situation, []) }
   }
 
   if not terms.all(term => uses_only_outer(term, depth)) {
@@ -43,18 +43,14 @@ pub fn substitute(body: Formula, terms: [Term], depth: Size) -> Formula {
 pub fn is_same(first: Formula, second: Formula) -> Bool {
   claim result == syntax.are_alike(first, second)
   claim if result {
-    every place: Place { agree(first, second, place) }
+    every situation: Situation { agree(first, second, situation) }
   }
 
   match (first, second) {
     (:negation(a), :negation(b)) => is_same(a, b)
     (:binary(c, a_left, a_right), :binary(d, b_left, b_right)) =>
       c == d and is_same(a_left, b_left) and is_same(a_right, b_right)
-    (:quantified(q, _, a), :quantified(r, _, b)) => {
-      if q != r or not is_same(a, b) { return false }
-
-      true
-    }
+    (:quantified(q, _, a), :quantified(r, _, b)) => q == r and is_same(a, b)
     else => first == second
   }
 }
@@ -75,7 +71,7 @@ fn substitute_in_formula(body: Formula, terms: [Term], depth: Size) -> Formula {
   proved require every term in terms { is_within(term, depth) }
   claim result == syntax.substituted(body, terms, depth)
   claim every at: Inside {
-    if at.place.picked.size == depth { says_the_same_inside(result, body, terms, at) }
+    if at.situation.picked.size == depth { says_the_same_inside(result, body, terms, at) }
   }
 
   match body {
@@ -93,13 +89,13 @@ fn substitute_in_formula(body: Formula, terms: [Term], depth: Size) -> Formula {
     :quantified(quantifier, variable, inner) => {
       substituted = substitute_in_formula(inner, terms, depth)
       prove every at: Inside {
-        every one in 0..population(at.place.world) {
-          if at.place.picked.size == depth {
-            says_the_same(substituted, inner, terms, at.place, at.inner + [one])
+        every one in 0..population(at.situation.world) {
+          if at.situation.picked.size == depth {
+            says_the_same(substituted, inner, terms, at.situation, at.inner + [one])
           }
         }
       } by {
-        if at.place.picked.size == depth {
+        if at.situation.picked.size == depth {
           prove says_the_same_inside(substituted, inner, terms, Inside {
             ..at,
             inner: at.inner + [one],
@@ -116,9 +112,12 @@ fn substitute_in_term(body: Term, terms: [Term], depth: Size) -> Term {
   proved require every term in terms { is_within(term, depth) }
   claim result == syntax.substituted_term(body, terms, depth)
   claim every at: Inside {
-    if at.place.picked.size == depth {
-      value(result, at.place.world, at.place.picked + at.inner)
-        == value(body, at.place.world, values(terms, at.place.world, at.place.picked) + at.inner)
+    if at.situation.picked.size == depth {
+      value(result, at.situation.world, at.situation.picked + at.inner) == value(
+        body,
+        at.situation.world,
+        values(terms, at.situation.world, at.situation.picked) + at.inner,
+      )
     }
   }
 
@@ -134,8 +133,9 @@ fn substitute_in_term(body: Term, terms: [Term], depth: Size) -> Term {
   }
 }
 
-pub spec fn agree(first: Formula, second: Formula, place: Place) -> Bool {
-  holds(first, place.world, place.picked) == holds(second, place.world, place.picked)
+pub spec fn agree(first: Formula, second: Formula, situation: Situation) -> Bool {
+  holds(first, situation.world, situation.picked)
+    == holds(second, situation.world, situation.picked)
 }
 
 // `inner` has what the body's own quantifiers have picked so far.
@@ -143,14 +143,14 @@ pub spec fn says_the_same(
   substituted: Formula,
   body: Formula,
   terms: [Term],
-  place: Place,
+  situation: Situation,
   inner: [Int],
 ) -> Bool {
-  holds(substituted, place.world, place.picked + inner)
-    == holds(body, place.world, values(terms, place.world, place.picked) + inner)
+  holds(substituted, situation.world, situation.picked + inner)
+    == holds(body, situation.world, values(terms, situation.world, situation.picked) + inner)
 }
 
-spec data Inside { place: Place, inner: List<Int> }
+spec data Inside { situation: Situation, inner: List<Int> }
 
 spec fn says_the_same_inside(
   substituted: Formula,
@@ -158,5 +158,5 @@ spec fn says_the_same_inside(
   terms: [Term],
   at: Inside,
 ) -> Bool {
-  says_the_same(substituted, body, terms, at.place, at.inner)
+  says_the_same(substituted, body, terms, at.situation, at.inner)
 }
