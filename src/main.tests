@@ -5,7 +5,7 @@ import system { FakeDisk, FakeEnv, FakeLog, FakeStdin, FakeStdout }
 import unix { FakeTerminal }
 import ./library { Library }
 import ./printer { show }
-import ./typing { type_into }
+import ./windows { down, escape, left, open_window }
 
 with Env = FakeEnv { vars: Map(), arguments: ["library.json"] },
   Fs, Disk, FileInfo, FileControl = FakeDisk.new(),
@@ -66,23 +66,12 @@ test "printed work comes with the lemmas that it needs, so it opens as a library
     == ["pair", "pair used", "proof (recovered)"]
 }
 
-// Opens a window on the library so far, and types these keys in it.
-fn window_after(keys: Str) -> App {
-  var app = App { shelf: Shelf.load("library.json") }
-  _ = type_into(edit app, keys)
-  app
-}
-
-const down = "\x1b[B"
-const left = "\x1b[D"
-const escape = "\x1b"
-
 test "printed work has the lemma that was used, though a refused save has seen it swapped" {
   run_as_written()
-  var app = window_after("nP |- P | Q\rl\rside\rqnA | B\rL1")
-  _ = window_after(left + "dynQ |- P | Q\rr\rside\r")
-  expect type_into(edit app, "smine\r").contains("was deleted in another window")
-  rescue(edit app)
+  var window = open_window("nP |- P | Q\rl\rside\rqnA | B\rL1")
+  _ = open_window(left + "dynQ |- P | Q\rr\rside\r")
+  expect window.press("smine\r").contains("was deleted in another window")
+  rescue(edit window.app)
 
   library = printed_library()
   work = library.open(library.entries[1].record).now.proof
@@ -91,11 +80,11 @@ test "printed work has the lemma that was used, though a refused save has seen i
 
 test "printed work keeps apart two lemmas that had one name" {
   run_as_written()
-  var app = window_after("nP |- P | Q\rl\rside\rqn(A | B) & (C | D)\raL1\t")
-  _ = window_after(left + "dynQ |- P | Q\rr\rside\r")
-  _ = type_into(edit app, "s\r" + escape)
-  _ = type_into(edit app, "L1")
-  rescue(edit app)
+  var window = open_window("nP |- P | Q\rl\rside\rqn(A | B) & (C | D)\raL1\t")
+  _ = open_window(left + "dynQ |- P | Q\rr\rside\r")
+  _ = window.press("s\r" + escape)
+  _ = window.press("L1")
+  rescue(edit window.app)
   expect printed_library().entries.map(entry => "{entry.record.name}: {entry.record.source}")
     == ["side: P |- P | Q", "side': Q |- P | Q", "proof (recovered): (A | B) & (C | D)"]
 }
@@ -103,34 +92,34 @@ test "printed work keeps apart two lemmas that had one name" {
 // Deletes the lemmas if it can, and proves two that take this side of a disjunction. The second
 // uses the first.
 fn replace_lemmas(side: Str, key: Str) {
-  _ = window_after(left + down + "dydy")
+  _ = open_window(left + down + "dydy")
   if not saved_names().is_empty() { return }
 
-  _ = window_after("n{side} |- P | Q\r{key}\rinner\rqn{side} |- P | Q\rL1\router\r")
+  _ = open_window("n{side} |- P | Q\r{key}\rinner\rqn{side} |- P | Q\rL1\router\r")
 }
 
 test "rescued work opens with every goal as it was, whatever other windows have done" (seed: u16) {
   run_as_written()
   var rng = random.new(seed)
   replace_lemmas("P", "l")
-  var app = window_after("n(A | B) & (C | D) & (E | F)\ra\ta")
+  var window = open_window("n(A | B) & (C | D) & (E | F)\ra\ta")
   for _ in 0..=rng.below(3) {
-    _ = type_into(edit app, ["L1", "L2", "L2u"][rng.below(3)] + escape)
+    _ = window.press(["L1", "L2", "L2u"][rng.below(3)] + escape)
     match rng.below(4) {
       0 => replace_lemmas("P", "l")
       1 => replace_lemmas("Q", "r")
-      2 => _ = window_after(left + down + "dy")
+      2 => _ = open_window(left + down + "dy")
       else => {}
     }
 
-    _ = type_into(edit app, ["", "s\r" + escape][rng.below(2)])
-    _ = type_into(edit app, ["\t", "U\t"][rng.below(2)])
+    _ = window.press(["", "s\r" + escape][rng.below(2)])
+    _ = window.press(["\t", "U\t"][rng.below(2)])
   }
 
-  space = copy (app.workspace else panic("it's open"))
+  space = copy window.workspace()
   if not space.has_unsaved_work() { return }
 
-  rescue(edit app)
+  rescue(edit window.app)
   library = if Stdout.out.is_empty() {
     Shelf.load("library.json").library.value
   } else {

@@ -8,27 +8,11 @@ import ./proof { Proof }
 import ./samples { proof_after }
 import ./shelf { Shelf }
 import ./substitution { is_same }
-import ./typing { type_into }
+import ./windows {
+  Window, backspace, down, escape, left, open_window, page_up, right, screen_after, shift_tab, up,
+}
 
 with Fs, Disk, FileInfo, FileControl = FakeDisk.new(), Log = FakeLog.new()
-
-const up = "\x1b[A"
-const down = "\x1b[B"
-const right = "\x1b[C"
-const left = "\x1b[D"
-const page_up = "\x1b[5~"
-const shift_tab = "\x1b[Z"
-const escape = "\x1b"
-const backspace = "\x7f"
-
-// Starts a new claim, which the keys begin with.
-fn screen_after(keys: Str) -> Text { run_with("n{keys}") }
-
-// Starts the program on the library so far, and returns the screen after these keys are typed.
-fn run_with(keys: Str) -> Text {
-  var app = App { shelf: Shelf.load("library.json") }
-  type_into(edit app, keys)
-}
 
 test "a claim is shown as it was understood" { expect screen_after("P & Q").contains("P ∧ Q") }
 
@@ -100,12 +84,12 @@ test "an equation with no place isn't offered, and D says what wasn't found" {
 
 test "D settles an unknown, which is saved and can be undone" {
   screen = screen_after("forall x f(x) = x, P(a) |- P(f(a))\rFD1s\r")
-  reopened = run_with(right + "\r")
+  reopened = open_window(right + "\r").screen
   for shown in [screen, reopened] {
     expect shown.contains("▸ P(a)  open") and shown.contains("││3. f(a) = a")
   }
 
-  undone = run_with(right + "\ru")
+  undone = open_window(right + "\ru").screen
   expect undone.contains("▸ P(f(a))  open") and undone.contains("││3. f(?1) = ?1")
 }
 
@@ -170,28 +154,28 @@ test "a menu waits for another digit only if one could follow" {
 }
 
 // Types the keys at a menu, and Enter if it's still waiting. Returns the moves that were made.
-fn moves_chosen(take app: App, keys: Str) -> List<Move> {
-  _ = type_into(edit app, keys)
-  if app.workspace?.mode is some(:choosing(_)) { _ = type_into(edit app, "\r") }
-  (app.workspace else panic("it's open")).proof().actions.map(action => action.move)
+fn moves_chosen(take window: Window, keys: Str) -> List<Move> {
+  _ = window.press(keys)
+  if window.has_menu() { _ = window.press("\r") }
+  window.workspace().proof().actions.map(action => action.move)
 }
 
 test "any number in a menu chooses what's listed beside it" (seed: u16) {
   var rng = random.new(seed)
   premises = List.filled_by(rng.below(130), _ => if rng.below(4) == 0 { "A & B" } else { "P" })
-  var app = App { shelf: Shelf.load("library.json") }
-  app.typed = "A & B, {(premises + ["A & B"]).join(", ")} |- true"
+  var window = open_window()
+  window.app.typed = "A & B, {(premises + ["A & B"]).join(", ")} |- true"
   if seed % 2 == 0 {
     truth = proof_after("true", [:on_goal(:true_intro)])
     for number in 0..=rng.below(25) {
-      app.shelf.change(:put(Record.of("{number}", truth), [], none))
+      window.app.shelf.change(:put(Record.of("{number}", truth), [], none))
     }
   }
 
-  _ = type_into(edit app, if seed % 2 == 0 { "n\rL" } else { "n\rA" })
-  some(:choosing(menu)) = app.workspace?.mode else panic("there's a menu")
+  _ = window.press(if seed % 2 == 0 { "n\rL" } else { "n\rA" })
+  :choosing(menu) = window.workspace().mode else panic("there's a menu")
   choice = menu.choices[rng.below(menu.choices.size)]
-  expect moves_chosen(app, "{choice.number}") == [choice.move]
+  expect moves_chosen(window, "{choice.number}") == [choice.move]
 }
 
 test "refusals are explained" {
@@ -216,8 +200,8 @@ test "Enter explains the three newest assumptions that nearly match" {
 test "= needs an unknown, and ? needs an open goal" {
   expect screen_after("P -> P\r=").contains("There's no unknown at this goal.")
 
-  var app = after_escape("P -> P\ri\r")
-  expect type_into(edit app, "?").contains("The proof is finished.")
+  var window = open_window("nP -> P\ri\r{escape}")
+  expect window.press("?").contains("The proof is finished.")
 }
 
 test "a match says what each unknown that it settled is now" {
@@ -279,42 +263,35 @@ test "= is taken back only with its line, and isn't counted" {
   expect screen_after(start + "=c\ra" + up + backspace).contains("▸ P(c) ∧ Q(c)  open")
 }
 
-// Esc is typed last, since the keys that followed it could be read as a part of it.
-fn after_escape(before: Str) -> App {
-  var app = App { shelf: Shelf.load("library.json") }
-  _ = type_into(edit app, "n{before}{escape}")
-  app
-}
-
 test "Backspace makes a finished proof unfinished" {
-  var app = after_escape("P -> P\ri\r")
-  screen = type_into(edit app, down + backspace)
+  var window = open_window("nP -> P\ri\r{escape}")
+  screen = window.press(down + backspace)
   expect screen.contains("Proof: 1 open goal") and not screen.contains("finished")
-  expect type_into(edit app, "\r").contains("Proof: finished")
+  expect window.press("\r").contains("Proof: finished")
 }
 
 const offer_to_save = "Press s to save it."
 
 test "undo finishes a proof without asking for its name, so U still redoes" {
-  var app = after_escape("P -> P\ri\r")
-  screen = type_into(edit app, down + backspace + "u")
+  var window = open_window("nP -> P\ri\r{escape}")
+  screen = window.press(down + backspace + "u")
   expect screen.contains("Proof: finished") and screen.contains(offer_to_save)
   expect not screen.contains("Name your new lemma")
-  expect type_into(edit app, "U").contains("▸ P  open")
-  expect type_into(edit app, "us").contains("Name your new lemma")
+  expect window.press("U").contains("▸ P  open")
+  expect window.press("us").contains("Name your new lemma")
 }
 
 test "nor does redo ask, and q then offers to save" {
-  var app = after_escape("P -> P\ri\r")
-  screen = type_into(edit app, "uU")
+  var window = open_window("nP -> P\ri\r{escape}")
+  screen = window.press("uU")
   expect screen.contains("Proof: finished") and screen.contains(offer_to_save)
   expect not screen.contains("Name your new lemma")
-  expect type_into(edit app, "q").contains("Save this proof first?")
+  expect window.press("q").contains("Save this proof first?")
 }
 
 test "a draft that redo finishes becomes a lemma, since it has its name" {
-  var app = after_escape("P -> P\ri\r")
-  expect type_into(edit app, "usmine\rU").contains(`saved as the lemma "mine"`)
+  var window = open_window("nP -> P\ri\r{escape}")
+  expect window.press("usmine\rU").contains(`saved as the lemma "mine"`)
 }
 
 test "Backspace is refused on an open goal, and deletes a character in an answer" {
@@ -363,16 +340,16 @@ test "a finished proof is named, and listed among the lemmas" {
   expect screen_after("P -> P\ri\r").contains("Name your new lemma")
   expect screen_after("P -> P\ri\rsame\r").contains(`saved as the lemma "same"`)
   expect screen_after("Q -> Q\ri\rsame\r").contains(`There's already a lemma called "same".`)
-  expect run_with(left).contains("✓ same") and saved_proofs() == ["same: 0 open"]
+  expect open_window(left).screen.contains("✓ same") and saved_proofs() == ["same: 0 open"]
 }
 
 test "a draft is resumed with its undo, and becomes a lemma when it's finished" {
   _ = screen_after("P -> P & P\riasmine\r")
-  expect saved_proofs() == ["mine: 2 open"] and run_with(right).contains("2 open")
-  expect run_with(right + "\ru").contains("▸ P ∧ P  open")
-  _ = run_with(right + "\r\rs")
+  expect saved_proofs() == ["mine: 2 open"] and open_window(right).screen.contains("2 open")
+  expect open_window(right + "\ru").screen.contains("▸ P ∧ P  open")
+  _ = open_window(right + "\r\rs")
   expect saved_proofs() == ["mine: 1 open"]
-  expect run_with(right + "\r\r").contains("saved as the lemma")
+  expect open_window(right + "\r\r").screen.contains("saved as the lemma")
     and saved_proofs() == ["mine: 0 open"]
 }
 
@@ -386,30 +363,30 @@ test "leaving asks about unsaved work" {
 
 test "changing a lemma saves a copy, and deleting one asks first" {
   _ = screen_after("P -> P\ri\rsame\r")
-  expect run_with(left + "\ruuq").contains("new claim")
-  _ = run_with(left + "\rucs\r")
-  _ = run_with(left + "dn")
+  expect open_window(left + "\ruuq").screen.contains("new claim")
+  _ = open_window(left + "\rucs\r")
+  _ = open_window(left + "dn")
   expect saved_proofs() == ["same: 0 open", "same 2: 1 open"]
-  _ = run_with(left + "dy")
+  _ = open_window(left + "dy")
   expect saved_proofs() == ["same 2: 1 open"]
 }
 
 test "taking back a step of a lemma leaves the lemma as it is" {
   _ = screen_after("P, Q |- P & Q\ra\r\rboth\r")
   start = left + "\r" + down + backspace
-  expect run_with(start + "q").contains("Save this proof first?")
-  expect run_with(start + "uq").contains("new claim")
-  _ = run_with(start + "s\r")
+  expect open_window(start + "q").screen.contains("Save this proof first?")
+  expect open_window(start + "uq").screen.contains("new claim")
+  _ = open_window(start + "s\r")
   expect saved_proofs() == ["both: 0 open", "both 2: 1 open"]
 }
 
 test "a lemma can be deleted once its use has been taken back and that's saved" {
   _ = screen_after("P -> P\ri\rsame\r")
   _ = screen_after("(A -> A) & (B -> C)\raL1ismine\r")
-  expect run_with(left + "dy").contains(`"same" can't be deleted`)
-  _ = run_with(right + "\r" + up + up + backspace + "s")
-  _ = run_with(left + "dy")
-  expect saved_proofs() == ["mine: 2 open"] and run_with(right + "\r").contains("by →I")
+  expect open_window(left + "dy").screen.contains(`"same" can't be deleted`)
+  _ = open_window(right + "\r" + up + up + backspace + "s")
+  _ = open_window(left + "dy")
+  expect saved_proofs() == ["mine: 2 open"] and open_window(right + "\r").screen.contains("by →I")
 }
 
 test "a save that fails says so, and the work stays on the screen" {
@@ -427,7 +404,8 @@ test "a lemma is offered, asks for its open letters, and explains a refusal" {
   expect screen_after(start + "L1").contains("What does Q stand for in tollens?")
   expect screen_after(start + "L\rB &\r").contains("Expected a formula")
   expect screen_after(start + "L\rB & C\r\r\r\r").contains("saved as the lemma")
-  expect run_with(left + "dy").contains(`"tollens" can't be deleted, because "proof" uses it.`)
+  expect open_window(left + "dy").screen
+    .contains(`"tollens" can't be deleted, because "proof" uses it.`)
 
   expect not screen_after("A & B\r").contains("L lemma")
   expect screen_after("A & B\rL1").contains("tollens concludes ¬P, which doesn't match the goal")
@@ -443,7 +421,7 @@ test "a constant called x can be named in the answer for a lemma's letter" {
   expect screen_after(start).contains("What does Q(x') stand for in both?")
   expect screen_after(start + "S(x, x')\r").contains("▸ ∀x' (R(x, x') ∧ S(x, x'))  open")
   expect screen_after(start + "S(x, x')\r\r\r").contains("saved as the lemma")
-  reopened = run_with(left + down + "\r")
+  reopened = open_window(left + down + "\r").screen
   expect reopened.contains("Proof: finished") and reopened.contains("∀x' (R(x, x') ∧ S(x, x'))")
 
   expect screen_after("forall y. R(y) & S(x, y) |- forall y R(y)\rL1S(x, x')\r\r")
@@ -481,18 +459,18 @@ test "every name in an answer means what it does in the proof, now and later" (s
   _ = screen_after(
     "P, Z, forall x Q(x), forall x y R(x, y), forall p q r s T(p, q, r, s) |- P\r\r\r"
   )
-  var rng = random.new(seed), app = App { shelf: Shelf.load("library.json") }
+  var rng = random.new(seed), window = open_window()
   names: List<Text> = ["x", "x", "x'", "x''", "y", "y'", "x1", "x4", "x4'", "c"]
   var used = List.filled_by(3, _ => names[rng.below(names.size)])
 
   // One name is in the claim, and the others are typed in a branch that the lemma isn't in.
   start = "nA({used[0]}) & exists w B(w)\ra\te={used[1]}\rhC({used[2]})\r{shift_tab}L1"
-  var screen = type_into(edit app, start), meant = List<Formula>()
+  var screen = window.press(start), meant = List<Formula>()
   plain: List<List<Str>> = [[], ["x"], ["x", "y"], ["x1", "x2", "x3", "x4"]]
   for letter in plain {
     variables = variables_asked(screen, letter, used)
     if rng.choice(names) is some(name) and not variables.has(name) { used.push(name) }
-    screen = type_into(edit app, "S({(variables + used).join(", ")})\r")
+    screen = window.press("S({(variables + used).join(", ")})\r")
 
     terms = variables_up_to(letter.size) + used.map(name => Term.name(name))
     var formula = Formula.atom("S", terms)
@@ -502,17 +480,17 @@ test "every name in an answer means what it does in the proof, now and later" (s
 
   // Taking back the other branch's steps frees its names, and makes the lemma's step again.
   for keys in ["s\r", down.repeat(5) + backspace + "s"] {
-    _ = type_into(edit app, keys)
+    _ = window.press(keys)
     library = Shelf.load("library.json").library
     for work in [
-      copy (app.workspace else panic("it's open")).proof(),
+      copy window.workspace().proof(),
       copy library.open(library.entries[1].record).now.proof.value,
     ] {
       for at, formula in meant { expect is_same(open_conclusions(work)[at + 1], formula) }
     }
   }
 
-  expect app.workspace?.proof().step_count() == some(2)
+  expect window.workspace().proof().step_count() == 2
 }
 
 const before_primes: Str = embed "golden/library-4.json"
@@ -520,9 +498,9 @@ const before_primes: Str = embed "golden/library-4.json"
 test "an answer that was saved before variables got primes keeps its meaning" {
   Fs.files["library.json"] = copy before_primes.bytes
   goal = "▸ ∀x' (R(x, x') ∧ S(x', y))  open"
-  expect run_with(right + "\r").contains(goal)
-  expect run_with(right + "\rfsu").contains(goal)
-  expect run_with(right + "\ru").contains(goal)
+  expect open_window(right + "\r").screen.contains(goal)
+  expect open_window(right + "\rfsu").screen.contains(goal)
+  expect open_window(right + "\ru").screen.contains(goal)
 }
 
 test "a lemma about f serves for g, but its = stands only for =" {
@@ -544,78 +522,76 @@ test "the student is asked for a function letter that the goal doesn't decide" {
   expect screen_after(start + "1" + each("", "G", "g(x)", "[f]") + "\r")
     .contains("Type just a function letter")
   expect screen_after(start + "1g\rs\r").contains("▸ ∀x S(x, g(x))  open")
-  expect run_with(right + "\r").contains("▸ ∀x S(x, g(x))  open")
-  expect run_with(left + "dy").contains(`"total" can't be deleted, because "proof" uses it.`)
+  expect open_window(right + "\r").screen.contains("▸ ∀x S(x, g(x))  open")
+  expect open_window(left + "dy").screen
+    .contains(`"total" can't be deleted, because "proof" uses it.`)
 }
 
 test "work isn't saved on top of a lemma that another window has swapped for a different one" {
   _ = screen_after("P |- P | Q\rl\rside\r")
-  var app = App { shelf: Shelf.load("library.json") }
-  expect type_into(edit app, "nA | B\rL1").contains("▸ A  open")
+  var window = open_window("nA | B\rL1")
+  expect window.screen.contains("▸ A  open")
 
-  _ = run_with(left + "dy")
+  _ = open_window(left + "dy")
   _ = screen_after("Q |- P | Q\rr\rside\r")
 
   // Saved, it would come back with B to prove. The second try comes after the file has been reread.
   for keys in ["smine\r", "\r"] {
-    expect type_into(edit app, keys).contains(`The lemma "side" was deleted in another window.`)
+    expect window.press(keys).contains(`The lemma "side" was deleted in another window.`)
   }
 
   expect saved_proofs() == ["side: 0 open"]
-  expect type_into(edit app, escape).contains("▸ A  open")
-  expect type_into(edit app, "uL1smine\r").contains(`Saved as "mine".`)
+  expect window.press(escape).contains("▸ A  open")
+  expect window.press("uL1smine\r").contains(`Saved as "mine".`)
 }
 
 test "a lemma that another window has deleted can be saved again" {
-  var app = App { shelf: Shelf.load("library.json") }
-  expect type_into(edit app, "nP -> P\ri\rsame\rs").contains("This is saved already.")
+  var window = open_window("nP -> P\ri\rsame\rs")
+  expect window.screen.contains("This is saved already.")
 
-  _ = run_with(left + "dy")
-  expect type_into(edit app, "s").contains("Name your new lemma")
-  expect type_into(edit app, "\r").contains("saved as the lemma")
-    and saved_proofs() == ["same: 0 open"]
+  _ = open_window(left + "dy")
+  expect window.press("s").contains("Name your new lemma")
+  expect window.press("\r").contains("saved as the lemma") and saved_proofs() == ["same: 0 open"]
 }
 
 test "a draft isn't deleted if another window has changed it since the question" {
-  var first = App { shelf: Shelf.load("library.json") }
-  expect type_into(edit first, "nP -> P & P\ris").contains("Name this unfinished proof")
-  _ = type_into(edit first, "mine\r")
+  var first = open_window("nP -> P & P\ris")
+  expect first.screen.contains("Name this unfinished proof")
+  _ = first.press("mine\r")
 
-  var second = App { shelf: Shelf.load("library.json") }
-  expect type_into(edit second, right + "d").contains(`Delete "mine"?`)
-  _ = type_into(edit first, "as")
-  screen = type_into(edit second, "y")
+  var second = open_window(right + "d")
+  expect second.screen.contains(`Delete "mine"?`)
+  _ = first.press("as")
+  screen = second.press("y")
   expect screen.contains(`"mine" was changed in another window.`)
   expect screen.contains("… mine") and screen.contains("2 open")
 }
 
 test "when s says that a proof is saved, the file has it" (seed: u16) {
-  var rng = random.new(seed), app = App { shelf: Shelf.load("library.json") }
-  _ = type_into(edit app, ["nP -> P\ri\r\r", "nP -> P\ris\r"][seed % 2])
+  var rng = random.new(seed), window = open_window(["nP -> P\ri\r\r", "nP -> P\ris\r"][seed % 2])
   elsewhere = ["", left + "dy", right + "dy", "nQ -> Q\ri\r\r", right + "\rcs"]
   for _ in 0..6 {
-    if rng.below(2) == 0 {
-      _ = type_into(edit app, ["\r", "u", "U"][rng.below(3)] + escape)
-    }
+    if rng.below(2) == 0 { _ = window.press(["\r", "u", "U"][rng.below(3)] + escape) }
 
-    _ = run_with(elsewhere[rng.below(elsewhere.size)])
-    _ = type_into(edit app, "s")
-    if app.workspace?.mode is some(:asking(_)) { _ = type_into(edit app, "\r") }
+    _ = open_window(elsewhere[rng.below(elsewhere.size)])
+    _ = window.press("s")
+    if window.workspace().mode is :asking(_) { _ = window.press("\r") }
 
-    space = copy (app.workspace else panic("it's open"))
+    space = copy window.workspace()
     if space.notice.tone != :bad {
       expect Shelf.load("library.json").library.find(space.filing.title)?.record
         == some(Record.of(space.filing.title, space.proof()))
     }
 
-    _ = type_into(edit app, escape)
+    _ = window.press(escape)
   }
 }
 
 test "an exercise is resumed where it was left, and ticked when it's proved" {
-  expect run_with("d").contains("You've saved no work on this exercise.")
-  expect run_with("\riqy\r").contains("… identity")
-  expect run_with("\r\rq").contains("✓ identity") and saved_proofs() == ["identity: 0 open"]
+  expect open_window("d").screen.contains("You've saved no work on this exercise.")
+  expect open_window("\riqy\r").screen.contains("… identity")
+  expect open_window("\r\rq").screen.contains("✓ identity")
+    and saved_proofs() == ["identity: 0 open"]
 }
 
 test "? gives a hint" {
@@ -627,10 +603,9 @@ test "? gives a hint" {
 
 // Returns the hint after these keys, which the screen has to show in full, though it may wrap.
 fn hint_after(keys: Str) -> Text {
-  var app = App { shelf: Shelf.load("library.json") }
-  screen = type_into(edit app, "n{keys}?")
-  advice = copy (app.workspace else panic("it's open")).notice.text
-  expect screen.words().list().join(" ").contains(advice)
+  window = open_window("n{keys}?")
+  advice = copy window.workspace().notice.text
+  expect window.screen.words().list().join(" ").contains(advice)
   advice
 }
 
@@ -641,43 +616,41 @@ test hint_after {
 }
 
 // Asks for a hint, and presses the key and the assumption's number that it names.
-fn press_as_hinted(edit app: App) {
-  _ = type_into(edit app, "?")
-  advice = copy (app.workspace else panic("it's open")).notice.text
+fn press_as_hinted(edit window: Window) {
+  _ = window.press("?")
+  advice = copy window.workspace().notice.text
   (_, some(rest)) = advice.cut_text("(press ") else panic("it has no step: {advice}")
   (key, _) = rest.cut(')')
-  _ = type_into(edit app, if key == "Enter" { "\r" } else { key })
-  if app.workspace?.mode is some(:choosing(_)) {
+  _ = window.press(if key == "Enter" { "\r" } else { key })
+  if window.has_menu() {
     (_, some(number)) = advice.cut_text("assumption ") else panic("it names one")
-    _ = type_into(edit app, number.cut(',').0)
+    _ = window.press(number.cut(',').0)
   }
 
-  if app.workspace?.mode is some(:choosing(_)) { _ = type_into(edit app, "\r") }
+  if window.has_menu() { _ = window.press("\r") }
 }
 
 const relation = "forall x y. R(x, y) -> R(y, x), forall x y z. R(x, y) & R(y, z) -> R(x, z), R(a, b), R(c, b) |- R(a, c)"
 
 test "pressing the keys that the hints name finishes a proof, with undo and redo between" {
   set_time_limit(120s)
-  var app = App { shelf: Shelf.load("library.json") }
-  _ = type_into(edit app, "n{relation}\r")
+  var window = open_window("n{relation}\r")
   for _ in 0..100 {
-    press_as_hinted(edit app)
-    if app.workspace?.proof().is_finished() == some(true) { break }
-    _ = type_into(edit app, "uU")
+    press_as_hinted(edit window)
+    if window.workspace().proof().is_finished() { break }
+    _ = window.press("uU")
   }
 
-  expect type_into(edit app, "").contains("Proof: finished")
+  expect window.screen.contains("Proof: finished")
 }
 
 test "so does pressing them if the proof is saved and reopened after every step" {
   set_time_limit(120s)
   _ = screen_after("{relation}\rs\r")
   for _ in 0..100 {
-    var app = App { shelf: Shelf.load("library.json") }
-    _ = type_into(edit app, right + "\r")
-    press_as_hinted(edit app)
-    if type_into(edit app, "s").contains("Proof: finished") { break }
+    var window = open_window(right + "\r")
+    press_as_hinted(edit window)
+    if window.press("s").contains("Proof: finished") { break }
   }
 
   expect saved_proofs() == ["proof: 0 open"]
@@ -738,7 +711,7 @@ const any_keys = [
 
 test "no keys cause a panic at any size, or spoil the library" (seed: u8) {
   var rng = random.new(seed)
-  var app = App { shelf: Shelf.load("library.json"), selected: seed % exercises.all.size }
+  var app = open_window(down.repeat(seed % exercises.all.size)).app
   var session = ui.Session.new((rng.below(100), rng.below(30)))
   session.send_keys("\r")
   for _ in 0..60 {
