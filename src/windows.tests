@@ -41,3 +41,9 @@ pub fn Window.press(edit self, keys: Str) -> Text {
 pub fn Window.workspace(self) -> read Workspace { @app.workspace else panic("no proof is open") }
 
 pub fn Window.has_menu(self) -> Bool { @workspace().mode is :choosing(_) }
+
+// Lists what the library's file holds.
+pub fn saved_proofs() -> List<Text> {
+  Shelf.load("library.json").library.entries
+    .map(entry => "{entry.record.name}: {entry.open_goals} open")
+}
