@@ -1,14 +1,10 @@
 import ./moves { Move }
 import ./printer { show_sequent }
 import ./proof { Proof }
-import ./samples { Sketch, proof_after, sample_lemmas, with_answers }
-
-fn named(name: Str) -> Lemma {
-  sample_lemmas().first_where(lemma => lemma.name == name) else panic("there's no {name}")
-}
+import ./samples { Sketch, proof_after, sample_lemma, with_answers }
 
 fn using(name: Str, reading: Size = 0, answers: [Text] = []) -> Move {
-  :lemma(with_answers(named(name).cite(reading), answers))
+  :lemma(with_answers(sample_lemma(name).cite(reading), answers))
 }
 
 // Returns the goals that are left, or else the refusal.
@@ -18,7 +14,7 @@ fn left_by(claimed: Str, steps: [Move]) -> Text {
 }
 
 test "a lemma can be read with its conclusion taken apart" {
-  expect named("vacuous").readings.map(theorem => show_sequent(theorem.statement))
+  expect sample_lemma("vacuous").readings.map(theorem => show_sequent(theorem.statement))
     == ["P ↔ ∀x P", "P → ∀x P", "P ⊢ ∀x P", "P ⊢ P", "∀x P → P", "∀x P ⊢ P"]
 }
 
@@ -46,7 +42,7 @@ test "a lemma matches every instance of its conclusion" (p: Sketch, q: Sketch) {
   }
 
   for name in ["swap", "tollens", "vacuous", "witness"] {
-    lemma = named(name)
+    lemma = sample_lemma(name)
     for reading, theorem in lemma.readings {
       goal = Proof.new(show(instance.apply(theorem.statement.conclusion)))
       expect moves.matches(lemma.cite(reading), goal.goal(0), goal.symbols)
@@ -55,7 +51,7 @@ test "a lemma matches every instance of its conclusion" (p: Sketch, q: Sketch) {
 }
 
 test "the student says what the goal doesn't decide" {
-  expect named("both")
+  expect sample_lemma("both")
       .cite(0)
       .open_letters()
       .map(letter => letter.heading(letter.plain_variables()))
@@ -95,7 +91,7 @@ fn open_functions(name: Str, claimed: Str, steps: [Move] = []) -> List<Text> {
   work = proof_after(claimed, steps)
   goal = work.goal(work.open_goals()[0])
   var symbols = copy work.symbols
-  instance = named(name).cite(0).instance_for(goal.conclusion, goal.names, edit symbols)
+  instance = sample_lemma(name).cite(0).instance_for(goal.conclusion, goal.names, edit symbols)
   function_letters.left_open(instance).map(letter => letter.name)
 }
 
@@ -140,7 +136,7 @@ test "a lemma matches whatever its function letters are renamed to" (
     }),
   }
 
-  lemma = named(each("congruence", "images", "instance"))
+  lemma = sample_lemma(each("congruence", "images", "instance"))
   goal = Proof.new(show(instance.apply(lemma.readings[0].statement.conclusion)))
   expect moves.matches(lemma.cite(0), goal.goal(0), goal.symbols)
 }

@@ -1,4 +1,5 @@
 import random
+import ./goldens { golden_library }
 import ./printer { show }
 import ./refusal { Refusal }
 import ./samples { Sketch, any_action, proof_after, some_action }
@@ -79,12 +80,10 @@ test "any proof comes back as it was saved" (claimed: Sketch, choices: Choices) 
   expect editor.past.size == work.actions.size
 }
 
-const course: Str = embed "golden/library-1.json"
-
 test "a proof with lemmas and typed moves comes back with every goal as it was" (seed: u16) {
   claimed = each("R(x, y)", "f(x) = y")
   var work = Proof.new("forall x exists y {claimed} |- exists y forall x. R(x, y) & Q(x)")
-  var library = Library.from_json(course), rng = random.new(seed)
+  var library = Library.from_json(golden_library(1)), rng = random.new(seed)
   lemmas = library.lemmas()
   for _ in 0..16 {
     work.apply(any_action(work, lemmas, edit rng) else break) catch Refusal(_) {}
@@ -101,7 +100,7 @@ test "a proof with lemmas and typed moves comes back with every goal as it was" 
 test "a proof comes back as it was whichever steps were taken back" (seed: u16) {
   var work =
     Proof.new("forall x exists y f(x) = y, P(f(c)) |- exists x. P(x) & forall y. R(x, y) & Q(x)")
-  var library = Library.from_json(course), rng = random.new(seed)
+  var library = Library.from_json(golden_library(1)), rng = random.new(seed)
   lemmas = library.lemmas()
   for round in 1..=24 {
     work.apply(any_action(work, lemmas, edit rng) else break) catch Refusal(_) {}

@@ -3,6 +3,7 @@ import random
 import sockets { FakeSignals }
 import system { FakeDisk, FakeEnv, FakeLog, FakeStdin, FakeStdout }
 import unix { FakeTerminal }
+import ./goldens { golden_library }
 import ./library { Library }
 import ./printer { show }
 import ./windows { down, escape, left, open_window }
@@ -14,8 +15,6 @@ with Env = FakeEnv { vars: Map(), arguments: ["library.json"] },
   Stdin = FakeStdin { input: [], stays_open: true },
   Stdout, Console = FakeStdout.new(),
   Terminal = FakeTerminal.new()
-
-const course: Str = embed "golden/library-1.json"
 
 fn saved_names() -> List<Text> {
   Shelf.load("library.json").library.entries.map(entry => entry.record.name)
@@ -58,7 +57,7 @@ fn printed_library() -> Library {
 
 test "printed work comes with the lemmas that it needs, so it opens as a library" {
   run_as_written()
-  Fs.files["library.json"] = copy course.bytes
+  Fs.files["library.json"] = golden_library(1).into_bytes()
   Fs.free_bytes = 0
   Stdin.after(1s, "nT(e, e) |- exists x y T(x, y)\rL2\x03")
   expect main() == 130

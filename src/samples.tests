@@ -58,6 +58,9 @@ pub fn proof_after(claimed: Str, steps: [Move]) -> Proof {
   work
 }
 
+// Closes the goal with the assumption at this position.
+pub fn by(position: Size) -> Move { :on_assumption(:assumption, position) }
+
 // =E from left to right.
 pub fn replacing(equation: Size, target: Size?, routes: [Route]) -> Move {
   :replace(Replacement { equation, is_reversed: false, target, routes: copy routes })
@@ -134,7 +137,9 @@ fn lemma(name: Str, claimed: Str, steps: [Move]) -> Lemma {
   Lemma.new(name, proof_after(claimed, steps).theorem else panic("{name} isn't finished"))
 }
 
-fn by(position: Size) -> Move { :on_assumption(:assumption, position) }
+pub fn sample_lemma(name: Str) -> Lemma {
+  sample_lemmas().first_where(own => own.name == name) else panic("there's no {name}")
+}
 
 pub fn sample_lemmas() -> List<Lemma> {
   [

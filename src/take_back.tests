@@ -1,20 +1,16 @@
 import random
-import ./lemmas { Citation, Lemma }
+import ./lemmas { Lemma }
 import ./moves { Move }
 import ./printer { show }
 import ./proof { Reason }
 import ./refusal { Refusal }
-import ./samples { any_action, proof_after, replacing, sample_lemmas, with_answers }
+import ./samples {
+  any_action, by, proof_after, replacing, sample_lemma, sample_lemmas, with_answers,
+}
 
 const and_intro: Move = :on_goal(:and_intro)
 const exists_intro: Move = :on_goal(:exists_intro)
 const forall_intro: Move = :on_goal(:forall_intro)
-
-fn by(position: Size) -> Move { :on_assumption(:assumption, position) }
-
-fn cite(name: Str) -> Citation {
-  (sample_lemmas().first_where(lemma => lemma.name == name) else panic("it's a sample")).cite(0)
-}
 
 // The goals from the top of the page to the bottom, with a mark on those that are open.
 fn lines(work: Proof) -> List<Text> {
@@ -97,7 +93,7 @@ test "a later step keeps its arbitrary name" {
 }
 
 test "the unknowns that a lemma makes are counted, whether it goes or stays" {
-  use = Move.lemma(cite("images"))
+  use = Move.lemma(sample_lemma("images").cite(0))
   var work = proof_after("exists x P(x) & R(g(c), h(f(d))) & exists x Q(x)", [and_intro])
   make(edit work, "∃x P(x)", exists_intro)
   make(edit work, "R(g(c), h(f(d))) ∧ ∃x Q(x)", and_intro)
@@ -147,7 +143,7 @@ test "a step stays though the unknown that was typed in it came from one that go
 
 test "so does a lemma with such an unknown in its answer" {
   var work = proof_after("exists x P(x) & ~Q", [and_intro, exists_intro])
-  make(edit work, "¬Q", :lemma(with_answers(cite("tollens"), ["R(?1)"])))
+  make(edit work, "¬Q", :lemma(with_answers(sample_lemma("tollens").cite(0), ["R(?1)"])))
   expect lines(without(work, "∃x P(x)"))[2..] == ["¬Q", "○ Q → R(?1)", "○ ¬R(?1)"]
 }
 
@@ -207,8 +203,10 @@ test "=E that doesn't touch an unknown lets it be unknown again" {
 }
 
 test "a lemma keeps a function letter that the goal no longer decides" {
-  expect after_relying("P(g(c)) |- exists x. P(x) & x = x", :lemma(cite("congruence")))
-    == ["○ P(g(?2))", "g(?2) = g(?2)", "○ ?2 = ?2"]
+  expect after_relying(
+    "P(g(c)) |- exists x. P(x) & x = x",
+    :lemma(sample_lemma("congruence").cite(0)),
+  ) == ["○ P(g(?2))", "g(?2) = g(?2)", "○ ?2 = ?2"]
 }
 
 test "what a step relied on goes when that step does" {

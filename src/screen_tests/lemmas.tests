@@ -2,6 +2,7 @@
 import random
 import system { FakeDisk, FakeLog }
 import ../formula { Formula, Term }
+import ../goldens { golden_library }
 import ../lemmas { variables_up_to }
 import ../proof { Proof }
 import ../shelf { Shelf }
@@ -33,8 +34,6 @@ fn variables_asked(screen: Str, plain: [Str], used: [Text]) -> List<Text> {
 fn open_conclusions(work: Proof) -> List<Formula> {
   work.open_goals().map(id => work.goal(id).conclusion)
 }
-
-const before_primes: Str = embed "../golden/library-4.json"
 
 test "a lemma is offered, asks for its open letters, and explains a refusal" {
   expect screen_after("P\rL").contains("There are no lemmas yet.")
@@ -111,7 +110,7 @@ test "every name in an answer means what it does in the proof, now and later" (s
 }
 
 test "an answer that was saved before variables got primes keeps its meaning" {
-  Fs.files["library.json"] = copy before_primes.bytes
+  Fs.files["library.json"] = golden_library(4).into_bytes()
   goal = "▸ ∀x' (R(x, x') ∧ S(x', y))  open"
   expect open_window(right + "\r").screen.contains(goal)
   expect open_window(right + "\rfsu").screen.contains(goal)
