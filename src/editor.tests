@@ -1,7 +1,8 @@
 import random
 import ./printer { show }
 import ./refusal { Refusal }
-import ./samples { Sketch, any_action, sample_lemmas, some_action }
+import ./samples { Sketch, sample_lemmas }
+import ./wandering { Choices, any_action, proof_chosen_by, wander }
 
 // Everything that a student can see of the proof.
 fn visible(editor: Editor) -> Text { "{goals_shown(editor)} {editor.now.selected}" }
@@ -65,12 +66,10 @@ test "a line whose step is taken back stays selected, and that's one thing to un
   expect editor.redo() and visible(editor) == after
 }
 
-type Choices = List<(u8, u8)> where it.size <= 12
-
 test "undo retraces any moves exactly" (claimed: Sketch, choices: Choices) {
-  var editor = Editor.new(Proof.new(show(claimed.formula()))), seen = List<Text>()
-  for (goal_choice, move_choice) in choices {
-    action = some_action(editor.now.proof.value, goal_choice, move_choice) else break
+  work = proof_chosen_by(claimed, choices)
+  var editor = Editor.new(work.without_moves()), seen = List<Text>()
+  for action in work.actions {
     editor.select(action.goal)
     seen.push(visible(editor))
     editor.apply(action.move)
@@ -82,12 +81,10 @@ test "undo retraces any moves exactly" (claimed: Sketch, choices: Choices) {
 
 test "undo and redo retrace lemmas and typed moves, and a refusal changes nothing" (seed: u16) {
   claimed = each("R(x, y)", "f(x) = y")
-  var editor =
-    Editor.new(Proof.new("forall x exists y {claimed} |- exists y forall x. R(x, y) | Q(x)"))
-  var rng = random.new(seed), steps = List<(Text, Text)>()
+  var work = Proof.new("forall x exists y {claimed} |- exists y forall x. R(x, y) | Q(x)")
+  var editor = Editor.new(work), rng = random.new(seed), steps = List<(Text, Text)>()
   lemmas = sample_lemmas()
-  for _ in 0..16 {
-    action = any_action(editor.now.proof.value, lemmas, edit rng) else break
+  for action in wander(edit work, 16, now => any_action(now, lemmas, edit rng)) {
     editor.select(action.goal)
     before = visible(editor)
     editor.apply(action.move) catch Refusal(refusal) {

@@ -3,7 +3,8 @@ import ./editor { Editor }
 import ./exercises
 import ./instances { Constant, Instance }
 import ./printer { show }
-import ./samples { Sketch, proof_after, replacing, some_action, valid_claim }
+import ./samples { Sketch, proof_after, replacing, valid_claim }
+import ./wandering { offered_action, wander }
 
 fn hint(work: Proof, id: Size) -> Hint {
   var guide = Guide.new()
@@ -182,11 +183,8 @@ test "however an exercise was begun, hints come to an end and never repeat a goa
   var rng = random.new(each(0..32))
   for exercise in exercises.all {
     var work = Proof.new(exercise.source)
-    for _ in 0..rng.below(7) {
-      work.apply(some_action(work, 0, u8(rng.below(256))) else break)
-    }
-
-    _ = follow_hints(exercise.source, work.actions.map(action => action.move))
+    begun = wander(edit work, rng.below(7), now => offered_action(now, 0, u8(rng.below(256))))
+    _ = follow_hints(exercise.source, begun.map(action => action.move))
   }
 }
 

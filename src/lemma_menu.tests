@@ -1,7 +1,7 @@
 import ./lemmas { Letter }
 import ./proof { Action, Proof }
-import ./printer { show }
-import ./samples { Sketch, sample_lemmas, some_action, with_answers }
+import ./samples { Sketch, sample_lemmas, with_answers }
+import ./wandering { proof_chosen_by }
 
 fn choices_at(work: Proof, goal: Size) -> List<Choice> {
   choices(sample_lemmas(), work.goal(goal), work.symbols)
@@ -21,11 +21,13 @@ fn next_function(citation: Citation, work: Proof, id: Size) -> Letter? {
     .first()
 }
 
-type Choices = List<(u8, u8)> where it.size <= 4
+type FewChoices = List<(u8, u8)> where it.size <= 4
 
-test "a lemma can be used just when the menu says that it fits" (claimed: Sketch, steps: Choices) {
-  var work = Proof.new(show(claimed.formula()))
-  for (goal, move) in steps { work.apply(some_action(work, goal, move) else break) }
+test "a lemma can be used just when the menu says that it fits" (
+  claimed: Sketch,
+  steps: FewChoices,
+) {
+  work = proof_chosen_by(claimed, steps)
   for goal in work.open_goals() {
     for choice in choices_at(work, goal) {
       :lemma(citation) = choice.move else panic("it lists lemmas")

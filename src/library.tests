@@ -2,8 +2,9 @@ import random
 import ./goldens { golden_library }
 import ./printer { show }
 import ./refusal { Refusal }
-import ./samples { Sketch, any_action, proof_after, some_action }
+import ./samples { Sketch, proof_after }
 import ./take_back
+import ./wandering { Choices, any_action, proof_chosen_by, wander }
 
 fn identity(name: Str, steps: Size = 2) -> Record {
   moves: List<Move> = [:on_goal(:implies_intro), :on_assumption(:assumption, 0)]
@@ -66,11 +67,9 @@ test "a lemma can't be deleted while another proof uses it" {
   expect library.entries.is_empty()
 }
 
-type Choices = List<(u8, u8)> where it.size <= 12
-
 test "any proof comes back as it was saved" (claimed: Sketch, choices: Choices) {
-  var work = Proof.new(show(claimed.formula())), library = Library.new()
-  for (goal, move) in choices { work.apply(some_action(work, goal, move) else break) }
+  work = proof_chosen_by(claimed, choices)
+  var library = Library.new()
   library.put(Record.of("work", work), none)
 
   again = Library.from_json(library.to_json())
@@ -85,10 +84,7 @@ test "a proof with lemmas and typed moves comes back with every goal as it was" 
   var work = Proof.new("forall x exists y {claimed} |- exists y forall x. R(x, y) & Q(x)")
   var library = Library.from_json(golden_library(1)), rng = random.new(seed)
   lemmas = library.lemmas()
-  for _ in 0..16 {
-    work.apply(any_action(work, lemmas, edit rng) else break) catch Refusal(_) {}
-  }
-
+  _ = wander(edit work, 16, now => any_action(now, lemmas, edit rng))
   library.put(Record.of("work", work), none)
 
   again = Library.from_json(library.to_json())
@@ -102,10 +98,10 @@ test "a proof comes back as it was whichever steps were taken back" (seed: u16) 
     Proof.new("forall x exists y f(x) = y, P(f(c)) |- exists x. P(x) & forall y. R(x, y) & Q(x)")
   var library = Library.from_json(golden_library(1)), rng = random.new(seed)
   lemmas = library.lemmas()
-  for round in 1..=24 {
-    work.apply(any_action(work, lemmas, edit rng) else break) catch Refusal(_) {}
+  for _ in 0..3 {
+    _ = wander(edit work, 8, now => any_action(now, lemmas, edit rng))
     line = rng.below(work.nodes.size)
-    if round % 8 == 0 and not work.is_open(line) { work = take_back.without_step(work, line).proof }
+    if not work.is_open(line) { work = take_back.without_step(work, line).proof }
   }
 
   library.put(Record.of("work", work), none)

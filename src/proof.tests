@@ -2,7 +2,8 @@ import random
 import ./lemmas { Lemma }
 import ./printer { show }
 import ./refusal { Refusal }
-import ./samples { Sketch, any_action, proof_after, sample_lemmas, some_action, with_answers }
+import ./samples { Sketch, proof_after, sample_lemmas }
+import ./wandering { any_action, some_action, wander }
 
 fn open_conclusions(work: Proof) -> List<Text> {
   work.open_goals().map(id => show(work.goal(id).conclusion))
@@ -105,12 +106,9 @@ const false_claims = [
 ]
 
 // Makes moves at random, and returns whether they finished the proof.
-fn wander(claimed: Str, edit rng: random.Rng) -> Bool {
+fn finishes_by_chance(claimed: Str, edit rng: random.Rng) -> Bool {
   var work = Proof.new(claimed)
-  for _ in 0..16 {
-    work.apply(some_action(work, u8(rng.below(256)), u8(rng.below(256))) else break)
-  }
-
+  _ = wander(edit work, 16, now => some_action(now, edit rng))
   expect keeps_names_in_scope(work)
   work.is_finished()
 }
@@ -120,27 +118,14 @@ test "random moves keep names in scope, and finish true claims but never false o
   for claimed in true_claims {
     var finished = 0
     for _ in 0..150 {
-      if wander(claimed, edit rng) { finished += 1 }
+      if finishes_by_chance(claimed, edit rng) { finished += 1 }
     }
 
     expect finished > 0
   }
 
   for claimed in false_claims {
-    for _ in 0..150 { expect not wander(claimed, edit rng) }
-  }
-}
-
-// Returns a use of a lemma, a `have` or a settling. It may well not fit.
-fn typed_move(lemmas: [Lemma], edit rng: random.Rng) -> Move {
-  terms = ["a", "b", "c", "?1", "?2", "?3", "f(?2)", "f(b)"]
-  term = terms[rng.below(terms.size)]
-  lemma = lemmas[rng.below(lemmas.size)]
-  citation = lemma.cite(rng.below(lemma.readings.size))
-  match rng.below(4) {
-    0 => :have("P({term}) -> P(?{rng.below(3) + 1})")
-    1 => :settle("?{rng.below(3) + 1} = {term}")
-    else => :lemma(with_answers(citation, citation.open_letters().map(_ => "P({term})")))
+    for _ in 0..150 { expect not finishes_by_chance(claimed, edit rng) }
   }
 }
 
@@ -150,11 +135,15 @@ test "lemmas and typed terms let no name escape either" {
   for claimed in true_claims[..] + false_claims {
     for _ in 0..100 {
       var work = Proof.new(claimed)
-      for _ in 0..20 {
-        action = some_action(work, u8(rng.below(256)), u8(rng.below(256))) else break
-        move = if rng.below(3) == 0 { typed_move(lemmas, edit rng) } else { action.move }
-        work.apply(Action { ..action, move }) catch Refusal(_) {}
-      }
+
+      // A third of the moves are typed or use a lemma, so that enough of the proofs get finished.
+      _ = wander(edit work, 24, now => {
+        if rng.below(3) == 0 {
+          some_action(now, edit rng)
+        } else {
+          any_action(now, lemmas, edit rng)
+        }
+      })
 
       expect keeps_names_in_scope(work)
       expect true_claims.has(claimed) or not work.is_finished()
@@ -180,13 +169,13 @@ test "a formula that was had is filled in when a later step settles its unknown"
 // accept every one of them, with the unknowns as later moves settled them.
 fn finishes_after_any_moves(claimed: Str, lemmas: [Lemma], edit rng: random.Rng) -> Bool {
   var work = Proof.new("false, {claimed}")
-  for _ in 0..24 {
-    action = any_action(work, lemmas, edit rng) else break
-    if action.move is :on_assumption(:false_elim, 0) { continue }
-    work.apply(action) catch Refusal(_) {}
-    expect keeps_names_in_scope(work)
-  }
+  _ = wander(edit work, 24, now => {
+    expect keeps_names_in_scope(now)
+    action = try any_action(now, lemmas, edit rng)
+    if action.move is :on_assumption(:false_elim, 0) { none } else { action }
+  })
 
+  expect keeps_names_in_scope(work)
   for goal in work.open_goals() {
     work.apply(Action { goal, move: :on_assumption(:false_elim, 0) })
   }

@@ -4,9 +4,8 @@ import ./moves { Move }
 import ./printer { show }
 import ./proof { Reason }
 import ./refusal { Refusal }
-import ./samples {
-  any_action, by, proof_after, replacing, sample_lemma, sample_lemmas, with_answers,
-}
+import ./samples { by, proof_after, replacing, sample_lemma, sample_lemmas, with_answers }
+import ./wandering { any_action, wander }
 
 const and_intro: Move = :on_goal(:and_intro)
 const exists_intro: Move = :on_goal(:exists_intro)
@@ -246,18 +245,15 @@ const tangled_claims = [
   "false, P(a), P(g(a, b)), forall x. S -> Q(x), b = a |- exists x y. (P(x) & P(y)) & Q(x) & R(x, y)",
 ]
 
-// Makes a few moves at random. It favors those that split the proof, and never uses ⊥E.
-fn wander(edit work: Proof, lemmas: [Lemma], count: Size, edit rng: random.Rng) {
-  for _ in 0..count {
-    action = any_action(work, lemmas, edit rng) else return
-    if action.move is :on_assumption(:false_elim, _) { continue }
+// Returns an action at random. It favors those that split the proof, and is never ⊥E.
+fn tangling_action(work: Proof, lemmas: [Lemma], edit rng: random.Rng) -> Action? {
+  action = try any_action(work, lemmas, edit rng)
+  if action.move is :on_assumption(:false_elim, _) { return none }
 
-    splitting = [exists_intro, and_intro, forall_intro].first_where(
-      move => moves.fits(move, work.goal(action.goal), work.symbols)
-    )
-    move = if splitting is some(own) and rng.below(4) > 0 { own } else { action.move }
-    work.apply(Action { ..action, move }) catch Refusal(_) {}
-  }
+  splitting = [exists_intro, and_intro, forall_intro].first_where(
+    move => moves.fits(move, work.goal(action.goal), work.symbols)
+  )
+  if splitting is some(move) and rng.below(4) > 0 { Action { ..action, move } } else { action }
 }
 
 fn any_step(work: Proof, edit rng: random.Rng) -> Size? {
@@ -298,7 +294,7 @@ fn expect_same_but(line: Size, rest: Proof, id: Size, work: Proof, was: Size) {
 fn take_back_at_random(claimed: Str, lemmas: [Lemma], edit rng: random.Rng) -> List<Text> {
   var work = Proof.new(claimed), kinds = List<Text>()
   for _ in 0..3 {
-    wander(edit work, lemmas, 24, edit rng)
+    _ = wander(edit work, 24, now => tangling_action(now, lemmas, edit rng))
     for line in work.reading_order().filter(id => not work.is_open(id)) {
       rest = without_step(work, line).proof
       expect_same_but(line, rest, 0, work, 0)
@@ -331,7 +327,8 @@ test "any step can be taken back, the others stay as they are, and the kernel ac
 
 test "a step that's taken back leaves no trace once the step above it goes too" (seed: u16) {
   var rng = random.new(seed), work = Proof.new(tangled_claims[seed % tangled_claims.size])
-  wander(edit work, sample_lemmas(), 30, edit rng)
+  lemmas = sample_lemmas()
+  _ = wander(edit work, 30, now => tangling_action(now, lemmas, edit rng))
   line = any_step(work, edit rng) else return
   above = work.nodes[line].parent else return
 

@@ -5,7 +5,8 @@ import system { FakeDisk, FakeLog }
 import ./moves { GoalRule }
 import ./printer { show }
 import ./replacements
-import ./samples { any_action, sample_lemmas }
+import ./samples { sample_lemmas }
+import ./wandering { any_action, wander }
 
 with Fs, Disk, FileInfo, FileControl = FakeDisk.new(), Log = FakeLog.new()
 
@@ -17,10 +18,10 @@ const claims = [
 
 // Returns the workspace after some random moves, at an open goal.
 fn wandered(seed: u16) -> Workspace {
-  var rng = random.new(seed), editor = Editor.new(Proof.new(claims[seed % claims.size]))
+  var rng = random.new(seed), work = Proof.new(claims[seed % claims.size])
+  var editor = Editor.new(work)
   lemmas = sample_lemmas()
-  for _ in 0..rng.below(14) {
-    action = any_action(editor.now.proof.value, lemmas, edit rng) else break
+  for action in wander(edit work, rng.below(14), now => any_action(now, lemmas, edit rng)) {
     editor.select(action.goal)
     editor.apply(action.move) catch Refusal(_) {}
   }
