@@ -3,7 +3,8 @@
 
 A test's clock stands still while the program computes, so only a real signal can arrive then.
 """
-import fcntl, json, os, pty, select, signal, struct, subprocess, termios, time
+import os, select, signal, time
+from terminal import paste, saved, start_program
 
 
 def read_until(terminal, is_done):
@@ -11,44 +12,29 @@ def read_until(terminal, is_done):
     while not is_done(drawn):
         assert time.monotonic() - start < 120, f"it's stuck at {drawn[-2000:]}"
         if select.select([terminal], [], [], 0.05)[0]:
-            drawn += os.read(terminal, 1 << 16)
+            drawn += terminal.read(1 << 16)
 
 
 def steps_kept(claim, keys, slow_key, how):
     """Types the keys and then the slow one, and stops the program soon after."""
-    ours, theirs = pty.openpty()
-    fcntl.ioctl(ours, termios.TIOCSWINSZ, struct.pack("HHHH", 24, 80, 0, 0))
-    child = subprocess.Popen(
-        [os.environ["PROGRAM"], "library.json"],
-        stdin=theirs,
-        stdout=theirs,
-        stderr=theirs,
-        start_new_session=True,
-        preexec_fn=lambda: fcntl.ioctl(0, termios.TIOCSCTTY, 0),
-    )
-    try:
-        read_until(ours, lambda drawn: b"Natural deduction" in drawn)
-        os.write(ours, f"n\x1b[200~{claim}\x1b[201~\r{keys}U".encode())
-        read_until(ours, lambda drawn: b"nothing to redo" in drawn)
-        os.write(ours, slow_key.encode())
+    with start_program() as (child, terminal):
+        read_until(terminal, lambda drawn: b"Natural deduction" in drawn)
+        terminal.write(f"n{paste(claim)}\r{keys}U".encode())
+        read_until(terminal, lambda drawn: b"nothing to redo" in drawn)
+        terminal.write(slow_key.encode())
         time.sleep(0.5)
         if how == "closing the terminal":
-            os.close(ours)
+            terminal.close()
             child.wait(120)
         else:
             if how == "Ctrl-C":
-                os.write(ours, b"\x03")
+                terminal.write(b"\x03")
             else:
                 child.send_signal(getattr(signal, how))
-            read_until(ours, lambda _: child.poll() is not None)
-            os.close(ours)
-    finally:
-        child.kill()
-        os.close(theirs)
+            read_until(terminal, lambda _: child.poll() is not None)
 
     assert os.path.exists("library.json"), f"{how} after {slow_key!r} saved nothing"
-    with open("library.json") as file:
-        [proof] = json.load(file)["proofs"]
+    [proof] = saved()
     os.remove("library.json")
     assert proof["name"] == "proof (recovered)"
     return [step["move"] for step in proof["steps"]]

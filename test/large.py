@@ -1,43 +1,28 @@
 #!/usr/bin/env python3
 """Types very large proofs into the built program, and checks that they're saved and read back."""
-import fcntl, json, os, pty, select, struct, subprocess, termios, time
+import json, os, select, time
+from terminal import paste, saved, start_program
 
 
 def run(name, keys, expected):
     """Sends the keys, waits for the expected text to be drawn, and quits."""
-    ours, theirs = pty.openpty()
-    fcntl.ioctl(ours, termios.TIOCSWINSZ, struct.pack("HHHH", 24, 80, 0, 0))
-    os.set_blocking(ours, False)
     start = time.monotonic()
-    child = subprocess.Popen([os.environ["PROGRAM"], "library.json"], stdin=theirs, stdout=theirs)
     left, drawn, is_done = keys.encode(), b"", False
-    try:
+    with start_program() as (child, terminal):
+        os.set_blocking(terminal.fileno(), False)
         while child.poll() is None:
             assert time.monotonic() - start < 120, f"{name} didn't end: {drawn[-2000:]}"
             if not left and not is_done and expected.encode() in drawn:
                 left, is_done = b"qq", True
             can_type = left and b"Natural deduction" in drawn
-            readable, writable, _ = select.select([ours], [ours] if can_type else [], [], 0.05)
+            readable, writable, _ = select.select([terminal], [terminal] if can_type else [], [], 0.05)
             if readable:
-                drawn += os.read(ours, 1 << 16)
+                drawn += os.read(terminal.fileno(), 1 << 16)
             if writable:
-                left = left[os.write(ours, left[:256]):]
-    finally:
-        child.kill()
-        os.close(ours)
-        os.close(theirs)
+                left = left[os.write(terminal.fileno(), left[:256]):]
 
     assert child.wait() == 0 and b"panic" not in drawn.lower(), f"{name}: {drawn[-2000:]}"
     print(f"{name}: {time.monotonic() - start:.1f} s")
-
-
-def saved():
-    with open("library.json") as file:
-        return json.load(file)["proofs"]
-
-
-def paste(text):
-    return f"\x1b[200~{text}\x1b[201~"
 
 
 size = int(os.environ.get("SIZE", 200))
