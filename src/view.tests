@@ -58,6 +58,24 @@ test "the notation's help shows equations" {
     .contains("f(a) = b   a != b                 two terms are the same thing, or aren't")
 }
 
+test "README.md's first proof runs as it's shown" {
+  var window = open_window(down + "\riAa\r\r")
+  shown = window.screen.lines()[1..9].map(line => line.split_text("│").list()[1].trim_end())
+  expect shown.join("\n") == """
+    ▸ P ∧ Q → Q ∧ P  by →I
+    └ 1. P ∧ Q
+      ⊢ Q ∧ P  by ∧E 1
+      2. P
+      3. Q
+      ⊢ Q ∧ P  by ∧I
+      ├ ⊢ Q  by 3
+      └ ⊢ P  by 2
+    """
+
+  expect window.screen.contains("Name your new lemma")
+  expect window.press("\rq").contains("✓ and commutes")
+}
+
 test "an exercise is resumed where it was left, and ticked when it's proved" {
   expect open_window("d").screen.contains("You've saved no work on this exercise.")
   expect open_window("\riqy\r").screen.contains("… identity")
