@@ -42,6 +42,7 @@ data Task { id: Int, aim: Aim, guesses: Int, is_focused: Bool }
 // any order, so their decisions are only put together as plans at the end.
 data Decision { id: Int, move: Move, subtasks: List<Int> }
 
+// A wide search starts fewer focuses than a narrow one, so it misses fewer proofs and takes longer.
 type Search { is_wide: Bool, work_left: Int, last_id: Int = 0 }
 data OutOfTime {}
 
